@@ -1,0 +1,37 @@
+# Notes
+
+## Open questions
+The brief leaves these open. Each says what the app does today.
+
+1. **Is this year one of "the last five counted years"?** Not until it ends, so nothing is called lapsing before it has gone unused for five whole years. But water that's reported for this year is saved at once. What's safe today and will be lapsing when the year ends is shown too, as "at risk".
+2. **Does use in an excused year save water?** No, since an excused year doesn't reset the count. So excusing a holder's best year can hurt them. The officer is shown that before deciding.
+3. **What does a year with no report count as?** No use, or else not reporting would keep a permit safe. The year is flagged, and a late report is accepted at any time.
+4. **Does the app reclaim water?** No. When the authority has decided to, an officer lowers the permit's volume or closes it. Until then, lapsing water can be saved.
+5. **Does extra volume get five years of its own?** No. A permit has one volume, which all its years are compared with, so an increase can be lapsing at once. Enter extra water as a new permit.
+6. **Which year and which unit?** Calendar years, which turn at midnight UTC, and acre-feet to two decimal places.
+
+## Rules that must always hold
+Who may see and do what:
+- A holder sees only their own permits. Someone else's looks as if it didn't exist.
+- Only a permit's holder reports its use. Not even an officer can.
+- Only an officer enters or changes a permit, excuses a year, or takes an excuse back. Officers see every permit.
+- No officer does any of that to a permit that they hold themselves.
+- An admin is an officer who also gives out roles.
+
+The figures:
+- The safe and lapsing volumes add up exactly to the permit, and neither is negative.
+- Whatever exceeds the highest use in the last five counted years is lapsing, unless it has been used this year.
+- Nothing is lapsing until it has gone unused for five counted years running.
+- An excused year neither advances nor resets the count of unused years.
+- A holder who uses what the app tells them to has nothing lapsing when the year ends.
+- Using more water never makes more of a permit lapse.
+
+The record:
+- Nothing is reported or excused for a year that hasn't begun, or for one before the permit's first.
+- No two permits have the same number, and every permit has a holder with an account.
+- Every change to a permit is in its history, with who made it and when. The history is never changed.
+- Nobody overwrites or decides on something that has changed since they saw it.
+
+## Other rules that a user would notice
+- A report is the year's total. This year's can be updated as the year goes on, and any year's can be corrected.
+- Use above the permit's volume is accepted and flagged. It saves no more than the volume.
