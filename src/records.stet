@@ -1,0 +1,19 @@
+// The rows that the server saves. A form shows the message that follows each `where`.
+import ../share/units { Volume, Year }
+
+pub type Name = Text
+  where not it.is_blank() and it.char_count() <= 100, "Enter a name of up to 100 characters."
+
+pub type PermitNumber = Text
+  where not it.is_blank() and it.char_count() <= 30, "Enter a number of up to 30 characters."
+
+pub type YearlyVolume = Volume where it > 0, "A permit's volume has to be more than 0."
+
+pub data Permit {
+  number: PermitNumber,
+  holder_id: Text,
+  place: Name,   // The farm, town or works that the water is for.
+  source: Name,  // The river or creek that it's taken from.
+  volume: YearlyVolume,
+  first_year: Year,  // The ledger counts years from this one on.
+}
