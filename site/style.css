@@ -6,6 +6,7 @@
 :root { --font-heading: "Iowan Old Style", Charter, Georgia, serif }
 
 .me { display: flex; align-items: center; gap: .5rem; color: inherit; text-decoration: none }
+.field-pairs { display: grid; grid-template-columns: repeat(auto-fit, minmax(13rem, 1fr)); gap: 1rem }
 .small-form { max-width: 26rem }
 
 /* The screens that need no account. */

@@ -1,7 +1,7 @@
 // Who may see and do what. Queries and mutations get their permits from these functions, and don't
 // test the user themselves.
 import calls
-import server/backend { User }
+import server/backend { Tx, User }
 import ./records { Permit }
 import ./roles { Role }
 import ./state { State }
@@ -35,3 +35,19 @@ pub fn open_all(db: State, user: User) -> List<OpenPermit> {
 }
 
 pub fn is_officer(user: User) -> Bool { user.role >= Role.officer.rank() }
+
+// Returns why this person may not enter, change or excuse the permit, or none if they may.
+fn refusal_to_decide(user_id: Str, role: Int, permit: Permit) -> Str? {
+  claim (result is none) == (role >= Role.officer.rank() and permit.holder_id != user_id)
+
+  if role < Role.officer.rank() { return "Only an officer can do that." }
+  if permit.holder_id == user_id {
+    return "Another officer has to do that, since the permit is your own."
+  }
+
+  none
+}
+
+pub fn check_may_decide(tx: Tx, permit: Permit) {
+  if refusal_to_decide(tx.user_id, tx.role, permit) is some(reason) { fail calls.forbidden(reason) }
+}

@@ -56,4 +56,20 @@ pub State is saved_state.Stored {
       tx.keeps_rule("only an officer changes a permit, and never their own", by_another_officer)
     proved require kept_permits
   }
+
+  // These run after every change too, and a new release tests them on the rows that it starts with.
+  fn invariants(before: State, after: State, edit checks: saved_state.Checks) {
+    State { names, permits } = after
+
+    holders_exist = permits.all_new_values(
+      before.permits,
+      permit => permit.holder_id,
+      id => names.has(id),
+    )
+      and names.all_changes(before.names, (id, _, _) => {
+        names.has(id) or permits.count_by(it => it.holder, id) == 0
+      })
+
+    checks.guard_rule("every permit's holder has an account", holders_exist)
+  }
 }

@@ -39,3 +39,10 @@ test "only an officer changes a permit, and never their own" {
   expect broken_rule("olga", db => db.permits.put("anns", permit_of("olga"))) == rule
   expect broken_rule("otto", db => db.permits.put("ottos", permit_of("bo", number: "A-2"))) == rule
 }
+
+test "every permit's holder has an account" {
+  rule = "every permit's holder has an account"
+  expect broken_rule("olga", db => db.names.remove("bo")) is none
+  expect broken_rule("olga", db => db.names.remove("ann")) == rule
+  expect broken_rule("olga", db => db.permits.put("anns", permit_of("nobody"))) == rule
+}

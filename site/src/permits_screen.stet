@@ -2,9 +2,13 @@
 import extra/data_table { DataTable }
 import ../../src/permits
 import ./layout { Shell }
+import ./permit_form { NewPermitDialog }
+import ../../src/account
 
 view PermitsScreen() at "/" in Shell {
   live summaries = await Server.permits.list()
+  live is_officer = await Server.account.is_officer()
+  var is_adding = false
   live columns = [
     data_table.column("number", "Permit"),
     data_table.column("holder", "Holder"),
@@ -14,6 +18,12 @@ view PermitsScreen() at "/" in Shell {
   live table = data_table.table(@summaries, row => row.id, @columns, default_sort: "number")
 
   <title>"Permits"</title>
-  <h1>"Permits"</h1>
+  <header>
+    <h1>"Permits"</h1>
+    if @is_officer {
+      <button class="primary" on.click={@is_adding = true}>"New permit"</button>
+    }
+  </header>
+  if @is_adding { <NewPermitDialog on.close={@is_adding = false}/> }
   <DataTable table={@table} label="Permits" empty="No permits yet"/>
 }

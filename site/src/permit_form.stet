@@ -1,0 +1,99 @@
+// The form in which an officer enters a permit.
+import editing { Draft }
+import text_search
+import widgets/combobox { Combobox, Option, SelectField }
+import widgets/dialog
+import ../../src/people { Person }
+import ../../src/register { Terms }
+import ./layout { Field }
+
+pub view NewPermitDialog(on.close) {
+  var draft = Draft<Terms>.blank()
+
+  <dialog.Dialog aria-label="New permit" on.close={on.close()}>
+    <form
+      edits={edit @draft}
+      key={1}
+      on.submit={
+        _ = await Server.register.add(form)
+        on.close()
+      }
+    >
+      <h2>"New permit"</h2>
+      <TermsFields terms={edit @draft}/>
+      <footer>
+        <button type="button" on.click={on.close()}>"Cancel"</button>
+        <button class="primary">"Add permit"</button>
+      </footer>
+    </form>
+  </dialog.Dialog>
+}
+
+view TermsFields(edit terms: Draft<Terms>) {
+  <div class="field-pairs">
+    <Field label="Permit number" value={edit @terms.number} required autofocus/>
+    <HolderField holder_id={edit @terms.holder_id}/>
+    <Field label="Place of use" value={edit @terms.place} required/>
+    <SourceField terms={edit @terms}/>
+    <Field label="Acre-feet a year" inputmode="decimal" value={edit @terms.volume} required/>
+    <Field
+      label="First year on record"
+      inputmode="numeric"
+      value={edit @terms.first_year}
+      required
+    />
+  </div>
+  <p class="muted">
+    "Years are counted from the first on record. One that has no report counts as no use."
+  </p>
+}
+
+// Two people can have the same name, so the label has their address too.
+fn option_for(person: Person) -> Option {
+  Option { value: person.id, label: "{person.name} ({person.email})" }
+}
+
+view HolderField(edit holder_id: Draft<Text?>) {
+  var search = ""
+  live everyone = Server.people.list()
+  live options = @everyone.map(people => {
+    people
+      .filter(person => not person.is_disabled)
+      .map(option_for)
+      .filter(option => text_search.contains(option.label, @search))
+  })
+
+  <div>
+    <label>
+      "Holder"
+      <SelectField
+        value={edit @holder_id}
+        options={@options}
+        no_options="Nobody matches. Invite them under People."
+        on.search={@search = value}
+        required
+      />
+    </label>
+  </div>
+}
+
+view SourceField(edit terms: Draft<Terms>) {
+  live known = Server.register.sources()
+  live typed = @terms.source.text()
+
+  <div>
+    <label>
+      "River or creek"
+      <Combobox
+        text={@typed}
+        options={(@known else []).filter(source => text_search.contains(source, @typed))}
+        form-part={edit @terms.source}
+        on.input={editing.enter(edit @terms.source, value)}
+        on.pick={editing.enter(edit @terms.source, value)}
+        required
+      >
+        view row(source) { {source} }
+      </Combobox>
+    </label>
+  </div>
+}

@@ -1,0 +1,60 @@
+// What officers do to the register of permits.
+import calls
+import time
+import unicode
+import server/backend { Staff, Tx }
+import ../share/units { Year }
+import ./access
+import ./records { Name, Permit, PermitNumber, YearlyVolume }
+import ./state { State }
+
+// What an officer fills in. The holder is none until they've picked one.
+pub data Terms {
+  number: PermitNumber,
+  holder_id: Text?,
+  place: Name,
+  source: Name,
+  volume: YearlyVolume,
+  first_year: Year,
+}
+
+// The sources that permits already name, which the form suggests so that they're spelled alike.
+export query sources(_: Staff, db: State) -> List<Text> {
+  var names = Set<Text>()
+  for row in db.permits.all() { names.add(row.value().source) }
+  names.keys().sorted()
+}
+
+// Returns the new permit's id.
+export mutation add(_: Staff, edit db: State, edit tx: Tx, terms: Terms) -> Text {
+  id = tx.new_id()
+  permit = checked_permit(db, tx, id, terms)
+  access.check_may_decide(tx, permit)
+  db.permits.insert(id, permit)
+  id
+}
+
+fn checked_permit(db: State, tx: Tx, id: Str, terms: Terms) -> Permit {
+  holder_id = terms.holder_id else ""
+  if not db.names.has(holder_id) {
+    fail calls.invalid("Choose a holder who has an account.", field: "holder_id")
+  }
+
+  if terms.first_year > time.date(tx.now).year {
+    fail calls.invalid("That year hasn't begun yet.", field: "first_year")
+  }
+
+  same_number = db.permits.find(it => it.number, unicode.name_key(terms.number))
+  if same_number is some((other_id, _)) and other_id != id {
+    fail calls.invalid("Another permit has that number.", field: "number")
+  }
+
+  Permit {
+    number: PermitNumber.of(Text(terms.number.trim())) else terms.number,
+    holder_id,
+    place: Name.of(Text(terms.place.trim())) else terms.place,
+    source: Name.of(Text(terms.source.trim())) else terms.source,
+    volume: terms.volume,
+    first_year: terms.first_year,
+  }
+}

@@ -1,0 +1,84 @@
+import test_tabs { BrowserTab, css }
+import server/scenarios { TestClient }
+import ../share/units { Volume }
+import ./account { signed_in }
+import ./main { play }
+import ./people { invited }
+import ./permits
+
+with scenarios
+
+pub fn terms_for(holder_id: Str, number: Str = "A-1", first_year: Year = 2020) -> Terms {
+  Terms { number, holder_id, place: "Hill Farm", source: "Elk Creek", volume: 1000, first_year }
+}
+
+// The admin enters a permit for 1,000 acre-feet. This returns its id.
+pub fn add_permit(holder_id: Str, number: Str = "A-1", first_year: Year = 2020) -> Text {
+  signed_in("admin").send(Server.register.add(terms_for(holder_id, number, first_year)))
+}
+
+fn numbers_seen_by(client: TestClient) -> List<Text> {
+  client.send(Server.permits.list()).map(row => row.number)
+}
+
+fn fill_in_permit(tab: BrowserTab, number: Str, volume: Str) {
+  tab.type("Permit number", number)
+  tab.type("Holder", "ann (ann@example.com)")
+  tab.type("Place of use", "Hill Farm")
+  tab.type("River or creek", "Elk Creek")
+  tab.type("Acre-feet a year", volume)
+  tab.type("First year on record", "2020")
+  tab.click("Add permit")
+}
+
+test "an officer enters a permit, and is told what's wrong with it" with test_tabs {
+  play(() => {
+    (ann, ann_id) = invited("ann")
+    _ = add_permit(ann_id, number: "A-1")
+    tab = invited("olga", :officer).0.open_tab("/")
+    tab.click("New permit")
+    fill_in_permit(tab, "A-2", "0")
+    expect tab.is_visible("A permit's volume has to be more than 0.")
+    fill_in_permit(tab, " a-1", "250.5")
+    expect tab.is_visible("Another permit has that number.")
+    fill_in_permit(tab, " A-2 ", "250.5")
+    expect numbers_seen_by(ann) == ["A-1", "A-2"]
+    expect ann.send(Server.permits.list())[1].volume == 250.5
+  })
+}
+
+test "holders see only their own permits, and officers see them all" {
+  play(() => {
+    ((ann, ann_id), (bo, bo_id)) = (invited("ann"), invited("bo"))
+    _ = (add_permit(ann_id, number: "A-1"), add_permit(bo_id, number: "B-1"))
+    expect numbers_seen_by(ann) == ["A-1"] and numbers_seen_by(bo) == ["B-1"]
+    expect numbers_seen_by(invited("olga", :officer).0) == ["A-1", "B-1"]
+  })
+}
+
+test "a permit is refused from a holder, for oneself, for nobody and for the future"
+    with test_tabs {
+  play(() => {
+    ((ann, ann_id), (olga, olga_id)) = (invited("ann"), invited("olga", :officer))
+    expect not ann.open_tab("/").is_visible("New permit")
+    expect ann.send(Server.register.add(terms_for(ann_id))) fails e and e.kind is :forbidden
+    expect olga.send(Server.register.add(terms_for(olga_id))) fails e
+      and e.message == "Another officer has to do that, since the permit is your own."
+    expect olga.send(Server.register.add(terms_for("nobody"))) fails e
+      and e.message == "Choose a holder who has an account."
+    expect olga.send(Server.register.add(terms_for(ann_id, first_year: 2028))) fails e
+      and e.message == "That year hasn't begun yet."
+    expect numbers_seen_by(olga).is_empty()
+  })
+}
+
+test "an invitation can't be withdrawn from someone who holds a permit" {
+  play(() => {
+    admin = signed_in("admin")
+    admin.send(Server.people.invite("Cy", "cy@example.com", :holder))
+    cy = admin.send(Server.people.list()).first_where(it => it.name == "Cy") else never
+    _ = add_permit(cy.id)
+    expect admin.send(Server.people.withdraw(cy.id)) fails e
+      and e.message == "They hold a permit. Give it to someone else first."
+  })
+}
