@@ -2,12 +2,13 @@
 // test the user themselves.
 import calls
 import server/backend { Tx, User }
+import server/private_rows { Private, Reader }
 import ./records { Permit }
 import ./roles { Role }
 import ./state { State }
 
 // A permit that the user may see. Only `open` makes one, so no query can skip the check.
-pub check OpenPermit { pub readonly id: Text, pub readonly permit: Permit }
+pub check OpenPermit { pub readonly id: Text, pub readonly permit: Permit, reader: Reader }
 
 // Someone else's permit gets the same answer as one that doesn't exist.
 pub fn open(db: State, user: User, id: Str) -> OpenPermit {
@@ -15,13 +16,30 @@ pub fn open(db: State, user: User, id: Str) -> OpenPermit {
     == (db.permits.row(id) is some(saved)
       and (saved.holder_id == user.id or user.role >= Role.officer.rank()))
   claim if succeeds { result.id == id and db.permits.row(id) == result.permit }
+  claim if succeeds { result.reader.owner == id }
 
   if db.permits.get(id) is some(permit) and (permit.holder_id == user.id or is_officer(user)) {
-    return OpenPermit { id, permit }
+    return OpenPermit { id, permit, reader: private_rows.read_as(id) }
   }
 
   fail calls.not_found("There's no such permit, or it isn't yours.")
 }
+
+// Looks inside one of the permit's private rows.
+pub fn OpenPermit.read<T: Copy + Owned>(self, row: Private<T>) -> T {
+  row.read(@reader) else panic("a row is saved under the permit that owns it")
+}
+
+pub fn open_as_holder(db: State, user: User, tx: Tx, id: Str) -> OpenPermit {
+  opened = open(db, user, id)
+  if opened.permit.holder_id != tx.user_id {
+    fail calls.forbidden("Only the permit's holder can do that.")
+  }
+
+  opened
+}
+
+pub fn OpenPermit.may_report(self, user: User) -> Bool { @permit.holder_id == user.id }
 
 // Every permit for an officer, and their own for a holder.
 pub fn open_all(db: State, user: User) -> List<OpenPermit> {

@@ -5,6 +5,7 @@ import ./account { joined, signed_in }
 import ./main { play }
 import ./people { id_of, invited }
 import ./register { terms_for }
+import ./reports { report_years }
 
 // This fails if a user can see or change what's another's, or use what's only for staff. It finds
 // each export by itself.
@@ -46,7 +47,8 @@ fn set_up_users(name: Str) -> Customer {
   ((clerk, _), (leaver, leaver_id)) =
     (invited("clerk-{name}", :officer), invited("left-{name}", :officer))
   terms = register.Terms { ..terms_for(id_of(admin, name), number: name), place: "{name} farm" }
-  _ = admin.send(Server.register.add(terms))
+  permit_id = admin.send(Server.register.add(terms))
+  report_years(user, permit_id, 2024, [300, 400])
   Customer {
     people: [user],
     staff: [copy admin, copy clerk],  // They may see every user's data.

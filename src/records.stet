@@ -1,5 +1,6 @@
 // The rows that the server saves. A form shows the message that follows each `where`.
 import ../share/units { Volume, Year }
+import ../share/years { Note }
 
 pub type Name = Text
   where not it.is_blank() and it.char_count() <= 100, "Enter a name of up to 100 characters."
@@ -17,3 +18,5 @@ pub data Permit {
   volume: YearlyVolume,
   first_year: Year,  // The ledger counts years from this one on.
 }
+
+pub data SavedReport { used: Volume, note: Note = "" }

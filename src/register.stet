@@ -1,10 +1,10 @@
 // What officers do to the register of permits.
 import calls
-import time
 import unicode
 import server/backend { Staff, Tx }
 import ../share/units { Year }
 import ./access
+import ./ledger
 import ./records { Name, Permit, PermitNumber, YearlyVolume }
 import ./state { State }
 
@@ -40,7 +40,7 @@ fn checked_permit(db: State, tx: Tx, id: Str, terms: Terms) -> Permit {
     fail calls.invalid("Choose a holder who has an account.", field: "holder_id")
   }
 
-  if terms.first_year > time.date(tx.now).year {
+  if terms.first_year > ledger.year_at(tx.now) {
     fail calls.invalid("That year hasn't begun yet.", field: "first_year")
   }
 

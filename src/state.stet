@@ -1,15 +1,21 @@
 // What the server saves, and the rules that every change has to follow. Rows are held in memory,
 // and each change is synced to a log on disk before the reply is sent.
+import time
 import unicode
 import server/members
+import server/private_rows { Private }
 import server/saved_state
 import server/store
-import ./records { Name, Permit }
+import ./records { Name, Permit, SavedReport }
 import ./roles { Role }
 
 pub type State {
   pub names: store.Table<Text, Name> = store.Table(),  // by account id
   pub permits: store.Table<Text, Permit, store.InMemory, PermitIndexes> = store.Table(),  // by id
+
+  // These are keyed by a permit's id and a year. Each row's owner is that permit and not its
+  // holder, so the rows go with a permit that changes hands.
+  pub reports: store.Table<(Text, Int), Private<SavedReport>> = store.Table(),
 }
 
 pub State is store.Tables
@@ -42,7 +48,7 @@ pub State is saved_state.Stored {
   // This runs after every change, whichever mutation, job or sign-up made it. If a rule is broken,
   // nothing is saved. Each `proved require` shows that no mutation can break its rule.
   fn rules(before: State, after: State, edit tx: saved_state.Tx) {
-    State { names, permits } = after
+    State { names, permits, reports } = after
     is_officer = tx.role >= Role.officer.rank()
 
     only_own_name = names.all_changes(before.names, (member_id, _, _) => member_id == tx.user_id)
@@ -55,11 +61,23 @@ pub State is saved_state.Stored {
     kept_permits =
       tx.keeps_rule("only an officer changes a permit, and never their own", by_another_officer)
     proved require kept_permits
+
+    by_holder = reports.all_changes(before.reports, ((id, _), _, _) => {
+      before.permits.get(id)?.holder_id == tx.user_id
+    })
+
+    kept_reports = tx.keeps_rule("only its holder reports on a permit", by_holder)
+    proved require kept_reports
+
+    this_year = time.date(tx.now).year
+    has_begun = reports.all_changes(before.reports, ((_, year), _, _) => year <= this_year)
+    kept_has_begun = tx.keeps_rule("nothing is saved for a year that hasn't begun", has_begun)
+    proved require kept_has_begun
   }
 
   // These run after every change too, and a new release tests them on the rows that it starts with.
   fn invariants(before: State, after: State, edit checks: saved_state.Checks) {
-    State { names, permits } = after
+    State { names, permits, reports } = after
 
     holders_exist = permits.all_new_values(
       before.permits,
@@ -71,5 +89,15 @@ pub State is saved_state.Stored {
       })
 
     checks.guard_rule("every permit's holder has an account", holders_exist)
+
+    in_permits_years =
+      reports.all_changes(before.reports, (key, _, row) => after.has_year(key, row))
+    checks.guard_rule("a row belongs to one of its permit's years", in_permits_years)
   }
+}
+
+fn State.has_year<T>(self, key: (Text, Int), row: Private<T>?) -> Bool {
+  (id, year) = key
+  owner = row?.owner else return true
+  owner == id and @permits.get(id) is some(permit) and year >= permit.first_year
 }

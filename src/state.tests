@@ -46,3 +46,21 @@ test "every permit's holder has an account" {
   expect broken_rule("olga", db => db.names.remove("ann")) == rule
   expect broken_rule("olga", db => db.permits.put("anns", permit_of("nobody"))) == rule
 }
+
+fn report(edit db: State, id: Str, year: Int) {
+  db.reports.put((id, year), Private(id, SavedReport { used: 5 }))
+}
+
+test "only its holder reports on a permit" {
+  expect broken_rule("ann", db => report(edit db, "anns", 2026)) is none
+  expect broken_rule(each("bo", "olga"), db => report(edit db, "anns", 2026))
+    == "only its holder reports on a permit"
+}
+
+test "a report is for one of the permit's years so far" {
+  expect broken_rule("ann", db => report(edit db, "anns", each(2020, 2027))) is none
+  expect broken_rule("ann", db => report(edit db, "anns", 2028))
+    == "nothing is saved for a year that hasn't begun"
+  expect broken_rule("ann", db => report(edit db, "anns", 2019))
+    == "a row belongs to one of its permit's years"
+}

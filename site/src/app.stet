@@ -5,6 +5,7 @@ import site
 import ./layout { Doorway }
 import ./account_screen
 import ./people_screen
+import ./permit_screen
 import ./permits_screen
 import ./reset_screens
 import ./sign_in { SignInForm }

@@ -1,5 +1,6 @@
 // The form in which an officer enters a permit.
 import editing { Draft }
+import router
 import text_search
 import widgets/combobox { Combobox, Option, SelectField }
 import widgets/dialog
@@ -15,8 +16,8 @@ pub view NewPermitDialog(on.close) {
       edits={edit @draft}
       key={1}
       on.submit={
-        _ = await Server.register.add(form)
-        on.close()
+        id = await Server.register.add(form)
+        router.push("/permits/{id}")
       }
     >
       <h2>"New permit"</h2>

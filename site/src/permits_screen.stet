@@ -25,5 +25,12 @@ view PermitsScreen() at "/" in Shell {
     }
   </header>
   if @is_adding { <NewPermitDialog on.close={@is_adding = false}/> }
-  <DataTable table={@table} label="Permits" empty="No permits yet"/>
+  <DataTable table={@table} label="Permits" empty="No permits yet">
+    view cell(row, field) {
+      match field {
+        "number" => <a class="row-link" href="/permits/{row.id}">{row.number}</a>
+        else => "{@table.cell_text(row, field)}"
+      }
+    }
+  </DataTable>
 }

@@ -1,0 +1,49 @@
+// The form in which a holder reports a year's use.
+import editing { Draft }
+import widgets/dialog
+import widgets/toasts
+import ../../share/years { YearRecord }
+import ../../src/permits { Details }
+import ../../src/reports
+import ./layout { Field }
+import ./volumes { acre_feet }
+
+pub view ReportDialog(permit: Details, record: YearRecord, on.close) {
+  var draft = Draft.of(record.report)
+  live year = record.year
+  live volume = permit.summary.volume
+
+  <dialog.Dialog aria-label="Report use" on.close={on.close()}>
+    <form
+      edits={edit @draft}
+      key={@year}
+      on.submit={
+        await Server.reports.save(permit.summary.id, @year, form)
+        toasts.show("Your report for {@year} is saved.", kind: :success)
+        on.close()
+      }
+    >
+      <h2>"Water used in {@year}"</h2>
+      if @year == permit.years.current.year {
+        <p class="muted">"Enter the total so far. You can update it as the year goes on."</p>
+      }
+      <Field
+        label="Acre-feet used"
+        inputmode="decimal"
+        value={edit @draft.used}
+        required
+        autofocus
+      />
+      if @draft.used.value() is some(used) and used > @volume {
+        <p class="alert warning">
+          "That's {acre_feet(used - @volume)} more than the permit allows."
+        </p>
+      }
+      <Field label="Note (optional)" value={edit @draft.note}/>
+      <footer>
+        <button type="button" on.click={on.close()}>"Cancel"</button>
+        <button class="primary">"Save report"</button>
+      </footer>
+    </form>
+  </dialog.Dialog>
+}

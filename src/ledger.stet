@@ -1,0 +1,28 @@
+// Gathers a permit's rows into its years.
+import calls
+import time
+import ../share/units { Year }
+import ../share/years { Report, YearRecord, Years }
+import ./access { OpenPermit }
+import ./state { State }
+
+pub fn year_at(now: Moment) -> Year { time.date(now).year }
+
+pub fn years_of(db: State, opened: OpenPermit, now: Moment) -> Years {
+  var past = List<YearRecord>()
+  for year in opened.permit.first_year..year_at(now) { past.push(record_of(db, opened, year)) }
+  Years { past, current: record_of(db, opened, year_at(now)) }
+}
+
+pub fn record_of(db: State, opened: OpenPermit, year: Year) -> YearRecord {
+  report = db.reports.get((opened.id, year)).map(row => opened.read(row))
+  YearRecord { year, report: report.map(saved => Report { used: saved.used, note: saved.note }) }
+}
+
+// Refuses a year that the permit doesn't have.
+pub fn check_year(opened: OpenPermit, year: Year, now: Moment) {
+  if year > year_at(now) { fail calls.invalid("{year} hasn't begun yet.") }
+  if year < opened.permit.first_year {
+    fail calls.invalid("This permit's record begins in {opened.permit.first_year}.")
+  }
+}

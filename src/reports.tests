@@ -1,0 +1,115 @@
+import tasks
+import test_tabs { css }
+import server/scenarios { TestClient, kill, start, wait }
+import ../share/units { Volume }
+import ./account { signed_in }
+import ./main { play }
+import ./people { invited }
+import ./permits
+import ./register { add_permit }
+
+with scenarios
+
+fn first_report(permit_id: Str, year: Year, used: Volume) -> calls.ExportCall<Report?> {
+  Server.reports.save(permit_id, year, Edit<Report?>.of(none, Report { used }))
+}
+
+// Reports one amount for each year, starting at `first_year`.
+pub fn report_years(holder: TestClient, permit_id: Str, first_year: Year, amounts: [Volume]) {
+  for i, used in amounts {
+    _ = holder.send(first_report(permit_id, first_year + i, used))
+  }
+}
+
+// Ann holds a permit for 1,000 acre-feet, and has reported these amounts from its first year on.
+pub fn anns_permit(first_year: Year, amounts: [Volume]) -> (TestClient, Text) {
+  (ann, ann_id) = invited("ann")
+  id = add_permit(ann_id, first_year: first_year)
+  report_years(ann, id, first_year, amounts)
+  (ann, id)
+}
+
+fn used_in(client: TestClient, permit_id: Str, year: Year) -> Volume? {
+  client.send(Server.permits.one(permit_id)).years.find(year)?.report?.used
+}
+
+test "a holder reports this year, fills in a late year and corrects another" with test_tabs {
+  play(() => {
+    tab = anns_permit(2024, [300, 0]).0.open_tab("/")
+    tab.click("A-1")
+    tab.click("Report 2027 use")
+    tab.type("Acre-feet used", "-5")
+    tab.click("Save report")
+    expect tab.is_visible("Enter a volume from 0 to 1,000,000,000 acre-feet.")
+    tab.type("Acre-feet used", "12.75")
+    tab.click("Save report")
+    expect tab.texts(css(".years td:nth-child(2)")) == ["12.75", "No report", "0", "300"]
+
+    tab.click("Report 2026")
+    tab.type("Acre-feet used", "1200")
+    expect tab.is_visible("That's 200 acre-feet more than the permit allows.")
+    tab.click("Save report")
+    tab.click("Change 2024")
+    expect tab.value("Acre-feet used") is "300" | "300.00"
+    tab.type("Acre-feet used", "310")
+    tab.type("Note (optional)", "Meter was misread")
+    tab.click("Save report")
+    expect tab.texts(css(".years td:nth-child(2)"))
+      == ["12.75", "Over the permit 1,200", "0", "310"]
+    expect tab.is_visible("Meter was misread")
+  })
+}
+
+test "only its holder reports on a permit, and a stranger can't tell that it exists"
+    with test_tabs {
+  play(() => {
+    ((ann, id), (bo, _), admin) = (anns_permit(2020, []), invited("bo"), signed_in("admin"))
+    hidden = "There's no such permit, or it isn't yours."
+    expect bo.send(first_report(id, 2026, 5)) fails e and e.message == hidden
+    expect bo.send(Server.permits.one("no-such-id")) fails e and e.message == hidden
+    expect bo.open_tab("/permits/{id}").is_visible(hidden)
+
+    office = admin.open_tab("/permits/{id}")
+    expect office.is_visible("Hill Farm") and not office.is_visible("Report 2026")
+    expect admin.send(first_report(id, 2026, 5)) fails e
+      and e.message == "Only the permit's holder can do that."
+    expect used_in(ann, id, 2026) is none
+  })
+}
+
+test "a report is refused for a year that the permit doesn't have" {
+  play(() => {
+    (ann, id) = anns_permit(2020, [])
+    expect ann.send(first_report(id, 2028, 5)) fails e and e.message == "2028 hasn't begun yet."
+    expect ann.send(first_report(id, 2019, 5)) fails e
+      and e.message == "This permit's record begins in 2020."
+  })
+}
+
+test "of several first reports that are sent at once, one is saved and the rest are refused" {
+  play(() => {
+    simulate(only: [], () => {
+      (ann, id) = anns_permit(2020, [])
+      amounts: [Volume] = [100, 200, 300]
+      replies = tasks.map_index(3, i => ann.post_call(first_report(id, 2026, amounts[i])))
+      expect replies.count(reply => reply.status() == 200) == 1
+      expect used_in(ann, id, 2026) == amounts[replies.find_where(it => it.status() == 200) else 0]
+    })
+  })
+}
+
+test "a report survives a lost reply and a restart" with test_tabs {
+  play(() => {
+    (ann, id) = anns_permit(2020, [])
+    tab = ann.open_tab("/permits/{id}")
+    tab.click("Report 2026")
+    tab.type("Acre-feet used", "400")
+    tab.set_network(each(:lost_request(1), :lost_reply(1)))
+    tab.click("Save report")
+    wait(45s)
+    expect not tab.is_visible("Save report") and tab.is_visible("400")
+    kill()
+    start([])
+    expect used_in(ann, id, 2026) == 400
+  })
+}
