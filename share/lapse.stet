@@ -18,6 +18,12 @@ pub data Standing {
   still_needed: Volume?,
 }
 
+pub type Status = lapsing | at_risk | safe
+
+pub fn Standing.status(self) -> Status {
+  if @lapsing > 0 { :lapsing } else if @at_risk > 0 { :at_risk } else { :safe }
+}
+
 // ## The law, as it's worded
 
 // The count of unused years for the water up to `level`. A year that reaches it resets the count,
@@ -83,6 +89,21 @@ fn kept(volume: Volume, years: [YearOfUse], count: Size) -> Volume {
   earlier = years[..years.size - 1]
   if latest.is_excused { return kept(volume, earlier, count) }
   max(min(latest.used, volume), kept(volume, earlier, count - 1))
+}
+
+// How many counted years it has been since the whole permit was used.
+pub fn years_since_full_use(volume: Volume, years: [YearOfUse]) -> Size {
+  claim result == unused_years(years, volume)
+
+  var count = 0
+  for i, year in years {
+    invariant 0 <= count <= i and count == unused_years(years[..i], volume)
+
+    if year.is_excused { continue }
+    count = if year.used >= volume { 0 } else { count + 1 }
+  }
+
+  count
 }
 
 // ## What a holder relies on

@@ -1,4 +1,6 @@
 // What's known about each year of a permit.
+import ./lapse
+import ./lapse { Standing, YearOfUse, years_to_lapse }
 import ./units { Volume, Year }
 
 pub type Note = Text where it.char_count() <= 500, "Keep the note to 500 characters."
@@ -13,6 +15,28 @@ pub data Years { past: List<YearRecord>, current: YearRecord }
 
 pub fn YearRecord.used(self) -> Volume { @report?.used else 0 }
 
+fn YearRecord.of_use(self) -> YearOfUse { YearOfUse { year: @year, used: @used() } }
+
 pub fn Years.all(self) -> List<YearRecord> { @past + [@current] }
 
 pub fn Years.find(self, year: Year) -> YearRecord? { @all().first_where(it => it.year == year) }
+
+pub fn Years.standing(self, volume: Volume) -> Standing {
+  lapse.standing(volume, @past.map(it => it.of_use()), @current.of_use())
+}
+
+// The last five counted years that have ended, or as many as there have been.
+pub fn Years.last_counted(self) -> List<YearRecord> {
+  counted = @past.filter(it => not it.of_use().is_excused)
+  counted[max(0, counted.size - years_to_lapse)..]
+}
+
+// The years whose missing report may be making the permit look less used than it is.
+pub fn Years.unreported(self) -> List<Year> {
+  @last_counted().filter(it => it.report is none).map(it => it.year)
+}
+
+// For a permit that's all safe, the last year in which full use would keep it so.
+pub fn Years.deadline(self, volume: Volume) -> Int {
+  @current.year + years_to_lapse - lapse.years_since_full_use(volume, @all().map(it => it.of_use()))
+}

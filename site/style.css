@@ -3,11 +3,32 @@
 /* The build works out the page's colors from this one. */
 @palette { color: #14658f; gray: warm }
 
-:root { --font-heading: "Iowan Old Style", Charter, Georgia, serif }
+:root {
+  --font-heading: "Iowan Old Style", Charter, Georgia, serif;
+  --water: light-dark(#1f7bab, #4aa8d8);
+  --dry: light-dark(#c4512b, #e8825c);
+  --caution: light-dark(#e3a52b, #e8b64c);
+}
 
 .me { display: flex; align-items: center; gap: .5rem; color: inherit; text-decoration: none }
 .field-pairs { display: grid; grid-template-columns: repeat(auto-fit, minmax(13rem, 1fr)); gap: 1rem }
 .small-form { max-width: 26rem }
+
+/* Safe water is blue and lapsing water is the color of clay. What's at risk is striped. */
+.safe { --fill: var(--water) }
+.lapsing { --fill: var(--dry) }
+.at-risk { --fill: repeating-linear-gradient(135deg, var(--caution) 0 5px, var(--water) 5px 8px) }
+.split-bar { display: flex; height: .9rem; overflow: hidden; border-radius: 99px }
+.split-bar > i { background: var(--fill) }
+.key { display: inline-block; width: .75rem; height: .75rem; margin-inline-end: .4rem; border-radius: 3px; background: var(--fill); vertical-align: -1px }
+
+.figures { display: flex; flex-wrap: wrap; gap: .75rem 2.5rem }
+.figures dt { color: var(--muted-foreground); font-size: .875rem }
+.figures dd { margin: 0; font-size: 1.4rem; font-weight: 600; font-variant-numeric: tabular-nums }
+.figures small { color: var(--muted-foreground); font-size: .8rem; font-weight: 400 }
+
+.verdict h2 { font-size: 1.6rem }
+.reasons { max-width: 48rem; color: var(--muted-foreground) }
 
 /* The screens that need no account. */
 .doorway { display: grid; grid-template-columns: 1fr 1fr; min-height: 100dvh }

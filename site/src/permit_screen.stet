@@ -3,6 +3,7 @@ import ../../share/units { Year }
 import ../../src/permits
 import ./layout { Shell }
 import ./report_dialog { ReportDialog }
+import ./standing_views { Verdict }
 import ./volumes { acre_feet }
 import ./years_table { YearsTable }
 
@@ -24,6 +25,7 @@ view PermitScreen(id: Text) at "/permits/{id}" in Shell {
       <button class="primary" on.click={@reporting = @this_year}>"Report {@this_year} use"</button>
     }
   </header>
+  <Verdict volume={@summary.volume} years={@permit.years}/>
   <section>
     <h2>"Year by year"</h2>
     <YearsTable permit={@permit} on.report={@reporting = value}/>

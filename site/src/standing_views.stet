@@ -1,0 +1,67 @@
+// The ways in which a permit's standing is drawn.
+import locale
+import ../../share/lapse { Standing, Status }
+import ../../share/units { AcreFeet, Volume, Year }
+import ../../share/years { Years }
+import ./advice
+import ./volumes { figure, percent_of }
+
+// What a holder most needs to know, at the top of the permit's screen.
+pub view Verdict(volume: Volume, years: Years) {
+  live standing = years.standing(volume)
+  live current = years.current
+
+  <div class="card stack verdict">
+    <div class="row"><StatusBadge status={@standing.status()}/></div>
+    <h2>{advice.headline(@standing, @current.year, @current.used())}</h2>
+    <p class="reasons">{advice.reasons(volume, years).join(" ")}</p>
+    <SplitBar standing={@standing}/>
+    <dl class="figures">
+      <Figure label="Safe" key_class="safe" volume={@standing.safe}/>
+      if @standing.at_risk > 0 {
+        <Figure label="Of that, at risk" key_class="at-risk" volume={@standing.at_risk}/>
+      }
+      <Figure label="Lapsing" key_class="lapsing" volume={@standing.lapsing}/>
+      <Figure label="Whole permit" volume={volume}/>
+      <Figure label="Used in {@current.year}" volume={@current.used()}/>
+    </dl>
+    <MissingReports years={years.unreported()}/>
+  </div>
+}
+
+pub view Figure(label: Str, volume: AcreFeet, key_class: Literal? = none) {
+  <div>
+    <dt>
+      if key_class is some(name) { <i class="key {name}"></i> }
+      {label}
+    </dt>
+    <dd>{figure(volume)} <small>" ac-ft"</small></dd>
+  </div>
+}
+
+// The figures are always beside this, so a screen reader can skip it.
+pub view SplitBar(standing: Standing) {
+  live whole = standing.safe + standing.lapsing
+
+  <div class="split-bar" aria-hidden="true">
+    <i class="safe" style.width="{percent_of(standing.safe - standing.at_risk, @whole)}%"></i>
+    <i class="at-risk" style.width="{percent_of(standing.at_risk, @whole)}%"></i>
+    <i class="lapsing" style.width="{percent_of(standing.lapsing, @whole)}%"></i>
+  </div>
+}
+
+pub view StatusBadge(status: Status) {
+  match status {
+    :lapsing => <span class="badge danger">"Lapsing"</span>
+    :at_risk => <span class="badge warning">"At risk"</span>
+    :safe => <span class="badge success">"Safe"</span>
+  }
+}
+
+pub view MissingReports(years: List<Year>) {
+  if not years.is_empty() {
+    <p class="alert warning">
+      "There's no report for {locale.list(years.map(year => "{year}"), :disjunction)}. That counts as no use until one is made."
+    </p>
+  }
+}
