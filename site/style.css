@@ -27,6 +27,16 @@
 .figures dd { margin: 0; font-size: 1.4rem; font-weight: 600; font-variant-numeric: tabular-nums }
 .figures small { color: var(--muted-foreground); font-size: .8rem; font-weight: 400 }
 
+.permit-cards { display: grid; grid-template-columns: repeat(auto-fill, minmax(min(26rem, 100%), 1fr)); gap: 1.25rem; align-items: start }
+.permit-card { position: relative }
+.permit-card:hover { border-color: var(--water) }
+.permit-card header { flex-wrap: nowrap; align-items: start }
+.permit-card h2 a { color: inherit; text-decoration: none }
+/* The link covers its whole card. */
+.permit-card h2 a::after { content: ""; position: absolute; inset: 0 }
+.advice { font-weight: 500 }
+.below { display: block; color: var(--muted-foreground) }
+
 .verdict h2 { font-size: 1.6rem }
 .reasons { max-width: 48rem; color: var(--muted-foreground) }
 

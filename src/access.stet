@@ -39,7 +39,8 @@ pub fn open_as_holder(db: State, user: User, tx: Tx, id: Str) -> OpenPermit {
   opened
 }
 
-pub fn OpenPermit.may_report(self, user: User) -> Bool { @permit.holder_id == user.id }
+pub fn OpenPermit.is_held_by(self, user: User) -> Bool { @permit.holder_id == user.id }
+pub fn OpenPermit.may_report(self, user: User) -> Bool { @is_held_by(user) }
 
 // Every permit for an officer, and their own for a holder.
 pub fn open_all(db: State, user: User) -> List<OpenPermit> {

@@ -1,7 +1,8 @@
 // What people read: the list of permits, and each one in full.
 import fields
 import server/backend { Now, User }
-import ../share/units { Volume }
+import ../share/lapse { Standing, Status }
+import ../share/units { Volume, Year }
 import ../share/years { Years }
 import ./access
 import ./access { OpenPermit }
@@ -16,27 +17,33 @@ pub data Summary {
   place: Text,
   source: Text,
   volume: Volume,
+  is_own: Bool,
+  year: Year,    // This year, by the server's clock.
+  used: Volume,  // What has been reported for it so far.
+  standing: Standing,
+  status: Status,
+  unreported: List<Year>,
+  lacks_reports: Bool,
 }
 
 pub Summary is fields.Fields
 
 pub data Details { summary: Summary, years: Years, may_report: Bool }
 
-export query list(user: User, db: State) -> List<Summary> {
-  access.open_all(db, user).map(opened => summary(db, opened))
+export query list(user: User, db: State, now: Now) -> List<Summary> {
+  access.open_all(db, user)
+    .map(opened => { summary(db, user, opened, ledger.years_of(db, opened, now)) })
 }
 
 export query one(user: User, db: State, now: Now, id: Text) -> Details {
   opened = access.open(db, user, id)
-  Details {
-    summary: summary(db, opened),
-    years: ledger.years_of(db, opened, now),
-    may_report: opened.may_report(user),
-  }
+  years = ledger.years_of(db, opened, now)
+  Details { summary: summary(db, user, opened, years), years, may_report: opened.may_report(user) }
 }
 
-fn summary(db: State, opened: OpenPermit) -> Summary {
+fn summary(db: State, user: User, opened: OpenPermit, years: Years) -> Summary {
   permit = opened.permit
+  (standing, unreported) = (years.standing(permit.volume), years.unreported())
   Summary {
     id: opened.id,
     number: permit.number,
@@ -44,5 +51,12 @@ fn summary(db: State, opened: OpenPermit) -> Summary {
     place: permit.place,
     source: permit.source,
     volume: permit.volume,
+    is_own: opened.is_held_by(user),
+    year: years.current.year,
+    used: years.current.used(),
+    standing,
+    status: standing.status(),
+    unreported,
+    lacks_reports: not unreported.is_empty(),
   }
 }

@@ -1,7 +1,9 @@
 import test_tabs { BrowserTab, css, open_tab }
-import server/scenarios { anonymous, move_clock }
+import server/scenarios { TestClient, anonymous, move_clock, wait }
 import ./account { join_by_form, signed_in }
 import ./main { play }
+import ./people { invited }
+import ./register { Terms, add_permit, terms_for }
 import ./reports { anns_permit, report_years }
 
 with scenarios
@@ -80,5 +82,48 @@ test "what was at risk is lapsing once the year has turned" {
     move_clock(48h)
     years = signed_in("ann").send(Server.permits.one(id)).years
     expect years.current.year == 2028 and years.standing(1000).lapsing == 500
+  })
+}
+
+// ## The lists
+
+// Ann holds A-1, which is safe, and A-2, which is lapsing. Bo holds B-1, which is at risk.
+pub fn three_permits() -> (TestClient, TestClient) {
+  ((ann, ann_id), (bo, bo_id), admin) = (invited("ann"), invited("bo"), signed_in("admin"))
+  report_years(ann, add_permit(ann_id, number: "A-1", first_year: 2026), 2026, [1000])
+  report_years(ann, add_permit(ann_id, number: "A-2"), 2022, [800, 300, 500, 0, 410, 20])
+  terms = Terms { ..terms_for(bo_id, number: "B-1"), source: "Tam River", volume: 50.5 }
+  report_years(bo, admin.send(Server.register.add(terms)), 2022, [60, 40])
+  (ann, bo)
+}
+
+test "a holder has a card for each of their permits, with the most urgent first" with test_tabs {
+  play(() => {
+    tab = three_permits().0.open_tab("/")
+    expect tab.texts(css(".permit-card hgroup p"))
+      == ["Permit A-2 · Elk Creek", "Permit A-1 · Elk Creek"]
+    expect tab.texts(css(".permit-card .badge")) == ["Lapsing", "Safe"]
+    expect figures_in(tab, ".permit-card") == ["800", "300", "200", "1,000", "0"]
+    expect tab.texts(css(".advice")) == [
+      "Use 980 acre-feet more in 2027 to keep the whole permit.",
+      "The whole permit is safe through 2027.",
+    ]
+  })
+}
+
+test "the register has every permit, and its totals follow the search" with test_tabs {
+  play(() => {
+    _ = three_permits()
+    tab = signed_in("admin").open_tab("/")
+    cells = tab.texts(css(".register td:not(:first-child)"))
+    expect tab.texts(css(".register .row-link")) == ["A-2", "A-1", "B-1"]
+    expect cells[..8] == ["ann", "Elk Creek", "Lapsing", "1,000", "800", "200", "300", "All in"]
+    expect cells[16..] == ["bo", "Tam River", "At risk", "50.5", "50.5", "0", "10.5", "3 missing"]
+    expect figures_in(tab, ".totals") == ["2,050.5", "1,850.5", "310.5", "200"]
+
+    tab.type("Search", "elk")
+    wait(1s)
+    expect tab.is_visible("2 of 3 permits")
+    expect figures_in(tab, ".totals") == ["2,000", "1,800", "300", "200"]
   })
 }

@@ -36,7 +36,7 @@ fn used_in(client: TestClient, permit_id: Str, year: Year) -> Volume? {
 test "a holder reports this year, fills in a late year and corrects another" with test_tabs {
   play(() => {
     tab = anns_permit(2024, [300, 0]).0.open_tab("/")
-    tab.click("A-1")
+    tab.click("Hill Farm")
     tab.click("Report 2027 use")
     tab.type("Acre-feet used", "-5")
     tab.click("Save report")

@@ -1,36 +1,69 @@
-// The first screen, which lists the permits that this person may see.
-import extra/data_table { DataTable }
-import ../../src/permits
+// The first screen. A holder gets a card for each of their permits, and an officer the register.
+import icons { Icon }
+import ../../src/account
+import ../../src/permits { Summary }
+import ./advice
 import ./layout { Shell }
 import ./permit_form { NewPermitDialog }
-import ../../src/account
+import ./register_table { RegisterTable }
+import ./standing_views { Figure, MissingReports, SplitBar, StatusBadge }
 
 view PermitsScreen() at "/" in Shell {
   live summaries = await Server.permits.list()
   live is_officer = await Server.account.is_officer()
+  live own =
+    @summaries.filter(summary => summary.is_own).sorted_by(it => (Int(it.status), it.number[..]))
   var is_adding = false
-  live columns = [
-    data_table.column("number", "Permit"),
-    data_table.column("holder", "Holder"),
-    data_table.column("source", "Source", filter: true),
-    data_table.column("volume", "Volume"),
-  ]
-  live table = data_table.table(@summaries, row => row.id, @columns, default_sort: "number")
 
   <title>"Permits"</title>
-  <header>
-    <h1>"Permits"</h1>
-    if @is_officer {
+  if @is_officer {
+    <header>
+      <hgroup>
+        <h1>"Register of permits"</h1>
+        <p>"Volumes are in acre-feet a year."</p>
+      </hgroup>
       <button class="primary" on.click={@is_adding = true}>"New permit"</button>
-    }
-  </header>
+    </header>
+    <RegisterTable summaries={@summaries}/>
+    if not @own.is_empty() { <h2>"Your own permits"</h2> }
+  } else {
+    <h1>"Your permits"</h1>
+    if @own.is_empty() { <NoPermits/> }
+  }
+  <div class="permit-cards">
+    for summary in @own { <PermitCard summary={summary}/> }
+  </div>
   if @is_adding { <NewPermitDialog on.close={@is_adding = false}/> }
-  <DataTable table={@table} label="Permits" empty="No permits yet">
-    view cell(row, field) {
-      match field {
-        "number" => <a class="row-link" href="/permits/{row.id}">{row.number}</a>
-        else => "{@table.cell_text(row, field)}"
+}
+
+view NoPermits() {
+  <div class="empty">
+    <Icon name={icons.droplets}/>
+    <h2>"No permits yet"</h2>
+    <p>"Yours will be here once an officer of the river authority has entered it."</p>
+  </div>
+}
+
+view PermitCard(summary: Summary) {
+  live standing = summary.standing
+
+  <article class="card stack permit-card">
+    <header class="row">
+      <hgroup>
+        <h2><a href="/permits/{summary.id}">{summary.place}</a></h2>
+        <p>"Permit {summary.number} · {summary.source}"</p>
+      </hgroup>
+      <span class="end"><StatusBadge status={summary.status}/></span>
+    </header>
+    <SplitBar safe={@standing.safe} at_risk={@standing.at_risk} lapsing={@standing.lapsing}/>
+    <dl class="figures">
+      <Figure label="Safe" key_class="safe" volume={@standing.safe}/>
+      if @standing.at_risk > 0 {
+        <Figure label="Of that, at risk" key_class="at-risk" volume={@standing.at_risk}/>
       }
-    }
-  </DataTable>
+      <Figure label="Lapsing" key_class="lapsing" volume={@standing.lapsing}/>
+    </dl>
+    <p class="advice">{advice.headline(@standing, summary.year, summary.used)}</p>
+    <MissingReports years={summary.unreported}/>
+  </article>
 }

@@ -1,6 +1,6 @@
 // The ways in which a permit's standing is drawn.
 import locale
-import ../../share/lapse { Standing, Status }
+import ../../share/lapse { Status }
 import ../../share/units { AcreFeet, Volume, Year }
 import ../../share/years { Years }
 import ./advice
@@ -15,7 +15,7 @@ pub view Verdict(volume: Volume, years: Years) {
     <div class="row"><StatusBadge status={@standing.status()}/></div>
     <h2>{advice.headline(@standing, @current.year, @current.used())}</h2>
     <p class="reasons">{advice.reasons(volume, years).join(" ")}</p>
-    <SplitBar standing={@standing}/>
+    <SplitBar safe={@standing.safe} at_risk={@standing.at_risk} lapsing={@standing.lapsing}/>
     <dl class="figures">
       <Figure label="Safe" key_class="safe" volume={@standing.safe}/>
       if @standing.at_risk > 0 {
@@ -40,13 +40,13 @@ pub view Figure(label: Str, volume: AcreFeet, key_class: Literal? = none) {
 }
 
 // The figures are always beside this, so a screen reader can skip it.
-pub view SplitBar(standing: Standing) {
-  live whole = standing.safe + standing.lapsing
+pub view SplitBar(safe: AcreFeet, at_risk: AcreFeet, lapsing: AcreFeet) {
+  live whole = safe + lapsing
 
   <div class="split-bar" aria-hidden="true">
-    <i class="safe" style.width="{percent_of(standing.safe - standing.at_risk, @whole)}%"></i>
-    <i class="at-risk" style.width="{percent_of(standing.at_risk, @whole)}%"></i>
-    <i class="lapsing" style.width="{percent_of(standing.lapsing, @whole)}%"></i>
+    <i class="safe" style.width="{percent_of(safe - at_risk, @whole)}%"></i>
+    <i class="at-risk" style.width="{percent_of(at_risk, @whole)}%"></i>
+    <i class="lapsing" style.width="{percent_of(lapsing, @whole)}%"></i>
   </div>
 }
 

@@ -1,0 +1,90 @@
+// Every permit, for an officer. The totals above the table follow its search and its filters.
+import extra/data_table { DataTable, FilterOption }
+import ../../share/units { Volume }
+import ../../src/permits { Summary }
+import ./standing_views { Figure, SplitBar, StatusBadge }
+import ./volumes { figure }
+
+const statuses = [
+  FilterOption { value: "lapsing", label: "Lapsing" },
+  FilterOption { value: "at_risk", label: "At risk" },
+  FilterOption { value: "safe", label: "Safe" },
+]
+
+const report_states = [
+  FilterOption { value: "true", label: "Missing" },
+  FilterOption { value: "false", label: "All in" },
+]
+
+pub view RegisterTable(summaries: List<Summary>) {
+  live columns = [
+    data_table.column("number", "Permit", also_shows: ["place"]),
+    data_table.column("holder", "Holder"),
+    data_table.column("source", "Source", filter: true),
+    data_table.column("status", "Status", options: statuses),
+    data_table.column("volume", "Volume"),
+    data_table.column("standing.safe", "Safe"),
+    data_table.column("standing.lapsing", "Lapsing"),
+    data_table.column("standing.at_risk", "At risk"),
+    data_table.column("lacks_reports", "Reports", options: report_states),
+  ]
+  live table =
+    data_table.table(summaries, row => row.id, @columns, default_sort: "-standing.lapsing,number")
+
+  if not summaries.is_empty() {
+    <Totals shown={@table.matching_rows()} out_of={summaries.size}/>
+  }
+  <DataTable
+    table={@table}
+    label="Permits"
+    empty="No permits have been entered yet."
+    class="register"
+  >
+    view cell(row, field) { <Cell row={row} field={field}/> }
+  </DataTable>
+}
+
+view Cell(row: Summary, field: Str) {
+  match field {
+    "number" => <div>
+      <a class="row-link" href="/permits/{row.id}">{row.number}</a>
+      <small class="below">{row.place}</small>
+    </div>
+    "holder" => "{row.holder}"
+    "source" => "{row.source}"
+    "status" => <StatusBadge status={row.status}/>
+    "volume" => "{figure(row.volume)}"
+    "standing.safe" => "{figure(row.standing.safe)}"
+    "standing.lapsing" => <Loss volume={row.standing.lapsing}/>
+    "standing.at_risk" => <Loss volume={row.standing.at_risk}/>
+    else => if row.lacks_reports {
+      <span class="warning">"{row.unreported.size} missing"</span>
+    } else {
+      <span class="muted">"All in"</span>
+    }
+  }
+}
+
+view Loss(volume: Volume) {
+  if volume == 0 { <span class="muted">"0"</span> } else { <strong>{figure(volume)}</strong> }
+}
+
+view Totals(shown: List<Summary>, out_of: Int) {
+  live safe = shown.sum(row => row.standing.safe)
+  live lapsing = shown.sum(row => row.standing.lapsing)
+  live at_risk = shown.sum(row => row.standing.at_risk)
+  live count = out_of.with_noun("permit", "permits")
+
+  <div class="card stack totals">
+    <dl class="figures">
+      <Figure
+        label={if shown.size == out_of { @count } else { "{shown.size} of {@count}" }}
+        volume={shown.sum(row => row.volume)}
+      />
+      <Figure label="Safe" key_class="safe" volume={@safe}/>
+      <Figure label="Of that, at risk" key_class="at-risk" volume={@at_risk}/>
+      <Figure label="Lapsing" key_class="lapsing" volume={@lapsing}/>
+    </dl>
+    <SplitBar safe={@safe} at_risk={@at_risk} lapsing={@lapsing}/>
+  </div>
+}
