@@ -79,6 +79,7 @@ pub fn standing(volume: Volume, past: [YearOfUse], this_year: YearOfUse) -> Stan
 // The highest use in the last `count` counted years, up to the permit's volume. If there haven't
 // been that many, none of the permit has gone unused for so long, and it's all kept.
 fn kept(volume: Volume, years: [YearOfUse], count: Size) -> Volume {
+  claim terminates
   claim result <= volume
   claim every level: Volume {
     if 0 < level <= volume { (level > result) == (unused_years(years, level) >= count) }

@@ -20,3 +20,6 @@ pub data Permit {
 }
 
 pub data SavedReport { used: Volume, note: Note = "" }
+
+// `what` is the sentence as it was written then, so it doesn't change when a name does.
+pub data SavedEvent { author_id: Text, at: Moment, what: Text, note: Text }

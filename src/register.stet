@@ -3,7 +3,10 @@ import calls
 import unicode
 import server/backend { Staff, Tx }
 import ../share/units { Year }
+import ../share/volumes { acre_feet }
 import ./access
+import ./account
+import ./history
 import ./ledger
 import ./records { Name, Permit, PermitNumber, YearlyVolume }
 import ./state { State }
@@ -30,6 +33,9 @@ export mutation add(_: Staff, edit db: State, edit tx: Tx, terms: Terms) -> Text
   id = tx.new_id()
   permit = checked_permit(db, tx, id, terms)
   access.check_may_decide(tx, permit)
+  holder = account.name_of(db, permit.holder_id)
+  grant = "{acre_feet(permit.volume)} a year from {permit.first_year}"
+  history.record(edit db, edit tx, id, "Entered permit {permit.number} for {holder}, with {grant}")
   db.permits.insert(id, permit)
   id
 }

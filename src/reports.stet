@@ -3,8 +3,10 @@ import calls { Edit }
 import server/backend { Tx, User }
 import server/private_rows { Private }
 import ../share/units { Year }
+import ../share/volumes { acre_feet, figure }
 import ../share/years { Report }
 import ./access
+import ./history
 import ./ledger
 import ./records { SavedReport }
 import ./state { State }
@@ -23,10 +25,16 @@ export mutation save(
   ledger.check_year(opened, year, tx.now)
   saved = ledger.record_of(db, opened, year).report
   report = change.over(saved) else fail calls.invalid("Enter how much water was used.")
-  db.reports.put((opened.id, year), Private(opened.id, SavedReport {
-    used: report.used,
-    note: report.note,
-  }))
+  if report == saved { return report }
 
+  row = SavedReport { used: report.used, note: report.note }
+  db.reports.put((opened.id, year), Private(opened.id, row))
+  history.record(edit db, edit tx, opened.id, describe(year, saved, report), note: report.note)
   report
+}
+
+fn describe(year: Year, earlier: Report?, report: Report) -> Text {
+  was = earlier?.used else return "Reported {acre_feet(report.used)} for {year}"
+  if was == report.used { return "Changed the note on the report for {year}" }
+  "Changed the report for {year} from {figure(was)} to {acre_feet(report.used)}"
 }

@@ -50,7 +50,7 @@ test "a holder reports this year, fills in a late year and corrects another" wit
     expect tab.is_visible("That's 200 acre-feet more than the permit allows.")
     tab.click("Save report")
     tab.click("Change 2024")
-    expect tab.value("Acre-feet used") is "300" | "300.00"
+    expect tab.value("Acre-feet used") == "300.00"
     tab.type("Acre-feet used", "310")
     tab.type("Note (optional)", "Meter was misread")
     tab.click("Save report")

@@ -6,7 +6,7 @@ import server/members
 import server/private_rows { Private }
 import server/saved_state
 import server/store
-import ./records { Name, Permit, SavedReport }
+import ./records { Name, Permit, SavedEvent, SavedReport }
 import ./roles { Role }
 
 pub type State {
@@ -16,6 +16,9 @@ pub type State {
   // These are keyed by a permit's id and a year. Each row's owner is that permit and not its
   // holder, so the rows go with a permit that changes hands.
   pub reports: store.Table<(Text, Int), Private<SavedReport>> = store.Table(),
+
+  // By a permit's id and the event's, and owned in the same way.
+  pub history: store.Table<(Text, Text), Private<SavedEvent>> = store.Table(),
 }
 
 pub State is store.Tables
@@ -48,7 +51,7 @@ pub State is saved_state.Stored {
   // This runs after every change, whichever mutation, job or sign-up made it. If a rule is broken,
   // nothing is saved. Each `proved require` shows that no mutation can break its rule.
   fn rules(before: State, after: State, edit tx: saved_state.Tx) {
-    State { names, permits, reports } = after
+    State { names, permits, reports, history } = after
     is_officer = tx.role >= Role.officer.rank()
 
     only_own_name = names.all_changes(before.names, (member_id, _, _) => member_id == tx.user_id)
@@ -73,11 +76,20 @@ pub State is saved_state.Stored {
     has_begun = reports.all_changes(before.reports, ((_, year), _, _) => year <= this_year)
     kept_has_begun = tx.keeps_rule("nothing is saved for a year that hasn't begun", has_begun)
     proved require kept_has_begun
+
+    is_recorded = permits.all_changes(before.permits, (id, _, _) => after.has_new_event(before, id))
+      and reports.all_changes(before.reports, ((id, _), _, _) => after.has_new_event(before, id))
+    kept_is_recorded = tx.keeps_rule("every change to a permit is in its history", is_recorded)
+    proved require kept_is_recorded
+
+    is_fixed = history.all_old_rows(before.history, _ => false)
+    kept_is_fixed = tx.keeps_rule("the history is never changed", is_fixed)
+    proved require kept_is_fixed
   }
 
   // These run after every change too, and a new release tests them on the rows that it starts with.
   fn invariants(before: State, after: State, edit checks: saved_state.Checks) {
-    State { names, permits, reports } = after
+    State { names, permits, reports, .. } = after
 
     holders_exist = permits.all_new_values(
       before.permits,
@@ -94,6 +106,10 @@ pub State is saved_state.Stored {
       reports.all_changes(before.reports, (key, _, row) => after.has_year(key, row))
     checks.guard_rule("a row belongs to one of its permit's years", in_permits_years)
   }
+}
+
+fn State.has_new_event(self, before: State, permit_id: Str) -> Bool {
+  @history.count_under(permit_id) > before.history.count_under(permit_id)
 }
 
 fn State.has_year<T>(self, key: (Text, Int), row: Private<T>?) -> Bool {

@@ -12,11 +12,25 @@ fn sample_state() -> State {
   for id in ["ann", "bo", "olga", "otto"] { sample.names.insert(id, "Someone") }
   sample.permits.insert("anns", permit_of("ann", number: "A-1"))
   sample.permits.insert("ottos", permit_of("otto", number: "A-2"))
+  record(edit sample, "anns")
   sample
 }
 
-// Returns the name of the rule that stops `user_id` from making this edit in 2027, if any does.
+fn record(edit db: State, permit_id: Str) {
+  event = SavedEvent { author_id: "olga", at: Moment.epoch(), what: "Did something", note: "" }
+  db.history.insert((permit_id, "{db.history.size()}"), Private(permit_id, event))
+}
+
+// As `broken_unrecorded`, for an edit that's recorded in each permit's history.
 fn broken_rule(user_id: Str, make_edit: fn(edit State)) -> Text? {
+  broken_unrecorded(user_id, db => {
+    make_edit(edit db)
+    for permit_id in ["anns", "ottos"] { record(edit db, permit_id) }
+  })
+}
+
+// Returns the name of the rule that stops `user_id` from making this edit in 2027, if any does.
+fn broken_unrecorded(user_id: Str, make_edit: fn(edit State)) -> Text? {
   role = if user_id is "olga" | "otto" { Role.officer } else { Role.holder }
   now = time.parse("2027-03-01T09:00:00Z") else panic("that's a time")
   before = sample_state()
@@ -63,4 +77,12 @@ test "a report is for one of the permit's years so far" {
     == "nothing is saved for a year that hasn't begun"
   expect broken_rule("ann", db => report(edit db, "anns", 2019))
     == "a row belongs to one of its permit's years"
+}
+
+test "every change to a permit is in its history, which is never changed" {
+  rule = "every change to a permit is in its history"
+  expect broken_unrecorded("ann", db => report(edit db, "anns", 2026)) == rule
+  expect broken_unrecorded("olga", db => db.permits.put("anns", permit_of("bo"))) == rule
+  expect broken_unrecorded("olga", db => db.history.remove(("anns", "0")))
+    == "the history is never changed"
 }

@@ -1,8 +1,8 @@
 // Tells a holder, in words, what to do about their permit.
 import ../../share/lapse { Standing }
 import ../../share/units { Volume }
+import ../../share/volumes { acre_feet, figure }
 import ../../share/years { Years }
-import ./volumes { acre_feet, figure }
 
 pub fn headline(standing: Standing, year: Int, used: Volume) -> Text {
   needed = standing.still_needed else return "{year} is excused, so use this year doesn't count."

@@ -1,14 +1,23 @@
 // One permit, for its holder or an officer.
+import widgets/tabs
 import ../../share/units { Year }
+import ../../share/volumes { acre_feet }
+import ../../src/history
 import ../../src/permits
+import ./history_list { HistoryList }
 import ./layout { Shell }
 import ./report_dialog { ReportDialog }
 import ./standing_views { Verdict }
-import ./volumes { acre_feet }
 import ./years_table { YearsTable }
 
-view PermitScreen(id: Text) at "/permits/{id}" in Shell {
+table Tab | label: Str {
+  years   | "Year by year"
+  history | "History"
+}
+
+view PermitScreen(id: Text, edit tab: Tab = :years) at "/permits/{id}" in Shell {
   live permit = await Server.permits.one(id)
+  live events = await Server.history.of_permit(id)
   live summary = @permit.summary
   live this_year = @permit.years.current.year
   var reporting: Year? = none
@@ -26,10 +35,23 @@ view PermitScreen(id: Text) at "/permits/{id}" in Shell {
     }
   </header>
   <Verdict volume={@summary.volume} years={@permit.years}/>
-  <section>
-    <h2>"Year by year"</h2>
-    <YearsTable permit={@permit} on.report={@reporting = value}/>
-  </section>
+  <div class="stack">
+    <tabs.Tabs
+      id="record"
+      aria-label="Record"
+      items={Tab.all}
+      selected={@tab}
+      on.select={@tab = value}
+    >
+      view label(item) { "{item.label}" }
+    </tabs.Tabs>
+    <tabs.Panel id="record">
+      match @tab {
+        :years => <YearsTable permit={@permit} on.report={@reporting = value}/>
+        :history => <HistoryList events={@events}/>
+      }
+    </tabs.Panel>
+  </div>
   if @reporting is some(year) and @permit.years.find(year) is some(record) {
     <ReportDialog permit={@permit} record={record} on.close={@reporting = none}/>
   }

@@ -1,9 +1,9 @@
 // Every permit, for an officer. The totals above the table follow its search and its filters.
 import extra/data_table { DataTable, FilterOption }
 import ../../share/units { Volume }
+import ../../share/volumes { figure }
 import ../../src/permits { Summary }
 import ./standing_views { Figure, SplitBar, StatusBadge }
-import ./volumes { figure }
 
 const statuses = [
   FilterOption { value: "lapsing", label: "Lapsing" },

@@ -2,11 +2,11 @@
 import editing { Draft }
 import widgets/dialog
 import widgets/toasts
+import ../../share/volumes { acre_feet }
 import ../../share/years { YearRecord }
 import ../../src/permits { Details }
 import ../../src/reports
 import ./layout { Field }
-import ./volumes { acre_feet }
 
 pub view ReportDialog(permit: Details, record: YearRecord, on.close) {
   var draft = Draft.of(record.report)

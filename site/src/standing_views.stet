@@ -2,9 +2,9 @@
 import locale
 import ../../share/lapse { Status }
 import ../../share/units { AcreFeet, Volume, Year }
+import ../../share/volumes { figure, percent_of }
 import ../../share/years { Years }
 import ./advice
-import ./volumes { figure, percent_of }
 
 // What a holder most needs to know, at the top of the permit's screen.
 pub view Verdict(volume: Volume, years: Years) {

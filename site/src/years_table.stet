@@ -2,9 +2,9 @@
 import fields
 import extra/data_table
 import ../../share/units { Volume, Year }
+import ../../share/volumes { figure }
 import ../../share/years { YearRecord }
 import ../../src/permits { Details }
-import ./volumes { figure }
 
 data Line { year: Year, used: Volume? }
 

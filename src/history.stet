@@ -1,0 +1,24 @@
+// Each permit's history, which says who did what to it, and when.
+import server/backend { Tx, User }
+import server/private_rows { Private }
+import ./access
+import ./account
+import ./records { SavedEvent }
+import ./state { State }
+
+pub data Event { key id: Text, author: Text, at: Moment, what: Text, note: Text }
+
+// Gives the newest first.
+export query of_permit(user: User, db: State, permit_id: Text) -> List<Event> {
+  opened = access.open(db, user, permit_id)
+  db.history.all().under(opened.id).reversed().map(row => {
+    SavedEvent { author_id, at, what, note } = opened.read(row.value())
+    Event { id: row.key().1, author: account.name_of(db, author_id), at, what, note }
+  })
+}
+
+// `State.rules` refuses any change to a permit that doesn't call this.
+pub fn record(edit db: State, edit tx: Tx, permit_id: Str, what: Str, note: Str = "") {
+  event = SavedEvent { author_id: tx.user_id, at: tx.now, what, note }
+  db.history.insert((permit_id, tx.new_id()), Private(permit_id, event))
+}
