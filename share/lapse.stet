@@ -24,6 +24,10 @@ pub fn Standing.status(self) -> Status {
   if @lapsing > 0 { :lapsing } else if @at_risk > 0 { :at_risk } else { :safe }
 }
 
+pub fn Standing.is_worse_than(self, other: Standing) -> Bool {
+  @lapsing > other.lapsing or @lapsing + @at_risk > other.lapsing + other.at_risk
+}
+
 // ## The law, as it's worded
 
 // The count of unused years for the water up to `level`. A year that reaches it resets the count,

@@ -8,14 +8,25 @@ pub type Note = Text where it.char_count() <= 500, "Keep the note to 500 charact
 // `used` is the year's total, or its total so far.
 pub data Report { used: Volume, note: Note = "" }
 
-pub data YearRecord { key year: Year, report: Report? = none }
+pub type Reason = drought | conservation
+
+pub table Reason.label(self) -> Str {
+  :drought      => "Drought"
+  :conservation => "Approved conservation"
+}
+
+pub data Excuse { reason: Reason, note: Note = "" }
+
+pub data YearRecord { key year: Year, report: Report? = none, excuse: Excuse? = none }
 
 // `past` has every year from the permit's first to the last that has ended, oldest first.
 pub data Years { past: List<YearRecord>, current: YearRecord }
 
 pub fn YearRecord.used(self) -> Volume { @report?.used else 0 }
 
-fn YearRecord.of_use(self) -> YearOfUse { YearOfUse { year: @year, used: @used() } }
+fn YearRecord.of_use(self) -> YearOfUse {
+  YearOfUse { year: @year, used: @used(), is_excused: @excuse is not none }
+}
 
 pub fn Years.all(self) -> List<YearRecord> { @past + [@current] }
 
@@ -25,9 +36,19 @@ pub fn Years.standing(self, volume: Volume) -> Standing {
   lapse.standing(volume, @past.map(it => it.of_use()), @current.of_use())
 }
 
+// What the standing would be if one year were excused, or weren't.
+pub fn Years.standing_if(self, volume: Volume, year: Year, is_excused: Bool) -> Standing {
+  var uses = @all().map(it => it.of_use())
+  for edit it in uses {
+    if it.year == year { it.is_excused = is_excused }
+  }
+
+  lapse.standing(volume, uses[..@past.size], uses[@past.size])
+}
+
 // The last five counted years that have ended, or as many as there have been.
 pub fn Years.last_counted(self) -> List<YearRecord> {
-  counted = @past.filter(it => not it.of_use().is_excused)
+  counted = @past.filter(it => it.excuse is none)
   counted[max(0, counted.size - years_to_lapse)..]
 }
 

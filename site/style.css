@@ -37,6 +37,9 @@
 .advice { font-weight: 500 }
 .below { display: block; color: var(--muted-foreground) }
 
+.effect { padding: .75rem 1rem; border-radius: var(--radius); background: var(--muted) }
+.year-buttons { --gap: .4rem; flex-wrap: nowrap; justify-content: end }
+
 .verdict h2 { font-size: 1.6rem }
 .reasons { max-width: 48rem; color: var(--muted-foreground) }
 

@@ -1,7 +1,7 @@
 // Who may see and do what. Queries and mutations get their permits from these functions, and don't
 // test the user themselves.
 import calls
-import server/backend { Tx, User }
+import server/backend { Staff, Tx, User }
 import server/private_rows { Private, Reader }
 import ./records { Permit }
 import ./roles { Role }
@@ -69,4 +69,14 @@ fn refusal_to_decide(user_id: Str, role: Int, permit: Permit) -> Str? {
 
 pub fn check_may_decide(tx: Tx, permit: Permit) {
   if refusal_to_decide(tx.user_id, tx.role, permit) is some(reason) { fail calls.forbidden(reason) }
+}
+
+pub fn open_to_decide(db: State, staff: Staff, tx: Tx, id: Str) -> OpenPermit {
+  opened = open(db, User.of_staff(staff), id)
+  check_may_decide(tx, opened.permit)
+  opened
+}
+
+pub fn OpenPermit.may_decide(self, user: User) -> Bool {
+  refusal_to_decide(user.id, user.role, @permit) is none
 }

@@ -2,6 +2,7 @@ import server/access_test { Customer }
 import server/scenarios { anonymous }
 import server/two_worlds
 import ./account { joined, signed_in }
+import ./excuses { excuse_year, seen_by }
 import ./main { play }
 import ./people { id_of, invited }
 import ./register { terms_for }
@@ -49,10 +50,12 @@ fn set_up_users(name: Str) -> Customer {
   terms = register.Terms { ..terms_for(id_of(admin, name), number: name), place: "{name} farm" }
   permit_id = admin.send(Server.register.add(terms))
   report_years(user, permit_id, 2024, [300, 400])
+  for year in [2022, 2023] { excuse_year(admin, permit_id, year) }
+  admin.send(Server.excuses.revoke(seen_by(admin, permit_id), 2022, "Not for {name}"))
   Customer {
     people: [user],
     staff: [copy admin, copy clerk],  // They may see every user's data.
-    staff_only: ["/_calls/people/*", "/_calls/register/*"],
+    staff_only: ["/_calls/people/*", "/_calls/register/*", "/_calls/excuses/*"],
     refused: [(signed_out, "/_calls/account/my_name"), (clerk, only_for_admins)],
     leavers: [(leaver, admin.new_call(Server.people.set_disabled(leaver_id, true)))],
   }

@@ -2,11 +2,20 @@
 import server/backend { Tx, User }
 import server/private_rows { Private }
 import ./access
+import ./access { OpenPermit }
 import ./account
 import ./records { SavedEvent }
 import ./state { State }
 
 pub data Event { key id: Text, author: Text, at: Moment, what: Text, note: Text }
+
+// A decision names the version that the officer saw. Every change to a permit adds an event, so
+// this tells if any of its figures may have moved since.
+pub data Version { permit_id: Text, event_count: Int }
+
+pub fn version_of(db: State, opened: OpenPermit) -> Version {
+  Version { permit_id: opened.id, event_count: db.history.count_under(opened.id) }
+}
 
 // Gives the newest first.
 export query of_permit(user: User, db: State, permit_id: Text) -> List<Event> {

@@ -2,7 +2,7 @@
 import calls
 import time
 import ../share/units { Year }
-import ../share/years { Report, YearRecord, Years }
+import ../share/years { Excuse, Report, YearRecord, Years }
 import ./access { OpenPermit }
 import ./state { State }
 
@@ -16,7 +16,12 @@ pub fn years_of(db: State, opened: OpenPermit, now: Moment) -> Years {
 
 pub fn record_of(db: State, opened: OpenPermit, year: Year) -> YearRecord {
   report = db.reports.get((opened.id, year)).map(row => opened.read(row))
-  YearRecord { year, report: report.map(saved => Report { used: saved.used, note: saved.note }) }
+  excuse = db.excuses.get((opened.id, year)).map(row => opened.read(row))
+  YearRecord {
+    year,
+    report: report.map(saved => Report { used: saved.used, note: saved.note }),
+    excuse: excuse.map(saved => Excuse { reason: saved.reason, note: saved.note }),
+  }
 }
 
 // Refuses a year that the permit doesn't have.

@@ -7,6 +7,8 @@ import ../share/years { Years }
 import ./access
 import ./access { OpenPermit }
 import ./account
+import ./history
+import ./history { Version }
 import ./ledger
 import ./state { State }
 
@@ -28,7 +30,13 @@ pub data Summary {
 
 pub Summary is fields.Fields
 
-pub data Details { summary: Summary, years: Years, may_report: Bool }
+pub data Details {
+  summary: Summary,
+  years: Years,
+  version: Version,
+  may_report: Bool,
+  may_decide: Bool,
+}
 
 export query list(user: User, db: State, now: Now) -> List<Summary> {
   access.open_all(db, user)
@@ -38,7 +46,13 @@ export query list(user: User, db: State, now: Now) -> List<Summary> {
 export query one(user: User, db: State, now: Now, id: Text) -> Details {
   opened = access.open(db, user, id)
   years = ledger.years_of(db, opened, now)
-  Details { summary: summary(db, user, opened, years), years, may_report: opened.may_report(user) }
+  Details {
+    summary: summary(db, user, opened, years),
+    years,
+    version: history.version_of(db, opened),
+    may_report: opened.may_report(user),
+    may_decide: opened.may_decide(user),
+  }
 }
 
 fn summary(db: State, user: User, opened: OpenPermit, years: Years) -> Summary {

@@ -1,6 +1,6 @@
 // The rows that the server saves. A form shows the message that follows each `where`.
 import ../share/units { Volume, Year }
-import ../share/years { Note }
+import ../share/years { Note, Reason }
 
 pub type Name = Text
   where not it.is_blank() and it.char_count() <= 100, "Enter a name of up to 100 characters."
@@ -20,6 +20,7 @@ pub data Permit {
 }
 
 pub data SavedReport { used: Volume, note: Note = "" }
+pub data SavedExcuse { reason: Reason, note: Note = "" }
 
 // `what` is the sentence as it was written then, so it doesn't change when a name does.
 pub data SavedEvent { author_id: Text, at: Moment, what: Text, note: Text }

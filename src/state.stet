@@ -6,7 +6,7 @@ import server/members
 import server/private_rows { Private }
 import server/saved_state
 import server/store
-import ./records { Name, Permit, SavedEvent, SavedReport }
+import ./records { Name, Permit, SavedEvent, SavedExcuse, SavedReport }
 import ./roles { Role }
 
 pub type State {
@@ -16,6 +16,7 @@ pub type State {
   // These are keyed by a permit's id and a year. Each row's owner is that permit and not its
   // holder, so the rows go with a permit that changes hands.
   pub reports: store.Table<(Text, Int), Private<SavedReport>> = store.Table(),
+  pub excuses: store.Table<(Text, Int), Private<SavedExcuse>> = store.Table(),
 
   // By a permit's id and the event's, and owned in the same way.
   pub history: store.Table<(Text, Text), Private<SavedEvent>> = store.Table(),
@@ -51,7 +52,7 @@ pub State is saved_state.Stored {
   // This runs after every change, whichever mutation, job or sign-up made it. If a rule is broken,
   // nothing is saved. Each `proved require` shows that no mutation can break its rule.
   fn rules(before: State, after: State, edit tx: saved_state.Tx) {
-    State { names, permits, reports, history } = after
+    State { names, permits, reports, excuses, history } = after
     is_officer = tx.role >= Role.officer.rank()
 
     only_own_name = names.all_changes(before.names, (member_id, _, _) => member_id == tx.user_id)
@@ -72,13 +73,23 @@ pub State is saved_state.Stored {
     kept_reports = tx.keeps_rule("only its holder reports on a permit", by_holder)
     proved require kept_reports
 
+    excused_by_officer = excuses.all_changes(before.excuses, ((id, _), _, _) => {
+      is_officer and before.permits.get(id)?.holder_id != tx.user_id
+    })
+
+    kept_excuses =
+      tx.keeps_rule("only an officer excuses a year, and never their own", excused_by_officer)
+    proved require kept_excuses
+
     this_year = time.date(tx.now).year
     has_begun = reports.all_changes(before.reports, ((_, year), _, _) => year <= this_year)
+      and excuses.all_changes(before.excuses, ((_, year), _, _) => year <= this_year)
     kept_has_begun = tx.keeps_rule("nothing is saved for a year that hasn't begun", has_begun)
     proved require kept_has_begun
 
     is_recorded = permits.all_changes(before.permits, (id, _, _) => after.has_new_event(before, id))
       and reports.all_changes(before.reports, ((id, _), _, _) => after.has_new_event(before, id))
+      and excuses.all_changes(before.excuses, ((id, _), _, _) => after.has_new_event(before, id))
     kept_is_recorded = tx.keeps_rule("every change to a permit is in its history", is_recorded)
     proved require kept_is_recorded
 
@@ -89,7 +100,7 @@ pub State is saved_state.Stored {
 
   // These run after every change too, and a new release tests them on the rows that it starts with.
   fn invariants(before: State, after: State, edit checks: saved_state.Checks) {
-    State { names, permits, reports, .. } = after
+    State { names, permits, reports, excuses, .. } = after
 
     holders_exist = permits.all_new_values(
       before.permits,
@@ -102,8 +113,10 @@ pub State is saved_state.Stored {
 
     checks.guard_rule("every permit's holder has an account", holders_exist)
 
-    in_permits_years =
-      reports.all_changes(before.reports, (key, _, row) => after.has_year(key, row))
+    in_permits_years = reports.all_changes(
+      before.reports,
+      (key, _, row) => after.has_year(key, row),
+    ) and excuses.all_changes(before.excuses, (key, _, row) => after.has_year(key, row))
     checks.guard_rule("a row belongs to one of its permit's years", in_permits_years)
   }
 }

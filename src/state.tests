@@ -71,6 +71,24 @@ test "only its holder reports on a permit" {
     == "only its holder reports on a permit"
 }
 
+fn excuse(edit db: State, id: Str, year: Int) {
+  db.excuses.put((id, year), Private(id, SavedExcuse { reason: :drought }))
+}
+
+test "only an officer excuses a year, and never their own" {
+  rule = "only an officer excuses a year, and never their own"
+  expect broken_rule("otto", db => excuse(edit db, "anns", 2026)) is none
+  expect broken_rule(each("ann", "bo"), db => excuse(edit db, "anns", 2026)) == rule
+  expect broken_rule("otto", db => excuse(edit db, "ottos", 2026)) == rule
+}
+
+test "an excuse is for one of the permit's years so far" {
+  expect broken_rule("olga", db => excuse(edit db, "anns", 2028))
+    == "nothing is saved for a year that hasn't begun"
+  expect broken_rule("olga", db => excuse(edit db, "anns", 2019))
+    == "a row belongs to one of its permit's years"
+}
+
 test "a report is for one of the permit's years so far" {
   expect broken_rule("ann", db => report(edit db, "anns", each(2020, 2027))) is none
   expect broken_rule("ann", db => report(edit db, "anns", 2028))
@@ -82,6 +100,7 @@ test "a report is for one of the permit's years so far" {
 test "every change to a permit is in its history, which is never changed" {
   rule = "every change to a permit is in its history"
   expect broken_unrecorded("ann", db => report(edit db, "anns", 2026)) == rule
+  expect broken_unrecorded("olga", db => excuse(edit db, "anns", 2026)) == rule
   expect broken_unrecorded("olga", db => db.permits.put("anns", permit_of("bo"))) == rule
   expect broken_unrecorded("olga", db => db.history.remove(("anns", "0")))
     == "the history is never changed"

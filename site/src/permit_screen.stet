@@ -1,12 +1,11 @@
 // One permit, for its holder or an officer.
 import widgets/tabs
-import ../../share/units { Year }
 import ../../share/volumes { acre_feet }
 import ../../src/history
 import ../../src/permits
 import ./history_list { HistoryList }
 import ./layout { Shell }
-import ./report_dialog { ReportDialog }
+import ./permit_dialogs { YearDialog, YearJob }
 import ./standing_views { Verdict }
 import ./years_table { YearsTable }
 
@@ -20,7 +19,7 @@ view PermitScreen(id: Text, edit tab: Tab = :years) at "/permits/{id}" in Shell 
   live events = await Server.history.of_permit(id)
   live summary = @permit.summary
   live this_year = @permit.years.current.year
-  var reporting: Year? = none
+  var chosen: YearJob? = none
 
   <title>"{@summary.place}, permit {@summary.number}"</title>
   <header>
@@ -31,7 +30,9 @@ view PermitScreen(id: Text, edit tab: Tab = :years) at "/permits/{id}" in Shell 
       </p>
     </hgroup>
     if @permit.may_report {
-      <button class="primary" on.click={@reporting = @this_year}>"Report {@this_year} use"</button>
+      <button class="primary" on.click={@chosen = YearJob { job: :report, year: @this_year }}>
+        "Report {@this_year} use"
+      </button>
     }
   </header>
   <Verdict volume={@summary.volume} years={@permit.years}/>
@@ -47,12 +48,12 @@ view PermitScreen(id: Text, edit tab: Tab = :years) at "/permits/{id}" in Shell 
     </tabs.Tabs>
     <tabs.Panel id="record">
       match @tab {
-        :years => <YearsTable permit={@permit} on.report={@reporting = value}/>
+        :years => <YearsTable permit={@permit} on.choose={@chosen = value}/>
         :history => <HistoryList events={@events}/>
       }
     </tabs.Panel>
   </div>
-  if @reporting is some(year) and @permit.years.find(year) is some(record) {
-    <ReportDialog permit={@permit} record={record} on.close={@reporting = none}/>
+  if @chosen is some(chosen) {
+    <YearDialog permit={@permit} chosen={chosen} on.close={@chosen = none}/>
   }
 }

@@ -1,6 +1,6 @@
 // The ways in which a permit's standing is drawn.
 import locale
-import ../../share/lapse { Status }
+import ../../share/lapse { Standing, Status }
 import ../../share/units { AcreFeet, Volume, Year }
 import ../../share/volumes { figure, percent_of }
 import ../../share/years { Years }
@@ -63,5 +63,22 @@ pub view MissingReports(years: List<Year>) {
     <p class="alert warning">
       "There's no report for {locale.list(years.map(year => "{year}"), :disjunction)}. That counts as no use until one is made."
     </p>
+  }
+}
+
+// What a decision would change, for the officer who is about to make it.
+pub view Effect(before: Standing, after: Standing) {
+  <dl class="figures effect">
+    <div>
+      <dt>"Acre-feet lapsing"</dt>
+      <dd>"{figure(before.lapsing)} → {figure(after.lapsing)}"</dd>
+    </div>
+    <div>
+      <dt>"Acre-feet at risk"</dt>
+      <dd>"{figure(before.at_risk)} → {figure(after.at_risk)}"</dd>
+    </div>
+  </dl>
+  if after.is_worse_than(before) {
+    <p class="alert warning">"This leaves the holder worse off."</p>
   }
 }

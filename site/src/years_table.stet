@@ -3,21 +3,23 @@ import fields
 import extra/data_table
 import ../../share/units { Volume, Year }
 import ../../share/volumes { figure }
-import ../../share/years { YearRecord }
+import ../../share/years { YearRecord, Years }
 import ../../src/permits { Details }
+import ./permit_dialogs { Job, YearJob }
 
 data Line { year: Year, used: Volume? }
 
 Line is fields.Fields
 
-pub view YearsTable(permit: Details, on.report: Year) {
+pub view YearsTable(permit: Details, on.choose: YearJob) {
   live lines =
     permit.years.all().map(record => Line { year: record.year, used: record.report?.used })
   live columns = [
-    data_table.column("year", "Year"),
+    data_table.column("year", "Year", width: 90),
     data_table.column("used", "Acre-feet used"),
+    data_table.column("role", "How it counts", has_data: false),
     data_table.column("notes", "Notes", cell_class: "wrap", has_data: false),
-    data_table.actions_column("Actions", width: 120),
+    data_table.actions_column("Actions", width: 240),
   ]
   live table = data_table.table(@lines, line => "{line.year}", @columns, default_sort: "-year")
 
@@ -27,8 +29,13 @@ pub view YearsTable(permit: Details, on.report: Year) {
       match field {
         "year" => "{record.year}"
         "used" => <Used record={record} volume={permit.summary.volume}/>
-        "notes" => <span>{record.report?.note else ""}</span>
-        else => <Buttons permit={permit} record={record} on.report={on.report(record.year)}/>
+        "role" => <Role record={record} years={permit.years}/>
+        "notes" => <Notes record={record}/>
+        else => <Buttons
+          permit={permit}
+          record={record}
+          on.choose={on.choose(YearJob { job: value, year: record.year })}
+        />
       }
     }
   </data_table.Table>
@@ -44,9 +51,42 @@ view Used(record: YearRecord, volume: Volume) {
   }
 }
 
-view Buttons(permit: Details, record: YearRecord, on.report) {
-  if permit.may_report {
-    verb = if record.report is none { "Report" } else { "Change" }
-    <button class="small" aria-label="{verb} {record.year}" on.click={on.report()}>{verb}</button>
+view Role(record: YearRecord, years: Years) {
+  if record.excuse is some(excuse) {
+    <span class="badge hue-4">"Excused: {excuse.reason.name}"</span>
+  } else if record.year == years.current.year {
+    "In progress"
+  } else if years.last_counted().has(record) {
+    "Counted"
+  } else {
+    <span class="muted">"Before the last five"</span>
   }
+}
+
+view Notes(record: YearRecord) {
+  for i, note in [record.excuse?.note else "", record.report?.note else ""] key i {
+    if not note.is_blank() { <p>{note}</p> }
+  }
+}
+
+view Buttons(permit: Details, record: YearRecord, on.choose: Job) {
+  live year = record.year
+
+  <div class="row year-buttons">
+    if permit.may_report {
+      verb = if record.report is none { "Report" } else { "Change" }
+      <YearButton verb={verb} year={@year} on.click={on.choose(:report)}/>
+    }
+    if permit.may_decide {
+      if record.excuse is none {
+        <YearButton verb="Excuse" year={@year} on.click={on.choose(:excuse)}/>
+      } else {
+        <YearButton verb="Count again" year={@year} on.click={on.choose(:revoke)}/>
+      }
+    }
+  </div>
+}
+
+view YearButton(verb: Str, year: Year, ...button) {
+  <button class="small" aria-label="{verb} {year}" ...>{verb}</button>
 }

@@ -1,0 +1,71 @@
+// The forms in which an officer excuses a year, or takes that back.
+import calls
+import widgets/dialog
+import ../../share/units { Year }
+import ../../share/years { Reason, YearRecord }
+import ../../src/excuses
+import ../../src/permits { Details }
+import ./layout { Field }
+import ./standing_views { Effect }
+
+pub view ExcuseDialog(permit: Details, record: YearRecord, on.close) {
+  live decision = calls.deciding_on(permit.version)
+  live year = record.year
+
+  <dialog.Dialog aria-label="Excuse a year" on.close={on.close()}>
+    <form
+      on.submit={
+        await Server.excuses.grant(@decision.seen, @year, form)
+        on.close()
+      }
+    >
+      <h2>"Excuse {@year}"</h2>
+      <p class="muted">
+        "An excused year is skipped. It neither advances nor resets the count of unused years."
+      </p>
+      <ReasonField initial={:drought}/>
+      <Field label="Note for the holder (optional)" name="note"/>
+      <Effect
+        before={permit.summary.standing}
+        after={permit.years.standing_if(permit.summary.volume, @year, is_excused: true)}
+      />
+      <footer>
+        <button type="button" on.click={on.close()}>"Cancel"</button>
+        <button class="primary">"Excuse the year"</button>
+      </footer>
+    </form>
+  </dialog.Dialog>
+}
+
+pub view RevokeDialog(permit: Details, year: Year, on.close) {
+  live decision = calls.deciding_on(permit.version)
+
+  <dialog.Dialog aria-label="Take back an excuse" on.close={on.close()}>
+    <form
+      on.submit={
+        await Server.excuses.revoke(@decision.seen, year, form)
+        on.close()
+      }
+    >
+      <h2>"Count {year} again"</h2>
+      <Field label="Why the excuse is taken back" name="note" required/>
+      <Effect
+        before={permit.summary.standing}
+        after={permit.years.standing_if(permit.summary.volume, year, is_excused: false)}
+      />
+      <footer>
+        <button type="button" on.click={on.close()}>"Cancel"</button>
+        <button class="primary">"Take back the excuse"</button>
+      </footer>
+    </form>
+  </dialog.Dialog>
+}
+
+pub view ReasonField(initial: Reason) {
+  <label>
+    "Reason"
+    <select name="reason" value={initial.name}>
+      for reason in Reason.all { <option value={reason.name}>{reason.label()}</option> }
+    </select>
+  </label>
+}

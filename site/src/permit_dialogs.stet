@@ -1,0 +1,18 @@
+// The dialogs that a permit's screen can open about one of its years.
+import ../../share/units { Year }
+import ../../src/permits { Details }
+import ./excuse_dialogs { ExcuseDialog, RevokeDialog }
+import ./report_dialog { ReportDialog }
+
+pub type Job = report | excuse | revoke
+pub data YearJob { job: Job, year: Year }
+
+pub view YearDialog(permit: Details, chosen: YearJob, on.close) {
+  record = permit.years.find(chosen.year) else return
+
+  match chosen.job {
+    :report => <ReportDialog permit={permit} record={record} on.close={on.close()}/>
+    :excuse => <ExcuseDialog permit={permit} record={record} on.close={on.close()}/>
+    :revoke => <RevokeDialog permit={permit} year={record.year} on.close={on.close()}/>
+  }
+}

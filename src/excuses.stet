@@ -1,0 +1,48 @@
+// Officers excuse a year, or take an excuse back.
+import calls { Seen }
+import server/backend { Staff, Tx }
+import server/private_rows { Private }
+import ../share/units { Year }
+import ../share/years { Excuse, Note }
+import ./access
+import ./history
+import ./history { Version }
+import ./ledger
+import ./records { SavedExcuse }
+import ./state { State }
+
+export mutation grant(
+  staff: Staff,
+  edit db: State,
+  edit tx: Tx,
+  seen: Seen<Version>,
+  year: Year,
+  excuse: Excuse,
+) {
+  opened = access.open_to_decide(db, staff, tx, seen.value.permit_id)
+  seen.check_unchanged(history.version_of(db, opened))
+  ledger.check_year(opened, year, tx.now)
+  if db.excuses.has((opened.id, year)) { fail calls.invalid("{year} is already excused.") }
+
+  row = SavedExcuse { reason: excuse.reason, note: excuse.note }
+  db.excuses.put((opened.id, year), Private(opened.id, row))
+  what = "Excused {year} for {excuse.reason.name}"
+  history.record(edit db, edit tx, opened.id, what, note: excuse.note)
+}
+
+export mutation revoke(
+  staff: Staff,
+  edit db: State,
+  edit tx: Tx,
+  seen: Seen<Version>,
+  year: Year,
+  note: Note,
+) {
+  opened = access.open_to_decide(db, staff, tx, seen.value.permit_id)
+  seen.check_unchanged(history.version_of(db, opened))
+  if not db.excuses.has((opened.id, year)) { fail calls.invalid("{year} isn't excused.") }
+  if note.is_blank() { fail calls.invalid("Tell the holder why.", field: "note") }
+
+  db.excuses.remove((opened.id, year))
+  history.record(edit db, edit tx, opened.id, "Took back the excuse for {year}", note: note)
+}

@@ -1,0 +1,95 @@
+import test_tabs { css }
+import server/scenarios { TestClient, wait }
+import ../share/years { Reason }
+import ./account { signed_in }
+import ./history { latest_event }
+import ./main { play }
+import ./people { invited }
+import ./permits { figures_in }
+import ./register { add_permit }
+import ./reports { anns_permit, report_years }
+
+with scenarios
+
+pub fn seen_by(client: TestClient, permit_id: Str) -> Seen<Version> {
+  Seen.of(client.send(Server.permits.one(permit_id)).version)
+}
+
+pub fn excuse_year(client: TestClient, permit_id: Str, year: Year, reason: Reason = :drought) {
+  client.send(Server.excuses.grant(seen_by(client, permit_id), year, Excuse { reason }))
+}
+
+test "an officer sees what excusing a year would change, does it, and takes it back"
+    with test_tabs {
+  play(() => {
+    (ann, id) = anns_permit(2021, [900, 600, 300, 500, 0, 410])
+    (office, home) = (signed_in("admin").open_tab("/permits/{id}"), ann.open_tab("/permits/{id}"))
+    office.click("Excuse 2025")
+    expect office.texts(css(".effect dd")) == ["400 → 100", "100 → 300"]
+    office.type("Reason", "conservation")
+    office.click("Excuse the year")
+    wait(15s)
+    expect figures_in(home, ".verdict") == ["900", "300", "100", "1,000", "0"]
+    expect home.texts(css(".years td:nth-child(3)"))[..4]
+      == ["In progress", "Counted", "Excused: conservation", "Counted"]
+    expect latest_event(ann, id) == "Excused 2025 for conservation"
+
+    office.click("Count again 2025")
+    expect office.texts(css(".effect dd")) == ["100 → 400", "300 → 100"]
+    office.type("Why the excuse is taken back", "Wrong permit")
+    office.click("Take back the excuse")
+    expect figures_in(office, ".verdict") == ["600", "100", "400", "1,000", "0"]
+    expect office.texts(css(".years td:nth-child(3)")).last() == "Before the last five"
+  })
+}
+
+test "an officer is warned before excusing the holder's best year" with test_tabs {
+  play(() => {
+    (_, id) = anns_permit(2021, [100, 100, 100, 1000, 100, 100])
+    office = signed_in("admin").open_tab("/permits/{id}")
+    office.click("Excuse 2023")
+    expect office.count(css("dialog .alert")) == 0
+    office.click("Cancel")
+    office.click("Excuse 2024")
+    expect office.texts(css(".effect dd")) == ["0 → 900", "0 → 0"]
+    expect office.is_visible("This leaves the holder worse off.")
+  })
+}
+
+test "when this year is excused, its holder isn't told to use water" with test_tabs {
+  play(() => {
+    (ann, id) = anns_permit(2022, [600, 300, 500, 0, 410, 1000])
+    excuse_year(signed_in("admin"), id, 2027)
+    tab = ann.open_tab("/permits/{id}")
+    expect tab.is_visible("2027 is excused, so use this year doesn't count.")
+    expect figures_in(tab, ".verdict") == ["600", "400", "1,000", "1,000"]
+  })
+}
+
+test "a holder can't excuse a year or take that back, even if they're an officer" with test_tabs {
+  play(() => {
+    (holder, holder_id) = invited("ann", each(:holder, :officer))
+    id = add_permit(holder_id)
+    excuse_year(signed_in("admin"), id, 2024)
+    tab = holder.open_tab("/permits/{id}")
+    expect not tab.is_visible("Excuse 2025") and not tab.is_visible("Count again 2024")
+    expect excuse_year(holder, id, 2025) fails e and e.kind is :forbidden
+    expect holder.send(Server.excuses.revoke(seen_by(holder, id), 2024, "Why not")) fails e
+      and e.kind is :forbidden
+  })
+}
+
+test "a year isn't excused twice, early, or on figures that have since changed" {
+  play(() => {
+    ((ann, id), admin) = (anns_permit(2020, []), signed_in("admin"))
+    stale = seen_by(admin, id)
+    report_years(ann, id, 2025, [1000])
+    expect admin.send(Server.excuses.grant(stale, 2025, Excuse { reason: :drought })) fails e
+      and e.code == "changed_elsewhere"
+    excuse_year(admin, id, 2025)
+    expect admin.send(Server.excuses.revoke(stale, 2025, "Oops")) fails e
+      and e.code == "changed_elsewhere"
+    expect excuse_year(admin, id, 2025) fails e and e.message == "2025 is already excused."
+    expect excuse_year(admin, id, 2028) fails e and e.message == "2028 hasn't begun yet."
+  })
+}
