@@ -52,6 +52,15 @@ pub fn Years.last_counted(self) -> List<YearRecord> {
   counted[max(0, counted.size - years_to_lapse)..]
 }
 
+// `counted` is for the last five counted years, and `earlier` for those before them.
+pub type YearRole = excused | current | counted | earlier
+
+pub fn Years.role_of(self, record: YearRecord) -> YearRole {
+  if record.excuse is not none { return :excused }
+  if record.year == @current.year { return :current }
+  if @last_counted().has(record) { :counted } else { :earlier }
+}
+
 // The years whose missing report may be making the permit look less used than it is.
 pub fn Years.unreported(self) -> List<Year> {
   @last_counted().filter(it => it.report is none).map(it => it.year)

@@ -1,6 +1,7 @@
 import test_tabs { BrowserTab, css, open_tab }
 import server/scenarios { TestClient, anonymous, move_clock, wait }
 import ./account { join_by_form, signed_in }
+import ./excuses { excuse_year }
 import ./main { play }
 import ./people { invited }
 import ./register { Terms, add_permit, terms_for }
@@ -82,6 +83,45 @@ test "what was at risk is lapsing once the year has turned" {
     move_clock(48h)
     years = signed_in("ann").send(Server.permits.one(id)).years
     expect years.current.year == 2028 and years.standing(1000).lapsing == 500
+  })
+}
+
+// ## The chart
+
+fn has_style(tab: BrowserTab, target: Str, style: Str) -> Bool {
+  (tab.attribute(css(target), "style") else "").contains(style)
+}
+
+test "the chart draws each year to scale, with the bands that are lapsing and at risk"
+    with test_tabs {
+  play(() => {
+    (ann, id) = anns_permit(2020, [1250, 750, 1000, 500, 250, 100])
+    excuse_year(signed_in("admin"), id, 2022)
+    tab = ann.open_tab("/permits/{id}")
+    expect tab.texts(css(".chart .earlier b")) == ["1,250"]
+    expect tab.texts(css(".chart .counted b")) == ["750", "500", "250", "100", "?"]
+    expect tab.name_of(css(".chart li.excused")) == "2022: 1,000 acre-feet, excused for drought"
+    expect tab.name_of(css(".chart li.current")) == "2027: no report"
+
+    // The top of the chart is the highest bar, which is 1,250.
+    for i, height in [100, 60, 80, 40, 20, 8, 0, 0] {
+      expect has_style(tab, ".chart li:nth-child({i + 1}) .bar", "height: {height}%")
+    }
+
+    expect has_style(tab, ".limit", "bottom: 80%")
+    for (band, bottom) in [(".band.lapsing", 60), (".band.at-risk", 40)] {
+      expect has_style(tab, band, "bottom: {bottom}%") and has_style(tab, band, "height: 20%")
+    }
+  })
+}
+
+test "the chart has twelve years, or as many as it takes to show five counted ones" with test_tabs {
+  play(() => {
+    (ann, id) = anns_permit(1900, [])
+    expect ann.open_tab("/permits/{id}").count(css(".chart li")) == 12
+    for year in 2017..2027 { excuse_year(signed_in("admin"), id, year) }
+    tab = ann.open_tab("/permits/{id}")
+    expect tab.count(css(".chart li")) == 16 and tab.count(css(".chart li.counted")) == 5
   })
 }
 

@@ -7,6 +7,7 @@ import ./history_list { HistoryList }
 import ./layout { Shell }
 import ./permit_dialogs { YearDialog, YearJob }
 import ./standing_views { Verdict }
+import ./use_chart { UseChart }
 import ./years_table { YearsTable }
 
 table Tab | label: Str {
@@ -36,6 +37,10 @@ view PermitScreen(id: Text, edit tab: Tab = :years) at "/permits/{id}" in Shell 
     }
   </header>
   <Verdict volume={@summary.volume} years={@permit.years}/>
+  <div class="card stack">
+    <h2>"Acre-feet used each year"</h2>
+    <UseChart volume={@summary.volume} years={@permit.years}/>
+  </div>
   <div class="stack">
     <tabs.Tabs
       id="record"

@@ -52,14 +52,11 @@ view Used(record: YearRecord, volume: Volume) {
 }
 
 view Role(record: YearRecord, years: Years) {
-  if record.excuse is some(excuse) {
-    <span class="badge hue-4">"Excused: {excuse.reason.name}"</span>
-  } else if record.year == years.current.year {
-    "In progress"
-  } else if years.last_counted().has(record) {
-    "Counted"
-  } else {
-    <span class="muted">"Before the last five"</span>
+  match years.role_of(record) {
+    :excused => <span class="badge">"Excused: {record.excuse?.reason.name else ""}"</span>
+    :current => "In progress"
+    :counted => "Counted"
+    :earlier => <span class="muted">"Before the last five"</span>
   }
 }
 
