@@ -12,6 +12,8 @@
 
 .me { display: flex; align-items: center; gap: .5rem; color: inherit; text-decoration: none }
 .field-pairs { display: grid; grid-template-columns: repeat(auto-fit, minmax(13rem, 1fr)); gap: 1rem }
+.field-pairs input { width: 100% }
+.permit-form { width: 40rem }
 .small-form { max-width: 26rem }
 
 /* Safe water is blue and lapsing water is the color of clay. What's at risk is striped. */
@@ -24,17 +26,17 @@
 
 .figures { display: flex; flex-wrap: wrap; gap: .75rem 2.5rem }
 .figures dt { color: var(--muted-foreground); font-size: .875rem }
-.figures dd { margin: 0; font-size: 1.4rem; font-weight: 600; font-variant-numeric: tabular-nums }
-.figures small { color: var(--muted-foreground); font-size: .8rem; font-weight: 400 }
+.figures dd { display: block; margin: 0; font-size: 1.4rem; font-weight: 600; font-variant-numeric: tabular-nums }
+.figures small { display: inline; color: var(--muted-foreground); font-size: .8rem; font-weight: 400 }
 
-.permit-cards { display: grid; grid-template-columns: repeat(auto-fill, minmax(min(26rem, 100%), 1fr)); gap: 1.25rem; align-items: start }
-.permit-card { position: relative }
+.permit-cards { display: grid; grid-template-columns: repeat(auto-fill, minmax(min(26rem, 100%), 1fr)); gap: 1.25rem }
+.permit-card { position: relative; align-content: start }
 .permit-card:hover { border-color: var(--water) }
 .permit-card header { flex-wrap: nowrap; align-items: start }
 .permit-card h2 a { color: inherit; text-decoration: none }
 /* The link covers its whole card. */
 .permit-card h2 a::after { content: ""; position: absolute; inset: 0 }
-.advice { font-weight: 500 }
+.advice { font-weight: 600 }
 .below { display: block; color: var(--muted-foreground) }
 
 .effect { padding: .75rem 1rem; border-radius: var(--radius); background: var(--muted) }

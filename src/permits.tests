@@ -165,5 +165,8 @@ test "the register has every permit, and its totals follow the search" with test
     wait(1s)
     expect tab.is_visible("2 of 3 permits")
     expect figures_in(tab, ".totals") == ["2,000", "1,800", "300", "200"]
+    tab.click("A-1")
+    tab.back()
+    expect tab.is_visible("2 of 3 permits")
   })
 }

@@ -11,7 +11,7 @@ import ./layout { Field }
 pub view NewPermitDialog(on.close) {
   var draft = Draft<Terms>.blank()
 
-  <dialog.Dialog aria-label="New permit" on.close={on.close()}>
+  <dialog.Dialog aria-label="New permit" class="permit-form" on.close={on.close()}>
     <form
       edits={edit @draft}
       key={1}

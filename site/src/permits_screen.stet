@@ -1,5 +1,6 @@
 // The first screen. A holder gets a card for each of their permits, and an officer the register.
 import icons { Icon }
+import extra/data_table { Query }
 import ../../src/account
 import ../../src/permits { Summary }
 import ./advice
@@ -8,7 +9,14 @@ import ./permit_form { NewPermitDialog }
 import ./register_table { RegisterTable }
 import ./standing_views { Figure, MissingReports, SplitBar, StatusBadge }
 
-view PermitsScreen() at "/" in Shell {
+// The register's search, filters and order are in the address, so Back returns to the same rows.
+view PermitsScreen(
+  edit search: Text = "",
+  edit filter: Text = "",
+  edit sort: Text = "",
+  edit page: Int = 1,
+  edit page_size: Int = 25,
+) at "/" in Shell {
   live summaries = await Server.permits.list()
   live is_officer = await Server.account.is_officer()
   live own =
@@ -24,7 +32,17 @@ view PermitsScreen() at "/" in Shell {
       </hgroup>
       <button class="primary" on.click={@is_adding = true}>"New permit"</button>
     </header>
-    <RegisterTable summaries={@summaries}/>
+    <RegisterTable
+      summaries={@summaries}
+      query={Query {
+        search: @search,
+        filter: @filter,
+        sort: @sort,
+        page: @page,
+        page_size: @page_size,
+      }}
+      on.query={(@search, @filter, @sort, @page, @page_size) = value.parts()}
+    />
     if not @own.is_empty() { <h2>"Your own permits"</h2> }
   } else {
     <h1>"Your permits"</h1>
@@ -47,7 +65,7 @@ view NoPermits() {
 view PermitCard(summary: Summary) {
   live standing = summary.standing
 
-  <article class="card stack permit-card">
+  <div class="card stack permit-card">
     <header class="row">
       <hgroup>
         <h2><a href="/permits/{summary.id}">{summary.place}</a></h2>
@@ -65,5 +83,5 @@ view PermitCard(summary: Summary) {
     </dl>
     <p class="advice">{advice.headline(@standing, summary.year, summary.used)}</p>
     <MissingReports years={summary.unreported}/>
-  </article>
+  </div>
 }

@@ -1,5 +1,5 @@
 // Every permit, for an officer. The totals above the table follow its search and its filters.
-import extra/data_table { DataTable, FilterOption }
+import extra/data_table { DataTable, FilterOption, Query }
 import ../../share/units { Volume }
 import ../../share/volumes { figure }
 import ../../src/permits { Summary }
@@ -16,7 +16,7 @@ const report_states = [
   FilterOption { value: "false", label: "All in" },
 ]
 
-pub view RegisterTable(summaries: List<Summary>) {
+pub view RegisterTable(summaries: List<Summary>, query: Query, on.query: Query) {
   live columns = [
     data_table.column("number", "Permit", also_shows: ["place"]),
     data_table.column("holder", "Holder"),
@@ -28,8 +28,14 @@ pub view RegisterTable(summaries: List<Summary>) {
     data_table.column("standing.at_risk", "At risk"),
     data_table.column("lacks_reports", "Reports", options: report_states),
   ]
-  live table =
-    data_table.table(summaries, row => row.id, @columns, default_sort: "-standing.lapsing,number")
+  live table = data_table.table(
+    summaries,
+    row => row.id,
+    @columns,
+    query,
+    default_sort: "-standing.lapsing",
+    on.query: on.query(value),
+  )
 
   if not summaries.is_empty() {
     <Totals shown={@table.matching_rows()} out_of={summaries.size}/>
