@@ -1,7 +1,7 @@
 // What's known about each year of a permit.
 import ./lapse
 import ./lapse { Standing, YearOfUse, years_to_lapse }
-import ./units { Volume, Year }
+import ./units { AcreFeet, Volume, Year }
 
 pub type Note = Text where it.char_count() <= 500, "Keep the note to 500 characters."
 
@@ -34,6 +34,13 @@ pub fn Years.find(self, year: Year) -> YearRecord? { @all().first_where(it => it
 
 pub fn Years.standing(self, volume: Volume) -> Standing {
   lapse.standing(volume, @past.map(it => it.of_use()), @current.of_use())
+}
+
+// What will be lapsing when this year ends, if its use comes to `total`.
+pub fn Years.lapsing_at_year_end(self, volume: Volume, total: Volume) -> AcreFeet {
+  planned = YearOfUse { ..@current.of_use(), used: total }
+  outcome = lapse.standing(volume, @past.map(it => it.of_use()), planned)
+  outcome.lapsing + outcome.at_risk
 }
 
 // What the standing would be if one year were excused, or weren't.

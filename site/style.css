@@ -42,6 +42,11 @@
 .effect { padding: .75rem 1rem; border-radius: var(--radius); background: var(--muted) }
 .year-buttons { --gap: .4rem; flex-wrap: nowrap; justify-content: end }
 
+.outlook { display: flex; flex-wrap: wrap; gap: 1rem }
+.verdict { flex: 3 1 32rem }
+.planner { flex: 1 1 19rem; --gap: .75rem }
+.planner input { width: 100% }
+.outcome { font-weight: 600 }
 .verdict h2 { font-size: 1.6rem }
 .reasons { max-width: 48rem; color: var(--muted-foreground) }
 

@@ -86,6 +86,22 @@ test "what was at risk is lapsing once the year has turned" {
   })
 }
 
+test "the planner shows where a total would leave the permit, and saves nothing" with test_tabs {
+  play(() => {
+    (ann, id) = anns_permit(2022, [800, 300, 500, 0, 410, 50])
+    tab = ann.open_tab("/permits/{id}")
+    expect tab.is_visible("Use has to pass 500 acre-feet to save any.")
+    expect figures_in(tab, ".planner") == ["500", "500"]
+    tab.type("Total acre-feet in 2027", "720.5")
+    expect tab.is_visible("That saves 220.5 acre-feet.")
+    expect figures_in(tab, ".planner") == ["720.5", "279.5"]
+    tab.type("Percent of the permit", "100")
+    expect tab.is_visible("That keeps the whole permit.")
+    expect figures_in(tab, ".planner") == ["1,000", "0"]
+    expect ann.send(Server.permits.one(id)).summary.used == 50
+  })
+}
+
 // ## The chart
 
 fn has_style(tab: BrowserTab, target: Str, style: Str) -> Bool {

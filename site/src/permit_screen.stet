@@ -6,6 +6,7 @@ import ../../src/permits
 import ./history_list { HistoryList }
 import ./layout { Shell }
 import ./permit_dialogs { YearDialog, YearJob }
+import ./planner { Planner }
 import ./standing_views { Verdict }
 import ./use_chart { UseChart }
 import ./years_table { YearsTable }
@@ -36,7 +37,12 @@ view PermitScreen(id: Text, edit tab: Tab = :years) at "/permits/{id}" in Shell 
       </button>
     }
   </header>
-  <Verdict volume={@summary.volume} years={@permit.years}/>
+  <div class="outlook">
+    <Verdict volume={@summary.volume} years={@permit.years}/>
+    if @summary.standing.still_needed is some(needed) and needed > 0 {
+      <Planner volume={@summary.volume} years={@permit.years} key={@summary.used.units}/>
+    }
+  </div>
   <div class="card stack">
     <h2>"Acre-feet used each year"</h2>
     <UseChart volume={@summary.volume} years={@permit.years}/>

@@ -1,0 +1,52 @@
+// Lets someone try a total for this year, and see where it would leave the permit. Nothing is
+// saved.
+import ../../share/units { Volume }
+import ../../share/volumes { acre_feet, percent_of }
+import ../../share/years { Years }
+import ./layout { Field }
+import ./standing_views { Figure }
+
+pub view Planner(volume: Volume, years: Years) {
+  var typed: Volume? = years.current.used()
+  live year = years.current.year
+
+  // Water that has been reported can't be unused again.
+  live total = max(@typed else 0, years.current.used())
+  live lapsing = years.lapsing_at_year_end(volume, @total)
+  live saved = years.lapsing_at_year_end(volume, years.current.used()) - @lapsing
+
+  fn choose_percent(percent: Int) {
+    @typed = Volume.units(volume.units * percent.clamp(0, 100) / 100)
+  }
+
+  <div class="card stack planner">
+    <h2>"What would more use save?"</h2>
+    <Field
+      label="Total acre-feet in {@year}"
+      inputmode="decimal"
+      value={edit @typed}
+      data-never-store=""
+    />
+    <input
+      type="range"
+      aria-label="Percent of the permit"
+      min="0"
+      max="100"
+      value={percent_of(@total, volume).to_int_clamped(0, 100)}
+      on.input={choose_percent(value)}
+    />
+    <p class="outcome" role="status">
+      if @lapsing == 0 {
+        "That keeps the whole permit."
+      } else if @saved > 0 {
+        "That saves {acre_feet(@saved)}."
+      } else {
+        "Use has to pass {acre_feet(volume - @lapsing)} to save any."
+      }
+    </p>
+    <dl class="figures">
+      <Figure label="Safe in {@year + 1}" key_class="safe" volume={volume - @lapsing}/>
+      <Figure label="Lapsing in {@year + 1}" key_class="lapsing" volume={@lapsing}/>
+    </dl>
+  </div>
+}
