@@ -35,3 +35,6 @@ The record:
 ## Other rules that a user would notice
 - A report is the year's total. This year's can be updated as the year goes on, and any year's can be corrected.
 - Use above the permit's volume is accepted and flagged. It saves no more than the volume.
+- A permit that changes hands takes its years and its history with it. The new holder sees all of that, and the old one none.
+- A permit's first year can't be moved past a year that has something on record.
+- Taking an excuse back needs a reason, which the holder sees in the history.

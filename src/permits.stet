@@ -10,6 +10,7 @@ import ./account
 import ./history
 import ./history { Version }
 import ./ledger
+import ./register { Terms }
 import ./state { State }
 
 pub data Summary {
@@ -32,6 +33,7 @@ pub Summary is fields.Fields
 
 pub data Details {
   summary: Summary,
+  terms: Terms,
   years: Years,
   version: Version,
   may_report: Bool,
@@ -48,6 +50,7 @@ export query one(user: User, db: State, now: Now, id: Text) -> Details {
   years = ledger.years_of(db, opened, now)
   Details {
     summary: summary(db, user, opened, years),
+    terms: Terms.of_permit(opened.permit),
     years,
     version: history.version_of(db, opened),
     may_report: opened.may_report(user),

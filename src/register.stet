@@ -1,9 +1,9 @@
 // What officers do to the register of permits.
-import calls
+import calls { Edit }
 import unicode
 import server/backend { Staff, Tx }
 import ../share/units { Year }
-import ../share/volumes { acre_feet }
+import ../share/volumes { acre_feet, figure }
 import ./access
 import ./account
 import ./history
@@ -19,6 +19,11 @@ pub data Terms {
   source: Name,
   volume: YearlyVolume,
   first_year: Year,
+}
+
+pub fn Terms.of_permit(permit: Permit) -> Terms {
+  Permit { number, holder_id, place, source, volume, first_year } = permit
+  Terms { number, holder_id, place, source, volume, first_year }
 }
 
 // The sources that permits already name, which the form suggests so that they're spelled alike.
@@ -38,6 +43,53 @@ export mutation add(_: Staff, edit db: State, edit tx: Tx, terms: Terms) -> Text
   history.record(edit db, edit tx, id, "Entered permit {permit.number} for {holder}, with {grant}")
   db.permits.insert(id, permit)
   id
+}
+
+// Corrects a permit, changes its volume, or gives it to a new holder along with its record.
+export mutation amend(
+  staff: Staff,
+  edit db: State,
+  edit tx: Tx,
+  id: Text,
+  change: Edit<Terms>,
+) -> Terms {
+  saved = access.open_to_decide(db, staff, tx, id).permit
+  permit = checked_permit(db, tx, id, change.over(Terms.of_permit(saved)))
+  access.check_may_decide(tx, permit)
+  if db.has_rows_before(id, permit.first_year) {
+    fail calls.invalid("A year before that already has something on record.", field: "first_year")
+  }
+
+  if permit != saved {
+    history.record(edit db, edit tx, id, "Changed {differences(db, saved, permit).join(", and ")}")
+    db.permits.put(id, permit)
+  }
+
+  Terms.of_permit(permit)
+}
+
+fn differences(db: State, was: Permit, now: Permit) -> List<Text> {
+  var parts = List<Text>()
+  if was.number != now.number { parts.push("the number from {was.number} to {now.number}") }
+  if was.holder_id != now.holder_id {
+    (seller, buyer) = (account.name_of(db, was.holder_id), account.name_of(db, now.holder_id))
+    parts.push("the holder from {seller} to {buyer}")
+  }
+
+  if was.place != now.place {
+    parts.push("the place of use from {was.place} to {now.place}")
+  }
+
+  if was.source != now.source { parts.push("the source from {was.source} to {now.source}") }
+  if was.volume != now.volume {
+    parts.push("the volume from {figure(was.volume)} to {acre_feet(now.volume)}")
+  }
+
+  if was.first_year != now.first_year {
+    parts.push("the first year from {was.first_year} to {now.first_year}")
+  }
+
+  parts
 }
 
 fn checked_permit(db: State, tx: Tx, id: Str, terms: Terms) -> Permit {

@@ -2,9 +2,11 @@ import test_tabs { BrowserTab, css }
 import server/scenarios { TestClient }
 import ../share/units { Volume }
 import ./account { signed_in }
+import ./history { latest_event }
 import ./main { play }
 import ./people { invited }
-import ./permits
+import ./permits { figures_in }
+import ./reports { anns_permit, report_years }
 
 with scenarios
 
@@ -80,5 +82,62 @@ test "an invitation can't be withdrawn from someone who holds a permit" {
     _ = add_permit(cy.id)
     expect admin.send(Server.people.withdraw(cy.id)) fails e
       and e.message == "They hold a permit. Give it to someone else first."
+  })
+}
+
+// ## Changing a permit
+
+pub fn amend_permit(client: TestClient, id: Str, change: fn(edit Terms)) {
+  was = client.send(Server.permits.one(id)).terms
+  var now = copy was
+  change(edit now)
+  _ = client.send(Server.register.amend(id, Edit.of(was, now)))
+}
+
+test "an officer reclaims what's lapsing by lowering the volume" with test_tabs {
+  play(() => {
+    (ann, id) = anns_permit(2022, [300, 600, 500, 0, 410])
+    tab = signed_in("admin").open_tab("/permits/{id}")
+    tab.click("Edit permit")
+    expect tab.value("Holder") == "ann (ann@example.com)"
+    tab.type("Acre-feet a year", "600")
+    tab.type("River or creek", "Tam River")
+    expect tab.texts(css(".effect dd")) == ["400 → 0", "0 → 0"]
+    tab.click("Save permit")
+    expect figures_in(tab, ".verdict") == ["600", "0", "600", "0"]
+    expect latest_event(ann, id)
+      == "Changed the source from Elk Creek to Tam River, and the volume from 1,000 to 600 acre-feet"
+  })
+}
+
+test "a permit that changes hands takes its record, and its seller loses sight of it" {
+  play(() => {
+    ((ann, id), (bo, bo_id)) = (anns_permit(2022, [300, 600, 500, 0, 410]), invited("bo"))
+    amend_permit(signed_in("admin"), id, terms => { terms.holder_id = bo_id })
+    expect bo.send(Server.permits.one(id)).summary.standing.lapsing == 400
+    expect latest_event(bo, id) == "Changed the holder from ann to bo"
+    expect numbers_seen_by(ann).is_empty()
+    expect report_years(ann, id, 2027, [5]) fails e and e.kind is :not_found
+  })
+}
+
+test "a change is refused if it's for one's own permit, is stale, or would drop a report" {
+  play(() => {
+    ((ann, id), (olga, olga_id)) = (anns_permit(2022, [300]), invited("olga", :officer))
+    olgas = add_permit(olga_id, number: "O-1")
+    expect amend_permit(ann, id, terms => { terms.volume = 5000 }) fails e and e.kind is :forbidden
+    expect amend_permit(olga, olgas, terms => { terms.volume = 5000 }) fails e
+      and e.kind is :forbidden
+    expect amend_permit(olga, id, terms => { terms.holder_id = olga_id }) fails e
+      and e.kind is :forbidden
+    expect amend_permit(olga, id, terms => { terms.first_year = 2023 }) fails e
+      and e.message == "A year before that already has something on record."
+
+    stale = olga.send(Server.permits.one(id)).terms
+    amend_permit(signed_in("admin"), id, terms => { terms.volume = 800 })
+    expect olga.send(Server.register.amend(id, Edit.of(stale, Terms {
+      ..stale,
+      place: "Mill",
+    }))) fails e and e.code == "changed_elsewhere"
   })
 }

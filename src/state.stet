@@ -116,7 +116,12 @@ pub State is saved_state.Stored {
     in_permits_years = reports.all_changes(
       before.reports,
       (key, _, row) => after.has_year(key, row),
-    ) and excuses.all_changes(before.excuses, (key, _, row) => after.has_year(key, row))
+    )
+      and excuses.all_changes(before.excuses, (key, _, row) => after.has_year(key, row))
+      and permits.all_changes(before.permits, (id, _, permit) => {
+        permit is some(changed) and not after.has_rows_before(id, changed.first_year)
+      })
+
     checks.guard_rule("a row belongs to one of its permit's years", in_permits_years)
   }
 }
@@ -129,4 +134,9 @@ fn State.has_year<T>(self, key: (Text, Int), row: Private<T>?) -> Bool {
   (id, year) = key
   owner = row?.owner else return true
   owner == id and @permits.get(id) is some(permit) and year >= permit.first_year
+}
+
+pub fn State.has_rows_before(self, permit_id: Str, year: Int) -> Bool {
+  keys = @reports.all().under(permit_id).keys() + @excuses.all().under(permit_id).keys()
+  keys.any(key => key.1 < year)
 }

@@ -12,6 +12,7 @@ fn sample_state() -> State {
   for id in ["ann", "bo", "olga", "otto"] { sample.names.insert(id, "Someone") }
   sample.permits.insert("anns", permit_of("ann", number: "A-1"))
   sample.permits.insert("ottos", permit_of("otto", number: "A-2"))
+  report(edit sample, "anns", 2022)
   record(edit sample, "anns")
   sample
 }
@@ -104,4 +105,13 @@ test "every change to a permit is in its history, which is never changed" {
   expect broken_unrecorded("olga", db => db.permits.put("anns", permit_of("bo"))) == rule
   expect broken_unrecorded("olga", db => db.history.remove(("anns", "0")))
     == "the history is never changed"
+}
+
+test "a permit can't be removed, or begin after a year that has a row" {
+  rule = "a row belongs to one of its permit's years"
+  later = Permit { ..permit_of("ann"), first_year: 2022 }
+  expect broken_rule("olga", db => db.permits.remove("anns")) == rule
+  expect broken_rule("olga", db => db.permits.put("anns", later)) is none
+  expect broken_rule("olga", db => db.permits.put("anns", Permit { ..later, first_year: 2023 }))
+    == rule
 }

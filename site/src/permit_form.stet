@@ -1,12 +1,14 @@
-// The form in which an officer enters a permit.
+// The forms in which an officer enters a permit or changes one.
 import editing { Draft }
 import router
 import text_search
 import widgets/combobox { Combobox, Option, SelectField }
 import widgets/dialog
 import ../../src/people { Person }
+import ../../src/permits { Details }
 import ../../src/register { Terms }
 import ./layout { Field }
+import ./standing_views { Effect }
 
 pub view NewPermitDialog(on.close) {
   var draft = Draft<Terms>.blank()
@@ -25,6 +27,33 @@ pub view NewPermitDialog(on.close) {
       <footer>
         <button type="button" on.click={on.close()}>"Cancel"</button>
         <button class="primary">"Add permit"</button>
+      </footer>
+    </form>
+  </dialog.Dialog>
+}
+
+pub view AmendDialog(permit: Details, on.close) {
+  var draft = Draft.of(permit.terms)
+
+  <dialog.Dialog aria-label="Edit permit" class="permit-form" on.close={on.close()}>
+    <form
+      edits={edit @draft}
+      key={permit.summary.id}
+      on.submit={
+        await Server.register.amend(permit.summary.id, form)
+        on.close()
+      }
+    >
+      <h2>"Edit permit"</h2>
+      <TermsFields terms={edit @draft}/>
+      if @draft.volume.value() is some(volume)
+          and volume != permit.terms.volume
+          and @draft.first_year.value() == permit.terms.first_year {
+        <Effect before={permit.summary.standing} after={permit.years.standing(volume)}/>
+      }
+      <footer>
+        <button type="button" on.click={on.close()}>"Cancel"</button>
+        <button class="primary">"Save permit"</button>
       </footer>
     </form>
   </dialog.Dialog>
@@ -64,12 +93,15 @@ view HolderField(edit holder_id: Draft<Text?>) {
       .filter(option => text_search.contains(option.label, @search))
   })
 
+  live chosen = (@everyone else []).first_where(person => person.id == @holder_id.text())
+
   <div>
     <label>
       "Holder"
       <SelectField
         value={edit @holder_id}
         options={@options}
+        saved={@chosen.map(option_for)}
         no_options="Nobody matches. Invite them under People."
         on.search={@search = value}
         required

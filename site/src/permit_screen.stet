@@ -6,6 +6,7 @@ import ../../src/permits
 import ./history_list { HistoryList }
 import ./layout { Shell }
 import ./permit_dialogs { YearDialog, YearJob }
+import ./permit_form { AmendDialog }
 import ./planner { Planner }
 import ./standing_views { Verdict }
 import ./use_chart { UseChart }
@@ -21,6 +22,7 @@ view PermitScreen(id: Text, edit tab: Tab = :years) at "/permits/{id}" in Shell 
   live events = await Server.history.of_permit(id)
   live summary = @permit.summary
   live this_year = @permit.years.current.year
+  var is_amending = false
   var chosen: YearJob? = none
 
   <title>"{@summary.place}, permit {@summary.number}"</title>
@@ -31,6 +33,9 @@ view PermitScreen(id: Text, edit tab: Tab = :years) at "/permits/{id}" in Shell 
         "Permit {@summary.number} · {@summary.holder} · {acre_feet(@summary.volume)} a year from {@summary.source}"
       </p>
     </hgroup>
+    if @permit.may_decide {
+      <button on.click={@is_amending = true}>"Edit permit"</button>
+    }
     if @permit.may_report {
       <button class="primary" on.click={@chosen = YearJob { job: :report, year: @this_year }}>
         "Report {@this_year} use"
@@ -64,6 +69,9 @@ view PermitScreen(id: Text, edit tab: Tab = :years) at "/permits/{id}" in Shell 
       }
     </tabs.Panel>
   </div>
+  if @is_amending {
+    <AmendDialog permit={@permit} on.close={@is_amending = false}/>
+  }
   if @chosen is some(chosen) {
     <YearDialog permit={@permit} chosen={chosen} on.close={@chosen = none}/>
   }
