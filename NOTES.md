@@ -38,3 +38,4 @@ The record:
 - A permit that changes hands takes its years and its history with it. The new holder sees all of that, and the old one none.
 - A permit's first year can't be moved past a year that has something on record.
 - Taking an excuse back needs a reason, which the holder sees in the history.
+- A permit is never deleted. A closed one keeps its number and its record, is left out of the totals, and can't be changed until it's reopened. The years for which it was closed then count like any others.

@@ -82,6 +82,7 @@ pub fn standing(volume: Volume, past: [YearOfUse], this_year: YearOfUse) -> Stan
 
 // The highest use in the last `count` counted years, up to the permit's volume. If there haven't
 // been that many, none of the permit has gone unused for so long, and it's all kept.
+// allow(deep-input): It takes one call for each year, and years only run from 1900 to 9999.
 fn kept(volume: Volume, years: [YearOfUse], count: Size) -> Volume {
   claim terminates
   claim result <= volume

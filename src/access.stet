@@ -1,7 +1,7 @@
 // Who may see and do what. Queries and mutations get their permits from these functions, and don't
 // test the user themselves.
 import calls
-import server/backend { Staff, Tx, User }
+import server/backend { Tx, User }
 import server/private_rows { Private, Reader }
 import ./records { Permit }
 import ./roles { Role }
@@ -30,18 +30,6 @@ pub fn OpenPermit.read<T: Copy + Owned>(self, row: Private<T>) -> T {
   row.read(@reader) else panic("a row is saved under the permit that owns it")
 }
 
-pub fn open_as_holder(db: State, user: User, tx: Tx, id: Str) -> OpenPermit {
-  opened = open(db, user, id)
-  if opened.permit.holder_id != tx.user_id {
-    fail calls.forbidden("Only the permit's holder can do that.")
-  }
-
-  opened
-}
-
-pub fn OpenPermit.is_held_by(self, user: User) -> Bool { @permit.holder_id == user.id }
-pub fn OpenPermit.may_report(self, user: User) -> Bool { @is_held_by(user) }
-
 // Every permit for an officer, and their own for a holder.
 pub fn open_all(db: State, user: User) -> List<OpenPermit> {
   ids = if is_officer(user) {
@@ -53,30 +41,41 @@ pub fn open_all(db: State, user: User) -> List<OpenPermit> {
   ids.map(id => open(db, user, id))
 }
 
-pub fn is_officer(user: User) -> Bool { user.role >= Role.officer.rank() }
+pub fn OpenPermit.is_held_by(self, user: User) -> Bool { @permit.holder_id == user.id }
 
-// Returns why this person may not enter, change or excuse the permit, or none if they may.
-fn refusal_to_decide(user_id: Str, role: Int, permit: Permit) -> Str? {
-  claim (result is none) == (role >= Role.officer.rank() and permit.holder_id != user_id)
+fn is_officer(user: User) -> Bool { user.role >= Role.officer.rank() }
 
-  if role < Role.officer.rank() { return "Only an officer can do that." }
-  if permit.holder_id == user_id {
-    return "Another officer has to do that, since the permit is your own."
+// ## Changing a permit
+
+// To `decide` is to enter, amend or close a permit, or to rule on whether a year is excused.
+pub type Action = report | decide | reopen
+
+// Returns why an action isn't allowed, or none if it is. The first row that matches wins.
+table refusal(action: Action, is_holder: Bool, is_officer: Bool, is_closed: Bool) -> Str? {
+  :report            | false | _     | _     => "Only the permit's holder can do that."
+  :decide or :reopen | _     | false | _     => "Only an officer can do that."
+  :decide or :reopen | true  | _     | _     => "Another officer has to do that, since the permit is your own."
+  :report or :decide | _     | _     | true  => "This permit has been closed."
+  :reopen            | _     | _     | false => "This permit is already open."
+  _                  | _     | _     | _     => none
+}
+
+// The page asks this, so that it offers only what the server would allow.
+pub fn OpenPermit.allows(self, user: User, action: Action) -> Bool {
+  refusal(action, @is_held_by(user), is_officer(user), @permit.is_closed) is none
+}
+
+// This goes by `tx`, as `State.rules` does, so that a proof can tell that they mean the same
+// person.
+pub fn permit_action(tx: Tx, action: Action, permit: Permit) {
+  (is_holder, has_rank) = (permit.holder_id == tx.user_id, tx.role >= Role.officer.rank())
+  if refusal(action, is_holder, has_rank, permit.is_closed) is some(reason) {
+    fail calls.forbidden(reason)
   }
-
-  none
 }
 
-pub fn check_may_decide(tx: Tx, permit: Permit) {
-  if refusal_to_decide(tx.user_id, tx.role, permit) is some(reason) { fail calls.forbidden(reason) }
-}
-
-pub fn open_to_decide(db: State, staff: Staff, tx: Tx, id: Str) -> OpenPermit {
-  opened = open(db, User.of_staff(staff), id)
-  check_may_decide(tx, opened.permit)
+pub fn open_to(action: Action, db: State, user: User, tx: Tx, id: Str) -> OpenPermit {
+  opened = open(db, user, id)
+  permit_action(tx, action, opened.permit)
   opened
-}
-
-pub fn OpenPermit.may_decide(self, user: User) -> Bool {
-  refusal_to_decide(user.id, user.role, @permit) is none
 }

@@ -7,6 +7,7 @@ import ./main { play }
 import ./people { id_of, invited }
 import ./register { terms_for }
 import ./reports { report_years }
+import ./closing
 
 // This fails if a user can see or change what's another's, or use what's only for staff. It finds
 // each export by itself.
@@ -52,10 +53,14 @@ fn set_up_users(name: Str) -> Customer {
   report_years(user, permit_id, 2024, [300, 400])
   for year in [2022, 2023] { excuse_year(admin, permit_id, year) }
   admin.send(Server.excuses.revoke(seen_by(admin, permit_id), 2022, "Not for {name}"))
+  admin.send(Server.closing.close(seen_by(admin, permit_id), "Closed for {name}"))
+  admin.send(Server.closing.reopen(seen_by(admin, permit_id)))
   Customer {
     people: [user],
     staff: [copy admin, copy clerk],  // They may see every user's data.
-    staff_only: ["/_calls/people/*", "/_calls/register/*", "/_calls/excuses/*"],
+    staff_only: [
+      "/_calls/people/*", "/_calls/register/*", "/_calls/excuses/*", "/_calls/closing/*",
+    ],
     refused: [(signed_out, "/_calls/account/my_name"), (clerk, only_for_admins)],
     leavers: [(leaver, admin.new_call(Server.people.set_disabled(leaver_id, true)))],
   }

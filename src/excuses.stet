@@ -1,6 +1,6 @@
 // Officers excuse a year, or take an excuse back.
 import calls { Seen }
-import server/backend { Staff, Tx }
+import server/backend { Staff, Tx, User }
 import server/private_rows { Private }
 import ../share/units { Year }
 import ../share/years { Excuse, Note }
@@ -19,7 +19,7 @@ export mutation grant(
   year: Year,
   excuse: Excuse,
 ) {
-  opened = access.open_to_decide(db, staff, tx, seen.value.permit_id)
+  opened = access.open_to(:decide, db, User.of_staff(staff), tx, seen.value.permit_id)
   seen.check_unchanged(history.version_of(db, opened))
   ledger.check_year(opened, year, tx.now)
   if db.excuses.has((opened.id, year)) { fail calls.invalid("{year} is already excused.") }
@@ -38,8 +38,9 @@ export mutation revoke(
   year: Year,
   note: Note,
 ) {
-  opened = access.open_to_decide(db, staff, tx, seen.value.permit_id)
+  opened = access.open_to(:decide, db, User.of_staff(staff), tx, seen.value.permit_id)
   seen.check_unchanged(history.version_of(db, opened))
+  ledger.check_year(opened, year, tx.now)
   if not db.excuses.has((opened.id, year)) { fail calls.invalid("{year} isn't excused.") }
   if note.is_blank() { fail calls.invalid("Tell the holder why.", field: "note") }
 

@@ -20,6 +20,7 @@ pub data Summary {
   place: Text,
   source: Text,
   volume: Volume,
+  is_closed: Bool,
   is_own: Bool,
   year: Year,    // This year, by the server's clock.
   used: Volume,  // What has been reported for it so far.
@@ -38,6 +39,7 @@ pub data Details {
   version: Version,
   may_report: Bool,
   may_decide: Bool,
+  may_reopen: Bool,
 }
 
 export query list(user: User, db: State, now: Now) -> List<Summary> {
@@ -53,8 +55,9 @@ export query one(user: User, db: State, now: Now, id: Text) -> Details {
     terms: Terms.of_permit(opened.permit),
     years,
     version: history.version_of(db, opened),
-    may_report: opened.may_report(user),
-    may_decide: opened.may_decide(user),
+    may_report: opened.allows(user, :report),
+    may_decide: opened.allows(user, :decide),
+    may_reopen: opened.allows(user, :reopen),
   }
 }
 
@@ -68,6 +71,7 @@ fn summary(db: State, user: User, opened: OpenPermit, years: Years) -> Summary {
     place: permit.place,
     source: permit.source,
     volume: permit.volume,
+    is_closed: permit.is_closed,
     is_own: opened.is_held_by(user),
     year: years.current.year,
     used: years.current.used(),

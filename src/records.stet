@@ -17,6 +17,7 @@ pub data Permit {
   source: Name,  // The river or creek that it's taken from.
   volume: YearlyVolume,
   first_year: Year,  // The ledger counts years from this one on.
+  is_closed: Bool = false,
 }
 
 pub data SavedReport { used: Volume, note: Note = "" }

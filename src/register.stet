@@ -1,7 +1,7 @@
 // What officers do to the register of permits.
 import calls { Edit }
 import unicode
-import server/backend { Staff, Tx }
+import server/backend { Staff, Tx, User }
 import ../share/units { Year }
 import ../share/volumes { acre_feet, figure }
 import ./access
@@ -22,7 +22,7 @@ pub data Terms {
 }
 
 pub fn Terms.of_permit(permit: Permit) -> Terms {
-  Permit { number, holder_id, place, source, volume, first_year } = permit
+  Permit { number, holder_id, place, source, volume, first_year, .. } = permit
   Terms { number, holder_id, place, source, volume, first_year }
 }
 
@@ -37,7 +37,7 @@ export query sources(_: Staff, db: State) -> List<Text> {
 export mutation add(_: Staff, edit db: State, edit tx: Tx, terms: Terms) -> Text {
   id = tx.new_id()
   permit = checked_permit(db, tx, id, terms)
-  access.check_may_decide(tx, permit)
+  access.permit_action(tx, :decide, permit)
   holder = account.name_of(db, permit.holder_id)
   grant = "{acre_feet(permit.volume)} a year from {permit.first_year}"
   history.record(edit db, edit tx, id, "Entered permit {permit.number} for {holder}, with {grant}")
@@ -53,9 +53,9 @@ export mutation amend(
   id: Text,
   change: Edit<Terms>,
 ) -> Terms {
-  saved = access.open_to_decide(db, staff, tx, id).permit
+  saved = access.open_to(:decide, db, User.of_staff(staff), tx, id).permit
   permit = checked_permit(db, tx, id, change.over(Terms.of_permit(saved)))
-  access.check_may_decide(tx, permit)
+  access.permit_action(tx, :decide, permit)
   if db.has_rows_before(id, permit.first_year) {
     fail calls.invalid("A year before that already has something on record.", field: "first_year")
   }

@@ -21,7 +21,7 @@ export mutation save(
   year: Year,
   change: Edit<Report?>,
 ) -> Report? {
-  opened = access.open_as_holder(db, user, tx, permit_id)
+  opened = access.open_to(:report, db, user, tx, permit_id)
   ledger.check_year(opened, year, tx.now)
   saved = ledger.record_of(db, opened, year).report
   report = change.over(saved) else fail calls.invalid("Enter how much water was used.")

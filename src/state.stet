@@ -81,6 +81,11 @@ pub State is saved_state.Stored {
       tx.keeps_rule("only an officer excuses a year, and never their own", excused_by_officer)
     proved require kept_excuses
 
+    is_open = reports.all_changes(before.reports, ((id, _), _, _) => before.is_open(id))
+      and excuses.all_changes(before.excuses, ((id, _), _, _) => before.is_open(id))
+    kept_is_open = tx.keeps_rule("a closed permit's years don't change", is_open)
+    proved require kept_is_open
+
     this_year = time.date(tx.now).year
     has_begun = reports.all_changes(before.reports, ((_, year), _, _) => year <= this_year)
       and excuses.all_changes(before.excuses, ((_, year), _, _) => year <= this_year)
@@ -125,6 +130,8 @@ pub State is saved_state.Stored {
     checks.guard_rule("a row belongs to one of its permit's years", in_permits_years)
   }
 }
+
+fn State.is_open(self, permit_id: Str) -> Bool { @permits.get(permit_id)?.is_closed == false }
 
 fn State.has_new_event(self, before: State, permit_id: Str) -> Bool {
   @history.count_under(permit_id) > before.history.count_under(permit_id)

@@ -12,6 +12,7 @@ fn sample_state() -> State {
   for id in ["ann", "bo", "olga", "otto"] { sample.names.insert(id, "Someone") }
   sample.permits.insert("anns", permit_of("ann", number: "A-1"))
   sample.permits.insert("ottos", permit_of("otto", number: "A-2"))
+  sample.permits.insert("closed", Permit { ..permit_of("ann", number: "A-3"), is_closed: true })
   report(edit sample, "anns", 2022)
   record(edit sample, "anns")
   sample
@@ -26,7 +27,7 @@ fn record(edit db: State, permit_id: Str) {
 fn broken_rule(user_id: Str, make_edit: fn(edit State)) -> Text? {
   broken_unrecorded(user_id, db => {
     make_edit(edit db)
-    for permit_id in ["anns", "ottos"] { record(edit db, permit_id) }
+    for permit_id in ["anns", "ottos", "closed"] { record(edit db, permit_id) }
   })
 }
 
@@ -114,4 +115,10 @@ test "a permit can't be removed, or begin after a year that has a row" {
   expect broken_rule("olga", db => db.permits.put("anns", later)) is none
   expect broken_rule("olga", db => db.permits.put("anns", Permit { ..later, first_year: 2023 }))
     == rule
+}
+
+test "a closed permit's years don't change" {
+  rule = "a closed permit's years don't change"
+  expect broken_rule("ann", db => report(edit db, "closed", 2026)) == rule
+  expect broken_rule("olga", db => excuse(edit db, "closed", 2026)) == rule
 }

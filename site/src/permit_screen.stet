@@ -2,7 +2,8 @@
 import widgets/tabs
 import ../../share/volumes { acre_feet }
 import ../../src/history
-import ../../src/permits
+import ../../src/permits { Details }
+import ./closing_views { CloseDialog, ClosedNotice }
 import ./history_list { HistoryList }
 import ./layout { Shell }
 import ./permit_dialogs { YearDialog, YearJob }
@@ -23,6 +24,7 @@ view PermitScreen(id: Text, edit tab: Tab = :years) at "/permits/{id}" in Shell 
   live summary = @permit.summary
   live this_year = @permit.years.current.year
   var is_amending = false
+  var is_closing = false
   var chosen: YearJob? = none
 
   <title>"{@summary.place}, permit {@summary.number}"</title>
@@ -34,6 +36,7 @@ view PermitScreen(id: Text, edit tab: Tab = :years) at "/permits/{id}" in Shell 
       </p>
     </hgroup>
     if @permit.may_decide {
+      <button class="ghost" on.click={@is_closing = true}>"Close permit"</button>
       <button on.click={@is_amending = true}>"Edit permit"</button>
     }
     if @permit.may_report {
@@ -42,16 +45,7 @@ view PermitScreen(id: Text, edit tab: Tab = :years) at "/permits/{id}" in Shell 
       </button>
     }
   </header>
-  <div class="outlook">
-    <Verdict volume={@summary.volume} years={@permit.years}/>
-    if @summary.standing.still_needed is some(needed) and needed > 0 {
-      <Planner volume={@summary.volume} years={@permit.years} key={@summary.used.units}/>
-    }
-  </div>
-  <div class="card stack">
-    <h2>"Acre-feet used each year"</h2>
-    <UseChart volume={@summary.volume} years={@permit.years}/>
-  </div>
+  if @summary.is_closed { <ClosedNotice permit={@permit}/> } else { <Outlook permit={@permit}/> }
   <div class="stack">
     <tabs.Tabs
       id="record"
@@ -72,7 +66,23 @@ view PermitScreen(id: Text, edit tab: Tab = :years) at "/permits/{id}" in Shell 
   if @is_amending {
     <AmendDialog permit={@permit} on.close={@is_amending = false}/>
   }
+  if @is_closing {
+    <CloseDialog permit={@permit} on.close={@is_closing = false}/>
+  }
   if @chosen is some(chosen) {
     <YearDialog permit={@permit} chosen={chosen} on.close={@chosen = none}/>
   }
+}
+
+view Outlook(permit: Details) {
+  <div class="outlook">
+    <Verdict volume={permit.summary.volume} years={permit.years}/>
+    if permit.summary.standing.still_needed is some(needed) and needed > 0 {
+      <Planner volume={permit.summary.volume} years={permit.years} key={permit.summary.used.units}/>
+    }
+  </div>
+  <div class="card stack">
+    <h2>"Acre-feet used each year"</h2>
+    <UseChart volume={permit.summary.volume} years={permit.years}/>
+  </div>
 }

@@ -4,6 +4,7 @@ import extra/data_table { Query }
 import ../../src/account
 import ../../src/permits { Summary }
 import ./advice
+import ./closing_views { ClosedPermits }
 import ./layout { Shell }
 import ./permit_form { NewPermitDialog }
 import ./register_table { RegisterTable }
@@ -17,7 +18,8 @@ view PermitsScreen(
   edit page: Int = 1,
   edit page_size: Int = 25,
 ) at "/" in Shell {
-  live summaries = await Server.permits.list()
+  live everything = await Server.permits.list()
+  live summaries = @everything.filter(summary => not summary.is_closed)
   live is_officer = await Server.account.is_officer()
   live own =
     @summaries.filter(summary => summary.is_own).sorted_by(it => (Int(it.status), it.number[..]))
@@ -46,11 +48,12 @@ view PermitsScreen(
     if not @own.is_empty() { <h2>"Your own permits"</h2> }
   } else {
     <h1>"Your permits"</h1>
-    if @own.is_empty() { <NoPermits/> }
+    if @everything.is_empty() { <NoPermits/> }
   }
   <div class="permit-cards">
     for summary in @own { <PermitCard summary={summary}/> }
   </div>
+  <ClosedPermits summaries={@everything.filter(summary => summary.is_closed)}/>
   if @is_adding { <NewPermitDialog on.close={@is_adding = false}/> }
 }
 

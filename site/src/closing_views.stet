@@ -1,0 +1,57 @@
+// Closing a permit, and what's shown for one that's closed.
+import calls
+import widgets/dialog
+import ../../src/closing
+import ../../src/permits { Details, Summary }
+import ./layout { Field }
+
+pub view CloseDialog(permit: Details, on.close) {
+  live decision = calls.deciding_on(permit.version)
+
+  <dialog.Dialog aria-label="Close permit" on.close={on.close()}>
+    <form
+      on.submit={
+        await Server.closing.close(@decision.seen, form)
+        on.close()
+      }
+    >
+      <h2>"Close permit {permit.summary.number}?"</h2>
+      <p class="muted">
+        "It will leave the register's totals, and take no more reports. Its record stays, and it can be reopened."
+      </p>
+      <Field label="Why it's closed" name="note" required/>
+      <footer>
+        <button type="button" on.click={on.close()}>"Cancel"</button>
+        <button class="danger">"Close it"</button>
+      </footer>
+    </form>
+  </dialog.Dialog>
+}
+
+pub view ClosedNotice(permit: Details) {
+  live decision = calls.deciding_on(permit.version)
+
+  <div class="card row">
+    <p>"This permit is closed. Its history says why."</p>
+    if permit.may_reopen {
+      <button class="end" on.click={await Server.closing.reopen(@decision.seen)}>"Reopen"</button>
+    }
+  </div>
+}
+
+pub view ClosedPermits(summaries: List<Summary>) {
+  if summaries.is_empty() { return }
+  <details>
+    <summary>{summaries.size.with_noun("closed permit", "closed permits")}</summary>
+    <ul class="list">
+      for closed in summaries {
+        <li>
+          <div>
+            <a href="/permits/{closed.id}?tab=history">{closed.place}</a>
+            <small>"Permit {closed.number} · {closed.holder} · {closed.source}"</small>
+          </div>
+        </li>
+      }
+    </ul>
+  </details>
+}

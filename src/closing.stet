@@ -1,0 +1,26 @@
+// A permit that's surrendered, wholly reclaimed or entered by mistake is closed. Its record stays.
+import calls { Seen }
+import server/backend { Staff, Tx, User }
+import ../share/years { Note }
+import ./access
+import ./history
+import ./history { Version }
+import ./records { Permit }
+import ./state { State }
+
+export mutation close(staff: Staff, edit db: State, edit tx: Tx, seen: Seen<Version>, note: Note) {
+  opened = access.open_to(:decide, db, User.of_staff(staff), tx, seen.value.permit_id)
+  seen.check_unchanged(history.version_of(db, opened))
+  if note.is_blank() { fail calls.invalid("Tell the holder why.", field: "note") }
+
+  db.permits.put(opened.id, Permit { ..opened.permit, is_closed: true })
+  history.record(edit db, edit tx, opened.id, "Closed the permit", note: note)
+}
+
+export mutation reopen(staff: Staff, edit db: State, edit tx: Tx, seen: Seen<Version>) {
+  opened = access.open_to(:reopen, db, User.of_staff(staff), tx, seen.value.permit_id)
+  seen.check_unchanged(history.version_of(db, opened))
+
+  db.permits.put(opened.id, Permit { ..opened.permit, is_closed: false })
+  history.record(edit db, edit tx, opened.id, "Reopened the permit")
+}

@@ -1,0 +1,46 @@
+import test_tabs
+import server/scenarios
+import ./account { signed_in }
+import ./excuses { excuse_year, seen_by }
+import ./main { play }
+import ./permits { figures_in, three_permits }
+import ./register { amend_permit }
+import ./reports { anns_permit, report_years }
+
+with scenarios
+
+test "a closed permit leaves the totals until it's reopened" with test_tabs {
+  play(() => {
+    _ = three_permits()
+    tab = signed_in("admin").open_tab("/")
+    tab.click("A-2")
+    address = tab.address()
+    tab.click("Close permit")
+    tab.type("Why it's closed", "Surrendered")
+    tab.click("Close it")
+    expect tab.is_visible("This permit is closed. Its history says why.")
+    tab.click("Permits")
+    expect figures_in(tab, ".totals") == ["1,050.5", "1,050.5", "10.5", "0"]
+    expect tab.is_visible("1 closed permit")
+
+    tab.visit(address)
+    tab.click("Reopen")
+    expect figures_in(tab, ".verdict") == ["800", "300", "200", "1,000", "20"]
+  })
+}
+
+test "nothing is reported, excused or amended on a closed permit" with test_tabs {
+  play(() => {
+    ((ann, id), admin) = (anns_permit(2020, []), signed_in("admin"))
+    expect ann.send(Server.closing.close(seen_by(ann, id), "Mine")) fails e and e.kind is :forbidden
+    admin.send(Server.closing.close(seen_by(admin, id), "Surrendered"))
+
+    closed = "This permit has been closed."
+    expect report_years(ann, id, 2026, [5]) fails e and e.message == closed
+    expect excuse_year(admin, id, 2026) fails e and e.message == closed
+    expect amend_permit(admin, id, terms => { terms.volume = 5 }) fails e and e.message == closed
+    expect ann.send(Server.closing.reopen(seen_by(ann, id))) fails e and e.kind is :forbidden
+    tab = ann.open_tab("/permits/{id}")
+    expect not tab.is_visible("Report 2026") and not tab.is_visible("Reopen")
+  })
+}
