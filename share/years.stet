@@ -17,12 +17,22 @@ pub table Reason.label(self) -> Str {
 
 pub data Excuse { reason: Reason, note: Note = "" }
 
-pub data YearRecord { key year: Year, report: Report? = none, excuse: Excuse? = none }
+// `refusal` is why an officer declined it, if one has.
+pub data Request { reason: Reason, note: Note, refusal: Note? }
+
+pub data YearRecord {
+  key year: Year,
+  report: Report? = none,
+  excuse: Excuse? = none,
+  request: Request? = none,
+}
 
 // `past` has every year from the permit's first to the last that has ended, oldest first.
 pub data Years { past: List<YearRecord>, current: YearRecord }
 
 pub fn YearRecord.used(self) -> Volume { @report?.used else 0 }
+
+pub fn YearRecord.is_waiting(self) -> Bool { @request is some(request) and request.refusal is none }
 
 fn YearRecord.of_use(self) -> YearOfUse {
   YearOfUse { year: @year, used: @used(), is_excused: @excuse is not none }

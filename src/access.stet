@@ -47,17 +47,18 @@ fn is_officer(user: User) -> Bool { user.role >= Role.officer.rank() }
 
 // ## Changing a permit
 
+// To `ask` is to request an excuse or withdraw that.
 // To `decide` is to enter, amend or close a permit, or to rule on whether a year is excused.
-pub type Action = report | decide | reopen
+pub type Action = report | ask | decide | reopen
 
 // Returns why an action isn't allowed, or none if it is. The first row that matches wins.
 table refusal(action: Action, is_holder: Bool, is_officer: Bool, is_closed: Bool) -> Str? {
-  :report            | false | _     | _     => "Only the permit's holder can do that."
-  :decide or :reopen | _     | false | _     => "Only an officer can do that."
-  :decide or :reopen | true  | _     | _     => "Another officer has to do that, since the permit is your own."
-  :report or :decide | _     | _     | true  => "This permit has been closed."
-  :reopen            | _     | _     | false => "This permit is already open."
-  _                  | _     | _     | _     => none
+  :report or :ask            | false | _     | _     => "Only the permit's holder can do that."
+  :decide or :reopen         | _     | false | _     => "Only an officer can do that."
+  :decide or :reopen         | true  | _     | _     => "Another officer has to do that, since the permit is your own."
+  :report or :ask or :decide | _     | _     | true  => "This permit has been closed."
+  :reopen                    | _     | _     | false => "This permit is already open."
+  _                          | _     | _     | _     => none
 }
 
 // The page asks this, so that it offers only what the server would allow.

@@ -1,5 +1,5 @@
 import server/access_test { Customer }
-import server/scenarios { anonymous }
+import server/scenarios { TestClient, anonymous }
 import server/two_worlds
 import ./account { joined, signed_in }
 import ./excuses { excuse_year, seen_by }
@@ -7,6 +7,7 @@ import ./main { play }
 import ./people { id_of, invited }
 import ./register { terms_for }
 import ./reports { report_years }
+import ./requests { ask_for }
 import ./closing
 
 // This fails if a user can see or change what's another's, or use what's only for staff. It finds
@@ -50,11 +51,7 @@ fn set_up_users(name: Str) -> Customer {
     (invited("clerk-{name}", :officer), invited("left-{name}", :officer))
   terms = register.Terms { ..terms_for(id_of(admin, name), number: name), place: "{name} farm" }
   permit_id = admin.send(Server.register.add(terms))
-  report_years(user, permit_id, 2024, [300, 400])
-  for year in [2022, 2023] { excuse_year(admin, permit_id, year) }
-  admin.send(Server.excuses.revoke(seen_by(admin, permit_id), 2022, "Not for {name}"))
-  admin.send(Server.closing.close(seen_by(admin, permit_id), "Closed for {name}"))
-  admin.send(Server.closing.reopen(seen_by(admin, permit_id)))
+  use_each_route(name, user, admin, permit_id)
   Customer {
     people: [user],
     staff: [copy admin, copy clerk],  // They may see every user's data.
@@ -64,4 +61,16 @@ fn set_up_users(name: Str) -> Customer {
     refused: [(signed_out, "/_calls/account/my_name"), (clerk, only_for_admins)],
     leavers: [(leaver, admin.new_call(Server.people.set_disabled(leaver_id, true)))],
   }
+}
+
+// The test can't make up the version that a decision needs, so this sends one of each.
+fn use_each_route(name: Str, holder: TestClient, admin: TestClient, id: Str) {
+  report_years(holder, id, 2024, [300, 400])
+  for year in [2020, 2021] { ask_for(holder, id, year, note: "{name} fallowed") }
+  holder.send(Server.requests.withdraw(seen_by(holder, id), 2020))
+  admin.send(Server.excuses.decline(seen_by(admin, id), 2021, "Not for {name}"))
+  for year in [2022, 2023] { excuse_year(admin, id, year) }
+  admin.send(Server.excuses.revoke(seen_by(admin, id), 2022, "Not for {name}"))
+  admin.send(Server.closing.close(seen_by(admin, id), "Closed for {name}"))
+  admin.send(Server.closing.reopen(seen_by(admin, id)))
 }

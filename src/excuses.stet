@@ -1,4 +1,4 @@
-// Officers excuse a year, or take an excuse back.
+// Officers excuse a year, take an excuse back, or decline a request for one.
 import calls { Seen }
 import server/backend { Staff, Tx, User }
 import server/private_rows { Private }
@@ -8,9 +8,10 @@ import ./access
 import ./history
 import ./history { Version }
 import ./ledger
-import ./records { SavedExcuse }
+import ./records { SavedExcuse, SavedRequest }
 import ./state { State }
 
+// This also approves any request for that year.
 export mutation grant(
   staff: Staff,
   edit db: State,
@@ -26,6 +27,7 @@ export mutation grant(
 
   row = SavedExcuse { reason: excuse.reason, note: excuse.note }
   db.excuses.put((opened.id, year), Private(opened.id, row))
+  db.requests.remove((opened.id, year))
   what = "Excused {year} for {excuse.reason.name}"
   history.record(edit db, edit tx, opened.id, what, note: excuse.note)
 }
@@ -46,4 +48,22 @@ export mutation revoke(
 
   db.excuses.remove((opened.id, year))
   history.record(edit db, edit tx, opened.id, "Took back the excuse for {year}", note: note)
+}
+
+export mutation decline(
+  staff: Staff,
+  edit db: State,
+  edit tx: Tx,
+  seen: Seen<Version>,
+  year: Year,
+  note: Note,
+) {
+  opened = access.open_to(:decide, db, User.of_staff(staff), tx, seen.value.permit_id)
+  seen.check_unchanged(history.version_of(db, opened))
+  request = ledger.waiting_request(db, opened, year)
+  if note.is_blank() { fail calls.invalid("Tell the holder why.", field: "note") }
+
+  row = SavedRequest { reason: request.reason, note: request.note, refusal: note }
+  db.requests.put((opened.id, year), Private(opened.id, row))
+  history.record(edit db, edit tx, opened.id, "Declined to excuse {year}", note: note)
 }

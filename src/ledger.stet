@@ -2,7 +2,7 @@
 import calls
 import time
 import ../share/units { Year }
-import ../share/years { Excuse, Report, YearRecord, Years }
+import ../share/years { Excuse, Report, Request, YearRecord, Years }
 import ./access { OpenPermit }
 import ./state { State }
 
@@ -17,11 +17,23 @@ pub fn years_of(db: State, opened: OpenPermit, now: Moment) -> Years {
 pub fn record_of(db: State, opened: OpenPermit, year: Year) -> YearRecord {
   report = db.reports.get((opened.id, year)).map(row => opened.read(row))
   excuse = db.excuses.get((opened.id, year)).map(row => opened.read(row))
+  request = db.requests.get((opened.id, year)).map(row => opened.read(row))
   YearRecord {
     year,
     report: report.map(saved => Report { used: saved.used, note: saved.note }),
     excuse: excuse.map(saved => Excuse { reason: saved.reason, note: saved.note }),
+    request: request.map(saved => Request {
+      reason: saved.reason,
+      note: saved.note,
+      refusal: saved.refusal,
+    }),
   }
+}
+
+pub fn waiting_request(db: State, opened: OpenPermit, year: Year) -> Request {
+  record = record_of(db, opened, year)
+  if record.is_waiting() and record.request is some(request) { return request }
+  fail calls.invalid("No request for {year} is waiting.")
 }
 
 // Refuses a year that the permit doesn't have.

@@ -38,6 +38,7 @@ pub data Details {
   years: Years,
   version: Version,
   may_report: Bool,
+  may_ask: Bool,
   may_decide: Bool,
   may_reopen: Bool,
 }
@@ -56,6 +57,7 @@ export query one(user: User, db: State, now: Now, id: Text) -> Details {
     years,
     version: history.version_of(db, opened),
     may_report: opened.allows(user, :report),
+    may_ask: opened.allows(user, :ask),
     may_decide: opened.allows(user, :decide),
     may_reopen: opened.allows(user, :reopen),
   }

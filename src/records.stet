@@ -23,5 +23,8 @@ pub data Permit {
 pub data SavedReport { used: Volume, note: Note = "" }
 pub data SavedExcuse { reason: Reason, note: Note = "" }
 
+// A request to excuse a year. It's waiting until it has a `refusal`, and goes if it's approved.
+pub data SavedRequest { reason: Reason, note: Note = "", refusal: Note? = none }
+
 // `what` is the sentence as it was written then, so it doesn't change when a name does.
 pub data SavedEvent { author_id: Text, at: Moment, what: Text, note: Text }

@@ -10,6 +10,7 @@ import ./people
 import ./permits
 import ./register
 import ./reports
+import ./requests
 import ./reset
 import ./state { database }
 
@@ -30,6 +31,7 @@ pub fn add(edit router: backend.Router) {
   permits.add_routes(edit router)
   register.add_routes(edit router)
   reports.add_routes(edit router)
+  requests.add_routes(edit router)
   reset.add_routes(edit router)
   backend.add_sign_out(edit router, database)
   router.background(() => account_mail.send_codes(database))

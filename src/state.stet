@@ -6,7 +6,7 @@ import server/members
 import server/private_rows { Private }
 import server/saved_state
 import server/store
-import ./records { Name, Permit, SavedEvent, SavedExcuse, SavedReport }
+import ./records { Name, Permit, SavedEvent, SavedExcuse, SavedReport, SavedRequest }
 import ./roles { Role }
 
 pub type State {
@@ -17,6 +17,7 @@ pub type State {
   // holder, so the rows go with a permit that changes hands.
   pub reports: store.Table<(Text, Int), Private<SavedReport>> = store.Table(),
   pub excuses: store.Table<(Text, Int), Private<SavedExcuse>> = store.Table(),
+  pub requests: store.Table<(Text, Int), Private<SavedRequest>> = store.Table(),
 
   // By a permit's id and the event's, and owned in the same way.
   pub history: store.Table<(Text, Text), Private<SavedEvent>> = store.Table(),
@@ -52,7 +53,7 @@ pub State is saved_state.Stored {
   // This runs after every change, whichever mutation, job or sign-up made it. If a rule is broken,
   // nothing is saved. Each `proved require` shows that no mutation can break its rule.
   fn rules(before: State, after: State, edit tx: saved_state.Tx) {
-    State { names, permits, reports, excuses, history } = after
+    State { names, permits, reports, excuses, requests, history } = after
     is_officer = tx.role >= Role.officer.rank()
 
     only_own_name = names.all_changes(before.names, (member_id, _, _) => member_id == tx.user_id)
@@ -81,8 +82,17 @@ pub State is saved_state.Stored {
       tx.keeps_rule("only an officer excuses a year, and never their own", excused_by_officer)
     proved require kept_excuses
 
+    asked_by_holder = requests.all_changes(before.requests, ((id, _), old_request, _) => {
+      before.permits.get(id)?.holder_id == tx.user_id or (is_officer and old_request is not none)
+    })
+
+    kept_requests =
+      tx.keeps_rule("only its holder makes a request, and only an officer answers", asked_by_holder)
+    proved require kept_requests
+
     is_open = reports.all_changes(before.reports, ((id, _), _, _) => before.is_open(id))
       and excuses.all_changes(before.excuses, ((id, _), _, _) => before.is_open(id))
+      and requests.all_changes(before.requests, ((id, _), _, _) => before.is_open(id))
     kept_is_open = tx.keeps_rule("a closed permit's years don't change", is_open)
     proved require kept_is_open
 
@@ -95,6 +105,7 @@ pub State is saved_state.Stored {
     is_recorded = permits.all_changes(before.permits, (id, _, _) => after.has_new_event(before, id))
       and reports.all_changes(before.reports, ((id, _), _, _) => after.has_new_event(before, id))
       and excuses.all_changes(before.excuses, ((id, _), _, _) => after.has_new_event(before, id))
+      and requests.all_changes(before.requests, ((id, _), _, _) => after.has_new_event(before, id))
     kept_is_recorded = tx.keeps_rule("every change to a permit is in its history", is_recorded)
     proved require kept_is_recorded
 
@@ -105,7 +116,7 @@ pub State is saved_state.Stored {
 
   // These run after every change too, and a new release tests them on the rows that it starts with.
   fn invariants(before: State, after: State, edit checks: saved_state.Checks) {
-    State { names, permits, reports, excuses, .. } = after
+    State { names, permits, reports, excuses, requests, .. } = after
 
     holders_exist = permits.all_new_values(
       before.permits,
@@ -123,6 +134,7 @@ pub State is saved_state.Stored {
       (key, _, row) => after.has_year(key, row),
     )
       and excuses.all_changes(before.excuses, (key, _, row) => after.has_year(key, row))
+      and requests.all_changes(before.requests, (key, _, row) => after.has_year(key, row))
       and permits.all_changes(before.permits, (id, _, permit) => {
         permit is some(changed) and not after.has_rows_before(id, changed.first_year)
       })
@@ -144,6 +156,8 @@ fn State.has_year<T>(self, key: (Text, Int), row: Private<T>?) -> Bool {
 }
 
 pub fn State.has_rows_before(self, permit_id: Str, year: Int) -> Bool {
-  keys = @reports.all().under(permit_id).keys() + @excuses.all().under(permit_id).keys()
+  keys = @reports.all().under(permit_id).keys()
+    + @excuses.all().under(permit_id).keys()
+    + @requests.all().under(permit_id).keys()
   keys.any(key => key.1 < year)
 }

@@ -14,6 +14,7 @@ fn sample_state() -> State {
   sample.permits.insert("ottos", permit_of("otto", number: "A-2"))
   sample.permits.insert("closed", Permit { ..permit_of("ann", number: "A-3"), is_closed: true })
   report(edit sample, "anns", 2022)
+  request(edit sample, "anns", 2023)
   record(edit sample, "anns")
   sample
 }
@@ -121,4 +122,16 @@ test "a closed permit's years don't change" {
   rule = "a closed permit's years don't change"
   expect broken_rule("ann", db => report(edit db, "closed", 2026)) == rule
   expect broken_rule("olga", db => excuse(edit db, "closed", 2026)) == rule
+}
+
+fn request(edit db: State, id: Str, year: Int) {
+  db.requests.put((id, year), Private(id, SavedRequest { reason: :drought }))
+}
+
+test "only its holder makes a request, and only an officer answers" {
+  rule = "only its holder makes a request, and only an officer answers"
+  expect broken_rule("ann", db => request(edit db, "anns", 2026)) is none
+  expect broken_rule(each("bo", "olga"), db => request(edit db, "anns", 2026)) == rule
+  expect broken_rule(each("ann", "olga"), db => db.requests.remove(("anns", 2023))) is none
+  expect broken_rule("bo", db => db.requests.remove(("anns", 2023))) == rule
 }

@@ -23,7 +23,7 @@ pub view ExcuseDialog(permit: Details, record: YearRecord, on.close) {
       <p class="muted">
         "An excused year is skipped. It neither advances nor resets the count of unused years."
       </p>
-      <ReasonField initial={:drought}/>
+      <ReasonField initial={record.request?.reason else :drought}/>
       <Field label="Note for the holder (optional)" name="note"/>
       <Effect
         before={permit.summary.standing}

@@ -3,8 +3,9 @@ import ../../share/units { Year }
 import ../../src/permits { Details }
 import ./excuse_dialogs { ExcuseDialog, RevokeDialog }
 import ./report_dialog { ReportDialog }
+import ./request_dialogs { AskDialog, DeclineDialog }
 
-pub type Job = report | excuse | revoke
+pub type Job = report | ask | excuse | decline | revoke
 pub data YearJob { job: Job, year: Year }
 
 pub view YearDialog(permit: Details, chosen: YearJob, on.close) {
@@ -13,6 +14,8 @@ pub view YearDialog(permit: Details, chosen: YearJob, on.close) {
   match chosen.job {
     :report => <ReportDialog permit={permit} record={record} on.close={on.close()}/>
     :excuse => <ExcuseDialog permit={permit} record={record} on.close={on.close()}/>
+    :ask => <AskDialog permit={permit} year={record.year} on.close={on.close()}/>
+    :decline => <DeclineDialog permit={permit} year={record.year} on.close={on.close()}/>
     :revoke => <RevokeDialog permit={permit} year={record.year} on.close={on.close()}/>
   }
 }

@@ -1,10 +1,12 @@
 // A permit's years, newest first, with the buttons for whatever this person may do to each.
+import calls
 import fields
 import extra/data_table
 import ../../share/units { Volume, Year }
 import ../../share/volumes { figure }
 import ../../share/years { YearRecord, Years }
 import ../../src/permits { Details }
+import ../../src/requests
 import ./permit_dialogs { Job, YearJob }
 
 data Line { year: Year, used: Volume? }
@@ -61,27 +63,57 @@ view Role(record: YearRecord, years: Years) {
 }
 
 view Notes(record: YearRecord) {
+  if record.request is some(request) {
+    if request.refusal is some(refusal) {
+      <p class="danger">"Request declined: {refusal}"</p>
+    } else {
+      <p><span class="badge warning">"Excuse requested"</span> " {request.note}"</p>
+    }
+  }
   for i, note in [record.excuse?.note else "", record.report?.note else ""] key i {
     if not note.is_blank() { <p>{note}</p> }
   }
 }
 
 view Buttons(permit: Details, record: YearRecord, on.choose: Job) {
-  live year = record.year
-
   <div class="row year-buttons">
-    if permit.may_report {
-      verb = if record.report is none { "Report" } else { "Change" }
-      <YearButton verb={verb} year={@year} on.click={on.choose(:report)}/>
-    }
     if permit.may_decide {
-      if record.excuse is none {
-        <YearButton verb="Excuse" year={@year} on.click={on.choose(:excuse)}/>
-      } else {
-        <YearButton verb="Count again" year={@year} on.click={on.choose(:revoke)}/>
-      }
+      <OfficerButtons record={record} on.choose={on.choose(value)}/>
+    } else {
+      <HolderButtons permit={permit} record={record} on.choose={on.choose(value)}/>
     }
   </div>
+}
+
+view HolderButtons(permit: Details, record: YearRecord, on.choose: Job) {
+  live decision = calls.deciding_on(permit.version)
+  live year = record.year
+
+  if permit.may_ask and record.is_waiting() {
+    <YearButton
+      verb="Withdraw request"
+      year={@year}
+      class="ghost"
+      on.click={await Server.requests.withdraw(@decision.seen, @year)}
+    />
+  } else if permit.may_ask and permit.years.role_of(record) is :current | :counted {
+    <YearButton verb="Ask to excuse" year={@year} class="ghost" on.click={on.choose(:ask)}/>
+  }
+  if permit.may_report {
+    verb = if record.report is none { "Report" } else { "Change" }
+    <YearButton verb={verb} year={@year} on.click={on.choose(:report)}/>
+  }
+}
+
+view OfficerButtons(record: YearRecord, on.choose: Job) {
+  if record.excuse is not none {
+    <YearButton verb="Count again" year={record.year} on.click={on.choose(:revoke)}/>
+  } else if record.is_waiting() {
+    <YearButton verb="Decline" year={record.year} class="ghost" on.click={on.choose(:decline)}/>
+    <YearButton verb="Approve" year={record.year} on.click={on.choose(:excuse)}/>
+  } else {
+    <YearButton verb="Excuse" year={record.year} on.click={on.choose(:excuse)}/>
+  }
 }
 
 view YearButton(verb: Str, year: Year, ...button) {

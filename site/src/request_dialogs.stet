@@ -1,0 +1,56 @@
+// The forms in which a holder asks for a year to be excused, and an officer declines.
+import calls
+import widgets/dialog
+import ../../share/units { Year }
+import ../../src/excuses
+import ../../src/permits { Details }
+import ../../src/requests
+import ./excuse_dialogs { ReasonField }
+import ./layout { Field }
+import ./standing_views { Effect }
+
+pub view AskDialog(permit: Details, year: Year, on.close) {
+  <dialog.Dialog aria-label="Ask for a year to be excused" on.close={on.close()}>
+    <form
+      on.submit={
+        await Server.requests.ask(permit.summary.id, year, form)
+        on.close()
+      }
+    >
+      <h2>"Ask for {year} to be excused"</h2>
+      <p class="muted">
+        "If an officer agrees, the year is skipped, and your figures change like this."
+      </p>
+      <Effect
+        before={permit.summary.standing}
+        after={permit.years.standing_if(permit.summary.volume, year, is_excused: true)}
+      />
+      <ReasonField initial={:conservation}/>
+      <Field label="What happened" name="note" required/>
+      <footer>
+        <button type="button" on.click={on.close()}>"Cancel"</button>
+        <button class="primary">"Send request"</button>
+      </footer>
+    </form>
+  </dialog.Dialog>
+}
+
+pub view DeclineDialog(permit: Details, year: Year, on.close) {
+  live decision = calls.deciding_on(permit.version)
+
+  <dialog.Dialog aria-label="Decline a request" on.close={on.close()}>
+    <form
+      on.submit={
+        await Server.excuses.decline(@decision.seen, year, form)
+        on.close()
+      }
+    >
+      <h2>"Decline to excuse {year}"</h2>
+      <Field label="Why it's declined" name="note" required/>
+      <footer>
+        <button type="button" on.click={on.close()}>"Cancel"</button>
+        <button class="primary">"Decline the request"</button>
+      </footer>
+    </form>
+  </dialog.Dialog>
+}

@@ -1,0 +1,48 @@
+// A holder asks for a year to be excused. Asking changes no figure until an officer agrees.
+import calls { Seen }
+import server/backend { Tx, User }
+import server/private_rows { Private }
+import ../share/units { Year }
+import ../share/years { Excuse }
+import ./access
+import ./history
+import ./history { Version }
+import ./ledger
+import ./records { SavedRequest }
+import ./state { State }
+
+// This replaces an earlier request for that year if it was declined.
+export mutation ask(
+  user: User,
+  edit db: State,
+  edit tx: Tx,
+  permit_id: Text,
+  year: Year,
+  excuse: Excuse,
+) {
+  opened = access.open_to(:ask, db, user, tx, permit_id)
+  ledger.check_year(opened, year, tx.now)
+  record = ledger.record_of(db, opened, year)
+  if record.excuse is not none { fail calls.invalid("{year} is already excused.") }
+  if record.is_waiting() {
+    fail calls.invalid("You've already asked for {year} to be excused.")
+  }
+
+  if excuse.note.is_blank() {
+    fail calls.invalid("Tell the officers what happened.", field: "note")
+  }
+
+  row = SavedRequest { reason: excuse.reason, note: excuse.note }
+  db.requests.put((opened.id, year), Private(opened.id, row))
+  what = "Asked for {year} to be excused for {excuse.reason.name}"
+  history.record(edit db, edit tx, opened.id, what, note: excuse.note)
+}
+
+export mutation withdraw(user: User, edit db: State, edit tx: Tx, seen: Seen<Version>, year: Year) {
+  opened = access.open_to(:ask, db, user, tx, seen.value.permit_id)
+  seen.check_unchanged(history.version_of(db, opened))
+  _ = ledger.waiting_request(db, opened, year)
+
+  db.requests.remove((opened.id, year))
+  history.record(edit db, edit tx, opened.id, "Withdrew the request to excuse {year}")
+}

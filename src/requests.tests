@@ -1,0 +1,76 @@
+import test_tabs { css }
+import server/scenarios { TestClient, wait }
+import ./account { signed_in }
+import ./excuses { excuse_year, seen_by }
+import ./history { latest_event }
+import ./main { play }
+import ./people { invited }
+import ./permits { figures_in }
+import ./reports { anns_permit }
+
+with scenarios
+
+pub fn ask_for(holder: TestClient, permit_id: Str, year: Year, note: Str = "We lined the ditch") {
+  holder.send(Server.requests.ask(permit_id, year, Excuse { reason: :conservation, note }))
+}
+
+test "a request changes nothing until it's approved, and can be made again if declined"
+    with test_tabs {
+  play(() => {
+    (ann, id) = anns_permit(2021, [900, 600, 300, 500, 0, 410])
+    home = ann.open_tab("/permits/{id}")
+    home.click("Ask to excuse 2025")
+    expect home.texts(css(".effect dd")) == ["400 → 100", "100 → 300"]
+    home.type("What happened", "Fallowed")
+    home.click("Send request")
+    expect home.is_visible("Excuse requested")
+    expect figures_in(home, ".verdict") == ["600", "100", "400", "1,000", "0"]
+
+    office = signed_in("admin").open_tab("/permits/{id}")
+    office.click("Decline 2025")
+    office.type("Why it's declined", "No plan on file")
+    office.click("Decline the request")
+    wait(15s)
+    expect home.is_visible("Request declined: No plan on file")
+
+    ask_for(ann, id, 2025)
+    wait(15s)
+    office.click("Approve 2025")
+    expect office.value("Reason") == "conservation"
+    office.click("Excuse the year")
+    wait(15s)
+    expect figures_in(home, ".verdict") == ["900", "300", "100", "1,000", "0"]
+    expect not home.is_visible("Excuse requested")
+  })
+}
+
+test "a request that has been withdrawn can't be approved from a screen that's behind"
+    with test_tabs {
+  play(() => {
+    ((ann, id), admin) = (anns_permit(2020, []), signed_in("admin"))
+    ask_for(ann, id, 2025)
+    stale = seen_by(admin, id)
+    ann.open_tab("/permits/{id}").click("Withdraw request 2025")
+    expect latest_event(ann, id) == "Withdrew the request to excuse 2025"
+    expect admin.send(Server.excuses.grant(stale, 2025, Excuse { reason: :conservation })) fails e
+      and e.code == "changed_elsewhere"
+    expect admin.send(Server.excuses.decline(seen_by(admin, id), 2025, "No")) fails e
+      and e.message == "No request for 2025 is waiting."
+  })
+}
+
+test "only the holder asks, once for each year that isn't excused" {
+  play(() => {
+    ((ann, id), admin) = (anns_permit(2020, []), signed_in("admin"))
+    expect ask_for(admin, id, 2025) fails e and e.kind is :forbidden
+    expect ask_for(invited("bo").0, id, 2025) fails e and e.kind is :not_found
+    ask_for(ann, id, 2025)
+    expect ask_for(ann, id, 2025) fails e and e.message.contains("already asked")
+    expect ann.send(Server.excuses.decline(seen_by(ann, id), 2025, "No")) fails e
+      and e.kind is :forbidden
+    expect admin.send(Server.requests.withdraw(seen_by(admin, id), 2025)) fails e
+      and e.kind is :forbidden
+    excuse_year(admin, id, 2025)
+    expect ask_for(ann, id, 2025) fails e and e.message == "2025 is already excused."
+  })
+}
