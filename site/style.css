@@ -30,7 +30,8 @@
 .figures small { display: inline; color: var(--muted-foreground); font-size: .8rem; font-weight: 400 }
 
 .permit-cards { display: grid; grid-template-columns: repeat(auto-fill, minmax(min(26rem, 100%), 1fr)); gap: 1.25rem }
-.permit-card { position: relative; align-content: start }
+.permit-cards > * { align-content: start }
+.permit-card { position: relative }
 .permit-card:hover { border-color: var(--water) }
 .permit-card header { flex-wrap: nowrap; align-items: start }
 .permit-card h2 a { color: inherit; text-decoration: none }

@@ -57,6 +57,7 @@ fn set_up_users(name: Str) -> Customer {
     staff: [copy admin, copy clerk],  // They may see every user's data.
     staff_only: [
       "/_calls/people/*", "/_calls/register/*", "/_calls/excuses/*", "/_calls/closing/*",
+      "/_calls/inbox/list",
     ],
     refused: [(signed_out, "/_calls/account/my_name"), (clerk, only_for_admins)],
     leavers: [(leaver, admin.new_call(Server.people.set_disabled(leaver_id, true)))],
@@ -66,7 +67,7 @@ fn set_up_users(name: Str) -> Customer {
 // The test can't make up the version that a decision needs, so this sends one of each.
 fn use_each_route(name: Str, holder: TestClient, admin: TestClient, id: Str) {
   report_years(holder, id, 2024, [300, 400])
-  for year in [2020, 2021] { ask_for(holder, id, year, note: "{name} fallowed") }
+  for year in [2020, 2021, 2025] { ask_for(holder, id, year, note: "{name} fallowed") }
   holder.send(Server.requests.withdraw(seen_by(holder, id), 2020))
   admin.send(Server.excuses.decline(seen_by(admin, id), 2021, "Not for {name}"))
   for year in [2022, 2023] { excuse_year(admin, id, year) }

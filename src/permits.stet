@@ -49,7 +49,10 @@ export query list(user: User, db: State, now: Now) -> List<Summary> {
 }
 
 export query one(user: User, db: State, now: Now, id: Text) -> Details {
-  opened = access.open(db, user, id)
+  details(db, user, access.open(db, user, id), now)
+}
+
+pub fn details(db: State, user: User, opened: OpenPermit, now: Moment) -> Details {
   years = ledger.years_of(db, opened, now)
   Details {
     summary: summary(db, user, opened, years),

@@ -6,6 +6,7 @@ import ./account_mail
 import ./closing
 import ./excuses
 import ./history
+import ./inbox
 import ./people
 import ./permits
 import ./register
@@ -27,6 +28,7 @@ pub fn add(edit router: backend.Router) {
   closing.add_routes(edit router)
   excuses.add_routes(edit router)
   history.add_routes(edit router)
+  inbox.add_routes(edit router)
   people.add_routes(edit router)
   permits.add_routes(edit router)
   register.add_routes(edit router)

@@ -7,6 +7,7 @@ import ./excuses { excuse_year }
 import ./people { invited }
 import ./register { Terms }
 import ./reports { report_years }
+import ./requests { ask_for }
 
 // The holder has three permits, and `orchard` is the id of the one that's lapsing.
 pub data Valley { officer: TestClient, holder: TestClient, orchard: Text }
@@ -46,6 +47,7 @@ pub fn valley() -> Valley {
   _ = enter(dale, "SF-0120", "Dry Lake Hay Fields", "South Fork", 950, 2021, [
     400, 950, 1010, 900, 870, 880,
   ])
+  ask_for(marisol.0, orchard, 2026, note: "Converted the east block to drip under plan CP-26-14.")
   _ = enter(priya, "TR-0009", "Town of Alder Bend", "Tamarack River", 12_500, 2021, [
     9800, 11_250, 11_400, 11_900, 12_100, 12_050,
   ])

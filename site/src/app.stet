@@ -7,6 +7,7 @@ import ./account_screen
 import ./people_screen
 import ./permit_screen
 import ./permits_screen
+import ./requests_screen
 import ./reset_screens
 import ./sign_in { SignInForm }
 

@@ -4,6 +4,7 @@ import icons { Icon }
 import router
 import widgets/toasts
 import ../../src/account
+import ../../src/inbox
 import ./sign_in { SignInAgain }
 
 // Goes around every screen.
@@ -36,6 +37,7 @@ pub view Doorway(children: view()) in Layout {
 pub view Shell(children: view()) in Layout {
   live name = await Server.account.my_name()
   live is_officer = await Server.account.is_officer()
+  live waiting = await Server.inbox.count()
   live section = router.segments().first() else "permits"
 
   // Shows what other people have done meanwhile.
@@ -50,6 +52,11 @@ pub view Shell(children: view()) in Layout {
           "Permits"
         </a>
         if @is_officer {
+          <a href="/requests" aria-current={if @section == "requests" { "page" }}>
+            <Icon name={icons.inbox}/>
+            "Requests"
+            if @waiting > 0 { <span class="badge warning">"{@waiting}"</span> }
+          </a>
           <a href="/people" aria-current={if @section == "people" { "page" }}>
             <Icon name={icons.users}/>
             "People"

@@ -1,0 +1,37 @@
+import test_tabs { css }
+import server/scenarios
+import ./account { signed_in }
+import ./history { latest_event }
+import ./main { play }
+import ./people { invited }
+import ./register { add_permit }
+import ./reports { anns_permit }
+import ./requests { ask_for }
+
+with scenarios
+
+test "an officer works through the requests, apart from their own" with test_tabs {
+  play(() => {
+    (ann, id) = anns_permit(2021, [900, 600, 300, 500, 0, 410])
+    (olga, olga_id) = invited("olga", :officer)
+    for year in [2022, 2025] { ask_for(ann, id, year) }
+    ask_for(olga, add_permit(olga_id, number: "O-1"), 2026)
+    expect signed_in("admin").send(Server.inbox.count()) == 3
+    expect ann.send(Server.inbox.count()) == 0
+    expect ann.send(Server.inbox.list()) fails e and e.kind is :forbidden
+
+    tab = olga.open_tab("/requests")
+    expect tab.texts(css("nav .badge")) == ["2"]
+    expect tab.texts(css(".request h2")) == ["Hill Farm, 2022", "Hill Farm, 2025"]
+    expect tab.is_visible("They used 600 acre-feet of 1,000 acre-feet that year.")
+    expect tab.texts(css(".effect dd")) == ["400 → 100", "100 → 400", "400 → 100", "100 → 300"]
+
+    tab.click("Approve 2025 for A-1")
+    tab.click("Excuse the year")
+    expect latest_event(ann, id) == "Excused 2025 for conservation"
+    tab.click("Decline 2022 for A-1")
+    tab.type("Why it's declined", "No plan on file")
+    tab.click("Decline the request")
+    expect tab.is_visible("Nothing is waiting") and tab.count(css("nav .badge")) == 0
+  })
+}
