@@ -40,3 +40,5 @@ The record:
 - Taking an excuse back needs a reason, which the holder sees in the history.
 - A permit is never deleted. A closed one keeps its number and its record, is left out of the totals, and can't be changed until it's reopened. The years for which it was closed then count like any others.
 - A holder can ask for a year to be excused. That changes no figure until an officer approves it. A request that's declined shows the officer's reason, and can be made again.
+- A drought can be excused for many permits at once. If one of them is refused, none is excused.
+- Excusing a year, for any reason, settles a request for it.

@@ -1,3 +1,4 @@
+import calls { Seen }
 import server/access_test { Customer }
 import server/scenarios { TestClient, anonymous }
 import server/two_worlds
@@ -9,6 +10,7 @@ import ./register { terms_for }
 import ./reports { report_years }
 import ./requests { ask_for }
 import ./closing
+import ./drought
 
 // This fails if a user can see or change what's another's, or use what's only for staff. It finds
 // each export by itself.
@@ -57,7 +59,7 @@ fn set_up_users(name: Str) -> Customer {
     staff: [copy admin, copy clerk],  // They may see every user's data.
     staff_only: [
       "/_calls/people/*", "/_calls/register/*", "/_calls/excuses/*", "/_calls/closing/*",
-      "/_calls/inbox/list",
+      "/_calls/drought/*", "/_calls/inbox/list",
     ],
     refused: [(signed_out, "/_calls/account/my_name"), (clerk, only_for_admins)],
     leavers: [(leaver, admin.new_call(Server.people.set_disabled(leaver_id, true)))],
@@ -72,6 +74,7 @@ fn use_each_route(name: Str, holder: TestClient, admin: TestClient, id: Str) {
   admin.send(Server.excuses.decline(seen_by(admin, id), 2021, "Not for {name}"))
   for year in [2022, 2023] { excuse_year(admin, id, year) }
   admin.send(Server.excuses.revoke(seen_by(admin, id), 2022, "Not for {name}"))
+  admin.send(Server.drought.declare(Seen.of([seen_by(admin, id).value]), 2026, "Dry for {name}"))
   admin.send(Server.closing.close(seen_by(admin, id), "Closed for {name}"))
   admin.send(Server.closing.reopen(seen_by(admin, id)))
 }

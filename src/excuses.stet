@@ -5,13 +5,13 @@ import server/private_rows { Private }
 import ../share/units { Year }
 import ../share/years { Excuse, Note }
 import ./access
+import ./access { OpenPermit }
 import ./history
 import ./history { Version }
 import ./ledger
 import ./records { SavedExcuse, SavedRequest }
 import ./state { State }
 
-// This also approves any request for that year.
 export mutation grant(
   staff: Staff,
   edit db: State,
@@ -22,6 +22,27 @@ export mutation grant(
 ) {
   opened = access.open_to(:decide, db, User.of_staff(staff), tx, seen.value.permit_id)
   seen.check_unchanged(history.version_of(db, opened))
+  save(edit db, edit tx, opened, year, excuse)
+}
+
+// This also approves any request for that year.
+pub fn save(edit db: State, edit tx: Tx, opened: OpenPermit, year: Year, excuse: Excuse) {
+  // These let a proof follow a loop that excuses many permits.
+  claim if succeeds {
+    db.excuses.differs_only_at((old db).excuses, (opened.id, year))
+  }
+
+  claim if succeeds {
+    db.requests.differs_only_at((old db).requests, (opened.id, year))
+  }
+
+  claim if succeeds {
+    every id: Text {
+      db.history.count_in(:under(id))
+        == (old db).history.count_in(:under(id)) + (if id == opened.id { 1 } else { 0 })
+    }
+  }
+
   ledger.check_year(opened, year, tx.now)
   if db.excuses.has((opened.id, year)) { fail calls.invalid("{year} is already excused.") }
 

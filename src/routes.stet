@@ -4,6 +4,7 @@ import server/http
 import ./account
 import ./account_mail
 import ./closing
+import ./drought
 import ./excuses
 import ./history
 import ./inbox
@@ -26,6 +27,7 @@ pub fn config() -> http.Config {
 pub fn add(edit router: backend.Router) {
   account.add_routes(edit router)
   closing.add_routes(edit router)
+  drought.add_routes(edit router)
   excuses.add_routes(edit router)
   history.add_routes(edit router)
   inbox.add_routes(edit router)

@@ -4,6 +4,7 @@ import calls { CallError }
 import site
 import ./layout { Doorway }
 import ./account_screen
+import ./drought_screen
 import ./people_screen
 import ./permit_screen
 import ./permits_screen

@@ -51,17 +51,7 @@ pub view Shell(children: view()) in Layout {
           <Icon name={icons.droplets}/>
           "Permits"
         </a>
-        if @is_officer {
-          <a href="/requests" aria-current={if @section == "requests" { "page" }}>
-            <Icon name={icons.inbox}/>
-            "Requests"
-            if @waiting > 0 { <span class="badge warning">"{@waiting}"</span> }
-          </a>
-          <a href="/people" aria-current={if @section == "people" { "page" }}>
-            <Icon name={icons.users}/>
-            "People"
-          </a>
-        }
+        if @is_officer { <OfficerLinks section={@section} waiting={@waiting}/> }
       </nav>
       <div class="row">
         <a class="me" href="/account" aria-label="Your account">
@@ -74,6 +64,22 @@ pub view Shell(children: view()) in Layout {
     <main class="flow">children()</main>
   </div>
   <toasts.ToastList/>
+}
+
+view OfficerLinks(section: Str, waiting: Int) {
+  <a href="/requests" aria-current={if section == "requests" { "page" }}>
+    <Icon name={icons.inbox}/>
+    "Requests"
+    if waiting > 0 { <span class="badge warning">"{waiting}"</span> }
+  </a>
+  <a href="/drought" aria-current={if section == "drought" { "page" }}>
+    <Icon name={icons.sun}/>
+    "Drought"
+  </a>
+  <a href="/people" aria-current={if section == "people" { "page" }}>
+    <Icon name={icons.users}/>
+    "People"
+  </a>
 }
 
 // An input and its label. If what's typed is refused, Stet puts the reason after the label, inside

@@ -1,0 +1,88 @@
+// A drought hits a whole river, so an officer can excuse a year for many permits at once.
+import calls { Seen }
+import fields
+import server/backend { Now, Staff, Tx, User }
+import ../share/lapse { Standing }
+import ../share/units { Volume, Year }
+import ../share/years { Excuse, Note }
+import ./access
+import ./access { OpenPermit }
+import ./account
+import ./excuses
+import ./history
+import ./history { Version }
+import ./ledger
+import ./state { State }
+
+// A permit whose year could be excused, with its standing before and after that.
+pub data Candidate {
+  version: Version,
+  number: Text,
+  place: Text,
+  holder: Text,
+  source: Text,
+  used: Volume?,
+  before: Standing,
+  after: Standing,
+}
+
+pub Candidate is fields.Fields
+
+pub data Candidates { year: Year, this_year: Year, permits: List<Candidate> }
+
+// Without a year, this is for the current one.
+export query candidates(staff: Staff, db: State, now: Now, year: Year?) -> Candidates {
+  (user, this_year) = (User.of_staff(staff), ledger.year_at(now))
+  chosen = year else this_year
+  permits = access.open_all(db, user)
+    .filter(opened => opened.allows(user, :decide))
+    .filter_map(opened => candidate(db, opened, chosen, now))
+  Candidates { year: chosen, this_year, permits }
+}
+
+fn candidate(db: State, opened: OpenPermit, year: Year, now: Moment) -> Candidate? {
+  (permit, years) = (opened.permit, ledger.years_of(db, opened, now))
+  record = try years.find(year)
+  if record.excuse is not none { return none }
+  Candidate {
+    version: history.version_of(db, opened),
+    number: permit.number,
+    place: permit.place,
+    holder: account.name_of(db, permit.holder_id),
+    source: permit.source,
+    used: record.report?.used,
+    before: years.standing(permit.volume),
+    after: years.standing_if(permit.volume, year, is_excused: true),
+  }
+}
+
+// If any of the permits is refused, none is excused.
+export mutation declare(
+  staff: Staff,
+  edit db: State,
+  edit tx: Tx,
+  seen: Seen<List<Version>>,
+  year: Year,
+  note: Note,
+) {
+  user = User.of_staff(staff)
+  seen.check_unchanged(
+    seen.value.map(it => history.version_of(db, access.open(db, user, it.permit_id)))
+  )
+  spec start = db
+  for version in seen.value {
+    // Each permit whose rows have changed so far has a longer history.
+    invariant every id: Text {
+      db.history.count_in(:under(id)) >= start.history.count_in(:under(id))
+    }
+
+    invariant every key: (Text, Int) {
+      db.history.count_in(:under(key.0)) > start.history.count_in(:under(key.0))
+        or (identical(db.excuses.row(key), start.excuses.row(key))
+          and identical(db.requests.row(key), start.requests.row(key)))
+    }
+
+    opened = access.open_to(:decide, db, user, tx, version.permit_id)
+    excuses.save(edit db, edit tx, opened, year, Excuse { reason: :drought, note })
+  }
+}
