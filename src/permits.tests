@@ -186,3 +186,13 @@ test "the register has every permit, and its totals follow the search" with test
     expect tab.is_visible("2 of 3 permits")
   })
 }
+
+test "the spreadsheet has the rows that the register shows" with test_tabs {
+  play(() => {
+    _ = three_permits()
+    tab = signed_in("admin").open_tab("/?search=bo")
+    tab.click("Download")
+    expect tab.downloads()[0].text().lines()[1..]
+      == ["B-1,Hill Farm,bo,Tam River,50.50,50.50,0.00,10.50,0.00,50.50,2024 2025 2026"]
+  })
+}

@@ -1,8 +1,11 @@
 // Every permit, for an officer. The totals above the table follow its search and its filters.
+import browser
+import icons { Icon }
 import extra/data_table { DataTable, FilterOption, Query }
 import ../../share/units { Volume }
 import ../../share/volumes { figure }
 import ../../src/permits { Summary }
+import ./register_sheet { sheet_of }
 import ./standing_views { Figure, SplitBar, StatusBadge }
 
 const statuses = [
@@ -47,6 +50,15 @@ pub view RegisterTable(summaries: List<Summary>, query: Query, on.query: Query) 
     class="register"
   >
     view cell(row, field) { <Cell row={row} field={field}/> }
+    view buttons() {
+      <button
+        disabled={@table.total == 0}
+        on.click={Files.download(File([sheet_of(@table.matching_rows())], "water-permits.csv"))}
+      >
+        <Icon name={icons.download}/>
+        "Download"
+      </button>
+    }
   </DataTable>
 }
 
