@@ -1,10 +1,11 @@
-// What staff and admins do to other people's accounts. Each can change those of a lower rank, and
-// admins can also demote or disable each other. Nobody can change their own, so an admin is always
-// left.
+// What officers and admins do to other people's accounts. Each can change those of a lower rank,
+// and admins can also demote or disable each other. Nobody can change their own, so an admin is
+// always left.
 //
 // Nothing here sets a password or an address, since whoever can do that can sign in as anyone, and
 // read what's private to them. People choose their own passwords, by a link that's mailed to them.
 import calls
+import fields
 import server/backend { After, Staff, Tx }
 import server/members
 import server/password_reset
@@ -35,7 +36,10 @@ pub data Person {
   is_invited: Bool,
   is_disabled: Bool,
   may_change: Bool,
+  permit_count: Int,
 }
+
+pub Person is fields.Fields
 
 export query list(staff: Staff) -> List<Person> {
   database.members().list().items.map(member => Person {
@@ -47,6 +51,7 @@ export query list(staff: Staff) -> List<Person> {
     is_disabled: member.disabled,
     may_change: member.role < staff.role
       or (member.role == staff.role and staff.role >= Role.admin.rank() and member.id != staff.id),
+    permit_count: database.state().permits.count_by(it => it.holder, member.id),
   })
 }
 

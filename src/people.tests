@@ -1,8 +1,9 @@
-import test_tabs { open_tab }
+import test_tabs { css }
 import server/scenarios { TestClient, anonymous, checkpoint }
 import ./account { mailed_code, signed_in }
 import ./main { play }
 import ./people
+import ./permits { three_permits }
 import ./reset
 import ./roles { Role }
 
@@ -24,6 +25,7 @@ test "an admin invites someone as an officer, demotes them, and disables them"
   play(() => {
     (office, since) = (signed_in("admin").open_tab("/"), checkpoint())
     office.click("People")
+    office.click("Invite someone")
     office.type("Their name", "ann")
     office.type("Their email", "ann@example.com")
     office.type("Their role", "officer")
@@ -32,9 +34,11 @@ test "an admin invites someone as an officer, demotes them, and disables them"
 
     ann = signed_in("ann")
     expect ann.send(Server.people.list()).size == 2
-    office.click("Make ann@example.com holder")
+    office.click("Manage ann@example.com")
+    office.click("Make holder")
     expect ann.send(Server.people.list()) fails e and e.kind is :forbidden
-    office.click("Disable ann@example.com")
+    office.click("Manage ann@example.com")
+    office.click("Disable")
     expect ann.send(Server.people.list()) fails e and e.kind is :signed_out
   })
 }
@@ -56,5 +60,15 @@ test "an admin can disable another, even the first, but not themselves" with sce
     ann.send(Server.people.set_disabled(id_of(ann, "admin"), true))
     expect first.send(Server.people.list()) fails e and e.kind is :signed_out
     expect ann.send(Server.people.set_disabled(ann_id, true)) fails e and e.kind is :forbidden
+  })
+}
+
+test "the list says how many permits each person holds" with scenarios, test_tabs {
+  play(() => {
+    _ = three_permits()
+    tab = signed_in("admin").open_tab("/people")
+    expect tab.texts(css(".people td:nth-child(2)"))
+      == ["admin@example.com", "ann@example.com", "bo@example.com"]
+    expect tab.texts(css(".people td:nth-child(4)")) == ["0", "2", "1"]
   })
 }
