@@ -51,6 +51,10 @@
 .verdict h2 { font-size: 1.6rem }
 .reasons { max-width: 48rem; color: var(--muted-foreground) }
 
+.guide { align-items: stretch }
+.guide-text { --gap: .5rem; max-width: 44rem }
+.guide-text h2 { margin-top: 1rem }
+
 /* The screens that need no account. */
 .doorway { display: grid; grid-template-columns: 1fr 1fr; min-height: 100dvh }
 .doorway > aside { display: grid; align-content: center; gap: 1rem; padding: 12%; color: #fff; background: linear-gradient(170deg, #0c3a55, #14658f 70%, #2b8aa8) }

@@ -196,3 +196,11 @@ test "the spreadsheet has the rows that the register shows" with test_tabs {
       == ["B-1,Hill Farm,bo,Tam River,50.50,50.50,0.00,10.50,0.00,50.50,2024 2025 2026"]
   })
 }
+
+test "the guide explains each figure" with test_tabs {
+  play(() => {
+    tab = invited("ann").0.open_tab("/")
+    tab.click("Guide")
+    expect tab.texts(css(".guide h2")) == ["Safe", "At risk", "Lapsing"]
+  })
+}

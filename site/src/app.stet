@@ -5,6 +5,7 @@ import site
 import ./layout { Doorway }
 import ./account_screen
 import ./drought_screen
+import ./guide_screen
 import ./people_screen
 import ./permit_screen
 import ./permits_screen

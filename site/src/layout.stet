@@ -52,6 +52,10 @@ pub view Shell(children: view()) in Layout {
           "Permits"
         </a>
         if @is_officer { <OfficerLinks section={@section} waiting={@waiting}/> }
+        <a href="/guide" aria-current={if @section == "guide" { "page" }}>
+          <Icon name={icons.book_open}/>
+          "Guide"
+        </a>
       </nav>
       <div class="row">
         <a class="me" href="/account" aria-label="Your account">

@@ -1,0 +1,44 @@
+// Explains the figures, for someone who is seeing them for the first time.
+import ./layout { Shell }
+
+view GuideScreen() at "/guide" in Shell {
+  <title>"How it works"</title>
+  <hgroup>
+    <h1>"How it works"</h1>
+    <p>"The river authority can reclaim the part of a permit that goes unused for five years running."</p>
+  </hgroup>
+  <div class="columns guide">
+    <div class="card stack">
+      <h2><i class="key safe"></i>"Safe"</h2>
+      <p>
+        "Your highest use in the last five counted years, or this year's if that's higher. Until five counted years have ended, the whole permit is safe."
+      </p>
+    </div>
+    <div class="card stack">
+      <h2><i class="key at-risk"></i>"At risk"</h2>
+      <p>
+        "The part that's safe today, but will be lapsing when this year ends unless you use it. That's because the oldest of the five years then drops out."
+      </p>
+    </div>
+    <div class="card stack">
+      <h2><i class="key lapsing"></i>"Lapsing"</h2>
+      <p>
+        "Whatever isn't safe. It can be reclaimed, but until it is, you can save it by using it and reporting that. Safe and lapsing always add up to the permit."
+      </p>
+    </div>
+  </div>
+  <div class="stack guide-text">
+    <h2>"Which years count?"</h2>
+    <p>
+      "Every calendar year that has ended, unless an officer has excused it for drought or approved conservation. An excused year is skipped, along with whatever you used in it, so the five reach one year further back. You can ask for a year to be excused on your permit's screen."
+    </p>
+    <h2>"What if I didn't report a year?"</h2>
+    <p>
+      "It counts as no use until you do. You can report late or correct a figure at any time, and the permit's history keeps what it was before."
+    </p>
+    <h2>"Why do I have to use the whole permit to keep it?"</h2>
+    <p>
+      "Use doesn't add up from one year to the next, and only your highest year matters. One year of full use in every five keeps it all."
+    </p>
+  </div>
+}
