@@ -12,7 +12,7 @@ pub type Reason = drought | conservation
 
 pub table Reason.label(self) -> Str {
   :drought      => "Drought"
-  :conservation => "Approved conservation"
+  :conservation => "Conservation"
 }
 
 pub data Excuse { reason: Reason, note: Note = "" }

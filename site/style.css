@@ -14,6 +14,7 @@
 .field-pairs { display: grid; grid-template-columns: repeat(auto-fit, minmax(13rem, 1fr)); gap: 1rem }
 .field-pairs input { width: 100% }
 .permit-form { width: 40rem }
+.problem { max-width: 32rem; margin: 4rem auto }
 .small-form { max-width: 26rem }
 
 /* Safe water is blue and lapsing water is the color of clay. What's at risk is striped. */
@@ -25,6 +26,7 @@
 .key { display: inline-block; width: .75rem; height: .75rem; margin-inline-end: .4rem; border-radius: 3px; background: var(--fill); vertical-align: -1px }
 
 .figures { display: flex; flex-wrap: wrap; gap: .75rem 2.5rem }
+@media (max-width: 48rem) { .figures { display: grid; grid-template-columns: 1fr 1fr; column-gap: 1rem } }
 .figures dt { color: var(--muted-foreground); font-size: .875rem }
 .figures dd { display: block; margin: 0; font-size: 1.4rem; font-weight: 600; font-variant-numeric: tabular-nums }
 .figures small { display: inline; color: var(--muted-foreground); font-size: .8rem; font-weight: 400 }

@@ -5,7 +5,9 @@ view GuideScreen() at "/guide" in Shell {
   <title>"How it works"</title>
   <hgroup>
     <h1>"How it works"</h1>
-    <p>"The river authority can reclaim the part of a permit that goes unused for five years running."</p>
+    <p>
+      "The river authority can reclaim the part of a permit that goes unused for five years running."
+    </p>
   </hgroup>
   <div class="columns guide">
     <div class="card stack">

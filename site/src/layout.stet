@@ -8,7 +8,7 @@ import ../../src/inbox
 import ./sign_in { SignInAgain }
 
 // Goes around every screen.
-view Layout(children: view()) {
+pub view Layout(children: view()) {
   <title>"Unused Water Rights"</title>
   if Server.session_ended { <SignInAgain/> }
 
@@ -19,8 +19,8 @@ view Layout(children: view()) {
   if Server.session_ended { <title>"Sign in again"</title> }
 }
 
-// Goes around the screens that need no account.
-pub view Doorway(children: view()) in Layout {
+// Frames the forms for signing in and for choosing a password.
+pub view Doorway(children: view()) {
   <div class="doorway">
     <aside>
       <Icon name={icons.waves}/>

@@ -1,6 +1,6 @@
 // The requests that are waiting for an officer, each with what approving it would change.
 import icons { Icon }
-import ../../share/volumes { acre_feet }
+import ../../share/volumes { acre_feet, figure }
 import ../../src/inbox { Waiting }
 import ./layout { Shell }
 import ./permit_dialogs { Job, YearDialog, YearJob }
@@ -38,7 +38,7 @@ view RequestCard(item: Waiting) {
     <p><span class="badge">{request.reason.label()}</span> " " <q>{request.note}</q></p>
     <p class="muted">
       if record.report is some(report) {
-        "They used {acre_feet(report.used)} of {acre_feet(@summary.volume)} that year."
+        "They used {figure(report.used)} of their {acre_feet(@summary.volume)} that year."
       } else {
         "There's no report for that year."
       }

@@ -18,7 +18,7 @@
 
 .year { position: relative; flex: 1; min-width: 0; max-width: 6rem; margin: 0 }
 .bar { position: absolute; inset: auto 18% 0; min-height: 2px; border-radius: 4px 4px 0 0; background: var(--fill) }
-.bar b { position: absolute; bottom: 100%; left: 50%; translate: -50% -3px; font-size: .75rem; font-weight: 600 }
+.bar b { position: absolute; bottom: 100%; left: 50%; translate: -50% -3px; padding-inline: .25rem; border-radius: 4px; background: var(--card); font-size: .75rem; font-weight: 600; line-height: 1.3 }
 .earlier .bar b, .excused .bar b, .earlier .label, .excused .label { color: var(--muted-foreground); font-weight: 400 }
 .label { position: absolute; top: calc(100% + .35rem); left: 50%; translate: -50%; font-size: .8rem; font-weight: 600; text-align: center }
 .label small { display: block; font-size: .68rem }
