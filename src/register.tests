@@ -100,9 +100,14 @@ test "an officer reclaims what's lapsing by lowering the volume" with test_tabs 
     tab = signed_in("admin").open_tab("/permits/{id}")
     tab.click("Edit permit")
     expect tab.value("Holder") == "ann (ann@example.com)"
+    tab.type("Acre-feet a year", "550")
+    expect tab.is_visible("This takes away 50 acre-feet of safe water.")
+    tab.type("Acre-feet a year", "1500")
+    expect tab.has_text(css("dialog .alert"), "Extra water is lapsing at once")
     tab.type("Acre-feet a year", "600")
     tab.type("River or creek", "Tam River")
-    expect tab.texts(css(".effect dd")) == ["400 → 0", "0 → 0"]
+    expect tab.texts(css(".effect dd")) == ["600 → 600", "400 → 0"]
+      and tab.count(css("dialog .alert")) == 0
     tab.click("Save permit")
     expect figures_in(tab, ".verdict") == ["600", "0", "600", "0"]
     expect latest_event(ann, id)

@@ -8,7 +8,7 @@ import ../../src/people { Person }
 import ../../src/permits { Details }
 import ../../src/register { Terms }
 import ./layout { Field }
-import ./standing_views { Effect }
+import ./standing_views { VolumeEffect }
 
 pub view NewPermitDialog(on.close) {
   var draft = Draft<Terms>.blank()
@@ -49,7 +49,7 @@ pub view AmendDialog(permit: Details, on.close) {
       if @draft.volume.value() is some(volume)
           and volume != permit.terms.volume
           and @draft.first_year.value() == permit.terms.first_year {
-        <Effect before={permit.summary.standing} after={permit.years.standing(volume)}/>
+        <VolumeEffect before={permit.summary.standing} after={permit.years.standing(volume)}/>
       }
       <footer>
         <button type="button" on.click={on.close()}>"Cancel"</button>

@@ -2,7 +2,7 @@
 import locale
 import ../../share/lapse { Standing, Status }
 import ../../share/units { AcreFeet, Volume, Year }
-import ../../share/volumes { figure, percent_of }
+import ../../share/volumes { acre_feet, figure, percent_of }
 import ../../share/years { Years }
 import ./advice
 
@@ -66,19 +66,34 @@ pub view MissingReports(years: List<Year>) {
   }
 }
 
-// What a decision would change, for the officer who is about to make it.
+// What excusing a year or counting it again would change.
 pub view Effect(before: Standing, after: Standing) {
   <dl class="figures effect">
-    <div>
-      <dt>"Acre-feet lapsing"</dt>
-      <dd>"{figure(before.lapsing)} → {figure(after.lapsing)}"</dd>
-    </div>
-    <div>
-      <dt>"Acre-feet at risk"</dt>
-      <dd>"{figure(before.at_risk)} → {figure(after.at_risk)}"</dd>
-    </div>
+    <Shift label="Acre-feet lapsing" from={before.lapsing} to={after.lapsing}/>
+    <Shift label="Acre-feet at risk" from={before.at_risk} to={after.at_risk}/>
   </dl>
   if after.is_worse_than(before) {
     <p class="alert warning">"This leaves the holder worse off."</p>
   }
+}
+
+// What a new volume would change. Reclaiming should take only what's lapsing.
+pub view VolumeEffect(before: Standing, after: Standing) {
+  <dl class="figures effect">
+    <Shift label="Acre-feet safe" from={before.safe} to={after.safe}/>
+    <Shift label="Acre-feet lapsing" from={before.lapsing} to={after.lapsing}/>
+  </dl>
+  if after.safe < before.safe {
+    <p class="alert warning">
+      "This takes away {acre_feet(before.safe - after.safe)} of safe water."
+    </p>
+  } else if after.lapsing > before.lapsing {
+    <p class="alert warning">
+      "Extra water is lapsing at once, unless it's entered as a new permit."
+    </p>
+  }
+}
+
+view Shift(label: Str, from: Volume, to: Volume) {
+  <div><dt>{label}</dt><dd>"{figure(from)} → {figure(to)}"</dd></div>
 }
