@@ -6,8 +6,8 @@ import ./account { joined, signed_in }
 import ./excuses { excuse_year, seen_by }
 import ./main { play }
 import ./people { id_of, invited }
-import ./register { terms_for }
-import ./reports { report_years }
+import ./register { add_permit, terms_for }
+import ./reports { anns_permit, first_report, report_years }
 import ./requests { ask_for }
 import ./closing
 import ./drought
@@ -22,10 +22,35 @@ test "each route keeps users apart" with scenarios {
   ])
 }
 
-// The test above lets a `:shared` route send anything. This one plays a scene twice, changing only
-// a secret, and fails if any route then sends an outsider something different. Copy it for each
-// thing that your app hides, such as a private title or a bid.
-test "only staff can tell what a member's email address is" with scenarios {
+// Each of these plays a scene twice, changing only a secret, and fails if any route then sends an
+// outsider something different.
+test "a holder can't tell what another has reported" with scenarios {
+  set_time_limit(5m)
+  two_worlds.run(play, worlds => {
+    ((ann, id), (bo, bo_id)) = (anns_permit(2020, [500]), invited("bo"))
+    _ = add_permit(bo_id, number: "B-1")
+    _ = worlds.secretly(
+      owner: ann,
+      outsiders: [bo, anonymous()],
+      () => ann.post_call(first_report(id, 2026, 700)),
+    )
+    _ = bo.post_call(first_report(id, 2026, 5))
+  })
+}
+
+test "a holder can't tell that another has a permit" with scenarios {
+  set_time_limit(5m)
+  two_worlds.run(play, worlds => {
+    ((ann, ann_id), (bo, _), admin) = (invited("ann"), invited("bo"), signed_in("admin"))
+    _ = worlds.secretly(
+      owner: ann,
+      outsiders: [bo, anonymous()],
+      () => admin.post_call(Server.register.add(terms_for(ann_id))),
+    )
+  })
+}
+
+test "only officers can tell what someone's email address is" with scenarios {
   set_time_limit(5m)
   two_worlds.run(play, worlds => {
     (admin, (bo, _)) = (signed_in("admin"), invited("bo"))

@@ -93,3 +93,19 @@ test "a year isn't excused twice, early, or on figures that have since changed" 
     expect excuse_year(admin, id, 2028) fails e and e.message == "2028 hasn't begun yet."
   })
 }
+
+test "an officer whose dialog is open when the holder reports is stopped once" with test_tabs {
+  play(() => {
+    (ann, id) = anns_permit(2021, [100, 100, 100, 100, 100])
+    office = signed_in("admin").open_tab("/permits/{id}")
+    office.click("Excuse 2026")
+    report_years(ann, id, 2026, [1000])
+    wait(15s)
+    office.click("Excuse the year")
+    expect office.has_text(css("dialog"), "has changed since")
+    expect office.is_visible("This leaves the holder worse off.")
+    expect latest_event(ann, id) == "Reported 1,000 acre-feet for 2026"
+    office.click("Excuse the year")
+    expect latest_event(ann, id) == "Excused 2026 for drought"
+  })
+}

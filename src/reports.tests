@@ -10,7 +10,7 @@ import ./register { add_permit }
 
 with scenarios
 
-fn first_report(permit_id: Str, year: Year, used: Volume) -> calls.ExportCall<Report?> {
+pub fn first_report(permit_id: Str, year: Year, used: Volume) -> calls.ExportCall<Report?> {
   Server.reports.save(permit_id, year, Edit<Report?>.of(none, Report { used }))
 }
 
@@ -111,5 +111,24 @@ test "a report survives a lost reply and a restart" with test_tabs {
     kill()
     start([])
     expect used_in(ann, id, 2026) == 400
+  })
+}
+
+test "a report doesn't overwrite one from another device until the holder says so" with test_tabs {
+  play(() => {
+    (ann, id) = anns_permit(2026, [100])
+    (laptop, phone) =
+      (ann.open_tab("/permits/{id}"), ann.open_tab("/permits/{id}", browser: "phone"))
+    for (tab, typed) in [(laptop, "200"), (phone, "300")] {
+      tab.click("Change 2026")
+      tab.type("Acre-feet used", typed)
+    }
+
+    laptop.click("Save report")
+    phone.click("Save report")
+    expect used_in(ann, id, 2026) == 200
+    phone.click("Keep mine")
+    phone.click("Save report")
+    expect used_in(ann, id, 2026) == 300
   })
 }
