@@ -1,7 +1,8 @@
 // What officers do to the register of permits.
-import calls { Edit }
+import calls { Edit, Seen }
 import unicode
 import server/backend { Staff, Tx, User }
+import ../share/lapse { Standing }
 import ../share/units { Year }
 import ../share/volumes { acre_feet, figure }
 import ./access
@@ -45,17 +46,21 @@ export mutation add(_: Staff, edit db: State, edit tx: Tx, terms: Terms) -> Text
   id
 }
 
-// Corrects a permit, changes its volume, or gives it to a new holder along with its record.
+// Corrects a permit, changes its volume, or gives it to a new holder along with its record. `seen`
+// keeps an officer from reclaiming water that the holder has just saved.
 export mutation amend(
   staff: Staff,
   edit db: State,
   edit tx: Tx,
   id: Text,
+  seen: Seen<Standing>,
   change: Edit<Terms>,
 ) -> Terms {
-  saved = access.open_to(:decide, db, User.of_staff(staff), tx, id).permit
+  opened = access.open_to(:decide, db, User.of_staff(staff), tx, id)
+  saved = opened.permit
   permit = checked_permit(db, tx, id, change.over(Terms.of_permit(saved)))
   access.permit_action(tx, :decide, permit)
+  seen.check_unchanged(ledger.years_of(db, opened, tx.now).standing(saved.volume))
   if db.has_rows_before(id, permit.first_year) {
     fail calls.invalid("A year before that already has something on record.", field: "first_year")
   }

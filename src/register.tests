@@ -5,7 +5,7 @@ import ./account { signed_in }
 import ./history { latest_event }
 import ./main { play }
 import ./people { invited }
-import ./permits { figures_in }
+import ./permits { Details, figures_in }
 import ./reports { anns_permit, report_years }
 
 with scenarios
@@ -88,10 +88,13 @@ test "an invitation can't be withdrawn from someone who holds a permit" {
 // ## Changing a permit
 
 pub fn amend_permit(client: TestClient, id: Str, change: fn(edit Terms)) {
-  was = client.send(Server.permits.one(id)).terms
-  var now = copy was
-  change(edit now)
-  _ = client.send(Server.register.amend(id, Edit.of(was, now)))
+  _ = client.send(amendment(client.send(Server.permits.one(id)), change))
+}
+
+fn amendment(seen: Details, change: fn(edit Terms)) -> calls.ExportCall<Terms> {
+  var terms = copy seen.terms
+  change(edit terms)
+  Server.register.amend(seen.summary.id, Seen.of(seen.summary.standing), Edit.of(seen.terms, terms))
 }
 
 test "an officer reclaims what's lapsing by lowering the volume" with test_tabs {
@@ -138,11 +141,19 @@ test "a change is refused if it's for one's own permit, is stale, or would drop 
     expect amend_permit(olga, id, terms => { terms.first_year = 2023 }) fails e
       and e.message == "A year before that already has something on record."
 
-    stale = olga.send(Server.permits.one(id)).terms
+    stale = olga.send(Server.permits.one(id))
     amend_permit(signed_in("admin"), id, terms => { terms.volume = 800 })
-    expect olga.send(Server.register.amend(id, Edit.of(stale, Terms {
-      ..stale,
-      place: "Mill",
-    }))) fails e and e.code == "changed_elsewhere"
+    expect olga.send(amendment(stale, terms => { terms.place = "Mill" })) fails e
+      and e.code == "changed_elsewhere"
+  })
+}
+
+test "water isn't reclaimed from a screen that hasn't seen the report that saved it" {
+  play(() => {
+    ((ann, id), admin) = (anns_permit(2022, [300, 600, 500, 0, 410]), signed_in("admin"))
+    reclaiming = amendment(admin.send(Server.permits.one(id)), terms => { terms.volume = 600 })
+    report_years(ann, id, 2027, [900])
+    expect admin.send(reclaiming) fails e and e.code == "changed_elsewhere"
+    expect ann.send(Server.permits.one(id)).summary.volume == 1000
   })
 }

@@ -1,4 +1,5 @@
 // The forms in which an officer enters a permit or changes one.
+import calls
 import editing { Draft }
 import router
 import text_search
@@ -34,13 +35,14 @@ pub view NewPermitDialog(on.close) {
 
 pub view AmendDialog(permit: Details, on.close) {
   var draft = Draft.of(permit.terms)
+  live decision = calls.deciding_on(permit.summary.standing)
 
   <dialog.Dialog aria-label="Edit permit" class="permit-form" on.close={on.close()}>
     <form
       edits={edit @draft}
       key={permit.summary.id}
       on.submit={
-        await Server.register.amend(permit.summary.id, form)
+        await Server.register.amend(permit.summary.id, @decision.seen, form)
         on.close()
       }
     >
