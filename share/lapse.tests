@@ -55,3 +55,10 @@ test "the figures match the brief's own wording" (volume: u8, years: List<(u8, B
   lapsing = standing(Volume.units(Int(volume)), past, used(0)).lapsing
   expect lapsing.units == max(0, Int(volume) - highest)
 }
+
+test "a standing is worse if more is lapsing now, or will be when the year ends" {
+  usual = figures(800, 200, 100, 1000)
+  expect figures(700, 300, 0, 1000).is_worse_than(usual)
+  expect figures(800, 200, 150, 1000).is_worse_than(usual)
+  expect not usual.is_worse_than(usual) and not figures(900, 100, 200, 1000).is_worse_than(usual)
+}

@@ -6,7 +6,7 @@ import ./account { joined, signed_in }
 import ./excuses { excuse_year, seen_by }
 import ./main { play }
 import ./people { id_of, invited }
-import ./register { add_permit, terms_for }
+import ./register { add_permit, amend_permit, terms_for }
 import ./reports { anns_permit, first_report, report_years }
 import ./requests { ask_for }
 import ./closing
@@ -100,6 +100,7 @@ fn use_each_route(name: Str, holder: TestClient, admin: TestClient, id: Str) {
   for year in [2022, 2023] { excuse_year(admin, id, year) }
   admin.send(Server.excuses.revoke(seen_by(admin, id), 2022, "Not for {name}"))
   admin.send(Server.drought.declare(Seen.of([seen_by(admin, id).value]), 2026, "Dry for {name}"))
+  amend_permit(admin, id, terms => { terms.volume = 900 })
   admin.send(Server.closing.close(seen_by(admin, id), "Closed for {name}"))
   admin.send(Server.closing.reopen(seen_by(admin, id)))
 }

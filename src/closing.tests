@@ -44,3 +44,13 @@ test "nothing is reported, excused or amended on a closed permit" with test_tabs
     expect not tab.is_visible("Report 2026") and not tab.is_visible("Reopen")
   })
 }
+
+test "a permit isn't closed from a screen that hasn't seen its latest report" {
+  play(() => {
+    ((ann, id), admin) = (anns_permit(2020, []), signed_in("admin"))
+    stale = seen_by(admin, id)
+    report_years(ann, id, 2027, [1000])
+    expect admin.send(Server.closing.close(stale, "Never used")) fails e
+      and e.code == "changed_elsewhere"
+  })
+}

@@ -102,6 +102,15 @@ test "the planner shows where a total would leave the permit, and saves nothing"
   })
 }
 
+test "the planner can't take back water that has been reported" with test_tabs {
+  play(() => {
+    (ann, id) = anns_permit(2022, [100, 100, 100, 100, 100, 700])
+    tab = ann.open_tab("/permits/{id}")
+    tab.type("Total acre-feet in 2027", each("", "200"))
+    expect figures_in(tab, ".planner") == ["700", "300"]
+  })
+}
+
 // ## The chart
 
 fn has_style(tab: BrowserTab, target: Str, style: Str) -> Bool {
@@ -194,6 +203,10 @@ test "the spreadsheet has the rows that the register shows" with test_tabs {
     tab.click("Download")
     expect tab.downloads()[0].text().lines()[1..]
       == ["B-1,Hill Farm,bo,Tam River,50.50,50.50,0.00,10.50,0.00,50.50,2024 2025 2026"]
+    tab.visit("/?search=A-2")
+    tab.click("Download")
+    expect tab.downloads().last()?.text().lines().last()
+      == "A-2,Hill Farm,ann,Elk Creek,1000.00,800.00,200.00,300.00,20.00,980.00,"
   })
 }
 

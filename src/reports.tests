@@ -60,6 +60,14 @@ test "a holder reports this year, fills in a late year and corrects another" wit
   })
 }
 
+test "use is only flagged once it's above the permit" with test_tabs {
+  play(() => {
+    (ann, id) = anns_permit(2026, [1000, 1000.01])
+    expect ann.open_tab("/permits/{id}").texts(css(".years td:nth-child(2)"))
+      == ["Over the permit 1,000.01", "1,000"]
+  })
+}
+
 test "only its holder reports on a permit, and a stranger can't tell that it exists"
     with test_tabs {
   play(() => {
