@@ -24,7 +24,7 @@ Start reading at share/lapse.stet, which works out the figures. src/state.stet h
 ## What's proved
 Of the calculation, for any volume and any list of years:
 - The safe and lapsing volumes add up exactly to the permit.
-- Water is lapsing just when it has gone unused for five counted years running, and hasn't been used this year, or this year is excused. With no use yet this year, that's whatever exceeds the highest use in the last five counted years.
+- Water is lapsing just when it has gone unused for five counted years running, unless use this year has saved it. With no use yet this year, that's whatever exceeds the highest use in the last five counted years.
 - An excused year that has ended changes nothing, whatever was used in it.
 - Using what the app asks for keeps the whole permit when the year ends, and any less doesn't.
 - Using more this year never makes more lapse.
@@ -40,7 +40,7 @@ Of every mutation:
 A permit opens for its holder and for officers, and for nobody else. Its reports, excuses, requests and history can only be read once it has been opened. The permit's own details, and which years have an entry, aren't locked away like that, so that no query gives those away is only tested.
 
 ## What's checked or tested
-The server checks on every change that permit numbers differ, that each holder has an account, and that nothing is on record before a permit's first year.
+The server checks on every change that permit numbers differ, that each holder has an account, that nothing is on record before a permit's first year, and that each private row is saved under its own permit.
 
 Nothing about the page is proved. Tests read back its figures, tables and chart, and try screens that are out of date, people acting at once, lost replies, crashes and the turn of the year. A script runs the built server with 3,000 permits. The register is sent whole, so one that's far larger would need paging.
 

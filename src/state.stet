@@ -116,7 +116,7 @@ pub State is saved_state.Stored {
 
   // These run after every change too, and a new release tests them on the rows that it starts with.
   fn invariants(before: State, after: State, edit checks: saved_state.Checks) {
-    State { names, permits, reports, excuses, requests, .. } = after
+    State { names, permits, reports, excuses, requests, history } = after
 
     holders_exist = permits.all_new_values(
       before.permits,
@@ -140,6 +140,10 @@ pub State is saved_state.Stored {
       })
 
     checks.guard_rule("a row belongs to one of its permit's years", in_permits_years)
+
+    has_right_owner =
+      history.all_changes(before.history, ((id, _), _, event) => (event?.owner else id) == id)
+    checks.guard_rule("an event is private to its own permit", has_right_owner)
   }
 }
 

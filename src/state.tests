@@ -135,3 +135,9 @@ test "only its holder makes a request, and only an officer answers" {
   expect broken_rule(each("ann", "olga"), db => db.requests.remove(("anns", 2023))) is none
   expect broken_rule("bo", db => db.requests.remove(("anns", 2023))) == rule
 }
+
+test "an event is private to its own permit" {
+  event = SavedEvent { author_id: "olga", at: Moment.epoch(), what: "Did something", note: "" }
+  expect broken_unrecorded("olga", db => db.history.put(("anns", "9"), Private("ottos", event)))
+    == "an event is private to its own permit"
+}

@@ -11,6 +11,7 @@ import ./standing_views { Effect }
 
 pub view AskDialog(permit: Details, year: Year, on.close) {
   <dialog.Dialog aria-label="Ask for a year to be excused" on.close={on.close()}>
+    // allow(unchecked-edit): The fields never show saved values, and a waiting request isn't replaced.
     <form
       on.submit={
         await Server.requests.ask(permit.summary.id, year, form)
