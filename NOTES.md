@@ -30,7 +30,7 @@ The record:
 - Nothing is reported or excused for a year that hasn't begun, or for one before the permit's first.
 - No two permits have the same number, and every permit has a holder with an account.
 - Every change to a permit is in its history, with who made it and when. The history is never changed.
-- Nobody overwrites a report, or decides about a permit, if it has been changed since they saw it.
+- Nobody overwrites a report, or decides about a permit, if it has been changed since they saw it. For a decision, that's any entry in its history, even one that moves no figure, and also the turn of the year.
 
 ## Other rules that a user would notice
 - A report is the year's total. This year's can be updated as the year goes on, and any year's can be corrected.

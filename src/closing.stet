@@ -10,7 +10,7 @@ import ./state { State }
 
 export mutation close(staff: Staff, edit db: State, edit tx: Tx, seen: Seen<Version>, note: Note) {
   opened = access.open_to(:decide, db, User.of_staff(staff), tx, seen.value.permit_id)
-  seen.check_unchanged(history.version_of(db, opened))
+  seen.check_unchanged(history.version_of(db, opened, tx.now))
   if note.is_blank() { fail calls.invalid("Tell the holder why.", field: "note") }
 
   db.permits.put(opened.id, Permit { ..opened.permit, is_closed: true })
@@ -19,7 +19,7 @@ export mutation close(staff: Staff, edit db: State, edit tx: Tx, seen: Seen<Vers
 
 export mutation reopen(staff: Staff, edit db: State, edit tx: Tx, seen: Seen<Version>) {
   opened = access.open_to(:reopen, db, User.of_staff(staff), tx, seen.value.permit_id)
-  seen.check_unchanged(history.version_of(db, opened))
+  seen.check_unchanged(history.version_of(db, opened, tx.now))
 
   db.permits.put(opened.id, Permit { ..opened.permit, is_closed: false })
   history.record(edit db, edit tx, opened.id, "Reopened the permit")

@@ -45,7 +45,7 @@ fn candidate(db: State, opened: OpenPermit, year: Year, now: Moment) -> Candidat
   record = try years.find(year)
   if record.excuse is not none { return none }
   Candidate {
-    version: history.version_of(db, opened),
+    version: history.version_of(db, opened, now),
     number: permit.number,
     place: permit.place,
     holder: account.name_of(db, permit.holder_id),
@@ -67,7 +67,7 @@ export mutation declare(
 ) {
   user = User.of_staff(staff)
   seen.check_unchanged(
-    seen.value.map(it => history.version_of(db, access.open(db, user, it.permit_id)))
+    seen.value.map(it => history.version_of(db, access.open(db, user, it.permit_id), tx.now))
   )
   spec start = db
   for version in seen.value {

@@ -21,7 +21,7 @@ export mutation grant(
   excuse: Excuse,
 ) {
   opened = access.open_to(:decide, db, User.of_staff(staff), tx, seen.value.permit_id)
-  seen.check_unchanged(history.version_of(db, opened))
+  seen.check_unchanged(history.version_of(db, opened, tx.now))
   save(edit db, edit tx, opened, year, excuse)
 }
 
@@ -62,7 +62,7 @@ export mutation revoke(
   note: Note,
 ) {
   opened = access.open_to(:decide, db, User.of_staff(staff), tx, seen.value.permit_id)
-  seen.check_unchanged(history.version_of(db, opened))
+  seen.check_unchanged(history.version_of(db, opened, tx.now))
   ledger.check_year(opened, year, tx.now)
   if not db.excuses.has((opened.id, year)) { fail calls.invalid("{year} isn't excused.") }
   if note.is_blank() { fail calls.invalid("Tell the holder why.", field: "note") }
@@ -80,7 +80,7 @@ export mutation decline(
   note: Note,
 ) {
   opened = access.open_to(:decide, db, User.of_staff(staff), tx, seen.value.permit_id)
-  seen.check_unchanged(history.version_of(db, opened))
+  seen.check_unchanged(history.version_of(db, opened, tx.now))
   request = ledger.waiting_request(db, opened, year)
   if note.is_blank() { fail calls.invalid("Tell the holder why.", field: "note") }
 

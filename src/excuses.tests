@@ -1,5 +1,5 @@
 import test_tabs { css }
-import server/scenarios { TestClient, wait }
+import server/scenarios { TestClient, move_clock, wait }
 import ../share/years { Reason }
 import ./account { signed_in }
 import ./history { latest_event }
@@ -107,5 +107,16 @@ test "an officer whose dialog is open when the holder reports is stopped once" w
     expect latest_event(ann, id) == "Reported 1,000 acre-feet for 2026"
     office.click("Excuse the year")
     expect latest_event(ann, id) == "Excused 2026 for drought"
+  })
+}
+
+test "a year isn't excused on a preview that was made last year" {
+  play(() => {
+    (_, id) = anns_permit(2021, [1000, 100, 100, 100, 100, 100])
+    move_clock(7_300h)  // to December 30
+    stale = seen_by(signed_in("admin"), id)
+    move_clock(48h)
+    granting = Server.excuses.grant(stale, 2025, Excuse { reason: :drought })
+    expect signed_in("admin").send(granting) fails e and e.code == "changed_elsewhere"
   })
 }

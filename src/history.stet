@@ -1,20 +1,26 @@
 // Each permit's history, which says who did what to it, and when.
 import server/backend { Tx, User }
 import server/private_rows { Private }
+import ../share/units { Year }
 import ./access
 import ./access { OpenPermit }
 import ./account
+import ./ledger
 import ./records { SavedEvent }
 import ./state { State }
 
 pub data Event { key id: Text, author: Text, at: Moment, what: Text, note: Text }
 
-// A decision names the version that the officer saw. Every change to a permit adds an event, so
-// this tells if any of its figures may have moved since.
-pub data Version { permit_id: Text, event_count: Int }
+// A decision names the version that the officer saw. Every change to a permit adds an event, and
+// its figures also move when the year turns, so this tells if any of it may be out of date.
+pub data Version { permit_id: Text, event_count: Int, year: Year }
 
-pub fn version_of(db: State, opened: OpenPermit) -> Version {
-  Version { permit_id: opened.id, event_count: db.history.count_under(opened.id) }
+pub fn version_of(db: State, opened: OpenPermit, now: Moment) -> Version {
+  Version {
+    permit_id: opened.id,
+    event_count: db.history.count_under(opened.id),
+    year: ledger.year_at(now),
+  }
 }
 
 // Gives the newest first.

@@ -58,7 +58,7 @@ pub fn details(db: State, user: User, opened: OpenPermit, now: Moment) -> Detail
     summary: summary(db, user, opened, years),
     terms: Terms.of_permit(opened.permit),
     years,
-    version: history.version_of(db, opened),
+    version: history.version_of(db, opened, now),
     may_report: opened.allows(user, :report),
     may_ask: opened.allows(user, :ask),
     may_decide: opened.allows(user, :decide),

@@ -2,12 +2,12 @@
 import calls { Edit, Seen }
 import unicode
 import server/backend { Staff, Tx, User }
-import ../share/lapse { Standing }
 import ../share/units { Year }
 import ../share/volumes { acre_feet, figure }
 import ./access
 import ./account
 import ./history
+import ./history { Version }
 import ./ledger
 import ./records { Name, Permit, PermitNumber, YearlyVolume }
 import ./state { State }
@@ -47,20 +47,20 @@ export mutation add(_: Staff, edit db: State, edit tx: Tx, terms: Terms) -> Text
 }
 
 // Corrects a permit, changes its volume, or gives it to a new holder along with its record. `seen`
-// keeps an officer from reclaiming water that the holder has just saved.
+// keeps an officer from reclaiming water that the holder has just saved, or asked to.
 export mutation amend(
   staff: Staff,
   edit db: State,
   edit tx: Tx,
   id: Text,
-  seen: Seen<Standing>,
+  seen: Seen<Version>,
   change: Edit<Terms>,
 ) -> Terms {
   opened = access.open_to(:decide, db, User.of_staff(staff), tx, id)
   saved = opened.permit
   permit = checked_permit(db, tx, id, change.over(Terms.of_permit(saved)))
   access.permit_action(tx, :decide, permit)
-  seen.check_unchanged(ledger.years_of(db, opened, tx.now).standing(saved.volume))
+  seen.check_unchanged(history.version_of(db, opened, tx.now))
   if db.has_rows_before(id, permit.first_year) {
     fail calls.invalid("A year before that already has something on record.", field: "first_year")
   }

@@ -1,5 +1,5 @@
 import test_tabs { BrowserTab, css }
-import server/scenarios { TestClient }
+import server/scenarios { TestClient, move_clock, wait }
 import ../share/units { Volume }
 import ./account { signed_in }
 import ./history { latest_event }
@@ -7,6 +7,7 @@ import ./main { play }
 import ./people { invited }
 import ./permits { Details, figures_in }
 import ./reports { anns_permit, report_years }
+import ./requests { ask_for }
 
 with scenarios
 
@@ -94,7 +95,7 @@ pub fn amend_permit(client: TestClient, id: Str, change: fn(edit Terms)) {
 fn amendment(seen: Details, change: fn(edit Terms)) -> calls.ExportCall<Terms> {
   var terms = copy seen.terms
   change(edit terms)
-  Server.register.amend(seen.summary.id, Seen.of(seen.summary.standing), Edit.of(seen.terms, terms))
+  Server.register.amend(seen.summary.id, Seen.of(seen.version), Edit.of(seen.terms, terms))
 }
 
 test "an officer reclaims what's lapsing by lowering the volume" with test_tabs {
@@ -155,5 +156,49 @@ test "water isn't reclaimed from a screen that hasn't seen the report that saved
     report_years(ann, id, 2027, [900])
     expect admin.send(reclaiming) fails e and e.code == "changed_elsewhere"
     expect ann.send(Server.permits.one(id)).summary.volume == 1000
+  })
+}
+
+test "water isn't reclaimed from a screen that hasn't seen a request, though no figure has moved" {
+  play(() => {
+    ((ann, id), admin) = (anns_permit(2019, [60; 8]), signed_in("admin"))
+    amend_permit(admin, id, terms => { terms.volume = 100 })
+    loaded = admin.send(Server.permits.one(id))
+    ask_for(ann, id, 2026)
+    expect admin.send(Server.permits.one(id)).summary == loaded.summary
+    expect admin.send(amendment(loaded, terms => { terms.volume = 60 })) fails e
+      and e.code == "changed_elsewhere"
+    expect ann.send(Server.permits.one(id)).summary.volume == 100
+
+    amend_permit(admin, id, terms => { terms.volume = 60 })
+    expect ann.send(Server.permits.one(id)).summary.volume == 60
+  })
+}
+
+test "an officer who is editing a permit when its holder asks for an excuse is stopped once"
+    with test_tabs {
+  play(() => {
+    (ann, id) = anns_permit(2019, [600; 8])
+    office = signed_in("admin").open_tab("/permits/{id}")
+    office.click("Edit permit")
+    office.type("Acre-feet a year", "600")
+    ask_for(ann, id, 2026)
+    wait(each(0s, 15s))  // The page may or may not have heard of it.
+    office.click("Save permit")
+    expect office.has_text(css("dialog"), "has changed since")
+    expect latest_event(ann, id) == "Asked for 2026 to be excused for conservation"
+    office.click("Save permit")
+    expect latest_event(ann, id) == "Changed the volume from 1,000 to 600 acre-feet"
+  })
+}
+
+test "a permit isn't amended from a screen that was loaded last year" {
+  play(() => {
+    (_, id) = anns_permit(2022, [800, 300, 500, 0, 410])
+    move_clock(7_300h)  // to December 30
+    loaded = signed_in("admin").send(Server.permits.one(id))
+    move_clock(48h)
+    expect signed_in("admin").send(amendment(loaded, terms => { terms.volume = 800 })) fails e
+      and e.code == "changed_elsewhere"
   })
 }

@@ -40,7 +40,7 @@ export mutation ask(
 
 export mutation withdraw(user: User, edit db: State, edit tx: Tx, seen: Seen<Version>, year: Year) {
   opened = access.open_to(:ask, db, user, tx, seen.value.permit_id)
-  seen.check_unchanged(history.version_of(db, opened))
+  seen.check_unchanged(history.version_of(db, opened, tx.now))
   _ = ledger.waiting_request(db, opened, year)
 
   db.requests.remove((opened.id, year))

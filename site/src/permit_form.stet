@@ -35,7 +35,7 @@ pub view NewPermitDialog(on.close) {
 
 pub view AmendDialog(permit: Details, on.close) {
   var draft = Draft.of(permit.terms)
-  live decision = calls.deciding_on(permit.summary.standing)
+  live decision = calls.deciding_on(permit.version)
 
   <dialog.Dialog aria-label="Edit permit" class="permit-form" on.close={on.close()}>
     <form
