@@ -9,6 +9,7 @@ The brief leaves these open. Each says what the app does today.
 4. **Does the app reclaim water?** No. When the authority has decided to, an officer lowers the permit's volume or closes it. Until then, lapsing water can be saved.
 5. **Does extra volume get five years of its own?** No. A permit has one volume, which all its years are compared with, so an increase can be lapsing at once. Enter extra water as a new permit.
 6. **Which year and which unit?** Calendar years, which turn at midnight UTC, and acre-feet to two decimal places.
+7. **What may a permit's number be made of?** Letters from A to Z with or without accents, digits, spaces and the punctuation of a plain keyboard. Anything else is refused, since it could be invisible or pass for one of those. A number that was saved before this rule stays until an officer changes it, so look through the register once for twins.
 
 ## Rules that must always hold
 Who may see and do what:
@@ -28,7 +29,8 @@ The figures:
 
 The record:
 - Nothing is reported or excused for a year that hasn't begun, or for one before the permit's first.
-- No two permits have the same number, and every permit has a holder with an account.
+- No two permits have the same number. Case, extra spaces and invisible characters don't make a number different, though O and 0, or l and 1, do.
+- Every permit has a holder with an account.
 - Every change to a permit is in its history, with who made it and when. The history is never changed.
 - Nobody overwrites a report, or decides about a permit, if it has been changed since they saw it. For a decision, that's any entry in its history, even one that moves no figure, and also the turn of the year.
 

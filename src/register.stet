@@ -1,6 +1,5 @@
 // What officers do to the register of permits.
 import calls { Edit, Seen }
-import unicode
 import server/backend { Staff, Tx, User }
 import ../share/units { Year }
 import ../share/volumes { acre_feet, figure }
@@ -9,6 +8,7 @@ import ./account
 import ./history
 import ./history { Version }
 import ./ledger
+import ./numbers
 import ./records { Name, Permit, PermitNumber, YearlyVolume }
 import ./state { State }
 
@@ -107,17 +107,33 @@ fn checked_permit(db: State, tx: Tx, id: Str, terms: Terms) -> Permit {
     fail calls.invalid("That year hasn't begun yet.", field: "first_year")
   }
 
-  same_number = db.permits.find(it => it.number, unicode.name_key(terms.number))
-  if same_number is some((other_id, _)) and other_id != id {
-    fail calls.invalid("Another permit has that number.", field: "number")
-  }
-
+  number = PermitNumber.of(Text(terms.number.trim())) else terms.number
+  check_number(db, id, number)
   Permit {
-    number: PermitNumber.of(Text(terms.number.trim())) else terms.number,
+    number,
     holder_id,
     place: Name.of(Text(terms.place.trim())) else terms.place,
     source: Name.of(Text(terms.source.trim())) else terms.source,
     volume: terms.volume,
     first_year: terms.first_year,
+  }
+}
+
+// A permit may keep the number that it has, even one from before numbers had to be plain.
+fn check_number(db: State, id: Str, number: Str) {
+  saved = db.permits.get(id)?.number
+  if saved == number { return }
+
+  look = numbers.look_of(number)
+  its_own = if saved is some(was) and numbers.look_of(was) == look { 1 } else { 0 }
+  if db.permits.count_by(it => it.look, look) > its_own {
+    fail calls.invalid("Another permit has that number.", field: "number")
+  }
+
+  if not numbers.is_plain(number) {
+    fail calls.invalid(
+      "Use only Latin letters, digits, spaces and plain punctuation. If you pasted it, type it instead.",
+      field: "number",
+    )
   }
 }

@@ -1,3 +1,4 @@
+import tasks
 import test_tabs { BrowserTab, css }
 import server/scenarios { TestClient, move_clock, wait }
 import ../share/units { Volume }
@@ -72,6 +73,60 @@ test "a permit is refused from a holder, for oneself, for nobody and for the fut
     expect olga.send(Server.register.add(terms_for(ann_id, first_year: 2028))) fails e
       and e.message == "That year hasn't begun yet."
     expect numbers_seen_by(olga).is_empty()
+  })
+}
+
+test "a number is refused if it looks like another, or could" {
+  play(() => {
+    ((ann, ann_id), admin) = (invited("ann"), signed_in("admin"))
+    (first, second) = (add_permit(ann_id, number: "A-1"), add_permit(ann_id, number: "B 1"))
+    taken = "Another permit has that number."
+    for twin in ["A\u{200b}-1", "A\u{2011}1", "a-1"] {
+      expect add_permit(ann_id, number: twin) fails e and e.message == taken
+      expect amend_permit(admin, second, terms => { terms.number = twin }) fails e
+        and e.message == taken
+    }
+
+    expect add_permit(ann_id, number: "B  1") fails e and e.message == taken
+    for odd in ["\u{410}-1", "\u{202e}1-A", "C\u{200b}-1"] {
+      expect add_permit(ann_id, number: odd) fails e and e.message.starts_with("Use only Latin")
+    }
+
+    amend_permit(admin, first, terms => { terms.number = "a-1" })
+    _ = add_permit(ann_id, number: "Á-1")
+    expect numbers_seen_by(ann) == ["a-1", "B 1", "Á-1"]
+  })
+}
+
+test "of two look-alikes that are already saved, either can keep its number or be given another" {
+  var db = State {}
+  for (id, number) in [("first", "A-1"), ("twin", "A\u{200b}-1"), ("odd", "B\u{200b}-1")] {
+    db.permits.insert(id, Permit {
+      number,
+      holder_id: "ann",
+      place: "Farm",
+      source: "Elk Creek",
+      volume: 100,
+      first_year: 2020,
+    })
+  }
+
+  expect check_number(db, "first", each("A-1", "A-2")) succeeds
+  expect check_number(db, "twin", each("A\u{200b}-1", "A-2")) succeeds
+  expect check_number(db, "odd", "B-1") succeeds
+  expect check_number(db, "twin", "A-1") fails e and e.message == "Another permit has that number."
+  expect check_number(db, "new", "B-1") fails e and e.message == "Another permit has that number."
+}
+
+test "of several officers who enter the same number at once, one succeeds" {
+  play(() => {
+    simulate(only: [], () => {
+      ((ann, ann_id), admin) = (invited("ann"), signed_in("admin"))
+      twins = ["A 1", "A  1", "a 1"].map(number => Server.register.add(terms_for(ann_id, number)))
+      replies = tasks.map_index(3, i => admin.post_call(twins[i]))
+      expect replies.map(reply => reply.status()).sorted() == [200, 400, 400]
+      expect numbers_seen_by(ann).size == 1
+    })
   })
 }
 

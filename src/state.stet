@@ -6,6 +6,7 @@ import server/members
 import server/private_rows { Private }
 import server/saved_state
 import server/store
+import ./numbers
 import ./records { Name, Permit, SavedEvent, SavedExcuse, SavedReport, SavedRequest }
 import ./roles { Role }
 
@@ -25,12 +26,20 @@ pub type State {
 
 pub State is store.Tables
 
-pub data PermitIndexes { holder: store.Index<Text>, number: store.Index<Text> }
+pub data PermitIndexes {
+  holder: store.Index<Text>,
+  number: store.Index<Text>,
+  look: store.Index<Text>,
+}
 
 pub PermitIndexes is store.Indexes<Text, Permit> {
   fn add_keys(edit self, _id: Text, permit: Permit) {
     @holder.add(permit.holder_id)
     @number.add_unique(unicode.name_key(permit.number))
+
+    // A rule keeps these apart. If the index did, a register that already had two numbers with one
+    // look couldn't be started, and so couldn't be mended.
+    @look.add(numbers.look_of(permit.number))
   }
 }
 
@@ -66,6 +75,17 @@ pub State is saved_state.Stored {
     kept_permits =
       tx.keeps_rule("only an officer changes a permit, and never their own", by_another_officer)
     proved require kept_permits
+
+    looks_new = permits.all_new_values(
+      before.permits,
+      permit => permit.number,
+      number => {
+        numbers.is_plain(number) and permits.count_by(it => it.look, numbers.look_of(number)) <= 1
+      },
+    )
+
+    kept_looks_new = tx.keeps_rule("a new number is plain, and looks like no other", looks_new)
+    proved require kept_looks_new
 
     by_holder = reports.all_changes(before.reports, ((id, _), _, _) => {
       before.permits.get(id)?.holder_id == tx.user_id

@@ -57,6 +57,17 @@ test "only an officer changes a permit, and never their own" {
   expect broken_rule("otto", db => db.permits.put("ottos", permit_of("bo", number: "A-2"))) == rule
 }
 
+test "a new number is plain, and looks like no other" {
+  rule = "a new number is plain, and looks like no other"
+  expect broken_rule("olga", db => db.permits.put("anns", permit_of("ann", number: "B 1"))) is none
+  expect broken_rule("olga", db => db.permits.put("anns", permit_of("ann", number: "B\u{200b}1")))
+    == rule
+  expect broken_rule("olga", db => {
+    db.permits.put("anns", permit_of("ann", number: "B 1"))
+    db.permits.put("ottos", permit_of("otto", number: "B  1"))
+  }) == rule
+}
+
 test "every permit's holder has an account" {
   rule = "every permit's holder has an account"
   expect broken_rule("olga", db => db.names.remove("bo")) is none
