@@ -21,6 +21,9 @@ pub data Standing {
 pub type Status = lapsing | at_risk | safe
 
 pub fn Standing.status(self) -> Status {
+  claim (result is :lapsing) == (@lapsing > 0)
+  claim (result is :safe) == (@lapsing + @at_risk == 0)
+
   if @lapsing > 0 { :lapsing } else if @at_risk > 0 { :at_risk } else { :safe }
 }
 

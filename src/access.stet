@@ -10,11 +10,14 @@ import ./state { State }
 // A permit that the user may see. Only `open` makes one, so no query can skip the check.
 pub check OpenPermit { pub readonly id: Text, pub readonly permit: Permit, reader: Reader }
 
+pub spec fn may_see(db: State, user: User, id: Str) -> Bool {
+  db.permits.row(id) is some(saved)
+    and (saved.holder_id == user.id or user.role >= Role.officer.rank())
+}
+
 // Someone else's permit gets the same answer as one that doesn't exist.
 pub fn open(db: State, user: User, id: Str) -> OpenPermit {
-  claim succeeds
-    == (db.permits.row(id) is some(saved)
-      and (saved.holder_id == user.id or user.role >= Role.officer.rank()))
+  claim succeeds == may_see(db, user, id)
   claim if succeeds { result.id == id and db.permits.row(id) == result.permit }
   claim if succeeds { result.reader.owner == id }
 
@@ -32,6 +35,15 @@ pub fn OpenPermit.read<T: Copy + Owned>(self, row: Private<T>) -> T {
 
 // Every permit for an officer, and their own for a holder.
 pub fn open_all(db: State, user: User) -> List<OpenPermit> {
+  claim succeeds and result.all_distinct(opened => opened.id)
+  claim succeeds and every id: Text {
+    result.any(opened => opened.id == id) == may_see(db, user, id)
+  }
+
+  claim succeeds and every opened in result {
+    db.permits.row(opened.id) == opened.permit and opened.reader.owner == opened.id
+  }
+
   ids = if is_officer(user) {
     db.permits.all().keys()
   } else {

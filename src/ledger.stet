@@ -4,17 +4,24 @@ import time
 import ../share/units { Year }
 import ../share/years { Excuse, Report, Request, YearRecord, Years }
 import ./access { OpenPermit }
+import ./on_record
 import ./state { State }
 
 pub fn year_at(now: Moment) -> Year { time.date(now).year }
 
 pub fn years_of(db: State, opened: OpenPermit, now: Moment) -> Years {
+  claim on_record.has_years(db, opened.id, opened.permit, now, result)
+  claim result.standing(opened.permit.volume)
+    == on_record.standing(db, opened.id, opened.permit, now)
+
   var past = List<YearRecord>()
   for year in opened.permit.first_year..year_at(now) { past.push(record_of(db, opened, year)) }
   Years { past, current: record_of(db, opened, year_at(now)) }
 }
 
 pub fn record_of(db: State, opened: OpenPermit, year: Year) -> YearRecord {
+  claim result == on_record.record(db, opened.id, year)
+
   report = db.reports.get((opened.id, year)).map(row => opened.read(row))
   excuse = db.excuses.get((opened.id, year)).map(row => opened.read(row))
   request = db.requests.get((opened.id, year)).map(row => opened.read(row))

@@ -1,5 +1,6 @@
 // What people read: the list of permits, and each one in full.
 import fields
+import time
 import server/backend { Now, User }
 import ../share/lapse { Standing, Status }
 import ../share/units { Volume, Year }
@@ -10,6 +11,7 @@ import ./account
 import ./history
 import ./history { Version }
 import ./ledger
+import ./on_record
 import ./register { Terms }
 import ./state { State }
 
@@ -43,12 +45,44 @@ pub data Details {
   may_reopen: Bool,
 }
 
+// The summary has the figures of the permit that it names, from that permit's own rows.
+pub spec fn is_true_to_record(db: State, now: Moment, summary: Summary) -> Bool {
+  permit = db.permits.row(summary.id) else return false
+  this_year = time.date(now).year
+  summary.number == permit.number
+    and summary.volume == permit.volume
+    and summary.year == this_year
+    and summary.used == on_record.use_in(db, summary.id, this_year).used
+    and summary.standing == on_record.standing(db, summary.id, permit, now)
+    and summary.standing.safe + summary.standing.lapsing == permit.volume
+    and summary.status == summary.standing.status()
+}
+
+pub spec fn are_true_to_record(db: State, now: Moment, details: Details) -> Bool {
+  permit = db.permits.row(details.summary.id) else return false
+  is_true_to_record(db, now, details.summary)
+    and on_record.has_years(db, details.summary.id, permit, now, details.years)
+    and details.years.standing(permit.volume) == details.summary.standing
+}
+
 export query list(user: User, db: State, now: Now) -> List<Summary> {
+  claim succeeds and result.all_distinct(summary => summary.id)
+  claim succeeds and every id: Text {
+    result.any(summary => summary.id == id) == access.may_see(db, user, id)
+  }
+
+  claim succeeds and every summary in result { is_true_to_record(db, now, summary) }
+
   access.open_all(db, user)
     .map(opened => { summary(db, user, opened, ledger.years_of(db, opened, now)) })
 }
 
 export query one(user: User, db: State, now: Now, id: Text) -> Details {
+  claim succeeds == access.may_see(db, user, id)
+  claim if succeeds {
+    result.summary.id == id and are_true_to_record(db, now, result)
+  }
+
   details(db, user, access.open(db, user, id), now)
 }
 

@@ -1,0 +1,66 @@
+// What the saved rows say of a permit, for claims to compare the server's replies with. None of
+// this is built, and it shares no code with ledger.stet, which it checks.
+import time
+import server/private_rows
+import server/private_rows { Private }
+import ../share/lapse
+import ../share/lapse { Standing, YearOfUse }
+import ../share/units { Volume, Year }
+import ../share/years { Excuse, Report, Request, YearRecord, Years }
+import ./records { Permit }
+import ./state { State }
+
+pub spec fn inside<T: Copy + Owned>(row: Private<T>?) -> T? {
+  stored = try row
+  stored.read(private_rows.read_as(stored.owner))
+}
+
+pub spec fn record(db: State, id: Str, year: Year) -> YearRecord {
+  YearRecord {
+    year,
+    report: if inside(db.reports.row((id, year))) is some(saved) {
+      Report { used: saved.used, note: saved.note }
+    } else {
+      none
+    },
+    excuse: if inside(db.excuses.row((id, year))) is some(saved) {
+      Excuse { reason: saved.reason, note: saved.note }
+    } else {
+      none
+    },
+    request: if inside(db.requests.row((id, year))) is some(saved) {
+      Request { reason: saved.reason, note: saved.note, refusal: saved.refusal }
+    } else {
+      none
+    },
+  }
+}
+
+// Each year from the permit's first is there once and in order, with its own rows.
+pub spec fn has_years(db: State, id: Str, permit: Permit, now: Moment, years: Years) -> Bool {
+  this_year = time.date(now).year
+  years.current == record(db, id, this_year)
+    and years.past.size == max(0, this_year - permit.first_year)
+    and every i in 0..years.past.size { years.past[i] == record(db, id, permit.first_year + i) }
+}
+
+// A year with no report counts as no use, and a request makes no difference.
+pub spec fn use_in(db: State, id: Str, year: Year) -> YearOfUse {
+  YearOfUse {
+    year,
+    used: inside(db.reports.row((id, year)))?.used else 0,
+    is_excused: db.excuses.row((id, year)) is not none,
+  }
+}
+
+pub spec fn uses_before(db: State, id: Str, permit: Permit, year: Year) -> [YearOfUse] {
+  claim result.size == max(0, year - permit.first_year)
+  claim every i in 0..result.size { result[i] == use_in(db, id, permit.first_year + i) }
+
+  range_list(permit.first_year, year).map(earlier => use_in(db, id, earlier))
+}
+
+pub spec fn standing(db: State, id: Str, permit: Permit, now: Moment) -> Standing {
+  this_year = time.date(now).year
+  lapse.standing(permit.volume, uses_before(db, id, permit, this_year), use_in(db, id, this_year))
+}
