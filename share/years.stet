@@ -1,6 +1,6 @@
 // What's known about each year of a permit.
 import ./lapse
-import ./lapse { Standing, YearOfUse, years_to_lapse }
+import ./lapse { Standing, YearOfUse, unused_years, years_to_lapse }
 import ./units { AcreFeet, Volume, Year }
 
 pub type Note = Text where it.char_count() <= 500, "Keep the note to 500 characters."
@@ -86,4 +86,44 @@ pub fn Years.unreported(self) -> List<Year> {
 // For a permit that's all safe, the last year in which full use would keep it so.
 pub fn Years.deadline(self, volume: Volume) -> Int {
   @current.year + years_to_lapse - lapse.years_since_full_use(volume, @all().map(it => it.of_use()))
+}
+
+// ## What a holder relies on
+
+// `later` is any years that follow this one. However little is used in them, nothing is lapsing
+// until the deadline's year has ended. If none is excused or has full use, something is from then
+// on.
+pub proof fn deadline_is_the_last_safe_year(
+  volume: Volume,
+  years: Years,
+  later: [YearOfUse],
+  then: YearOfUse,
+) {
+  spec today = years.standing(volume)
+
+  require volume > 0 and today.lapsing == 0 and today.at_risk == 0
+  require years.past.size + later.size < Size.max_items()
+
+  spec so_far = years.past.map(it => it.of_use()) + [years.current.of_use()]
+  spec then_year = years.current.year + later.size + 1
+  spec outcome = lapse.standing(volume, so_far + later, then)
+  spec is_idle = every it in later + [then] { not it.is_excused and it.used < volume }
+  claim years.deadline(volume) > years.current.year
+  claim if then_year <= years.deadline(volume) { outcome.lapsing == 0 }
+  claim if then_year > years.deadline(volume) and is_idle { outcome.lapsing > 0 }
+
+  // Full use in that year, or in any other that counts, keeps it all when that year ends too.
+  claim if not then.is_excused and then.used >= volume { outcome.lapsing + outcome.at_risk == 0 }
+
+  count_goes_on(so_far, later, volume)
+}
+
+proof fn count_goes_on(so_far: [YearOfUse], later: [YearOfUse], level: Volume) {
+  require so_far.size + later.size <= Size.max_items()
+  claim unused_years(so_far + later, level) <= unused_years(so_far, level) + later.size
+  claim if every it in later { not it.is_excused and it.used < level } {
+    unused_years(so_far + later, level) == unused_years(so_far, level) + later.size
+  }
+
+  if later.size > 0 { count_goes_on(so_far, later[..later.size - 1], level) }
 }

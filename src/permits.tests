@@ -64,6 +64,20 @@ test "a safe permit's screen says when it next has to be used in full" with test
   })
 }
 
+test "a young permit with an excused year starts lapsing just after the year that it was told"
+    with test_tabs {
+  play(() => {
+    (ann, id) = anns_permit(2025, [10, 1000])
+    excuse_year(signed_in("admin"), id, 2026)
+    expect ann.open_tab("/permits/{id}").has_text(css(".reasons"), "by the end of 2030.")
+    move_clock(33_600h)  // to December 30, 2030
+    last_chance = signed_in("ann").send(Server.permits.one(id)).summary
+    expect last_chance.year == 2030 and last_chance.status == :at_risk
+    move_clock(48h)
+    expect signed_in("ann").send(Server.permits.one(id)).summary.standing.lapsing == 990
+  })
+}
+
 test "a year with no report counts as no use, and is flagged while it matters" with test_tabs {
   play(() => {
     (ann, id) = anns_permit(2020, [1000])
