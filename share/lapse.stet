@@ -161,6 +161,19 @@ pub proof fn advice_is_enough_and_no_more(
       == (unused_years(past + [YearOfUse { ..so_far, used: total }], volume) < 5)
 }
 
+// What's lapsing or at risk is just what's lapsing when the next year begins.
+pub proof fn at_risk_lapses_when_year_turns(
+  volume: Volume,
+  past: [YearOfUse],
+  ending: YearOfUse,
+  next: YearOfUse,
+) {
+  require next.used == 0 and past.size < Size.max_items()
+
+  spec before = standing(volume, past, ending)
+  claim standing(volume, past + [ending], next).lapsing == before.lapsing + before.at_risk
+}
+
 // Using more this year never makes more of a permit lapse, now or when the year ends.
 pub proof fn more_use_never_hurts(
   volume: Volume,

@@ -34,7 +34,7 @@ pub fn YearRecord.used(self) -> Volume { @report?.used else 0 }
 
 pub fn YearRecord.is_waiting(self) -> Bool { @request is some(request) and request.refusal is none }
 
-fn YearRecord.of_use(self) -> YearOfUse {
+pub fn YearRecord.of_use(self) -> YearOfUse {
   YearOfUse { year: @year, used: @used(), is_excused: @excuse is not none }
 }
 
@@ -55,12 +55,12 @@ pub fn Years.lapsing_at_year_end(self, volume: Volume, total: Volume) -> AcreFee
 
 // What the standing would be if one year were excused, or weren't.
 pub fn Years.standing_if(self, volume: Volume, year: Year, is_excused: Bool) -> Standing {
-  var uses = @all().map(it => it.of_use())
-  for edit it in uses {
-    if it.year == year { it.is_excused = is_excused }
-  }
+  past = @past.map(it => it.of_use_if(year, is_excused))
+  lapse.standing(volume, past, @current.of_use_if(year, is_excused))
+}
 
-  lapse.standing(volume, uses[..@past.size], uses[@past.size])
+pub fn YearRecord.of_use_if(self, year: Year, is_excused: Bool) -> YearOfUse {
+  if @year == year { YearOfUse { ..@of_use(), is_excused } } else { @of_use() }
 }
 
 // The last five counted years that have ended, or as many as there have been.

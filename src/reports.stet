@@ -8,6 +8,7 @@ import ../share/years { Report }
 import ./access
 import ./history
 import ./ledger
+import ./on_record
 import ./records { SavedReport }
 import ./state { State }
 
@@ -21,6 +22,19 @@ export mutation save(
   year: Year,
   change: Edit<Report?>,
 ) -> Report? {
+  // The year then has the report that's returned, and no other year or permit is touched.
+  claim if succeeds {
+    result is not none and on_record.record(db, permit_id, year).report == result
+  }
+
+  claim if succeeds {
+    every key: (Text, Int) {
+      key == (permit_id, year) or identical(db.reports.row(key), (old db).reports.row(key))
+    }
+  }
+
+  claim identical(db.permits, (old db).permits) and identical(db.excuses, (old db).excuses)
+
   opened = access.open_to(:report, db, user, tx, permit_id)
   ledger.check_year(opened, year, tx.now)
   saved = ledger.record_of(db, opened, year).report

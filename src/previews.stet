@@ -1,0 +1,164 @@
+// Proves that what the page shows before a change is what the server shows after it. Each function
+// calls the exports as the page would. Nothing calls them, and `stet prove` tries every argument.
+import calls { Edit, Seen }
+import server/backend { Now, Staff, Tx, User }
+import ../share/lapse
+import ../share/lapse { YearOfUse }
+import ../share/units { Volume, Year }
+import ../share/years { Excuse, Note, Report, Years }
+import ./excuses
+import ./history { Version }
+import ./ledger
+import ./on_record
+import ./permits
+import ./register
+import ./register { Terms }
+import ./reports
+import ./state { State }
+
+// A holder reports the total that they tried in the planner, and nothing else happens that year.
+pub fn planner_comes_true(
+  user: User,
+  edit db: State,
+  edit tx: Tx,
+  id: Text,
+  change: Edit<Report?>,
+  next_year: Now,
+) -> Bool {
+  require ledger.year_at(next_year) == ledger.year_at(tx.now) + 1
+  require not db.reports.has((id, ledger.year_at(next_year)))
+  claim if succeeds { result }
+
+  shown = permits.one(user, db, tx.now, id)
+  report =
+    reports.save(user, edit db, edit tx, id, shown.years.current.year, change) else return false
+  planned = shown.years.lapsing_at_year_end(shown.summary.volume, report.used)
+  proof report_moves_figures(old db, db, id, tx.now, shown.years, report.used, next_year)
+  permits.one(user, db, next_year, id).summary.standing.lapsing == planned
+}
+
+// The holder who asks for an excuse is shown the same preview as the officer who grants it.
+pub fn preview_of_excuse_comes_true(
+  viewer: User,
+  staff: Staff,
+  edit db: State,
+  edit tx: Tx,
+  seen: Seen<Version>,
+  year: Year,
+  excuse: Excuse,
+) -> Bool {
+  claim if succeeds { result }
+
+  shown = permits.one(viewer, db, tx.now, seen.value.permit_id)
+  excuses.grant(staff, edit db, edit tx, seen, year, excuse)
+  proof excuse_moves_figures(old db, db, seen.value.permit_id, tx.now, shown.years, year, true)
+  permits.one(viewer, db, tx.now, seen.value.permit_id).summary.standing
+    == shown.years.standing_if(shown.summary.volume, year, is_excused: true)
+}
+
+pub fn preview_of_taking_back_comes_true(
+  viewer: User,
+  staff: Staff,
+  edit db: State,
+  edit tx: Tx,
+  seen: Seen<Version>,
+  year: Year,
+  note: Note,
+) -> Bool {
+  claim if succeeds { result }
+
+  shown = permits.one(viewer, db, tx.now, seen.value.permit_id)
+  excuses.revoke(staff, edit db, edit tx, seen, year, note)
+  proof excuse_moves_figures(old db, db, seen.value.permit_id, tx.now, shown.years, year, false)
+  permits.one(viewer, db, tx.now, seen.value.permit_id).summary.standing
+    == shown.years.standing_if(shown.summary.volume, year, is_excused: false)
+}
+
+// The page shows no preview if the first year is changed too.
+pub fn preview_of_new_volume_comes_true(
+  staff: Staff,
+  edit db: State,
+  edit tx: Tx,
+  id: Text,
+  seen: Seen<Version>,
+  change: Edit<Terms>,
+) -> Bool {
+  claim if succeeds { result }
+
+  shown = permits.one(User.of_staff(staff), db, tx.now, id)
+  terms = register.amend(staff, edit db, edit tx, id, seen, change)
+  terms.first_year != shown.terms.first_year
+    or permits.one(User.of_staff(staff), db, tx.now, id).summary.standing
+      == shown.years.standing(terms.volume)
+}
+
+// ## Lemmas
+
+proof fn report_moves_figures(
+  before: State,
+  after: State,
+  id: Str,
+  now: Moment,
+  shown: Years,
+  total: Volume,
+  next_year: Moment,
+) {
+  require before.permits.row(id) is not none
+
+  spec permit = before.permits.row(id) else never
+  spec year = shown.current.year
+
+  require on_record.has_years(before, id, permit, now, shown) and permit.first_year <= year
+  require ledger.year_at(next_year) == year + 1 and on_record.use_in(after, id, year + 1).used == 0
+  require every other: Year {
+    on_record.use_in(after, id, other)
+      == if other == year {
+        YearOfUse { ..on_record.use_in(before, id, other), used: total }
+      } else {
+        on_record.use_in(before, id, other)
+      }
+  }
+
+  claim on_record.standing(after, id, permit, next_year).lapsing
+    == shown.lapsing_at_year_end(permit.volume, total)
+
+  spec past = shown.past.map(it => it.of_use())
+  spec ending = YearOfUse { ..shown.current.of_use(), used: total }
+  prove on_record.uses_before(after, id, permit, year + 1) == past + [ending]
+  lapse.at_risk_lapses_when_year_turns(
+    permit.volume,
+    past,
+    ending,
+    on_record.use_in(after, id, year + 1),
+  )
+}
+
+proof fn excuse_moves_figures(
+  before: State,
+  after: State,
+  id: Str,
+  now: Moment,
+  shown: Years,
+  year: Year,
+  is_excused: Bool,
+) {
+  require before.permits.row(id) is not none
+
+  spec permit = before.permits.row(id) else never
+
+  require on_record.has_years(before, id, permit, now, shown)
+  require every other: Year {
+    on_record.use_in(after, id, other)
+      == if other == year {
+        YearOfUse { ..on_record.use_in(before, id, other), is_excused }
+      } else {
+        on_record.use_in(before, id, other)
+      }
+  }
+
+  claim on_record.standing(after, id, permit, now)
+    == shown.standing_if(permit.volume, year, is_excused)
+
+  prove on_record.uses_before(after, id, permit, shown.current.year)
+    == shown.past.map(it => it.of_use_if(year, is_excused))
+}
