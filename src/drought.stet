@@ -12,6 +12,7 @@ import ./excuses
 import ./history
 import ./history { Version }
 import ./ledger
+import ./on_record
 import ./state { State }
 
 // A permit whose year could be excused, with its standing before and after that.
@@ -30,8 +31,19 @@ pub Candidate is fields.Fields
 
 pub data Candidates { year: Year, this_year: Year, permits: List<Candidate> }
 
+// The row has the figures of the permit that it names.
+pub spec fn is_true_to_record(db: State, now: Moment, year: Year, row: Candidate) -> Bool {
+  id = row.version.permit_id
+  permit = db.permits.row(id) else return false
+  row.number == permit.number
+    and row.before == on_record.standing(db, id, permit, now)
+    and row.after == on_record.standing_if_excused(db, id, permit, now, year)
+}
+
 // Without a year, this is for the current one.
 export query candidates(staff: Staff, db: State, now: Now, year: Year?) -> Candidates {
+  claim succeeds and every row in result.permits { is_true_to_record(db, now, result.year, row) }
+
   (user, this_year) = (User.of_staff(staff), ledger.year_at(now))
   chosen = year else this_year
   permits = access.open_all(db, user)
@@ -41,6 +53,10 @@ export query candidates(staff: Staff, db: State, now: Now, year: Year?) -> Candi
 }
 
 fn candidate(db: State, opened: OpenPermit, year: Year, now: Moment) -> Candidate? {
+  claim if result is some(row) and db.permits.row(opened.id) == opened.permit {
+    is_true_to_record(db, now, year, row)
+  }
+
   (permit, years) = (opened.permit, ledger.years_of(db, opened, now))
   record = try years.find(year)
   if record.excuse is not none { return none }
@@ -65,12 +81,29 @@ export mutation declare(
   year: Year,
   note: Note,
 ) {
+  // It excuses that year for just those permits.
+  claim if succeeds {
+    every key: (Text, Int) {
+      (db.excuses.row(key) is not none)
+        == ((old db).excuses.row(key) is not none
+          or (key.1 == year and seen.value.any(it => it.permit_id == key.0)))
+    }
+  }
+
+  claim identical(db.permits, (old db).permits) and identical(db.reports, (old db).reports)
+
   user = User.of_staff(staff)
   seen.check_unchanged(
     seen.value.map(it => history.version_of(db, access.open(db, user, it.permit_id), tx.now))
   )
   spec start = db
-  for version in seen.value {
+  for done, version in seen.value {
+    invariant every key: (Text, Int) {
+      (db.excuses.row(key) is not none)
+        == (start.excuses.row(key) is not none
+          or (key.1 == year and seen.value[..done].any(it => it.permit_id == key.0)))
+    }
+
     // Each permit whose rows have changed so far has a longer history.
     invariant every id: Text {
       db.history.count_in(:under(id)) >= start.history.count_in(:under(id))

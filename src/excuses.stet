@@ -28,6 +28,7 @@ export mutation grant(
 // This also approves any request for that year.
 pub fn save(edit db: State, edit tx: Tx, opened: OpenPermit, year: Year, excuse: Excuse) {
   // These let a proof follow a loop that excuses many permits.
+  claim if succeeds { db.excuses.row((opened.id, year)) is not none }
   claim if succeeds {
     db.excuses.differs_only_at((old db).excuses, (opened.id, year))
   }

@@ -64,3 +64,20 @@ pub spec fn standing(db: State, id: Str, permit: Permit, now: Moment) -> Standin
   this_year = time.date(now).year
   lapse.standing(permit.volume, uses_before(db, id, permit, this_year), use_in(db, id, this_year))
 }
+
+// The standing that the permit would have if one more year were excused.
+pub spec fn standing_if_excused(
+  db: State,
+  id: Str,
+  permit: Permit,
+  now: Moment,
+  year: Year,
+) -> Standing {
+  this_year = time.date(now).year
+  past = uses_before(db, id, permit, this_year).map(use => excused_in(year, use))
+  lapse.standing(permit.volume, past, excused_in(year, use_in(db, id, this_year)))
+}
+
+pub spec fn excused_in(year: Year, use: YearOfUse) -> YearOfUse {
+  YearOfUse { ..use, is_excused: use.is_excused or use.year == year }
+}

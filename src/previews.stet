@@ -1,11 +1,13 @@
 // Proves that what the page shows before a change is what the server shows after it. Each function
 // calls the exports as the page would. Nothing calls them, and `stet prove` tries every argument.
 import calls { Edit, Seen }
+import time
 import server/backend { Now, Staff, Tx, User }
 import ../share/lapse
 import ../share/lapse { YearOfUse }
 import ../share/units { Volume, Year }
 import ../share/years { Excuse, Note, Report, Years }
+import ./drought
 import ./excuses
 import ./history { Version }
 import ./ledger
@@ -72,6 +74,26 @@ pub fn preview_of_taking_back_comes_true(
   proof excuse_moves_figures(old db, db, seen.value.permit_id, tx.now, shown.years, year, false)
   permits.one(viewer, db, tx.now, seen.value.permit_id).summary.standing
     == shown.years.standing_if(shown.summary.volume, year, is_excused: false)
+}
+
+// `chosen` is the position of any row that the officer has ticked.
+pub fn preview_of_drought_comes_true(
+  staff: Staff,
+  edit db: State,
+  edit tx: Tx,
+  seen: Seen<List<Version>>,
+  year: Year,
+  note: Note,
+  chosen: Int,
+) -> Bool {
+  claim if succeeds { result }
+
+  shown = drought.candidates(staff, db, tx.now, year).permits.get(chosen) else return true
+  if not seen.value.has(shown.version) { return true }
+  id = shown.version.permit_id
+  drought.declare(staff, edit db, edit tx, seen, year, note)
+  proof drought_moves_figures(old db, db, id, tx.now, year)
+  permits.one(User.of_staff(staff), db, tx.now, id).summary.standing == shown.after
 }
 
 // The page shows no preview if the first year is changed too.
@@ -161,4 +183,21 @@ proof fn excuse_moves_figures(
 
   prove on_record.uses_before(after, id, permit, shown.current.year)
     == shown.past.map(it => it.of_use_if(year, is_excused))
+}
+
+proof fn drought_moves_figures(before: State, after: State, id: Str, now: Moment, year: Year) {
+  require before.permits.row(id) is not none and 1900 <= time.date(now).year <= 9999
+  require every other: Year {
+    on_record.use_in(after, id, other)
+      == on_record.excused_in(year, on_record.use_in(before, id, other))
+  }
+
+  spec permit = before.permits.row(id) else never
+  claim on_record.standing(after, id, permit, now)
+    == on_record.standing_if_excused(before, id, permit, now, year)
+
+  spec this_year = time.date(now).year
+  prove on_record.uses_before(after, id, permit, this_year)
+    == on_record.uses_before(before, id, permit, this_year)
+      .map(use => on_record.excused_in(year, use))
 }
