@@ -35,7 +35,7 @@ pub fn OpenPermit.read<T: Copy + Owned>(self, row: Private<T>) -> T {
 
 // Every permit for an officer, and their own for a holder.
 pub fn open_all(db: State, user: User) -> List<OpenPermit> {
-  claim succeeds and result.all_distinct(opened => opened.id)
+  claim succeeds and result.map(opened => opened.id).strictly_sorted((a, b) => a < b)
   claim succeeds and every id: Text {
     result.any(opened => opened.id == id) == may_see(db, user, id)
   }

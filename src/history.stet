@@ -6,6 +6,7 @@ import ./access
 import ./access { OpenPermit }
 import ./account
 import ./ledger
+import ./on_record
 import ./records { SavedEvent }
 import ./state { State }
 
@@ -23,13 +24,40 @@ pub fn version_of(db: State, opened: OpenPermit, now: Moment) -> Version {
   }
 }
 
+pub spec fn saved_event(db: State, permit_id: Str, id: Str) -> Event? {
+  SavedEvent { author_id, at, what, note } = try on_record.inside(db.history.row((permit_id, id)))
+  Event { id, author: db.names.row(author_id) else "", at, what, note }
+}
+
 // Gives the newest first.
 export query of_permit(user: User, db: State, permit_id: Text) -> List<Event> {
+  claim succeeds == access.may_see(db, user, permit_id)
+  claim if succeeds {
+    result.map(event => event.id).strictly_sorted((a, b) => a > b)
+  }
+
+  claim if succeeds {
+    every id: Text {
+      result.any(event => event.id == id) == (db.history.row((permit_id, id)) is not none)
+    }
+  }
+
+  claim if succeeds {
+    every event in result { saved_event(db, permit_id, event.id) == event }
+  }
+
   opened = access.open(db, user, permit_id)
-  db.history.all().under(opened.id).reversed().map(row => {
-    SavedEvent { author_id, at, what, note } = opened.read(row.value())
-    Event { id: row.key().1, author: account.name_of(db, author_id), at, what, note }
-  })
+  keys = db.history.keys_in(:under(opened.id))
+  prove every i in 1..keys.size { keys[i - 1].1 < keys[i].1 }
+  keys.reversed().map(key => event_of(db, opened, key.1))
+}
+
+fn event_of(db: State, opened: OpenPermit, id: Str) -> Event {
+  claim result.id == id and saved_event(db, opened.id, id) == result
+
+  row = db.history.get((opened.id, id)) else panic("only a saved event is asked for")
+  SavedEvent { author_id, at, what, note } = opened.read(row)
+  Event { id, author: account.name_of(db, author_id), at, what, note }
 }
 
 // `State.rules` refuses any change to a permit that doesn't call this.

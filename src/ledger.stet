@@ -11,6 +11,8 @@ pub fn year_at(now: Moment) -> Year { time.date(now).year }
 
 pub fn years_of(db: State, opened: OpenPermit, now: Moment) -> Years {
   claim on_record.has_years(db, opened.id, opened.permit, now, result)
+  claim result.past == on_record.records_before(db, opened.id, opened.permit, result.current.year)
+  claim result.unreported() == on_record.unreported(result.past)
   claim result.standing(opened.permit.volume)
     == on_record.standing(db, opened.id, opened.permit, now)
 

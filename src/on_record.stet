@@ -44,6 +44,19 @@ pub spec fn has_years(db: State, id: Str, permit: Permit, now: Moment, years: Ye
     and every i in 0..years.past.size { years.past[i] == record(db, id, permit.first_year + i) }
 }
 
+pub spec fn records_before(db: State, id: Str, permit: Permit, year: Year) -> [YearRecord] {
+  claim result.size == max(0, year - permit.first_year)
+  claim every i in 0..result.size { result[i] == record(db, id, permit.first_year + i) }
+
+  range_list(permit.first_year, year).map(earlier => record(db, id, earlier))
+}
+
+// Those of the last five counted years that have no report.
+pub spec fn unreported(past: [YearRecord]) -> [Year] {
+  counted = past.filter(it => it.excuse is none)
+  counted[max(0, counted.size - 5)..].filter(it => it.report is none).map(it => it.year)
+}
+
 // A year with no report counts as no use, and a request makes no difference.
 pub spec fn use_in(db: State, id: Str, year: Year) -> YearOfUse {
   YearOfUse {

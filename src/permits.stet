@@ -45,33 +45,42 @@ pub data Details {
   may_reopen: Bool,
 }
 
-// The summary has the figures of the permit that it names, from that permit's own rows.
-pub spec fn is_true_to_record(db: State, now: Moment, summary: Summary) -> Bool {
+// All of the summary comes from the rows of the permit that it names.
+pub spec fn is_true_to_record(db: State, user: User, now: Moment, summary: Summary) -> Bool {
   permit = db.permits.row(summary.id) else return false
   this_year = time.date(now).year
+  standing = on_record.standing(db, summary.id, permit, now)
   summary.number == permit.number
+    and summary.holder == (db.names.row(permit.holder_id) else "")
+    and summary.place == permit.place
+    and summary.source == permit.source
     and summary.volume == permit.volume
+    and summary.is_closed == permit.is_closed
+    and summary.is_own == (permit.holder_id == user.id)
     and summary.year == this_year
     and summary.used == on_record.use_in(db, summary.id, this_year).used
-    and summary.standing == on_record.standing(db, summary.id, permit, now)
+    and summary.standing == standing
     and summary.standing.safe + summary.standing.lapsing == permit.volume
-    and summary.status == summary.standing.status()
+    and summary.status == standing.status()
+    and summary.unreported
+      == on_record.unreported(on_record.records_before(db, summary.id, permit, this_year))
+    and summary.lacks_reports == (summary.unreported.size > 0)
 }
 
-pub spec fn are_true_to_record(db: State, now: Moment, details: Details) -> Bool {
+pub spec fn are_true_to_record(db: State, user: User, now: Moment, details: Details) -> Bool {
   permit = db.permits.row(details.summary.id) else return false
-  is_true_to_record(db, now, details.summary)
+  is_true_to_record(db, user, now, details.summary)
     and on_record.has_years(db, details.summary.id, permit, now, details.years)
     and details.years.standing(permit.volume) == details.summary.standing
 }
 
 export query list(user: User, db: State, now: Now) -> List<Summary> {
-  claim succeeds and result.all_distinct(summary => summary.id)
+  claim succeeds and result.map(summary => summary.id).strictly_sorted((a, b) => a < b)
   claim succeeds and every id: Text {
     result.any(summary => summary.id == id) == access.may_see(db, user, id)
   }
 
-  claim succeeds and every summary in result { is_true_to_record(db, now, summary) }
+  claim succeeds and every summary in result { is_true_to_record(db, user, now, summary) }
 
   access.open_all(db, user)
     .map(opened => { summary(db, user, opened, ledger.years_of(db, opened, now)) })
@@ -80,7 +89,7 @@ export query list(user: User, db: State, now: Now) -> List<Summary> {
 export query one(user: User, db: State, now: Now, id: Text) -> Details {
   claim succeeds == access.may_see(db, user, id)
   claim if succeeds {
-    result.summary.id == id and are_true_to_record(db, now, result)
+    result.summary.id == id and are_true_to_record(db, user, now, result)
   }
 
   details(db, user, access.open(db, user, id), now)
