@@ -6,11 +6,12 @@ import ./account { joined, signed_in }
 import ./excuses { excuse_year, seen_by }
 import ./main { play }
 import ./people { id_of, invited }
-import ./register { add_permit, amend_permit, terms_for }
+import ./register { add_permit, amendment, terms_for }
 import ./reports { anns_permit, first_report, report_years }
 import ./requests { ask_for }
 import ./closing
 import ./drought
+import ./permits
 
 // This fails if a user can see or change what's another's, or use what's only for staff. It finds
 // each export by itself.
@@ -76,9 +77,7 @@ fn set_up_users(name: Str) -> Customer {
   expect signed_out.post("/_calls/sign_out", "").status() == 204
   ((clerk, _), (leaver, leaver_id)) =
     (invited("clerk-{name}", :officer), invited("left-{name}", :officer))
-  terms = register.Terms { ..terms_for(id_of(admin, name), number: name), place: "{name} farm" }
-  permit_id = admin.send(Server.register.add(terms))
-  use_each_route(name, user, admin, permit_id)
+  use_each_route(name, user, admin)
   Customer {
     people: [user],
     staff: [copy admin, copy clerk],  // They may see every user's data.
@@ -92,15 +91,28 @@ fn set_up_users(name: Str) -> Customer {
 }
 
 // The test can't make up the version that a decision needs, so this sends one of each.
-fn use_each_route(name: Str, holder: TestClient, admin: TestClient, id: Str) {
-  report_years(holder, id, 2024, [300, 400])
-  for year in [2020, 2021, 2025] { ask_for(holder, id, year, note: "{name} fallowed") }
-  holder.send(Server.requests.withdraw(seen_by(holder, id), 2020))
-  admin.send(Server.excuses.decline(seen_by(admin, id), 2021, "Not for {name}"))
-  for year in [2022, 2023] { excuse_year(admin, id, year) }
-  admin.send(Server.excuses.revoke(seen_by(admin, id), 2022, "Not for {name}"))
-  admin.send(Server.drought.declare(Seen.of([seen_by(admin, id).value]), 2026, "Dry for {name}"))
-  amend_permit(admin, id, terms => { terms.volume = 900 })
-  admin.send(Server.closing.close(seen_by(admin, id), "Closed for {name}"))
-  admin.send(Server.closing.reopen(seen_by(admin, id)))
+fn use_each_route(name: Str, holder: TestClient, admin: TestClient) {
+  holder_id = id_of(admin, name)
+  ids = List.filled_by(5, i => {
+    terms = register.Terms { ..terms_for(holder_id, number: "{name} {i}"), place: "{name} farm" }
+    admin.send(Server.register.add(terms))
+  })
+
+  report_years(holder, ids[0], 2024, [300, 400])
+  for year in [2020, 2021, 2025] { ask_for(holder, ids[0], year, note: "{name} fallowed") }
+  holder.send(Server.requests.withdraw(seen_by(holder, ids[0]), 2020))
+  excuse_year(admin, ids[1], 2022)
+  admin.send(Server.closing.close(seen_by(admin, ids[2]), "Closed for {name}"))
+
+  // Others only get to try these if nothing comes after them, not even a read for the next one.
+  amending = amendment(admin.send(Server.permits.one(ids[3])), terms => { terms.volume = 900 })
+  once_only = [
+    Server.drought.declare(Seen.of([seen_by(admin, ids[4]).value]), 2026, "Dry for {name}"),
+    Server.excuses.decline(seen_by(admin, ids[0]), 2021, "Not for {name}"),
+    Server.excuses.revoke(seen_by(admin, ids[1]), 2022, "Not for {name}"),
+    Server.closing.reopen(seen_by(admin, ids[2])),
+  ]
+
+  _ = admin.send(amending)
+  for decision in once_only { admin.send(decision) }
 }

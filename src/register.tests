@@ -147,7 +147,7 @@ pub fn amend_permit(client: TestClient, id: Str, change: fn(edit Terms)) {
   _ = client.send(amendment(client.send(Server.permits.one(id)), change))
 }
 
-fn amendment(seen: Details, change: fn(edit Terms)) -> calls.ExportCall<Terms> {
+pub fn amendment(seen: Details, change: fn(edit Terms)) -> calls.ExportCall<Terms> {
   var terms = copy seen.terms
   change(edit terms)
   Server.register.amend(seen.summary.id, Seen.of(seen.version), Edit.of(seen.terms, terms))
