@@ -1,12 +1,14 @@
-import calls { Seen }
+import calls { Edit, Seen }
 import server/access_test { Customer }
-import server/scenarios { TestClient, anonymous }
+import server/scenarios { Reply, TestClient, anonymous }
 import server/two_worlds
+import ../share/years { Excuse }
 import ./account { joined, signed_in }
 import ./excuses { excuse_year, seen_by }
+import ./history { Version }
 import ./main { play }
 import ./people { id_of, invited }
-import ./register { add_permit, amendment, terms_for }
+import ./register { add_permit, amend_permit, amendment, terms_for }
 import ./reports { anns_permit, first_report, report_years }
 import ./requests { ask_for }
 import ./closing
@@ -36,31 +38,138 @@ test "a holder can't tell what another has reported" with scenarios {
       () => ann.post_call(first_report(id, 2026, 700)),
     )
     _ = bo.post_call(first_report(id, 2026, 5))
+    pry([bo, anonymous()], id, bo_id, events: 2)
   })
 }
 
 test "a holder can't tell that another has a permit" with scenarios {
   set_time_limit(5m)
   two_worlds.run(play, worlds => {
-    ((ann, ann_id), (bo, _), admin) = (invited("ann"), invited("bo"), signed_in("admin"))
-    _ = worlds.secretly(
+    ((ann, ann_id), (bo, bo_id), admin) = (invited("ann"), invited("bo"), signed_in("admin"))
+    added = worlds.secretly(
       owner: ann,
       outsiders: [bo, anonymous()],
       () => admin.post_call(Server.register.add(terms_for(ann_id))),
     )
+    pry([bo, anonymous()], added.text_at(""), bo_id, events: 0)
   })
+}
+
+type Secret =
+  | excuse
+  | taking_back
+  | drought
+  | request
+  | withdrawal
+  | refusal
+  | closing
+  | new_volume
+  | new_holder
+
+// Ann's permit has an excuse for 2022, and a request for 2023.
+fn make_secret(
+  secret: Secret,
+  ann: TestClient,
+  admin: TestClient,
+  id: Str,
+  buyer_id: Str,
+) -> Reply {
+  permit = admin.send(Server.permits.one(id))
+  (seen, excuse) = (Seen.of(permit.version), Excuse { reason: :drought, note: "Dry" })
+  match secret {
+    :excuse => admin.post_call(Server.excuses.grant(seen, 2023, excuse))
+    :taking_back => admin.post_call(Server.excuses.revoke(seen, 2022, "Not dry"))
+    :drought => admin.post_call(Server.drought.declare(Seen.of([permit.version]), 2026, "Dry"))
+    :request => ann.post_call(Server.requests.ask(id, 2026, excuse))
+    :withdrawal => ann.post_call(Server.requests.withdraw(seen, 2023))
+    :refusal => admin.post_call(Server.excuses.decline(seen, 2023, "Not dry"))
+    :closing => admin.post_call(Server.closing.close(seen, "Surrendered"))
+    :new_volume => admin.post_call(amendment(permit, terms => { terms.volume = 500 }))
+    :new_holder => admin.post_call(amendment(permit, terms => { terms.holder_id = buyer_id }))
+  }
+}
+
+test "a holder can't tell what has been asked or decided about another's permit" with scenarios {
+  set_time_limit(5m)
+  secret = each(Secret.all)
+  two_worlds.run(play, worlds => {
+    ((ann, id), (bo, bo_id), (_, cy_id)) = (anns_permit(2020, [500]), invited("bo"), invited("cy"))
+    (admin, bos) = (signed_in("admin"), add_permit(bo_id, number: "B-1"))
+    excuse_year(admin, id, 2022)
+    ask_for(ann, id, 2023)
+    _ = worlds.secretly(
+      owner: ann,
+      outsiders: [bo, anonymous()],
+      () => make_secret(secret, ann, admin, id, cy_id),
+    )
+    pry([bo, anonymous()], id, bo_id, events: 4)
+
+    // Nor does it show in what he does with his own.
+    report_years(bo, bos, 2026, [5])
+    for year in [2022, 2023] { ask_for(bo, bos, year) }
+    bo.send(Server.requests.withdraw(seen_by(bo, bos), 2023))
+  })
+}
+
+test "a seller can't tell who has their permit now, or what's done with it" with scenarios {
+  set_time_limit(5m)
+  is_about_buyer = each(true, false)
+  two_worlds.run(play, worlds => {
+    ((ann, id), (bo, bo_id), (_, cy_id)) = (anns_permit(2020, [500]), invited("bo"), invited("cy"))
+    admin = signed_in("admin")
+    ask_for(ann, id, 2023)
+    amend_permit(admin, id, terms => { terms.holder_id = bo_id })
+    _ = worlds.secretly(owner: bo, outsiders: [ann, anonymous()], () => {
+      if is_about_buyer {
+        make_secret(:new_holder, bo, admin, id, cy_id)
+      } else {
+        bo.post_call(first_report(id, 2026, 700))
+      }
+    })
+
+    pry([ann, anonymous()], id, id_of(admin, "ann"), events: 4)
+  })
+}
+
+// Sends the writes whose arguments have to agree, which two_worlds can't make up. The permit has
+// had `events` before the secret, so this guesses its version both with the secret and without.
+fn pry(outsiders: [TestClient], id: Str, holder_id: Str, events: Int) {
+  (terms, excuse) = (terms_for(holder_id), Excuse { reason: :drought, note: "Dry" })
+  for outsider in outsiders {
+    _ = outsider.post_call(Server.register.add(terms))
+    for year in [2022, 2023, 2026] {
+      _ = outsider.post_call(Server.requests.ask(id, year, excuse))
+    }
+
+    for event_count in [events, events + 1] {
+      seen = Seen.of(Version { permit_id: id, event_count, year: 2027 })
+      _ = outsider.post_call(Server.register.amend(id, seen, Edit.of(terms, terms)))
+      for call in [
+        Server.requests.withdraw(seen, 2023),
+        Server.excuses.grant(seen, 2023, excuse),
+        Server.excuses.decline(seen, 2023, "No"),
+        Server.excuses.revoke(seen, 2022, "No"),
+        Server.drought.declare(Seen.of([seen.value]), 2026, "Dry"),
+        Server.closing.close(seen, "No"),
+        Server.closing.reopen(seen),
+      ] {
+        _ = outsider.post_call(call)
+      }
+    }
+  }
 }
 
 test "only officers can tell what someone's email address is" with scenarios {
   set_time_limit(5m)
   two_worlds.run(play, worlds => {
-    (admin, (bo, _)) = (signed_in("admin"), invited("bo"))
+    (admin, (bo, bo_id)) = (signed_in("admin"), invited("bo"))
     _ = worlds.secretly_either(
       owner: admin,
       outsiders: [bo, anonymous()],
       () => admin.post_call(Server.people.invite("Ann", "ann@example.com", :holder)),
       () => admin.post_call(Server.people.invite("Ann", "amy@example.com", :holder)),
     )
+    pry([bo, anonymous()], "no-such-id", bo_id, events: 0)
   })
 }
 
