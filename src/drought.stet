@@ -104,6 +104,8 @@ export mutation declare(
           or (key.1 == year and seen.value[..done].any(it => it.permit_id == key.0)))
     }
 
+    invariant history.is_signed_since(db, start, tx)
+
     // Each permit whose rows have changed so far has a longer history.
     invariant every id: Text {
       db.history.count_in(:under(id)) >= start.history.count_in(:under(id))

@@ -29,6 +29,8 @@ export mutation grant(
 pub fn save(edit db: State, edit tx: Tx, opened: OpenPermit, year: Year, excuse: Excuse) {
   // These let a proof follow a loop that excuses many permits.
   claim if succeeds { db.excuses.row((opened.id, year)) is not none }
+  claim if succeeds { db.requests.row((opened.id, year)) is none }
+  claim if succeeds { history.is_signed_since(db, old db, tx) }
   claim if succeeds {
     db.excuses.differs_only_at((old db).excuses, (opened.id, year))
   }
@@ -83,6 +85,7 @@ export mutation decline(
   opened = access.open_to(:decide, db, User.of_staff(staff), tx, seen.value.permit_id)
   seen.check_unchanged(history.version_of(db, opened, tx.now))
   request = ledger.waiting_request(db, opened, year)
+  ledger.check_year(opened, year, tx.now)
   if note.is_blank() { fail calls.invalid("Tell the holder why.", field: "note") }
 
   row = SavedRequest { reason: request.reason, note: request.note, refusal: note }

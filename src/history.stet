@@ -60,6 +60,17 @@ fn event_of(db: State, opened: OpenPermit, id: Str) -> Event {
   Event { id, author: account.name_of(db, author_id), at, what, note }
 }
 
+// Each event that's new since `before` has this transaction's author and time.
+pub spec fn is_signed_since(db: State, before: State, tx: Tx) -> Bool {
+  every key: (Text, Text) {
+    identical(db.history.row(key), before.history.row(key))
+      or (db.history.row(key)?.owner == key.0
+        and on_record.inside(db.history.row(key)) is some(event)
+        and event.author_id == tx.user_id
+        and event.at == tx.now)
+  }
+}
+
 // `State.rules` refuses any change to a permit that doesn't call this.
 pub fn record(edit db: State, edit tx: Tx, permit_id: Str, what: Str, note: Str = "") {
   event = SavedEvent { author_id: tx.user_id, at: tx.now, what, note }

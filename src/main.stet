@@ -20,8 +20,8 @@ import ./routes
 import ./state { database }
 
 // A permit's private rows can only be read by way of access.open, which lets in just its holder and
-// the officers.
-claim never uses private_rows.read_as except [access.open]
+// the officers. The rules look inside the rows that a change saves, and show them to nobody.
+claim never uses private_rows.read_as except [access.open, state.State.rules]
 
 fn main() {
   system.private_file_modes()  // so that this machine's other users can't read what it saves

@@ -3,6 +3,7 @@
 import time
 import unicode
 import server/members
+import server/private_rows
 import server/private_rows { Private }
 import server/saved_state
 import server/store
@@ -76,6 +77,16 @@ pub State is saved_state.Stored {
       tx.keeps_rule("only an officer changes a permit, and never their own", by_another_officer)
     proved require kept_permits
 
+    stays_on_file = permits.all_changes(before.permits, (_, old_permit, new_permit) => {
+      was = old_permit else return true
+      now = new_permit else return false
+      not was.is_closed or now == was or now == Permit { ..was, is_closed: false }
+    })
+
+    kept_on_file =
+      tx.keeps_rule("a permit is never deleted, and a closed one is only reopened", stays_on_file)
+    proved require kept_on_file
+
     looks_new = permits.all_new_values(
       before.permits,
       permit => permit.number,
@@ -102,8 +113,16 @@ pub State is saved_state.Stored {
       tx.keeps_rule("only an officer excuses a year, and never their own", excused_by_officer)
     proved require kept_excuses
 
-    asked_by_holder = requests.all_changes(before.requests, ((id, _), old_request, _) => {
-      before.permits.get(id)?.holder_id == tx.user_id or (is_officer and old_request is not none)
+    asked_by_holder = requests.all_changes(before.requests, ((id, _), old_request, new_request) => {
+      is_holder = before.permits.get(id)?.holder_id == tx.user_id
+      reader = private_rows.read_as(id)
+      row = new_request else return is_holder or is_officer
+      request = row.read(reader) else return false
+      if request.refusal is none { return is_holder }
+      asked = old_request else return false
+      is_officer
+        and not is_holder
+        and asked.read(reader) == SavedRequest { ..request, refusal: none }
     })
 
     kept_requests =
@@ -119,6 +138,10 @@ pub State is saved_state.Stored {
     this_year = time.date(tx.now).year
     has_begun = reports.all_changes(before.reports, ((_, year), _, _) => year <= this_year)
       and excuses.all_changes(before.excuses, ((_, year), _, _) => year <= this_year)
+      and requests.all_changes(
+        before.requests,
+        ((_, year), _, row) => row is none or year <= this_year,
+      )
     kept_has_begun = tx.keeps_rule("nothing is saved for a year that hasn't begun", has_begun)
     proved require kept_has_begun
 
@@ -128,6 +151,16 @@ pub State is saved_state.Stored {
       and requests.all_changes(before.requests, ((id, _), _, _) => after.has_new_event(before, id))
     kept_is_recorded = tx.keeps_rule("every change to a permit is in its history", is_recorded)
     proved require kept_is_recorded
+
+    is_signed = history.all_changes(before.history, (_, _, new_event) => {
+      row = new_event else return true
+      row.read(private_rows.read_as(row.owner)) is some(event)
+        and event.author_id == tx.user_id
+        and event.at == tx.now
+    })
+
+    kept_is_signed = tx.keeps_rule("an event says who made the change, and when", is_signed)
+    proved require kept_is_signed
 
     is_fixed = history.all_old_rows(before.history, _ => false)
     kept_is_fixed = tx.keeps_rule("the history is never changed", is_fixed)
@@ -147,7 +180,8 @@ pub State is saved_state.Stored {
         names.has(id) or permits.count_by(it => it.holder, id) == 0
       })
 
-    checks.guard_rule("every permit's holder has an account", holders_exist)
+    kept_holders_exist = checks.keeps_rule("every permit's holder has an account", holders_exist)
+    proved require kept_holders_exist
 
     in_permits_years = reports.all_changes(
       before.reports,
@@ -155,15 +189,34 @@ pub State is saved_state.Stored {
     )
       and excuses.all_changes(before.excuses, (key, _, row) => after.has_year(key, row))
       and requests.all_changes(before.requests, (key, _, row) => after.has_year(key, row))
-      and permits.all_changes(before.permits, (id, _, permit) => {
-        permit is some(changed) and not after.has_rows_before(id, changed.first_year)
+      and permits.all_changes(before.permits, (id, old_permit, new_permit) => {
+        first_year = new_permit?.first_year else return false
+
+        // Its rows are new too, so they're tested above.
+        was = old_permit?.first_year else return true
+        first_year <= was or not after.has_rows_before(id, first_year)
       })
 
-    checks.guard_rule("a row belongs to one of its permit's years", in_permits_years)
+    kept_in_permits_years =
+      checks.keeps_rule("a row belongs to one of its permit's years", in_permits_years)
+    proved require kept_in_permits_years
 
     has_right_owner =
       history.all_changes(before.history, ((id, _), _, event) => (event?.owner else id) == id)
-    checks.guard_rule("an event is private to its own permit", has_right_owner)
+    kept_has_right_owner =
+      checks.keeps_rule("an event is private to its own permit", has_right_owner)
+    proved require kept_has_right_owner
+
+    is_settled = excuses.all_changes(
+      before.excuses,
+      (key, _, excuse) => excuse is none or not requests.has(key),
+    )
+      and requests.all_changes(
+        before.requests,
+        (key, old_request, _) => old_request is not none or not excuses.has(key),
+      )
+    kept_is_settled = checks.keeps_rule("an excused year has no request", is_settled)
+    proved require kept_is_settled
   }
 }
 
@@ -180,8 +233,16 @@ fn State.has_year<T>(self, key: (Text, Int), row: Private<T>?) -> Bool {
 }
 
 pub fn State.has_rows_before(self, permit_id: Str, year: Int) -> Bool {
+  // The rules and the code both call this, so only this claim would notice a mistake in it.
+  claim result == any key: (Text, Int) { key.0 == permit_id and key.1 < year and @has_row(key) }
+
   keys = @reports.all().under(permit_id).keys()
     + @excuses.all().under(permit_id).keys()
     + @requests.all().under(permit_id).keys()
+  prove every key in keys { key.0 == permit_id and @has_row(key) }
   keys.any(key => key.1 < year)
+}
+
+pub spec fn State.has_row(self, key: (Text, Int)) -> Bool {
+  @reports.row(key) is not none or @excuses.row(key) is not none or @requests.row(key) is not none
 }

@@ -15,12 +15,18 @@ fn sample_state() -> State {
   sample.permits.insert("closed", Permit { ..permit_of("ann", number: "A-3"), is_closed: true })
   report(edit sample, "anns", 2022)
   request(edit sample, "anns", 2023)
+  request(edit sample, "ottos", 2023)
+  excuse(edit sample, "anns", 2024)
   record(edit sample, "anns")
   sample
 }
 
-fn record(edit db: State, permit_id: Str) {
-  event = SavedEvent { author_id: "olga", at: Moment.epoch(), what: "Did something", note: "" }
+fn now() -> Moment {
+  time.parse("2027-03-01T09:00:00Z") else panic("that's a time")
+}
+
+fn record(edit db: State, permit_id: Str, author_id: Str = "olga", at: Moment = now()) {
+  event = SavedEvent { author_id, at, what: "Did something", note: "" }
   db.history.insert((permit_id, "{db.history.size()}"), Private(permit_id, event))
 }
 
@@ -28,16 +34,15 @@ fn record(edit db: State, permit_id: Str) {
 fn broken_rule(user_id: Str, make_edit: fn(edit State)) -> Text? {
   broken_unrecorded(user_id, db => {
     make_edit(edit db)
-    for permit_id in ["anns", "ottos", "closed"] { record(edit db, permit_id) }
+    for permit_id in ["anns", "ottos", "closed"] { record(edit db, permit_id, author_id: user_id) }
   })
 }
 
 // Returns the name of the rule that stops `user_id` from making this edit in 2027, if any does.
 fn broken_unrecorded(user_id: Str, make_edit: fn(edit State)) -> Text? {
   role = if user_id is "olga" | "otto" { Role.officer } else { Role.holder }
-  now = time.parse("2027-03-01T09:00:00Z") else panic("that's a time")
   before = sample_state()
-  var after = copy before, tx = saved_state.fake_tx(user_id, now, role.rank())
+  var after = copy before, tx = saved_state.fake_tx(user_id, now(), role.rank())
   make_edit(edit after)
   saved_state.run_rules(before, after, edit tx)
   tx.broken_rule.map(broken => "{broken.text()}")
@@ -123,7 +128,8 @@ test "every change to a permit is in its history, which is never changed" {
 test "a permit can't be removed, or begin after a year that has a row" {
   rule = "a row belongs to one of its permit's years"
   later = Permit { ..permit_of("ann"), first_year: 2022 }
-  expect broken_rule("olga", db => db.permits.remove("anns")) == rule
+  expect broken_rule("olga", db => db.permits.remove("anns"))
+    == "a permit is never deleted, and a closed one is only reopened"
   expect broken_rule("olga", db => db.permits.put("anns", later)) is none
   expect broken_rule("olga", db => db.permits.put("anns", Permit { ..later, first_year: 2023 }))
     == rule
@@ -148,7 +154,50 @@ test "only its holder makes a request, and only an officer answers" {
 }
 
 test "an event is private to its own permit" {
-  event = SavedEvent { author_id: "olga", at: Moment.epoch(), what: "Did something", note: "" }
+  event = SavedEvent { author_id: "olga", at: now(), what: "Did something", note: "" }
   expect broken_unrecorded("olga", db => db.history.put(("anns", "9"), Private("ottos", event)))
     == "an event is private to its own permit"
+}
+
+fn decline(edit db: State, id: Str, note: Str = "") {
+  db.requests.put((id, 2023), Private(id, SavedRequest { reason: :drought, note, refusal: "No" }))
+}
+
+test "only another officer declines a request, and they can't reword it" {
+  rule = "only its holder makes a request, and only an officer answers"
+  expect broken_rule("olga", db => decline(edit db, each("anns", "ottos"))) is none
+  expect broken_rule("ann", db => decline(edit db, "anns")) == rule
+  expect broken_rule("otto", db => decline(edit db, "ottos")) == rule
+  expect broken_rule("olga", db => decline(edit db, "anns", note: "I never asked")) == rule
+}
+
+test "a request is for one of the permit's years so far" {
+  expect broken_rule("ann", db => request(edit db, "anns", 2028))
+    == "nothing is saved for a year that hasn't begun"
+  expect broken_rule("ann", db => request(edit db, "anns", 2019))
+    == "a row belongs to one of its permit's years"
+}
+
+test "an excused year has no request" {
+  rule = "an excused year has no request"
+  expect broken_rule("ann", db => request(edit db, "anns", 2024)) == rule
+  expect broken_rule("olga", db => excuse(edit db, "anns", 2023)) == rule
+}
+
+test "a closed permit is only reopened" {
+  rule = "a permit is never deleted, and a closed one is only reopened"
+  reopened = permit_of("ann", number: "A-3")
+  expect broken_rule("olga", db => db.permits.put("closed", reopened)) is none
+  expect broken_rule("olga", db => db.permits.put("closed", Permit {
+    ..reopened,
+    volume: 5,
+    is_closed: each(true, false),
+  })) == rule
+}
+
+test "an event says who made the change, and when" {
+  rule = "an event says who made the change, and when"
+  expect broken_unrecorded("olga", db => record(edit db, "anns")) is none
+  expect broken_unrecorded("otto", db => record(edit db, "anns")) == rule
+  expect broken_unrecorded("olga", db => record(edit db, "anns", at: now() - 1s)) == rule
 }
