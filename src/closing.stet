@@ -9,6 +9,8 @@ import ./records { Permit }
 import ./state { State }
 
 export mutation close(staff: Staff, edit db: State, edit tx: Tx, seen: Seen<Version>, note: Note) {
+  claim if succeeds { history.is_latest(old db, tx.now, seen.value) }
+
   opened = access.open_to(:decide, db, User.of_staff(staff), tx, seen.value.permit_id)
   seen.check_unchanged(history.version_of(db, opened, tx.now))
   if note.is_blank() { fail calls.invalid("Tell the holder why.", field: "note") }
@@ -18,6 +20,8 @@ export mutation close(staff: Staff, edit db: State, edit tx: Tx, seen: Seen<Vers
 }
 
 export mutation reopen(staff: Staff, edit db: State, edit tx: Tx, seen: Seen<Version>) {
+  claim if succeeds { history.is_latest(old db, tx.now, seen.value) }
+
   opened = access.open_to(:reopen, db, User.of_staff(staff), tx, seen.value.permit_id)
   seen.check_unchanged(history.version_of(db, opened, tx.now))
 

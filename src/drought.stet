@@ -81,6 +81,10 @@ export mutation declare(
   year: Year,
   note: Note,
 ) {
+  claim if succeeds {
+    every version in seen.value { history.is_latest(old db, tx.now, version) }
+  }
+
   // It excuses that year for just those permits.
   claim if succeeds {
     every key: (Text, Int) {
@@ -93,9 +97,9 @@ export mutation declare(
   claim identical(db.permits, (old db).permits) and identical(db.reports, (old db).reports)
 
   user = User.of_staff(staff)
-  seen.check_unchanged(
-    seen.value.map(it => history.version_of(db, access.open(db, user, it.permit_id), tx.now))
-  )
+  latest = seen.value.map(it => history.version_of(db, access.open(db, user, it.permit_id), tx.now))
+  prove every version in latest { history.is_latest(db, tx.now, version) }
+  seen.check_unchanged(latest)
   spec start = db
   for done, version in seen.value {
     invariant every key: (Text, Int) {

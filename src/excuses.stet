@@ -20,6 +20,8 @@ export mutation grant(
   year: Year,
   excuse: Excuse,
 ) {
+  claim if succeeds { history.is_latest(old db, tx.now, seen.value) }
+
   opened = access.open_to(:decide, db, User.of_staff(staff), tx, seen.value.permit_id)
   seen.check_unchanged(history.version_of(db, opened, tx.now))
   save(edit db, edit tx, opened, year, excuse)
@@ -64,6 +66,8 @@ export mutation revoke(
   year: Year,
   note: Note,
 ) {
+  claim if succeeds { history.is_latest(old db, tx.now, seen.value) }
+
   opened = access.open_to(:decide, db, User.of_staff(staff), tx, seen.value.permit_id)
   seen.check_unchanged(history.version_of(db, opened, tx.now))
   ledger.check_year(opened, year, tx.now)
@@ -82,6 +86,8 @@ export mutation decline(
   year: Year,
   note: Note,
 ) {
+  claim if succeeds { history.is_latest(old db, tx.now, seen.value) }
+
   opened = access.open_to(:decide, db, User.of_staff(staff), tx, seen.value.permit_id)
   seen.check_unchanged(history.version_of(db, opened, tx.now))
   request = ledger.waiting_request(db, opened, year)

@@ -1,4 +1,5 @@
 // Each permit's history, which says who did what to it, and when.
+import time
 import server/backend { Tx, User }
 import server/private_rows { Private }
 import ../share/units { Year }
@@ -16,7 +17,15 @@ pub data Event { key id: Text, author: Text, at: Moment, what: Text, note: Text 
 // its figures also move when the year turns, so this tells if any of it may be out of date.
 pub data Version { permit_id: Text, event_count: Int, year: Year }
 
+// Each decision claims this of the version that it was sent.
+pub spec fn is_latest(db: State, now: Moment, seen: Version) -> Bool {
+  seen.event_count == db.history.count_in(:under(seen.permit_id))
+    and seen.year == time.date(now).year
+}
+
 pub fn version_of(db: State, opened: OpenPermit, now: Moment) -> Version {
+  claim result.permit_id == opened.id and is_latest(db, now, result)
+
   Version {
     permit_id: opened.id,
     event_count: db.history.count_under(opened.id),

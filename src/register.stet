@@ -56,6 +56,10 @@ export mutation amend(
   seen: Seen<Version>,
   change: Edit<Terms>,
 ) -> Terms {
+  claim if succeeds {
+    seen.value.permit_id == id and history.is_latest(old db, tx.now, seen.value)
+  }
+
   opened = access.open_to(:decide, db, User.of_staff(staff), tx, id)
   saved = opened.permit
   permit = checked_permit(db, tx, id, change.over(Terms.of_permit(saved)))

@@ -22,6 +22,11 @@ export mutation save(
   year: Year,
   change: Edit<Report?>,
 ) -> Report? {
+  // What's saved is what was typed, and only over the report that the holder saw.
+  claim if succeeds {
+    change.over(on_record.record(old db, permit_id, year).report) == result
+  }
+
   // The year then has the report that's returned, and no other year or permit is touched.
   claim if succeeds {
     result is not none and on_record.record(db, permit_id, year).report == result

@@ -20,6 +20,11 @@ export mutation ask(
   year: Year,
   excuse: Excuse,
 ) {
+  // Asking moves no figure.
+  claim identical(db.reports, (old db).reports)
+    and identical(db.excuses, (old db).excuses)
+    and identical(db.permits, (old db).permits)
+
   opened = access.open_to(:ask, db, user, tx, permit_id)
   ledger.check_year(opened, year, tx.now)
   record = ledger.record_of(db, opened, year)
@@ -39,6 +44,8 @@ export mutation ask(
 }
 
 export mutation withdraw(user: User, edit db: State, edit tx: Tx, seen: Seen<Version>, year: Year) {
+  claim if succeeds { history.is_latest(old db, tx.now, seen.value) }
+
   opened = access.open_to(:ask, db, user, tx, seen.value.permit_id)
   seen.check_unchanged(history.version_of(db, opened, tx.now))
   _ = ledger.waiting_request(db, opened, year)
