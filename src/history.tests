@@ -2,9 +2,14 @@ import calls { Edit }
 import test_tabs { css }
 import server/scenarios { TestClient }
 import ../share/years { Report }
+import ./account { signed_in }
+import ./closing
+import ./excuses { excuse_year, seen_by }
 import ./main { play }
 import ./people { invited }
+import ./register { amend_permit }
 import ./reports { anns_permit }
+import ./requests { ask_for }
 
 with scenarios
 
@@ -30,5 +35,36 @@ test "the history has each change with its author, and keeps a corrected figure"
     expect tab.texts(css(".history small")).map(text => Text(text.cut(',').0))
       == ["ann · Mar 1", "ann · Mar 1", "Admin · Mar 1"]
     expect invited("bo").0.send(Server.history.of_permit(id)) fails e and e.kind is :not_found
+  })
+}
+
+test "each kind of entry says what was done, and why" {
+  play(() => {
+    ((ann, id), admin) = (anns_permit(2025, [300]), signed_in("admin"))
+    noted = Report { used: 300, note: "Estimated" }
+    _ = ann.send(Server.reports.save(id, 2025, Edit<Report?>.of(Report { used: 300 }, noted)))
+    ask_for(ann, id, 2026, note: "Fallowed")
+    admin.send(Server.excuses.decline(seen_by(admin, id), 2026, "No plan"))
+    excuse_year(admin, id, 2025)
+    admin.send(Server.excuses.revoke(seen_by(admin, id), 2025, "Wrong permit"))
+    amend_permit(admin, id, terms => {
+      terms.number = "A-2"
+      terms.place = "Mill"
+      terms.first_year = 2024
+    })
+
+    admin.send(Server.closing.close(seen_by(admin, id), "Surrendered"))
+    admin.send(Server.closing.reopen(seen_by(admin, id)))
+    expect ann.send(Server.history.of_permit(id)).reversed()[2..].map(it => "{it.what}: {it.note}")
+      == [
+        "Changed the note on the report for 2025: Estimated",
+        "Asked for 2026 to be excused for conservation: Fallowed",
+        "Declined to excuse 2026: No plan",
+        "Excused 2025 for drought: ",
+        "Took back the excuse for 2025: Wrong permit",
+        "Changed the number from A-1 to A-2, and the place of use from Hill Farm to Mill, and the first year from 2025 to 2024: ",
+        "Closed the permit: Surrendered",
+        "Reopened the permit: ",
+      ]
   })
 }
