@@ -25,7 +25,11 @@ pub fn open(db: State, user: User, id: Str) -> OpenPermit {
     return OpenPermit { id, permit, reader: private_rows.read_as(id) }
   }
 
-  fail calls.not_found("There's no such permit, or it isn't yours.")
+  fail no_such_permit()
+}
+
+pub fn no_such_permit() -> calls.CallError {
+  calls.not_found("There's no such permit, or it isn't yours.")
 }
 
 // Looks inside one of the permit's private rows.

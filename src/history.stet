@@ -1,4 +1,5 @@
 // Each permit's history, which says who did what to it, and when.
+import calls { CallError }
 import time
 import server/backend { Tx, User }
 import server/private_rows { Private }
@@ -41,6 +42,7 @@ pub spec fn saved_event(db: State, permit_id: Str, id: Str) -> Event? {
 // Gives the newest first.
 export query of_permit(user: User, db: State, permit_id: Text) -> List<Event> {
   claim succeeds == access.may_see(db, user, permit_id)
+  claim succeeds or (fails CallError(refusal) and identical(refusal, access.no_such_permit()))
   claim if succeeds {
     result.map(event => event.id).strictly_sorted((a, b) => a > b)
   }
