@@ -10,6 +10,7 @@ The brief leaves these open. Each says what the app does today.
 5. **Does extra volume get five years of its own?** No. A permit has one volume, which all its years are compared with, so an increase can be lapsing at once. Enter extra water as a new permit.
 6. **Which year and which unit?** Calendar years, which turn at midnight UTC, and acre-feet to two decimal places.
 7. **What may a permit's number be made of?** Letters from A to Z with or without accents, digits, spaces and the punctuation of a plain keyboard. Anything else is refused, since it could be invisible or pass for one of those. A number that was saved before this rule stays until an officer changes it, so look through the register once for twins.
+8. **Has a report "been changed" if it was changed and then changed back?** No. A save is compared with the figure and the note that the holder saw. For a decision it has, since that goes by the history.
 
 ## Rules that must always hold
 Who may see and do what:

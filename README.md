@@ -22,27 +22,50 @@ Open http://127.0.0.1:8081 and sign in. Invite a holder under People, and then e
 Start reading at share/lapse.stet, which works out the figures. src/state.stet has the tables and their rules, and src/access.stet says who may do what. The screens are in site/src/.
 
 ## What's proved
-Of the calculation, for any volume and any list of years:
+The proofs take the store's and the sign-in's word for what they do. They say nothing of a call that panics.
+
+**Of the calculation,** for any volume and any list of years (share/lapse.stet and share/years.stet):
 - The safe and lapsing volumes add up exactly to the permit.
 - Water is lapsing just when it has gone unused for five counted years running, unless use this year has saved it. With no use yet this year, that's whatever exceeds the highest use in the last five counted years.
 - An excused year that has ended changes nothing, whatever was used in it.
 - Using what the app asks for keeps the whole permit when the year ends, and any less doesn't.
 - Using more this year never makes more lapse.
+- The year in "use the full volume in one year by the end of …" is the last safe one. Nothing lapses until it has ended, and something does then, unless a year has had full use or been excused meanwhile.
 
-Gathering a permit's reports and excuses into that list, and showing the answer, are only tested.
+**Of the replies,** against the saved rows (src/on_record.stet):
+- A permit's years are all there, once each and in order, each with its own report, excuse and request.
+- The figures in the list, on a permit's screen and in the drought table are those of the permit that they're sent with.
+- The list has each permit that the user may see, once, and no other. A permit and its history open for its holder and for officers, and for nobody else.
+- A history has every entry of that permit, and no other.
 
-Of every mutation:
+Which permits the drought table offers, the officers' list of requests, and which buttons someone is offered are only tested.
+
+**Of what's shown before a change** (src/previews.stet):
+- If a holder reports the total that they tried in the planner, and nothing else happens, what it said is what's lapsing when the next year begins.
+- The preview of an excuse, of taking one back, of a drought or of a new volume has the figures that the permit has once that's done.
+
+**Of what a holder can learn** (src/privacy.stet): the list, a permit, its history, the count of requests, their own name, reporting, asking and withdrawing each give a holder the same reply or refusal, whatever permits other people have and whatever is on record for them. A new export needs a proof of its own. This doesn't cover how long a reply takes, or the routes for joining and signing in. That the officers' routes refuse a holder, and that an officer's change copies nothing from one permit to another, are only tested.
+
+**Of every mutation,** including any that's added later (src/state.stet):
 - Only its holder reports on a permit or asks for an excuse.
-- Only an officer changes a permit or excuses a year, and never on a permit of their own.
-- Nothing is reported or excused for a year that hasn't begun, or on a closed permit.
-- Every change to a permit or its years adds to its history, and the history is never changed. That the entry says the right thing is only tested.
+- Only an officer changes a permit, excuses a year or declines a request, and never on a permit of their own.
+- Nothing is reported, excused or asked for a year that hasn't begun, or for one before the permit's first. An excused year has no request.
+- A permit is never deleted, and its holder has an account. A closed one, and its years, can't be changed until it's reopened.
+- A new number is plain, and looks like no other permit's. What counts as plain, and as looking alike, is only tested (src/numbers.stet). Numbers that were saved before this rule aren't covered.
+- Every change to a permit or its years adds to its history, with who made it and when, and the history is never changed. The entry's wording is only tested.
 
-A permit opens for its holder and for officers, and for nobody else. Its reports, excuses, requests and history can only be read once it has been opened. The permit's own details, and which years have an entry, aren't locked away like that, so that no query gives those away is only tested.
+**Of each of today's mutations that decide or report:**
+- A decision is refused if the permit's history has grown, or the year has turned, since the version that it names. That includes an amendment.
+- A report saves what was typed, and only if the saved report is the one that the holder saw.
+
+A private row can only be read once its permit has been opened, or by the rules, which show it to nobody. The compiler checks that.
 
 ## What's checked or tested
-The server checks on every change that permit numbers differ, that each holder has an account, that nothing is on record before a permit's first year, and that each private row is saved under its own permit.
+The rules about every mutation are also checked as each change is saved. That only an officer sets someone else's name is checked then, and isn't proved.
 
-Nothing about the page is proved. Tests read back its figures, tables and chart, and try screens that are out of date, people acting at once, lost replies, crashes and the turn of the year. A script runs the built server with 3,000 permits. The register is sent whole, so one that's far larger would need paging.
+That a valid change is accepted is only tested, as by taking random steps on both the server and a plain model (src/ledger.tests). So are the reasons that decisions need, and accounts and roles. src/access.tests tries each route as a stranger, and compares what an outsider is sent with and without another's permit, report, excuse, request or change of holder. It lists the count of requests as not tested, since that has no name in it to look for. It's proved to be 0 for a holder.
+
+Nothing about the page is proved, including which values it passes to the calculation and which version it sends. Tests read back its figures, tables and chart, and try screens that are out of date, people acting at once, lost replies, crashes and the turn of the year. A script runs the built server with 3,000 permits. The register is sent whole, so one that's far larger would need paging.
 
 ## Stet's parts
 The page uses the starter's look, extra/data_table, and the dialog, toasts, tabs, menus, tooltips and combobox widgets. The chart is drawn by hand, since there's no part for one. The table's editable grid is left out, because each report is saved by itself, with a note and a check that nobody else has changed it.
