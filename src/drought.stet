@@ -36,6 +36,7 @@ pub spec fn is_true_to_record(db: State, now: Moment, year: Year, row: Candidate
   id = row.version.permit_id
   permit = db.permits.row(id) else return false
   row.number == permit.number
+    and row.used == on_record.record(db, id, year).report?.used
     and row.before == on_record.standing(db, id, permit, now)
     and row.after == on_record.standing_if_excused(db, id, permit, now, year)
 }
