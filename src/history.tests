@@ -68,3 +68,45 @@ test "each kind of entry says what was done, and why" {
       ]
   })
 }
+
+// ## A long history
+
+// The holder changes something for 2026, and then changes it back.
+fn change_back_and_forth(holder: TestClient, id: Str, times: Int, is_request: Bool) {
+  (usual, other) = (Report { used: 300 }, Report { used: 301 })
+  for _ in 0..times {
+    if is_request {
+      ask_for(holder, id, 2026)
+      holder.send(Server.requests.withdraw(seen_by(holder, id), 2026))
+    } else {
+      _ = holder.send(Server.reports.save(id, 2026, Edit<Report?>.of(usual, other)))
+      _ = holder.send(Server.reports.save(id, 2026, Edit<Report?>.of(other, usual)))
+    }
+  }
+}
+
+// How many bytes an officer is sent on loading a screen.
+pub fn size_of_screen(officer: TestClient, address: Str) -> Int {
+  tab = officer.open_tab(address)
+  so_far = tab.received_text().size  // This counts all that their browser has ever been sent.
+  tab.reload()
+  size = tab.received_text().size - so_far
+  tab.close()
+  size
+}
+
+test "no screen grows with how often a holder has changed things" with test_tabs {
+  set_time_limit(2m)
+  play(() => {
+    ((ann, id), admin) = (anns_permit(2026, [300]), signed_in("admin"))
+    ask_for(ann, id, 2027)
+    is_request = each(false, true)
+    screens: [Text] = ["/", "/permits/{id}", "/permits/{id}?tab=history", "/requests", "/drought"]
+    change_back_and_forth(ann, id, 60, is_request)
+    sizes = screens.map(address => size_of_screen(admin, address))
+    change_back_and_forth(ann, id, 60, is_request)
+
+    // That's less than a byte for each change.
+    for i, address in screens { expect size_of_screen(admin, address) - sizes[i] < 120 }
+  })
+}
