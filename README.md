@@ -36,7 +36,7 @@ The proofs take the store's and the sign-in's word for what they do. They say no
 - A permit's years are all there, once each and in order, each with its own report, excuse and request.
 - The figures in the list, on a permit's screen and in the drought table are those of the permit that they're sent with.
 - The list has each permit that the user may see, once, and no other. A permit and its history open for its holder and for officers, and for nobody else.
-- A history has every entry of that permit, and no other.
+- A history comes 100 entries at a time. Its pages have every entry of that permit, once, and no other.
 
 Which permits the drought table offers, the officers' list of requests, and which buttons someone is offered are only tested.
 

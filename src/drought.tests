@@ -75,6 +75,8 @@ test "a drought is saved for every permit once, even if the server crashes or it
     same_call = admin.with_header("idempotency-key", "drought")
     _ = simulate(() => same_call.post_call(declaring))
     same_call.send(declaring)
-    for id in ids { expect ann.send(Server.history.of_permit(id)).size == 2 }
+    for id in ids {
+      expect ann.send(Server.history.of_permit(id, none)).events.size == 2
+    }
   })
 }

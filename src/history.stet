@@ -39,28 +39,72 @@ pub spec fn saved_event(db: State, permit_id: Str, id: Str) -> Event? {
   Event { id, author: db.names.row(author_id) else "", at, what, note }
 }
 
-// Gives the newest first.
-export query of_permit(user: User, db: State, permit_id: Text) -> List<Event> {
+// A holder can make their history as long as they like, so it's sent this many entries at a time.
+const page_size = 100
+
+// The newest is first. `older` asks for the next page, and is none on the last.
+pub data Events { events: List<Event>, older: Text? }
+
+spec fn is_before(id: Str, end: Text?) -> Bool { end is none or (end is some(it) and id < it) }
+
+// Gives the entries that are older than the one whose id is `before`, or else the latest ones.
+export query of_permit(user: User, db: State, permit_id: Text, before: Text?) -> Events {
   claim succeeds == access.may_see(db, user, permit_id)
   claim succeeds or (fails CallError(refusal) and identical(refusal, access.no_such_permit()))
   claim if succeeds {
-    result.map(event => event.id).strictly_sorted((a, b) => a > b)
+    result.events.map(event => event.id).strictly_sorted((a, b) => a > b)
   }
 
+  // No entry is skipped. Each is on this page, unless this one is full and it's left for the next.
   claim if succeeds {
     every id: Text {
-      result.any(event => event.id == id) == (db.history.row((permit_id, id)) is not none)
+      result.events.any(event => event.id == id)
+        == (db.history.row((permit_id, id)) is not none
+          and is_before(id, before)
+          and (result.older is none or not is_before(id, result.older)))
     }
   }
 
+  claim if succeeds { result.events.size <= page_size }
+  claim if succeeds and result.older is some(last) {
+    result.events.size == page_size
+      and result.events[page_size - 1].id == last
+      and any id: Text { id < last and db.history.row((permit_id, id)) is not none }
+  }
+
   claim if succeeds {
-    every event in result { saved_event(db, permit_id, event.id) == event }
+    every event in result.events { saved_event(db, permit_id, event.id) == event }
   }
 
   opened = access.open(db, user, permit_id)
-  keys = db.history.keys_in(:under(opened.id))
-  prove every i in 1..keys.size { keys[i - 1].1 < keys[i].1 }
-  keys.reversed().map(key => event_of(db, opened, key.1))
+  ids = latest_ids(db, opened.id, before, page_size + 1)
+  Events {
+    events: ids[..min(ids.size, page_size)].map(id => event_of(db, opened, id)),
+    older: if ids.size > page_size { ids[page_size - 1] } else { none },
+  }
+}
+
+fn latest_ids(db: State, permit_id: Str, before: Text?, count: Size) -> List<Text> {
+  require count > 0
+  claim result.size <= count
+  claim result.strictly_sorted((a, b) => a > b)
+  claim every id in result {
+    db.history.row((permit_id, id)) is not none and is_before(id, before)
+  }
+
+  claim every id: Text {
+    if db.history.row((permit_id, id)) is not none and is_before(id, before) {
+      result.has(id) or (result.size == count and id < result[count - 1])
+    }
+  }
+
+  all = db.history.all().under(permit_id)
+  rest = if before is some(id) { all.before((permit_id, id)) } else { all }
+  keys = rest.reversed().limit(count).keys()
+  prove every key in keys { key.0 == permit_id }
+  prove every i in 1..keys.size { keys[i - 1] > keys[i] }
+  prove every i in 1..keys.size { keys[i - 1].1 > keys[i].1 }
+  keys.map(key => key.1)
 }
 
 fn event_of(db: State, opened: OpenPermit, id: Str) -> Event {

@@ -14,7 +14,7 @@ import ./requests { ask_for }
 with scenarios
 
 pub fn latest_event(client: TestClient, permit_id: Str) -> Text {
-  copy client.send(Server.history.of_permit(permit_id))[0].what
+  copy client.send(Server.history.of_permit(permit_id, none)).events[0].what
 }
 
 test "the history has each change with its author, and keeps a corrected figure" with test_tabs {
@@ -34,7 +34,7 @@ test "the history has each change with its author, and keeps a corrected figure"
     expect tab.texts(css(".history q")) == ["Meter was misread"]
     expect tab.texts(css(".history small")).map(text => Text(text.cut(',').0))
       == ["ann · Mar 1", "ann · Mar 1", "Admin · Mar 1"]
-    expect invited("bo").0.send(Server.history.of_permit(id)) fails e and e.kind is :not_found
+    expect invited("bo").0.send(Server.history.of_permit(id, none)) fails e and e.kind is :not_found
   })
 }
 
@@ -55,7 +55,9 @@ test "each kind of entry says what was done, and why" {
 
     admin.send(Server.closing.close(seen_by(admin, id), "Surrendered"))
     admin.send(Server.closing.reopen(seen_by(admin, id)))
-    expect ann.send(Server.history.of_permit(id)).reversed()[2..].map(it => "{it.what}: {it.note}")
+    expect ann.send(Server.history.of_permit(id, none)).events
+        .reversed()[2..]
+        .map(it => "{it.what}: {it.note}")
       == [
         "Changed the note on the report for 2025: Estimated",
         "Asked for 2026 to be excused for conservation: Fallowed",
@@ -72,7 +74,7 @@ test "each kind of entry says what was done, and why" {
 // ## A long history
 
 // The holder changes something for 2026, and then changes it back.
-fn change_back_and_forth(holder: TestClient, id: Str, times: Int, is_request: Bool) {
+fn change_back_and_forth(holder: TestClient, id: Str, times: Int, is_request: Bool = false) {
   (usual, other) = (Report { used: 300 }, Report { used: 301 })
   for _ in 0..times {
     if is_request {
@@ -102,11 +104,30 @@ test "no screen grows with how often a holder has changed things" with test_tabs
     ask_for(ann, id, 2027)
     is_request = each(false, true)
     screens: [Text] = ["/", "/permits/{id}", "/permits/{id}?tab=history", "/requests", "/drought"]
-    change_back_and_forth(ann, id, 60, is_request)
+    change_back_and_forth(ann, id, 60, is_request: is_request)
     sizes = screens.map(address => size_of_screen(admin, address))
-    change_back_and_forth(ann, id, 60, is_request)
+    change_back_and_forth(ann, id, 60, is_request: is_request)
 
     // That's less than a byte for each change.
     for i, address in screens { expect size_of_screen(admin, address) - sizes[i] < 120 }
+  })
+}
+
+test "a long history is read a page at a time, and no entry is missed" with test_tabs {
+  play(() => {
+    (ann, id) = anns_permit(2026, [300])
+    change_back_and_forth(ann, id, 49)
+    tab = ann.open_tab("/permits/{id}?tab=history")
+    expect tab.count(css(".history li")) == 100 and not tab.is_visible("Older entries")
+
+    ask_for(ann, id, 2027)
+    tab.reload()
+    expect tab.texts(css(".history .what")).last() == "Reported 300 acre-feet for 2026"
+    tab.click("Older entries")
+    expect tab.texts(css(".history .what"))
+      == ["Entered permit A-1 for ann, with 1,000 acre-feet a year from 2026"]
+    expect tab.is_disabled("Older entries")
+    tab.click("Latest entries")
+    expect tab.texts(css(".history .what"))[0] == "Asked for 2027 to be excused for conservation"
   })
 }

@@ -182,7 +182,8 @@ fn expect_to_match(model: Model, holder: TestClient, id: Str) {
     expect (record.request?.refusal is not none) == model.declined.has(year)
   }
 
-  authors = holder.send(Server.history.of_permit(id)).map(event => event.author.lower_ascii())
+  authors =
+    holder.send(Server.history.of_permit(id, none)).events.map(event => event.author.lower_ascii())
   expect authors.reversed() == model.authors.map(person => Text(person.name))
 }
 

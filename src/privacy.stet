@@ -82,15 +82,23 @@ pub fn list_tells_nothing(db: State, other: State, user: User, now: Now) -> Proo
   proof_only(identical(first, second))
 }
 
-pub fn history_tells_nothing(db: State, other: State, user: User, id: Text) -> ProofOnly<Bool>
-    fails nothing {
+pub fn history_tells_nothing(
+  db: State,
+  other: State,
+  user: User,
+  id: Text,
+  before: Text?,
+) -> ProofOnly<Bool> fails nothing {
   proved require differ_only_in_others_permits(db, other, user)
   claim result
 
-  first = outcome(() => history.of_permit(user, db, id))
-  second = outcome(() => history.of_permit(user, other, id))
+  first = outcome(() => history.of_permit(user, db, id, before))
+  second = outcome(() => history.of_permit(user, other, id, before))
   if first is :replied(ours) and second is :replied(theirs) {
-    proof same_members_sorted(ours.map(it => it.id), theirs.map(it => it.id), (a, b) => a > b)
+    spec our_ids = ours.events.map(it => it.id)
+    spec their_ids = theirs.events.map(it => it.id)
+    proof pages_start_alike(our_ids, their_ids, min(our_ids.size, their_ids.size))
+    prove our_ids == their_ids
   }
 
   proof_only(identical(first, second))
@@ -202,4 +210,21 @@ proof fn summaries_agree(
     == on_record.records_before(other, ours.id, permit, ours.year)
   prove on_record.uses_before(db, ours.id, permit, ours.year)
     == on_record.uses_before(other, ours.id, permit, ours.year)
+}
+
+// Two pages that each go down the same entries from the top, skipping none.
+proof fn pages_start_alike(ours: [Text], theirs: [Text], count: Int) {
+  require 0 <= count <= min(ours.size, theirs.size)
+  require ours.strictly_sorted((a, b) => a > b) and theirs.strictly_sorted((a, b) => a > b)
+  require every id in ours {
+    theirs.has(id) or every other in theirs { id < other }
+  }
+
+  require every id in theirs {
+    ours.has(id) or every other in ours { id < other }
+  }
+
+  claim every i in 0..count { ours[i] == theirs[i] }
+
+  if count > 0 { pages_start_alike(ours, theirs, count - 1) }
 }

@@ -1,11 +1,11 @@
 // Who did what to a permit, newest first.
 import avatar { Avatar }
 import locale
-import ../../src/history { Event }
+import ../../src/history { Events }
 
-pub view HistoryList(events: List<Event>) {
+pub view HistoryList(page: Events, edit before: Text?) {
   <ol class="list history">
-    for entry in events {
+    for entry in page.events {
       <li>
         <Avatar name={entry.author}/>
         <div>
@@ -16,4 +16,10 @@ pub view HistoryList(events: List<Event>) {
       </li>
     }
   </ol>
+  if @before is not none or page.older is not none {
+    <div class="row">
+      <button disabled={@before is none} on.click={@before = none}>"Latest entries"</button>
+      <button disabled={page.older is none} on.click={@before = page.older}>"Older entries"</button>
+    </div>
+  }
 }

@@ -18,9 +18,13 @@ table Tab | label: Str {
   history | "History"
 }
 
-view PermitScreen(id: Text, edit tab: Tab = :years) at "/permits/{id}" in Shell {
+view PermitScreen(
+  id: Text,
+  edit tab: Tab = :years,
+  edit before: Text? = none,
+) at "/permits/{id}" in Shell {
   live permit = await Server.permits.one(id)
-  live events = await Server.history.of_permit(id)
+  live entries = await Server.history.of_permit(id, @before)
   live summary = @permit.summary
   live this_year = @permit.years.current.year
   var is_amending = false
@@ -59,7 +63,7 @@ view PermitScreen(id: Text, edit tab: Tab = :years) at "/permits/{id}" in Shell 
     <tabs.Panel id="record">
       match @tab {
         :years => <YearsTable permit={@permit} on.choose={@chosen = value}/>
-        :history => <HistoryList events={@events}/>
+        :history => <HistoryList page={@entries} before={edit @before}/>
       }
     </tabs.Panel>
   </div>
