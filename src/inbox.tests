@@ -1,6 +1,7 @@
 import test_tabs { css }
-import server/scenarios
+import server/scenarios { wait }
 import ./account { signed_in }
+import ./excuses { seen_by }
 import ./history { latest_event }
 import ./main { play }
 import ./people { invited }
@@ -33,5 +34,21 @@ test "an officer works through the requests, apart from their own" with test_tab
     tab.type("Why it's declined", "No plan on file")
     tab.click("Decline the request")
     expect tab.is_visible("Nothing is waiting") and tab.count(css("nav .badge")) == 0
+  })
+}
+
+test "a request that's swapped for another after the officer has read it isn't approved"
+    with test_tabs {
+  play(() => {
+    (ann, id) = anns_permit(2021, [])
+    ask_for(ann, id, 2025, note: "Fallowed under approved plan CP-1")
+    tab = signed_in("admin").open_tab("/requests")
+    ann.send(Server.requests.withdraw(seen_by(ann, id), 2025))
+    ask_for(ann, id, 2025, note: "Didn't need the water")
+    wait(15s)
+    tab.click("Approve 2025 for A-1")
+    tab.click("Excuse the year")
+    expect latest_event(ann, id) == "Asked for 2025 to be excused for conservation"
+    expect tab.has_text(css("dialog"), "has changed since")
   })
 }
