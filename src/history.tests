@@ -1,6 +1,6 @@
 import calls { Edit }
 import test_tabs { css }
-import server/scenarios { TestClient }
+import server/scenarios { TestClient, wait }
 import ../share/years { Report }
 import ./account { signed_in }
 import ./closing
@@ -8,7 +8,7 @@ import ./excuses { excuse_year, seen_by }
 import ./main { play }
 import ./people { invited }
 import ./register { amend_permit }
-import ./reports { anns_permit }
+import ./reports { anns_permit, report_years }
 import ./requests { ask_for }
 
 with scenarios
@@ -129,5 +129,54 @@ test "a long history is read a page at a time, and no entry is missed" with test
     expect tab.is_disabled("Older entries")
     tab.click("Latest entries")
     expect tab.texts(css(".history .what"))[0] == "Asked for 2027 to be excused for conservation"
+  })
+}
+
+// ## Deciding on what was seen
+
+// Each decision that has a dialog. The permit's 2024 is excused, and its 2025 has a request.
+table Decision    | screen: Str | opener: Str            | field: Str                        | confirmer: Str {
+  excuse          | "permit"    | "Excuse 2026"          | "Note for the holder (optional)"  | "Excuse the year"
+  approve         | "permit"    | "Approve 2025"         | "Note for the holder (optional)"  | "Excuse the year"
+  decline         | "permit"    | "Decline 2025"         | "Why it's declined"               | "Decline the request"
+  take_back       | "permit"    | "Count again 2024"     | "Why the excuse is taken back"    | "Take back the excuse"
+  amend           | "permit"    | "Edit permit"          | "Place of use"                    | "Save permit"
+  close           | "permit"    | "Close permit"         | "Why it's closed"                 | "Close it"
+  approve_request | "/requests" | "Approve 2025 for A-1" | "Note for the holder (optional)"  | "Excuse the year"
+  decline_request | "/requests" | "Decline 2025 for A-1" | "Why it's declined"               | "Decline the request"
+  drought         | "/drought"  | "Excuse 1 permit"      | "Note for the holders (optional)" | "Excuse the year"
+}
+
+type Timing = no_change | before_dialog | during_dialog
+
+test "each decision is stopped once if the permit has changed since its screen was read"
+    with test_tabs {
+  set_time_limit(5m)
+  (decision, timing) = (each(Decision.all), each(Timing.all))
+  play(() => {
+    ((ann, id), admin) = (anns_permit(2020, []), signed_in("admin"))
+    excuse_year(admin, id, 2024)
+    ask_for(ann, id, 2025)
+    tab = admin.open_tab(
+      if decision.screen == "permit" { "/permits/{id}" } else { decision.screen }
+    )
+    if decision is :drought { tab.click("Select A-1") }
+
+    if timing is :before_dialog { report_years(ann, id, 2027, [1000]) }
+    wait(15s)
+    tab.click(decision.opener)
+    tab.type(decision.field, "Mill")
+    if timing is :during_dialog { report_years(ann, id, 2027, [1000]) }
+    wait(15s)
+
+    unchanged = seen_by(admin, id).value
+    if timing is not :no_change {
+      tab.click(decision.confirmer)
+      expect seen_by(admin, id).value == unchanged
+      expect tab.has_text(css("dialog"), "has changed since")
+    }
+
+    tab.click(decision.confirmer)
+    expect seen_by(admin, id).value.event_count == unchanged.event_count + 1
   })
 }
