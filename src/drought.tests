@@ -1,6 +1,6 @@
 import tasks
 import test_tabs { css }
-import server/scenarios { TestClient }
+import server/scenarios { TestClient, wait }
 import ./account { signed_in }
 import ./main { play }
 import ./people { invited }
@@ -51,6 +51,23 @@ test "nothing is excused if one of the permits has changed, or is the officer's 
       and e.kind is :forbidden
     expect ann.send(Server.drought.declare(with_her_own, 2025, "")) fails e and e.kind is :forbidden
     expect all_candidates(olga, 2025).value.size == 2
+  })
+}
+
+test "a drought is stopped by a change to a ticked permit, and not by ticking or by another's"
+    with test_tabs {
+  play(() => {
+    (ann, ann_id) = invited("ann")
+    ids = ["A-1", "A-2", "A-3"].map(number => add_permit(ann_id, number: number))
+    tab = signed_in("admin").open_tab("/drought")
+    tab.click("Select A-1")
+    is_ticked = each(true, false)
+    report_years(ann, ids[if is_ticked { 0 } else { 2 }], 2027, [1000])
+    wait(15s)
+    tab.click("Select A-2")
+    tab.click("Excuse 2 permits")
+    tab.click("Excuse the year")
+    expect tab.is_visible("2027 is excused for 2 permits.") == not is_ticked
   })
 }
 

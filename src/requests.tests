@@ -38,6 +38,10 @@ test "a request changes nothing until it's approved, and can be made again if de
     office.click("Approve 2025")
     expect office.value("Reason") == "conservation"
     office.click("Excuse the year")
+
+    // It came while the screen was open.
+    expect office.has_text(css("dialog"), "has changed since")
+    office.click("Excuse the year")
     wait(15s)
     expect figures_in(home, ".verdict") == ["900", "300", "100", "1,000", "0"]
     expect not home.is_visible("Excuse requested")

@@ -1,17 +1,16 @@
 // Closing a permit, and what's shown for one that's closed.
-import calls
+import calls { Seen }
 import widgets/dialog
 import ../../src/closing
+import ../../src/history { Version }
 import ../../src/permits { Details, Summary }
 import ./layout { Field }
 
-pub view CloseDialog(permit: Details, on.close) {
-  live decision = calls.deciding_on(permit.version)
-
+pub view CloseDialog(permit: Details, seen: Seen<Version>, on.close) {
   <dialog.Dialog aria-label="Close permit" on.close={on.close()}>
     <form
       on.submit={
-        await Server.closing.close(@decision.seen, form)
+        await Server.closing.close(seen, form)
         on.close()
       }
     >

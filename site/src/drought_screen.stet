@@ -1,5 +1,5 @@
 // An officer picks a year and the permits that a drought hit, and excuses them together.
-import calls
+import calls { Seen }
 import locale
 import extra/data_table { DataTable }
 import widgets/dialog
@@ -7,6 +7,7 @@ import widgets/toasts
 import ../../share/units { Volume, Year }
 import ../../share/volumes { figure }
 import ../../src/drought { Candidate }
+import ../../src/history { Version }
 import ./layout { Field, Shell }
 
 const years_offered = 30
@@ -50,6 +51,7 @@ view CandidateTable(year: Year, candidates: List<Candidate>) {
     selectable: true,
   )
   live chosen = @table.selected_rows()
+  live decision = calls.deciding_on(@chosen.map(row => row.version))
 
   <DataTable
     table={@table}
@@ -68,6 +70,7 @@ view CandidateTable(year: Year, candidates: List<Candidate>) {
     <DeclareDialog
       year={year}
       chosen={@chosen}
+      seen={@decision.seen}
       on.done={@table.clear_selection()}
       on.close={@is_confirming = false}
     />
@@ -96,8 +99,13 @@ view Change(from: Volume, to: Volume) {
   if from == to { <span class="muted">{figure(to)}</span> } else { "{figure(from)} → {figure(to)}" }
 }
 
-view DeclareDialog(year: Year, chosen: List<Candidate>, on.done, on.close) {
-  live decision = calls.deciding_on(chosen.map(row => row.version))
+view DeclareDialog(
+  year: Year,
+  chosen: List<Candidate>,
+  seen: Seen<List<Version>>,
+  on.done,
+  on.close,
+) {
   live count = chosen.size.with_noun("permit", "permits")
   live harmed = chosen.filter(row => row.after.is_worse_than(row.before)).map(row => row.number)
 
@@ -105,7 +113,7 @@ view DeclareDialog(year: Year, chosen: List<Candidate>, on.done, on.close) {
     <form
       on.submit={
         message = "{year} is excused for {@count}."
-        await Server.drought.declare(@decision.seen, year, form)
+        await Server.drought.declare(seen, year, form)
         toasts.show(message, kind: :success)
         on.done()
         on.close()

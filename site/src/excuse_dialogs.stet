@@ -1,21 +1,21 @@
 // The forms in which an officer excuses a year, or takes that back.
-import calls
+import calls { Seen }
 import widgets/dialog
 import ../../share/units { Year }
 import ../../share/years { Reason, YearRecord }
 import ../../src/excuses
+import ../../src/history { Version }
 import ../../src/permits { Details }
 import ./layout { Field }
 import ./standing_views { Effect }
 
-pub view ExcuseDialog(permit: Details, record: YearRecord, on.close) {
-  live decision = calls.deciding_on(permit.version)
+pub view ExcuseDialog(permit: Details, seen: Seen<Version>, record: YearRecord, on.close) {
   live year = record.year
 
   <dialog.Dialog aria-label="Excuse a year" on.close={on.close()}>
     <form
       on.submit={
-        await Server.excuses.grant(@decision.seen, @year, form)
+        await Server.excuses.grant(seen, @year, form)
         on.close()
       }
     >
@@ -37,13 +37,11 @@ pub view ExcuseDialog(permit: Details, record: YearRecord, on.close) {
   </dialog.Dialog>
 }
 
-pub view RevokeDialog(permit: Details, year: Year, on.close) {
-  live decision = calls.deciding_on(permit.version)
-
+pub view RevokeDialog(permit: Details, seen: Seen<Version>, year: Year, on.close) {
   <dialog.Dialog aria-label="Take back an excuse" on.close={on.close()}>
     <form
       on.submit={
-        await Server.excuses.revoke(@decision.seen, year, form)
+        await Server.excuses.revoke(seen, year, form)
         on.close()
       }
     >

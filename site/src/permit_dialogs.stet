@@ -1,5 +1,7 @@
 // The dialogs that a permit's screen can open about one of its years.
+import calls { Seen }
 import ../../share/units { Year }
+import ../../src/history { Version }
 import ../../src/permits { Details }
 import ./excuse_dialogs { ExcuseDialog, RevokeDialog }
 import ./report_dialog { ReportDialog }
@@ -8,14 +10,14 @@ import ./request_dialogs { AskDialog, DeclineDialog }
 pub type Job = report | ask | excuse | decline | revoke
 pub data YearJob { job: Job, year: Year }
 
-pub view YearDialog(permit: Details, chosen: YearJob, on.close) {
+pub view YearDialog(permit: Details, seen: Seen<Version>, chosen: YearJob, on.close) {
   record = permit.years.find(chosen.year) else return
 
   match chosen.job {
     :report => <ReportDialog permit={permit} record={record} on.close={on.close()}/>
-    :excuse => <ExcuseDialog permit={permit} record={record} on.close={on.close()}/>
+    :excuse => <ExcuseDialog permit={permit} seen={seen} record={record} on.close={on.close()}/>
     :ask => <AskDialog permit={permit} year={record.year} on.close={on.close()}/>
-    :decline => <DeclineDialog permit={permit} year={record.year} on.close={on.close()}/>
-    :revoke => <RevokeDialog permit={permit} year={record.year} on.close={on.close()}/>
+    :decline => <DeclineDialog seen={seen} year={record.year} on.close={on.close()}/>
+    :revoke => <RevokeDialog permit={permit} seen={seen} year={record.year} on.close={on.close()}/>
   }
 }

@@ -1,10 +1,11 @@
 // The forms in which an officer enters a permit or changes one.
-import calls
+import calls { Seen }
 import editing { Draft }
 import router
 import text_search
 import widgets/combobox { Combobox, Option, SelectField }
 import widgets/dialog
+import ../../src/history { Version }
 import ../../src/people { Person }
 import ../../src/permits { Details }
 import ../../src/register { Terms }
@@ -33,16 +34,15 @@ pub view NewPermitDialog(on.close) {
   </dialog.Dialog>
 }
 
-pub view AmendDialog(permit: Details, on.close) {
+pub view AmendDialog(permit: Details, seen: Seen<Version>, on.close) {
   var draft = Draft.of(permit.terms)
-  live decision = calls.deciding_on(permit.version)
 
   <dialog.Dialog aria-label="Edit permit" class="permit-form" on.close={on.close()}>
     <form
       edits={edit @draft}
       key={permit.summary.id}
       on.submit={
-        await Server.register.amend(permit.summary.id, @decision.seen, form)
+        await Server.register.amend(permit.summary.id, seen, form)
         on.close()
       }
     >

@@ -1,4 +1,5 @@
 // One permit, for its holder or an officer.
+import calls
 import widgets/tabs
 import ../../share/volumes { acre_feet }
 import ../../src/history
@@ -27,6 +28,7 @@ view PermitScreen(
   live entries = await Server.history.of_permit(id, @before)
   live summary = @permit.summary
   live this_year = @permit.years.current.year
+  live decision = calls.deciding_on(@permit.version)
   var is_amending = false
   var is_closing = false
   var chosen: YearJob? = none
@@ -68,13 +70,13 @@ view PermitScreen(
     </tabs.Panel>
   </div>
   if @is_amending {
-    <AmendDialog permit={@permit} on.close={@is_amending = false}/>
+    <AmendDialog permit={@permit} seen={@decision.seen} on.close={@is_amending = false}/>
   }
   if @is_closing {
-    <CloseDialog permit={@permit} on.close={@is_closing = false}/>
+    <CloseDialog permit={@permit} seen={@decision.seen} on.close={@is_closing = false}/>
   }
   if @chosen is some(chosen) {
-    <YearDialog permit={@permit} chosen={chosen} on.close={@chosen = none}/>
+    <YearDialog permit={@permit} seen={@decision.seen} chosen={chosen} on.close={@chosen = none}/>
   }
 }
 

@@ -1,8 +1,9 @@
 // The forms in which a holder asks for a year to be excused, and an officer declines.
-import calls
+import calls { Seen }
 import widgets/dialog
 import ../../share/units { Year }
 import ../../src/excuses
+import ../../src/history { Version }
 import ../../src/permits { Details }
 import ../../src/requests
 import ./excuse_dialogs { ReasonField }
@@ -36,13 +37,11 @@ pub view AskDialog(permit: Details, year: Year, on.close) {
   </dialog.Dialog>
 }
 
-pub view DeclineDialog(permit: Details, year: Year, on.close) {
-  live decision = calls.deciding_on(permit.version)
-
+pub view DeclineDialog(seen: Seen<Version>, year: Year, on.close) {
   <dialog.Dialog aria-label="Decline a request" on.close={on.close()}>
     <form
       on.submit={
-        await Server.excuses.decline(@decision.seen, year, form)
+        await Server.excuses.decline(seen, year, form)
         on.close()
       }
     >

@@ -1,4 +1,5 @@
 // The requests that are waiting for an officer, each with what approving it would change.
+import calls
 import icons { Icon }
 import ../../share/volumes { acre_feet, figure }
 import ../../src/inbox { Waiting }
@@ -25,6 +26,7 @@ view RequestsScreen() at "/requests" in Shell {
 view RequestCard(item: Waiting) {
   live summary = item.permit.summary
   live subject = "{item.year} for {@summary.number}"
+  live decision = calls.deciding_on(item.permit.version)
   var job: Job? = none
 
   record = item.permit.years.find(item.year) else return
@@ -56,6 +58,7 @@ view RequestCard(item: Waiting) {
     if @job is some(job) {
       <YearDialog
         permit={item.permit}
+        seen={@decision.seen}
         chosen={YearJob { job, year: item.year }}
         on.close={@job = none}
       />
