@@ -120,3 +120,23 @@ test "a year isn't excused on a preview that was made last year" {
     expect signed_in("admin").send(granting) fails e and e.code == "changed_elsewhere"
   })
 }
+
+test "an officer is warned before excusing a best year whose loss only shows later" with test_tabs {
+  play(() => {
+    // As it stands, 990 is safe through 2031. With 2027 excused, just 100 is safe after 2028.
+    (_, id) = anns_permit(2022, [1000, 100, 100, 100, 100, 990])
+    office = signed_in("admin").open_tab("/permits/{id}")
+    office.click("Excuse 2027")
+    expect office.texts(css(".effect dd")) == ["0 → 0", "10 → 0"]
+    expect office.texts(css("dialog .alert")) == [
+      "This could leave the holder worse off later. "
+        + "With no more use, 900 acre-feet would be lapsing when 2028 ends, in place of 10.",
+    ]
+
+    office.visit("/drought")
+    expect office.texts(css(".candidates .badge")) == ["Worse off later"]
+    office.click("Select A-1")
+    office.click("Excuse 1 permit")
+    expect office.has_text(css("dialog .alert"), "This leaves A-1 worse off")
+  })
+}
