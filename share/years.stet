@@ -118,6 +118,26 @@ pub proof fn deadline_is_the_last_safe_year(
   count_goes_on(so_far, later, volume)
 }
 
+// Excusing a year or counting it again, if that shows no warning, never makes more water lapse in
+// any year to come, whatever is used or excused in those.
+pub proof fn no_warning_means_no_loss(
+  volume: Volume,
+  years: Years,
+  year: Year,
+  is_excused: Bool,
+  later: [YearOfUse],
+  then: YearOfUse,
+) {
+  require not years.standing_if(volume, year, is_excused).is_worse_than(years.standing(volume))
+  require years.past.size + later.size < Size.max_items()
+
+  spec before = years.past.map(it => it.of_use()) + [years.current.of_use()]
+  spec after = years.past.map(it => it.of_use_if(year, is_excused))
+    + [years.current.of_use_if(year, is_excused)]
+  claim lapse.standing(volume, after + later, then).lapsing
+    <= lapse.standing(volume, before + later, then).lapsing
+}
+
 proof fn count_goes_on(so_far: [YearOfUse], later: [YearOfUse], level: Volume) {
   require so_far.size + later.size <= Size.max_items()
   claim unused_years(so_far + later, level) <= unused_years(so_far, level) + later.size
