@@ -4,7 +4,7 @@
 The brief leaves these open. Each says what the app does today.
 
 1. **Is this year one of "the last five counted years"?** Not until it ends, so nothing is called lapsing before it has gone unused for five whole years. But water that's reported for this year is saved at once. What's safe today and will be lapsing when the year ends is shown too, as "at risk".
-2. **Does use in an excused year save water?** No, since an excused year doesn't reset the count. So excusing a holder's best year can hurt them. The officer is shown that before deciding.
+2. **Does use in an excused year save water?** No, since an excused year doesn't reset the count. So excusing a holder's best year can hurt them. The officer is warned before deciding, even if the loss would only come in a later year. The warning goes by what's been reported so far, so excusing this year early also cancels whatever is used in the rest of it.
 3. **What does a year with no report count as?** No use, or else not reporting would keep a permit safe. The year is flagged, and a late report is accepted at any time.
 4. **Does the app reclaim water?** No. When the authority has decided to, an officer lowers the permit's volume or closes it. Until then, lapsing water can be saved.
 5. **Does extra volume get five years of its own?** No. A permit has one volume, which all its years are compared with, so an increase can be lapsing at once. Enter extra water as a new permit.

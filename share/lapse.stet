@@ -115,6 +115,44 @@ pub fn years_since_full_use(volume: Volume, years: [YearOfUse]) -> Size {
   count
 }
 
+// ## What a change to the years would do
+
+// With no more use, `to` would be lapsing when `year` ends, in place of `from`.
+pub data Setback { year: Int, from: Volume, to: Volume }
+
+// `setback` is the first year after this one that would end with more lapsing.
+pub data Preview { before: Standing, after: Standing, setback: Setback? }
+
+pub fn Preview.is_worse(self) -> Bool { @after.is_worse_than(@before) or @setback is not none }
+
+// Both lists end with `this_year`.
+pub fn setback(
+  volume: Volume,
+  before: [YearOfUse],
+  after: [YearOfUse],
+  this_year: Year,
+) -> Setback? {
+  // Its figures are the water that will have gone unused for five counted years by then.
+  claim if result is some(found) {
+    found.to > found.from and every level: Volume {
+      if 0 < level <= volume {
+        (level > volume - found.from) == (unused_years(before, level) + found.year - this_year >= 5)
+          and (level > volume - found.to)
+            == (unused_years(after, level) + found.year - this_year >= 5)
+      }
+    }
+  }
+
+  // Each idle year takes the place of the oldest of the five.
+  [1, 2, 3, 4]
+    .map(idle => Setback {
+      year: this_year + idle,
+      from: volume - kept(volume, before, years_to_lapse - idle),
+      to: volume - kept(volume, after, years_to_lapse - idle),
+    })
+    .first_where(it => it.to > it.from)
+}
+
 // ## What a holder relies on
 
 // With no use yet this year, what's lapsing is whatever exceeds the highest use in the last five
@@ -187,6 +225,22 @@ pub proof fn more_use_never_hurts(
   spec more = standing(volume, past, YearOfUse { ..so_far, used: total })
   claim more.lapsing <= less.lapsing
   claim more.lapsing + more.at_risk <= less.lapsing + less.at_risk
+}
+
+// If one history keeps as much as another however few of its years count, it always will.
+pub proof fn stays_ahead(
+  volume: Volume,
+  behind: [YearOfUse],
+  ahead: [YearOfUse],
+  later: [YearOfUse],
+) {
+  require max(behind.size, ahead.size) + later.size <= Size.max_items()
+  require every count in 0..=5 { kept(volume, ahead, count) >= kept(volume, behind, count) }
+  claim every count in 0..=5 {
+    kept(volume, ahead + later, count) >= kept(volume, behind + later, count)
+  }
+
+  if later.size > 0 { stays_ahead(volume, behind, ahead, later[..later.size - 1]) }
 }
 
 // The figures are just as if an excused year had never been, whatever was used in it.

@@ -62,3 +62,14 @@ test "a standing is worse if more is lapsing now, or will be when the year ends"
   expect figures(800, 200, 150, 1000).is_worse_than(usual)
   expect not usual.is_worse_than(usual) and not figures(900, 100, 200, 1000).is_worse_than(usual)
 }
+
+test "a setback is the first later year that would end with more lapsing" {
+  earlier = [used(0), used(0), used(0), used(300), used(600)]
+  expect setback(1000, earlier + [used(800)], earlier + [excused(800)], 2027)
+    == Setback { year: 2028, from: 200, to: 400 }
+  expect setback(1000, earlier + [used(each(0, 600))], earlier + [excused(600)], 2027) is none
+
+  full = [used(0), used(0), used(1000), used(0)]
+  expect setback(1000, full + [used(1000)], full + [excused(1000)], 2027)
+    == Setback { year: 2031, from: 0, to: 1000 }
+}

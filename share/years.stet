@@ -1,6 +1,6 @@
 // What's known about each year of a permit.
 import ./lapse
-import ./lapse { Standing, YearOfUse, unused_years, years_to_lapse }
+import ./lapse { Preview, Standing, YearOfUse, unused_years, years_to_lapse }
 import ./units { AcreFeet, Volume, Year }
 
 pub type Note = Text where it.char_count() <= 500, "Keep the note to 500 characters."
@@ -53,10 +53,16 @@ pub fn Years.lapsing_at_year_end(self, volume: Volume, total: Volume) -> AcreFee
   outcome.lapsing + outcome.at_risk
 }
 
-// What the standing would be if one year were excused, or weren't.
-pub fn Years.standing_if(self, volume: Volume, year: Year, is_excused: Bool) -> Standing {
+// What would change if one year were excused, or weren't.
+pub fn Years.preview(self, volume: Volume, year: Year, is_excused: Bool) -> Preview {
   past = @past.map(it => it.of_use_if(year, is_excused))
-  lapse.standing(volume, past, @current.of_use_if(year, is_excused))
+  current = @current.of_use_if(year, is_excused)
+  as_it_is = @past.map(it => it.of_use()) + [@current.of_use()]
+  Preview {
+    before: @standing(volume),
+    after: lapse.standing(volume, past, current),
+    setback: lapse.setback(volume, as_it_is, past + [current], @current.year),
+  }
 }
 
 pub fn YearRecord.of_use_if(self, year: Year, is_excused: Bool) -> YearOfUse {
@@ -128,7 +134,7 @@ pub proof fn no_warning_means_no_loss(
   later: [YearOfUse],
   then: YearOfUse,
 ) {
-  require not years.standing_if(volume, year, is_excused).is_worse_than(years.standing(volume))
+  require not years.preview(volume, year, is_excused).is_worse()
   require years.past.size + later.size < Size.max_items()
 
   spec before = years.past.map(it => it.of_use()) + [years.current.of_use()]
@@ -136,6 +142,8 @@ pub proof fn no_warning_means_no_loss(
     + [years.current.of_use_if(year, is_excused)]
   claim lapse.standing(volume, after + later, then).lapsing
     <= lapse.standing(volume, before + later, then).lapsing
+
+  lapse.stays_ahead(volume, before, after, later)
 }
 
 proof fn count_goes_on(so_far: [YearOfUse], later: [YearOfUse], level: Volume) {

@@ -2,7 +2,7 @@
 import calls { Seen }
 import fields
 import server/backend { Now, Staff, Tx, User }
-import ../share/lapse { Standing }
+import ../share/lapse { Preview }
 import ../share/units { Volume, Year }
 import ../share/years { Excuse, Note }
 import ./access
@@ -15,7 +15,7 @@ import ./ledger
 import ./on_record
 import ./state { State }
 
-// A permit whose year could be excused, with its standing before and after that.
+// A permit whose year could be excused, with what that would change.
 pub data Candidate {
   version: Version,
   number: Text,
@@ -23,8 +23,7 @@ pub data Candidate {
   holder: Text,
   source: Text,
   used: Volume?,
-  before: Standing,
-  after: Standing,
+  preview: Preview,
 }
 
 pub Candidate is fields.Fields
@@ -37,8 +36,9 @@ pub spec fn is_true_to_record(db: State, now: Moment, year: Year, row: Candidate
   permit = db.permits.row(id) else return false
   row.number == permit.number
     and row.used == on_record.record(db, id, year).report?.used
-    and row.before == on_record.standing(db, id, permit, now)
-    and row.after == on_record.standing_if_excused(db, id, permit, now, year)
+    and row.preview.before == on_record.standing(db, id, permit, now)
+    and row.preview.after == on_record.standing_if_excused(db, id, permit, now, year)
+    and row.preview.setback == on_record.setback_if_excused(db, id, permit, now, year)
 }
 
 // Without a year, this is for the current one.
@@ -61,6 +61,11 @@ fn candidate(db: State, opened: OpenPermit, year: Year, now: Moment) -> Candidat
   (permit, years) = (opened.permit, ledger.years_of(db, opened, now))
   record = try years.find(year)
   if record.excuse is not none { return none }
+  prove years.past.map(it => it.of_use())
+    == on_record.uses_before(db, opened.id, permit, years.current.year)
+  prove years.past.map(it => it.of_use_if(year, true))
+    == on_record.uses_before(db, opened.id, permit, years.current.year)
+      .map(use => on_record.excused_in(year, use))
   Candidate {
     version: history.version_of(db, opened, now),
     number: permit.number,
@@ -68,8 +73,7 @@ fn candidate(db: State, opened: OpenPermit, year: Year, now: Moment) -> Candidat
     holder: account.name_of(db, permit.holder_id),
     source: permit.source,
     used: record.report?.used,
-    before: years.standing(permit.volume),
-    after: years.standing_if(permit.volume, year, is_excused: true),
+    preview: years.preview(permit.volume, year, is_excused: true),
   }
 }
 

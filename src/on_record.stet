@@ -4,7 +4,7 @@ import time
 import server/private_rows
 import server/private_rows { Private }
 import ../share/lapse
-import ../share/lapse { Standing, YearOfUse }
+import ../share/lapse { Setback, Standing, YearOfUse }
 import ../share/units { Volume, Year }
 import ../share/years { Excuse, Report, Request, YearRecord, Years }
 import ./records { Permit }
@@ -89,6 +89,19 @@ pub spec fn standing_if_excused(
   this_year = time.date(now).year
   past = uses_before(db, id, permit, this_year).map(use => excused_in(year, use))
   lapse.standing(permit.volume, past, excused_in(year, use_in(db, id, this_year)))
+}
+
+pub spec fn setback_if_excused(
+  db: State,
+  id: Str,
+  permit: Permit,
+  now: Moment,
+  year: Year,
+) -> Setback? {
+  this_year = time.date(now).year
+  (past, current) = (uses_before(db, id, permit, this_year), use_in(db, id, this_year))
+  excused = past.map(use => excused_in(year, use)) + [excused_in(year, current)]
+  lapse.setback(permit.volume, past + [current], excused, this_year)
 }
 
 pub spec fn excused_in(year: Year, use: YearOfUse) -> YearOfUse {

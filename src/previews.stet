@@ -55,7 +55,7 @@ pub fn preview_of_excuse_comes_true(
   excuses.grant(staff, edit db, edit tx, seen, year, excuse)
   proof excuse_moves_figures(old db, db, seen.value.permit_id, tx.now, shown.years, year, true)
   permits.one(viewer, db, tx.now, seen.value.permit_id).summary.standing
-    == shown.years.standing_if(shown.summary.volume, year, is_excused: true)
+    == shown.years.preview(shown.summary.volume, year, true).after
 }
 
 pub fn preview_of_taking_back_comes_true(
@@ -73,7 +73,7 @@ pub fn preview_of_taking_back_comes_true(
   excuses.revoke(staff, edit db, edit tx, seen, year, note)
   proof excuse_moves_figures(old db, db, seen.value.permit_id, tx.now, shown.years, year, false)
   permits.one(viewer, db, tx.now, seen.value.permit_id).summary.standing
-    == shown.years.standing_if(shown.summary.volume, year, is_excused: false)
+    == shown.years.preview(shown.summary.volume, year, false).after
 }
 
 // `chosen` is the position of any row that the officer has ticked.
@@ -93,7 +93,7 @@ pub fn preview_of_drought_comes_true(
   id = shown.version.permit_id
   drought.declare(staff, edit db, edit tx, seen, year, note)
   proof drought_moves_figures(old db, db, id, tx.now, year)
-  permits.one(User.of_staff(staff), db, tx.now, id).summary.standing == shown.after
+  permits.one(User.of_staff(staff), db, tx.now, id).summary.standing == shown.preview.after
 }
 
 // The page shows no preview if the first year is changed too.
@@ -179,7 +179,7 @@ proof fn excuse_moves_figures(
   }
 
   claim on_record.standing(after, id, permit, now)
-    == shown.standing_if(permit.volume, year, is_excused)
+    == shown.preview(permit.volume, year, is_excused).after
 
   prove on_record.uses_before(after, id, permit, shown.current.year)
     == shown.past.map(it => it.of_use_if(year, is_excused))

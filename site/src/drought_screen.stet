@@ -39,8 +39,8 @@ view CandidateTable(year: Year, candidates: List<Candidate>) {
     data_table.column("holder", "Holder"),
     data_table.column("source", "Source", filter: true),
     data_table.column("used", "Used in {year}"),
-    data_table.column("after.lapsing", "Lapsing"),
-    data_table.column("after.at_risk", "At risk"),
+    data_table.column("preview.after.lapsing", "Lapsing"),
+    data_table.column("preview.after.at_risk", "At risk"),
     data_table.column("effect", "For the holder", has_data: false),
   ]
   live table = data_table.table(
@@ -78,16 +78,20 @@ view CandidateTable(year: Year, candidates: List<Candidate>) {
 }
 
 view Cell(row: Candidate, field: Str) {
+  (before, after) = (row.preview.before, row.preview.after)
+
   match field {
     "number" => <div>{row.number} <small class="below">{row.place}</small></div>
     "holder" => "{row.holder}"
     "source" => "{row.source}"
     "used" => "{row.used.map(figure) else "No report"}"
-    "after.lapsing" => <Change from={row.before.lapsing} to={row.after.lapsing}/>
-    "after.at_risk" => <Change from={row.before.at_risk} to={row.after.at_risk}/>
-    else => if row.after.is_worse_than(row.before) {
+    "preview.after.lapsing" => <Change from={before.lapsing} to={after.lapsing}/>
+    "preview.after.at_risk" => <Change from={before.at_risk} to={after.at_risk}/>
+    else => if after.is_worse_than(before) {
       <span class="badge danger">"Worse off"</span>
-    } else if row.before.is_worse_than(row.after) {
+    } else if row.preview.setback is not none {
+      <span class="badge warning">"Worse off later"</span>
+    } else if before.is_worse_than(after) {
       <span class="badge success">"Better off"</span>
     } else {
       <span class="muted">"No change yet"</span>
@@ -107,7 +111,7 @@ view DeclareDialog(
   on.close,
 ) {
   live count = chosen.size.with_noun("permit", "permits")
-  live harmed = chosen.filter(row => row.after.is_worse_than(row.before)).map(row => row.number)
+  live harmed = chosen.filter(row => row.preview.is_worse()).map(row => row.number)
 
   <dialog.Dialog aria-label="Excuse a drought" on.close={on.close()}>
     <form
@@ -122,7 +126,7 @@ view DeclareDialog(
       <h2>"Excuse {year} for {@count}"</h2>
       if not @harmed.is_empty() {
         <p class="alert warning">
-          "This leaves {locale.list(@harmed)} worse off, since use in an excused year doesn't count."
+          "This leaves {locale.list(@harmed)} worse off, now or later, since use in an excused year doesn't count."
         </p>
       }
       <Field label="Note for the holders (optional)" name="note"/>

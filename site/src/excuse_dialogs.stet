@@ -25,10 +25,7 @@ pub view ExcuseDialog(permit: Details, seen: Seen<Version>, record: YearRecord, 
       </p>
       <ReasonField initial={record.request?.reason else :drought}/>
       <Field label="Note for the holder (optional)" name="note"/>
-      <Effect
-        before={permit.summary.standing}
-        after={permit.years.standing_if(permit.summary.volume, @year, is_excused: true)}
-      />
+      <Effect preview={permit.years.preview(permit.summary.volume, @year, is_excused: true)}/>
       <footer>
         <button type="button" on.click={on.close()}>"Cancel"</button>
         <button class="primary">"Excuse the year"</button>
@@ -47,10 +44,7 @@ pub view RevokeDialog(permit: Details, seen: Seen<Version>, year: Year, on.close
     >
       <h2>"Count {year} again"</h2>
       <Field label="Why the excuse is taken back" name="note" required/>
-      <Effect
-        before={permit.summary.standing}
-        after={permit.years.standing_if(permit.summary.volume, year, is_excused: false)}
-      />
+      <Effect preview={permit.years.preview(permit.summary.volume, year, is_excused: false)}/>
       <footer>
         <button type="button" on.click={on.close()}>"Cancel"</button>
         <button class="primary">"Take back the excuse"</button>

@@ -23,10 +23,7 @@ pub view AskDialog(permit: Details, year: Year, on.close) {
       <p class="muted">
         "If an officer agrees, the year is skipped, and your figures change like this."
       </p>
-      <Effect
-        before={permit.summary.standing}
-        after={permit.years.standing_if(permit.summary.volume, year, is_excused: true)}
-      />
+      <Effect preview={permit.years.preview(permit.summary.volume, year, is_excused: true)}/>
       <ReasonField initial={:conservation}/>
       <Field label="What happened" name="note" required/>
       <footer>

@@ -45,10 +45,7 @@ view RequestCard(item: Waiting) {
         "There's no report for that year."
       }
     </p>
-    <Effect
-      before={@summary.standing}
-      after={item.permit.years.standing_if(@summary.volume, item.year, is_excused: true)}
-    />
+    <Effect preview={item.permit.years.preview(@summary.volume, item.year, is_excused: true)}/>
     <div class="row">
       <button aria-label="Approve {@subject}" on.click={@job = :excuse}>"Approve"</button>
       <button class="ghost" aria-label="Decline {@subject}" on.click={@job = :decline}>

@@ -1,6 +1,6 @@
 // The ways in which a permit's standing is drawn.
 import locale
-import ../../share/lapse { Standing, Status }
+import ../../share/lapse { Preview, Standing, Status }
 import ../../share/units { AcreFeet, Volume, Year }
 import ../../share/volumes { acre_feet, figure, percent_of }
 import ../../share/years { Years }
@@ -67,13 +67,20 @@ pub view MissingReports(years: List<Year>) {
 }
 
 // What excusing a year or counting it again would change.
-pub view Effect(before: Standing, after: Standing) {
+pub view Effect(preview: Preview) {
+  (before, after) = (preview.before, preview.after)
+
   <dl class="figures effect">
     <Shift label="Acre-feet lapsing" from={before.lapsing} to={after.lapsing}/>
     <Shift label="Acre-feet at risk" from={before.at_risk} to={after.at_risk}/>
   </dl>
   if after.is_worse_than(before) {
     <p class="alert warning">"This leaves the holder worse off."</p>
+  } else if preview.setback is some(setback) {
+    <p class="alert warning">
+      "This could leave the holder worse off later. "
+      "With no more use, {acre_feet(setback.to)} would be lapsing when {setback.year} ends, in place of {figure(setback.from)}."
+    </p>
   }
 }
 
