@@ -2,11 +2,11 @@ import test_tabs { css }
 import server/scenarios { wait }
 import ./account { signed_in }
 import ./excuses { seen_by }
-import ./history { latest_event }
+import ./history { latest_event, size_of_screen }
 import ./main { play }
 import ./people { invited }
-import ./register { add_permit }
-import ./reports { anns_permit }
+import ./register { add_permit, amend_permit }
+import ./reports { anns_permit, report_years }
 import ./requests { ask_for }
 
 with scenarios
@@ -50,5 +50,19 @@ test "a request that's swapped for another after the officer has read it isn't a
     tab.click("Excuse the year")
     expect latest_event(ann, id) == "Asked for 2025 to be excused for conservation"
     expect tab.has_text(css("dialog"), "has changed since")
+  })
+}
+
+test "no list grows with how many years a permit has on record" with test_tabs {
+  play(() => {
+    ((ann, id), admin) = (anns_permit(2020, [500; 8]), signed_in("admin"))
+    ask_for(ann, id, 2026)
+    screens = ["/", "/requests", "/drought"]
+    sizes = screens.map(address => size_of_screen(admin, address))
+    amend_permit(admin, id, terms => { terms.first_year = 1980 })
+    report_years(ann, id, 1980, [500; 40])
+
+    // That's less than a byte for each year.
+    for i, address in screens { expect size_of_screen(admin, address) - sizes[i] < 40 }
   })
 }
