@@ -95,7 +95,7 @@ export query one(user: User, db: State, now: Now, id: Text) -> Details {
   details(db, user, access.open(db, user, id), now)
 }
 
-pub fn details(db: State, user: User, opened: OpenPermit, now: Moment) -> Details {
+fn details(db: State, user: User, opened: OpenPermit, now: Moment) -> Details {
   years = ledger.years_of(db, opened, now)
   Details {
     summary: summary(db, user, opened, years),

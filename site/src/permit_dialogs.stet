@@ -11,13 +11,25 @@ pub type Job = report | ask | excuse | decline | revoke
 pub data YearJob { job: Job, year: Year }
 
 pub view YearDialog(permit: Details, seen: Seen<Version>, chosen: YearJob, on.close) {
-  record = permit.years.find(chosen.year) else return
+  (year, volume) = (chosen.year, permit.summary.volume)
+  record = permit.years.find(year) else return
 
   match chosen.job {
     :report => <ReportDialog permit={permit} record={record} on.close={on.close()}/>
-    :excuse => <ExcuseDialog permit={permit} seen={seen} record={record} on.close={on.close()}/>
-    :ask => <AskDialog permit={permit} year={record.year} on.close={on.close()}/>
-    :decline => <DeclineDialog seen={seen} year={record.year} on.close={on.close()}/>
-    :revoke => <RevokeDialog permit={permit} seen={seen} year={record.year} on.close={on.close()}/>
+    :excuse => <ExcuseDialog
+      seen={seen}
+      year={year}
+      reason={record.request?.reason else :drought}
+      preview={permit.years.preview(volume, year, is_excused: true)}
+      on.close={on.close()}
+    />
+    :ask => <AskDialog permit={permit} year={year} on.close={on.close()}/>
+    :decline => <DeclineDialog seen={seen} year={year} on.close={on.close()}/>
+    :revoke => <RevokeDialog
+      seen={seen}
+      year={year}
+      preview={permit.years.preview(volume, year, is_excused: false)}
+      on.close={on.close()}
+    />
   }
 }

@@ -3,8 +3,9 @@ import calls
 import icons { Icon }
 import ../../share/volumes { acre_feet, figure }
 import ../../src/inbox { Waiting }
+import ./excuse_dialogs { ExcuseDialog }
 import ./layout { Shell }
-import ./permit_dialogs { Job, YearDialog, YearJob }
+import ./request_dialogs { DeclineDialog }
 import ./standing_views { Effect }
 
 view RequestsScreen() at "/requests" in Shell {
@@ -19,46 +20,47 @@ view RequestsScreen() at "/requests" in Shell {
     <div class="empty"><Icon name={icons.inbox}/><h2>"Nothing is waiting"</h2></div>
   }
   <div class="permit-cards">
-    for item in @waiting key "{item.permit.summary.id} {item.year}" { <RequestCard item={item}/> }
+    for item in @waiting key "{item.version.permit_id} {item.year}" { <RequestCard item={item}/> }
   </div>
 }
 
-view RequestCard(item: Waiting) {
-  live summary = item.permit.summary
-  live subject = "{item.year} for {@summary.number}"
-  live decision = calls.deciding_on(item.permit.version)
-  var job: Job? = none
+type Answer = approve | decline
 
-  record = item.permit.years.find(item.year) else return
-  request = record.request else return
+view RequestCard(item: Waiting) {
+  live subject = "{item.year} for {item.number}"
+  live decision = calls.deciding_on(item.version)
+  var answer: Answer? = none
 
   <div class="card stack request">
     <hgroup>
-      <h2><a href="/permits/{@summary.id}">{@summary.place}</a> ", {item.year}"</h2>
-      <p>"Permit {@summary.number} · {@summary.holder} · {@summary.source}"</p>
+      <h2><a href="/permits/{item.version.permit_id}">{item.place}</a> ", {item.year}"</h2>
+      <p>"Permit {item.number} · {item.holder} · {item.source}"</p>
     </hgroup>
-    <p><span class="badge">{request.reason.label()}</span> " " <q>{request.note}</q></p>
+    <p><span class="badge">{item.request.reason.label()}</span> " " <q>{item.request.note}</q></p>
     <p class="muted">
-      if record.report is some(report) {
-        "They used {figure(report.used)} of their {acre_feet(@summary.volume)} that year."
+      if item.used is some(used) {
+        "They used {figure(used)} of their {acre_feet(item.volume)} that year."
       } else {
         "There's no report for that year."
       }
     </p>
-    <Effect preview={item.permit.years.preview(@summary.volume, item.year, is_excused: true)}/>
+    <Effect preview={item.preview}/>
     <div class="row">
-      <button aria-label="Approve {@subject}" on.click={@job = :excuse}>"Approve"</button>
-      <button class="ghost" aria-label="Decline {@subject}" on.click={@job = :decline}>
+      <button aria-label="Approve {@subject}" on.click={@answer = :approve}>"Approve"</button>
+      <button class="ghost" aria-label="Decline {@subject}" on.click={@answer = :decline}>
         "Decline"
       </button>
     </div>
-    if @job is some(job) {
-      <YearDialog
-        permit={item.permit}
+    if @answer == :approve {
+      <ExcuseDialog
         seen={@decision.seen}
-        chosen={YearJob { job, year: item.year }}
-        on.close={@job = none}
+        year={item.year}
+        reason={item.request.reason}
+        preview={item.preview}
+        on.close={@answer = none}
       />
+    } else if @answer == :decline {
+      <DeclineDialog seen={@decision.seen} year={item.year} on.close={@answer = none}/>
     }
   </div>
 }
