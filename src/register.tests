@@ -174,6 +174,24 @@ test "an officer reclaims what's lapsing by lowering the volume" with test_tabs 
   })
 }
 
+test "an officer who changes a permit's first year is shown what that costs its holder"
+    with test_tabs {
+  play(() => {
+    (ann, id) = anns_permit(2025, [100, 100])
+    tab = signed_in("admin").open_tab("/permits/{id}")
+    tab.click("Edit permit")
+    tab.type("First year on record", "2023")
+    expect tab.texts(css("dialog .alert")) == ["This puts 900 acre-feet more at risk this year."]
+    tab.type("First year on record", "2015")
+    expect tab.texts(css(".effect dd")) == ["1,000 → 100", "0 → 900"]
+    expect tab.texts(css("dialog .alert")) == ["This takes away 900 acre-feet of safe water."]
+    tab.type("Acre-feet a year", "50")
+    expect tab.texts(css("dialog .alert")) == ["This takes away 950 acre-feet of safe water."]
+    tab.click("Save permit")
+    expect ann.send(Server.permits.one(id)).summary.standing.safe == 50
+  })
+}
+
 test "a permit that changes hands takes its record, and its seller loses sight of it" {
   play(() => {
     ((ann, id), (bo, bo_id)) = (anns_permit(2022, [300, 600, 500, 0, 410]), invited("bo"))
