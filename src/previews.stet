@@ -96,8 +96,7 @@ pub fn preview_of_drought_comes_true(
   permits.one(User.of_staff(staff), db, tx.now, id).summary.standing == shown.preview.after
 }
 
-// The page shows no preview if the first year is changed too.
-pub fn preview_of_new_volume_comes_true(
+pub fn preview_of_new_terms_comes_true(
   staff: Staff,
   edit db: State,
   edit tx: Tx,
@@ -109,9 +108,8 @@ pub fn preview_of_new_volume_comes_true(
 
   shown = permits.one(User.of_staff(staff), db, tx.now, id)
   terms = register.amend(staff, edit db, edit tx, id, seen, change)
-  terms.first_year != shown.terms.first_year
-    or permits.one(User.of_staff(staff), db, tx.now, id).summary.standing
-      == shown.years.standing(terms.volume)
+  permits.one(User.of_staff(staff), db, tx.now, id).summary.standing
+    == shown.years.standing(terms.volume)
 }
 
 // ## Lemmas
