@@ -42,7 +42,7 @@ Which permits the drought table offers, the officers' list of requests, and whic
 
 **Of what's shown before a change** (src/previews.stet):
 - If a holder reports the total that they tried in the planner, and nothing else happens, what it said is what's lapsing when the next year begins.
-- The preview of an excuse, of taking one back, of a drought or of a new volume has the figures that the permit has once that's done.
+- The preview of an excuse, of taking one back, of a drought or of a new volume or first year has the figures that the permit has once that's done.
 - If the preview of an excuse, or of taking one back, has no warning, it never makes more lapse in any year to come, going by the use that's been reported.
 
 **Of what a holder can learn** (src/privacy.stet): the list, a permit, its history, the count of requests, their own name, reporting, asking and withdrawing each give a holder the same reply or refusal, whatever permits other people have and whatever is on record for them. A new export needs a proof of its own. This doesn't cover how long a reply takes, or the routes for joining and signing in. That the officers' routes refuse a holder, and that an officer's change copies nothing from one permit to another, are only tested.

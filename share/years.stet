@@ -69,6 +69,22 @@ pub fn YearRecord.of_use_if(self, year: Year, is_excused: Bool) -> YearOfUse {
   if @year == year { YearOfUse { ..@of_use(), is_excused } } else { @of_use() }
 }
 
+// The years that the permit would have if its record began in `first_year`.
+pub fn Years.starting_in(self, first_year: Year) -> Years {
+  claim result.current == @current and result.past.size == max(0, @current.year - first_year)
+  claim every i in 0..result.past.size {
+    result.past[i]
+      == (@past.get(@past.size - result.past.size + i) else YearRecord { year: first_year + i })
+  }
+
+  var past = List<YearRecord>()
+  for year in first_year..@current.year {
+    past.push(@past.get(@past.size - (@current.year - year)) else YearRecord { year })
+  }
+
+  Years { past, current: @current }
+}
+
 // The last five counted years that have ended, or as many as there have been.
 pub fn Years.last_counted(self) -> List<YearRecord> {
   counted = @past.filter(it => it.excuse is none)

@@ -104,12 +104,29 @@ pub fn preview_of_new_terms_comes_true(
   seen: Seen<Version>,
   change: Edit<Terms>,
 ) -> Bool {
+  // `State.invariants` keeps this.
+  require if db.permits.get(id) is some(permit) { not db.has_rows_before(id, permit.first_year) }
   claim if succeeds { result }
 
   shown = permits.one(User.of_staff(staff), db, tx.now, id)
   terms = register.amend(staff, edit db, edit tx, id, seen, change)
-  permits.one(User.of_staff(staff), db, tx.now, id).summary.standing
-    == shown.years.standing(terms.volume)
+  years = shown.years.starting_in(terms.first_year)
+  after = permits.one(User.of_staff(staff), db, tx.now, id)
+  prove every year: Year {
+    on_record.record(db, id, year) == on_record.record(old db, id, year)
+  }
+
+  prove every year: Year {
+    if year < shown.terms.first_year { not (old db).has_row((id, year)) }
+  }
+
+  prove years.past.size == after.years.past.size
+  prove every i in 0..years.past.size {
+    years.past[i] == on_record.record(old db, id, terms.first_year + i)
+  }
+
+  prove years.past == after.years.past
+  after.summary.standing == years.standing(terms.volume)
 }
 
 // ## Lemmas

@@ -10,7 +10,7 @@ import ../../src/people { Person }
 import ../../src/permits { Details }
 import ../../src/register { Terms }
 import ./layout { Field }
-import ./standing_views { VolumeEffect }
+import ./standing_views { TermsEffect }
 
 pub view NewPermitDialog(on.close) {
   var draft = Draft<Terms>.blank()
@@ -49,9 +49,12 @@ pub view AmendDialog(permit: Details, seen: Seen<Version>, on.close) {
       <h2>"Edit permit"</h2>
       <TermsFields terms={edit @draft}/>
       if @draft.volume.value() is some(volume)
-          and volume != permit.terms.volume
-          and @draft.first_year.value() == permit.terms.first_year {
-        <VolumeEffect before={permit.summary.standing} after={permit.years.standing(volume)}/>
+          and @draft.first_year.value() is some(first_year)
+          and (volume != permit.terms.volume or first_year != permit.terms.first_year) {
+        <TermsEffect
+          before={permit.summary.standing}
+          after={permit.years.starting_in(first_year).standing(volume)}
+        />
       }
       <footer>
         <button type="button" on.click={on.close()}>"Cancel"</button>

@@ -84,8 +84,8 @@ pub view Effect(preview: Preview) {
   }
 }
 
-// What a new volume would change. Reclaiming should take only what's lapsing.
-pub view VolumeEffect(before: Standing, after: Standing) {
+// What a new volume or first year would change. Reclaiming should take only what's lapsing.
+pub view TermsEffect(before: Standing, after: Standing) {
   <dl class="figures effect">
     <Shift label="Acre-feet safe" from={before.safe} to={after.safe}/>
     <Shift label="Acre-feet lapsing" from={before.lapsing} to={after.lapsing}/>
@@ -97,6 +97,10 @@ pub view VolumeEffect(before: Standing, after: Standing) {
   } else if after.lapsing > before.lapsing {
     <p class="alert warning">
       "Extra water is lapsing at once, unless it's entered as a new permit."
+    </p>
+  } else if after.is_worse_than(before) {
+    <p class="alert warning">
+      "This puts {acre_feet(after.at_risk - before.at_risk)} more at risk this year."
     </p>
   }
 }
