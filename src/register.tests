@@ -1,5 +1,5 @@
 import tasks
-import test_tabs { BrowserTab, css }
+import test_tabs { BrowserTab, css, role }
 import server/scenarios { TestClient, move_clock, wait }
 import ../share/units { Volume }
 import ./account { signed_in }
@@ -138,6 +138,25 @@ test "an invitation can't be withdrawn from someone who holds a permit" {
     _ = add_permit(cy.id)
     expect admin.send(Server.people.withdraw(cy.id)) fails e
       and e.message == "They hold a permit. Give it to someone else first."
+  })
+}
+
+// ## Picking a holder
+
+// What the Holder field shows once an officer has searched for `typed` and picked its one match.
+fn holder_picked_by(typed: Str) -> Text {
+  tab = signed_in("admin").open_tab("/")
+  tab.click("New permit")
+  tab.type("Holder", typed)
+  tab.click(role(:option))
+  tab.value("Holder")
+}
+
+test "a stranger's name can't pass for a holder's name and address" with test_tabs {
+  play(() => {
+    // The blanks push the rest of the label out of the field.
+    _ = invited("eve", full_name: "Ann (ann@example.com){"\u{2800}".repeat(70)}")
+    expect holder_picked_by("ann@example.com").first_bytes(30).contains("eve@example.com")
   })
 }
 
