@@ -160,6 +160,16 @@ test "a stranger's name can't pass for a holder's name and address" with test_ta
   })
 }
 
+test "whatever someone calls themselves, they're offered by their confirmed address first" (
+  name: Name,
+) with test_tabs {
+  set_time_limit(2m)
+  play(() => {
+    _ = invited("eve", full_name: name)
+    expect holder_picked_by("eve@example.com").starts_with("eve@example.com ")
+  })
+}
+
 // ## Changing a permit
 
 pub fn amend_permit(client: TestClient, id: Str, change: fn(edit Terms)) {
