@@ -27,7 +27,7 @@ fn numbers_seen_by(client: TestClient) -> List<Text> {
 
 fn fill_in_permit(tab: BrowserTab, number: Str, volume: Str) {
   tab.type("Permit number", number)
-  tab.type("Holder", "ann (ann@example.com)")
+  tab.type("Holder", "ann@example.com (ann)")
   tab.type("Place of use", "Hill Farm")
   tab.type("River or creek", "Elk Creek")
   tab.type("Acre-feet a year", volume)
@@ -187,7 +187,7 @@ test "an officer reclaims what's lapsing by lowering the volume" with test_tabs 
     (ann, id) = anns_permit(2022, [300, 600, 500, 0, 410])
     tab = signed_in("admin").open_tab("/permits/{id}")
     tab.click("Edit permit")
-    expect tab.value("Holder") == "ann (ann@example.com)"
+    expect tab.value("Holder") == "ann@example.com (ann)"
     tab.type("Acre-feet a year", "550")
     expect tab.is_visible("This takes away 50 acre-feet of safe water.")
     tab.type("Acre-feet a year", "1500")

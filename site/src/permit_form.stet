@@ -83,9 +83,9 @@ view TermsFields(edit terms: Draft<Terms>) {
   </p>
 }
 
-// Two people can have the same name, so the label has their address too.
+// The address comes first, since people choose their own names, and one can imitate any label.
 fn option_for(person: Person) -> Option {
-  Option { value: person.id, label: "{person.name} ({person.email})" }
+  Option { value: person.id, label: "{person.email} ({person.name})" }
 }
 
 view HolderField(edit holder_id: Draft<Text?>) {
