@@ -4,7 +4,7 @@ import ./account { join_by_form, signed_in }
 import ./excuses { excuse_year }
 import ./main { play }
 import ./people { invited }
-import ./register { Terms, add_permit, terms_for }
+import ./register { Terms, add_permit, amend_permit, terms_for }
 import ./reports { anns_permit, report_years }
 
 with scenarios
@@ -122,6 +122,17 @@ test "the planner can't take back water that has been reported" with test_tabs {
     tab = ann.open_tab("/permits/{id}")
     tab.type("Total acre-feet in 2027", each("", "200"))
     expect figures_in(tab, ".planner") == ["700", "300"]
+  })
+}
+
+test "the arrow keys move the planner's slider, though a step isn't a whole hundredth"
+    with test_tabs {
+  play(() => {
+    (ann, id) = anns_permit(2022, [])
+    amend_permit(signed_in("admin"), id, terms => { terms.volume = 36.5 })
+    tab = ann.open_tab("/permits/{id}")
+    for _ in 0..3 { tab.press_in("Percent of the permit", "arrowright") }
+    expect tab.value("Total acre-feet in 2027") == "1.09"
   })
 }
 
