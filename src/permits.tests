@@ -136,6 +136,20 @@ test "the arrow keys move the planner's slider, though a step isn't a whole hund
   })
 }
 
+test "the slider stays wherever it's put, for any volume" (hundredths: u16) with test_tabs {
+  set_time_limit(2m)
+  play(() => {
+    (ann, id) = anns_permit(2022, [])
+    volume = Volume.units(Int(hundredths) + 1)
+    amend_permit(signed_in("admin"), id, terms => { terms.volume = volume })
+    tab = ann.open_tab("/permits/{id}")
+    for percent in ["1", "2", "33", "99", "100", "99", "0"] {
+      tab.type("Percent of the permit", percent)
+      expect tab.value("Percent of the permit") == percent
+    }
+  })
+}
+
 // ## The chart
 
 fn has_style(tab: BrowserTab, target: Str, style: Str) -> Bool {
