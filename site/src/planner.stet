@@ -6,8 +6,13 @@ import ../../share/years { Years }
 import ./layout { Field }
 import ./standing_views { Figure }
 
+fn share_of(volume: Volume, percent: Int) -> Volume {
+  Volume.units(volume.units * percent.clamp(0, 100) / 100)
+}
+
 pub view Planner(volume: Volume, years: Years) {
   var typed: Volume? = years.current.used()
+  var slid_to = 0
   live year = years.current.year
 
   // Water that has been reported can't be unused again.
@@ -15,8 +20,16 @@ pub view Planner(volume: Volume, years: Years) {
   live lapsing = years.lapsing_at_year_end(volume, @total)
   live saved = years.lapsing_at_year_end(volume, years.current.used()) - @lapsing
 
-  fn choose_percent(percent: Int) {
-    @typed = Volume.units(volume.units * percent.clamp(0, 100) / 100)
+  // A percent is rounded to make a volume, so working it out again could undo the slider's step.
+  live percent = if share_of(volume, @slid_to) == @total {
+    @slid_to
+  } else {
+    percent_of(@total, volume).to_int_clamped(0, 100)
+  }
+
+  fn choose_percent(chosen: Int) {
+    @slid_to = chosen
+    @typed = share_of(volume, chosen)
   }
 
   <div class="card stack planner">
@@ -32,7 +45,7 @@ pub view Planner(volume: Volume, years: Years) {
       aria-label="Percent of the permit"
       min="0"
       max="100"
-      value={percent_of(@total, volume).to_int_clamped(0, 100)}
+      value={@percent}
       on.input={choose_percent(value)}
     />
     <p class="outcome" role="status">
