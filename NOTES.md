@@ -7,10 +7,15 @@ The brief leaves these open. Each says what the app does today.
 2. **Does use in an excused year save water?** No, since an excused year doesn't reset the count. So excusing a holder's best year can hurt them. The officer is warned before deciding, even if the loss would only come in a later year. The warning goes by what's been reported so far, so excusing this year early also cancels whatever is used in the rest of it.
 3. **What does a year with no report count as?** No use, or else not reporting would keep a permit safe. The year is flagged, and a late report is accepted at any time.
 4. **Does the app reclaim water?** No. When the authority has decided to, an officer lowers the permit's volume or closes it. Until then, lapsing water can be saved.
-5. **Does extra volume get five years of its own?** No. A permit has one volume, which all its years are compared with, so an increase can be lapsing at once. Enter extra water as a new permit.
+5. **Does extra volume get five years of its own?** No. A permit has one volume, which all its years are compared with, so an increase can be lapsing at once. Enter extra water as a new permit. Likewise, once water has been reclaimed, earlier years that were within the old volume are flagged "Over the permit". The other way is to keep a volume for each year.
 6. **Which year and which unit?** Calendar years, which turn at midnight UTC, and acre-feet to two decimal places.
-7. **What may a permit's number be made of?** Letters from A to Z with or without accents, digits, spaces and the punctuation of a plain keyboard. Anything else is refused, since it could be invisible or pass for one of those. A number that was saved before this rule stays until an officer changes it, so look through the register once for twins.
+7. **What may a permit's number be made of?** Letters from A to Z with or without accents, digits, spaces and the punctuation of a plain keyboard. Anything else is refused, since it could be invisible or pass for one of those. A number that was saved before this rule stays until an officer changes it, so look through the register once for twins. "A-1" and "A - 1" are different numbers, and so are two whose accents are only alike, such as Ș and Ş.
 8. **Has a report "been changed" if it was changed and then changed back?** No. A save is compared with the figure and the note that the holder saw. For a decision it has, since that goes by the history.
+9. **Does anyone check a report?** No. A holder can clear all that's lapsing by reporting full use for a past year, and no officer can correct it. The history shows it. The other way is for an officer to approve a late report or a correction.
+10. **Is a total "so far" the year's total once the year ends?** Yes. If a holder last reported in March, that figure counts, and the year isn't flagged. The other way is to ask them to confirm it.
+11. **Does part of a year count as a whole one?** Yes. A permit that's granted in December has that year counted, unless it's entered from the next. So do years for which a permit was closed, once it's reopened.
+12. **How often may a holder change things?** There's no limit. A script can add thousands of entries a second, which stay in the server's memory for good, and each one stops a decision about that permit. An officer can disable the account. The other way is a daily limit.
+13. **Is a name enough to say who someone is?** The register and the history show only names, so a sale between namesakes reads "from John Smith to John Smith". Inviting someone again before they've accepted replaces their name and role, with no entry in any history. The other way is to show addresses, which a later holder would see too.
 
 ## Rules that must always hold
 Who may see and do what:
@@ -30,7 +35,7 @@ The figures:
 
 The record:
 - Nothing is reported or excused for a year that hasn't begun, or for one before the permit's first.
-- No two permits have the same number. Case, extra spaces and invisible characters don't make a number different, though O and 0, or l and 1, do.
+- No two permits have the same number. Case, doubled or outer spaces and invisible characters don't make a number different, though O and 0, or l and 1, do.
 - Every permit has a holder with an account.
 - Every change to a permit is in its history, with who made it and when. The history is never changed.
 - Nobody overwrites a report, or decides about a permit, if it has been changed since they saw it. For a decision, that's any entry in its history, even one that moves no figure, and also the turn of the year.
@@ -43,5 +48,6 @@ The record:
 - Taking an excuse back needs a reason, which the holder sees in the history.
 - A permit is never deleted. A closed one keeps its number and its record, is left out of the totals, and can't be changed until it's reopened. The years for which it was closed then count like any others.
 - A holder can ask for a year to be excused. That changes no figure until an officer approves it. A request that's declined shows the officer's reason, and can be made again.
+- A change that reaches an officer's open screen stops their next decision there once, since they may not have noticed it.
 - A drought can be excused for many permits at once. If one of them is refused, none is excused.
 - Excusing a year, for any reason, settles a request for it.

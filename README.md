@@ -38,14 +38,14 @@ The proofs take the store's and the sign-in's word for what they do. They say no
 - The list has each permit that the user may see, once, and no other. A permit and its history open for its holder and for officers, and for nobody else.
 - A history comes 100 entries at a time. Its pages have every entry of that permit, once, and no other.
 
-Which permits the drought table offers, the officers' list of requests, and which buttons someone is offered are only tested.
+Which permits the drought table offers, the officers' list of requests with its previews, and which buttons someone is offered are only tested.
 
 **Of what's shown before a change** (src/previews.stet):
 - If a holder reports the total that they tried in the planner, and nothing else happens, what it said is what's lapsing when the next year begins.
 - The preview of an excuse, of taking one back, of a drought or of a new volume or first year has the figures that the permit has once that's done.
 - If the preview of an excuse, or of taking one back, has no warning, it never makes more lapse in any year to come, going by the use that's been reported.
 
-**Of what a holder can learn** (src/privacy.stet): the list, a permit, its history, the count of requests, their own name, reporting, asking and withdrawing each give a holder the same reply or refusal, whatever permits other people have and whatever is on record for them. A new export needs a proof of its own. This doesn't cover how long a reply takes, or the routes for joining and signing in. That the officers' routes refuse a holder, and that an officer's change copies nothing from one permit to another, are only tested.
+**Of what a holder can learn** (src/privacy.stet): the list, a permit, its history, the count of requests, their own name, reporting, asking and withdrawing each give a holder the same reply or refusal, whatever permits other people have and whatever is on record for them. A new export needs a proof of its own. This doesn't cover other people's names and addresses, how long a reply takes, or the routes for joining and signing in. That the officers' routes refuse a holder, and that an officer's change copies nothing from one permit to another, are only tested.
 
 **Of every mutation,** including any that's added later (src/state.stet):
 - Only its holder reports on a permit or asks for an excuse.
@@ -66,7 +66,7 @@ The rules about every mutation are also checked as each change is saved. That on
 
 That a valid change is accepted is only tested, as by taking random steps on both the server and a plain model (src/ledger.tests). So are the reasons that decisions need, and accounts and roles. src/access.tests tries each route as a stranger, and compares what an outsider is sent with and without another's permit, report, excuse, request or change of holder. It lists the count of requests as not tested, since that has no name in it to look for. It's proved to be 0 for a holder.
 
-Nothing about the page is proved, including which values it passes to the calculation and which version it sends. Tests read back its figures, tables and chart, and try screens that are out of date, people acting at once, lost replies, crashes and the turn of the year. A script runs the built server with 3,000 permits. The register is sent whole, so one that's far larger would need paging.
+Nothing about the page is proved, including which values it passes to the calculation and which version it sends. Tests read back its figures, tables and chart, and try screens that are out of date, people acting at once, lost replies, crashes and the turn of the year. Scripts run the built server with 3,000 permits, with a history of 80,000 entries, and with a request for every year since 1900. The register and the requests are sent whole, so far larger ones would need paging.
 
 ## Stet's parts
 The page uses the starter's look, extra/data_table, and the dialog, toasts, tabs, menus, tooltips and combobox widgets. The chart is drawn by hand, since there's no part for one. The table's editable grid is left out, because each report is saved by itself, with a note and a check that nobody else has changed it.
