@@ -1,6 +1,6 @@
 #!/usr/bin/env node
 // A holder changes their reports over and over. An officer can still open the permit and close it.
-import { thisYear, withServer } from "./support/server.mjs";
+import { thisYear, withServer } from "../test/support/server.mjs";
 
 const [yearCount, changesPerYear] = [40, 2000];
 const longestNote = "\u{1F4A7}".repeat(500);
