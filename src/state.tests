@@ -15,6 +15,7 @@ fn sample_state() -> State {
   sample.permits.insert("closed", Permit { ..permit_of("ann", number: "A-3"), is_closed: true })
   report(edit sample, "anns", 2022)
   request(edit sample, "anns", 2023)
+  request(edit sample, "anns", 2025)
   request(edit sample, "ottos", 2023)
   excuse(edit sample, "anns", 2024)
   record(edit sample, "anns")
@@ -149,7 +150,7 @@ test "only its holder makes a request, and only an officer answers" {
   rule = "only its holder makes a request, and only an officer answers"
   expect broken_rule("ann", db => request(edit db, "anns", 2026)) is none
   expect broken_rule(each("bo", "olga"), db => request(edit db, "anns", 2026)) == rule
-  expect broken_rule(each("ann", "olga"), db => db.requests.remove(("anns", 2023))) is none
+  expect broken_rule("ann", db => db.requests.remove(("anns", 2023))) is none
   expect broken_rule("bo", db => db.requests.remove(("anns", 2023))) == rule
 }
 
@@ -159,8 +160,8 @@ test "an event is private to its own permit" {
     == "an event is private to its own permit"
 }
 
-fn decline(edit db: State, id: Str, note: Str = "") {
-  db.requests.put((id, 2023), Private(id, SavedRequest { reason: :drought, note, refusal: "No" }))
+fn decline(edit db: State, id: Str, note: Str = "", why: Str = "No") {
+  db.requests.put((id, 2023), Private(id, SavedRequest { reason: :drought, note, refusal: why }))
 }
 
 test "only another officer declines a request, and they can't reword it" {
@@ -169,6 +170,21 @@ test "only another officer declines a request, and they can't reword it" {
   expect broken_rule("ann", db => decline(edit db, "anns")) == rule
   expect broken_rule("otto", db => decline(edit db, "ottos")) == rule
   expect broken_rule("olga", db => decline(edit db, "anns", note: "I never asked")) == rule
+}
+
+test "an officer ends a request only by excusing its year, or declining with a reason" {
+  rule = "an officer ends a request only by excusing its year, or declining with a reason"
+  expect broken_rule("olga", db => db.requests.remove(("anns", 2025))) == rule
+  expect broken_rule("olga", db => decline(edit db, "anns", why: each("", " "))) == rule
+
+  (id, year) = (each("anns", "ottos"), each(2025, 2026))
+  expect broken_rule("olga", db => {
+    db.requests.remove(("anns", 2025))
+    excuse(edit db, id, year)
+  }) == if id == "anns" and year == 2025 { none } else { rule }
+
+  // An officer who holds a permit withdraws its request as any holder does.
+  expect broken_rule("otto", db => db.requests.remove(("ottos", 2023))) is none
 }
 
 test "a request is for one of the permit's years so far" {
