@@ -23,6 +23,7 @@ Who may see and do what:
 - Only a permit's holder reports its use. Not even an officer can.
 - Only an officer enters or changes a permit, excuses a year, or takes an excuse back. Officers see every permit.
 - No officer does any of that to a permit that they hold themselves.
+- An officer ends a request only by excusing its year, or by declining it with a reason.
 - An admin is an officer who also gives out roles.
 
 The figures:

@@ -51,6 +51,7 @@ Which permits the drought table offers, the officers' list of requests with its 
 **Of every mutation,** including any that's added later (src/state.stet):
 - Only its holder reports on a permit or asks for an excuse.
 - Only an officer changes a permit, excuses a year or declines a request, and never on a permit of their own.
+- An officer ends a request only by excusing its year, or by declining it with a reason that isn't blank.
 - Nothing is reported, excused or asked for a year that hasn't begun, or for one before the permit's first. An excused year has no request.
 - A permit is never deleted, and its holder has an account. A closed one, and its years, can't be changed until it's reopened.
 - A new number is plain, and looks like no other permit's. What counts as plain, and as looking alike, is only tested (src/numbers.stet). Numbers that were saved before this rule aren't covered.
@@ -65,7 +66,7 @@ A private row can only be read once its permit has been opened, or by the rules,
 ## What's checked or tested
 The rules about every mutation are also checked as each change is saved. That only an officer sets someone else's name is checked then, and isn't proved.
 
-That a valid change is accepted is only tested, as by taking random steps on both the server and a plain model (src/ledger.tests). So are the reasons that decisions need, and accounts and roles. src/access.tests tries each route as a stranger, and compares what an outsider is sent with and without another's permit, report, excuse, request or change of holder. It lists the count of requests as not tested, since that has no name in it to look for. It's proved to be 0 for a holder.
+That a valid change is accepted is only tested, as by taking random steps on both the server and a plain model (src/ledger.tests). So are the reasons that other decisions need, and accounts and roles. src/access.tests tries each route as a stranger, and compares what an outsider is sent with and without another's permit, report, excuse, request or change of holder. It lists the count of requests as not tested, since that has no name in it to look for. It's proved to be 0 for a holder.
 
 Nothing about the page is proved, including which values it passes to the calculation and which version it sends. Tests read back its figures, tables and chart, and try screens that are out of date, people acting at once, lost replies, crashes and the turn of the year. Scripts run the built server with 3,000 permits, and with a request for every year since 1900. One in slow/, which is run by hand, gives a permit a history of 80,000 entries. The register and the requests are sent whole, so far larger ones would need paging.
 

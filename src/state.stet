@@ -129,6 +129,18 @@ pub State is saved_state.Stored {
       tx.keeps_rule("only its holder makes a request, and only an officer answers", asked_by_holder)
     proved require kept_requests
 
+    is_answered = requests.all_changes(before.requests, (key, _, new_request) => {
+      if before.permits.get(key.0)?.holder_id == tx.user_id { return true }
+      row = new_request else return excuses.has(key)
+      row.read(private_rows.read_as(key.0))?.refusal is some(reason) and not reason.is_blank()
+    })
+
+    kept_is_answered = tx.keeps_rule(
+      "an officer ends a request only by excusing its year, or declining with a reason",
+      is_answered,
+    )
+    proved require kept_is_answered
+
     is_open = reports.all_changes(before.reports, ((id, _), _, _) => before.is_open(id))
       and excuses.all_changes(before.excuses, ((id, _), _, _) => before.is_open(id))
       and requests.all_changes(before.requests, ((id, _), _, _) => before.is_open(id))
