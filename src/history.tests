@@ -7,7 +7,7 @@ import ./closing
 import ./excuses { excuse_year, seen_by }
 import ./main { play }
 import ./people { invited }
-import ./register { amend_permit }
+import ./register { Terms, amend_permit, terms_for }
 import ./reports { anns_permit, report_years }
 import ./requests { ask_for }
 
@@ -68,6 +68,21 @@ test "each kind of entry says what was done, and why" {
         "Closed the permit: Surrendered",
         "Reopened the permit: ",
       ]
+  })
+}
+
+test "a new permit at a closed one's place adds nothing to its history, and takes nothing" {
+  play(() => {
+    ((ann, ann_id), (bo, bo_id), admin) = (invited("ann"), invited("bo"), signed_in("admin"))
+    anns = admin.send(Server.register.add(Terms { ..terms_for(ann_id), place: "Mill Farm" }))
+    admin.send(Server.closing.close(seen_by(admin, anns), "Surrendered"))
+    before = ann.send(Server.history.of_permit(anns, none))
+
+    terms = Terms { ..terms_for(bo_id, number: "B-1"), place: "Mill Farm" }
+    bos = admin.send(Server.register.add(terms))
+    expect ann.send(Server.history.of_permit(anns, none)) == before
+    expect bo.send(Server.history.of_permit(bos, none)).events.map(it => "{it.what}: {it.note}")
+      == ["Entered permit B-1 for bo, with 1,000 acre-feet a year from 2020: "]
   })
 }
 

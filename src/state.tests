@@ -31,11 +31,22 @@ fn record(edit db: State, permit_id: Str, author_id: Str = "olga", at: Moment = 
   db.history.insert((permit_id, "{db.history.size()}"), Private(permit_id, event))
 }
 
-// As `broken_unrecorded`, for an edit that's recorded in each permit's history.
+fn is_as_in_sample(db: State, id: Str) -> Bool {
+  sample = sample_state()
+  db.permits.get(id) == sample.permits.get(id)
+    and db.reports.all().under(id).to_list() == sample.reports.all().under(id).to_list()
+    and db.excuses.all().under(id).to_list() == sample.excuses.all().under(id).to_list()
+    and db.requests.all().under(id).to_list() == sample.requests.all().under(id).to_list()
+}
+
+// As `broken_unrecorded`, for an edit that's recorded in the history of each permit that it
+// changes.
 fn broken_rule(user_id: Str, make_edit: fn(edit State)) -> Text? {
   broken_unrecorded(user_id, db => {
     make_edit(edit db)
-    for permit_id in ["anns", "ottos", "closed"] { record(edit db, permit_id, author_id: user_id) }
+    for id in ["anns", "ottos", "closed", "new"] {
+      if not is_as_in_sample(db, id) { record(edit db, id, author_id: user_id) }
+    }
   })
 }
 
@@ -156,8 +167,10 @@ test "only its holder makes a request, and only an officer answers" {
 
 test "an event is private to its own permit" {
   event = SavedEvent { author_id: "olga", at: now(), what: "Did something", note: "" }
-  expect broken_unrecorded("olga", db => db.history.put(("anns", "9"), Private("ottos", event)))
-    == "an event is private to its own permit"
+  expect broken_unrecorded("olga", db => {
+    excuse(edit db, "anns", 2026)
+    db.history.put(("anns", "9"), Private("ottos", event))
+  }) == "an event is private to its own permit"
 }
 
 fn decline(edit db: State, id: Str, note: Str = "", why: Str = "No") {
@@ -213,7 +226,31 @@ test "a closed permit is only reopened" {
 
 test "an event says who made the change, and when" {
   rule = "an event says who made the change, and when"
-  expect broken_unrecorded("olga", db => record(edit db, "anns")) is none
-  expect broken_unrecorded("otto", db => record(edit db, "anns")) == rule
-  expect broken_unrecorded("olga", db => record(edit db, "anns", at: now() - 1s)) == rule
+  (user_id, at) = (each("olga", "otto"), each(now(), now() - 1s))
+  expect broken_unrecorded(user_id, db => {
+    excuse(edit db, "anns", 2026)
+    record(edit db, "anns", author_id: "olga", at: at)
+  }) == if user_id == "olga" and at == now() { none } else { rule }
+}
+
+test "every entry in a permit's history comes with a change to that permit" {
+  rule = "every entry in a permit's history comes with a change to that permit"
+  expect broken_rule("olga", db => db.permits.insert("new", permit_of("bo", number: "B-1"))) is none
+
+  bystander = each("anns", "closed", "no-such-id")
+  expect broken_rule("olga", db => {
+    db.permits.insert("new", permit_of("bo", number: "B-1"))
+    record(edit db, bystander)
+  }) == rule
+
+  expect broken_rule("olga", db => {
+    excuse(edit db, "ottos", 2026)
+    record(edit db, bystander)
+  }) == rule
+
+  // Putting a row back as it was is no change.
+  expect broken_rule("olga", db => {
+    excuse(edit db, "anns", 2024)
+    record(edit db, bystander)
+  }) == rule
 }
