@@ -39,6 +39,7 @@ The record:
 - No two permits have the same number. Case, doubled or outer spaces and invisible characters don't make a number different, though O and 0, or l and 1, do.
 - Every permit has a holder with an account.
 - Every change to a permit is in its history, with who made it and when. The history is never changed.
+- Every entry in a permit's history comes with a change to that permit or its years.
 - Nobody overwrites a report, or decides about a permit, if it has been changed since they saw it. For a decision, that's any entry in its history, even one that moves no figure, and also the turn of the year.
 
 ## Other rules that a user would notice

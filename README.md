@@ -55,7 +55,7 @@ Which permits the drought table offers, the officers' list of requests with its 
 - Nothing is reported, excused or asked for a year that hasn't begun, or for one before the permit's first. An excused year has no request.
 - A permit is never deleted, and its holder has an account. A closed one, and its years, can't be changed until it's reopened.
 - A new number is plain, and looks like no other permit's. What counts as plain, and as looking alike, is only tested (src/numbers.stet). Numbers that were saved before this rule aren't covered.
-- Every change to a permit or its years adds to its history, with who made it and when, and the history is never changed. The entry's wording is only tested.
+- Every change to a permit or its years adds to its history, with who made it and when. No entry comes without such a change, and the history is never changed. The entry's wording is only tested.
 
 **Of each of today's mutations that decide or report:**
 - A decision is refused if the permit's history has grown, or the year has turned, since the version that it names. That includes an amendment.

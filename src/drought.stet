@@ -126,6 +126,16 @@ export mutation declare(
           and identical(db.requests.row(key), start.requests.row(key)))
     }
 
+    // Each permit that has a new entry so far has one more excuse.
+    invariant every id: Text {
+      db.excuses.count_in(:under(id)) >= start.excuses.count_in(:under(id))
+    }
+
+    invariant every key: (Text, Text) {
+      db.excuses.count_in(:under(key.0)) > start.excuses.count_in(:under(key.0))
+        or identical(db.history.row(key), start.history.row(key))
+    }
+
     opened = access.open_to(:decide, db, user, tx, version.permit_id)
     excuses.save(edit db, edit tx, opened, year, Excuse { reason: :drought, note })
   }

@@ -164,6 +164,23 @@ pub State is saved_state.Stored {
     kept_is_recorded = tx.keeps_rule("every change to a permit is in its history", is_recorded)
     proved require kept_is_recorded
 
+    is_fixed = history.all_old_rows(before.history, _ => false)
+    kept_is_fixed = tx.keeps_rule("the history is never changed", is_fixed)
+    proved require kept_is_fixed
+
+    has_cause = history.all_changes(before.history, ((id, _), _, _) => {
+      permits.get(id) != before.permits.get(id)
+        or has_changed_under(id, excuses, before.excuses)
+        or has_changed_under(id, reports, before.reports)
+        or has_changed_under(id, requests, before.requests)
+    })
+
+    kept_has_cause = tx.keeps_rule(
+      "every entry in a permit's history comes with a change to that permit",
+      has_cause,
+    )
+    proved require kept_has_cause
+
     is_signed = history.all_changes(before.history, (_, _, new_event) => {
       row = new_event else return true
       row.read(private_rows.read_as(row.owner)) is some(event)
@@ -173,10 +190,6 @@ pub State is saved_state.Stored {
 
     kept_is_signed = tx.keeps_rule("an event says who made the change, and when", is_signed)
     proved require kept_is_signed
-
-    is_fixed = history.all_old_rows(before.history, _ => false)
-    kept_is_fixed = tx.keeps_rule("the history is never changed", is_fixed)
-    proved require kept_is_fixed
   }
 
   // These run after every change too, and a new release tests them on the rows that it starts with.
@@ -236,6 +249,16 @@ fn State.is_open(self, permit_id: Str) -> Bool { @permits.get(permit_id)?.is_clo
 
 fn State.has_new_event(self, before: State, permit_id: Str) -> Bool {
   @history.count_under(permit_id) > before.history.count_under(permit_id)
+}
+
+// Counting first spares a drought from searching all of its changes once for each permit.
+fn has_changed_under<T: Copy + Owned + Equal>(
+  permit_id: Str,
+  after: store.Table<(Text, Int), T>,
+  before: store.Table<(Text, Int), T>,
+) -> Bool {
+  after.count_under(permit_id) != before.count_under(permit_id)
+    or not after.all_changes(before, ((id, _), _, _) => id != permit_id)
 }
 
 fn State.has_year<T>(self, key: (Text, Int), row: Private<T>?) -> Bool {
