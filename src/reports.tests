@@ -85,6 +85,17 @@ test "only its holder reports on a permit, and a stranger can't tell that it exi
   })
 }
 
+test "two holders can make the very same report" {
+  play(() => {
+    ((ann, anns), (bo, bo_id)) = (anns_permit(2020, []), invited("bo"))
+    report = Report { used: 60, note: "Pump broke" }
+    for (holder, id) in [(ann, anns), (bo, add_permit(bo_id, number: "B-1"))] {
+      _ = holder.send(Server.reports.save(id, 2026, Edit<Report?>.of(none, report)))
+      expect holder.send(Server.permits.one(id)).years.find(2026)?.report == report
+    }
+  })
+}
+
 test "a report is refused for a year that the permit doesn't have" {
   play(() => {
     (ann, id) = anns_permit(2020, [])
