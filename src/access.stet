@@ -37,6 +37,16 @@ pub fn OpenPermit.read<T: Copy + Owned>(self, row: Private<T>) -> T {
   row.read(@reader) else panic("a row is saved under the permit that owns it")
 }
 
+// `State.rules` looks inside rows with this, so it sees no more than the change's author may.
+pub fn read_as_author<T: Copy + Owned>(db: State, tx: Tx, row: Private<T>) -> T? {
+  claim (result is not none)
+    == (db.permits.row(row.owner)?.holder_id == tx.user_id or tx.role >= Role.officer.rank())
+
+  is_holder = db.permits.get(row.owner)?.holder_id == tx.user_id
+  if not is_holder and tx.role < Role.officer.rank() { return none }
+  row.read(private_rows.read_as(row.owner))
+}
+
 // Every permit for an officer, and their own for a holder.
 pub fn open_all(db: State, user: User) -> List<OpenPermit> {
   claim succeeds and result.map(opened => opened.id).strictly_sorted((a, b) => a < b)

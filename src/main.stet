@@ -19,9 +19,10 @@ import ./privacy
 import ./routes
 import ./state { database }
 
-// A permit's private rows can only be read by way of access.open, which lets in just its holder and
-// the officers. The rules look inside the rows that a change saves, and show them to nobody.
-claim never uses private_rows.read_as except [access.open, state.State.rules]
+// A permit's private rows can only be read by way of these, which each let in just its holder and the
+// officers. Nor can an index hold what's in one, where any query could search it.
+claim never uses private_rows.read_as except [access.open, access.read_as_author]
+claim never uses private_rows.Private.read_for_index
 
 fn main() {
   system.private_file_modes()  // so that this machine's other users can't read what it saves

@@ -3,10 +3,10 @@
 import time
 import unicode
 import server/members
-import server/private_rows
 import server/private_rows { Private }
 import server/saved_state
 import server/store
+import ./access
 import ./numbers
 import ./records { Name, Permit, SavedEvent, SavedExcuse, SavedReport, SavedRequest }
 import ./roles { Role }
@@ -115,14 +115,13 @@ pub State is saved_state.Stored {
 
     asked_by_holder = requests.all_changes(before.requests, ((id, _), old_request, new_request) => {
       is_holder = before.permits.get(id)?.holder_id == tx.user_id
-      reader = private_rows.read_as(id)
       row = new_request else return is_holder or is_officer
-      request = row.read(reader) else return false
+      request = access.read_as_author(before, tx, row) else return false
       if request.refusal is none { return is_holder }
       asked = old_request else return false
       is_officer
         and not is_holder
-        and asked.read(reader) == SavedRequest { ..request, refusal: none }
+        and access.read_as_author(before, tx, asked) == SavedRequest { ..request, refusal: none }
     })
 
     kept_requests =
@@ -132,7 +131,7 @@ pub State is saved_state.Stored {
     is_answered = requests.all_changes(before.requests, (key, _, new_request) => {
       if before.permits.get(key.0)?.holder_id == tx.user_id { return true }
       row = new_request else return excuses.has(key)
-      row.read(private_rows.read_as(key.0))?.refusal is some(reason) and not reason.is_blank()
+      access.read_as_author(before, tx, row)?.refusal is some(reason) and not reason.is_blank()
     })
 
     kept_is_answered = tx.keeps_rule(
@@ -183,7 +182,7 @@ pub State is saved_state.Stored {
 
     is_signed = history.all_changes(before.history, (_, _, new_event) => {
       row = new_event else return true
-      row.read(private_rows.read_as(row.owner)) is some(event)
+      access.read_as_author(before, tx, row) is some(event)
         and event.author_id == tx.user_id
         and event.at == tx.now
     })
