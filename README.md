@@ -61,7 +61,7 @@ Which permits the drought table offers, the officers' list of requests with its 
 - A decision is refused if the permit's history has grown, or the year has turned, since the version that it names. That includes an amendment.
 - A report saves what was typed, and only if the saved report is the one that the holder saw.
 
-A private row can only be read once its permit has been opened, or by the rules, which show it to nobody. The compiler checks that.
+**The compiler checks** that a private row is only read for its permit's holder or an officer, even by the rules. It also checks that every rule is one that's proved never to refuse a mutation, so a refusal can't tell of another's permit. The one exception is about names, and is given no permit.
 
 ## What's checked or tested
 The rules about every mutation are also checked as each change is saved. That only an officer sets someone else's name is checked then, and isn't proved.

@@ -19,10 +19,16 @@ import ./privacy
 import ./routes
 import ./state { database }
 
-// A permit's private rows can only be read by way of these, which each let in just its holder and the
-// officers. Nor can an index hold what's in one, where any query could search it.
+// A permit's private rows can only be read by way of these, which each let in just its holder and
+// the officers. Nor can an index hold what's in one, where any query could search it.
 claim never uses private_rows.read_as except [access.open, access.read_as_author]
 claim never uses private_rows.Private.read_for_index
+
+// The privacy proofs stop before the rules run, and a rule's refusal could tell of another's
+// permit. So each has to be a `keeps_rule`, which is proved never to refuse a mutation.
+claim never uses saved_state.Tx.guard_rule except [saved_state.Tx.keeps_rule, state.guard_names]
+claim never uses saved_state.Checks.guard_rule except [saved_state.Checks.keeps_rule]
+claim never uses saved_state.Tx.skip_proof
 
 fn main() {
   system.private_file_modes()  // so that this machine's other users can't read what it saves

@@ -66,8 +66,7 @@ pub State is saved_state.Stored {
     State { names, permits, reports, excuses, requests, history } = after
     is_officer = tx.role >= Role.officer.rank()
 
-    only_own_name = names.all_changes(before.names, (member_id, _, _) => member_id == tx.user_id)
-    tx.guard_rule("only an officer sets someone else's name", only_own_name or is_officer)
+    guard_names(before.names, names, edit tx)
 
     by_another_officer = permits.all_changes(before.permits, (_, old_permit, new_permit) => {
       is_officer and old_permit?.holder_id != tx.user_id and new_permit?.holder_id != tx.user_id
@@ -242,6 +241,17 @@ pub State is saved_state.Stored {
     kept_is_settled = checks.keeps_rule("an excused year has no request", is_settled)
     proved require kept_is_settled
   }
+}
+
+// This is the one rule that isn't proved, so it's given nothing of any permit.
+pub fn guard_names(
+  before: store.Table<Text, Name>,
+  after: store.Table<Text, Name>,
+  edit tx: saved_state.Tx,
+) {
+  only_own_name = after.all_changes(before, (member_id, _, _) => member_id == tx.user_id)
+  is_officer = tx.role >= Role.officer.rank()
+  tx.guard_rule("only an officer sets someone else's name", only_own_name or is_officer)
 }
 
 fn State.is_open(self, permit_id: Str) -> Bool { @permits.get(permit_id)?.is_closed == false }
