@@ -6,7 +6,7 @@ import ./account { signed_in }
 import ./main { play }
 import ./people { invited }
 import ./permits
-import ./register { add_permit }
+import ./register { Terms, add_permit, amend_permit, terms_for }
 
 with scenarios
 
@@ -26,6 +26,15 @@ pub fn anns_permit(first_year: Year, amounts: [Volume]) -> (TestClient, Text) {
   (ann, ann_id) = invited("ann")
   id = add_permit(ann_id, first_year: first_year)
   report_years(ann, id, first_year, amounts)
+  (ann, id)
+}
+
+// The same for 100 acre-feet from 2019.
+pub fn small_permit(amounts: [Volume]) -> (TestClient, Text) {
+  (ann, ann_id) = invited("ann")
+  terms = Terms { ..terms_for(ann_id, first_year: 2019), volume: 100 }
+  id = signed_in("admin").send(Server.register.add(terms))
+  report_years(ann, id, 2019, amounts)
   (ann, id)
 }
 
@@ -65,6 +74,26 @@ test "use is only flagged once it's above the permit" with test_tabs {
     (ann, id) = anns_permit(2026, [1000, 1000.01])
     expect ann.open_tab("/permits/{id}").texts(css(".years td:nth-child(2)"))
       == ["Over the permit 1,000.01", "1,000"]
+  })
+}
+
+test "a year that has ended isn't called over the permit once the volume is lowered"
+    with test_tabs {
+  play(() => {
+    (ann, id) = small_permit([100, 60, 60, 60, 60, 60, 60, 60])
+    amend_permit(signed_in("admin"), id, terms => { terms.volume = 60 })
+    tab = ann.open_tab("/permits/{id}")
+    expect tab.texts(css(".years td:nth-child(2)"))[7..] == ["60", "Above today's volume 100"]
+    tab.click("Change 2019")
+    expect tab.is_visible("That's 40 acre-feet above today's volume.")
+    expect tab.count(css(".years .badge, .alert")) == 0
+    tab.click("Cancel")
+
+    tab.click("Report 2027 use")
+    tab.type("Acre-feet used", "70")
+    expect tab.texts(css("dialog .alert")) == ["That's 10 acre-feet more than the permit allows."]
+    tab.click("Save report")
+    expect tab.texts(css(".years td:nth-child(2)"))[0] == "Over the permit 70"
   })
 }
 
