@@ -1,6 +1,6 @@
 import tasks
 import test_tabs { css }
-import server/scenarios { TestClient, kill, start, wait }
+import server/scenarios { TestClient, kill, move_clock, start, wait }
 import ../share/units { Volume }
 import ./account { signed_in }
 import ./main { play }
@@ -94,6 +94,27 @@ test "a year that has ended isn't called over the permit once the volume is lowe
     expect tab.texts(css("dialog .alert")) == ["That's 10 acre-feet more than the permit allows."]
     tab.click("Save report")
     expect tab.texts(css(".years td:nth-child(2)"))[0] == "Over the permit 70"
+  })
+}
+
+test "whatever the volume has become, only this year can be accused of going over it"
+    with test_tabs {
+  set_time_limit(2m)
+  volumes: [Volume] = [0.01, 59.99, 60, 100]
+  (volume, this_year) = (each(volumes), each(2027, 2028))
+  play(() => {
+    used: [Volume] = [100, 60, 0, 120, 60, 0, 100, 60, 100]
+    (_, id) = small_permit(used)
+    amend_permit(signed_in("admin"), id, terms => { terms.volume = volume })
+    if this_year == 2028 { move_clock(8_784h) }
+
+    tab = signed_in(each("ann", "admin")).open_tab("/permits/{id}")
+    cells = tab.texts(css(".years td:nth-child(2)")).reversed()
+    for i, amount in used {
+      (is_above, has_ended) = (amount > volume, 2019 + i < this_year)
+      expect cells[i].contains("Over the permit") == (is_above and not has_ended)
+      expect cells[i].contains("Above today's volume") == (is_above and has_ended)
+    }
   })
 }
 
