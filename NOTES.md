@@ -7,7 +7,7 @@ The brief leaves these open. Each says what the app does today.
 2. **Does use in an excused year save water?** No, since an excused year doesn't reset the count. So excusing a holder's best year can hurt them. The officer is warned before deciding, even if the loss would only come in a later year. The warning goes by what's been reported so far, so excusing this year early also cancels whatever is used in the rest of it.
 3. **What does a year with no report count as?** No use, or else not reporting would keep a permit safe. The year is flagged, and a late report is accepted at any time.
 4. **Does the app reclaim water?** No. When the authority has decided to, an officer lowers the permit's volume or closes it. Until then, lapsing water can be saved.
-5. **Does extra volume get five years of its own?** No. A permit has one volume, which all its years are compared with, so an increase can be lapsing at once. Enter extra water as a new permit. Likewise, once water has been reclaimed, earlier years that were within the old volume are flagged "Over the permit". The other way is to keep a volume for each year.
+5. **Does extra volume get five years of its own?** No. A permit has one volume, which all its years are compared with, so an increase can be lapsing at once. Enter extra water as a new permit.
 6. **Which year and which unit?** Calendar years, which turn at midnight UTC, and acre-feet to two decimal places.
 7. **What may a permit's number be made of?** Letters from A to Z with or without accents, digits, spaces and the punctuation of a plain keyboard. Anything else is refused, since it could be invisible or pass for one of those. A number that was saved before this rule stays until an officer changes it, so look through the register once for twins. "A-1" and "A - 1" are different numbers, and so are two whose accents are only alike, such as Ș and Ş.
 8. **Has a report "been changed" if it was changed and then changed back?** No. A save is compared with the figure and the note that the holder saw. For a decision it has, since that goes by the history.
@@ -44,7 +44,7 @@ The record:
 
 ## Other rules that a user would notice
 - A report is the year's total. This year's can be updated as the year goes on, and any year's can be corrected.
-- Use above the permit's volume is accepted and flagged. It saves no more than the volume.
+- Use above the permit's volume is accepted. This year's is flagged "Over the permit", and an earlier year's has the plain remark "Above today's volume". It saves no more than the volume.
 - A permit that changes hands takes its years and its history with it. The new holder sees all of that, and the old one none.
 - A permit's first year can't be moved past a year that has something on record.
 - Taking an excuse back needs a reason, which the holder sees in the history.

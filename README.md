@@ -6,6 +6,8 @@ A river authority's ledger. It shows how much of each water permit is lapsing th
 - **Officers** keep the register, answer those requests, and excuse a year for one permit or a whole river. They see what that would change before they decide.
 - **Admins** are officers who also give out roles. Any admin can demote or disable another.
 
+A permit has one volume, and the app can't tell whether a lower one reclaims water or corrects a mistake. So it can't say whether a year that has ended went over the permit, and only remarks "Above today's volume". Just this year is flagged "Over the permit", and that goes by today's volume too.
+
 NOTES.md has the rules, and the questions that the brief left open.
 
 ## Starting it

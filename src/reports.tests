@@ -56,7 +56,7 @@ test "a holder reports this year, fills in a late year and corrects another" wit
 
     tab.click("Report 2026")
     tab.type("Acre-feet used", "1200")
-    expect tab.is_visible("That's 200 acre-feet more than the permit allows.")
+    expect tab.is_visible("That's 200 acre-feet above today's volume.")
     tab.click("Save report")
     tab.click("Change 2024")
     expect tab.value("Acre-feet used") == "300.00"
@@ -64,7 +64,7 @@ test "a holder reports this year, fills in a late year and corrects another" wit
     tab.type("Note (optional)", "Meter was misread")
     tab.click("Save report")
     expect tab.texts(css(".years td:nth-child(2)"))
-      == ["12.75", "Over the permit 1,200", "0", "310"]
+      == ["12.75", "Above today's volume 1,200", "0", "310"]
     expect tab.is_visible("Meter was misread")
   })
 }

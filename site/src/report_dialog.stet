@@ -35,9 +35,13 @@ pub view ReportDialog(permit: Details, record: YearRecord, on.close) {
         autofocus
       />
       if @draft.used.value() is some(used) and used > @volume {
-        <p class="alert warning">
-          "That's {acre_feet(used - @volume)} more than the permit allows."
-        </p>
+        if @year < permit.years.current.year {
+          <p class="muted">"That's {acre_feet(used - @volume)} above today's volume."</p>
+        } else {
+          <p class="alert warning">
+            "That's {acre_feet(used - @volume)} more than the permit allows."
+          </p>
+        }
       }
       <Field label="Note (optional)" value={edit @draft.note}/>
       <footer>

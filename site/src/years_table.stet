@@ -30,7 +30,7 @@ pub view YearsTable(permit: Details, on.choose: YearJob) {
       record = permit.years.find(line.year) else return
       match field {
         "year" => "{record.year}"
-        "used" => <Used record={record} volume={permit.summary.volume}/>
+        "used" => <Used record={record} volume={permit.summary.volume} this_year={permit.summary.year}/>
         "role" => <Role record={record} years={permit.years}/>
         "notes" => <Notes record={record}/>
         else => <Buttons
@@ -44,9 +44,17 @@ pub view YearsTable(permit: Details, on.choose: YearJob) {
   if @table.page_count > 1 { <data_table.Footer table={@table}/> }
 }
 
-view Used(record: YearRecord, volume: Volume) {
+view Used(record: YearRecord, volume: Volume, this_year: Year) {
   if record.report is some(report) {
-    if report.used > volume { <span class="badge danger">"Over the permit"</span> " " }
+    if report.used > volume {
+      // A year that has ended may have been within the volume that the permit had then.
+      if record.year < this_year {
+        <small class="muted">"Above today's volume"</small>
+      } else {
+        <span class="badge danger">"Over the permit"</span>
+      }
+      " "
+    }
     "{figure(report.used)}"
   } else {
     <span class="muted">"No report"</span>
