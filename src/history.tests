@@ -89,7 +89,7 @@ test "a new permit at a closed one's place adds nothing to its history, and take
 // ## A long history
 
 // The holder changes something for 2026, and then changes it back.
-fn change_back_and_forth(holder: TestClient, id: Str, times: Int, is_request: Bool = false) {
+pub fn change_back_and_forth(holder: TestClient, id: Str, times: Int, is_request: Bool = false) {
   (usual, other) = (Report { used: 300 }, Report { used: 301 })
   for _ in 0..times {
     if is_request {

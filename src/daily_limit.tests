@@ -1,0 +1,62 @@
+import calls { Edit }
+import test_tabs { css }
+import server/scenarios { kill, move_clock, start }
+import ../share/years { Report }
+import ./excuses { excuse_year, seen_by }
+import ./history { change_back_and_forth }
+import ./main { play }
+import ./people { id_of, invited }
+import ./register { add_permit }
+import ./reports { first_report, report_years, small_permit }
+import ./requests { ask_for }
+
+with scenarios
+
+const refusal = "You've made 300 changes to this permit today, which is the limit. "
+  + "You can go on after midnight UTC, when 2027-03-02 begins."
+
+test "a holder makes 300 changes to a permit in a day, and no more until midnight" with test_tabs {
+  set_time_limit(2m)
+  play(() => {
+    (ann, id) = small_permit([])
+    report_years(ann, id, 2026, [300])
+    change_back_and_forth(ann, id, 100)
+    change_back_and_forth(ann, id, 49, is_request: true)
+
+    // That's 299, and neither of these is a change.
+    unchanged = Edit<Report?>.of(Report { used: 300 }, Report { used: 300 })
+    _ = ann.send(Server.reports.save(id, 2026, unchanged))
+    expect ann.send(first_report(id, 2028, 5)) fails e and e.message == "2028 hasn't begun yet."
+    ask_for(ann, id, 2024)
+
+    seen = seen_by(ann, id)
+    for _ in 0..2 {
+      expect ann.send(first_report(id, 2027, 5)) fails e and e.message == refusal
+      expect ask_for(ann, id, 2025) fails e and e.message == refusal
+      expect ann.send(Server.requests.withdraw(seen, 2024)) fails e and e.message == refusal
+      kill()
+      start([])
+    }
+
+    _ = ann.send(Server.reports.save(id, 2026, unchanged))
+    tab = ann.open_tab("/permits/{id}")
+    tab.click("Withdraw request 2024")
+    expect tab.is_visible(refusal)
+    tab.click("Report 2027 use")
+    tab.type("Acre-feet used", "5")
+    tab.click("Save report")
+    expect tab.has_text(css("dialog"), refusal)
+    tab.close()
+
+    // None of that has put an officer's screen out of date.
+    olga = invited("olga", :officer).0
+    expect seen_by(olga, id).value == seen.value
+    excuse_year(olga, id, 2023)
+    report_years(ann, add_permit(id_of(olga, "ann"), number: "A-2"), 2027, [5])
+
+    move_clock(14h + 55m)
+    expect ann.send(first_report(id, 2027, 5)) fails e and e.message == refusal
+    move_clock(5m)
+    report_years(ann, id, 2027, [5])
+  })
+}
