@@ -23,6 +23,9 @@ pub type State {
 
   // By a permit's id and the event's, and owned in the same way.
   pub history: store.Table<(Text, Text), Private<SavedEvent>> = store.Table(),
+
+  // How many entries a holder added to a permit's history, by its id, theirs and the day in UTC.
+  pub daily_changes: store.Table<(Text, Text, time.Date), Int> = store.Table(),
 }
 
 pub State is store.Tables
@@ -63,7 +66,7 @@ pub State is saved_state.Stored {
   // This runs after every change, whichever mutation, job or sign-up made it. If a rule is broken,
   // nothing is saved. Each `proved require` shows that no mutation can break its rule.
   fn rules(before: State, after: State, edit tx: saved_state.Tx) {
-    State { names, permits, reports, excuses, requests, history } = after
+    State { names, permits, reports, excuses, requests, history, daily_changes } = after
     is_officer = tx.role >= Role.officer.rank()
 
     guard_names(before.names, names, edit tx)
@@ -188,11 +191,26 @@ pub State is saved_state.Stored {
 
     kept_is_signed = tx.keeps_rule("an event says who made the change, and when", is_signed)
     proved require kept_is_signed
+
+    today = time.date(tx.now)
+    is_within_limit = history.all_changes(before.history, ((id, _), _, _) => {
+      before.permits.get(id)?.holder_id != tx.user_id
+        or after.has_counted(before, (id, tx.user_id, today))
+    })
+      and daily_changes.all_changes(before.daily_changes, ((id, holder_id, day), _, _) => {
+        (holder_id, day) == (tx.user_id, today)
+          and before.permits.get(id)?.holder_id == holder_id
+          and after.has_counted(before, (id, holder_id, day))
+      })
+
+    kept_is_within_limit =
+      tx.keeps_rule("a holder's changes are counted, up to 300 a day", is_within_limit)
+    proved require kept_is_within_limit
   }
 
   // These run after every change too, and a new release tests them on the rows that it starts with.
   fn invariants(before: State, after: State, edit checks: saved_state.Checks) {
-    State { names, permits, reports, excuses, requests, history } = after
+    State { names, permits, reports, excuses, requests, history, daily_changes: _ } = after
 
     holders_exist = permits.all_new_values(
       before.permits,
@@ -258,6 +276,13 @@ fn State.is_open(self, permit_id: Str) -> Bool { @permits.get(permit_id)?.is_clo
 
 fn State.has_new_event(self, before: State, permit_id: Str) -> Bool {
   @history.count_under(permit_id) > before.history.count_under(permit_id)
+}
+
+fn State.has_counted(self, before: State, key: (Text, Text, time.Date)) -> Bool {
+  added = @history.count_under(key.0) - before.history.count_under(key.0)
+  @daily_changes.get(key) is some(count)
+    and count == (before.daily_changes.get(key) else 0) + added
+    and count <= 300
 }
 
 // Counting first spares a drought from searching all of its changes once for each permit.

@@ -19,6 +19,7 @@ fn sample_state() -> State {
   request(edit sample, "ottos", 2023)
   excuse(edit sample, "anns", 2024)
   record(edit sample, "anns")
+  sample.daily_changes.put(("anns", "ann", time.date(now())), 299)
   sample
 }
 
@@ -29,6 +30,11 @@ fn now() -> Moment {
 fn record(edit db: State, permit_id: Str, author_id: Str = "olga", at: Moment = now()) {
   event = SavedEvent { author_id, at, what: "Did something", note: "" }
   db.history.insert((permit_id, "{db.history.size()}"), Private(permit_id, event))
+}
+
+fn add_to_count(edit db: State, id: Str, holder_id: Str, more: Int = 1, at: Moment = now()) {
+  key: (Text, Text, time.Date) = (id, holder_id, time.date(at))
+  db.daily_changes.put(key, (db.daily_changes.get(key) else 0) + more)
 }
 
 fn is_as_in_sample(db: State, id: Str) -> Bool {
@@ -45,7 +51,9 @@ fn broken_rule(user_id: Str, make_edit: fn(edit State)) -> Text? {
   broken_unrecorded(user_id, db => {
     make_edit(edit db)
     for id in ["anns", "ottos", "closed", "new"] {
-      if not is_as_in_sample(db, id) { record(edit db, id, author_id: user_id) }
+      if is_as_in_sample(db, id) { continue }
+      record(edit db, id, author_id: user_id)
+      if db.permits.get(id)?.holder_id == user_id { add_to_count(edit db, id, user_id) }
     }
   })
 }
@@ -252,5 +260,28 @@ test "every entry in a permit's history comes with a change to that permit" {
   expect broken_rule("olga", db => {
     excuse(edit db, "anns", 2024)
     record(edit db, bystander)
+  }) == rule
+}
+
+test "a holder's changes are counted, up to 300 a day" {
+  rule = "a holder's changes are counted, up to 300 a day"
+
+  // Ann has made 299 today.
+  (entries, counted, at) = (each(1, 2), each(-299, 0, 1, 2), each(now(), now() + 24h))
+  expect broken_unrecorded("ann", db => {
+    report(edit db, "anns", 2026)
+    for _ in 0..entries { record(edit db, "anns", author_id: "ann") }
+    add_to_count(edit db, "anns", "ann", more: counted, at: at)
+  }) == if (entries, counted, at) == (1, 1, now()) { none } else { rule }
+}
+
+test "nothing but a holder's own change moves their count" {
+  (rule, user_id) = ("a holder's changes are counted, up to 300 a day", each("ann", "olga"))
+  expect broken_rule(user_id, db => add_to_count(edit db, "anns", "ann", more: each(-1, 1))) == rule
+  expect broken_rule(user_id, db => db.daily_changes.remove(("anns", "ann", time.date(now()))))
+    == rule
+  expect broken_rule("olga", db => {
+    excuse(edit db, "anns", 2026)
+    add_to_count(edit db, "anns", each("ann", "olga"))
   }) == rule
 }

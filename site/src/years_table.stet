@@ -30,7 +30,11 @@ pub view YearsTable(permit: Details, on.choose: YearJob) {
       record = permit.years.find(line.year) else return
       match field {
         "year" => "{record.year}"
-        "used" => <Used record={record} volume={permit.summary.volume} this_year={permit.summary.year}/>
+        "used" => <Used
+          record={record}
+          volume={permit.summary.volume}
+          this_year={permit.summary.year}
+        />
         "role" => <Role record={record} years={permit.years}/>
         "notes" => <Notes record={record}/>
         else => <Buttons
