@@ -14,7 +14,6 @@ The brief leaves these open. Each says what the app does today.
 9. **Does anyone check a report?** No. A holder can clear all that's lapsing by reporting full use for a past year, and no officer can correct it. The history shows it. The other way is for an officer to approve a late report or a correction.
 10. **Is a total "so far" the year's total once the year ends?** Yes. If a holder last reported in March, that figure counts, and the year isn't flagged. The other way is to ask them to confirm it.
 11. **Does part of a year count as a whole one?** Yes. A permit that's granted in December has that year counted, unless it's entered from the next. So do years for which a permit was closed, once it's reopened.
-12. **How often may a holder change things?** There's no limit. A script can add thousands of entries a second, which stay in the server's memory for good, and each one stops a decision about that permit. An officer can disable the account. The other way is a daily limit.
 13. **Is a name enough to say who someone is?** The register and the history show only names, so a sale between namesakes reads "from John Smith to John Smith". Inviting someone again before they've accepted replaces their name and role, with no entry in any history. The other way is to show addresses, which a later holder would see too.
 
 ## Rules that must always hold
@@ -40,6 +39,7 @@ The record:
 - Every permit has a holder with an account.
 - Every change to a permit is in its history, with who made it and when. The history is never changed.
 - Every entry in a permit's history comes with a change to that permit or its years.
+- A holder makes at most 300 changes to one permit in a day, by UTC. Each report, request and withdrawal that adds to the history is one. Officers' decisions are neither counted nor limited.
 - Nobody overwrites a report, or decides about a permit, if it has been changed since they saw it. For a decision, that's any entry in its history, even one that moves no figure, and also the turn of the year.
 
 ## Other rules that a user would notice
@@ -51,5 +51,6 @@ The record:
 - A permit is never deleted. A closed one keeps its number and its record, is left out of the totals, and can't be changed until it's reopened. The years for which it was closed then count like any others.
 - A holder can ask for a year to be excused. That changes no figure until an officer approves it. A request that's declined shows the officer's reason, and can be made again.
 - A change that reaches an officer's open screen stops their next decision there once, since they may not have noticed it.
+- A holder who has reached the day's limit is told when they can go on, and a save that changes nothing is still accepted. The count is their own, so a buyer doesn't inherit the seller's.
 - A drought can be excused for many permits at once. If one of them is refused, none is excused.
 - Excusing a year, for any reason, settles a request for it.

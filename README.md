@@ -58,6 +58,7 @@ Which permits the drought table offers, the officers' list of requests with its 
 - A permit is never deleted, and its holder has an account. A closed one, and its years, can't be changed until it's reopened.
 - A new number is plain, and looks like no other permit's. What counts as plain, and as looking alike, is only tested (src/numbers.stet). Numbers that were saved before this rule aren't covered.
 - Every change to a permit or its years adds to its history, with who made it and when. No entry comes without such a change, and the history is never changed. The entry's wording is only tested.
+- A holder adds at most 300 entries a day to a permit's history, and nothing but those entries moves their count.
 
 **Of each of today's mutations that decide or report:**
 - A decision is refused if the permit's history has grown, or the year has turned, since the version that it names. That includes an amendment.
@@ -70,7 +71,7 @@ The rules about every mutation are also checked as each change is saved. That on
 
 That a valid change is accepted is only tested, as by taking random steps on both the server and a plain model (src/ledger.tests). So are the reasons that other decisions need, and accounts and roles. src/access.tests tries each route as a stranger, and compares what an outsider is sent with and without another's permit, report, excuse, request or change of holder. It lists the count of requests as not tested, since that has no name in it to look for. It's proved to be 0 for a holder.
 
-Nothing about the page is proved, including which values it passes to the calculation and which version it sends. Tests read back its figures, tables and chart, and try screens that are out of date, people acting at once, lost replies, crashes and the turn of the year. Scripts run the built server with 3,000 permits, and with a request for every year since 1900. One in slow/, which is run by hand, gives a permit a history of 80,000 entries. The register and the requests are sent whole, so far larger ones would need paging.
+Nothing about the page is proved, including which values it passes to the calculation and which version it sends. Tests read back its figures, tables and chart, and try screens that are out of date, people acting at once, lost replies, crashes and the turn of the year. Scripts run the built server with 3,000 permits, and with a request for every year since 1900. One in slow/, which is run by hand, has an officer give a permit a history of 80,000 entries, which takes a few minutes. The register and the requests are sent whole, so far larger ones would need paging.
 
 ## Stet's parts
 The page uses the starter's look, extra/data_table, and the dialog, toasts, tabs, menus, tooltips and combobox widgets. The chart is drawn by hand, since there's no part for one. The table's editable grid is left out, because each report is saved by itself, with a note and a check that nobody else has changed it.

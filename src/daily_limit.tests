@@ -1,12 +1,14 @@
 import calls { Edit }
+import tasks
 import test_tabs { css }
 import server/scenarios { kill, move_clock, start }
 import ../share/years { Report }
+import ./account { signed_in }
 import ./excuses { excuse_year, seen_by }
 import ./history { change_back_and_forth }
 import ./main { play }
 import ./people { id_of, invited }
-import ./register { add_permit }
+import ./register { add_permit, amend_permit }
 import ./reports { first_report, report_years, small_permit }
 import ./requests { ask_for }
 
@@ -58,5 +60,40 @@ test "a holder makes 300 changes to a permit in a day, and no more until midnigh
     expect ann.send(first_report(id, 2027, 5)) fails e and e.message == refusal
     move_clock(5m)
     report_years(ann, id, 2027, [5])
+  })
+}
+
+test "each holder has a count of their own, and no decision is counted or limited" {
+  set_time_limit(2m)
+  play(() => {
+    ((ann, id), (olga, olga_id), admin) =
+      (small_permit([]), invited("olga", :officer), signed_in("admin"))
+    report_years(ann, id, 2025, [300, 300])
+    change_back_and_forth(ann, id, 149)
+    for _ in 0..151 {
+      excuse_year(olga, id, 2023)
+      olga.send(Server.excuses.revoke(seen_by(olga, id), 2023, "Not dry"))
+    }
+
+    // Olga buys the permit on the day that she made those decisions, and then sells it back.
+    amend_permit(admin, id, terms => { terms.holder_id = olga_id })
+    change_back_and_forth(olga, id, 150)
+    expect ask_for(olga, id, 2025) fails e and e.message == refusal
+    ann_id = id_of(admin, "ann")
+    amend_permit(admin, id, terms => { terms.holder_id = ann_id })
+    expect ask_for(ann, id, 2025) fails e and e.message == refusal
+    excuse_year(olga, id, 2023)
+  })
+}
+
+test "of several changes that are sent at once, only those within the limit are saved" {
+  set_time_limit(2m)
+  play(() => {
+    (ann, id) = small_permit([])
+    report_years(ann, id, 2025, [300, 300])
+    change_back_and_forth(ann, id, 148)
+    replies = tasks.map_index(5, i => ann.post_call(first_report(id, 2019 + i, 5)))
+    expect replies.map(reply => reply.status()).sorted() == [200, 200, 400, 400, 400]
+    expect seen_by(ann, id).value.event_count == 301
   })
 }

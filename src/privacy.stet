@@ -33,6 +33,9 @@ spec fn agree_on(db: State, other: State, id: Str) -> Bool {
     and every event_id: Text {
       identical(db.history.row((id, event_id)), other.history.row((id, event_id)))
     }
+    and every key: (Text, Text, time.Date) {
+      key.0 != id or db.daily_changes.row(key) == other.daily_changes.row(key)
+    }
 }
 
 spec fn differ_only_in_others_permits(db: State, other: State, user: User) -> Bool {

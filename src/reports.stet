@@ -6,6 +6,7 @@ import ../share/units { Year }
 import ../share/volumes { acre_feet, figure }
 import ../share/years { Report }
 import ./access
+import ./daily_limit
 import ./history
 import ./ledger
 import ./on_record
@@ -46,6 +47,7 @@ export mutation save(
   report = change.over(saved) else fail calls.invalid("Enter how much water was used.")
   if report == saved { return report }
 
+  daily_limit.count_change(edit db, tx, opened.id)
   row = SavedReport { used: report.used, note: report.note }
   db.reports.put((opened.id, year), Private(opened.id, row))
   history.record(edit db, edit tx, opened.id, describe(year, saved, report), note: report.note)

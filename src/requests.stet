@@ -5,6 +5,7 @@ import server/private_rows { Private }
 import ../share/units { Year }
 import ../share/years { Excuse }
 import ./access
+import ./daily_limit
 import ./history
 import ./history { Version }
 import ./ledger
@@ -37,6 +38,7 @@ export mutation ask(
     fail calls.invalid("Tell the officers what happened.", field: "note")
   }
 
+  daily_limit.count_change(edit db, tx, opened.id)
   row = SavedRequest { reason: excuse.reason, note: excuse.note }
   db.requests.put((opened.id, year), Private(opened.id, row))
   what = "Asked for {year} to be excused for {excuse.reason.name}"
@@ -50,6 +52,7 @@ export mutation withdraw(user: User, edit db: State, edit tx: Tx, seen: Seen<Ver
   seen.check_unchanged(history.version_of(db, opened, tx.now))
   _ = ledger.waiting_request(db, opened, year)
 
+  daily_limit.count_change(edit db, tx, opened.id)
   db.requests.remove((opened.id, year))
   history.record(edit db, edit tx, opened.id, "Withdrew the request to excuse {year}")
 }

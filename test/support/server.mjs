@@ -52,10 +52,10 @@ async function signedIn(email) {
 }
 
 // Gives `scene` a new server's admin, and a holder with their account's id.
-export async function withServer(scene) {
+export async function withServer(scene, { minutes = 5 } = {}) {
   const folder = mkdtempSync(join(tmpdir(), "register-"));
   const settings = { DATA: join(folder, "data"), SMTP: "log", ADMIN_EMAIL: "admin@example.com", ADMIN_PASSWORD: password };
-  const server = spawn(process.env.PROGRAM, { env: { ...process.env, ...settings }, timeout: 300_000 });
+  const server = spawn(process.env.PROGRAM, { env: { ...process.env, ...settings }, timeout: minutes * 60_000 });
   const stopped = once(server, "exit");
   let code;
   for (const output of [server.stdout, server.stderr]) {
