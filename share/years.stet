@@ -8,6 +8,9 @@ pub type Note = Text where it.char_count() <= 500, "Keep the note to 500 charact
 // `used` is the year's total, or its total so far.
 pub data Report { used: Volume, note: Note = "" }
 
+// The year's total as an officer found it. `note` is their reason.
+pub data Finding { used: Volume, note: Note }
+
 pub type Reason = drought | conservation
 
 pub table Reason.label(self) -> Str {
@@ -23,6 +26,7 @@ pub data Request { reason: Reason, note: Note, refusal: Note? }
 pub data YearRecord {
   key year: Year,
   report: Report? = none,
+  finding: Finding? = none,
   excuse: Excuse? = none,
   request: Request? = none,
 }

@@ -74,7 +74,7 @@ fn is_officer(user: User) -> Bool { user.role >= Role.officer.rank() }
 // ## Changing a permit
 
 // To `ask` is to request an excuse or withdraw that.
-// To `decide` is to enter, amend or close a permit, or to rule on whether a year is excused.
+// To `decide` is to enter, amend or close a permit, or to rule on a year's excuse or finding.
 pub type Action = report | ask | decide | reopen
 
 // Returns why an action isn't allowed, or none if it is. The first row that matches wins.

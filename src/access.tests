@@ -2,9 +2,10 @@ import calls { Edit, Seen }
 import server/access_test { Customer }
 import server/scenarios { Reply, TestClient, anonymous }
 import server/two_worlds
-import ../share/years { Excuse }
+import ../share/years { Excuse, Finding }
 import ./account { joined, signed_in }
 import ./excuses { excuse_year, seen_by }
+import ./findings { find_use }
 import ./history { Version }
 import ./main { play }
 import ./people { id_of, invited }
@@ -59,6 +60,9 @@ type Secret =
   | excuse
   | taking_back
   | drought
+  | finding
+  | new_finding
+  | finding_withdrawn
   | request
   | withdrawal
   | refusal
@@ -66,7 +70,7 @@ type Secret =
   | new_volume
   | new_holder
 
-// Ann's permit has an excuse for 2022, and a request for 2023.
+// Ann's permit has a finding for 2021, an excuse for 2022, and a request for 2023.
 fn make_secret(
   secret: Secret,
   ann: TestClient,
@@ -76,10 +80,14 @@ fn make_secret(
 ) -> Reply {
   permit = admin.send(Server.permits.one(id))
   (seen, excuse) = (Seen.of(permit.version), Excuse { reason: :drought, note: "Dry" })
+  finding = Finding { used: 900, note: "Meter" }
   match secret {
     :excuse => admin.post_call(Server.excuses.grant(seen, 2023, excuse))
     :taking_back => admin.post_call(Server.excuses.revoke(seen, 2022, "Not dry"))
     :drought => admin.post_call(Server.drought.declare(Seen.of([permit.version]), 2026, "Dry"))
+    :finding => admin.post_call(Server.findings.save(seen, 2026, finding))
+    :new_finding => admin.post_call(Server.findings.save(seen, 2021, finding))
+    :finding_withdrawn => admin.post_call(Server.findings.withdraw(seen, 2021, "Wrong meter"))
     :request => ann.post_call(Server.requests.ask(id, 2026, excuse))
     :withdrawal => ann.post_call(Server.requests.withdraw(seen, 2023))
     :refusal => admin.post_call(Server.excuses.decline(seen, 2023, "Not dry"))
@@ -95,6 +103,7 @@ test "a holder can't tell what has been asked or decided about another's permit"
   two_worlds.run(play, worlds => {
     ((ann, id), (bo, bo_id), (_, cy_id)) = (anns_permit(2020, [500]), invited("bo"), invited("cy"))
     (admin, bos) = (signed_in("admin"), add_permit(bo_id, number: "B-1"))
+    find_use(admin, id, 2021, 300)
     excuse_year(admin, id, 2022)
     ask_for(ann, id, 2023)
     _ = worlds.secretly(
@@ -102,7 +111,7 @@ test "a holder can't tell what has been asked or decided about another's permit"
       outsiders: [bo, anonymous()],
       () => make_secret(secret, ann, admin, id, cy_id),
     )
-    pry([bo, anonymous()], id, bo_id, events: 4)
+    pry([bo, anonymous()], id, bo_id, events: 5)
 
     // Nor does it show in what he does with his own.
     report_years(bo, bos, 2026, [5])
@@ -149,6 +158,8 @@ fn pry(outsiders: [TestClient], id: Str, holder_id: Str, events: Int) {
         Server.excuses.grant(seen, 2023, excuse),
         Server.excuses.decline(seen, 2023, "No"),
         Server.excuses.revoke(seen, 2022, "No"),
+        Server.findings.save(seen, 2026, Finding { used: 5, note: "No" }),
+        Server.findings.withdraw(seen, 2021, "No"),
         Server.drought.declare(Seen.of([seen.value]), 2026, "Dry"),
         Server.closing.close(seen, "No"),
         Server.closing.reopen(seen),
@@ -192,7 +203,7 @@ fn set_up_users(name: Str) -> Customer {
     staff: [copy admin, copy clerk],  // They may see every user's data.
     staff_only: [
       "/_calls/people/*", "/_calls/register/*", "/_calls/excuses/*", "/_calls/closing/*",
-      "/_calls/drought/*", "/_calls/inbox/list",
+      "/_calls/drought/*", "/_calls/findings/*", "/_calls/inbox/list",
     ],
     refused: [(signed_out, "/_calls/account/my_name"), (clerk, only_for_admins)],
     leavers: [(leaver, admin.new_call(Server.people.set_disabled(leaver_id, true)))],
@@ -202,7 +213,7 @@ fn set_up_users(name: Str) -> Customer {
 // The test can't make up the version that a decision needs, so this sends one of each.
 fn use_each_route(name: Str, holder: TestClient, admin: TestClient) {
   holder_id = id_of(admin, name)
-  ids = List.filled_by(5, i => {
+  ids = List.filled_by(7, i => {
     terms = register.Terms { ..terms_for(holder_id, number: "{name} {i}"), place: "{name} farm" }
     admin.send(Server.register.add(terms))
   })
@@ -211,6 +222,7 @@ fn use_each_route(name: Str, holder: TestClient, admin: TestClient) {
   for year in [2020, 2021, 2025] { ask_for(holder, ids[0], year, note: "{name} fallowed") }
   holder.send(Server.requests.withdraw(seen_by(holder, ids[0]), 2020))
   excuse_year(admin, ids[1], 2022)
+  find_use(admin, ids[5], 2022, 300, note: "{name}'s meter")
   admin.send(Server.closing.close(seen_by(admin, ids[2]), "Closed for {name}"))
 
   // Others only get to try these if nothing comes after them, not even a read for the next one.
@@ -220,6 +232,11 @@ fn use_each_route(name: Str, holder: TestClient, admin: TestClient) {
     Server.excuses.decline(seen_by(admin, ids[0]), 2021, "Not for {name}"),
     Server.excuses.revoke(seen_by(admin, ids[1]), 2022, "Not for {name}"),
     Server.closing.reopen(seen_by(admin, ids[2])),
+    Server.findings.withdraw(seen_by(admin, ids[5]), 2022, "Not {name}'s meter"),
+    Server.findings.save(seen_by(admin, ids[6]), 2022, Finding {
+      used: 300,
+      note: "{name}'s meter",
+    }),
   ]
 
   _ = admin.send(amending)

@@ -100,6 +100,7 @@ export mutation declare(
   }
 
   claim identical(db.permits, (old db).permits) and identical(db.reports, (old db).reports)
+  claim identical(db.findings, (old db).findings)
 
   user = User.of_staff(staff)
   latest = seen.value.map(it => history.version_of(db, access.open(db, user, it.permit_id), tx.now))

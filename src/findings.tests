@@ -1,12 +1,32 @@
+import tasks
 import test_tabs { css }
-import server/scenarios { wait }
+import server/scenarios { TestClient, wait }
+import ../share/units { Volume }
+import ./account { signed_in }
+import ./closing
+import ./excuses { seen_by }
 import ./history
 import ./main { play }
 import ./people { invited }
 import ./permits { figures_in }
-import ./reports { small_permit }
+import ./register { add_permit }
+import ./reports { report_years, small_permit }
 
 with scenarios
+
+pub fn find_use(
+  officer: TestClient,
+  permit_id: Str,
+  year: Year,
+  used: Volume,
+  note: Str = "Meter",
+) {
+  officer.send(Server.findings.save(seen_by(officer, permit_id), year, Finding { used, note }))
+}
+
+fn withdraw_finding(officer: TestClient, permit_id: Str, year: Year, note: Str = "Wrong meter") {
+  officer.send(Server.findings.withdraw(seen_by(officer, permit_id), year, note))
+}
 
 test "an officer puts right a report that erased a lapse, and the holder can't undo that"
     with test_tabs {
@@ -60,5 +80,89 @@ test "an officer puts right a report that erased a lapse, and the holder can't u
     office.click("Withdraw the finding")
     expect figures_in(office, ".verdict") == ["90", "10", "100", "0"]
     expect office.texts(css(".years td:nth-child(2)"))[3] == "90"
+  })
+}
+
+test "a finding is refused as any decision is, or for a year that hasn't ended" {
+  play(() => {
+    ((ann, id), (olga, olga_id), admin) =
+      (small_permit([60]), invited("olga", :officer), signed_in("admin"))
+    (olgas, closed) =
+      (add_permit(olga_id, number: "O-1"), add_permit(invited("bo").1, number: "B-1"))
+    for permit_id in [id, olgas, closed] { find_use(admin, permit_id, 2022, 80) }
+    admin.send(Server.closing.close(seen_by(admin, closed), "Surrendered"))
+    stale = seen_by(olga, id)
+    report_years(ann, id, 2024, [100])
+    before = [id, olgas, closed].map(it => admin.send(Server.permits.one(it)))
+
+    expect find_use(olga, id, 2027, 5) fails e and e.message == "2027 hasn't ended yet."
+    expect find_use(olga, id, 2028, 5) fails e and e.message == "2028 hasn't begun yet."
+    expect find_use(olga, id, 2018, 5) fails e
+      and e.message == "This permit's record begins in 2019."
+    expect withdraw_finding(olga, id, 2024) fails e and e.message == "2024 has no finding."
+
+    refusals: [(TestClient, Text, Text, Text)] = [
+      (olga, id, "", "Tell the holder why."),
+      (olga, id, "  ", "Tell the holder why."),
+      (olga, closed, "Meter", "This permit has been closed."),
+      (olga, olgas, "Meter", "Another officer has to do that, since the permit is your own."),
+    ]
+
+    for (officer, permit_id, note, message) in refusals {
+      for year in [2022, 2024] {
+        expect find_use(officer, permit_id, year, 5, note: note) fails e and e.message == message
+      }
+
+      expect withdraw_finding(officer, permit_id, 2022, note: note) fails e and e.message == message
+    }
+
+    expect find_use(ann, id, 2024, 5) fails e and e.kind is :forbidden
+    expect withdraw_finding(ann, id, 2022) fails e and e.kind is :forbidden
+    for call in [
+      Server.findings.save(stale, 2024, Finding { used: 5, note: "Meter" }),
+      Server.findings.withdraw(stale, 2022, "Wrong meter"),
+    ] {
+      expect olga.send(call) fails e and e.code == "changed_elsewhere"
+    }
+
+    expect [id, olgas, closed].map(it => admin.send(Server.permits.one(it))) == before
+  })
+}
+
+test "the history says what was done to a finding and why, unless nothing changed" {
+  play(() => {
+    ((ann, id), admin) = (small_permit([]), signed_in("admin"))
+    find_use(admin, id, 2024, 60)
+    find_use(admin, id, 2024, 60)
+    find_use(admin, id, 2024, 60, note: "Meter 7")
+    find_use(admin, id, 2024, 70.5, note: "Read low")
+    withdraw_finding(admin, id, 2024)
+    events = ann.send(Server.history.of_permit(id, none)).events.reversed()
+    expect events[1..].map(it => "{it.what}: {it.note}") == [
+      "Entered a finding of 60 acre-feet for 2024: Meter",
+      "Changed the reason for the finding for 2024: Meter 7",
+      "Changed the finding for 2024 from 60 to 70.5 acre-feet: Read low",
+      "Withdrew the finding for 2024: Wrong meter",
+    ]
+  })
+}
+
+test "of several findings that are sent at once from the same version, just one is saved" {
+  play(() => {
+    simulate(only: [], () => {
+      ((ann, id), admin) = (small_permit([]), signed_in("admin"))
+      (seen, amounts) =
+        (seen_by(admin, id), [Volume.units(100), Volume.units(200), Volume.units(300)])
+      replies = tasks.map_index(3, i => {
+        admin.post_call(Server.findings.save(seen, 2024, Finding {
+          used: amounts[i],
+          note: "Meter",
+        }))
+      })
+
+      expect replies.count(reply => reply.status() == 200) == 1
+      expect ann.send(Server.permits.one(id)).years.find(2024)?.finding?.used
+        == amounts[replies.find_where(it => it.status() == 200) else 0]
+    })
   })
 }

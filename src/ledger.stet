@@ -2,7 +2,7 @@
 import calls
 import time
 import ../share/units { Year }
-import ../share/years { Excuse, Report, Request, YearRecord, Years }
+import ../share/years { Excuse, Finding, Report, Request, YearRecord, Years }
 import ./access { OpenPermit }
 import ./on_record
 import ./state { State }
@@ -25,11 +25,13 @@ pub fn record_of(db: State, opened: OpenPermit, year: Year) -> YearRecord {
   claim result == on_record.record(db, opened.id, year)
 
   report = db.reports.get((opened.id, year)).map(row => opened.read(row))
+  finding = db.findings.get((opened.id, year)).map(row => opened.read(row))
   excuse = db.excuses.get((opened.id, year)).map(row => opened.read(row))
   request = db.requests.get((opened.id, year)).map(row => opened.read(row))
   YearRecord {
     year,
     report: report.map(saved => Report { used: saved.used, note: saved.note }),
+    finding: finding.map(saved => Finding { used: saved.used, note: saved.note }),
     excuse: excuse.map(saved => Excuse { reason: saved.reason, note: saved.note }),
     request: request.map(saved => Request {
       reason: saved.reason,

@@ -6,7 +6,7 @@ import server/private_rows { Private }
 import ../share/lapse
 import ../share/lapse { Setback, Standing, YearOfUse }
 import ../share/units { Volume, Year }
-import ../share/years { Excuse, Report, Request, YearRecord, Years }
+import ../share/years { Excuse, Finding, Report, Request, YearRecord, Years }
 import ./records { Permit }
 import ./state { State }
 
@@ -20,6 +20,11 @@ pub spec fn record(db: State, id: Str, year: Year) -> YearRecord {
     year,
     report: if inside(db.reports.row((id, year))) is some(saved) {
       Report { used: saved.used, note: saved.note }
+    } else {
+      none
+    },
+    finding: if inside(db.findings.row((id, year))) is some(saved) {
+      Finding { used: saved.used, note: saved.note }
     } else {
       none
     },

@@ -27,6 +27,7 @@ spec fn agree_on(db: State, other: State, id: Str) -> Bool {
   identical(db.permits.row(id), other.permits.row(id))
     and every year: Int {
       identical(db.reports.row((id, year)), other.reports.row((id, year)))
+        and identical(db.findings.row((id, year)), other.findings.row((id, year)))
         and identical(db.excuses.row((id, year)), other.excuses.row((id, year)))
         and identical(db.requests.row((id, year)), other.requests.row((id, year)))
     }

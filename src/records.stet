@@ -21,6 +21,7 @@ pub data Permit {
 }
 
 pub data SavedReport { used: Volume, note: Note = "" }
+pub data SavedFinding { used: Volume, note: Note }
 pub data SavedExcuse { reason: Reason, note: Note = "" }
 
 // A request to excuse a year. It's waiting until it has a `refusal`, and goes if it's approved.

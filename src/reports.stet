@@ -40,6 +40,7 @@ export mutation save(
   }
 
   claim identical(db.permits, (old db).permits) and identical(db.excuses, (old db).excuses)
+  claim identical(db.findings, (old db).findings)
 
   opened = access.open_to(:report, db, user, tx, permit_id)
   ledger.check_year(opened, year, tx.now)

@@ -23,6 +23,7 @@ export mutation ask(
 ) {
   // Asking moves no figure.
   claim identical(db.reports, (old db).reports)
+    and identical(db.findings, (old db).findings)
     and identical(db.excuses, (old db).excuses)
     and identical(db.permits, (old db).permits)
 

@@ -6,6 +6,7 @@ import ./account_mail
 import ./closing
 import ./drought
 import ./excuses
+import ./findings
 import ./history
 import ./inbox
 import ./people
@@ -29,6 +30,7 @@ pub fn add(edit router: backend.Router) {
   closing.add_routes(edit router)
   drought.add_routes(edit router)
   excuses.add_routes(edit router)
+  findings.add_routes(edit router)
   history.add_routes(edit router)
   inbox.add_routes(edit router)
   people.add_routes(edit router)

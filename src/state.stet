@@ -8,7 +8,7 @@ import server/saved_state
 import server/store
 import ./access
 import ./numbers
-import ./records { Name, Permit, SavedEvent, SavedExcuse, SavedReport, SavedRequest }
+import ./records { Name, Permit, SavedEvent, SavedExcuse, SavedFinding, SavedReport, SavedRequest }
 import ./roles { Role }
 
 pub type State {
@@ -18,6 +18,7 @@ pub type State {
   // These are keyed by a permit's id and a year. Each row's owner is that permit and not its
   // holder, so the rows go with a permit that changes hands.
   pub reports: store.Table<(Text, Int), Private<SavedReport>> = store.Table(),
+  pub findings: store.Table<(Text, Int), Private<SavedFinding>> = store.Table(),
   pub excuses: store.Table<(Text, Int), Private<SavedExcuse>> = store.Table(),
   pub requests: store.Table<(Text, Int), Private<SavedRequest>> = store.Table(),
 
@@ -66,7 +67,7 @@ pub State is saved_state.Stored {
   // This runs after every change, whichever mutation, job or sign-up made it. If a rule is broken,
   // nothing is saved. Each `proved require` shows that no mutation can break its rule.
   fn rules(before: State, after: State, edit tx: saved_state.Tx) {
-    State { names, permits, reports, excuses, requests, history, daily_changes } = after
+    State { names, permits, reports, findings, excuses, requests, history, daily_changes } = after
     is_officer = tx.role >= Role.officer.rank()
 
     guard_names(before.names, names, edit tx)
@@ -107,6 +108,14 @@ pub State is saved_state.Stored {
     kept_reports = tx.keeps_rule("only its holder reports on a permit", by_holder)
     proved require kept_reports
 
+    found_by_officer = findings.all_changes(before.findings, ((id, _), _, _) => {
+      is_officer and before.permits.get(id)?.holder_id != tx.user_id
+    })
+
+    kept_findings =
+      tx.keeps_rule("only an officer changes a finding, and never their own", found_by_officer)
+    proved require kept_findings
+
     excused_by_officer = excuses.all_changes(before.excuses, ((id, _), _, _) => {
       is_officer and before.permits.get(id)?.holder_id != tx.user_id
     })
@@ -143,6 +152,7 @@ pub State is saved_state.Stored {
     proved require kept_is_answered
 
     is_open = reports.all_changes(before.reports, ((id, _), _, _) => before.is_open(id))
+      and findings.all_changes(before.findings, ((id, _), _, _) => before.is_open(id))
       and excuses.all_changes(before.excuses, ((id, _), _, _) => before.is_open(id))
       and requests.all_changes(before.requests, ((id, _), _, _) => before.is_open(id))
     kept_is_open = tx.keeps_rule("a closed permit's years don't change", is_open)
@@ -158,8 +168,14 @@ pub State is saved_state.Stored {
     kept_has_begun = tx.keeps_rule("nothing is saved for a year that hasn't begun", has_begun)
     proved require kept_has_begun
 
+    has_ended =
+      findings.all_changes(before.findings, ((_, year), _, row) => row is none or year < this_year)
+    kept_has_ended = tx.keeps_rule("a finding is for a year that has ended", has_ended)
+    proved require kept_has_ended
+
     is_recorded = permits.all_changes(before.permits, (id, _, _) => after.has_new_event(before, id))
       and reports.all_changes(before.reports, ((id, _), _, _) => after.has_new_event(before, id))
+      and findings.all_changes(before.findings, ((id, _), _, _) => after.has_new_event(before, id))
       and excuses.all_changes(before.excuses, ((id, _), _, _) => after.has_new_event(before, id))
       and requests.all_changes(before.requests, ((id, _), _, _) => after.has_new_event(before, id))
     kept_is_recorded = tx.keeps_rule("every change to a permit is in its history", is_recorded)
@@ -173,6 +189,7 @@ pub State is saved_state.Stored {
       permits.get(id) != before.permits.get(id)
         or has_changed_under(id, excuses, before.excuses)
         or has_changed_under(id, reports, before.reports)
+        or has_changed_under(id, findings, before.findings)
         or has_changed_under(id, requests, before.requests)
     })
 
@@ -210,7 +227,8 @@ pub State is saved_state.Stored {
 
   // These run after every change too, and a new release tests them on the rows that it starts with.
   fn invariants(before: State, after: State, edit checks: saved_state.Checks) {
-    State { names, permits, reports, excuses, requests, history, daily_changes: _ } = after
+    State { names, permits, reports, findings, excuses, requests, history, daily_changes: _ } =
+      after
 
     holders_exist = permits.all_new_values(
       before.permits,
@@ -228,6 +246,7 @@ pub State is saved_state.Stored {
       before.reports,
       (key, _, row) => after.has_year(key, row),
     )
+      and findings.all_changes(before.findings, (key, _, row) => after.has_year(key, row))
       and excuses.all_changes(before.excuses, (key, _, row) => after.has_year(key, row))
       and requests.all_changes(before.requests, (key, _, row) => after.has_year(key, row))
       and permits.all_changes(before.permits, (id, old_permit, new_permit) => {
@@ -306,6 +325,7 @@ pub fn State.has_rows_before(self, permit_id: Str, year: Int) -> Bool {
   claim result == any key: (Text, Int) { key.0 == permit_id and key.1 < year and @has_row(key) }
 
   keys = @reports.all().under(permit_id).keys()
+    + @findings.all().under(permit_id).keys()
     + @excuses.all().under(permit_id).keys()
     + @requests.all().under(permit_id).keys()
   prove every key in keys { key.0 == permit_id and @has_row(key) }
@@ -313,5 +333,8 @@ pub fn State.has_rows_before(self, permit_id: Str, year: Int) -> Bool {
 }
 
 pub spec fn State.has_row(self, key: (Text, Int)) -> Bool {
-  @reports.row(key) is not none or @excuses.row(key) is not none or @requests.row(key) is not none
+  @reports.row(key) is not none
+    or @findings.row(key) is not none
+    or @excuses.row(key) is not none
+    or @requests.row(key) is not none
 }

@@ -1,6 +1,7 @@
 // These tests break each rule on purpose. The mutations never do, so nothing else would notice if
 // one were weakened.
 import time
+import ../share/units { Volume }
 
 fn permit_of(holder_id: Str, number: Str = "A-1") -> Permit {
   Permit { number, holder_id, place: "Farm", source: "Elk Creek", volume: 100, first_year: 2020 }
@@ -18,6 +19,7 @@ fn sample_state() -> State {
   request(edit sample, "anns", 2025)
   request(edit sample, "ottos", 2023)
   excuse(edit sample, "anns", 2024)
+  find(edit sample, "ottos", 2021)
   record(edit sample, "anns")
   sample.daily_changes.put(("anns", "ann", time.date(now())), 299)
   sample
@@ -41,6 +43,7 @@ fn is_as_in_sample(db: State, id: Str) -> Bool {
   sample = sample_state()
   db.permits.get(id) == sample.permits.get(id)
     and db.reports.all().under(id).to_list() == sample.reports.all().under(id).to_list()
+    and db.findings.all().under(id).to_list() == sample.findings.all().under(id).to_list()
     and db.excuses.all().under(id).to_list() == sample.excuses.all().under(id).to_list()
     and db.requests.all().under(id).to_list() == sample.requests.all().under(id).to_list()
 }
@@ -119,6 +122,46 @@ test "only an officer excuses a year, and never their own" {
   expect broken_rule("otto", db => excuse(edit db, "anns", 2026)) is none
   expect broken_rule(each("ann", "bo"), db => excuse(edit db, "anns", 2026)) == rule
   expect broken_rule("otto", db => excuse(edit db, "ottos", 2026)) == rule
+}
+
+fn find(edit db: State, id: Str, year: Int, used: Volume = 5) {
+  db.findings.put((id, year), Private(id, SavedFinding { used, note: "Meter" }))
+}
+
+test "only an officer makes, changes or withdraws a finding, and never their own" {
+  user_id = each("olga", "otto", "ann")
+  rule: Text? = if user_id == "olga" {
+    none
+  } else {
+    "only an officer changes a finding, and never their own"
+  }
+
+  expect broken_rule(user_id, db => find(edit db, "ottos", each(2021, 2022), used: 6)) == rule
+  expect broken_rule(user_id, db => db.findings.remove(("ottos", 2021))) == rule
+}
+
+test "a finding never alters a report" {
+  expect broken_rule("olga", db => {
+    find(edit db, "anns", 2022)
+    db.reports.remove(("anns", 2022))
+  }) == "only its holder reports on a permit"
+}
+
+test "a finding is for a year that has ended, on an open permit, and is in its history" {
+  expect broken_rule("olga", db => find(edit db, "anns", each(2020, 2026))) is none
+  expect broken_rule("olga", db => find(edit db, "anns", each(2027, 2028)))
+    == "a finding is for a year that has ended"
+  expect broken_rule("olga", db => find(edit db, "closed", 2026))
+    == "a closed permit's years don't change"
+  expect broken_unrecorded("olga", db => find(edit db, "anns", 2026))
+    == "every change to a permit is in its history"
+}
+
+test "a finding isn't before its permit's first year" {
+  rule = "a row belongs to one of its permit's years"
+  later = Permit { ..permit_of("otto", number: "A-2"), first_year: 2022 }
+  expect broken_rule("olga", db => find(edit db, "anns", 2019)) == rule
+  expect broken_rule("olga", db => db.permits.put("ottos", later)) == rule
 }
 
 test "an excuse is for one of the permit's years so far" {
