@@ -35,7 +35,7 @@ pub spec fn is_true_to_record(db: State, now: Moment, year: Year, row: Candidate
   id = row.version.permit_id
   permit = db.permits.row(id) else return false
   row.number == permit.number
-    and row.used == on_record.record(db, id, year).report?.used
+    and row.used == on_record.total_in(db, id, year)
     and row.preview.before == on_record.standing(db, id, permit, now)
     and row.preview.after == on_record.standing_if_excused(db, id, permit, now, year)
     and row.preview.setback == on_record.setback_if_excused(db, id, permit, now, year)

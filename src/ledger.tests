@@ -8,6 +8,7 @@ import ./account { signed_in }
 import ./closing
 import ./drought
 import ./excuses
+import ./findings
 import ./history
 import ./main { play }
 import ./people { invited }
@@ -27,6 +28,8 @@ type Deed =
   | drought
   | take_back
   | decline
+  | find
+  | withdraw_finding
   | close
   | reopen
   | set_volume
@@ -43,6 +46,7 @@ data Model {
   this_year: Year = 2027,
   is_closed: Bool = false,
   reports: Map<Int, Report> = Map(),
+  findings: Map<Int, Finding> = Map(),
   excused: Set<Int> = Set(),
   waiting: Set<Int> = Set(),
   declined: Set<Int> = Set(),
@@ -67,12 +71,14 @@ fn Model.accepts(self, step: Step) -> Bool {
     :excuse | :drought => has_year and not @excused.has(year)
     :take_back => @excused.has(year) and note != ""
     :decline => @waiting.has(year) and note != ""
+    :find => @first_year <= year < @this_year and note != ""
+    :withdraw_finding => @findings.has(year) and note != ""
     :close => note != ""
     :reopen | :set_volume => true
     :set_first_year => year <= @this_year
-      and (@reports.keys() + @excused.keys() + @waiting.keys() + @declined.keys()).all(
-        it => it >= year
-      )
+      and (
+        @reports.keys() + @findings.keys() + @excused.keys() + @waiting.keys() + @declined.keys()
+      ).all(it => it >= year)
     :transfer => buyer != by
   }
 }
@@ -91,6 +97,8 @@ fn Model.apply(edit self, step: Step) {
     :excuse | :drought => _ = @excused.add(year)
     :take_back => _ = @excused.swap_remove(year)
     :decline => _ = @declined.add(year)
+    :find => @findings[year] = Finding { used: amount, note }
+    :withdraw_finding => _ = @findings.swap_remove(year)
     :close | :reopen => @is_closed = deed is :close
     :set_volume => @volume = amount
     :set_first_year => @first_year = year
@@ -100,19 +108,23 @@ fn Model.apply(edit self, step: Step) {
   if self != before { @authors.push(by) }
 }
 
+fn Model.used(self, year: Int) -> Volume {
+  @findings.get(year)?.used else @reports.get(year)?.used else 0
+}
+
 fn Model.safe(self) -> Volume {
   var counted = List<Volume>()
   for year in reverse @first_year..@this_year {
-    if counted.size < 5 and not @excused.has(year) { counted.push(@reports.get(year)?.used else 0) }
+    if counted.size < 5 and not @excused.has(year) { counted.push(@used(year)) }
   }
 
   if counted.size < 5 { return @volume }
-  if not @excused.has(@this_year) { counted.push(@reports.get(@this_year)?.used else 0) }
+  if not @excused.has(@this_year) { counted.push(@used(@this_year)) }
   min(@volume, counted.max() else 0)
 }
 
-// Most steps are by someone who may take them, and follow up a request or an excuse if there is
-// one.
+// Most steps are by someone who may take them, and follow up a request, an excuse or a finding
+// if there is one.
 fn Model.draw(self, edit dice: random.Rng) -> Step {
   deed = if @is_closed and dice.below(2) == 0 {
     Deed.reopen
@@ -125,6 +137,10 @@ fn Model.draw(self, edit dice: random.Rng) -> Step {
     @excused.keys()
   } else if deed is :withdraw | :decline | :excuse {
     @waiting.keys()
+  } else if deed is :withdraw_finding or (deed is :report and dice.below(2) == 0) {
+    @findings.keys()
+  } else if deed is :find {
+    @reports.keys()
   } else {
     []
   }
@@ -159,6 +175,8 @@ fn send(client: TestClient, step: Step, permit: Details, buyer_id: Str) -> Reply
     :drought => client.post_call(Server.drought.declare(Seen.of([permit.version]), year, note))
     :take_back => client.post_call(Server.excuses.revoke(seen, year, note))
     :decline => client.post_call(Server.excuses.decline(seen, year, note))
+    :find => client.post_call(Server.findings.save(seen, year, Finding { used: amount, note }))
+    :withdraw_finding => client.post_call(Server.findings.withdraw(seen, year, note))
     :close => client.post_call(Server.closing.close(seen, note))
     :reopen => client.post_call(Server.closing.reopen(seen))
     :set_volume => client.post_call(amendment(permit, terms => { terms.volume = amount }))
@@ -177,6 +195,7 @@ fn expect_to_match(model: Model, holder: TestClient, id: Str) {
   for i, record in records {
     year = model.first_year + i
     expect record.year == year and record.report == model.reports.get(year)
+    expect record.finding == model.findings.get(year) and record.used() == model.used(year)
     expect (record.excuse is not none) == model.excused.has(year)
     expect record.is_waiting() == model.waiting.has(year)
     expect (record.request?.refusal is not none) == model.declined.has(year)

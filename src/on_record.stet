@@ -56,17 +56,23 @@ pub spec fn records_before(db: State, id: Str, permit: Permit, year: Year) -> [Y
   range_list(permit.first_year, year).map(earlier => record(db, id, earlier))
 }
 
-// Those of the last five counted years that have no report.
+// Those of the last five counted years that have neither a report nor a finding.
 pub spec fn unreported(past: [YearRecord]) -> [Year] {
   counted = past.filter(it => it.excuse is none)
-  counted[max(0, counted.size - 5)..].filter(it => it.report is none).map(it => it.year)
+  counted[max(0, counted.size - 5)..].filter(it => it.report is none and it.finding is none).map(it => it.year)
 }
 
-// A year with no report counts as no use, and a request makes no difference.
+// A finding counts in place of the report.
+pub spec fn total_in(db: State, id: Str, year: Year) -> Volume? {
+  if inside(db.findings.row((id, year))) is some(finding) { return finding.used }
+  inside(db.reports.row((id, year)))?.used
+}
+
+// A year with no total counts as no use, and a request makes no difference.
 pub spec fn use_in(db: State, id: Str, year: Year) -> YearOfUse {
   YearOfUse {
     year,
-    used: inside(db.reports.row((id, year)))?.used else 0,
+    used: total_in(db, id, year) else 0,
     is_excused: db.excuses.row((id, year)) is not none,
   }
 }

@@ -39,6 +39,28 @@ pub fn planner_comes_true(
   permits.one(user, db, next_year, id).summary.standing.lapsing == planned
 }
 
+// While a year has a finding, no report for it moves a figure, whoever looks and whenever. The uses
+// are all that the planner, the deadline and the previews go by.
+pub fn report_moves_nothing_under_finding(
+  user: User,
+  viewer: User,
+  edit db: State,
+  edit tx: Tx,
+  id: Text,
+  year: Year,
+  change: Edit<Report?>,
+  then: Now,
+) -> Bool {
+  require db.findings.has((id, year))
+  claim if succeeds { result }
+
+  before = permits.one(viewer, db, then, id)
+  _ = reports.save(user, edit db, edit tx, id, year, change)
+  after = permits.one(viewer, db, then, id)
+  after.summary == before.summary
+    and after.years.all().map(it => it.of_use()) == before.years.all().map(it => it.of_use())
+}
+
 // The holder who asks for an excuse is shown the same preview as the officer who grants it.
 pub fn preview_of_excuse_comes_true(
   viewer: User,
