@@ -34,7 +34,13 @@ pub data YearRecord {
 // `past` has every year from the permit's first to the last that has ended, oldest first.
 pub data Years { past: List<YearRecord>, current: YearRecord }
 
-pub fn YearRecord.used(self) -> Volume { @report?.used else 0 }
+// The use that counts, if any is on record. Every figure has to come from this, and not from
+// `report`.
+pub fn YearRecord.total(self) -> Volume? {
+  if @finding is some(finding) { finding.used } else { @report?.used }
+}
+
+pub fn YearRecord.used(self) -> Volume { @total() else 0 }
 
 pub fn YearRecord.is_waiting(self) -> Bool { @request is some(request) and request.refusal is none }
 
@@ -106,7 +112,7 @@ pub fn Years.role_of(self, record: YearRecord) -> YearRole {
 
 // The years whose missing report may be making the permit look less used than it is.
 pub fn Years.unreported(self) -> List<Year> {
-  @last_counted().filter(it => it.report is none).map(it => it.year)
+  @last_counted().filter(it => it.total() is none).map(it => it.year)
 }
 
 // For a permit that's all safe, the last year in which full use would keep it so.

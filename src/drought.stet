@@ -72,7 +72,7 @@ fn candidate(db: State, opened: OpenPermit, year: Year, now: Moment) -> Candidat
     place: permit.place,
     holder: account.name_of(db, permit.holder_id),
     source: permit.source,
-    used: record.report?.used,
+    used: record.total(),
     preview: years.preview(permit.volume, year, is_excused: true),
   }
 }

@@ -9,6 +9,7 @@ import ./access { OpenPermit }
 import ./history
 import ./history { Version }
 import ./ledger
+import ./on_record
 import ./records { SavedExcuse, SavedRequest }
 import ./state { State }
 
@@ -87,6 +88,15 @@ export mutation decline(
   note: Note,
 ) {
   claim if succeeds { history.is_latest(old db, tx.now, seen.value) }
+
+  // The request that was waiting is kept as it was worded, with the reason.
+  spec key = (seen.value.permit_id, year)
+  claim if succeeds {
+    on_record.inside((old db).requests.row(key)) is some(asked)
+      and asked.refusal is none
+      and on_record.inside(db.requests.row(key)) == SavedRequest { ..asked, refusal: note }
+      and not note.is_blank()
+  }
 
   opened = access.open_to(:decide, db, User.of_staff(staff), tx, seen.value.permit_id)
   seen.check_unchanged(history.version_of(db, opened, tx.now))

@@ -9,8 +9,9 @@ import ./history
 import ./main { play }
 import ./people { invited }
 import ./permits { figures_in }
-import ./register { add_permit }
+import ./register { add_permit, amend_permit }
 import ./reports { report_years, small_permit }
+import ./requests { ask_for }
 
 with scenarios
 
@@ -164,5 +165,55 @@ test "of several findings that are sent at once from the same version, just one 
       expect ann.send(Server.permits.one(id)).years.find(2024)?.finding?.used
         == amounts[replies.find_where(it => it.status() == 200) else 0]
     })
+  })
+}
+
+test "a year needs no report to have a finding, and is still skipped if it's excused"
+    with test_tabs {
+  play(() => {
+    ((ann, id), admin) = (small_permit([]), signed_in("admin"))
+    expect ann.send(Server.permits.one(id)).summary.standing.lapsing == 100
+    find_use(admin, id, 2022, 80)
+    tab = admin.open_tab("/permits/{id}")
+    expect figures_in(tab, ".verdict") == ["80", "80", "20", "100", "0"]
+    expect tab.has_text(css(".verdict .alert"), "no report for 2023, 2024, 2025, or 2026.")
+    expect tab.texts(css(".years td:nth-child(2)"))[5] == "Finding 80"
+    expect tab.name_of(css(".chart li:nth-child(4)"))
+      == "2022: 80 acre-feet, by an officer's finding"
+    expect amend_permit(admin, id, terms => { terms.first_year = 2023 }) fails e
+      and e.message == "A year before that already has something on record."
+
+    tab.click("Excuse 2022")
+    expect tab.texts(css(".effect dd")) == ["20 → 100", "80 → 0"]
+    expect tab.is_visible("This leaves the holder worse off.")
+    tab.click("Excuse the year")
+    expect figures_in(tab, ".verdict") == ["0", "100", "100", "0"]
+  })
+}
+
+test "every screen shows a year's finding in place of its report" with test_tabs {
+  play(() => {
+    ((ann, id), admin) = (small_permit([10, 10, 10, 10, 10, 10, 10, 150]), signed_in("admin"))
+    find_use(admin, id, 2026, 60)
+    find_use(admin, id, 2019, 120)
+    ask_for(ann, id, 2026)
+    expect figures_in(ann.open_tab("/"), ".permit-card") == ["60", "40"]
+
+    tab = admin.open_tab("/")
+    expect figures_in(tab, ".totals") == ["100", "60", "0", "40"]
+    tab.visit("/requests")
+    expect tab.is_visible("They used 60 of their 100 acre-feet that year.")
+    expect tab.texts(css(".effect dd")) == ["40 → 90", "0 → 0"]
+    tab.visit("/drought?year=2026")
+    expect tab.texts(css(".candidates td"))[4..] == ["60", "40 → 90", "0", "Worse off"]
+
+    tab.visit("/permits/{id}")
+    expect figures_in(tab, ".planner") == ["60", "40"]
+    expect (tab.attribute(css(".chart li:nth-child(8) .bar"), "style") else "").contains(
+      "height: 50%"
+    )
+    cells = tab.texts(css(".years td:nth-child(2)"))
+    expect cells[1] == "Finding 60 Reported 150"
+    expect cells[8] == "Above today's volume Finding 120 Reported 10"
   })
 }

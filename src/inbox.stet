@@ -57,7 +57,7 @@ fn waiting_on(db: State, opened: OpenPermit, now: Moment) -> List<Waiting> {
     volume: permit.volume,
     year: record.year,
     request: record.request else panic("a year that's waiting has a request"),
-    used: record.report?.used,
+    used: record.total(),
     preview: years.preview(permit.volume, record.year, is_excused: true),
   })
 }

@@ -59,7 +59,9 @@ pub spec fn records_before(db: State, id: Str, permit: Permit, year: Year) -> [Y
 // Those of the last five counted years that have neither a report nor a finding.
 pub spec fn unreported(past: [YearRecord]) -> [Year] {
   counted = past.filter(it => it.excuse is none)
-  counted[max(0, counted.size - 5)..].filter(it => it.report is none and it.finding is none).map(it => it.year)
+  counted[max(0, counted.size - 5)..]
+    .filter(it => it.report is none and it.finding is none)
+    .map(it => it.year)
 }
 
 // A finding counts in place of the report.

@@ -6,7 +6,7 @@ import server/backend { Now, Staff, Tx, User }
 import ../share/lapse
 import ../share/lapse { YearOfUse }
 import ../share/units { Volume, Year }
-import ../share/years { Excuse, Note, Report, Years }
+import ../share/years { Excuse, Note, Report, YearRecord, Years }
 import ./drought
 import ./excuses
 import ./history { Version }
@@ -29,6 +29,10 @@ pub fn planner_comes_true(
 ) -> Bool {
   require ledger.year_at(next_year) == ledger.year_at(tx.now) + 1
   require not db.reports.has((id, ledger.year_at(next_year)))
+
+  // `State.rules` keeps a year from having a finding until it has ended.
+  require not db.findings.has((id, ledger.year_at(tx.now)))
+    and not db.findings.has((id, ledger.year_at(next_year)))
   claim if succeeds { result }
 
   shown = permits.one(user, db, tx.now, id)
@@ -57,6 +61,7 @@ pub fn report_moves_nothing_under_finding(
   before = permits.one(viewer, db, then, id)
   _ = reports.save(user, edit db, edit tx, id, year, change)
   after = permits.one(viewer, db, then, id)
+  proof same_uses_same_figures(old db, db, id, before.years, after.years, then)
   after.summary == before.summary
     and after.years.all().map(it => it.of_use()) == before.years.all().map(it => it.of_use())
 }
@@ -152,6 +157,69 @@ pub fn preview_of_new_terms_comes_true(
 }
 
 // ## Lemmas
+
+proof fn same_uses_same_figures(
+  before: State,
+  after: State,
+  id: Str,
+  was: Years,
+  is_now: Years,
+  now: Moment,
+) {
+  require before.permits.row(id) is not none
+
+  spec permit = before.permits.row(id) else never
+  spec this_year = was.current.year
+
+  require on_record.has_years(before, id, permit, now, was)
+    and on_record.has_years(after, id, permit, now, is_now)
+  require every year: Year {
+    on_record.total_in(after, id, year) == on_record.total_in(before, id, year)
+      and identical(after.excuses.row((id, year)), before.excuses.row((id, year)))
+  }
+
+  claim on_record.standing(after, id, permit, now) == on_record.standing(before, id, permit, now)
+  claim is_now.all().map(it => it.of_use()) == was.all().map(it => it.of_use())
+  claim on_record.unreported(on_record.records_before(after, id, permit, this_year))
+    == on_record.unreported(on_record.records_before(before, id, permit, this_year))
+
+  prove on_record.uses_before(after, id, permit, this_year)
+    == on_record.uses_before(before, id, permit, this_year)
+  same_unreported(
+    on_record.records_before(after, id, permit, this_year),
+    on_record.records_before(before, id, permit, this_year),
+  )
+}
+
+spec fn count_alike(ours: [YearRecord], theirs: [YearRecord]) -> Bool {
+  ours.size == theirs.size and every i in 0..ours.size {
+    ours[i].year == theirs[i].year
+      and ours[i].excuse == theirs[i].excuse
+      and ours[i].total() == theirs[i].total()
+  }
+}
+
+proof fn same_unreported(ours: [YearRecord], theirs: [YearRecord]) {
+  require count_alike(ours, theirs)
+  claim on_record.unreported(ours) == on_record.unreported(theirs)
+
+  filters_agree(ours, theirs)
+  spec our_counted = ours.filter(it => it.excuse is none)
+  spec their_counted = theirs.filter(it => it.excuse is none)
+  spec start = max(0, our_counted.size - 5)
+  filters_agree(our_counted[start..], their_counted[start..])
+}
+
+proof fn filters_agree(ours: [YearRecord], theirs: [YearRecord]) {
+  require count_alike(ours, theirs)
+  claim count_alike(ours.filter(it => it.excuse is none), theirs.filter(it => it.excuse is none))
+  claim ours.filter(it => it.report is none and it.finding is none).map(it => it.year)
+    == theirs.filter(it => it.report is none and it.finding is none).map(it => it.year)
+
+  if ours.size > 0 {
+    filters_agree(ours[..ours.size - 1], theirs[..theirs.size - 1])
+  }
+}
 
 proof fn report_moves_figures(
   before: State,

@@ -70,7 +70,7 @@ view Bar(record: YearRecord, role: YearRole, top: AcreFeet) {
   <li class="year {role.name}" aria-label={@description} data-tip={@description}>
     <div class="bar" style.height="{percent_of(min(record.used(), top), top)}%">
       <b>
-        if record.report is some(report) { "{figure(report.used)}" } else { "?" }
+        if record.total() is some(used) { "{figure(used)}" } else { "?" }
       </b>
     </div>
     <span class="label">
@@ -82,7 +82,8 @@ view Bar(record: YearRecord, role: YearRole, top: AcreFeet) {
 }
 
 fn describe(record: YearRecord) -> Text {
-  used = record.report.map(report => acre_feet(report.used)) else "no report"
+  source = if record.finding is none { "" } else { ", by an officer's finding" }
+  used = record.total().map(total => acre_feet(total) + source) else "no report"
   excuse = record.excuse else return "{record.year}: {used}"
   "{record.year}: {used}, excused for {excuse.reason.name}"
 }

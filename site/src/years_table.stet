@@ -14,8 +14,7 @@ data Line { year: Year, used: Volume? }
 Line is fields.Fields
 
 pub view YearsTable(permit: Details, on.choose: YearJob) {
-  live lines =
-    permit.years.all().map(record => Line { year: record.year, used: record.report?.used })
+  live lines = permit.years.all().map(record => Line { year: record.year, used: record.total() })
   live columns = [
     data_table.column("year", "Year", width: 90),
     data_table.column("used", "Acre-feet used"),
@@ -49,8 +48,8 @@ pub view YearsTable(permit: Details, on.choose: YearJob) {
 }
 
 view Used(record: YearRecord, volume: Volume, this_year: Year) {
-  if record.report is some(report) {
-    if report.used > volume {
+  if record.total() is some(used) {
+    if used > volume {
       // A year that has ended may have been within the volume that the permit had then.
       if record.year < this_year {
         <small class="muted">"Above today's volume"</small>
@@ -59,7 +58,11 @@ view Used(record: YearRecord, volume: Volume, this_year: Year) {
       }
       " "
     }
-    "{figure(report.used)}"
+    if record.finding is not none { <span class="badge">"Finding"</span> " " }
+    "{figure(used)}"
+    if record.finding is not none and record.report is some(report) {
+      " " <small class="below">"Reported {figure(report.used)}"</small>
+    }
   } else {
     <span class="muted">"No report"</span>
   }
@@ -82,6 +85,7 @@ view Notes(record: YearRecord) {
       <p><span class="badge warning">"Excuse requested"</span> " {request.note}"</p>
     }
   }
+  if record.finding is some(finding) { <p>"Finding: {finding.note}"</p> }
   for i, note in [record.excuse?.note else "", record.report?.note else ""] key i {
     if not note.is_blank() { <p>{note}</p> }
   }
