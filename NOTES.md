@@ -11,7 +11,6 @@ The brief leaves these open. Each says what the app does today.
 6. **Which year and which unit?** Calendar years, which turn at midnight UTC, and acre-feet to two decimal places.
 7. **What may a permit's number be made of?** Letters from A to Z with or without accents, digits, spaces and the punctuation of a plain keyboard. Anything else is refused, since it could be invisible or pass for one of those. A number that was saved before this rule stays until an officer changes it, so look through the register once for twins. "A-1" and "A - 1" are different numbers, and so are two whose accents are only alike, such as Ș and Ş.
 8. **Has a report "been changed" if it was changed and then changed back?** No. A save is compared with the figure and the note that the holder saw. For a decision it has, since that goes by the history.
-9. **Does anyone check a report?** No. A holder can clear all that's lapsing by reporting full use for a past year, and no officer can correct it. The history shows it. The other way is for an officer to approve a late report or a correction.
 10. **Is a total "so far" the year's total once the year ends?** Yes. If a holder last reported in March, that figure counts, and the year isn't flagged. The other way is to ask them to confirm it.
 11. **Does part of a year count as a whole one?** Yes. A permit that's granted in December has that year counted, unless it's entered from the next. So do years for which a permit was closed, once it's reopened.
 13. **Is a name enough to say who someone is?** The register and the history show only names, so a sale between namesakes reads "from John Smith to John Smith". Inviting someone again before they've accepted replaces their name and role, with no entry in any history. The other way is to show addresses, which a later holder would see too.
@@ -20,21 +19,24 @@ The brief leaves these open. Each says what the app does today.
 Who may see and do what:
 - A holder sees only their own permits. Someone else's looks as if it didn't exist.
 - Only a permit's holder reports its use. Not even an officer can.
-- Only an officer enters or changes a permit, excuses a year, or takes an excuse back. Officers see every permit.
+- Only an officer enters or changes a permit, excuses a year, takes an excuse back, or makes, changes or withdraws a finding. Officers see every permit.
 - No officer does any of that to a permit that they hold themselves.
 - An officer ends a request only by excusing its year, or by declining it with a reason.
 - An admin is an officer who also gives out roles.
 
 The figures:
 - The safe and lapsing volumes add up exactly to the permit, and neither is negative.
+- A year's use is its finding if it has one, and otherwise its report. That goes for every figure, chart, preview and flag.
+- While a year has a finding, nothing that the holder reports for it moves any figure.
 - Whatever exceeds the highest use in the last five counted years is lapsing, unless it has been used this year.
 - Nothing is lapsing until it has gone unused for five counted years running.
-- An excused year neither advances nor resets the count of unused years.
+- An excused year neither advances nor resets the count of unused years, even if it has a finding.
 - A holder who uses what the app tells them to has nothing lapsing when the year ends.
 - Using more water never makes more of a permit lapse.
 
 The record:
 - Nothing is reported or excused for a year that hasn't begun, or for one before the permit's first.
+- A finding is only for one of the permit's years that has ended, and never alters a report.
 - No two permits have the same number. Case, doubled or outer spaces and invisible characters don't make a number different, though O and 0, or l and 1, do.
 - Every permit has a holder with an account.
 - Every change to a permit is in its history, with who made it and when. The history is never changed.
@@ -46,7 +48,9 @@ The record:
 - A report is the year's total. This year's can be updated as the year goes on, and any year's can be corrected.
 - Use above the permit's volume is accepted. This year's is flagged "Over the permit", and an earlier year's has the plain remark "Above today's volume". It saves no more than the volume.
 - A permit that changes hands takes its years and its history with it. The new holder sees all of that, and the old one none.
-- A permit's first year can't be moved past a year that has something on record.
+- A permit's first year can't be moved past a year that has a report, a finding, an excuse or a request.
+- A year needs no report to have a finding. If it has one, that's shown beside the finding, and the holder can still change it and is told that this moves no figure.
+- Entering, changing or withdrawing a finding is a decision, with a preview, a warning and a reason that the holder sees. Saving the same total and reason again changes nothing. A finding leaves any request for its year as it is.
 - Taking an excuse back needs a reason, which the holder sees in the history.
 - A permit is never deleted. A closed one keeps its number and its record, is left out of the totals, and can't be changed until it's reopened. The years for which it was closed then count like any others.
 - A holder can ask for a year to be excused. That changes no figure until an officer approves it. A request that's declined shows the officer's reason, and can be made again.

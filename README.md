@@ -3,7 +3,7 @@
 A river authority's ledger. It shows how much of each water permit is lapsing through nonuse, and how much use this year would save it.
 
 - **Holders** see their own permits, each with a chart of its years and a planner for this one. They report their use, and can ask for a year to be excused.
-- **Officers** keep the register, answer those requests, and excuse a year for one permit or a whole river. They see what that would change before they decide.
+- **Officers** keep the register, answer those requests, and excuse a year for one permit or a whole river. For a year that has ended they can enter a *finding* of its use, which counts in place of the holder's report. They see what that would change before they decide.
 - **Admins** are officers who also give out roles. Any admin can demote or disable another.
 
 A permit has one volume, and the app can't tell whether a lower one reclaims water or corrects a mistake. So it can't say whether a year that has ended went over the permit, and only remarks "Above today's volume". Just this year is flagged "Over the permit", and that goes by today's volume too.
@@ -36,8 +36,8 @@ The proofs take the store's and the sign-in's word for what they do. They say no
 - The year in "use the full volume in one year by the end of …" is the last safe one. Nothing lapses until it has ended, and something does then, unless a year has had full use or been excused meanwhile.
 
 **Of the replies,** against the saved rows (src/on_record.stet):
-- A permit's years are all there, once each and in order, each with its own report, excuse and request.
-- The figures in the list, on a permit's screen and in the drought table are those of the permit that they're sent with.
+- A permit's years are all there, once each and in order, each with its own report, finding, excuse and request.
+- The figures in the list, on a permit's screen and in the drought table are those of the permit that they're sent with, and go by a year's finding if it has one.
 - The list has each permit that the user may see, once, and no other. A permit and its history open for its holder and for officers, and for nobody else.
 - A history comes 100 entries at a time. Its pages have every entry of that permit, once, and no other.
 
@@ -45,16 +45,17 @@ Which permits the drought table offers, the officers' list of requests with its 
 
 **Of what's shown before a change** (src/previews.stet):
 - If a holder reports the total that they tried in the planner, and nothing else happens, what it said is what's lapsing when the next year begins.
-- The preview of an excuse, of taking one back, of a drought or of a new volume or first year has the figures that the permit has once that's done.
-- If the preview of an excuse, or of taking one back, has no warning, it never makes more lapse in any year to come, going by the use that's been reported.
+- While a year has a finding, no report for it moves a figure on the permit's screen or in the list, then or later.
+- The preview of an excuse, of taking one back, of entering, changing or withdrawing a finding, of a drought or of a new volume or first year has the figures that the permit has once that's done.
+- If the preview of a decision about an excuse or a finding has no warning, it never makes more lapse in any year to come, going by the use that's on record.
 
 **Of what a holder can learn** (src/privacy.stet): the list, a permit, its history, the count of requests, their own name, reporting, asking and withdrawing each give a holder the same reply or refusal, whatever permits other people have and whatever is on record for them. A new export needs a proof of its own. This doesn't cover other people's names and addresses, how long a reply takes, or the routes for joining and signing in. That the officers' routes refuse a holder, and that an officer's change copies nothing from one permit to another, are only tested.
 
 **Of every mutation,** including any that's added later (src/state.stet):
 - Only its holder reports on a permit or asks for an excuse.
-- Only an officer changes a permit, excuses a year or declines a request, and never on a permit of their own.
+- Only an officer changes a permit, excuses a year, declines a request, or makes, changes or withdraws a finding, and never on a permit of their own.
 - An officer ends a request only by excusing its year, or by declining it with a reason that isn't blank.
-- Nothing is reported, excused or asked for a year that hasn't begun, or for one before the permit's first. An excused year has no request.
+- Nothing is reported, excused or asked for a year that hasn't begun, or for one before the permit's first. A finding is only for one of its years that has ended. An excused year has no request.
 - A permit is never deleted, and its holder has an account. A closed one, and its years, can't be changed until it's reopened.
 - A new number is plain, and looks like no other permit's. What counts as plain, and as looking alike, is only tested (src/numbers.stet). Numbers that were saved before this rule aren't covered.
 - Every change to a permit or its years adds to its history, with who made it and when. No entry comes without such a change, and the history is never changed. The entry's wording is only tested.
@@ -63,13 +64,14 @@ Which permits the drought table offers, the officers' list of requests with its 
 **Of each of today's mutations that decide or report:**
 - A decision is refused if the permit's history has grown, or the year has turned, since the version that it names. That includes an amendment.
 - A report saves what was typed, and only if the saved report is the one that the holder saw.
+- A finding is saved as it was typed, and is saved or withdrawn only with a reason. Neither touches a report or another year's finding.
 
 **The compiler checks** that a private row is only read for its permit's holder or an officer, even by the rules. It also checks that every rule is one that's proved never to refuse a mutation, so a refusal can't tell of another's permit. The one exception is about names, and is given no permit.
 
 ## What's checked or tested
 The rules about every mutation are also checked as each change is saved. That only an officer sets someone else's name is checked then, and isn't proved.
 
-That a valid change is accepted is only tested, as by taking random steps on both the server and a plain model (src/ledger.tests). So are the reasons that other decisions need, and accounts and roles. src/access.tests tries each route as a stranger, and compares what an outsider is sent with and without another's permit, report, excuse, request or change of holder. It lists the count of requests as not tested, since that has no name in it to look for. It's proved to be 0 for a holder.
+That a valid change is accepted is only tested, as by taking random steps on both the server and a plain model (src/ledger.tests). So are the reasons that other decisions need, and accounts and roles. src/access.tests tries each route as a stranger, and compares what an outsider is sent with and without another's permit, report, finding, excuse, request or change of holder. It lists the count of requests as not tested, since that has no name in it to look for. It's proved to be 0 for a holder.
 
 Nothing about the page is proved, including which values it passes to the calculation and which version it sends. Tests read back its figures, tables and chart, and try screens that are out of date, people acting at once, lost replies, crashes and the turn of the year. Scripts run the built server with 3,000 permits, and with a request for every year since 1900. One in slow/, which is run by hand, has an officer give a permit a history of 80,000 entries, which takes a few minutes. The register and the requests are sent whole, so far larger ones would need paging.
 

@@ -66,7 +66,15 @@ pub fn Years.lapsing_at_year_end(self, volume: Volume, total: Volume) -> AcreFee
 // What would change if one year were excused, or weren't.
 pub fn Years.preview(self, volume: Volume, year: Year, is_excused: Bool) -> Preview {
   past = @past.map(it => it.of_use_if(year, is_excused))
-  current = @current.of_use_if(year, is_excused)
+  @compared_with(volume, past, @current.of_use_if(year, is_excused))
+}
+
+// What would change if a year that has ended had a finding of `found`, or had none.
+pub fn Years.preview_finding(self, volume: Volume, year: Year, found: Volume?) -> Preview {
+  @compared_with(volume, @past.map(it => it.of_use_if_found(year, found)), @current.of_use())
+}
+
+fn Years.compared_with(self, volume: Volume, past: [YearOfUse], current: YearOfUse) -> Preview {
   as_it_is = @past.map(it => it.of_use()) + [@current.of_use()]
   Preview {
     before: @standing(volume),
@@ -77,6 +85,11 @@ pub fn Years.preview(self, volume: Volume, year: Year, is_excused: Bool) -> Prev
 
 pub fn YearRecord.of_use_if(self, year: Year, is_excused: Bool) -> YearOfUse {
   if @year == year { YearOfUse { ..@of_use(), is_excused } } else { @of_use() }
+}
+
+pub fn YearRecord.of_use_if_found(self, year: Year, found: Volume?) -> YearOfUse {
+  if @year != year { return @of_use() }
+  YearRecord { ..self, finding: found.map(used => Finding { used, note: "" }) }.of_use()
 }
 
 // The years that the permit would have if its record began in `first_year`.
@@ -166,6 +179,26 @@ pub proof fn no_warning_means_no_loss(
   spec before = years.past.map(it => it.of_use()) + [years.current.of_use()]
   spec after = years.past.map(it => it.of_use_if(year, is_excused))
     + [years.current.of_use_if(year, is_excused)]
+  claim lapse.standing(volume, after + later, then).lapsing
+    <= lapse.standing(volume, before + later, then).lapsing
+
+  lapse.stays_ahead(volume, before, after, later)
+}
+
+// The same goes for entering a finding, changing it or withdrawing it.
+pub proof fn finding_with_no_warning_means_no_loss(
+  volume: Volume,
+  years: Years,
+  year: Year,
+  found: Volume?,
+  later: [YearOfUse],
+  then: YearOfUse,
+) {
+  require not years.preview_finding(volume, year, found).is_worse()
+  require years.past.size + later.size < Size.max_items()
+
+  spec before = years.past.map(it => it.of_use()) + [years.current.of_use()]
+  spec after = years.past.map(it => it.of_use_if_found(year, found)) + [years.current.of_use()]
   claim lapse.standing(volume, after + later, then).lapsing
     <= lapse.standing(volume, before + later, then).lapsing
 

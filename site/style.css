@@ -43,7 +43,7 @@
 .below { display: block; color: var(--muted-foreground) }
 
 .effect { padding: .75rem 1rem; border-radius: var(--radius); background: var(--muted) }
-.year-buttons { --gap: .4rem; flex-wrap: nowrap; justify-content: end }
+.year-buttons { --gap: .4rem; justify-content: end }
 
 .outlook { display: flex; flex-wrap: wrap; gap: 1rem }
 .verdict { flex: 3 1 32rem }

@@ -5,7 +5,7 @@ import ../share/units { Volume }
 import ./account { signed_in }
 import ./closing
 import ./excuses { seen_by }
-import ./history
+import ./history { latest_event }
 import ./main { play }
 import ./people { invited }
 import ./permits { figures_in }
@@ -37,6 +37,7 @@ test "an officer puts right a report that erased a lapse, and the holder can't u
     home.click("Change 2024")
     home.type("Acre-feet used", "100")
     home.click("Save report")
+    expect home.is_visible("Your report for 2024 is saved.")
     expect figures_in(home, ".verdict") == ["100", "0", "100", "0"]
 
     office = invited("olga", :officer).0.open_tab("/permits/{id}")
@@ -50,7 +51,7 @@ test "an officer puts right a report that erased a lapse, and the holder can't u
     expect figures_in(home, ".verdict") == ["60", "40", "100", "0"]
     expect home.is_visible("Use 100 acre-feet in 2027 to keep the whole permit.")
     expect home.texts(css(".years td:nth-child(2)"))[3] == "Finding 60 Reported 100"
-    expect home.is_visible("Finding: Meter read 60")
+    expect home.texts(css(".years td:nth-child(4)"))[3] == "Officer's reason Meter read 60"
     expect home.texts(css(".chart .counted b")) == ["60", "60", "60", "60", "60"]
     latest = ann.send(Server.history.of_permit(id, none)).events[0]
     expect latest.what == "Entered a finding of 60 acre-feet for 2024" and latest.author == "olga"
@@ -215,5 +216,54 @@ test "every screen shows a year's finding in place of its report" with test_tabs
     cells = tab.texts(css(".years td:nth-child(2)"))
     expect cells[1] == "Finding 60 Reported 150"
     expect cells[8] == "Above today's volume Finding 120 Reported 10"
+  })
+}
+
+test "an officer is warned of a finding whose loss only shows later, or of withdrawing one"
+    with test_tabs {
+  play(() => {
+    ((_, id), admin) = (small_permit([0, 0, 0, 0, 100, 10, 10, 100]), signed_in("admin"))
+    find_use(admin, id, 2025, 100)
+    tab = admin.open_tab("/permits/{id}")
+    expect not tab.is_visible("Enter finding 2027")
+    tab.click("Enter finding 2026")
+    tab.click("Save finding")
+    tab.type("Acre-feet found", "-1")
+    tab.type("Reason for the holder", "Meter")
+    tab.click("Save finding")
+    expect tab.is_visible("Enter a volume from 0 to 1,000,000,000 acre-feet.")
+    tab.type("Acre-feet found", "30")
+    expect tab.texts(css(".effect dd")) == ["0 → 0", "0 → 0"]
+    expect tab.has_text(
+      css("dialog .alert"),
+      "70 acre-feet would be lapsing when 2030 ends, in place of 0.",
+    )
+    tab.click("Save finding")
+
+    tab.click("Withdraw finding 2025")
+    expect tab.has_text(
+      css("dialog .alert"),
+      "70 acre-feet would be lapsing when 2028 ends, in place of 0.",
+    )
+  })
+}
+
+test "a holder is told that a report moves no figure, even if the finding overtakes it"
+    with test_tabs {
+  play(() => {
+    (ann, id) = small_permit([60; 8])
+    tab = ann.open_tab("/permits/{id}")
+    expect not tab.is_visible("Enter finding 2024")
+    tab.click("Change 2024")
+    tab.type("Acre-feet used", "100")
+    tab.set_network(:late_request(2s))
+    tab.click("Save report")
+    tab.set_network(:ok)
+    find_use(signed_in("admin"), id, 2024, 60)
+    wait(3s)
+    expect latest_event(ann, id) == "Changed the report for 2024 from 60 to 100 acre-feet"
+    expect tab.is_visible(
+      "Your report for 2024 is saved. It moves no figure, since the year has a finding."
+    )
   })
 }

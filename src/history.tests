@@ -5,6 +5,7 @@ import ../share/years { Report }
 import ./account { signed_in }
 import ./closing
 import ./excuses { excuse_year, seen_by }
+import ./findings { find_use }
 import ./main { play }
 import ./people { invited }
 import ./register { Terms, amend_permit, terms_for }
@@ -149,17 +150,21 @@ test "a long history is read a page at a time, and no entry is missed" with test
 
 // ## Deciding on what was seen
 
-// Each decision that has a dialog. The permit's 2024 is excused, and its 2025 has a request.
-table Decision    | screen: Str | opener: Str            | field: Str                        | confirmer: Str {
-  excuse          | "permit"    | "Excuse 2026"          | "Note for the holder (optional)"  | "Excuse the year"
-  approve         | "permit"    | "Approve 2025"         | "Note for the holder (optional)"  | "Excuse the year"
-  decline         | "permit"    | "Decline 2025"         | "Why it's declined"               | "Decline the request"
-  take_back       | "permit"    | "Count again 2024"     | "Why the excuse is taken back"    | "Take back the excuse"
-  amend           | "permit"    | "Edit permit"          | "Place of use"                    | "Save permit"
-  close           | "permit"    | "Close permit"         | "Why it's closed"                 | "Close it"
-  approve_request | "/requests" | "Approve 2025 for A-1" | "Note for the holder (optional)"  | "Excuse the year"
-  decline_request | "/requests" | "Decline 2025 for A-1" | "Why it's declined"               | "Decline the request"
-  drought         | "/drought"  | "Excuse 1 permit"      | "Note for the holders (optional)" | "Excuse the year"
+// Each decision that has a dialog. The permit's 2023 has a finding, its 2024 is excused, and its
+// 2025 has a request.
+table Decision     | screen: Str | opener: Str             | field: Str                        | confirmer: Str {
+  excuse           | "permit"    | "Excuse 2026"           | "Note for the holder (optional)"  | "Excuse the year"
+  approve          | "permit"    | "Approve 2025"          | "Note for the holder (optional)"  | "Excuse the year"
+  decline          | "permit"    | "Decline 2025"          | "Why it's declined"               | "Decline the request"
+  take_back        | "permit"    | "Count again 2024"      | "Why the excuse is taken back"    | "Take back the excuse"
+  find             | "permit"    | "Enter finding 2026"    | "Reason for the holder"           | "Save finding"
+  change_finding   | "permit"    | "Change finding 2023"   | "Reason for the holder"           | "Save finding"
+  withdraw_finding | "permit"    | "Withdraw finding 2023" | "Why the finding is withdrawn"    | "Withdraw the finding"
+  amend            | "permit"    | "Edit permit"           | "Place of use"                    | "Save permit"
+  close            | "permit"    | "Close permit"          | "Why it's closed"                 | "Close it"
+  approve_request  | "/requests" | "Approve 2025 for A-1"  | "Note for the holder (optional)"  | "Excuse the year"
+  decline_request  | "/requests" | "Decline 2025 for A-1"  | "Why it's declined"               | "Decline the request"
+  drought          | "/drought"  | "Excuse 1 permit"       | "Note for the holders (optional)" | "Excuse the year"
 }
 
 type Timing = no_change | before_dialog | during_dialog
@@ -170,6 +175,7 @@ test "each decision is stopped once if the permit has changed since its screen w
   (decision, timing) = (each(Decision.all), each(Timing.all))
   play(() => {
     ((ann, id), admin) = (anns_permit(2020, []), signed_in("admin"))
+    find_use(admin, id, 2023, 500)
     excuse_year(admin, id, 2024)
     ask_for(ann, id, 2025)
     tab = admin.open_tab(
@@ -180,6 +186,7 @@ test "each decision is stopped once if the permit has changed since its screen w
     if timing is :before_dialog { report_years(ann, id, 2027, [1000]) }
     wait(15s)
     tab.click(decision.opener)
+    if decision is :find { tab.type("Acre-feet found", "500") }
     tab.type(decision.field, "Mill")
     if timing is :during_dialog { report_years(ann, id, 2027, [1000]) }
     wait(15s)

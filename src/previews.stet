@@ -6,9 +6,10 @@ import server/backend { Now, Staff, Tx, User }
 import ../share/lapse
 import ../share/lapse { YearOfUse }
 import ../share/units { Volume, Year }
-import ../share/years { Excuse, Note, Report, YearRecord, Years }
+import ../share/years { Excuse, Finding, Note, Report, YearRecord, Years }
 import ./drought
 import ./excuses
+import ./findings
 import ./history { Version }
 import ./ledger
 import ./on_record
@@ -101,6 +102,52 @@ pub fn preview_of_taking_back_comes_true(
   proof excuse_moves_figures(old db, db, seen.value.permit_id, tx.now, shown.years, year, false)
   permits.one(viewer, db, tx.now, seen.value.permit_id).summary.standing
     == shown.years.preview(shown.summary.volume, year, false).after
+}
+
+pub fn preview_of_finding_comes_true(
+  viewer: User,
+  staff: Staff,
+  edit db: State,
+  edit tx: Tx,
+  seen: Seen<Version>,
+  year: Year,
+  finding: Finding,
+) -> Bool {
+  claim if succeeds { result }
+
+  shown = permits.one(viewer, db, tx.now, seen.value.permit_id)
+  findings.save(staff, edit db, edit tx, seen, year, finding)
+  proof finding_moves_figures(
+    old db,
+    db,
+    seen.value.permit_id,
+    tx.now,
+    shown.years,
+    year,
+    finding.used,
+  )
+  permits.one(viewer, db, tx.now, seen.value.permit_id).summary.standing
+    == shown.years.preview_finding(shown.summary.volume, year, finding.used).after
+}
+
+pub fn preview_of_withdrawing_comes_true(
+  viewer: User,
+  staff: Staff,
+  edit db: State,
+  edit tx: Tx,
+  seen: Seen<Version>,
+  year: Year,
+  note: Note,
+) -> Bool {
+  // `State.rules` keeps a year from having a finding until it has ended.
+  require not db.findings.has((seen.value.permit_id, ledger.year_at(tx.now)))
+  claim if succeeds { result }
+
+  shown = permits.one(viewer, db, tx.now, seen.value.permit_id)
+  findings.withdraw(staff, edit db, edit tx, seen, year, note)
+  proof finding_moves_figures(old db, db, seen.value.permit_id, tx.now, shown.years, year, none)
+  permits.one(viewer, db, tx.now, seen.value.permit_id).summary.standing
+    == shown.years.preview_finding(shown.summary.volume, year, none).after
 }
 
 // `chosen` is the position of any row that the officer has ticked.
@@ -288,6 +335,31 @@ proof fn excuse_moves_figures(
 
   prove on_record.uses_before(after, id, permit, shown.current.year)
     == shown.past.map(it => it.of_use_if(year, is_excused))
+}
+
+proof fn finding_moves_figures(
+  before: State,
+  after: State,
+  id: Str,
+  now: Moment,
+  shown: Years,
+  year: Year,
+  found: Volume?,
+) {
+  require before.permits.row(id) is not none and year < shown.current.year
+
+  spec permit = before.permits.row(id) else never
+
+  require on_record.has_years(before, id, permit, now, shown)
+  require identical(after.reports, before.reports) and identical(after.excuses, before.excuses)
+  require after.findings.differs_only_at(before.findings, (id, year))
+  require on_record.inside(after.findings.row((id, year)))?.used == found
+
+  claim on_record.standing(after, id, permit, now)
+    == shown.preview_finding(permit.volume, year, found).after
+
+  prove on_record.uses_before(after, id, permit, shown.current.year)
+    == shown.past.map(it => it.of_use_if_found(year, found))
 }
 
 proof fn drought_moves_figures(before: State, after: State, id: Str, now: Moment, year: Year) {

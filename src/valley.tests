@@ -4,6 +4,7 @@ import server/scenarios { TestClient }
 import ../share/units { Volume, Year }
 import ./account { signed_in }
 import ./excuses { excuse_year }
+import ./findings { find_use }
 import ./people { invited }
 import ./register { Terms }
 import ./reports { report_years }
@@ -37,6 +38,8 @@ pub fn valley() -> Valley {
   ])
   excuse_year(officer, orchard, 2021)
   excuse_year(officer, orchard, 2024, :conservation)
+  find_use(officer, orchard, 2026, 560, note: "The meter at the headgate read 560 in December.")
+  find_use(officer, orchard, 2016, 1210, note: "From the district's pumping records.")
   _ = enter(marisol, "EC-0311", "North Pasture", "Elk Creek", 240, 2019, [
     200, 210, 90, 240, 180, 175, 190,
   ])

@@ -36,7 +36,11 @@ view GuideScreen() at "/guide" in Shell {
     </p>
     <h2>"What if I didn't report a year?"</h2>
     <p>
-      "It counts as no use until you do. You can report late or correct a figure at any time, and the permit's history keeps what it was before."
+      "It counts as no use until you do, or an officer enters a finding. You can report late or correct a figure at any time, and the permit's history keeps what it was before."
+    </p>
+    <h2>"What's a finding?"</h2>
+    <p>
+      "An officer's record of how much was used in a year that has ended, such as from your meter. It counts in place of your report, and comes with their reason. You can still change the report, but that moves no figure unless the finding is withdrawn."
     </p>
     <h2>"Why do I have to use the whole permit to keep it?"</h2>
     <p>

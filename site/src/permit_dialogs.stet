@@ -4,18 +4,24 @@ import ../../share/units { Year }
 import ../../src/history { Version }
 import ../../src/permits { Details }
 import ./excuse_dialogs { ExcuseDialog, RevokeDialog }
+import ./finding_dialogs { FindingDialog, WithdrawFindingDialog }
 import ./report_dialog { ReportDialog }
 import ./request_dialogs { AskDialog, DeclineDialog }
 
-pub type Job = report | ask | excuse | decline | revoke
+pub type Job = report | ask | excuse | decline | revoke | find | withdraw_finding
 pub data YearJob { job: Job, year: Year }
 
-pub view YearDialog(permit: Details, seen: Seen<Version>, chosen: YearJob, on.close) {
+pub view YearDialog(permit: Details, seen: Seen<Version>, chosen: YearJob, on.reported, on.close) {
   (year, volume) = (chosen.year, permit.summary.volume)
   record = permit.years.find(year) else return
 
   match chosen.job {
-    :report => <ReportDialog permit={permit} record={record} on.close={on.close()}/>
+    :report => <ReportDialog
+      permit={permit}
+      record={record}
+      on.saved={on.reported()}
+      on.close={on.close()}
+    />
     :excuse => <ExcuseDialog
       seen={seen}
       year={year}
@@ -29,6 +35,19 @@ pub view YearDialog(permit: Details, seen: Seen<Version>, chosen: YearJob, on.cl
       seen={seen}
       year={year}
       preview={permit.years.preview(volume, year, is_excused: false)}
+      on.close={on.close()}
+    />
+    :find => <FindingDialog
+      permit={permit}
+      record={record}
+      seen={seen}
+      key={record.year}
+      on.close={on.close()}
+    />
+    :withdraw_finding => <WithdrawFindingDialog
+      seen={seen}
+      year={year}
+      preview={permit.years.preview_finding(volume, year, none)}
       on.close={on.close()}
     />
   }

@@ -1,6 +1,8 @@
 // One permit, for its holder or an officer.
 import calls
 import widgets/tabs
+import widgets/toasts
+import ../../share/units { Year }
 import ../../share/volumes { acre_feet }
 import ../../src/history
 import ../../src/permits { Details }
@@ -32,6 +34,13 @@ view PermitScreen(
   var is_amending = false
   var is_closing = false
   var chosen: YearJob? = none
+
+  // Only this view has the permit as it is after the save, and a finding may have come meanwhile.
+  fn confirm_report(year: Year) {
+    has_finding = @permit.years.find(year)?.finding is not none
+    caveat = if has_finding { " It moves no figure, since the year has a finding." } else { "" }
+    toasts.show("Your report for {year} is saved.{caveat}", kind: :success)
+  }
 
   <title>"{@summary.place}, permit {@summary.number}"</title>
   <header>
@@ -76,7 +85,13 @@ view PermitScreen(
     <CloseDialog permit={@permit} seen={@decision.seen} on.close={@is_closing = false}/>
   }
   if @chosen is some(chosen) {
-    <YearDialog permit={@permit} seen={@decision.seen} chosen={chosen} on.close={@chosen = none}/>
+    <YearDialog
+      permit={@permit}
+      seen={@decision.seen}
+      chosen={chosen}
+      on.reported={confirm_report(chosen.year)}
+      on.close={@chosen = none}
+    />
   }
 }
 

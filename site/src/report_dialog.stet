@@ -1,14 +1,13 @@
 // The form in which a holder reports a year's use.
 import editing { Draft }
 import widgets/dialog
-import widgets/toasts
 import ../../share/volumes { acre_feet }
 import ../../share/years { YearRecord }
 import ../../src/permits { Details }
 import ../../src/reports
 import ./layout { Field }
 
-pub view ReportDialog(permit: Details, record: YearRecord, on.close) {
+pub view ReportDialog(permit: Details, record: YearRecord, on.saved, on.close) {
   var draft = Draft.of(record.report)
   live year = record.year
   live volume = permit.summary.volume
@@ -19,7 +18,7 @@ pub view ReportDialog(permit: Details, record: YearRecord, on.close) {
       key={@year}
       on.submit={
         await Server.reports.save(permit.summary.id, @year, form)
-        toasts.show("Your report for {@year} is saved.", kind: :success)
+        on.saved()
         on.close()
       }
     >
@@ -34,7 +33,11 @@ pub view ReportDialog(permit: Details, record: YearRecord, on.close) {
         required
         autofocus
       />
-      if @draft.used.value() is some(used) and used > @volume {
+      if record.finding is some(finding) {
+        <p class="alert">
+          "An officer found the year's use to be {acre_feet(finding.used)}. While that finding stands, your report moves no figure."
+        </p>
+      } else if @draft.used.value() is some(used) and used > @volume {
         if @year < permit.years.current.year {
           <p class="muted">"That's {acre_feet(used - @volume)} above today's volume."</p>
         } else {

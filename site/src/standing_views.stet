@@ -66,7 +66,7 @@ pub view MissingReports(years: List<Year>) {
   }
 }
 
-// What excusing a year or counting it again would change.
+// What a decision about a year's excuse or finding would change.
 pub view Effect(preview: Preview) {
   (before, after) = (preview.before, preview.after)
 

@@ -20,7 +20,7 @@ pub view YearsTable(permit: Details, on.choose: YearJob) {
     data_table.column("used", "Acre-feet used"),
     data_table.column("role", "How it counts", has_data: false),
     data_table.column("notes", "Notes", cell_class: "wrap", has_data: false),
-    data_table.actions_column("Actions", width: 240),
+    data_table.actions_column("Actions", width: 290),
   ]
   live table = data_table.table(@lines, line => "{line.year}", @columns, default_sort: "-year")
 
@@ -85,7 +85,7 @@ view Notes(record: YearRecord) {
       <p><span class="badge warning">"Excuse requested"</span> " {request.note}"</p>
     }
   }
-  if record.finding is some(finding) { <p>"Finding: {finding.note}"</p> }
+  if record.finding is some(finding) { <p><span class="badge">"Officer's reason"</span> " {finding.note}"</p> }
   for i, note in [record.excuse?.note else "", record.report?.note else ""] key i {
     if not note.is_blank() { <p>{note}</p> }
   }
@@ -94,6 +94,9 @@ view Notes(record: YearRecord) {
 view Buttons(permit: Details, record: YearRecord, on.choose: Job) {
   <div class="row year-buttons">
     if permit.may_decide {
+      if record.year < permit.summary.year {
+        <FindingButtons record={record} on.choose={on.choose(value)}/>
+      }
       <OfficerButtons record={record} on.choose={on.choose(value)}/>
     } else {
       <HolderButtons permit={permit} record={record} on.choose={on.choose(value)}/>
@@ -129,6 +132,20 @@ view OfficerButtons(record: YearRecord, on.choose: Job) {
     <YearButton verb="Approve" year={record.year} on.click={on.choose(:excuse)}/>
   } else {
     <YearButton verb="Excuse" year={record.year} on.click={on.choose(:excuse)}/>
+  }
+}
+
+view FindingButtons(record: YearRecord, on.choose: Job) {
+  if record.finding is none {
+    <YearButton verb="Enter finding" year={record.year} class="ghost" on.click={on.choose(:find)}/>
+  } else {
+    <YearButton
+      verb="Withdraw finding"
+      year={record.year}
+      class="ghost"
+      on.click={on.choose(:withdraw_finding)}
+    />
+    <YearButton verb="Change finding" year={record.year} class="ghost" on.click={on.choose(:find)}/>
   }
 }
 
