@@ -1,19 +1,7 @@
 # Notes
 
 ## Open questions
-The brief leaves these open. Each says what the app does today.
-
-1. **Is this year one of "the last five counted years"?** Not until it ends, so nothing is called lapsing before it has gone unused for five whole years. But water that's reported for this year is saved at once. What's safe today and will be lapsing when the year ends is shown too, as "at risk".
-2. **Does use in an excused year save water?** No, since an excused year doesn't reset the count. So excusing a holder's best year can hurt them. The officer is warned before deciding, even if the loss would only come in a later year. The warning goes by what's been reported so far, so excusing this year early also cancels whatever is used in the rest of it.
-3. **What does a year with no report count as?** No use, or else not reporting would keep a permit safe. The year is flagged, and a late report is accepted at any time.
-4. **Does the app reclaim water?** No. When the authority has decided to, an officer lowers the permit's volume or closes it. Until then, lapsing water can be saved.
-5. **Does extra volume get five years of its own?** No. A permit has one volume, which all its years are compared with, so an increase can be lapsing at once. Enter extra water as a new permit.
-6. **Which year and which unit?** Calendar years, which turn at midnight UTC, and acre-feet to two decimal places.
-7. **What may a permit's number be made of?** Letters from A to Z with or without accents, digits, spaces and the punctuation of a plain keyboard. Anything else is refused, since it could be invisible or pass for one of those. A number that was saved before this rule stays until an officer changes it, so look through the register once for twins. "A-1" and "A - 1" are different numbers, and so are two whose accents are only alike, such as Ș and Ş.
-8. **Has a report "been changed" if it was changed and then changed back?** No. A save is compared with the figure and the note that the holder saw. For a decision it has, since that goes by the history.
-10. **Is a total "so far" the year's total once the year ends?** Yes. If a holder last reported in March, that figure counts, and the year isn't flagged. The other way is to ask them to confirm it.
-11. **Does part of a year count as a whole one?** Yes. A permit that's granted in December has that year counted, unless it's entered from the next. So do years for which a permit was closed, once it's reopened.
-13. **Is a name enough to say who someone is?** The register and the history show only names, so a sale between namesakes reads "from John Smith to John Smith". Inviting someone again before they've accepted replaces their name and role, with no entry in any history. The other way is to show addresses, which a later holder would see too.
+- **Does the app reclaim water?** Not today. When the authority has decided to, an officer lowers the permit's volume or closes it. Until then, lapsing water can be saved.
 
 ## Rules that must always hold
 Who may see and do what:
@@ -45,7 +33,22 @@ The record:
 - Nobody overwrites a report, or decides about a permit, if it has been changed since they saw it. For a decision, that's any entry in its history, even one that moves no figure, and also the turn of the year.
 
 ## Other rules that a user would notice
+Years and volumes:
+- Years are calendar years, which turn at midnight UTC. Volumes are acre-feet, to two decimal places.
+- This year isn't one of the last five counted years until it ends, but water that's reported for it is saved at once. What's safe today and will be lapsing when it ends is shown as "at risk".
+- Use in an excused year saves no water, so excusing a holder's best year can hurt them. The officer is warned, even if the loss would only come later. The warning goes by what's on record so far, so excusing this year early also cancels whatever is used in the rest of it.
+- A year with neither a report nor a finding counts as no use, and is flagged. A late report is accepted at any time.
+- A total "so far" is the year's total once the year ends, and isn't flagged, even if it was reported in March.
+- Part of a year counts as a whole one. A permit that's granted in December has that year counted, unless it's entered from the next.
+- A permit has one volume, which all its years are compared with. So an increase can be lapsing at once, unless it's entered as a new permit.
+
+Numbers and names:
+- A permit's number is made of letters from A to Z with or without accents, digits, spaces and the punctuation of a plain keyboard. One that was saved before this rule stays until an officer changes it. "A-1" and "A - 1" are different numbers, and so are two whose accents are only alike, such as Ș and Ş.
+- The register and the history show only names, so they don't tell namesakes apart. Inviting someone again before they've accepted replaces their name and role, with no entry in any history.
+
+Reports and decisions:
 - A report is the year's total. This year's can be updated as the year goes on, and any year's can be corrected.
+- A report that was changed and then changed back counts as unchanged for the holder's next save, which is compared with the figure and the note that they saw. For a decision it has changed, since that goes by the history.
 - Use above the permit's volume is accepted. This year's is flagged "Over the permit", and an earlier year's has the plain remark "Above today's volume". It saves no more than the volume.
 - A permit that changes hands takes its years and its history with it. The new holder sees all of that, and the old one none.
 - A permit's first year can't be moved past a year that has a report, a finding, an excuse or a request.
