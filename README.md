@@ -73,7 +73,7 @@ The rules about every mutation are also checked as each change is saved. That on
 
 That a valid change is accepted is only tested, as by taking random steps on both the server and a plain model (src/ledger.tests). So are the reasons that other decisions need, and accounts and roles. src/access.tests tries each route as a stranger, and compares what an outsider is sent with and without another's permit, report, finding, excuse, request or change of holder. It lists the count of requests as not tested, since that has no name in it to look for. It's proved to be 0 for a holder.
 
-Nothing about the page is proved, including which values it passes to the calculation and which version it sends. Tests read back its figures, tables and chart, and try screens that are out of date, people acting at once, lost replies, crashes and the turn of the year. Scripts run the built server with 3,000 permits, and with a request for every year since 1900. One in slow/, which is run by hand, has an officer give a permit a history of 80,000 entries, which takes a few minutes. The register and the requests are sent whole, so far larger ones would need paging.
+Nothing about the page is proved, including which values it passes to the calculation and which version it sends. Tests read back its figures, tables and chart, and try screens that are out of date, people acting at once, lost replies, crashes and the turn of the year. Scripts run the built server with 3,000 permits, and with a request and a finding for every year since 1900. One in slow/, which is run by hand, has an officer give a permit a history of 80,000 entries, which takes a few minutes. The register and the requests are sent whole, so far larger ones would need paging.
 
 ## Stet's parts
 The page uses the starter's look, extra/data_table, and the dialog, toasts, tabs, menus, tooltips and combobox widgets. The chart is drawn by hand, since there's no part for one. The table's editable grid is left out, because each report is saved by itself, with a note and a check that nobody else has changed it.
