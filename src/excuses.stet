@@ -43,6 +43,19 @@ pub fn save(edit db: State, edit tx: Tx, opened: OpenPermit, year: Year, excuse:
   }
 
   claim if succeeds {
+    every key: (Text, Text) {
+      key.0 == opened.id or identical(db.history.row(key), (old db).history.row(key))
+    }
+  }
+
+  claim if succeeds {
+    every id: Text {
+      db.excuses.count_in(:under(id))
+        == (old db).excuses.count_in(:under(id)) + (if id == opened.id { 1 } else { 0 })
+    }
+  }
+
+  claim if succeeds {
     every id: Text {
       db.history.count_in(:under(id))
         == (old db).history.count_in(:under(id)) + (if id == opened.id { 1 } else { 0 })

@@ -85,7 +85,9 @@ view Notes(record: YearRecord) {
       <p><span class="badge warning">"Excuse requested"</span> " {request.note}"</p>
     }
   }
-  if record.finding is some(finding) { <p><span class="badge">"Officer's reason"</span> " {finding.note}"</p> }
+  if record.finding is some(finding) {
+    <p><span class="badge">"Officer's reason"</span> " {finding.note}"</p>
+  }
   for i, note in [record.excuse?.note else "", record.report?.note else ""] key i {
     if not note.is_blank() { <p>{note}</p> }
   }
