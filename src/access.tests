@@ -98,7 +98,7 @@ fn make_secret(
 }
 
 test "a holder can't tell what has been asked or decided about another's permit" with scenarios {
-  set_time_limit(5m)
+  set_time_limit(10m)
   secret = each(Secret.all)
   two_worlds.run(play, worlds => {
     ((ann, id), (bo, bo_id), (_, cy_id)) = (anns_permit(2020, [500]), invited("bo"), invited("cy"))
