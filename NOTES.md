@@ -1,15 +1,17 @@
 # Notes
 
 ## Open questions
-- **Does the app reclaim water?** Not today. When the authority has decided to, an officer lowers the permit's volume or closes it. Until then, lapsing water can be saved.
+- **Should a holder who couldn't sign in get more time?** A notice's time runs even while their account is disabled, their invitation isn't accepted or their mail can't be delivered. Today that doesn't stop a reclaim, so the officer has to withdraw the notice.
+- **What should reversing a reclaim do to a permit that something else closed?** The ticket lets any reclaim be reversed, and only the one that closed a permit reopens it. So today the water returns and the permit stays closed. If a later reclaim closed it, that water can't be used until the later one is reversed too.
 
 ## Rules that must always hold
 Who may see and do what:
 - A holder sees only their own permits. Someone else's looks as if it didn't exist.
 - Only a permit's holder reports its use. Not even an officer can.
-- Only an officer enters or changes a permit, excuses a year, takes an excuse back, or makes, changes or withdraws a finding. Officers see every permit.
+- Only an officer enters or changes a permit, excuses a year, takes an excuse back, makes, changes or withdraws a finding, serves or withdraws a notice, reclaims water or reverses that. Officers see every permit.
 - No officer does any of that to a permit that they hold themselves.
 - An officer ends a request only by excusing its year, or by declining it with a reason.
+- Only a permit's holder answers its notice, and only until the notice's last day ends.
 - An admin is an officer who also gives out roles.
 
 The figures:
@@ -22,14 +24,22 @@ The figures:
 - A holder who uses what the app tells them to has nothing lapsing when the year ends.
 - Using more water never makes more of a permit lapse.
 
+Reclaiming:
+- A reclaim never changes the safe volume, and never takes more than its notice named.
+- Water is reclaimed only once for each notice, and only after the permit's present holder has had that notice's whole time to answer.
+- A permit's volume plus what stands reclaimed from it changes only when an officer corrects the volume.
+- A permit has one open notice at most, and a closed one has none.
+- A reclaim is reversed once at most. A permit that a reclaim closed is reopened only by reversing that reclaim.
+- A decision about a notice or a reclaim is mailed to whoever then holds the permit, and to nobody else.
+
 The record:
 - Nothing is reported or excused for a year that hasn't begun, or for one before the permit's first.
 - A finding is only for one of the permit's years that has ended, and never alters a report.
 - No two permits have the same number. Case, doubled or outer spaces and invisible characters don't make a number different, though O and 0, or l and 1, do.
 - Every permit has a holder with an account.
 - Every change to a permit is in its history, with who made it and when. The history is never changed.
-- Every entry in a permit's history comes with a change to that permit or its years.
-- A holder makes at most 300 changes to one permit in a day, by UTC. Each report, request and withdrawal that adds to the history is one. Officers' decisions are neither counted nor limited.
+- Every entry in a permit's history comes with a change to that permit, its years or its notices.
+- A holder makes at most 300 changes to one permit in a day, by UTC. Each report, request, withdrawal and answer that adds to the history is one. Officers' decisions are neither counted nor limited.
 - Nobody overwrites a report, or decides about a permit, if it has been changed since they saw it. For a decision, that's any entry in its history, even one that moves no figure, and also the turn of the year.
 
 ## Other rules that a user would notice
@@ -54,10 +64,25 @@ Reports and decisions:
 - A permit's first year can't be moved past a year that has a report, a finding, an excuse or a request.
 - A year needs no report to have a finding. If it has one, that's shown beside the finding, and the holder can still change it and is told that this moves no figure.
 - Entering, changing or withdrawing a finding is a decision, with a preview, a warning and a reason that the holder sees. Saving the same total and reason again changes nothing. A finding leaves any request for its year as it is.
+- Editing a volume is a correction. It needs a reason that the holder sees, and never counts as reclaimed.
 - Taking an excuse back needs a reason, which the holder sees in the history.
-- A permit is never deleted. A closed one keeps its number and its record, is left out of the totals, and can't be changed until it's reopened. The years for which it was closed then count like any others.
+- A permit is never deleted. A closed one keeps its number and its record, and is left out of the download and of every total but what's reclaimed. Until it's reopened, only a reversal changes it. The years for which it was closed then count like any others.
 - A holder can ask for a year to be excused. That changes no figure until an officer approves it. A request that's declined shows the officer's reason, and can be made again.
 - A change that reaches an officer's open screen stops their next decision there once, since they may not have noticed it.
 - A holder who has reached the day's limit is told when they can go on, and a save that changes nothing is still accepted. The count is their own, so a buyer doesn't inherit the seller's.
 - A drought can be excused for many permits at once. If one of them is refused, none is excused.
 - Excusing a year, for any reason, settles a request for it.
+
+Notices and reclaims:
+- Serving, withdrawing, reclaiming and reversing are decisions, and each needs a reason that the holder sees. Days go by UTC.
+- A notice is for more than 0 and at most what's lapsing, and its last day is 60 to 365 days from today. It moves no figure, and time alone never ends it.
+- Closing a permit or changing its holder ends its notice, after a warning to the officer and with no mail. Reopening it or giving it back doesn't revive the notice.
+- While a notice is open, the volume can't be edited, even along with the holder, and no reclaim can be reversed.
+- An answer has up to 500 characters and isn't blank. It can be changed but not taken back, and goes with the permit to a buyer.
+- A reclaim takes the lesser of the notice's amount and what's lapsing at that moment, so use that's reported after the last day still counts until then. Nothing that's reported, found or excused afterwards gives any back.
+- A reclaim is refused if nothing is lapsing, or while a request that was made by the end of the last day still waits, whichever year it's for and whoever held the permit. One that's made again counts from then, and one from before notices existed is in time.
+- Taking everything closes the permit, with a volume of 0.
+- A reversal returns the reclaim's amount to the volume, and its notice stays ended. It's refused if the volume would pass 1,000,000,000 acre-feet, which only a correction can bring about.
+- Serving is refused if the site has no mail set up. The other three decisions stand, and their mail waits until it has. Mail is retried until it's sent, so it can come twice or out of order, and each says the day of its decision.
+- The officers' list of notices includes those on their own permits, which another officer has to decide.
+- The register's total reclaimed follows the search and the filters, as its other totals do, and includes the closed permits that match them.
