@@ -51,7 +51,7 @@ test "an officer puts right a report that erased a lapse, and the holder can't u
     expect figures_in(home, ".verdict") == ["60", "40", "100", "0"]
     expect home.is_visible("Use 100 acre-feet in 2027 to keep the whole permit.")
     expect home.texts(css(".years td:nth-child(2)"))[3] == "Finding 60 Reported 100"
-    expect home.texts(css(".years td:nth-child(4)"))[3] == "Officer's reason Meter read 60"
+    expect home.texts(css(".years td:nth-child(4)"))[3] == "Reason for finding Meter read 60"
     expect home.texts(css(".chart .counted b")) == ["60", "60", "60", "60", "60"]
     latest = ann.send(Server.history.of_permit(id, none)).events[0]
     expect latest.what == "Entered a finding of 60 acre-feet for 2024" and latest.author == "olga"

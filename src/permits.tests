@@ -3,7 +3,7 @@ import server/scenarios { TestClient, anonymous, move_clock, wait }
 import ./account { join_by_form, signed_in }
 import ./excuses { excuse_year }
 import ./main { play }
-import ./people { invited }
+import ./people { id_of, invited }
 import ./register { Terms, add_permit, amend_permit, terms_for }
 import ./reports { anns_permit, report_years }
 
@@ -49,6 +49,23 @@ test "a permit's screen says what's lapsing and what would save it" with test_ta
     tab.click("Save report")
     expect tab.is_visible("Use 149.75 acre-feet more in 2027 to keep the whole permit.")
     expect figures_in(tab, ".verdict") == ["850.25", "149.75", "1,000", "850.25"]
+  })
+}
+
+test "an officer is told what the holder has to use, unless the permit is their own"
+    with test_tabs {
+  play(() => {
+    ((ann, id), (olga, olga_id)) = (anns_permit(2027, []), invited("olga", :officer))
+    expect olga.open_tab("/permits/{id}")
+      .has_text(css(".reasons"), "the holder has to use the full")
+
+    (anns, olgas) =
+      (add_permit(id_of(olga, "ann"), number: "A-2"), add_permit(olga_id, number: "O-1"))
+    report_years(ann, anns, 2027, [85])
+    expect olga.open_tab("/permits/{anns}").texts(css(".verdict h2"))
+      == ["The holder has to use 915 acre-feet more in 2027 to keep the whole permit."]
+    expect olga.open_tab("/permits/{olgas}").texts(css(".verdict h2"))
+      == ["Use 1,000 acre-feet in 2027 to keep the whole permit."]
   })
 }
 
@@ -113,6 +130,20 @@ test "the planner shows where a total would leave the permit, and saves nothing"
     expect tab.is_visible("That keeps the whole permit.")
     expect figures_in(tab, ".planner") == ["1,000", "0"]
     expect ann.send(Server.permits.one(id)).summary.used == 50
+  })
+}
+
+test "the planner's total has no needless zeros, and can be typed with a comma" with test_tabs {
+  play(() => {
+    (ann, id) = anns_permit(2022, [0, 0, 0, 0, 0, 85])
+    (tab, field) = (ann.open_tab("/permits/{id}"), "Total acre-feet in 2027")
+    expect tab.value(field) == "85"
+    tab.type("Percent of the permit", "100")
+    expect tab.value(field) == "1000"
+    tab.type(field, "90.50")
+    expect tab.value(field) == "90.50" and figures_in(tab, ".planner") == ["90.5", "909.5"]
+    tab.type(field, "1,000")
+    expect figures_in(tab, ".planner") == ["1,000", "0"]
   })
 }
 

@@ -97,7 +97,7 @@ view PermitScreen(
 
 view Outlook(permit: Details) {
   <div class="outlook">
-    <Verdict volume={permit.summary.volume} years={permit.years}/>
+    <Verdict volume={permit.summary.volume} years={permit.years} is_own={permit.summary.is_own}/>
     if permit.summary.standing.still_needed is some(needed) and needed > 0 {
       <Planner volume={permit.summary.volume} years={permit.years} key={permit.summary.used.units}/>
     }

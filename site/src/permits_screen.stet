@@ -84,7 +84,7 @@ view PermitCard(summary: Summary) {
       }
       <Figure label="Lapsing" key_class="lapsing" volume={@standing.lapsing}/>
     </dl>
-    <p class="advice">{advice.headline(@standing, summary.year, summary.used)}</p>
+    <p class="advice">{advice.headline(@standing, summary.year, summary.used, summary.is_own)}</p>
     <MissingReports years={summary.unreported}/>
   </div>
 }

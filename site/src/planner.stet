@@ -1,22 +1,30 @@
 // Lets someone try a total for this year, and see where it would leave the permit. Nothing is
 // saved.
+import editing { Draft }
 import ../../share/units { Volume }
-import ../../share/volumes { acre_feet, percent_of }
+import ../../share/volumes { acre_feet, figure, percent_of }
 import ../../share/years { Years }
 import ./layout { Field }
 import ./standing_views { Figure }
+
+// A field shows this as "85", where it would show the Volume itself as "85.00".
+fn entry_of(volume: Volume) -> Draft<Volume> {
+  var entry = Draft<Volume>.blank()
+  editing.enter(edit entry, figure(volume).replace(",", ""))
+  entry
+}
 
 fn share_of(volume: Volume, percent: Int) -> Volume {
   Volume.units(volume.units * percent.clamp(0, 100) / 100)
 }
 
 pub view Planner(volume: Volume, years: Years) {
-  var typed: Volume? = years.current.used()
+  var typed = entry_of(years.current.used())
   var slid_to = 0
   live year = years.current.year
 
   // Water that has been reported can't be unused again.
-  live total = max(@typed else 0, years.current.used())
+  live total = max(@typed.value() else 0, years.current.used())
   live lapsing = years.lapsing_at_year_end(volume, @total)
   live saved = years.lapsing_at_year_end(volume, years.current.used()) - @lapsing
 
@@ -29,7 +37,7 @@ pub view Planner(volume: Volume, years: Years) {
 
   fn choose_percent(chosen: Int) {
     @slid_to = chosen
-    @typed = share_of(volume, chosen)
+    @typed = entry_of(share_of(volume, chosen))
   }
 
   <div class="card stack planner">

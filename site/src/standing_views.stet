@@ -7,14 +7,14 @@ import ../../share/years { Years }
 import ./advice
 
 // What a holder most needs to know, at the top of the permit's screen.
-pub view Verdict(volume: Volume, years: Years) {
+pub view Verdict(volume: Volume, years: Years, is_own: Bool) {
   live standing = years.standing(volume)
   live current = years.current
 
   <div class="card stack verdict">
     <div class="row"><StatusBadge status={@standing.status()}/></div>
-    <h2>{advice.headline(@standing, @current.year, @current.used())}</h2>
-    <p class="reasons">{advice.reasons(volume, years).join(" ")}</p>
+    <h2>{advice.headline(@standing, @current.year, @current.used(), is_own)}</h2>
+    <p class="reasons">{advice.reasons(volume, years, is_own).join(" ")}</p>
     <SplitBar safe={@standing.safe} at_risk={@standing.at_risk} lapsing={@standing.lapsing}/>
     <dl class="figures">
       <Figure label="Safe" key_class="safe" volume={@standing.safe}/>

@@ -86,7 +86,7 @@ view Notes(record: YearRecord) {
     }
   }
   if record.finding is some(finding) {
-    <p><span class="badge">"Officer's reason"</span> " {finding.note}"</p>
+    <p><span class="badge">"Reason for finding"</span> " {finding.note}"</p>
   }
   for i, note in [record.excuse?.note else "", record.report?.note else ""] key i {
     if not note.is_blank() { <p>{note}</p> }
