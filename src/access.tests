@@ -152,7 +152,7 @@ fn pry(outsiders: [TestClient], id: Str, holder_id: Str, events: Int) {
 
     for event_count in [events, events + 1] {
       seen = Seen.of(Version { permit_id: id, event_count, year: 2027 })
-      _ = outsider.post_call(Server.register.amend(id, seen, Edit.of(terms, terms)))
+      _ = outsider.post_call(Server.register.amend(id, seen, Edit.of(terms, terms), "No"))
       for call in [
         Server.requests.withdraw(seen, 2023),
         Server.excuses.grant(seen, 2023, excuse),

@@ -74,7 +74,8 @@ fn Model.accepts(self, step: Step) -> Bool {
     :find => @first_year <= year < @this_year and note != ""
     :withdraw_finding => @findings.has(year) and note != ""
     :close => note != ""
-    :reopen | :set_volume => true
+    :reopen => true
+    :set_volume => step.amount == @volume or note != ""
     :set_first_year => year <= @this_year
       and (
         @reports.keys() + @findings.keys() + @excused.keys() + @waiting.keys() + @declined.keys()
@@ -179,7 +180,8 @@ fn send(client: TestClient, step: Step, permit: Details, buyer_id: Str) -> Reply
     :withdraw_finding => client.post_call(Server.findings.withdraw(seen, year, note))
     :close => client.post_call(Server.closing.close(seen, note))
     :reopen => client.post_call(Server.closing.reopen(seen))
-    :set_volume => client.post_call(amendment(permit, terms => { terms.volume = amount }))
+    :set_volume =>
+      client.post_call(amendment(permit, terms => { terms.volume = amount }, note: note))
     :set_first_year => client.post_call(amendment(permit, terms => { terms.first_year = year }))
     :transfer => client.post_call(amendment(permit, terms => { terms.holder_id = buyer_id }))
   }

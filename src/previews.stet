@@ -177,13 +177,14 @@ pub fn preview_of_new_terms_comes_true(
   id: Text,
   seen: Seen<Version>,
   change: Edit<Terms>,
+  note: Note?,
 ) -> Bool {
   // `State.invariants` keeps this.
   require if db.permits.get(id) is some(permit) { not db.has_rows_before(id, permit.first_year) }
   claim if succeeds { result }
 
   shown = permits.one(User.of_staff(staff), db, tx.now, id)
-  terms = register.amend(staff, edit db, edit tx, id, seen, change)
+  terms = register.amend(staff, edit db, edit tx, id, seen, change, note)
   years = shown.years.starting_in(terms.first_year)
   after = permits.one(User.of_staff(staff), db, tx.now, id)
   prove every year: Year {

@@ -3,6 +3,7 @@ import calls { Edit, Seen }
 import server/backend { Staff, Tx, User }
 import ../share/units { Year }
 import ../share/volumes { acre_feet, figure }
+import ../share/years { Note }
 import ./access
 import ./account
 import ./history
@@ -46,8 +47,8 @@ export mutation add(_: Staff, edit db: State, edit tx: Tx, terms: Terms) -> Text
   id
 }
 
-// Corrects a permit, changes its volume, or gives it to a new holder along with its record. `seen`
-// keeps an officer from reclaiming water that the holder has just saved, or asked to.
+// Corrects a permit, or gives it to a new holder along with its record. `note` is the reason, which
+// only a new volume needs.
 export mutation amend(
   staff: Staff,
   edit db: State,
@@ -55,6 +56,7 @@ export mutation amend(
   id: Text,
   seen: Seen<Version>,
   change: Edit<Terms>,
+  note: Note?,
 ) -> Terms {
   claim if succeeds {
     seen.value.permit_id == id and history.is_latest(old db, tx.now, seen.value)
@@ -69,8 +71,14 @@ export mutation amend(
     fail calls.invalid("A year before that already has something on record.", field: "first_year")
   }
 
+  reason = note else ""
+  if permit.volume != saved.volume and reason.is_blank() {
+    fail calls.invalid("Tell the holder why.", field: "note")
+  }
+
   if permit != saved {
-    history.record(edit db, edit tx, id, "Changed {differences(db, saved, permit).join(", and ")}")
+    what = "Changed {differences(db, saved, permit).join(", and ")}"
+    history.record(edit db, edit tx, id, what, note: reason)
     db.permits.put(id, permit)
   }
 

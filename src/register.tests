@@ -176,13 +176,19 @@ pub fn amend_permit(client: TestClient, id: Str, change: fn(edit Terms)) {
   _ = client.send(amendment(client.send(Server.permits.one(id)), change))
 }
 
-pub fn amendment(seen: Details, change: fn(edit Terms)) -> calls.ExportCall<Terms> {
+// As on the page, the reason is sent only with a new volume.
+pub fn amendment(
+  seen: Details,
+  change: fn(edit Terms),
+  note: Note? = "Miscopied",
+) -> calls.ExportCall<Terms> {
   var terms = copy seen.terms
   change(edit terms)
-  Server.register.amend(seen.summary.id, Seen.of(seen.version), Edit.of(seen.terms, terms))
+  reason = if terms.volume != seen.summary.volume { note } else { none }
+  Server.register.amend(seen.summary.id, Seen.of(seen.version), Edit.of(seen.terms, terms), reason)
 }
 
-test "an officer reclaims what's lapsing by lowering the volume" with test_tabs {
+test "an officer corrects a volume, and is shown what that does" with test_tabs {
   play(() => {
     (ann, id) = anns_permit(2022, [300, 600, 500, 0, 410])
     tab = signed_in("admin").open_tab("/permits/{id}")
@@ -196,10 +202,27 @@ test "an officer reclaims what's lapsing by lowering the volume" with test_tabs 
     tab.type("River or creek", "Tam River")
     expect tab.texts(css(".effect dd")) == ["600 → 600", "400 → 0"]
       and tab.count(css("dialog .alert")) == 0
+    tab.type("Why the volume is corrected", "The deed says 600")
     tab.click("Save permit")
     expect figures_in(tab, ".verdict") == ["600", "0", "600", "0"]
     expect latest_event(ann, id)
       == "Changed the source from Elk Creek to Tam River, and the volume from 1,000 to 600 acre-feet"
+    expect ann.send(Server.history.of_permit(id, none)).events[0].note == "The deed says 600"
+  })
+}
+
+test "a new volume needs a reason, and no other change does" {
+  play(() => {
+    ((ann, id), admin) = (anns_permit(2022, []), signed_in("admin"))
+    loaded = admin.send(Server.permits.one(id))
+    notes: [Note?] = [none, "", " "]
+    for note in notes {
+      expect admin.send(amendment(loaded, terms => { terms.volume = 90 }, note: note)) fails e
+        and e.message == "Tell the holder why."
+    }
+
+    _ = admin.send(amendment(loaded, terms => { terms.place = "Mill" }, note: none))
+    expect latest_event(ann, id) == "Changed the place of use from Hill Farm to Mill"
   })
 }
 
@@ -216,6 +239,7 @@ test "an officer who changes a permit's first year is shown what that costs its 
     expect tab.texts(css("dialog .alert")) == ["This takes away 900 acre-feet of safe water."]
     tab.type("Acre-feet a year", "50")
     expect tab.texts(css("dialog .alert")) == ["This takes away 950 acre-feet of safe water."]
+    tab.type("Why the volume is corrected", "Miscopied")
     tab.click("Save permit")
     expect ann.send(Server.permits.one(id)).summary.standing.safe == 50
   })
@@ -251,17 +275,17 @@ test "a change is refused if it's for one's own permit, is stale, or would drop 
   })
 }
 
-test "water isn't reclaimed from a screen that hasn't seen the report that saved it" {
+test "a volume isn't lowered from a screen that hasn't seen the latest report" {
   play(() => {
     ((ann, id), admin) = (anns_permit(2022, [300, 600, 500, 0, 410]), signed_in("admin"))
-    reclaiming = amendment(admin.send(Server.permits.one(id)), terms => { terms.volume = 600 })
+    lowering = amendment(admin.send(Server.permits.one(id)), terms => { terms.volume = 600 })
     report_years(ann, id, 2027, [900])
-    expect admin.send(reclaiming) fails e and e.code == "changed_elsewhere"
+    expect admin.send(lowering) fails e and e.code == "changed_elsewhere"
     expect ann.send(Server.permits.one(id)).summary.volume == 1000
   })
 }
 
-test "water isn't reclaimed from a screen that hasn't seen a request, though no figure has moved" {
+test "a volume isn't lowered from a screen that missed a request, though no figure has moved" {
   play(() => {
     ((ann, id), admin) = (anns_permit(2019, [60; 8]), signed_in("admin"))
     amend_permit(admin, id, terms => { terms.volume = 100 })
@@ -284,6 +308,7 @@ test "an officer who is editing a permit when its holder asks for an excuse is s
     office = signed_in("admin").open_tab("/permits/{id}")
     office.click("Edit permit")
     office.type("Acre-feet a year", "600")
+    office.type("Why the volume is corrected", "Miscopied")
     ask_for(ann, id, 2026)
     wait(each(0s, 15s))  // The page may or may not have heard of it.
     office.click("Save permit")

@@ -48,6 +48,9 @@ pub view AmendDialog(permit: Details, seen: Seen<Version>, on.close) {
     >
       <h2>"Edit permit"</h2>
       <TermsFields terms={edit @draft}/>
+      if @draft.volume.value() != permit.terms.volume {
+        <Field label="Why the volume is corrected" name="note" required/>
+      }
       if @draft.volume.value() is some(volume)
           and @draft.first_year.value() is some(first_year)
           and (volume != permit.terms.volume or first_year != permit.terms.first_year) {

@@ -84,7 +84,7 @@ pub view Effect(preview: Preview) {
   }
 }
 
-// What a new volume or first year would change. Reclaiming should take only what's lapsing.
+// What a new volume or first year would change.
 pub view TermsEffect(before: Standing, after: Standing) {
   <dl class="figures effect">
     <Shift label="Acre-feet safe" from={before.safe} to={after.safe}/>
