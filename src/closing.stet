@@ -5,6 +5,7 @@ import ../share/years { Note }
 import ./access
 import ./history
 import ./history { Version }
+import ./notices
 import ./records { Permit }
 import ./state { State }
 
@@ -15,8 +16,10 @@ export mutation close(staff: Staff, edit db: State, edit tx: Tx, seen: Seen<Vers
   seen.check_unchanged(history.version_of(db, opened, tx.now))
   if note.is_blank() { fail calls.invalid("Tell the holder why.", field: "note") }
 
+  what = "Closed the permit{notices.remark_on_ending(db, opened)}"
+  notices.end(edit db, tx, opened, :closed, note)
   db.permits.put(opened.id, Permit { ..opened.permit, is_closed: true })
-  history.record(edit db, edit tx, opened.id, "Closed the permit", note: note)
+  history.record(edit db, edit tx, opened.id, what, note: note)
 }
 
 export mutation reopen(staff: Staff, edit db: State, edit tx: Tx, seen: Seen<Version>) {

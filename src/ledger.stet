@@ -1,10 +1,13 @@
-// Gathers a permit's rows into its years.
+// Gathers a permit's rows into its years and its notices.
 import calls
 import time
+import ../share/lapse { Standing }
+import ../share/reclaiming { Notice, NoticeInBrief, PastNotice }
 import ../share/units { Year }
 import ../share/years { Excuse, Finding, Report, Request, YearRecord, Years }
 import ./access { OpenPermit }
 import ./on_record
+import ./records { SavedNotice }
 import ./state { State }
 
 pub fn year_at(now: Moment) -> Year { time.date(now).year }
@@ -19,6 +22,10 @@ pub fn years_of(db: State, opened: OpenPermit, now: Moment) -> Years {
   var past = List<YearRecord>()
   for year in opened.permit.first_year..year_at(now) { past.push(record_of(db, opened, year)) }
   Years { past, current: record_of(db, opened, year_at(now)) }
+}
+
+pub fn standing_of(db: State, opened: OpenPermit, now: Moment) -> Standing {
+  years_of(db, opened, now).standing(opened.permit.volume)
 }
 
 pub fn record_of(db: State, opened: OpenPermit, year: Year) -> YearRecord {
@@ -53,4 +60,37 @@ pub fn check_year(opened: OpenPermit, year: Year, now: Moment) {
   if year < opened.permit.first_year {
     fail calls.invalid("This permit's record begins in {opened.permit.first_year}.")
   }
+}
+
+// ## Notices
+
+pub fn notice_of(db: State, opened: OpenPermit) -> Notice? {
+  claim result == on_record.notice(db, opened.id)
+
+  db.notices.get(opened.id).map(row => shown(opened.read(row)))
+}
+
+pub fn notice_in_brief(db: State, opened: OpenPermit, now: Moment) -> NoticeInBrief? {
+  SavedNotice { amount, last_day, .. } = opened.read(try db.notices.get(opened.id))
+  NoticeInBrief { amount, last_day, is_over: time.date(now) > last_day }
+}
+
+// The oldest is first.
+pub fn past_notices_of(db: State, opened: OpenPermit) -> List<PastNotice> {
+  db.past_notices.all().under(opened.id).keys().map(key => past_notice(db, opened, key.1))
+}
+
+fn past_notice(db: State, opened: OpenPermit, id: Str) -> PastNotice {
+  past = opened.read(db.past_notices.get((opened.id, id)) else panic("only a saved one is asked for"))
+  PastNotice {
+    notice: shown(past.notice),
+    ending: past.ending,
+    ended_on: past.ended_on,
+    note: past.note,
+  }
+}
+
+fn shown(saved: SavedNotice) -> Notice {
+  SavedNotice { id, served_on, amount, last_day, note } = saved
+  Notice { id, served_on, amount, last_day, note }
 }

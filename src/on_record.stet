@@ -5,6 +5,7 @@ import server/private_rows
 import server/private_rows { Private }
 import ../share/lapse
 import ../share/lapse { Setback, Standing, YearOfUse }
+import ../share/reclaiming { Notice }
 import ../share/units { Volume, Year }
 import ../share/years { Excuse, Finding, Report, Request, YearRecord, Years }
 import ./records { Permit }
@@ -119,4 +120,29 @@ pub spec fn setback_if_excused(
 
 pub spec fn excused_in(year: Year, use: YearOfUse) -> YearOfUse {
   YearOfUse { ..use, is_excused: use.is_excused or use.year == year }
+}
+
+// Every permit has the same terms, and the same use in each year.
+pub spec fn has_same_figures(db: State, other: State) -> Bool {
+  identical(db.permits, other.permits) and has_same_years(db, other)
+}
+
+pub spec fn has_same_years(db: State, other: State) -> Bool {
+  identical(db.reports, other.reports)
+    and identical(db.findings, other.findings)
+    and identical(db.excuses, other.excuses)
+    and identical(db.requests, other.requests)
+}
+
+// ## Notices
+
+pub spec fn notice(db: State, id: Str) -> Notice? {
+  saved = try inside(db.notices.row(id))
+  Notice {
+    id: saved.id,
+    served_on: saved.served_on,
+    amount: saved.amount,
+    last_day: saved.last_day,
+    note: saved.note,
+  }
 }

@@ -3,6 +3,7 @@ import fields
 import time
 import server/backend { Now, User }
 import ../share/lapse { Standing, Status }
+import ../share/reclaiming { Notice, NoticeInBrief, PastNotice }
 import ../share/units { Volume, Year }
 import ../share/years { Years }
 import ./access
@@ -30,6 +31,7 @@ pub data Summary {
   status: Status,
   unreported: List<Year>,
   lacks_reports: Bool,
+  notice: NoticeInBrief?,
 }
 
 pub Summary is fields.Fields
@@ -38,6 +40,9 @@ pub data Details {
   summary: Summary,
   terms: Terms,
   years: Years,
+  notice: Notice?,
+  past_notices: List<PastNotice>,
+  today: time.Date,  // By the server's clock, in UTC.
   version: Version,
   may_report: Bool,
   may_ask: Bool,
@@ -65,6 +70,11 @@ pub spec fn is_true_to_record(db: State, user: User, now: Moment, summary: Summa
     and summary.unreported
       == on_record.unreported(on_record.records_before(db, summary.id, permit, this_year))
     and summary.lacks_reports == (summary.unreported.size > 0)
+    and summary.notice == on_record.notice(db, summary.id).map(it => NoticeInBrief {
+      amount: it.amount,
+      last_day: it.last_day,
+      is_over: it.last_day < time.date(now),
+    })
 }
 
 pub spec fn are_true_to_record(db: State, user: User, now: Moment, details: Details) -> Bool {
@@ -72,6 +82,7 @@ pub spec fn are_true_to_record(db: State, user: User, now: Moment, details: Deta
   is_true_to_record(db, user, now, details.summary)
     and on_record.has_years(db, details.summary.id, permit, now, details.years)
     and details.years.standing(permit.volume) == details.summary.standing
+    and details.notice == on_record.notice(db, details.summary.id)
 }
 
 export query list(user: User, db: State, now: Now) -> List<Summary> {
@@ -82,8 +93,9 @@ export query list(user: User, db: State, now: Now) -> List<Summary> {
 
   claim succeeds and every summary in result { is_true_to_record(db, user, now, summary) }
 
-  access.open_all(db, user)
-    .map(opened => { summary(db, user, opened, ledger.years_of(db, opened, now)) })
+  access.open_all(db, user).map(opened => {
+    summary(db, user, opened, ledger.years_of(db, opened, now), now)
+  })
 }
 
 export query one(user: User, db: State, now: Now, id: Text) -> Details {
@@ -98,9 +110,12 @@ export query one(user: User, db: State, now: Now, id: Text) -> Details {
 fn details(db: State, user: User, opened: OpenPermit, now: Moment) -> Details {
   years = ledger.years_of(db, opened, now)
   Details {
-    summary: summary(db, user, opened, years),
+    summary: summary(db, user, opened, years, now),
     terms: Terms.of_permit(opened.permit),
     years,
+    notice: ledger.notice_of(db, opened),
+    past_notices: ledger.past_notices_of(db, opened),
+    today: time.date(now),
     version: history.version_of(db, opened, now),
     may_report: opened.allows(user, :report),
     may_ask: opened.allows(user, :ask),
@@ -109,7 +124,7 @@ fn details(db: State, user: User, opened: OpenPermit, now: Moment) -> Details {
   }
 }
 
-fn summary(db: State, user: User, opened: OpenPermit, years: Years) -> Summary {
+fn summary(db: State, user: User, opened: OpenPermit, years: Years, now: Moment) -> Summary {
   permit = opened.permit
   (standing, unreported) = (years.standing(permit.volume), years.unreported())
   Summary {
@@ -127,5 +142,6 @@ fn summary(db: State, user: User, opened: OpenPermit, years: Years) -> Summary {
     status: standing.status(),
     unreported,
     lacks_reports: not unreported.is_empty(),
+    notice: ledger.notice_in_brief(db, opened, now),
   }
 }

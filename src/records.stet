@@ -1,4 +1,6 @@
 // The rows that the server saves. A form shows the message that follows each `where`.
+import time
+import ../share/reclaiming { Ending }
 import ../share/units { Volume, Year }
 import ../share/years { Note, Reason }
 
@@ -26,6 +28,16 @@ pub data SavedExcuse { reason: Reason, note: Note = "" }
 
 // A request to excuse a year. It's waiting until it has a `refusal`, and goes if it's approved.
 pub data SavedRequest { reason: Reason, note: Note = "", refusal: Note? = none }
+
+pub data SavedNotice {
+  id: Text,
+  served_on: time.Date,
+  amount: Volume,
+  last_day: time.Date,
+  note: Note,
+}
+
+pub data SavedPastNotice { notice: SavedNotice, ending: Ending, ended_on: time.Date, note: Note }
 
 // `what` is the sentence as it was written then, so it doesn't change when a name does.
 pub data SavedEvent { author_id: Text, at: Moment, what: Text, note: Text }

@@ -9,6 +9,7 @@ import ./account
 import ./history
 import ./history { Version }
 import ./ledger
+import ./notices
 import ./numbers
 import ./records { Name, Permit, PermitNumber, YearlyVolume }
 import ./state { State }
@@ -71,13 +72,22 @@ export mutation amend(
     fail calls.invalid("A year before that already has something on record.", field: "first_year")
   }
 
+  if permit.volume != saved.volume and db.notices.has(id) {
+    fail calls.invalid("The volume can't be edited while a notice is open.", field: "volume")
+  }
+
   reason = note else ""
   if permit.volume != saved.volume and reason.is_blank() {
     fail calls.invalid("Tell the holder why.", field: "note")
   }
 
   if permit != saved {
-    what = "Changed {differences(db, saved, permit).join(", and ")}"
+    var what = "Changed {differences(db, saved, permit).join(", and ")}"
+    if permit.holder_id != saved.holder_id {
+      what.add(notices.remark_on_ending(db, opened))
+      notices.end(edit db, tx, opened, :transferred, reason)
+    }
+
     history.record(edit db, edit tx, id, what, note: reason)
     db.permits.put(id, permit)
   }

@@ -9,6 +9,7 @@ import ./excuses
 import ./findings
 import ./history
 import ./inbox
+import ./notices
 import ./people
 import ./permits
 import ./register
@@ -33,6 +34,7 @@ pub fn add(edit router: backend.Router) {
   findings.add_routes(edit router)
   history.add_routes(edit router)
   inbox.add_routes(edit router)
+  notices.add_routes(edit router)
   people.add_routes(edit router)
   permits.add_routes(edit router)
   register.add_routes(edit router)

@@ -7,8 +7,12 @@ import server/private_rows { Private }
 import server/saved_state
 import server/store
 import ./access
+import ./notice_rules
 import ./numbers
-import ./records { Name, Permit, SavedEvent, SavedExcuse, SavedFinding, SavedReport, SavedRequest }
+import ./records {
+  Name, Permit, SavedEvent, SavedExcuse, SavedFinding, SavedNotice, SavedPastNotice, SavedReport,
+  SavedRequest,
+}
 import ./roles { Role }
 
 pub type State {
@@ -24,6 +28,11 @@ pub type State {
 
   // By a permit's id and the event's, and owned in the same way.
   pub history: store.Table<(Text, Text), Private<SavedEvent>> = store.Table(),
+
+  // A permit's open notice, by its id, and those that have ended, by its id and theirs. These are
+  // owned in the same way too.
+  pub notices: store.Table<Text, Private<SavedNotice>> = store.Table(),
+  pub past_notices: store.Table<(Text, Text), Private<SavedPastNotice>> = store.Table(),
 
   // How many entries a holder added to a permit's history, by its id, theirs and the day in UTC.
   pub daily_changes: store.Table<(Text, Text, time.Date), Int> = store.Table(),
@@ -67,7 +76,19 @@ pub State is saved_state.Stored {
   // This runs after every change, whichever mutation, job or sign-up made it. If a rule is broken,
   // nothing is saved. Each `proved require` shows that no mutation can break its rule.
   fn rules(before: State, after: State, edit tx: saved_state.Tx) {
-    State { names, permits, reports, findings, excuses, requests, history, daily_changes } = after
+    State {
+      names,
+      permits,
+      reports,
+      findings,
+      excuses,
+      requests,
+      history,
+      notices,
+      past_notices,
+      daily_changes,
+    } = after
+
     is_officer = tx.role >= Role.officer.rank()
 
     guard_names(before.names, names, edit tx)
@@ -151,12 +172,40 @@ pub State is saved_state.Stored {
     )
     proved require kept_is_answered
 
+    kept_notices = tx.keeps_rule(
+      "only an officer serves or ends a notice, and never their own",
+      notice_rules.are_decided_by_another_officer(before, after, tx),
+    )
+    proved require kept_notices
+
+    kept_fair_time = tx.keeps_rule(
+      "a notice gives 60 to 365 days to answer",
+      notice_rules.give_fair_time(before, after, tx),
+    )
+    proved require kept_fair_time
+
+    kept_pinned = tx.keeps_rule(
+      "while a notice is open, its permit stays open and keeps its holder and volume",
+      notice_rules.pin_their_permits(before, after),
+    )
+    proved require kept_pinned
+
+    kept_filed = tx.keeps_rule(
+      "a notice ends once, and is kept as it was",
+      notice_rules.are_filed_as_they_end(before, after, tx),
+    )
+    proved require kept_filed
+
     is_open = reports.all_changes(before.reports, ((id, _), _, _) => before.is_open(id))
       and findings.all_changes(before.findings, ((id, _), _, _) => before.is_open(id))
       and excuses.all_changes(before.excuses, ((id, _), _, _) => before.is_open(id))
       and requests.all_changes(before.requests, ((id, _), _, _) => before.is_open(id))
     kept_is_open = tx.keeps_rule("a closed permit's years don't change", is_open)
     proved require kept_is_open
+
+    on_open_permit = notices.all_changes(before.notices, (id, _, _) => before.is_open(id))
+    kept_on_open_permit = tx.keeps_rule("a closed permit gets no notice", on_open_permit)
+    proved require kept_on_open_permit
 
     this_year = time.date(tx.now).year
     has_begun = reports.all_changes(before.reports, ((_, year), _, _) => year <= this_year)
@@ -178,6 +227,11 @@ pub State is saved_state.Stored {
       and findings.all_changes(before.findings, ((id, _), _, _) => after.has_new_event(before, id))
       and excuses.all_changes(before.excuses, ((id, _), _, _) => after.has_new_event(before, id))
       and requests.all_changes(before.requests, ((id, _), _, _) => after.has_new_event(before, id))
+      and notices.all_changes(before.notices, (id, _, _) => after.has_new_event(before, id))
+      and past_notices.all_changes(
+        before.past_notices,
+        ((id, _), _, _) => after.has_new_event(before, id),
+      )
     kept_is_recorded = tx.keeps_rule("every change to a permit is in its history", is_recorded)
     proved require kept_is_recorded
 
@@ -191,6 +245,7 @@ pub State is saved_state.Stored {
         or has_changed_under(id, reports, before.reports)
         or has_changed_under(id, findings, before.findings)
         or has_changed_under(id, requests, before.requests)
+        or notices.get(id) != before.notices.get(id)
     })
 
     kept_has_cause = tx.keeps_rule(
@@ -227,8 +282,18 @@ pub State is saved_state.Stored {
 
   // These run after every change too, and a new release tests them on the rows that it starts with.
   fn invariants(before: State, after: State, edit checks: saved_state.Checks) {
-    State { names, permits, reports, findings, excuses, requests, history, daily_changes: _ } =
-      after
+    State {
+      names,
+      permits,
+      reports,
+      findings,
+      excuses,
+      requests,
+      history,
+      notices,
+      past_notices,
+      daily_changes: _,
+    } = after
 
     holders_exist = permits.all_new_values(
       before.permits,
@@ -266,6 +331,18 @@ pub State is saved_state.Stored {
     kept_has_right_owner =
       checks.keeps_rule("an event is private to its own permit", has_right_owner)
     proved require kept_has_right_owner
+
+    have_right_owner = notices.all_changes(
+      before.notices,
+      (id, _, row) => (row?.owner else id) == id,
+    )
+      and past_notices.all_changes(
+        before.past_notices,
+        ((id, _), _, row) => (row?.owner else id) == id,
+      )
+    kept_have_right_owner =
+      checks.keeps_rule("a notice is private to its own permit", have_right_owner)
+    proved require kept_have_right_owner
 
     is_settled = excuses.all_changes(
       before.excuses,

@@ -1,6 +1,7 @@
 // These tests break each rule on purpose. The mutations never do, so nothing else would notice if
 // one were weakened.
 import time
+import ../share/reclaiming { Ending }
 import ../share/units { Volume }
 
 fn permit_of(holder_id: Str, number: Str = "A-1") -> Permit {
@@ -20,6 +21,8 @@ fn sample_state() -> State {
   request(edit sample, "ottos", 2023)
   excuse(edit sample, "anns", 2024)
   find(edit sample, "ottos", 2021)
+  sample.permits.insert("warned", permit_of("ann", number: "A-4"))
+  serve(edit sample, "warned", notice_until(0))
   record(edit sample, "anns")
   sample.daily_changes.put(("anns", "ann", time.date(now())), 299)
   sample
@@ -46,6 +49,8 @@ fn is_as_in_sample(db: State, id: Str) -> Bool {
     and db.findings.all().under(id).to_list() == sample.findings.all().under(id).to_list()
     and db.excuses.all().under(id).to_list() == sample.excuses.all().under(id).to_list()
     and db.requests.all().under(id).to_list() == sample.requests.all().under(id).to_list()
+    and db.notices.get(id) == sample.notices.get(id)
+    and db.past_notices.all().under(id).to_list() == sample.past_notices.all().under(id).to_list()
 }
 
 // As `broken_unrecorded`, for an edit that's recorded in the history of each permit that it
@@ -53,7 +58,7 @@ fn is_as_in_sample(db: State, id: Str) -> Bool {
 fn broken_rule(user_id: Str, make_edit: fn(edit State)) -> Text? {
   broken_unrecorded(user_id, db => {
     make_edit(edit db)
-    for id in ["anns", "ottos", "closed", "new"] {
+    for id in ["anns", "ottos", "closed", "new", "warned"] {
       if is_as_in_sample(db, id) { continue }
       record(edit db, id, author_id: user_id)
       if db.permits.get(id)?.holder_id == user_id { add_to_count(edit db, id, user_id) }
@@ -326,5 +331,77 @@ test "nothing but a holder's own change moves their count" {
   expect broken_rule("olga", db => {
     excuse(edit db, "anns", 2026)
     add_to_count(edit db, "anns", each("ann", "olga"))
+  }) == rule
+}
+
+// ## Notices
+
+// The sample's permit "warned" has `notice_until(0)`, whose last day is today.
+fn notice_until(days: Int) -> SavedNotice {
+  today = time.date(now())
+  last_day = today.plus_days(days) else panic("that's a date")
+  SavedNotice { id: "first", served_on: today, amount: 40, last_day, note: "Unused" }
+}
+
+fn serve(edit db: State, id: Str, notice: SavedNotice = notice_until(60)) {
+  db.notices.put(id, Private(id, notice))
+}
+
+fn file_notice(edit db: State, id: Str, notice: SavedNotice, ending: Ending = :withdrawn) {
+  past = SavedPastNotice { notice, ending, ended_on: time.date(now()), note: "Why" }
+  db.past_notices.put((id, notice.id), Private(id, past))
+}
+
+fn end_notice(edit db: State) {
+  file_notice(edit db, "warned", notice_until(0))
+  db.notices.remove("warned")
+}
+
+test "only an officer serves or ends a notice, and never their own" {
+  rule = "only an officer serves or ends a notice, and never their own"
+  expect broken_rule("olga", db => serve(edit db, each("anns", "ottos"))) is none
+  expect broken_rule(each("ann", "otto"), db => serve(edit db, "ottos")) == rule
+  expect broken_rule("olga", db => end_notice(edit db)) is none
+  expect broken_rule(each("ann", "bo"), db => end_notice(edit db)) == rule
+}
+
+test "a notice gives 60 to 365 days to answer" {
+  (rule, days) = ("a notice gives 60 to 365 days to answer", each(59, 60, 365, 366))
+  expect broken_rule("olga", db => serve(edit db, "anns", notice_until(days)))
+    == if days is 60 | 365 { none } else { rule }
+
+  postdated = SavedNotice { ..notice_until(60), served_on: time.date(now() + 24h) }
+  expect broken_rule("olga", db => serve(edit db, "anns", postdated)) == rule
+}
+
+test "a notice is on an open permit, is private to it, and is in its history" {
+  expect broken_rule("olga", db => serve(edit db, "closed")) == "a closed permit gets no notice"
+  expect broken_rule("olga", db => db.notices.put("anns", Private("ottos", notice_until(60))))
+    == "a notice is private to its own permit"
+  expect broken_unrecorded("olga", db => serve(edit db, "anns"))
+    == "every change to a permit is in its history"
+}
+
+test "while a notice is open, its permit stays open and keeps its holder and volume" {
+  warned = permit_of("ann", number: "A-4")
+  changed = each(
+    Permit { ..warned, holder_id: "bo" },
+    Permit { ..warned, is_closed: true },
+    Permit { ..warned, volume: 90 },
+  )
+  expect broken_rule("olga", db => db.permits.put("warned", Permit { ..warned, place: "Mill" }))
+    is none
+  expect broken_rule("olga", db => db.permits.put("warned", changed))
+    == "while a notice is open, its permit stays open and keeps its holder and volume"
+}
+
+test "a notice ends once, and is kept as it was" {
+  rule = "a notice ends once, and is kept as it was"
+  expect broken_rule("olga", db => db.notices.remove("warned")) == rule
+  expect broken_rule("olga", db => file_notice(edit db, each("warned", "anns"), notice_until(0)))
+    == rule
+  expect broken_rule("olga", db => {
+    file_notice(edit db, "warned", notice_until(-1))
+    db.notices.remove("warned")
   }) == rule
 }

@@ -1,0 +1,55 @@
+// The tests behind those of `State.rules` that are about notices. They share nothing with the
+// mutations that they check.
+import time
+import server/backend { Tx }
+import ./access
+import ./roles { Role }
+import ./state { State }
+
+pub fn are_decided_by_another_officer(before: State, after: State, tx: Tx) -> Bool {
+  after.notices.all_changes(before.notices, (id, _, _) => is_another_officer(before, tx, id))
+    and after.past_notices.all_changes(before.past_notices, ((id, _), _, _) => {
+      is_another_officer(before, tx, id)
+    })
+}
+
+fn is_another_officer(db: State, tx: Tx, permit_id: Str) -> Bool {
+  tx.role >= Role.officer.rank() and db.permits.get(permit_id)?.holder_id != tx.user_id
+}
+
+pub fn give_fair_time(before: State, after: State, tx: Tx) -> Bool {
+  today = time.date(tx.now)
+  after.notices.all_changes(before.notices, (_, old_notice, new_notice) => {
+    row = new_notice else return true
+    notice = access.read_as_author(before, tx, row) else return false
+    old_notice is none
+      and notice.served_on == today
+      and 60 <= notice.last_day.day_number() - today.day_number() <= 365
+  })
+}
+
+// So whoever holds a permit that has an open notice has held it, open, since that was served.
+pub fn pin_their_permits(before: State, after: State) -> Bool {
+  after.permits.all_changes(before.permits, (id, old_permit, new_permit) => {
+    if not after.notices.has(id) { return true }
+    (some(was), some(now)) = (old_permit, new_permit) else return false
+    not now.is_closed and now.holder_id == was.holder_id and now.volume == was.volume
+  })
+}
+
+pub fn are_filed_as_they_end(before: State, after: State, tx: Tx) -> Bool {
+  is_filed = after.notices.all_changes(before.notices, (id, _, new_notice) => {
+    new_notice is not none
+      or after.past_notices.count_under(id) > before.past_notices.count_under(id)
+  })
+
+  is_filed and after.past_notices.all_changes(before.past_notices, (key, old_past, new_past) => {
+    if old_past is not none { return false }
+    (some(open_row), some(past_row)) = (before.notices.get(key.0), new_past) else return false
+    past = access.read_as_author(before, tx, past_row) else return false
+    access.read_as_author(before, tx, open_row) == past.notice
+      and past.notice.id == key.1
+      and past.ended_on == time.date(tx.now)
+      and not after.notices.has(key.0)
+  })
+}

@@ -1,0 +1,135 @@
+// Officers serve a notice before they reclaim water, and can withdraw it.
+import calls { Seen }
+import time
+import server/backend { After, Staff, Tx, User }
+import server/private_rows { Private }
+import ../share/reclaiming { Ending, fewest_days, most_days }
+import ../share/units { Volume }
+import ../share/volumes { acre_feet }
+import ../share/years { Note }
+import ./access
+import ./access { OpenPermit }
+import ./account_mail
+import ./history
+import ./history { Version }
+import ./ledger
+import ./on_record
+import ./records { SavedNotice, SavedPastNotice }
+import ./state { State }
+
+// Checking the mail settings needs a port, so Serving's `save` is the transaction.
+export mutation serve(
+  _: Staff,
+  seen: Seen<Version>,
+  amount: Volume,
+  last_day: time.Date,
+  note: Note,
+) -> After<Serving, ()> {
+  account_mail.check_can_send()
+  After(Serving { seen, amount, last_day, note })
+}
+
+data Serving { seen: Seen<Version>, amount: Volume, last_day: time.Date, note: Note }
+
+Serving is backend.Change {
+  fn save(self, staff: Staff, edit db: State, edit tx: Tx) {
+    open_notice(staff, edit db, edit tx, @seen, @amount, @last_day, @note)
+  }
+}
+
+fn open_notice(
+  staff: Staff,
+  edit db: State,
+  edit tx: Tx,
+  seen: Seen<Version>,
+  amount: Volume,
+  last_day: time.Date,
+  note: Note,
+) {
+  claim if succeeds { history.is_latest(old db, tx.now, seen.value) }
+
+  // It's saved as it was typed, and names no more than is lapsing.
+  spec id = seen.value.permit_id
+  claim if succeeds {
+    on_record.inside(db.notices.row(id)) is some(saved)
+      and (saved.amount, saved.last_day, saved.note) == (amount, last_day, note)
+      and not note.is_blank()
+      and db.permits.row(id) is some(permit)
+      and 0 < amount <= on_record.standing(old db, id, permit, tx.now).lapsing
+  }
+
+  claim on_record.has_same_figures(db, old db)
+
+  opened = access.open_to(:decide, db, User.of_staff(staff), tx, seen.value.permit_id)
+  seen.check_unchanged(history.version_of(db, opened, tx.now))
+  if db.notices.has(opened.id) {
+    fail calls.invalid("This permit already has an open notice.")
+  }
+
+  check_amount(amount, ledger.standing_of(db, opened, tx.now).lapsing)
+  today = time.date(tx.now)
+  if not (fewest_days <= last_day.day_number() - today.day_number() <= most_days) {
+    fail calls.invalid(
+      "Choose a day {fewest_days} to {most_days} days from today.",
+      field: "last_day",
+    )
+  }
+
+  if note.is_blank() { fail calls.invalid("Tell the holder why.", field: "note") }
+
+  notice = SavedNotice { id: tx.new_id(), served_on: today, amount, last_day, note }
+  db.notices.insert(opened.id, Private(opened.id, notice))
+  what = "Served a notice for {acre_feet(amount)}, with {last_day} as its last day"
+  history.record(edit db, edit tx, opened.id, what, note: note)
+}
+
+fn check_amount(amount: Volume, lapsing: Volume) {
+  if lapsing == 0 { fail calls.invalid("Nothing is lapsing.") }
+  if amount == 0 or amount > lapsing {
+    fail calls.invalid(
+      "Enter more than 0, and at most the {acre_feet(lapsing)} lapsing.",
+      field: "amount",
+    )
+  }
+}
+
+export mutation withdraw(
+  staff: Staff,
+  edit db: State,
+  edit tx: Tx,
+  seen: Seen<Version>,
+  note: Note,
+) {
+  claim if succeeds { history.is_latest(old db, tx.now, seen.value) }
+  claim if succeeds {
+    db.notices.row(seen.value.permit_id) is none and not note.is_blank()
+  }
+
+  claim on_record.has_same_figures(db, old db)
+
+  opened = access.open_to(:decide, db, User.of_staff(staff), tx, seen.value.permit_id)
+  seen.check_unchanged(history.version_of(db, opened, tx.now))
+  notice = required_on(db, opened)
+  if note.is_blank() { fail calls.invalid("Tell the holder why.", field: "note") }
+
+  end(edit db, tx, opened, :withdrawn, note)
+  what = "Withdrew the notice for {acre_feet(notice.amount)}"
+  history.record(edit db, edit tx, opened.id, what, note: note)
+}
+
+pub fn required_on(db: State, opened: OpenPermit) -> SavedNotice {
+  opened.read(db.notices.get(opened.id) else fail calls.invalid("This permit has no open notice."))
+}
+
+// Moves the permit's open notice, if it has one, to its past ones.
+pub fn end(edit db: State, tx: Tx, opened: OpenPermit, ending: Ending, note: Note) {
+  notice = opened.read(db.notices.get(opened.id) else return)
+  past = SavedPastNotice { notice, ending, ended_on: time.date(tx.now), note }
+  db.past_notices.insert((opened.id, notice.id), Private(opened.id, past))
+  db.notices.remove(opened.id)
+}
+
+// For the history's entry about a change that ends any open notice as it goes.
+pub fn remark_on_ending(db: State, opened: OpenPermit) -> Str {
+  if db.notices.has(opened.id) { ", which ended the notice" } else { "" }
+}

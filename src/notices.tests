@@ -1,0 +1,157 @@
+import server/scenarios { TestClient, checkpoint, move_clock, start }
+import ./account { signed_in }
+import ./closing
+import ./excuses { seen_by }
+import ./history { latest_event }
+import ./main { play }
+import ./people { id_of, invited }
+import ./permits { Details }
+import ./register { Terms, amend_permit, terms_for }
+import ./reports { report_years, small_permit }
+
+with scenarios
+
+pub fn day(text: Str) -> time.Date { time.Date.parse(text) else panic("that's a date") }
+
+// Moves the server's clock on to a time such as "2027-05-01T00:00". Sessions may end meanwhile.
+pub fn move_to(when: Str) {
+  target = time.parse("{when}:00Z") else panic("that's a time")
+  move_clock(Duration.from_ms(target.ms() - checkpoint().at))
+}
+
+pub fn details_for(client: TestClient, id: Str) -> Details { client.send(Server.permits.one(id)) }
+
+pub fn serve_notice(
+  officer: TestClient,
+  id: Str,
+  amount: Volume = 40,
+  last_day: Str = "2027-04-30",
+  note: Str = "Unused since 2019",
+) {
+  officer.send(Server.notices.serve(seen_by(officer, id), amount, day(last_day), note))
+}
+
+pub fn withdraw_notice(officer: TestClient, id: Str, note: Str = "Served in error") {
+  officer.send(Server.notices.withdraw(seen_by(officer, id), note))
+}
+
+// Ann, Olga, who is an officer, and the id of Ann's permit for 100 acre-feet from 2019. With the
+// usual reports, 40 is lapsing.
+pub fn lapsing_permit(
+  amounts: [Volume] = [60, 60, 60, 60, 60, 60, 60, 60],
+) -> (TestClient, TestClient, Text) {
+  (ann, id) = small_permit(amounts)
+  (ann, invited("olga", :officer).0, id)
+}
+
+// Another permit like it.
+pub fn add_small_permit(holder_name: Str, number: Str) -> Text {
+  admin = signed_in("admin")
+  terms = terms_for(id_of(admin, holder_name), number: number, first_year: 2019)
+  admin.send(Server.register.add(Terms { ..terms, volume: 100 }))
+}
+
+test "a notice moves no figure, and stays open until it's withdrawn" {
+  play(() => {
+    (ann, olga, id) = lapsing_permit()
+    before = details_for(ann, id).summary.standing
+    serve_notice(olga, id)
+    expect details_for(ann, id).summary.standing == before
+      and (before.safe, before.lapsing) == (60, 40)
+    expect latest_event(ann, id)
+      == "Served a notice for 40 acre-feet, with 2027-04-30 as its last day"
+
+    move_to("2035-01-01T00:00")
+    later = signed_in("olga")
+    expect details_for(later, id).notice?.amount == 40
+    expect withdraw_notice(later, id, note: " ") fails e and e.message == "Tell the holder why."
+    withdraw_notice(later, id)
+    expect latest_event(later, id) == "Withdrew the notice for 40 acre-feet"
+    expect details_for(later, id).past_notices.map(it => (it.ending, it.ended_on, it.note))
+      == [(:withdrawn, day("2035-01-01"), "Served in error")]
+    expect withdraw_notice(later, id) fails e and e.message == "This permit has no open notice."
+  })
+}
+
+test "a notice is refused, with no change, unless all of it is in order" {
+  play(() => {
+    (ann, olga, id) = lapsing_permit([60; 7])
+    stale = seen_by(olga, id)
+    report_years(ann, id, 2026, [60])
+    (olgas, closed, full) = (
+      add_small_permit("olga", "O-1"),
+      add_small_permit("ann", "A-2"),
+      add_small_permit("ann", "A-3"),
+    )
+    olga.send(Server.closing.close(seen_by(olga, closed), "Surrendered"))
+    report_years(ann, full, 2027, [100])
+    before = [id, olgas, closed, full].map(it => details_for(olga, it))
+
+    amounts: [Volume] = [0, 40.01]
+    for amount in amounts {
+      expect serve_notice(olga, id, amount: amount) fails e
+        and e.message == "Enter more than 0, and at most the 40 acre-feet lapsing."
+    }
+
+    for last_day in ["2027-04-29", "2028-03-01", "2026-12-01", "9999-12-31"] {
+      expect serve_notice(olga, id, last_day: last_day) fails e
+        and e.message == "Choose a day 60 to 365 days from today."
+    }
+
+    expect serve_notice(olga, id, note: " ") fails e and e.message == "Tell the holder why."
+    expect serve_notice(ann, id) fails e and e.kind is :forbidden
+    expect olga.send(Server.notices.serve(stale, 40, day("2027-04-30"), "Unused")) fails e
+      and e.code == "changed_elsewhere"
+    expect serve_notice(olga, closed) fails e and e.message == "This permit has been closed."
+    expect serve_notice(olga, olgas) fails e and e.message.starts_with("Another officer has to")
+    expect serve_notice(olga, full) fails e and e.message == "Nothing is lapsing."
+    expect [id, olgas, closed, full].map(it => details_for(olga, it)) == before
+
+    serve_notice(olga, id, amount: 0.01, last_day: "2028-02-29")
+    expect serve_notice(olga, id) fails e and e.message == "This permit already has an open notice."
+    expect details_for(ann, id).notice?.amount == 0.01
+  })
+}
+
+test "a notice is refused on a site with no mail set up" {
+  play(() => {
+    (ann, olga, id) = lapsing_permit()
+    start([each("SMTP=", "MAIL_FROM=", "SITE_URL=")])
+    expect serve_notice(olga, id) fails e and e.message == "This site can't send email yet."
+    expect details_for(ann, id).notice is none
+  })
+}
+
+test "an open notice stops an edit of the volume, and ends if the permit changes hands" {
+  play(() => {
+    ((ann, olga, id), (bo, bo_id)) = (lapsing_permit(), invited("bo"))
+    serve_notice(olga, id)
+    amend_permit(olga, id, terms => { terms.place = "Mill" })
+    for holder_id in [id_of(olga, "ann"), bo_id] {
+      expect amend_permit(olga, id, terms => {
+        terms.volume = 90
+        terms.holder_id = holder_id
+      }) fails e and e.message == "The volume can't be edited while a notice is open."
+    }
+
+    expect details_for(ann, id).notice is not none
+    amend_permit(olga, id, terms => { terms.holder_id = bo_id })
+    expect details_for(bo, id).notice is none
+    expect details_for(bo, id).past_notices.map(it => it.ending) == [:transferred]
+    expect latest_event(bo, id) == "Changed the holder from ann to bo, which ended the notice"
+    expect details_for(ann, id) fails e and e.kind is :not_found
+  })
+}
+
+test "closing a permit ends its notice, and reopening it doesn't bring that back" {
+  play(() => {
+    (ann, olga, id) = lapsing_permit()
+    serve_notice(olga, id)
+    olga.send(Server.closing.close(seen_by(olga, id), "Surrendered"))
+    expect latest_event(ann, id) == "Closed the permit, which ended the notice"
+    olga.send(Server.closing.reopen(seen_by(olga, id)))
+    expect details_for(ann, id).notice is none
+    expect details_for(ann, id).past_notices.map(it => (it.ending, it.note))
+      == [(:closed, "Surrendered")]
+  })
+}
