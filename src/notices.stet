@@ -13,6 +13,7 @@ import ./account_mail
 import ./history
 import ./history { Version }
 import ./ledger
+import ./notice_mail
 import ./on_record
 import ./records { SavedNotice, SavedPastNotice }
 import ./state { State }
@@ -81,6 +82,7 @@ fn open_notice(
   db.notices.insert(opened.id, Private(opened.id, notice))
   what = "Served a notice for {acre_feet(amount)}, with {last_day} as its last day"
   history.record(edit db, edit tx, opened.id, what, note: note)
+  notice_mail.tell_holder(edit tx, opened, :served(last_day), amount, note)
 }
 
 fn check_amount(amount: Volume, lapsing: Volume) {
@@ -115,6 +117,7 @@ export mutation withdraw(
   end(edit db, tx, opened, :withdrawn, note)
   what = "Withdrew the notice for {acre_feet(notice.amount)}"
   history.record(edit db, edit tx, opened.id, what, note: note)
+  notice_mail.tell_holder(edit tx, opened, :withdrawn, notice.amount, note)
 }
 
 pub fn required_on(db: State, opened: OpenPermit) -> SavedNotice {

@@ -4,6 +4,7 @@ import ./closing
 import ./excuses { seen_by }
 import ./history { latest_event }
 import ./main { play }
+import ./notice_mail { mail_since }
 import ./people { id_of, invited }
 import ./permits { Details }
 import ./register { Terms, amend_permit, terms_for }
@@ -86,6 +87,7 @@ test "a notice is refused, with no change, unless all of it is in order" {
     olga.send(Server.closing.close(seen_by(olga, closed), "Surrendered"))
     report_years(ann, full, 2027, [100])
     before = [id, olgas, closed, full].map(it => details_for(olga, it))
+    since = checkpoint()
 
     amounts: [Volume] = [0, 40.01]
     for amount in amounts {
@@ -106,19 +108,22 @@ test "a notice is refused, with no change, unless all of it is in order" {
     expect serve_notice(olga, olgas) fails e and e.message.starts_with("Another officer has to")
     expect serve_notice(olga, full) fails e and e.message == "Nothing is lapsing."
     expect [id, olgas, closed, full].map(it => details_for(olga, it)) == before
+    expect mail_since(since).is_empty()
 
     serve_notice(olga, id, amount: 0.01, last_day: "2028-02-29")
     expect serve_notice(olga, id) fails e and e.message == "This permit already has an open notice."
     expect details_for(ann, id).notice?.amount == 0.01
+    expect mail_since(since).size == 1
   })
 }
 
 test "a notice is refused on a site with no mail set up" {
   play(() => {
     (ann, olga, id) = lapsing_permit()
+    since = checkpoint()
     start([each("SMTP=", "MAIL_FROM=", "SITE_URL=")])
     expect serve_notice(olga, id) fails e and e.message == "This site can't send email yet."
-    expect details_for(ann, id).notice is none
+    expect details_for(ann, id).notice is none and mail_since(since).is_empty()
   })
 }
 

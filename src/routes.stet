@@ -9,6 +9,7 @@ import ./excuses
 import ./findings
 import ./history
 import ./inbox
+import ./notice_mail
 import ./notices
 import ./people
 import ./permits
@@ -44,6 +45,7 @@ pub fn add(edit router: backend.Router) {
   backend.add_sign_out(edit router, database)
   router.background(() => account_mail.send_codes(database))
   router.background(() => account_mail.send_links(database))
+  router.background(() => notice_mail.send_letters())
 }
 
 // Says who sent each request.

@@ -1,0 +1,83 @@
+import server/scenarios {
+  Checkpoint, checkpoint, kill, last_as_reply, mail_relay_address, set_peer, start, wait,
+}
+import ./closing
+import ./excuses { seen_by }
+import ./main { play }
+import ./notices { details_for, lapsing_permit, serve_notice, withdraw_notice }
+import ./people { invited }
+import ./register { amend_permit }
+
+with scenarios
+
+// Gives the mail time to arrive, and returns the text of each to `name`, or else to anyone.
+pub fn mail_since(since: Checkpoint, name: Str? = none) -> List<Text> {
+  wait(20s)
+  to: Text = if name is some(them) { "MAIL {them}@example.com" } else { "MAIL" }
+  since.outgoing_calls(to).map(call => last_as_reply([copy call]).body.replace("\r\n", "\n"))
+}
+
+test "serving and withdrawing each mail the holder, and nobody else" {
+  play(() => {
+    ((_, olga, id), _) = (lapsing_permit(), invited("bo"))
+    since = checkpoint()
+    serve_notice(olga, id)
+    wait(20s)
+    withdraw_notice(olga, id)
+    link = "https://app.example/permits/{id}"
+    expect mail_since(since, "ann") == [
+      "On 1 March 2027, an officer served notice that up to 40 acre-feet may be reclaimed from your permit A-1. "
+        + "You have until the end of 30 April 2027, by UTC, to answer, to report your use or to ask for a year to be excused."
+        + "\n\nTheir reason: Unused since 2019\n\n{link}\n",
+      "On 1 March 2027, an officer withdrew the notice for 40 acre-feet on your permit A-1."
+        + "\n\nTheir reason: Served in error\n\n{link}\n",
+    ]
+    expect mail_since(since).size == 2
+  })
+}
+
+test "a mail that can't be delivered is sent later, to whoever held the permit at the decision" {
+  set_time_limit(2m)
+  play(() => {
+    ((ann, olga, id), (_, bo_id), since) = (lapsing_permit(), invited("bo"), checkpoint())
+    set_peer("smtp", each(:down, :status(550)))
+    serve_notice(olga, id)
+    expect details_for(ann, id).notice is not none
+    amend_permit(olga, id, terms => { terms.holder_id = bo_id })
+    wait(each(1m, 100h))  // A queue usually gives up after three days.
+
+    kill()
+    mended = checkpoint()
+    set_peer("smtp", :ok)
+    start([])
+    wait(15m)
+    expect mail_since(mended, "ann").size == 1 and mail_since(since, "bo").is_empty()
+  })
+}
+
+test "a notice can be withdrawn while no mail is set up, and the holder is told once it is" {
+  play(() => {
+    (ann, olga, id) = lapsing_permit()
+    serve_notice(olga, id)
+    wait(20s)
+    since = checkpoint()
+    start(["MAIL_FROM="])
+    withdraw_notice(olga, id)
+    expect details_for(ann, id).notice is none and mail_since(since).is_empty()
+    start(["MAIL_FROM=app@example.com"])
+    expect mail_since(since, "ann").size == 1
+  })
+}
+
+test "no reason keeps its mail from being sent" (typed: Note) {
+  set_time_limit(2m)
+  play(() => {
+    ((_, olga, id), since) = (lapsing_permit([]), checkpoint())
+    serve_notice(
+      olga,
+      id,
+      note: if typed.is_blank() { "\0\r.\n.\r\nBcc: eve@example.com" } else { typed },
+    )
+    expect mail_since(since, "ann").size == 1 and mail_since(since).size == 1
+  })
+}
