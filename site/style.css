@@ -45,6 +45,9 @@
 .effect { padding: .75rem 1rem; border-radius: var(--radius); background: var(--muted) }
 .year-buttons { --gap: .4rem; justify-content: end }
 
+.card.notice { border-color: var(--dry); border-inline-start-width: .4rem }
+.notice q, .past-notices q { overflow-wrap: anywhere }
+
 .outlook { display: flex; flex-wrap: wrap; gap: 1rem }
 .verdict { flex: 3 1 32rem }
 .planner { flex: 1 1 19rem; --gap: .75rem }

@@ -1,12 +1,13 @@
-import server/scenarios { TestClient, checkpoint, move_clock, start }
+import test_tabs { css }
+import server/scenarios { TestClient, checkpoint, move_clock, start, wait }
 import ./account { signed_in }
 import ./closing
-import ./excuses { seen_by }
+import ./excuses { excuse_year, seen_by }
 import ./history { latest_event }
 import ./main { play }
 import ./notice_mail { mail_since }
 import ./people { id_of, invited }
-import ./permits { Details }
+import ./permits { Details, figures_in }
 import ./register { Terms, amend_permit, terms_for }
 import ./reports { report_years, small_permit }
 
@@ -158,5 +159,95 @@ test "closing a permit ends its notice, and reopening it doesn't bring that back
     expect details_for(ann, id).notice is none
     expect details_for(ann, id).past_notices.map(it => (it.ending, it.note))
       == [(:closed, "Surrendered")]
+  })
+}
+
+// ## On the page
+
+test "an officer serves a notice, the holder is shown it, and it's withdrawn" with test_tabs {
+  play(() => {
+    (ann, olga, id) = lapsing_permit()
+    office = olga.open_tab("/permits/{id}")
+    office.click("Serve notice")
+    expect office.value("Last day to answer") == "2027-04-30"
+    office.type("Acre-feet to reclaim", "40.01")
+    office.type("Reason for the holder", "Unused since 2019")
+    office.click("Serve the notice")
+    expect office.is_visible("Enter more than 0, and at most the 40 acre-feet lapsing.")
+    office.type("Acre-feet to reclaim", "30")
+    office.click("Serve the notice")
+    expect not office.is_visible("Serve notice")
+    expect office.has_text(css(".verdict h2"), "The holder has to report use by April 30, 2027.")
+
+    report_years(ann, id, 2027, [75])
+    home = ann.open_tab("/")
+    advice = "Use 25 acre-feet more in 2027 to keep the whole permit. Report use by April 30, 2027."
+    expect home.texts(css(".permit-card .notice")) == [
+      "Notice: up to 30 acre-feet can be reclaimed after April 30, 2027. Today that would take 25 acre-feet.",
+    ]
+    expect home.texts(css(".advice")) == [advice]
+    home.click("Hill Farm")
+    expect figures_in(home, ".notice") == ["30", "25", "April 30, 2027"]
+    expect home.has_text(css(".notice"), "Unused since 2019") and home.is_visible(advice)
+    expect not home.is_visible("Withdraw notice") and not home.is_visible("Serve notice")
+    home.click("Past notices")
+    expect home.is_visible("This permit has no past notices.")
+
+    office.reload()
+    office.click("Withdraw notice")
+    office.type("Why the notice is withdrawn", "Served in error")
+    office.click("Withdraw it")
+    wait(15s)
+    expect home.count(css(".notice")) == 0
+    expect home.texts(css(".past-notices .what")) == ["Withdrawn on Mar 1, 2027"]
+    expect home.texts(css(".past-notices q")) == ["Served in error", "Unused since 2019"]
+    expect home.has_text(
+      css(".past-notices"),
+      "for 30 acre-feet, with Apr 30, 2027 as its last day",
+    )
+  })
+}
+
+test "the advice names the last day whatever the standing, and says when that has passed"
+    with test_tabs {
+  play(() => {
+    (ann, olga, id) = lapsing_permit()
+    serve_notice(olga, id)
+    excuse_year(olga, id, 2027)
+    excused = "2027 is excused, so use this year doesn't count."
+    expect ann.open_tab("/").texts(css(".advice")) == ["{excused} Report use by April 30, 2027."]
+    move_to("2027-05-01T00:00")
+    expect signed_in("ann").open_tab("/").texts(css(".advice")) == [
+      "{excused} The last day was April 30, 2027, but use that's reported before a reclaim still counts.",
+    ]
+  })
+}
+
+test "an officer is warned before a transfer or a closing ends a notice" with test_tabs {
+  play(() => {
+    ((_, olga, id), (bo, _)) = (lapsing_permit(), invited("bo"))
+    serve_notice(olga, id)
+    office = olga.open_tab("/permits/{id}")
+    office.click("Edit permit")
+    expect office.count(css("dialog .alert")) == 0
+    office.type("Acre-feet a year", "90")
+    expect office.texts(css("dialog .alert"))
+      == ["The volume can't be edited while a notice is open."]
+    office.type("Acre-feet a year", "100")
+    office.type("Holder", "bo@example.com (bo)")
+    expect office.texts(css("dialog .alert")) == ["Changing the holder ends the open notice."]
+    office.click("Save permit")
+
+    serve_notice(olga, id)
+    office.reload()
+    office.click("Close permit")
+    expect office.texts(css("dialog .alert"))
+      == ["This ends the open notice, even if the permit is reopened."]
+    office.type("Why it's closed", "Surrendered")
+    office.click("Close it")
+    expect bo.open_tab("/permits/{id}?tab=notices").texts(css(".past-notices .what")) == [
+      "Ended on Mar 1, 2027, when the permit was closed",
+      "Ended on Mar 1, 2027, when the permit changed hands",
+    ]
   })
 }

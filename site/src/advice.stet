@@ -1,11 +1,26 @@
 // Tells a holder, in words, what to do about their permit.
-import ../../share/lapse { Standing }
+import locale
+import ../../share/reclaiming { NoticeInBrief }
 import ../../share/units { Volume }
 import ../../share/volumes { acre_feet, figure }
 import ../../share/years { Years }
+import ../../src/permits { Summary }
 
-// `is_own` is false for an officer who is looking at someone else's permit.
-pub fn headline(standing: Standing, year: Int, used: Volume, is_own: Bool) -> Text {
+// An officer who is looking at someone else's permit is told about its holder.
+pub fn headline(summary: Summary) -> Text {
+  notice = summary.notice else return what_to_use(summary)
+  "{what_to_use(summary)} {when_to_report(notice, summary.is_own)}"
+}
+
+fn when_to_report(notice: NoticeInBrief, is_own: Bool) -> Text {
+  report = if is_own { "Report" } else { "The holder has to report" }
+  last_day = locale.date(notice.last_day, :long)
+  if not notice.is_over { return "{report} use by {last_day}." }
+  "The last day was {last_day}, but use that's reported before a reclaim still counts."
+}
+
+fn what_to_use(summary: Summary) -> Text {
+  Summary { standing, year, used, is_own, .. } = summary
   needed = standing.still_needed else return "{year} is excused, so use this year doesn't count."
   if needed == 0 { return "The whole permit is safe through {year}." }
   more = if used > 0 { " more" } else { "" }

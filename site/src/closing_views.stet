@@ -18,6 +18,9 @@ pub view CloseDialog(permit: Details, seen: Seen<Version>, on.close) {
       <p class="muted">
         "It will leave the register's totals, and take no more reports. Its record stays, and it can be reopened."
       </p>
+      if permit.notice is not none {
+        <p class="alert warning">"This ends the open notice, even if the permit is reopened."</p>
+      }
       <Field label="Why it's closed" name="note" required/>
       <footer>
         <button type="button" on.click={on.close()}>"Cancel"</button>

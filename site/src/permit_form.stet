@@ -48,7 +48,12 @@ pub view AmendDialog(permit: Details, seen: Seen<Version>, on.close) {
     >
       <h2>"Edit permit"</h2>
       <TermsFields terms={edit @draft}/>
-      if @draft.volume.value() != permit.terms.volume {
+      if permit.notice is not none and @draft.holder_id.text() != permit.terms.holder_id {
+        <p class="alert warning">"Changing the holder ends the open notice."</p>
+      }
+      if @draft.volume.value() != permit.terms.volume and permit.notice is not none {
+        <p class="alert warning">"The volume can't be edited while a notice is open."</p>
+      } else if @draft.volume.value() != permit.terms.volume {
         <Field label="Why the volume is corrected" name="note" required/>
       }
       if @draft.volume.value() is some(volume)

@@ -9,6 +9,8 @@ import ../../src/permits { Details }
 import ./closing_views { CloseDialog, ClosedNotice }
 import ./history_list { HistoryList }
 import ./layout { Shell }
+import ./notice_dialogs { NoticeDialog, NoticeJob }
+import ./notice_views { OpenNotice, PastNotices }
 import ./permit_dialogs { YearDialog, YearJob }
 import ./permit_form { AmendDialog }
 import ./planner { Planner }
@@ -18,6 +20,7 @@ import ./years_table { YearsTable }
 
 table Tab | label: Str {
   years   | "Year by year"
+  notices | "Past notices"
   history | "History"
 }
 
@@ -34,6 +37,7 @@ view PermitScreen(
   var is_amending = false
   var is_closing = false
   var chosen: YearJob? = none
+  var notice_job: NoticeJob? = none
 
   // Only this view has the permit as it is after the save, and a finding may have come meanwhile.
   fn confirm_report(year: Year) {
@@ -53,6 +57,9 @@ view PermitScreen(
     if @permit.may_decide {
       <button class="ghost" on.click={@is_closing = true}>"Close permit"</button>
       <button on.click={@is_amending = true}>"Edit permit"</button>
+      if @permit.notice is none and @summary.standing.lapsing > 0 {
+        <button on.click={@notice_job = :serve}>"Serve notice"</button>
+      }
     }
     if @permit.may_report {
       <button class="primary" on.click={@chosen = YearJob { job: :report, year: @this_year }}>
@@ -60,6 +67,9 @@ view PermitScreen(
       </button>
     }
   </header>
+  if @permit.notice is some(notice) {
+    <OpenNotice permit={@permit} notice={notice} on.choose={@notice_job = value}/>
+  }
   if @summary.is_closed { <ClosedNotice permit={@permit}/> } else { <Outlook permit={@permit}/> }
   <div class="stack">
     <tabs.Tabs
@@ -74,6 +84,7 @@ view PermitScreen(
     <tabs.Panel id="record">
       match @tab {
         :years => <YearsTable permit={@permit} on.choose={@chosen = value}/>
+        :notices => <PastNotices permit={@permit}/>
         :history => <HistoryList page={@entries} before={edit @before}/>
       }
     </tabs.Panel>
@@ -83,6 +94,9 @@ view PermitScreen(
   }
   if @is_closing {
     <CloseDialog permit={@permit} seen={@decision.seen} on.close={@is_closing = false}/>
+  }
+  if @notice_job is some(job) {
+    <NoticeDialog permit={@permit} seen={@decision.seen} job={job} on.close={@notice_job = none}/>
   }
   if @chosen is some(chosen) {
     <YearDialog
@@ -97,7 +111,7 @@ view PermitScreen(
 
 view Outlook(permit: Details) {
   <div class="outlook">
-    <Verdict volume={permit.summary.volume} years={permit.years} is_own={permit.summary.is_own}/>
+    <Verdict summary={permit.summary} years={permit.years}/>
     if permit.summary.standing.still_needed is some(needed) and needed > 0 {
       <Planner volume={permit.summary.volume} years={permit.years} key={permit.summary.used.units}/>
     }

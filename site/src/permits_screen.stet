@@ -6,6 +6,7 @@ import ../../src/permits { Summary }
 import ./advice
 import ./closing_views { ClosedPermits }
 import ./layout { Shell }
+import ./notice_views { NoticeAlert }
 import ./permit_form { NewPermitDialog }
 import ./register_table { RegisterTable }
 import ./standing_views { Figure, MissingReports, SplitBar, StatusBadge }
@@ -76,6 +77,7 @@ view PermitCard(summary: Summary) {
       </hgroup>
       <span class="end"><StatusBadge status={summary.status}/></span>
     </header>
+    if summary.notice is some(notice) { <NoticeAlert notice={notice} standing={@standing}/> }
     <SplitBar safe={@standing.safe} at_risk={@standing.at_risk} lapsing={@standing.lapsing}/>
     <dl class="figures">
       <Figure label="Safe" key_class="safe" volume={@standing.safe}/>
@@ -84,7 +86,7 @@ view PermitCard(summary: Summary) {
       }
       <Figure label="Lapsing" key_class="lapsing" volume={@standing.lapsing}/>
     </dl>
-    <p class="advice">{advice.headline(@standing, summary.year, summary.used, summary.is_own)}</p>
+    <p class="advice">{advice.headline(summary)}</p>
     <MissingReports years={summary.unreported}/>
   </div>
 }

@@ -4,17 +4,18 @@ import ../../share/lapse { Preview, Standing, Status }
 import ../../share/units { AcreFeet, Volume, Year }
 import ../../share/volumes { acre_feet, figure, percent_of }
 import ../../share/years { Years }
+import ../../src/permits { Summary }
 import ./advice
 
 // What a holder most needs to know, at the top of the permit's screen.
-pub view Verdict(volume: Volume, years: Years, is_own: Bool) {
-  live standing = years.standing(volume)
+pub view Verdict(summary: Summary, years: Years) {
+  live standing = years.standing(summary.volume)
   live current = years.current
 
   <div class="card stack verdict">
     <div class="row"><StatusBadge status={@standing.status()}/></div>
-    <h2>{advice.headline(@standing, @current.year, @current.used(), is_own)}</h2>
-    <p class="reasons">{advice.reasons(volume, years, is_own).join(" ")}</p>
+    <h2>{advice.headline(summary)}</h2>
+    <p class="reasons">{advice.reasons(summary.volume, years, summary.is_own).join(" ")}</p>
     <SplitBar safe={@standing.safe} at_risk={@standing.at_risk} lapsing={@standing.lapsing}/>
     <dl class="figures">
       <Figure label="Safe" key_class="safe" volume={@standing.safe}/>
@@ -22,7 +23,7 @@ pub view Verdict(volume: Volume, years: Years, is_own: Bool) {
         <Figure label="Of that, at risk" key_class="at-risk" volume={@standing.at_risk}/>
       }
       <Figure label="Lapsing" key_class="lapsing" volume={@standing.lapsing}/>
-      <Figure label="Whole permit" volume={volume}/>
+      <Figure label="Whole permit" volume={summary.volume}/>
       <Figure label="Used in {@current.year}" volume={@current.used()}/>
     </dl>
     <MissingReports years={years.unreported()}/>

@@ -1,0 +1,70 @@
+// The dialogs that a permit's screen can open about a notice.
+import calls { Seen }
+import widgets/dialog
+import ../../share/reclaiming { fewest_days, most_days }
+import ../../share/volumes { acre_feet }
+import ../../src/history { Version }
+import ../../src/notices
+import ../../src/permits { Details }
+import ./layout { Field }
+import ./standing_views { MissingReports }
+
+pub type NoticeJob = serve | withdraw
+
+pub view NoticeDialog(permit: Details, seen: Seen<Version>, job: NoticeJob, on.close) {
+  match job {
+    :serve => <ServeDialog permit={permit} seen={seen} on.close={on.close()}/>
+    :withdraw => <WithdrawDialog seen={seen} on.close={on.close()}/>
+  }
+}
+
+view ServeDialog(permit: Details, seen: Seen<Version>, on.close) {
+  live lapsing = permit.summary.standing.lapsing
+
+  <dialog.Dialog aria-label="Serve a notice" on.close={on.close()}>
+    <form
+      on.submit={
+        await Server.notices.serve(seen, form)
+        on.close()
+      }
+    >
+      <h2>"Serve a notice"</h2>
+      <p class="muted">
+        "{acre_feet(@lapsing)} is lapsing. The holder will be emailed, and has {fewest_days} to {most_days} days to answer. Nothing is taken until an officer reclaims it after that."
+      </p>
+      <MissingReports years={permit.summary.unreported}/>
+      <Field label="Acre-feet to reclaim" name="amount" inputmode="decimal" required autofocus/>
+      <Field
+        label="Last day to answer"
+        name="last_day"
+        type="date"
+        value={permit.today.plus_days(fewest_days)}
+        required
+      />
+      <Field label="Reason for the holder" name="note" required/>
+      <footer>
+        <button type="button" on.click={on.close()}>"Cancel"</button>
+        <button class="primary">"Serve the notice"</button>
+      </footer>
+    </form>
+  </dialog.Dialog>
+}
+
+view WithdrawDialog(seen: Seen<Version>, on.close) {
+  <dialog.Dialog aria-label="Withdraw the notice" on.close={on.close()}>
+    <form
+      on.submit={
+        await Server.notices.withdraw(seen, form)
+        on.close()
+      }
+    >
+      <h2>"Withdraw the notice?"</h2>
+      <p class="muted">"The holder will be emailed. Reclaiming anything would take a new notice."</p>
+      <Field label="Why the notice is withdrawn" name="note" required/>
+      <footer>
+        <button type="button" on.click={on.close()}>"Cancel"</button>
+        <button class="primary">"Withdraw it"</button>
+      </footer>
+    </form>
+  </dialog.Dialog>
+}

@@ -1,0 +1,61 @@
+// How a permit's open notice and its past ones are shown.
+import locale
+import ../../share/lapse { Standing }
+import ../../share/reclaiming { Notice, NoticeInBrief, PastNotice, would_take }
+import ../../share/volumes { acre_feet }
+import ../../src/permits { Details }
+import ./notice_dialogs { NoticeJob }
+import ./standing_views { Figure }
+
+pub view NoticeAlert(notice: NoticeInBrief, standing: Standing) {
+  <p class="alert danger notice">
+    "Notice: up to {acre_feet(notice.amount)} can be reclaimed after {locale.date(notice.last_day, :long)}. "
+    "Today that would take {acre_feet(would_take(notice.amount, standing))}."
+  </p>
+}
+
+pub view OpenNotice(permit: Details, notice: Notice, on.choose: NoticeJob) {
+  <div class="card stack notice">
+    <h2>"Notice to reclaim water"</h2>
+    <dl class="figures">
+      <Figure label="At most" volume={notice.amount}/>
+      <Figure label="It would take today" volume={would_take(notice.amount, permit.summary.standing)}/>
+      <div><dt>"Last day to answer, by UTC"</dt><dd>{locale.date(notice.last_day, :long)}</dd></div>
+    </dl>
+    <p>"Served on {locale.date(notice.served_on, :long)}: " <q>{notice.note}</q></p>
+    if permit.may_decide {
+      <div class="row">
+        <button class="ghost" on.click={on.choose(:withdraw)}>"Withdraw notice"</button>
+      </div>
+    }
+  </div>
+}
+
+// The newest is first.
+pub view PastNotices(permit: Details) {
+  if permit.past_notices.is_empty() { <p class="muted">"This permit has no past notices."</p> }
+  <ol class="list past-notices">
+    for past in permit.past_notices.reversed() key past.notice.id {
+      notice = past.notice
+      <li>
+        <div>
+          <p class="what">{ending_of(past)}</p>
+          if not past.note.is_blank() { <q>{past.note}</q> }
+          <small>
+            "Served on {locale.date(notice.served_on)} for {acre_feet(notice.amount)}, with {locale.date(notice.last_day)} as its last day: "
+            <q>{notice.note}</q>
+          </small>
+        </div>
+      </li>
+    }
+  </ol>
+}
+
+fn ending_of(past: PastNotice) -> Text {
+  day = locale.date(past.ended_on)
+  match past.ending {
+    :withdrawn => "Withdrawn on {day}"
+    :closed => "Ended on {day}, when the permit was closed"
+    :transferred => "Ended on {day}, when the permit changed hands"
+  }
+}
