@@ -15,6 +15,7 @@ pub data Notice {
   amount: Volume,
   last_day: time.Date,
   note: Note,
+  answer: Note?,
 }
 
 // What a list needs of an open notice. `is_over` says that its last day has ended.

@@ -74,15 +74,16 @@ fn is_officer(user: User) -> Bool { user.role >= Role.officer.rank() }
 // ## Changing a permit
 
 // To `ask` is to request an excuse or withdraw that.
-// To `decide` is to enter, amend or close a permit, or to rule on a year's excuse or finding.
-pub type Action = report | ask | decide | reopen
+// To `decide` is to enter, amend or close a permit, to rule on a year's excuse or finding, or
+// to serve or end a notice.
+pub type Action = report | ask | answer | decide | reopen
 
 // Returns why an action isn't allowed, or none if it is. The first row that matches wins.
 table refusal(action: Action, is_holder: Bool, is_officer: Bool, is_closed: Bool) -> Str? {
-  :report or :ask            | false | _     | _     => "Only the permit's holder can do that."
+  :report or :ask or :answer | false | _     | _     => "Only the permit's holder can do that."
   :decide or :reopen         | _     | false | _     => "Only an officer can do that."
   :decide or :reopen         | true  | _     | _     => "Another officer has to do that, since the permit is your own."
-  :report or :ask or :decide | _     | _     | true  => "This permit has been closed."
+  :report or :ask or :answer or :decide | _     | _     | true  => "This permit has been closed."
   :reopen                    | _     | _     | false => "This permit is already open."
   _                          | _     | _     | _     => none
 }

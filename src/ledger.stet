@@ -91,6 +91,6 @@ fn past_notice(db: State, opened: OpenPermit, id: Str) -> PastNotice {
 }
 
 fn shown(saved: SavedNotice) -> Notice {
-  SavedNotice { id, served_on, amount, last_day, note } = saved
-  Notice { id, served_on, amount, last_day, note }
+  SavedNotice { id, served_on, amount, last_day, note, answer } = saved
+  Notice { id, served_on, amount, last_day, note, answer }
 }

@@ -3,11 +3,15 @@
 import time
 import server/backend { Tx }
 import ./access
+import ./records { SavedNotice }
 import ./roles { Role }
 import ./state { State }
 
 pub fn are_decided_by_another_officer(before: State, after: State, tx: Tx) -> Bool {
-  after.notices.all_changes(before.notices, (id, _, _) => is_another_officer(before, tx, id))
+  after.notices.all_changes(before.notices, (id, old_notice, new_notice) => {
+    is_answer = old_notice is not none and new_notice is not none
+    is_answer or is_another_officer(before, tx, id)
+  })
     and after.past_notices.all_changes(before.past_notices, ((id, _), _, _) => {
       is_another_officer(before, tx, id)
     })
@@ -20,11 +24,23 @@ fn is_another_officer(db: State, tx: Tx, permit_id: Str) -> Bool {
 pub fn give_fair_time(before: State, after: State, tx: Tx) -> Bool {
   today = time.date(tx.now)
   after.notices.all_changes(before.notices, (_, old_notice, new_notice) => {
-    row = new_notice else return true
+    (none, some(row)) = (old_notice, new_notice) else return true
     notice = access.read_as_author(before, tx, row) else return false
-    old_notice is none
+    notice.answer is none
       and notice.served_on == today
       and 60 <= notice.last_day.day_number() - today.day_number() <= 365
+  })
+}
+
+pub fn change_only_by_timely_answer(before: State, after: State, tx: Tx) -> Bool {
+  after.notices.all_changes(before.notices, (id, old_notice, new_notice) => {
+    (some(old_row), some(new_row)) = (old_notice, new_notice) else return true
+    was = access.read_as_author(before, tx, old_row) else return false
+    now = access.read_as_author(before, tx, new_row) else return false
+    before.permits.get(id)?.holder_id == tx.user_id
+      and time.date(tx.now) <= was.last_day
+      and now == SavedNotice { ..was, answer: now.answer }
+      and not (now.answer else "").is_blank()
   })
 }
 

@@ -144,5 +144,6 @@ pub spec fn notice(db: State, id: Str) -> Notice? {
     amount: saved.amount,
     last_day: saved.last_day,
     note: saved.note,
+    answer: saved.answer,
   }
 }

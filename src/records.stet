@@ -35,6 +35,7 @@ pub data SavedNotice {
   amount: Volume,
   last_day: time.Date,
   note: Note,
+  answer: Note? = none,
 }
 
 pub data SavedPastNotice { notice: SavedNotice, ending: Ending, ended_on: time.Date, note: Note }

@@ -184,6 +184,12 @@ pub State is saved_state.Stored {
     )
     proved require kept_fair_time
 
+    kept_answers = tx.keeps_rule(
+      "an open notice changes only by its holder's answer, until its last day ends",
+      notice_rules.change_only_by_timely_answer(before, after, tx),
+    )
+    proved require kept_answers
+
     kept_pinned = tx.keeps_rule(
       "while a notice is open, its permit stays open and keeps its holder and volume",
       notice_rules.pin_their_permits(before, after),

@@ -23,6 +23,8 @@ fn sample_state() -> State {
   find(edit sample, "ottos", 2021)
   sample.permits.insert("warned", permit_of("ann", number: "A-4"))
   serve(edit sample, "warned", notice_until(0))
+  sample.permits.insert("due", permit_of("ann", number: "A-5"))
+  serve(edit sample, "due", notice_until(-1))
   record(edit sample, "anns")
   sample.daily_changes.put(("anns", "ann", time.date(now())), 299)
   sample
@@ -58,7 +60,7 @@ fn is_as_in_sample(db: State, id: Str) -> Bool {
 fn broken_rule(user_id: Str, make_edit: fn(edit State)) -> Text? {
   broken_unrecorded(user_id, db => {
     make_edit(edit db)
-    for id in ["anns", "ottos", "closed", "new", "warned"] {
+    for id in ["anns", "ottos", "closed", "new", "warned", "due"] {
       if is_as_in_sample(db, id) { continue }
       record(edit db, id, author_id: user_id)
       if db.permits.get(id)?.holder_id == user_id { add_to_count(edit db, id, user_id) }
@@ -336,7 +338,8 @@ test "nothing but a holder's own change moves their count" {
 
 // ## Notices
 
-// The sample's permit "warned" has `notice_until(0)`, whose last day is today.
+// The sample's permit "warned" has `notice_until(0)`, whose last day is today. The last day for
+// "due" was yesterday.
 fn notice_until(days: Int) -> SavedNotice {
   today = time.date(now())
   last_day = today.plus_days(days) else panic("that's a date")
@@ -371,7 +374,21 @@ test "a notice gives 60 to 365 days to answer" {
     == if days is 60 | 365 { none } else { rule }
 
   postdated = SavedNotice { ..notice_until(60), served_on: time.date(now() + 24h) }
-  expect broken_rule("olga", db => serve(edit db, "anns", postdated)) == rule
+  answered = SavedNotice { ..notice_until(60), answer: "I agree" }
+  expect broken_rule("olga", db => serve(edit db, "anns", each(postdated, answered))) == rule
+}
+
+test "an open notice changes only by its holder's answer, until its last day ends" {
+  rule = "an open notice changes only by its holder's answer, until its last day ends"
+  answered = SavedNotice { ..notice_until(0), answer: "New pump" }
+  expect broken_rule("ann", db => serve(edit db, "warned", answered)) is none
+  expect broken_rule(each("bo", "olga"), db => serve(edit db, "warned", answered)) == rule
+
+  late = SavedNotice { ..notice_until(-1), answer: "New pump" }
+  expect broken_rule("ann", db => serve(edit db, "due", late)) == rule
+  for altered in [SavedNotice { ..answered, amount: 1 }, SavedNotice { ..answered, answer: " " }] {
+    expect broken_rule("ann", db => serve(edit db, "warned", altered)) == rule
+  }
 }
 
 test "a notice is on an open permit, is private to it, and is in its history" {

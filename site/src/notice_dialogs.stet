@@ -1,20 +1,23 @@
 // The dialogs that a permit's screen can open about a notice.
 import calls { Seen }
+import editing { Draft }
 import widgets/dialog
 import ../../share/reclaiming { fewest_days, most_days }
 import ../../share/volumes { acre_feet }
+import ../../src/answers
 import ../../src/history { Version }
 import ../../src/notices
 import ../../src/permits { Details }
 import ./layout { Field }
 import ./standing_views { MissingReports }
 
-pub type NoticeJob = serve | withdraw
+pub type NoticeJob = serve | withdraw | answer(notice_id: Text)
 
 pub view NoticeDialog(permit: Details, seen: Seen<Version>, job: NoticeJob, on.close) {
   match job {
     :serve => <ServeDialog permit={permit} seen={seen} on.close={on.close()}/>
     :withdraw => <WithdrawDialog seen={seen} on.close={on.close()}/>
+    :answer(notice_id) => <AnswerDialog permit={permit} notice_id={notice_id} on.close={on.close()}/>
   }
 }
 
@@ -64,6 +67,31 @@ view WithdrawDialog(seen: Seen<Version>, on.close) {
       <footer>
         <button type="button" on.click={on.close()}>"Cancel"</button>
         <button class="primary">"Withdraw it"</button>
+      </footer>
+    </form>
+  </dialog.Dialog>
+}
+
+view AnswerDialog(permit: Details, notice_id: Str, on.close) {
+  var draft = Draft.of(permit.notice?.answer)
+
+  <dialog.Dialog aria-label="Answer the notice" on.close={on.close()}>
+    <form
+      edits={edit @draft}
+      key={notice_id}
+      on.submit={
+        await Server.answers.save(permit.summary.id, notice_id, form)
+        on.close()
+      }
+    >
+      <h2>"Answer the notice"</h2>
+      <p class="muted">
+        "An officer sees this before deciding, and you can change it until the last day ends. It moves no figure, so also report your use, or ask for a year to be excused."
+      </p>
+      <div><label>"Your answer" <textarea value={edit @draft} required autofocus></textarea></label></div>
+      <footer>
+        <button type="button" on.click={on.close()}>"Cancel"</button>
+        <button class="primary">"Save answer"</button>
       </footer>
     </form>
   </dialog.Dialog>

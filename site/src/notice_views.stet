@@ -23,12 +23,26 @@ pub view OpenNotice(permit: Details, notice: Notice, on.choose: NoticeJob) {
       <div><dt>"Last day to answer, by UTC"</dt><dd>{locale.date(notice.last_day, :long)}</dd></div>
     </dl>
     <p>"Served on {locale.date(notice.served_on, :long)}: " <q>{notice.note}</q></p>
+    <Answer notice={notice}/>
+    if permit.may_answer {
+      <div class="row">
+        <button on.click={on.choose(:answer(notice.id))}>
+          if notice.answer is none { "Answer" } else { "Change answer" }
+        </button>
+      </div>
+    }
     if permit.may_decide {
       <div class="row">
         <button class="ghost" on.click={on.choose(:withdraw)}>"Withdraw notice"</button>
       </div>
     }
   </div>
+}
+
+pub view Answer(notice: Notice) {
+  <p class="answer">
+    if notice.answer is some(answer) { "Answer: " <q>{answer}</q> } else { "No answer has been given." }
+  </p>
 }
 
 // The newest is first.
@@ -45,6 +59,7 @@ pub view PastNotices(permit: Details) {
             "Served on {locale.date(notice.served_on)} for {acre_feet(notice.amount)}, with {locale.date(notice.last_day)} as its last day: "
             <q>{notice.note}</q>
           </small>
+          if notice.answer is some(answer) { <small>"Answer: " <q>{answer}</q></small> }
         </div>
       </li>
     }
