@@ -2,7 +2,7 @@
 import time
 import ./lapse { Standing }
 import ./units { Volume }
-import ./years { Note }
+import ./years { Note, YearRecord, Years }
 
 // How many days from today a notice's last day may be.
 pub const fewest_days = 60
@@ -21,9 +21,29 @@ pub data Notice {
 // What a list needs of an open notice. `is_over` says that its last day has ended.
 pub data NoticeInBrief { amount: Volume, last_day: time.Date, is_over: Bool }
 
-pub type Ending = withdrawn | closed | transferred
+pub type Ending = withdrawn | closed | transferred | reclaimed(taken: Volume)
 
 // `note` is the reason for its ending.
 pub data PastNotice { notice: Notice, ending: Ending, ended_on: time.Date, note: Note }
 
 pub fn would_take(named: Volume, standing: Standing) -> Volume { min(named, standing.lapsing) }
+
+// What can keep a notice's water from being reclaimed.
+pub table Obstacle | message: Str {
+  time_to_answer  | "The holder still has time to answer."
+  request_waiting | "A request that was made in time is still waiting."
+  nothing_lapsing | "Nothing is lapsing."
+}
+
+// Returns none if it can be reclaimed now.
+pub fn obstacle(notice: NoticeInBrief, volume: Volume, years: Years) -> Obstacle? {
+  if not notice.is_over { return :time_to_answer }
+  if years.all().any(record => holds_up(record, notice.last_day)) { return :request_waiting }
+  if years.standing(volume).lapsing == 0 { return :nothing_lapsing }
+  none
+}
+
+fn holds_up(record: YearRecord, last_day: time.Date) -> Bool {
+  is_late = record.request?.asked_on is some(day) and day > last_day
+  record.is_waiting() and not is_late
+}

@@ -1,4 +1,5 @@
 // What's known about each year of a permit.
+import time
 import ./lapse
 import ./lapse { Preview, Standing, YearOfUse, unused_years, years_to_lapse }
 import ./units { AcreFeet, Volume, Year }
@@ -20,8 +21,9 @@ pub table Reason.label(self) -> Str {
 
 pub data Excuse { reason: Reason, note: Note = "" }
 
-// `refusal` is why an officer declined it, if one has.
-pub data Request { reason: Reason, note: Note, refusal: Note? }
+// `refusal` is why an officer declined it, if one has. `asked_on` is none for one from before there
+// were notices.
+pub data Request { reason: Reason, note: Note, refusal: Note?, asked_on: time.Date? }
 
 pub data YearRecord {
   key year: Year,

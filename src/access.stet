@@ -78,26 +78,33 @@ fn is_officer(user: User) -> Bool { user.role >= Role.officer.rank() }
 // to serve or end a notice.
 pub type Action = report | ask | answer | decide | reopen
 
+type Status = open | closed | closed_by_reclaim
+
+fn status_of(permit: Permit) -> Status {
+  if permit.closed_by is not none { :closed_by_reclaim } else if permit.is_closed { :closed } else { :open }
+}
+
 // Returns why an action isn't allowed, or none if it is. The first row that matches wins.
-table refusal(action: Action, is_holder: Bool, is_officer: Bool, is_closed: Bool) -> Str? {
+table refusal(action: Action, is_holder: Bool, is_officer: Bool, status: Status) -> Str? {
   :report or :ask or :answer | false | _     | _     => "Only the permit's holder can do that."
   :decide or :reopen         | _     | false | _     => "Only an officer can do that."
   :decide or :reopen         | true  | _     | _     => "Another officer has to do that, since the permit is your own."
-  :report or :ask or :answer or :decide | _     | _     | true  => "This permit has been closed."
-  :reopen                    | _     | _     | false => "This permit is already open."
+  :report or :ask or :answer or :decide | _     | _     | :closed or :closed_by_reclaim => "This permit has been closed."
+  :reopen                    | _     | _     | :open => "This permit is already open."
+  :reopen | _ | _ | :closed_by_reclaim => "A reclaim closed this permit, so only reversing that reopens it."
   _                          | _     | _     | _     => none
 }
 
 // The page asks this, so that it offers only what the server would allow.
 pub fn OpenPermit.allows(self, user: User, action: Action) -> Bool {
-  refusal(action, @is_held_by(user), is_officer(user), @permit.is_closed) is none
+  refusal(action, @is_held_by(user), is_officer(user), status_of(@permit)) is none
 }
 
 // This goes by `tx`, as `State.rules` does, so that a proof can tell that they mean the same
 // person.
 pub fn permit_action(tx: Tx, action: Action, permit: Permit) {
   (is_holder, has_rank) = (permit.holder_id == tx.user_id, tx.role >= Role.officer.rank())
-  if refusal(action, is_holder, has_rank, permit.is_closed) is some(reason) {
+  if refusal(action, is_holder, has_rank, status_of(permit)) is some(reason) {
     fail calls.forbidden(reason)
   }
 }

@@ -1,4 +1,4 @@
-// A permit that's surrendered, wholly reclaimed or entered by mistake is closed. Its record stays.
+// A permit that's surrendered or entered by mistake is closed. Its record stays.
 import calls { Seen }
 import server/backend { Staff, Tx, User }
 import ../share/years { Note }

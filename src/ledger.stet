@@ -44,6 +44,7 @@ pub fn record_of(db: State, opened: OpenPermit, year: Year) -> YearRecord {
       reason: saved.reason,
       note: saved.note,
       refusal: saved.refusal,
+      asked_on: saved.asked_on,
     }),
   }
 }
@@ -71,7 +72,11 @@ pub fn notice_of(db: State, opened: OpenPermit) -> Notice? {
 }
 
 pub fn notice_in_brief(db: State, opened: OpenPermit, now: Moment) -> NoticeInBrief? {
-  SavedNotice { amount, last_day, .. } = opened.read(try db.notices.get(opened.id))
+  in_brief(opened.read(try db.notices.get(opened.id)), now)
+}
+
+pub fn in_brief(notice: SavedNotice, now: Moment) -> NoticeInBrief {
+  SavedNotice { amount, last_day, .. } = notice
   NoticeInBrief { amount, last_day, is_over: time.date(now) > last_day }
 }
 

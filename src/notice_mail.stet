@@ -15,7 +15,7 @@ import ./account_mail
 import ./mail_settings { Mailer }
 import ./state { database }
 
-pub type Decision = served(last_day: time.Date) | withdrawn
+pub type Decision = served(last_day: time.Date) | withdrawn | reclaimed(left: Volume)
 
 // All of it is fixed by the decision, so a mail that's held up goes to whoever held the permit
 // then, and tells them nothing that came later.
@@ -97,6 +97,11 @@ fn wording(letter: Letter) -> (Text, Text) {
     :withdrawn => (
       "The notice on your permit is withdrawn",
       "an officer withdrew the notice for {amount} on {permit}.",
+    )
+    :reclaimed(left) => (
+      "Water has been reclaimed from your permit",
+      "an officer reclaimed {amount} from {permit}. "
+        + (if left == 0 { "That closed it." } else { "That left {acre_feet(left)} a year." }),
     )
   }
 }

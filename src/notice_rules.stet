@@ -2,8 +2,9 @@
 // mutations that they check.
 import time
 import server/backend { Tx }
+import server/private_rows { Private }
 import ./access
-import ./records { SavedNotice }
+import ./records { SavedNotice, SavedPastNotice }
 import ./roles { Role }
 import ./state { State }
 
@@ -67,5 +68,48 @@ pub fn are_filed_as_they_end(before: State, after: State, tx: Tx) -> Bool {
       and past.notice.id == key.1
       and past.ended_on == time.date(tx.now)
       and not after.notices.has(key.0)
+  })
+}
+
+pub fn bound_their_reclaims(before: State, after: State, tx: Tx) -> Bool {
+  after.past_notices.all_changes(before.past_notices, (_, old_past, new_past) => {
+    (none, some(row)) = (old_past, new_past) else return true
+    past = access.read_as_author(before, tx, row) else return false
+    :reclaimed(taken) = past.ending else return true
+    taken <= past.notice.amount and time.date(tx.now) > past.notice.last_day
+  })
+}
+
+pub fn account_for_reclaimed_water(before: State, after: State, tx: Tx) -> Bool {
+  after.permits.all_changes(before.permits, (id, _, _) => adds_up(before, after, tx, id))
+    and after.past_notices.all_changes(before.past_notices, ((id, _), _, _) => adds_up(before, after, tx, id))
+}
+
+// What the permit's reclaims have taken in this change has gone from its volume to its total.
+fn adds_up(before: State, after: State, tx: Tx, id: Str) -> Bool {
+  taken = after.past_notices.total_change(before.past_notices, row => {
+    if row.owner == id { hundredths_taken(before, tx, row) } else { 0 }
+  })
+
+  now = after.permits.get(id) else return taken == 0
+  was = before.permits.get(id) else return taken == 0 and now.reclaimed == 0
+  i128(now.reclaimed.units) - i128(was.reclaimed.units) == taken
+    and (taken == 0 or i128(was.volume.units - now.volume.units) == taken)
+}
+
+fn hundredths_taken(db: State, tx: Tx, row: Private<SavedPastNotice>) -> Int {
+  past = access.read_as_author(db, tx, row) else return 0
+  if past.ending is :reclaimed(taken) { taken.units } else { 0 }
+}
+
+// Whatever else moves a volume is a correction.
+pub fn leave_only_corrections(before: State, after: State, tx: Tx) -> Bool {
+  after.permits.all_changes(before.permits, (id, old_permit, new_permit) => {
+    (some(was), some(now)) = (old_permit, new_permit) else return true
+    if now.volume == was.volume or now.reclaimed != was.reclaimed { return true }
+    not before.notices.has(id) and after.history.all_changes(before.history, (key, _, new_event) => {
+      row = new_event else return true
+      key.0 != id or (access.read_as_author(before, tx, row) is some(event) and not event.note.is_blank())
+    })
   })
 }

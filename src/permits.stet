@@ -4,7 +4,7 @@ import time
 import server/backend { Now, User }
 import ../share/lapse { Standing, Status }
 import ../share/reclaiming { Notice, NoticeInBrief, PastNotice }
-import ../share/units { Volume, Year }
+import ../share/units { AcreFeet, Volume, Year }
 import ../share/years { Years }
 import ./access
 import ./access { OpenPermit }
@@ -23,6 +23,7 @@ pub data Summary {
   place: Text,
   source: Text,
   volume: Volume,
+  reclaimed: AcreFeet,
   is_closed: Bool,
   is_own: Bool,
   year: Year,    // This year, by the server's clock.
@@ -38,7 +39,7 @@ pub Summary is fields.Fields
 
 pub data Details {
   summary: Summary,
-  terms: Terms,
+  terms: Terms?,
   years: Years,
   notice: Notice?,
   past_notices: List<PastNotice>,
@@ -61,6 +62,7 @@ pub spec fn is_true_to_record(db: State, user: User, now: Moment, summary: Summa
     and summary.place == permit.place
     and summary.source == permit.source
     and summary.volume == permit.volume
+    and summary.reclaimed == permit.reclaimed
     and summary.is_closed == permit.is_closed
     and summary.is_own == (permit.holder_id == user.id)
     and summary.year == this_year
@@ -136,6 +138,7 @@ fn summary(db: State, user: User, opened: OpenPermit, years: Years, now: Moment)
     place: permit.place,
     source: permit.source,
     volume: permit.volume,
+    reclaimed: permit.reclaimed,
     is_closed: permit.is_closed,
     is_own: opened.is_held_by(user),
     year: years.current.year,

@@ -192,7 +192,7 @@ pub fn preview_of_new_terms_comes_true(
   }
 
   prove every year: Year {
-    if year < shown.terms.first_year { not (old db).has_row((id, year)) }
+    if shown.terms is some(was) and year < was.first_year { not (old db).has_row((id, year)) }
   }
 
   prove years.past.size == after.years.past.size

@@ -1,7 +1,7 @@
 // The rows that the server saves. A form shows the message that follows each `where`.
 import time
 import ../share/reclaiming { Ending }
-import ../share/units { Volume, Year }
+import ../share/units { AcreFeet, Volume, Year }
 import ../share/years { Note, Reason }
 
 pub type Name = Text
@@ -10,7 +10,9 @@ pub type Name = Text
 pub type PermitNumber = Text
   where not it.is_blank() and it.char_count() <= 30, "Enter a number of up to 30 characters."
 
-pub type YearlyVolume = Volume where it > 0, "A permit's volume has to be more than 0."
+// Only a reclaim can bring a permit's volume to 0, so an officer has to enter more.
+pub type YearlyVolume = Volume where it >= 0
+pub type EnteredVolume = YearlyVolume where it > 0, "A permit's volume has to be more than 0."
 
 pub data Permit {
   number: PermitNumber,
@@ -20,14 +22,18 @@ pub data Permit {
   volume: YearlyVolume,
   first_year: Year,  // The ledger counts years from this one on.
   is_closed: Bool = false,
+  reclaimed: AcreFeet = 0,  // What reclaims have taken, less what reversals have returned.
+  closed_by: Text? = none,  // The id of the notice whose reclaim closed it, if one did.
 }
+  where if closed_by is none { volume > 0 } else { is_closed }
 
 pub data SavedReport { used: Volume, note: Note = "" }
 pub data SavedFinding { used: Volume, note: Note }
 pub data SavedExcuse { reason: Reason, note: Note = "" }
 
 // A request to excuse a year. It's waiting until it has a `refusal`, and goes if it's approved.
-pub data SavedRequest { reason: Reason, note: Note = "", refusal: Note? = none }
+// `asked_on` is none for one from before there were notices.
+pub data SavedRequest { reason: Reason, note: Note = "", refusal: Note? = none, asked_on: time.Date? = none }
 
 pub data SavedNotice {
   id: Text,

@@ -11,7 +11,7 @@ import ./history { Version }
 import ./ledger
 import ./notices
 import ./numbers
-import ./records { Name, Permit, PermitNumber, YearlyVolume }
+import ./records { Name, Permit, PermitNumber, EnteredVolume }
 import ./state { State }
 
 // What an officer fills in. The holder is none until they've picked one.
@@ -20,13 +20,18 @@ pub data Terms {
   holder_id: Text?,
   place: Name,
   source: Name,
-  volume: YearlyVolume,
+  volume: EnteredVolume,
   first_year: Year,
 }
 
-pub fn Terms.of_permit(permit: Permit) -> Terms {
+// A permit that has been wholly reclaimed has no terms to edit.
+pub fn Terms.of_permit(permit: Permit) -> Terms? {
   Permit { number, holder_id, place, source, volume, first_year, .. } = permit
-  Terms { number, holder_id, place, source, volume, first_year }
+  Terms { number, holder_id, place, source, volume: try EnteredVolume.of(volume), first_year }
+}
+
+fn Terms.of_open(permit: Permit) -> Terms {
+  Terms.of_permit(permit) else panic("an open permit has some water")
 }
 
 // The sources that permits already name, which the form suggests so that they're spelled alike.
@@ -65,7 +70,7 @@ export mutation amend(
 
   opened = access.open_to(:decide, db, User.of_staff(staff), tx, id)
   saved = opened.permit
-  permit = checked_permit(db, tx, id, change.over(Terms.of_permit(saved)))
+  permit = checked_permit(db, tx, id, change.over(Terms.of_open(saved)))
   access.permit_action(tx, :decide, permit)
   seen.check_unchanged(history.version_of(db, opened, tx.now))
   if db.has_rows_before(id, permit.first_year) {
@@ -92,7 +97,7 @@ export mutation amend(
     db.permits.put(id, permit)
   }
 
-  Terms.of_permit(permit)
+  Terms.of_open(permit)
 }
 
 fn differences(db: State, was: Permit, now: Permit) -> List<Text> {
@@ -138,6 +143,8 @@ fn checked_permit(db: State, tx: Tx, id: Str, terms: Terms) -> Permit {
     source: Name.of(Text(terms.source.trim())) else terms.source,
     volume: terms.volume,
     first_year: terms.first_year,
+    reclaimed: db.permits.get(id)?.reclaimed else 0,
+    closed_by: none,  // Only an open permit is amended.
   }
 }
 

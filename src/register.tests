@@ -182,10 +182,11 @@ pub fn amendment(
   change: fn(edit Terms),
   note: Note? = "Miscopied",
 ) -> calls.ExportCall<Terms> {
-  var terms = copy seen.terms
+  saved = seen.terms else terms_for("nobody")
+  var terms = copy saved
   change(edit terms)
   reason = if terms.volume != seen.summary.volume { note } else { none }
-  Server.register.amend(seen.summary.id, Seen.of(seen.version), Edit.of(seen.terms, terms), reason)
+  Server.register.amend(seen.summary.id, Seen.of(seen.version), Edit.of(saved, terms), reason)
 }
 
 test "an officer corrects a volume, and is shown what that does" with test_tabs {

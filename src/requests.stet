@@ -1,5 +1,6 @@
 // A holder asks for a year to be excused. Asking changes no figure until an officer agrees.
 import calls { Seen }
+import time
 import server/backend { Tx, User }
 import server/private_rows { Private }
 import ../share/units { Year }
@@ -40,7 +41,7 @@ export mutation ask(
   }
 
   daily_limit.count_change(edit db, tx, opened.id)
-  row = SavedRequest { reason: excuse.reason, note: excuse.note }
+  row = SavedRequest { reason: excuse.reason, note: excuse.note, asked_on: time.date(tx.now) }
   db.requests.put((opened.id, year), Private(opened.id, row))
   what = "Asked for {year} to be excused for {excuse.reason.name}"
   history.record(edit db, edit tx, opened.id, what, note: excuse.note)

@@ -14,6 +14,7 @@ import ./notice_mail
 import ./notices
 import ./people
 import ./permits
+import ./reclaims
 import ./register
 import ./reports
 import ./requests
@@ -40,6 +41,7 @@ pub fn add(edit router: backend.Router) {
   notices.add_routes(edit router)
   people.add_routes(edit router)
   permits.add_routes(edit router)
+  reclaims.add_routes(edit router)
   register.add_routes(edit router)
   reports.add_routes(edit router)
   requests.add_routes(edit router)

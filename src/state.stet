@@ -104,7 +104,9 @@ pub State is saved_state.Stored {
     stays_on_file = permits.all_changes(before.permits, (_, old_permit, new_permit) => {
       was = old_permit else return true
       now = new_permit else return false
-      not was.is_closed or now == was or now == Permit { ..was, is_closed: false }
+      not was.is_closed
+        or now == was
+        or (was.closed_by is none and now == Permit { ..was, is_closed: false })
     })
 
     kept_on_file =
@@ -201,6 +203,33 @@ pub State is saved_state.Stored {
       notice_rules.are_filed_as_they_end(before, after, tx),
     )
     proved require kept_filed
+
+    kept_bounds = tx.keeps_rule(
+      "a reclaim comes after its notice's last day, and takes no more than that named",
+      notice_rules.bound_their_reclaims(before, after, tx),
+    )
+    proved require kept_bounds
+
+    kept_account = tx.keeps_rule(
+      "what reclaims take goes from the volume to the total reclaimed",
+      notice_rules.account_for_reclaimed_water(before, after, tx),
+    )
+    proved require kept_account
+
+    kept_corrections = tx.keeps_rule(
+      "a volume is corrected only with a reason, and with no notice open",
+      notice_rules.leave_only_corrections(before, after, tx),
+    )
+    proved require kept_corrections
+
+    is_dated = requests.all_changes(before.requests, (_, _, new_request) => {
+      row = new_request else return true
+      access.read_as_author(before, tx, row) is some(request)
+        and (request.refusal is not none or request.asked_on == time.date(tx.now))
+    })
+
+    kept_is_dated = tx.keeps_rule("a request has the day on which it was made", is_dated)
+    proved require kept_is_dated
 
     is_open = reports.all_changes(before.reports, ((id, _), _, _) => before.is_open(id))
       and findings.all_changes(before.findings, ((id, _), _, _) => before.is_open(id))

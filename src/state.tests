@@ -34,8 +34,14 @@ fn now() -> Moment {
   time.parse("2027-03-01T09:00:00Z") else panic("that's a time")
 }
 
-fn record(edit db: State, permit_id: Str, author_id: Str = "olga", at: Moment = now()) {
-  event = SavedEvent { author_id, at, what: "Did something", note: "" }
+fn record(
+  edit db: State,
+  permit_id: Str,
+  author_id: Str = "olga",
+  at: Moment = now(),
+  note: Str = "Why",
+) {
+  event = SavedEvent { author_id, at, what: "Did something", note }
   db.history.insert((permit_id, "{db.history.size()}"), Private(permit_id, event))
 }
 
@@ -211,8 +217,8 @@ test "a closed permit's years don't change" {
   expect broken_rule("olga", db => excuse(edit db, "closed", 2026)) == rule
 }
 
-fn request(edit db: State, id: Str, year: Int) {
-  db.requests.put((id, year), Private(id, SavedRequest { reason: :drought }))
+fn request(edit db: State, id: Str, year: Int, asked_on: time.Date? = time.date(now())) {
+  db.requests.put((id, year), Private(id, SavedRequest { reason: :drought, asked_on }))
 }
 
 test "only its holder makes a request, and only an officer answers" {
@@ -232,7 +238,12 @@ test "an event is private to its own permit" {
 }
 
 fn decline(edit db: State, id: Str, note: Str = "", why: Str = "No") {
-  db.requests.put((id, 2023), Private(id, SavedRequest { reason: :drought, note, refusal: why }))
+  db.requests.put((id, 2023), Private(id, SavedRequest {
+    reason: :drought,
+    note,
+    refusal: why,
+    asked_on: time.date(now()),
+  }))
 }
 
 test "only another officer declines a request, and they can't reword it" {
@@ -420,5 +431,61 @@ test "a notice ends once, and is kept as it was" {
   expect broken_rule("olga", db => {
     file_notice(edit db, "warned", notice_until(-1))
     db.notices.remove("warned")
+  }) == rule
+}
+
+test "a request has the day on which it was made" {
+  days: [time.Date?] = [none, time.date(now() - 24h), time.date(now() + 24h)]
+  expect broken_rule("ann", db => request(edit db, "anns", 2026, asked_on: each(days)))
+    == "a request has the day on which it was made"
+}
+
+// ## Reclaims
+
+fn set_water(edit db: State, id: Str, volume: Volume, reclaimed: Volume) {
+  _ = db.permits.update(id, permit => { permit = Permit { ..permit, volume, reclaimed } })
+}
+
+// Ends the notice, which is for 40, and leaves the permit's water to the caller.
+fn file_reclaim(edit db: State, id: Str, taken: Volume) {
+  file_notice(edit db, id, notice_until(if id == "due" { -1 } else { 0 }), :reclaimed(taken))
+  db.notices.remove(id)
+}
+
+test "a reclaim comes after its notice's last day, and takes no more than that named" {
+  rule = "a reclaim comes after its notice's last day, and takes no more than that named"
+  amounts: [Volume] = [40, 40.01]
+  (id, taken) = (each("due", "warned"), each(amounts))
+  expect broken_rule("olga", db => {
+    file_reclaim(edit db, id, taken)
+    set_water(edit db, id, 100 - taken, taken)
+  }) == if id == "due" and taken == 40 { none } else { rule }
+}
+
+test "what reclaims take goes from the volume to the total reclaimed" {
+  rule = "what reclaims take goes from the volume to the total reclaimed"
+  waters: [(Volume, Volume)] = [(100, 0), (60, 0), (100, 40), (50, 40), (50, 50)]
+  (volume, reclaimed) = each(waters)
+  expect broken_rule("olga", db => {
+    file_reclaim(edit db, "due", 40)
+    set_water(edit db, "due", volume, reclaimed)
+  }) == rule
+
+  expect broken_rule("olga", db => set_water(edit db, "anns", 60, 40)) == rule
+  entered = Permit { ..permit_of("bo", number: "B-1"), reclaimed: 40 }
+  expect broken_rule("olga", db => db.permits.insert("new", entered)) == rule
+}
+
+test "a volume is corrected only with a reason, and with no notice open" {
+  rule = "a volume is corrected only with a reason, and with no notice open"
+  note = each("Miscopied", " ")
+  expect broken_unrecorded("olga", db => {
+    set_water(edit db, "anns", 90, 0)
+    record(edit db, "anns", note: note)
+  }) == if note == " " { rule } else { none }
+
+  expect broken_rule("olga", db => {
+    end_notice(edit db)
+    set_water(edit db, "warned", 90, 0)
   }) == rule
 }

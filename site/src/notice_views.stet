@@ -72,5 +72,6 @@ fn ending_of(past: PastNotice) -> Text {
     :withdrawn => "Withdrawn on {day}"
     :closed => "Ended on {day}, when the permit was closed"
     :transferred => "Ended on {day}, when the permit changed hands"
+    :reclaimed(taken) => "Reclaimed {acre_feet(taken)} on {day}"
   }
 }

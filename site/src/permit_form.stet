@@ -34,8 +34,8 @@ pub view NewPermitDialog(on.close) {
   </dialog.Dialog>
 }
 
-pub view AmendDialog(permit: Details, seen: Seen<Version>, on.close) {
-  var draft = Draft.of(permit.terms)
+pub view AmendDialog(permit: Details, terms: Terms, seen: Seen<Version>, on.close) {
+  var draft = Draft.of(terms)
 
   <dialog.Dialog aria-label="Edit permit" class="permit-form" on.close={on.close()}>
     <form
@@ -48,17 +48,17 @@ pub view AmendDialog(permit: Details, seen: Seen<Version>, on.close) {
     >
       <h2>"Edit permit"</h2>
       <TermsFields terms={edit @draft}/>
-      if permit.notice is not none and @draft.holder_id.text() != permit.terms.holder_id {
+      if permit.notice is not none and @draft.holder_id.text() != terms.holder_id {
         <p class="alert warning">"Changing the holder ends the open notice."</p>
       }
-      if @draft.volume.value() != permit.terms.volume and permit.notice is not none {
+      if @draft.volume.value() != terms.volume and permit.notice is not none {
         <p class="alert warning">"The volume can't be edited while a notice is open."</p>
-      } else if @draft.volume.value() != permit.terms.volume {
+      } else if @draft.volume.value() != terms.volume {
         <Field label="Why the volume is corrected" name="note" required/>
       }
       if @draft.volume.value() is some(volume)
           and @draft.first_year.value() is some(first_year)
-          and (volume != permit.terms.volume or first_year != permit.terms.first_year) {
+          and (volume != terms.volume or first_year != terms.first_year) {
         <TermsEffect
           before={permit.summary.standing}
           after={permit.years.starting_in(first_year).standing(volume)}

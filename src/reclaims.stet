@@ -1,0 +1,85 @@
+// Once a notice's time has run, an officer reclaims the water that's still lapsing.
+import calls { Seen }
+import time
+import server/backend { Staff, Tx, User }
+import ../share/reclaiming { would_take }
+import ../share/volumes { acre_feet, figure }
+import ../share/years { Note }
+import ./access
+import ./history
+import ./history { Version }
+import ./ledger
+import ./notice_mail
+import ./notices
+import ./on_record
+import ./records { Permit }
+import ./state { State }
+
+export mutation reclaim(
+  staff: Staff,
+  edit db: State,
+  edit tx: Tx,
+  seen: Seen<Version>,
+  note: Note,
+) {
+  claim if succeeds {
+    history.is_latest(old db, tx.now, seen.value) and not note.is_blank()
+  }
+
+  claim on_record.has_same_years(db, old db)
+
+  // It takes the lesser of the notice's amount and what's lapsing, and closes what it empties.
+  spec id = seen.value.permit_id
+  claim if succeeds {
+    on_record.notice(old db, id) is some(served)
+      and (old db).permits.row(id) is some(was)
+      and db.permits.row(id) is some(now)
+      and was.volume - now.volume
+        == min(served.amount, on_record.standing(old db, id, was, tx.now).lapsing)
+      and now.is_closed == (now.volume == 0)
+      and db.notices.row(id) is none
+  }
+
+  // No request that was made by the end of the last day was waiting.
+  claim if succeeds
+      and on_record.notice(old db, id) is some(served)
+      and db.permits.row(id) is some(permit) {
+    every year in permit.first_year..=time.date(tx.now).year {
+      if on_record.inside(db.requests.row((id, year))) is some(request)
+          and request.refusal is none {
+        request.asked_on is some(day) and day > served.last_day
+      }
+    }
+  }
+
+  opened = access.open_to(:decide, db, User.of_staff(staff), tx, seen.value.permit_id)
+  seen.check_unchanged(history.version_of(db, opened, tx.now))
+  (permit, notice) = (opened.permit, notices.required_on(db, opened))
+  years = ledger.years_of(db, opened, tx.now)
+  if reclaiming.obstacle(ledger.in_brief(notice, tx.now), permit.volume, years) is some(obstacle) {
+    fail calls.invalid(obstacle.message)
+  }
+
+  if note.is_blank() { fail calls.invalid("Tell the holder why.", field: "note") }
+
+  taken = would_take(notice.amount, years.standing(permit.volume))
+  left = permit.volume - taken
+  notices.end(edit db, tx, opened, :reclaimed(taken), note)
+  db.permits.put(opened.id, Permit {
+    ..permit,
+    volume: left,
+    reclaimed: permit.reclaimed + taken,
+    is_closed: left == 0,
+    closed_by: if left == 0 { notice.id } else { none },
+  })
+
+  outcome = if left == 0 { "closed the permit" } else { "left {figure(left)}" }
+  history.record(
+    edit db,
+    edit tx,
+    opened.id,
+    "Reclaimed {acre_feet(taken)}, which {outcome}",
+    note: note,
+  )
+  notice_mail.tell_holder(edit tx, opened, :reclaimed(left), taken, note)
+}
