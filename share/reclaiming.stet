@@ -21,10 +21,13 @@ pub data Notice {
 // What a list needs of an open notice. `is_over` says that its last day has ended.
 pub data NoticeInBrief { amount: Volume, last_day: time.Date, is_over: Bool }
 
-pub type Ending = withdrawn | closed | transferred | reclaimed(taken: Volume)
+pub type Taken = Volume where it > 0
+pub type Ending = withdrawn | closed | transferred | reclaimed(taken: Taken)
 
-// `note` is the reason for its ending.
-pub data PastNotice { notice: Notice, ending: Ending, ended_on: time.Date, note: Note }
+pub data Reversal { reversed_on: time.Date, note: Note }
+
+// `note` is the reason for its ending. Only one that ended in a reclaim can have a reversal.
+pub data PastNotice { notice: Notice, ending: Ending, ended_on: time.Date, note: Note, reversal: Reversal? }
 
 pub fn would_take(named: Volume, standing: Standing) -> Volume { min(named, standing.lapsing) }
 

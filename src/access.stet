@@ -75,8 +75,9 @@ fn is_officer(user: User) -> Bool { user.role >= Role.officer.rank() }
 
 // To `ask` is to request an excuse or withdraw that.
 // To `decide` is to enter, amend or close a permit, to rule on a year's excuse or finding, or
-// to serve or end a notice.
-pub type Action = report | ask | answer | decide | reopen
+// to serve or end a notice. To `reverse` a reclaim is the one thing that's done to open and closed
+// permits alike.
+pub type Action = report | ask | answer | decide | reopen | reverse
 
 type Status = open | closed | closed_by_reclaim
 
@@ -87,8 +88,8 @@ fn status_of(permit: Permit) -> Status {
 // Returns why an action isn't allowed, or none if it is. The first row that matches wins.
 table refusal(action: Action, is_holder: Bool, is_officer: Bool, status: Status) -> Str? {
   :report or :ask or :answer | false | _     | _     => "Only the permit's holder can do that."
-  :decide or :reopen         | _     | false | _     => "Only an officer can do that."
-  :decide or :reopen         | true  | _     | _     => "Another officer has to do that, since the permit is your own."
+  :decide or :reopen or :reverse | _ | false | _     => "Only an officer can do that."
+  :decide or :reopen or :reverse | true  | _     | _     => "Another officer has to do that, since the permit is your own."
   :report or :ask or :answer or :decide | _     | _     | :closed or :closed_by_reclaim => "This permit has been closed."
   :reopen                    | _     | _     | :open => "This permit is already open."
   :reopen | _ | _ | :closed_by_reclaim => "A reclaim closed this permit, so only reversing that reopens it."

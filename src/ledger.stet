@@ -2,7 +2,7 @@
 import calls
 import time
 import ../share/lapse { Standing }
-import ../share/reclaiming { Notice, NoticeInBrief, PastNotice }
+import ../share/reclaiming { Notice, NoticeInBrief, PastNotice, Reversal }
 import ../share/units { Year }
 import ../share/years { Excuse, Finding, Report, Request, YearRecord, Years }
 import ./access { OpenPermit }
@@ -92,6 +92,7 @@ fn past_notice(db: State, opened: OpenPermit, id: Str) -> PastNotice {
     ending: past.ending,
     ended_on: past.ended_on,
     note: past.note,
+    reversal: past.reversal.map(saved => Reversal { reversed_on: saved.reversed_on, note: saved.note }),
   }
 }
 

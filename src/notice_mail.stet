@@ -15,7 +15,7 @@ import ./account_mail
 import ./mail_settings { Mailer }
 import ./state { database }
 
-pub type Decision = served(last_day: time.Date) | withdrawn | reclaimed(left: Volume)
+pub type Decision = served(last_day: time.Date) | withdrawn | reclaimed(left: Volume) | reversed(volume: Volume, is_closed: Bool)
 
 // All of it is fixed by the decision, so a mail that's held up goes to whoever held the permit
 // then, and tells them nothing that came later.
@@ -102,6 +102,11 @@ fn wording(letter: Letter) -> (Text, Text) {
       "Water has been reclaimed from your permit",
       "an officer reclaimed {amount} from {permit}. "
         + (if left == 0 { "That closed it." } else { "That left {acre_feet(left)} a year." }),
+    )
+    :reversed(volume, is_closed) => (
+      "Reclaimed water has been returned to your permit",
+      "an officer reversed a reclaim of {amount} from {permit}. That brought it to {acre_feet(volume)} a year"
+        + (if is_closed { ", though it stayed closed." } else { "." }),
     )
   }
 }

@@ -4,7 +4,7 @@ import time
 import server/backend { Tx }
 import server/private_rows { Private }
 import ./access
-import ./records { SavedNotice, SavedPastNotice }
+import ./records { Permit, SavedNotice, SavedPastNotice }
 import ./roles { Role }
 import ./state { State }
 
@@ -61,12 +61,13 @@ pub fn are_filed_as_they_end(before: State, after: State, tx: Tx) -> Bool {
   })
 
   is_filed and after.past_notices.all_changes(before.past_notices, (key, old_past, new_past) => {
-    if old_past is not none { return false }
+    if old_past is not none { return true }
     (some(open_row), some(past_row)) = (before.notices.get(key.0), new_past) else return false
     past = access.read_as_author(before, tx, past_row) else return false
     access.read_as_author(before, tx, open_row) == past.notice
       and past.notice.id == key.1
       and past.ended_on == time.date(tx.now)
+      and past.reversal is none
       and not after.notices.has(key.0)
   })
 }
@@ -80,12 +81,35 @@ pub fn bound_their_reclaims(before: State, after: State, tx: Tx) -> Bool {
   })
 }
 
+pub fn change_only_by_one_reversal(before: State, after: State, tx: Tx) -> Bool {
+  after.past_notices.all_changes(before.past_notices, ((id, _), old_past, new_past) => {
+    old_row = old_past else return true
+    was = access.read_as_author(before, tx, old_row) else return false
+    now = access.read_as_author(before, tx, new_past else return false) else return false
+    was.ending is :reclaimed(_)
+      and was.reversal is none
+      and now == SavedPastNotice { ..was, reversal: now.reversal }
+      and not before.notices.has(id)
+  })
+}
+
+// Whether this is all that has happened to a closed permit: it has got water back, and has been
+// reopened just if the reclaim that closed it was reversed.
+pub fn is_reversal(before: State, after: State, id: Str, was: Permit, now: Permit) -> Bool {
+  reopens = was.closed_by is some(notice_id)
+    and after.past_notices.get((id, notice_id)) != before.past_notices.get((id, notice_id))
+  Permit { volume, reclaimed, is_closed, closed_by, .. } = was
+  now.reclaimed < reclaimed
+    and Permit { ..now, volume, reclaimed, is_closed, closed_by } == was
+    and if reopens { not now.is_closed } else { now.is_closed and now.closed_by == closed_by }
+}
+
 pub fn account_for_reclaimed_water(before: State, after: State, tx: Tx) -> Bool {
   after.permits.all_changes(before.permits, (id, _, _) => adds_up(before, after, tx, id))
     and after.past_notices.all_changes(before.past_notices, ((id, _), _, _) => adds_up(before, after, tx, id))
 }
 
-// What the permit's reclaims have taken in this change has gone from its volume to its total.
+// What the permit's reclaims have taken in this change, less reversals, has gone from its volume to its total.
 fn adds_up(before: State, after: State, tx: Tx, id: Str) -> Bool {
   taken = after.past_notices.total_change(before.past_notices, row => {
     if row.owner == id { hundredths_taken(before, tx, row) } else { 0 }
@@ -99,7 +123,7 @@ fn adds_up(before: State, after: State, tx: Tx, id: Str) -> Bool {
 
 fn hundredths_taken(db: State, tx: Tx, row: Private<SavedPastNotice>) -> Int {
   past = access.read_as_author(db, tx, row) else return 0
-  if past.ending is :reclaimed(taken) { taken.units } else { 0 }
+  if past.ending is :reclaimed(taken) and past.reversal is none { taken.units } else { 0 }
 }
 
 // Whatever else moves a volume is a correction.

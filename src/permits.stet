@@ -50,6 +50,8 @@ pub data Details {
   may_answer: Bool,
   may_decide: Bool,
   may_reopen: Bool,
+  may_reverse: Bool,
+  closed_by: Text?,  // The id of the notice whose reclaim closed it, if one did.
 }
 
 // All of the summary comes from the rows of the permit that it names.
@@ -125,6 +127,8 @@ fn details(db: State, user: User, opened: OpenPermit, now: Moment) -> Details {
     may_answer: opened.allows(user, :answer) and ledger.notice_in_brief(db, opened, now)?.is_over == false,
     may_decide: opened.allows(user, :decide),
     may_reopen: opened.allows(user, :reopen),
+    may_reverse: opened.allows(user, :reverse) and not db.notices.has(opened.id),
+    closed_by: opened.permit.closed_by,
   }
 }
 

@@ -1,8 +1,11 @@
-// Once a notice's time has run, an officer reclaims the water that's still lapsing.
+// Once a notice's time has run, an officer reclaims the water that's still lapsing. That can be
+// reversed, as after an appeal.
 import calls { Seen }
 import time
 import server/backend { Staff, Tx, User }
+import server/private_rows { Private }
 import ../share/reclaiming { would_take }
+import ../share/units { Volume }
 import ../share/volumes { acre_feet, figure }
 import ../share/years { Note }
 import ./access
@@ -12,7 +15,7 @@ import ./ledger
 import ./notice_mail
 import ./notices
 import ./on_record
-import ./records { Permit }
+import ./records { Permit, SavedPastNotice, SavedReversal }
 import ./state { State }
 
 export mutation reclaim(
@@ -82,4 +85,67 @@ export mutation reclaim(
     note: note,
   )
   notice_mail.tell_holder(edit tx, opened, :reclaimed(left), taken, note)
+}
+
+// A closed permit gets its water back too, but is reopened only if this reclaim closed it.
+export mutation reverse(
+  staff: Staff,
+  edit db: State,
+  edit tx: Tx,
+  seen: Seen<Version>,
+  notice_id: Text,
+  note: Note,
+) {
+  claim if succeeds {
+    history.is_latest(old db, tx.now, seen.value) and not note.is_blank()
+  }
+
+  claim on_record.has_same_years(db, old db) and identical(db.notices, (old db).notices)
+
+  spec id = seen.value.permit_id
+  claim if succeeds {
+    on_record.inside((old db).past_notices.row((id, notice_id)))?.ending is some(:reclaimed(taken))
+      and (old db).permits.row(id) is some(was)
+      and db.permits.row(id) is some(now)
+      and now.volume == was.volume + taken
+      and now.is_closed == (was.is_closed and was.closed_by != notice_id)
+  }
+
+  opened = access.open_to(:reverse, db, User.of_staff(staff), tx, seen.value.permit_id)
+  seen.check_unchanged(history.version_of(db, opened, tx.now))
+  (permit, missing) = (opened.permit, calls.invalid("This permit has no such reclaim."))
+  past = opened.read(db.past_notices.get((opened.id, notice_id)) else fail missing)
+  :reclaimed(taken) = past.ending else fail missing
+  if past.reversal is not none {
+    fail calls.invalid("That reclaim has already been reversed.")
+  }
+
+  if db.notices.has(opened.id) {
+    fail calls.invalid("A reclaim can't be reversed while a notice is open.")
+  }
+
+  volume = Volume.of(permit.volume + taken)
+    else fail calls.invalid("That would take the volume past 1,000,000,000 acre-feet.")
+  if note.is_blank() { fail calls.invalid("Tell the holder why.", field: "note") }
+
+  reversal = SavedReversal { reversed_on: time.date(tx.now), note }
+  db.past_notices.put((opened.id, notice_id), Private(opened.id, SavedPastNotice {
+    ..past,
+    reversal,
+  }))
+
+  reopens = permit.closed_by == notice_id
+  is_closed = permit.is_closed and not reopens
+  db.permits.put(opened.id, Permit {
+    ..permit,
+    volume,
+    reclaimed: permit.reclaimed - taken,
+    is_closed,
+    closed_by: if reopens { none } else { permit.closed_by },
+  })
+
+  outcome = if reopens { ", which reopened the permit" } else { "" }
+  what = "Reversed the reclaim of {acre_feet(taken)} on {past.ended_on}{outcome}"
+  history.record(edit db, edit tx, opened.id, what, note: note)
+  notice_mail.tell_holder(edit tx, opened, :reversed(volume, is_closed), taken, note)
 }

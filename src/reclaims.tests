@@ -20,6 +20,13 @@ pub fn reclaim_water(officer: TestClient, id: Str, note: Str = "Still unused") {
   officer.send(Server.reclaims.reclaim(seen_by(officer, id), note))
 }
 
+// `index` is the place of the reclaim's notice among the permit's past ones, oldest first.
+pub fn reverse_reclaim(officer: TestClient, id: Str, index: Int = 0, note: Str = "Appeal upheld") {
+  permit = details_for(officer, id)
+  notice_id = permit.past_notices.get(index)?.notice.id else "no-such-id"
+  officer.send(Server.reclaims.reverse(Seen.of(permit.version), notice_id, note))
+}
+
 // The volume, what's safe, what's lapsing and what stands reclaimed.
 pub fn water_of(client: TestClient, id: Str) -> List<AcreFeet> {
   summary = details_for(client, id).summary
@@ -156,5 +163,109 @@ test "taking everything closes the permit, which can't then be reopened or edite
       and e.message == "A reclaim closed this permit, so only reversing that reopens it."
     expect amend_permit(olga, id, terms => { terms.volume = 5 }) fails e
       and e.message == "This permit has been closed."
+  })
+}
+
+// ## Reversing
+
+test "each reclaim takes no more than its notice named, and can be reversed once" {
+  play(() => {
+    (_, _, id) = lapsing_permit([60, 60, 60, 80, 60, 60, 60, 60])
+    serve_notice(ann_and_olga_at("2027-12-01T09:00").1, id, amount: 20, last_day: "2028-01-30")
+    officer = ann_and_olga_at("2028-01-31T09:00").1
+    expect water_of(officer, id) == [100, 60, 40, 0]
+    reclaim_water(officer, id)
+    expect water_of(officer, id) == [80, 60, 20, 20]
+    serve_notice(officer, id, amount: 20, last_day: "2028-03-31")
+    expect reverse_reclaim(officer, id) fails e
+      and e.message == "A reclaim can't be reversed while a notice is open."
+
+    wait(20s)
+    (ann, olga) = ann_and_olga_at("2028-04-01T09:00")
+    reclaim_water(olga, id)
+    expect water_of(ann, id) == [60, 60, 0, 40]
+    expect reverse_reclaim(olga, id, note: " ") fails e and e.message == "Tell the holder why."
+    expect reverse_reclaim(ann, id) fails e and e.kind is :forbidden
+    wait(20s)
+    since = checkpoint()
+    reverse_reclaim(olga, id)
+    expect water_of(ann, id) == [80, 60, 20, 20] and details_for(ann, id).notice is none
+    expect latest_event(ann, id) == "Reversed the reclaim of 20 acre-feet on 2028-01-31"
+    expect reverse_reclaim(olga, id) fails e
+      and e.message == "That reclaim has already been reversed."
+    expect mail_since(since) == [
+      "On 1 April 2028, an officer reversed a reclaim of 20 acre-feet from your permit A-1. That brought it to 80 acre-feet a year."
+        + "\n\nTheir reason: Appeal upheld\n\nhttps://app.example/permits/{id}\n",
+    ]
+  })
+}
+
+// Reclaims 40, and returns Ann, Olga and the permit's id on 1 May.
+pub fn reclaimed_permit(amounts: [Volume]) -> (TestClient, TestClient, Text) {
+  (_, officer, id) = lapsing_permit(amounts)
+  serve_notice(officer, id)
+  wait(20s)
+  (ann, olga) = ann_and_olga_at("2027-05-01T00:00")
+  reclaim_water(olga, id)
+  wait(20s)
+  (ann, olga, id)
+}
+
+test "a reversal reopens a permit only if that reclaim closed it" {
+  play(() => {
+    (_, officer, id) = reclaimed_permit([])
+    serve_notice(officer, id, amount: 60, last_day: "2027-06-30")
+    (ann, olga) = ann_and_olga_at("2027-07-01T00:00")
+    reclaim_water(olga, id)
+    reverse_reclaim(olga, id, index: 0)
+    expect water_of(ann, id) == [40, 0, 40, 60] and details_for(ann, id).summary.is_closed
+    expect olga.send(Server.closing.reopen(seen_by(olga, id))) fails e and e.kind is :forbidden
+    reverse_reclaim(olga, id, index: 1)
+    expect water_of(ann, id) == [100, 0, 100, 0] and not details_for(ann, id).summary.is_closed
+    expect latest_event(ann, id).ends_with("on 2027-07-01, which reopened the permit")
+  })
+}
+
+test "a permit that an officer closed gets its water back, and stays closed until it's reopened" {
+  play(() => {
+    (ann, olga, id) = reclaimed_permit([60; 8])
+    olga.send(Server.closing.close(seen_by(olga, id), "Surrendered"))
+    since = checkpoint()
+    reverse_reclaim(olga, id)
+    expect water_of(ann, id) == [100, 60, 40, 0] and details_for(ann, id).summary.is_closed
+    expect mail_since(since, "ann")[0].contains("to 100 acre-feet a year, though it stayed closed.")
+    olga.send(Server.closing.reopen(seen_by(olga, id)))
+    expect not details_for(ann, id).summary.is_closed
+  })
+}
+
+test "a reversal goes to the present holder, who can't make it themselves" {
+  play(() => {
+    ((_, olga, id), admin) = (reclaimed_permit([60; 8]), signed_in("admin"))
+    olga_id = id_of(admin, "olga")
+    amend_permit(admin, id, terms => { terms.holder_id = olga_id })
+    expect reverse_reclaim(olga, id) fails e and e.message.starts_with("Another officer has to")
+    since = checkpoint()
+    reverse_reclaim(admin, id)
+    expect mail_since(since, "olga").size == 1 and mail_since(since).size == 1
+  })
+}
+
+test "a reversal is refused for what isn't a reclaim, or if the volume couldn't hold it" {
+  play(() => {
+    (_, olga, id) = reclaimed_permit([])
+    serve_notice(olga, id, last_day: "2027-06-30")
+    withdraw_notice(olga, id)
+    for index in [1, 2] {
+      expect reverse_reclaim(olga, id, index: index) fails e
+        and e.message == "This permit has no such reclaim."
+    }
+
+    amend_permit(olga, id, terms => { terms.volume = 999_999_960.01 })
+    expect reverse_reclaim(olga, id) fails e
+      and e.message.starts_with("That would take the volume past")
+    amend_permit(olga, id, terms => { terms.volume = 999_999_960 })
+    reverse_reclaim(olga, id)
+    expect water_of(olga, id) == [1_000_000_000, 0, 1_000_000_000, 0]
   })
 }

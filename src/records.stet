@@ -44,7 +44,9 @@ pub data SavedNotice {
   answer: Note? = none,
 }
 
-pub data SavedPastNotice { notice: SavedNotice, ending: Ending, ended_on: time.Date, note: Note }
+pub data SavedReversal { reversed_on: time.Date, note: Note }
+
+pub data SavedPastNotice { notice: SavedNotice, ending: Ending, ended_on: time.Date, note: Note, reversal: SavedReversal? = none }
 
 // `what` is the sentence as it was written then, so it doesn't change when a name does.
 pub data SavedEvent { author_id: Text, at: Moment, what: Text, note: Text }

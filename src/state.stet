@@ -101,16 +101,19 @@ pub State is saved_state.Stored {
       tx.keeps_rule("only an officer changes a permit, and never their own", by_another_officer)
     proved require kept_permits
 
-    stays_on_file = permits.all_changes(before.permits, (_, old_permit, new_permit) => {
+    stays_on_file = permits.all_changes(before.permits, (id, old_permit, new_permit) => {
       was = old_permit else return true
       now = new_permit else return false
       not was.is_closed
         or now == was
         or (was.closed_by is none and now == Permit { ..was, is_closed: false })
+        or notice_rules.is_reversal(before, after, id, was, now)
     })
 
-    kept_on_file =
-      tx.keeps_rule("a permit is never deleted, and a closed one is only reopened", stays_on_file)
+    kept_on_file = tx.keeps_rule(
+      "a permit is never deleted, and a closed one is only reopened or given water back",
+      stays_on_file,
+    )
     proved require kept_on_file
 
     looks_new = permits.all_new_values(
@@ -209,6 +212,12 @@ pub State is saved_state.Stored {
       notice_rules.bound_their_reclaims(before, after, tx),
     )
     proved require kept_bounds
+
+    kept_reversals = tx.keeps_rule(
+      "a past notice changes only by one reversal of its reclaim, with no notice open",
+      notice_rules.change_only_by_one_reversal(before, after, tx),
+    )
+    proved require kept_reversals
 
     kept_account = tx.keeps_rule(
       "what reclaims take goes from the volume to the total reclaimed",

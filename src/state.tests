@@ -3,6 +3,7 @@
 import time
 import ../share/reclaiming { Ending }
 import ../share/units { Volume }
+import ./records { SavedReversal }
 
 fn permit_of(holder_id: Str, number: Str = "A-1") -> Permit {
   Permit { number, holder_id, place: "Farm", source: "Elk Creek", volume: 100, first_year: 2020 }
@@ -25,6 +26,12 @@ fn sample_state() -> State {
   serve(edit sample, "warned", notice_until(0))
   sample.permits.insert("due", permit_of("ann", number: "A-5"))
   serve(edit sample, "due", notice_until(-1))
+  sample.permits.insert("emptied", emptied())
+  for (id, notice_id) in [("emptied", "first"), ("emptied", "second"), ("due", "earlier")] {
+    file_notice(edit sample, id, SavedNotice { ..notice_until(-1), id: notice_id }, :reclaimed(40))
+  }
+
+  file_notice(edit sample, "anns", notice_until(-1))
   record(edit sample, "anns")
   sample.daily_changes.put(("anns", "ann", time.date(now())), 299)
   sample
@@ -66,7 +73,7 @@ fn is_as_in_sample(db: State, id: Str) -> Bool {
 fn broken_rule(user_id: Str, make_edit: fn(edit State)) -> Text? {
   broken_unrecorded(user_id, db => {
     make_edit(edit db)
-    for id in ["anns", "ottos", "closed", "new", "warned", "due"] {
+    for id in ["anns", "ottos", "closed", "new", "warned", "due", "emptied"] {
       if is_as_in_sample(db, id) { continue }
       record(edit db, id, author_id: user_id)
       if db.permits.get(id)?.holder_id == user_id { add_to_count(edit db, id, user_id) }
@@ -205,7 +212,7 @@ test "a permit can't be removed, or begin after a year that has a row" {
   rule = "a row belongs to one of its permit's years"
   later = Permit { ..permit_of("ann"), first_year: 2022 }
   expect broken_rule("olga", db => db.permits.remove("anns"))
-    == "a permit is never deleted, and a closed one is only reopened"
+    == "a permit is never deleted, and a closed one is only reopened or given water back"
   expect broken_rule("olga", db => db.permits.put("anns", later)) is none
   expect broken_rule("olga", db => db.permits.put("anns", Permit { ..later, first_year: 2023 }))
     == rule
@@ -283,7 +290,7 @@ test "an excused year has no request" {
 }
 
 test "a closed permit is only reopened" {
-  rule = "a permit is never deleted, and a closed one is only reopened"
+  rule = "a permit is never deleted, and a closed one is only reopened or given water back"
   reopened = permit_of("ann", number: "A-3")
   expect broken_rule("olga", db => db.permits.put("closed", reopened)) is none
   expect broken_rule("olga", db => db.permits.put("closed", Permit {
@@ -426,7 +433,7 @@ test "while a notice is open, its permit stays open and keeps its holder and vol
 test "a notice ends once, and is kept as it was" {
   rule = "a notice ends once, and is kept as it was"
   expect broken_rule("olga", db => db.notices.remove("warned")) == rule
-  expect broken_rule("olga", db => file_notice(edit db, each("warned", "anns"), notice_until(0)))
+  expect broken_rule("olga", db => file_notice(edit db, each("warned", "ottos"), notice_until(0)))
     == rule
   expect broken_rule("olga", db => {
     file_notice(edit db, "warned", notice_until(-1))
@@ -488,4 +495,60 @@ test "a volume is corrected only with a reason, and with no notice open" {
     end_notice(edit db)
     set_water(edit db, "warned", 90, 0)
   }) == rule
+}
+
+// ## Reversals
+
+// The reclaims "first" and "second" took 40 each.
+fn emptied() -> Permit {
+  Permit {
+    ..permit_of("ann", number: "A-6"),
+    volume: 0,
+    reclaimed: 80,
+    is_closed: true,
+    closed_by: "second",
+  }
+}
+
+fn mark_reversed(edit db: State, id: Str, notice_id: Str, note: Str = "Appeal") {
+  row = db.past_notices.get((id, notice_id)) else panic("the sample has it")
+  past = row.read(private_rows.read_as(id)) else panic("that's its owner")
+  reversal = SavedReversal { reversed_on: time.date(now()), note }
+  db.past_notices.put((id, notice_id), Private(id, SavedPastNotice { ..past, reversal }))
+}
+
+test "a permit that a reclaim closed is reopened by reversing that one, and by nothing else" {
+  rule = "a permit is never deleted, and a closed one is only reopened or given water back"
+  (notice_id, reopens, place) = (each("first", "second"), each(true, false), each("Farm", "Mill"))
+  refilled = Permit { ..emptied(), volume: 40, reclaimed: 40, place }
+  reopened = Permit { ..refilled, is_closed: false, closed_by: none }
+  expect broken_rule("olga", db => {
+    mark_reversed(edit db, "emptied", notice_id)
+    db.permits.put("emptied", if reopens { reopened } else { refilled })
+  }) == if reopens == (notice_id == "second") and place == "Farm" { none } else { rule }
+
+  expect broken_rule("olga", db => db.permits.put("emptied", reopened)) == rule
+}
+
+test "a reversal returns just what its reclaim took" {
+  expect broken_rule("olga", db => {
+    mark_reversed(edit db, "emptied", "first")
+    if each(true, false) { set_water(edit db, "emptied", 50, 30) }
+  }) == "what reclaims take goes from the volume to the total reclaimed"
+}
+
+test "a past notice changes only by one reversal of its reclaim, with no notice open" {
+  rule = "a past notice changes only by one reversal of its reclaim, with no notice open"
+  expect broken_rule("olga", db => db.past_notices.remove((each("anns", "emptied"), "first")))
+    == rule
+  expect broken_rule("olga", db => file_notice(edit db, "emptied", notice_until(-1))) == rule
+  expect broken_rule("olga", db => mark_reversed(edit db, "anns", "first")) == rule
+  expect broken_rule("olga", db => mark_reversed(edit db, "due", "earlier")) == rule
+
+  var once = sample_state()
+  mark_reversed(edit once, "emptied", "first")
+  var twice = copy once
+  mark_reversed(edit twice, "emptied", "first", note: "Again")
+  tx = saved_state.fake_tx("olga", now(), Role.officer.rank())
+  expect not notice_rules.change_only_by_one_reversal(once, twice, tx)
 }
