@@ -31,6 +31,14 @@ pub data PastNotice { notice: Notice, ending: Ending, ended_on: time.Date, note:
 
 pub fn would_take(named: Volume, standing: Standing) -> Volume { min(named, standing.lapsing) }
 
+// The volume that a reclaim would leave.
+pub fn would_leave(named: Volume, volume: Volume, years: Years) -> Volume {
+  volume - would_take(named, years.standing(volume))
+}
+
+// The volume that reversing a reclaim would bring, or none if that's more than a permit can have.
+pub fn would_restore(taken: Volume, volume: Volume) -> Volume? { Volume.of(volume + taken) }
+
 // What can keep a notice's water from being reclaimed.
 pub table Obstacle | message: Str {
   time_to_answer  | "The holder still has time to answer."

@@ -20,7 +20,7 @@ test "a closed permit leaves the totals until it's reopened" with test_tabs {
     tab.click("Close it")
     expect tab.is_visible("This permit is closed. Its history says why.")
     tab.click("Permits")
-    expect figures_in(tab, ".totals") == ["1,050.5", "1,050.5", "10.5", "0"]
+    expect figures_in(tab, ".totals") == ["1,050.5", "1,050.5", "10.5", "0", "0"]
     expect tab.is_visible("1 closed permit")
 
     tab.visit(address)

@@ -124,7 +124,8 @@ fn details(db: State, user: User, opened: OpenPermit, now: Moment) -> Details {
     version: history.version_of(db, opened, now),
     may_report: opened.allows(user, :report),
     may_ask: opened.allows(user, :ask),
-    may_answer: opened.allows(user, :answer) and ledger.notice_in_brief(db, opened, now)?.is_over == false,
+    may_answer: opened.allows(user, :answer)
+      and ledger.notice_in_brief(db, opened, now)?.is_over == false,
     may_decide: opened.allows(user, :decide),
     may_reopen: opened.allows(user, :reopen),
     may_reverse: opened.allows(user, :reverse) and not db.notices.has(opened.id),

@@ -252,14 +252,16 @@ test "the register has every permit, and its totals follow the search" with test
     tab = signed_in("admin").open_tab("/")
     cells = tab.texts(css(".register td:not(:first-child)"))
     expect tab.texts(css(".register .row-link")) == ["A-2", "A-1", "B-1"]
-    expect cells[..8] == ["ann", "Elk Creek", "Lapsing", "1,000", "800", "200", "300", "All in"]
-    expect cells[16..] == ["bo", "Tam River", "At risk", "50.5", "50.5", "0", "10.5", "3 missing"]
-    expect figures_in(tab, ".totals") == ["2,050.5", "1,850.5", "310.5", "200"]
+    expect cells[..9]
+      == ["ann", "Elk Creek", "Lapsing", "1,000", "800", "200", "300", "0", "All in"]
+    expect cells[18..]
+      == ["bo", "Tam River", "At risk", "50.5", "50.5", "0", "10.5", "0", "3 missing"]
+    expect figures_in(tab, ".totals") == ["2,050.5", "1,850.5", "310.5", "200", "0"]
 
     tab.type("Search", "elk")
     wait(1s)
     expect tab.is_visible("2 of 3 permits")
-    expect figures_in(tab, ".totals") == ["2,000", "1,800", "300", "200"]
+    expect figures_in(tab, ".totals") == ["2,000", "1,800", "300", "200", "0"]
     tab.click("A-1")
     tab.back()
     expect tab.is_visible("2 of 3 permits")
@@ -272,11 +274,11 @@ test "the spreadsheet has the rows that the register shows" with test_tabs {
     tab = signed_in("admin").open_tab("/?search=bo")
     tab.click("Download")
     expect tab.downloads()[0].text().lines()[1..]
-      == ["B-1,Hill Farm,bo,Tam River,50.50,50.50,0.00,10.50,0.00,50.50,2024 2025 2026"]
+      == ["B-1,Hill Farm,bo,Tam River,50.50,50.50,0.00,10.50,0.00,50.50,2024 2025 2026,0.00"]
     tab.visit("/?search=A-2")
     tab.click("Download")
     expect tab.downloads().last()?.text().lines().last()
-      == "A-2,Hill Farm,ann,Elk Creek,1000.00,800.00,200.00,300.00,20.00,980.00,"
+      == "A-2,Hill Farm,ann,Elk Creek,1000.00,800.00,200.00,300.00,20.00,980.00,,0.00"
   })
 }
 

@@ -1,15 +1,20 @@
 import tasks
+import test_tabs { css }
 import server/scenarios { TestClient, checkpoint, kill, set_peer, start, wait }
 import ../share/units { AcreFeet }
 import ./account { signed_in }
+import ./answers { answer_notice }
 import ./closing
 import ./excuses { excuse_year, seen_by }
 import ./findings { find_use }
 import ./history { latest_event }
 import ./main { play }
 import ./notice_mail { mail_since }
-import ./notices { details_for, lapsing_permit, move_to, serve_notice, withdraw_notice }
+import ./notices {
+  add_small_permit, details_for, lapsing_permit, move_to, serve_notice, withdraw_notice,
+}
 import ./people { id_of, invited }
+import ./permits { figures_in }
 import ./register { amend_permit }
 import ./reports { report_years }
 import ./requests { ask_for }
@@ -267,5 +272,123 @@ test "a reversal is refused for what isn't a reclaim, or if the volume couldn't 
     amend_permit(olga, id, terms => { terms.volume = 999_999_960 })
     reverse_reclaim(olga, id)
     expect water_of(olga, id) == [1_000_000_000, 0, 1_000_000_000, 0]
+  })
+}
+
+// ## On the page
+
+test "a holder answers and saves some water, and an officer reclaims the rest" with test_tabs {
+  play(() => {
+    (holder, officer, id) = lapsing_permit()
+    serve_notice(officer, id)
+    answer_notice(holder, id, "New pump in March")
+    report_years(holder, id, 2027, [75])
+    wait(20s)
+    early = ann_and_olga_at("2027-04-30T23:59").1
+    expect reclaim_water(early, id) fails e and e.message == "The holder still has time to answer."
+    waiting = early.open_tab("/permits/{id}")
+    expect waiting.has_text(css(".obstacle"), "still has time")
+      and not waiting.is_visible("Reclaim")
+    waiting.close()
+
+    ((ann, olga), since) = (ann_and_olga_at("2027-05-01T00:00"), checkpoint())
+    office = olga.open_tab("/permits/{id}")
+    office.click("Reclaim")
+    expect office.texts(css("dialog .answer q")) == ["New pump in March"]
+    expect office.texts(css(".effect dd")) == ["100 → 75", "75 → 75", "25 → 0"]
+    expect office.is_visible("This takes 25 acre-feet.") and office.count(css("dialog .alert")) == 0
+    office.type("Reason for the holder", "Still unused")
+    office.click("Reclaim the water")
+    expect office.texts(css(".verdict dt"))
+      == ["Safe", "Lapsing", "Whole permit", "Reclaimed", "Used in 2027"]
+    expect figures_in(office, ".verdict") == ["75", "0", "75", "25", "75"]
+    expect office.is_visible("The whole permit is safe through 2027.")
+    expect mail_since(since, "ann").size == 1
+
+    office.click("Permits")
+    expect office.texts(css(".register td"))[4..9] == ["75", "75", "0", "0", "25"]
+    expect figures_in(office, ".totals") == ["75", "75", "0", "0", "25"]
+    office.click("Download")
+    sheet = office.downloads()[0].text()
+    expect sheet.lines()[0].ends_with(",Reclaimed")
+    expect sheet.lines()[1] == "A-1,Hill Farm,ann,Elk Creek,75.00,75.00,0.00,0.00,75.00,0.00,,25.00"
+
+    home = ann.open_tab("/permits/{id}")
+    home.click("Change 2027")
+    home.type("Acre-feet used", "100")
+    home.click("Save report")
+    expect figures_in(home, ".verdict") == ["75", "0", "75", "25", "100"]
+    expect home.texts(css(".years td:nth-child(2)"))[0] == "Over the permit 100"
+    home.click("Past notices")
+    expect home.texts(css(".past-notices .what")) == ["Reclaimed 25 acre-feet on May 1, 2027"]
+    expect home.texts(css(".past-notices q"))
+      == ["Still unused", "Unused since 2019", "New pump in March"]
+    expect home.count(css(".past-notices button")) == 0
+  })
+}
+
+test "an officer is told that a reclaim will close a permit, and that reversing it will reopen it"
+    with test_tabs {
+  play(() => {
+    (_, officer, id) = lapsing_permit([])
+    serve_notice(officer, id, amount: 100)
+    office = ann_and_olga_at("2027-05-01T00:00").1.open_tab("/permits/{id}")
+    office.click("Reclaim")
+    expect office.texts(css("dialog .alert")) == [
+      "There's no report for 2022, 2023, 2024, 2025, or 2026. That counts as no use until one is made.",
+      "That's all of it, so the permit will close.",
+    ]
+    expect office.has_text(css("dialog"), "No answer has been given.")
+    expect office.is_visible("Nothing has been reported for 2027 so far.")
+    office.type("Reason for the holder", "Abandoned")
+    office.click("Reclaim the water")
+    expect office.is_visible("Permit A-1 · ann · 0 acre-feet a year from Elk Creek")
+    expect office.is_visible("100 acre-feet has been reclaimed.")
+      and not office.is_visible("Reopen")
+    office.click("Permits")
+    expect figures_in(office, ".totals") == ["0", "0", "0", "0", "100"]
+
+    office.visit("/permits/{id}?tab=notices")
+    office.click("Reverse the reclaim of May 1, 2027")
+    expect office.texts(css(".effect dd")) == ["0 → 100", "0 → 0", "0 → 100"]
+    expect office.texts(css("dialog .alert")) == ["The permit will reopen."]
+    office.type("Why the reclaim is reversed", "Appeal upheld")
+    office.click("Reverse the reclaim")
+    expect figures_in(office, ".verdict") == ["0", "100", "100", "0"]
+      and office.count(css(".notice")) == 0
+    expect office.texts(css(".past-notices .what"))
+      == ["Reclaimed 100 acre-feet on May 1, 2027", "Reversed on May 1, 2027"]
+    expect office.count(css(".past-notices button")) == 0
+  })
+}
+
+test "the total reclaimed follows the search and the filters, and counts closed permits"
+    with test_tabs {
+  play(() => {
+    ((_, officer, open), _) = (lapsing_permit(), invited("bo"))
+    (emptied, surrendered) = (add_small_permit("bo", "B-1"), add_small_permit("ann", "A-2"))
+    amend_permit(officer, emptied, terms => { terms.source = "Tam River" })
+    amounts: [Volume] = [40, 100, 7]
+    for i, id in [open, emptied, surrendered] { serve_notice(officer, id, amount: amounts[i]) }
+    olga = ann_and_olga_at("2027-05-01T00:00").1
+    for id in [open, emptied, surrendered] { reclaim_water(olga, id) }
+    olga.send(Server.closing.close(seen_by(olga, surrendered), "Surrendered"))
+
+    office = olga.open_tab("/")
+    expect figures_in(office, ".totals") == ["60", "60", "0", "0", "147"]
+    office.click("2 closed permits")
+    expect office.is_visible("Permit B-1 · bo · Tam River · 100 acre-feet reclaimed")
+    office.type("Search", "bo")
+    wait(1s)
+    expect figures_in(office, ".totals") == ["0", "0", "0", "0", "100"]
+    office.visit("/?filter=source:Elk Creek")
+    expect figures_in(office, ".totals") == ["60", "60", "0", "0", "47"]
+    amend_permit(olga, open, terms => { terms.source = "South Fork" })
+    office.visit("/?filter=source:South Fork")
+    expect figures_in(office, ".totals") == ["60", "60", "0", "0", "40"]
+
+    office.visit("/permits/{surrendered}?tab=notices")
+    office.click("Reverse the reclaim of May 1, 2027")
+    expect office.has_text(css("dialog .alert"), "The permit will stay closed")
   })
 }

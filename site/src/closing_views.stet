@@ -1,6 +1,7 @@
 // Closing a permit, and what's shown for one that's closed.
 import calls { Seen }
 import widgets/dialog
+import ../../share/volumes { acre_feet }
 import ../../src/closing
 import ../../src/history { Version }
 import ../../src/permits { Details, Summary }
@@ -16,7 +17,7 @@ pub view CloseDialog(permit: Details, seen: Seen<Version>, on.close) {
     >
       <h2>"Close permit {permit.summary.number}?"</h2>
       <p class="muted">
-        "It will leave the register's totals, and take no more reports. Its record stays, and it can be reopened."
+        "It will leave the register's totals, apart from what's been reclaimed, and take no more reports. Its record stays, and it can be reopened."
       </p>
       if permit.notice is not none {
         <p class="alert warning">"This ends the open notice, even if the permit is reopened."</p>
@@ -34,7 +35,14 @@ pub view ClosedNotice(permit: Details) {
   live decision = calls.deciding_on(permit.version)
 
   <div class="card row">
-    <p>"This permit is closed. Its history says why."</p>
+    if permit.closed_by is none {
+      <p>"This permit is closed. Its history says why."</p>
+    } else {
+      <p>"A reclaim closed this permit, and only reversing that reopens it. See its past notices."</p>
+    }
+    if permit.summary.reclaimed > 0 {
+      <p class="reclaimed">"{acre_feet(permit.summary.reclaimed)} has been reclaimed."</p>
+    }
     if permit.may_reopen {
       <button class="end" on.click={await Server.closing.reopen(@decision.seen)}>"Reopen"</button>
     }
@@ -50,7 +58,10 @@ pub view ClosedPermits(summaries: List<Summary>) {
         <li>
           <div>
             <a href="/permits/{closed.id}?tab=history">{closed.place}</a>
-            <small>"Permit {closed.number} · {closed.holder} · {closed.source}"</small>
+            <small>
+              "Permit {closed.number} · {closed.holder} · {closed.source}"
+              if closed.reclaimed > 0 { " · {acre_feet(closed.reclaimed)} reclaimed" }
+            </small>
           </div>
         </li>
       }

@@ -9,15 +9,18 @@ import ../../src/history { Version }
 import ../../src/notices
 import ../../src/permits { Details }
 import ./layout { Field }
+import ./reclaim_dialogs { ReclaimDialog, ReverseDialog }
 import ./standing_views { MissingReports }
 
-pub type NoticeJob = serve | withdraw | answer(notice_id: Text)
+pub type NoticeJob = serve | withdraw | answer(notice_id: Text) | reclaim | reverse(notice_id: Text)
 
 pub view NoticeDialog(permit: Details, seen: Seen<Version>, job: NoticeJob, on.close) {
   match job {
     :serve => <ServeDialog permit={permit} seen={seen} on.close={on.close()}/>
     :withdraw => <WithdrawDialog seen={seen} on.close={on.close()}/>
     :answer(notice_id) => <AnswerDialog permit={permit} notice_id={notice_id} on.close={on.close()}/>
+    :reclaim => <ReclaimDialog permit={permit} seen={seen} on.close={on.close()}/>
+    :reverse(notice_id) => <ReverseDialog permit={permit} seen={seen} notice_id={notice_id} on.close={on.close()}/>
   }
 }
 

@@ -31,9 +31,14 @@ pub view OpenNotice(permit: Details, notice: Notice, on.choose: NoticeJob) {
         </button>
       </div>
     }
-    if permit.may_decide {
+    if permit.may_decide and permit.summary.notice is some(brief) {
       <div class="row">
-        <button class="ghost" on.click={on.choose(:withdraw)}>"Withdraw notice"</button>
+        if reclaiming.obstacle(brief, permit.summary.volume, permit.years) is some(obstacle) {
+          <p class="muted obstacle">"It can't be reclaimed now. {obstacle.message}"</p>
+        } else {
+          <button class="primary" on.click={on.choose(:reclaim)}>"Reclaim"</button>
+        }
+        <button class="ghost end" on.click={on.choose(:withdraw)}>"Withdraw notice"</button>
       </div>
     }
   </div>
@@ -46,7 +51,7 @@ pub view Answer(notice: Notice) {
 }
 
 // The newest is first.
-pub view PastNotices(permit: Details) {
+pub view PastNotices(permit: Details, on.choose: NoticeJob) {
   if permit.past_notices.is_empty() { <p class="muted">"This permit has no past notices."</p> }
   <ol class="list past-notices">
     for past in permit.past_notices.reversed() key past.notice.id {
@@ -55,12 +60,25 @@ pub view PastNotices(permit: Details) {
         <div>
           <p class="what">{ending_of(past)}</p>
           if not past.note.is_blank() { <q>{past.note}</q> }
+          if past.reversal is some(reversal) {
+            <p class="what">"Reversed on {locale.date(reversal.reversed_on)}"</p>
+            <q>{reversal.note}</q>
+          }
           <small>
             "Served on {locale.date(notice.served_on)} for {acre_feet(notice.amount)}, with {locale.date(notice.last_day)} as its last day: "
             <q>{notice.note}</q>
           </small>
           if notice.answer is some(answer) { <small>"Answer: " <q>{answer}</q></small> }
         </div>
+        if permit.may_reverse and past.ending is :reclaimed(_) and past.reversal is none {
+          <button
+            class="small"
+            aria-label="Reverse the reclaim of {locale.date(past.ended_on)}"
+            on.click={on.choose(:reverse(notice.id))}
+          >
+            "Reverse"
+          </button>
+        }
       </li>
     }
   </ol>

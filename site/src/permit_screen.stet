@@ -84,7 +84,7 @@ view PermitScreen(
     <tabs.Panel id="record">
       match @tab {
         :years => <YearsTable permit={@permit} on.choose={@chosen = value}/>
-        :notices => <PastNotices permit={@permit}/>
+        :notices => <PastNotices permit={@permit} on.choose={@notice_job = value}/>
         :history => <HistoryList page={@entries} before={edit @before}/>
       }
     </tabs.Panel>

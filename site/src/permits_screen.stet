@@ -21,6 +21,7 @@ view PermitsScreen(
 ) at "/" in Shell {
   live everything = await Server.permits.list()
   live summaries = @everything.filter(summary => not summary.is_closed)
+  live closed = @everything.filter(summary => summary.is_closed)
   live is_officer = await Server.account.is_officer()
   live own =
     @summaries.filter(summary => summary.is_own).sorted_by(it => (Int(it.status), it.number[..]))
@@ -37,6 +38,7 @@ view PermitsScreen(
     </header>
     <RegisterTable
       summaries={@summaries}
+      closed={@closed}
       query={Query {
         search: @search,
         filter: @filter,
@@ -54,7 +56,7 @@ view PermitsScreen(
   <div class="permit-cards">
     for summary in @own { <PermitCard summary={summary}/> }
   </div>
-  <ClosedPermits summaries={@everything.filter(summary => summary.is_closed)}/>
+  <ClosedPermits summaries={@closed}/>
   if @is_adding { <NewPermitDialog on.close={@is_adding = false}/> }
 }
 

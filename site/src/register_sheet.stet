@@ -7,7 +7,7 @@ pub fn sheet_of(summaries: [Summary]) -> Text {
   var sheet = csv.Writer.for_people(',', [:words, :words, :words, :words])
   sheet.write_row([
     "Permit", "Place of use", "Holder", "Source", "Volume", "Safe", "Lapsing", "At risk",
-    "Used this year", "Still needed this year", "Years with no report",
+    "Used this year", "Still needed this year", "Years with no report", "Reclaimed",
   ])
 
   for summary in summaries { sheet.write_row(cells_of(summary)) }
@@ -30,5 +30,6 @@ fn cells_of(summary: Summary) -> List<Text> {
     "{summary.used}",
     standing.still_needed.map(needed => "{needed}") else "excused",
     summary.unreported.map(year => "{year}").join(" "),
+    "{summary.reclaimed}",
   ]
 }

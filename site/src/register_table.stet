@@ -1,8 +1,8 @@
-// Every permit, for an officer. The totals above the table follow its search and its filters.
+// Every open permit, for an officer. The totals above the table follow its search and its filters.
 import browser
 import icons { Icon }
 import extra/data_table { DataTable, FilterOption, Query }
-import ../../share/units { Volume }
+import ../../share/units { AcreFeet }
 import ../../share/volumes { figure }
 import ../../src/permits { Summary }
 import ./register_sheet { sheet_of }
@@ -19,7 +19,7 @@ const report_states = [
   FilterOption { value: "false", label: "All in" },
 ]
 
-pub view RegisterTable(summaries: List<Summary>, query: Query, on.query: Query) {
+pub view RegisterTable(summaries: List<Summary>, closed: List<Summary>, query: Query, on.query: Query) {
   live columns = [
     data_table.column("number", "Permit", also_shows: ["place"]),
     data_table.column("holder", "Holder"),
@@ -29,6 +29,7 @@ pub view RegisterTable(summaries: List<Summary>, query: Query, on.query: Query) 
     data_table.column("standing.safe", "Safe"),
     data_table.column("standing.lapsing", "Lapsing"),
     data_table.column("standing.at_risk", "At risk"),
+    data_table.column("reclaimed", "Reclaimed"),
     data_table.column("lacks_reports", "Reports", options: report_states),
   ]
   live table = data_table.table(
@@ -40,8 +41,11 @@ pub view RegisterTable(summaries: List<Summary>, query: Query, on.query: Query) 
     on.query: on.query(value),
   )
 
-  if not summaries.is_empty() {
-    <Totals shown={@table.matching_rows()} out_of={summaries.size}/>
+  // This one is never drawn. It picks the closed permits that count toward the total reclaimed.
+  live closed_table = data_table.table(closed, row => row.id, @columns, query)
+
+  if not (summaries.is_empty() and closed.is_empty()) {
+    <Totals shown={@table.matching_rows()} closed={@closed_table.matching_rows()} out_of={summaries.size}/>
   }
   <DataTable
     table={@table}
@@ -75,6 +79,7 @@ view Cell(row: Summary, field: Str) {
     "standing.safe" => "{figure(row.standing.safe)}"
     "standing.lapsing" => <Loss volume={row.standing.lapsing}/>
     "standing.at_risk" => <Loss volume={row.standing.at_risk}/>
+    "reclaimed" => <Loss volume={row.reclaimed}/>
     else => if row.lacks_reports {
       <span class="warning">"{row.unreported.size} missing"</span>
     } else {
@@ -83,14 +88,15 @@ view Cell(row: Summary, field: Str) {
   }
 }
 
-view Loss(volume: Volume) {
+view Loss(volume: AcreFeet) {
   if volume == 0 { <span class="muted">"0"</span> } else { <strong>{figure(volume)}</strong> }
 }
 
-view Totals(shown: List<Summary>, out_of: Int) {
+view Totals(shown: List<Summary>, closed: List<Summary>, out_of: Int) {
   live safe = shown.sum(row => row.standing.safe)
   live lapsing = shown.sum(row => row.standing.lapsing)
   live at_risk = shown.sum(row => row.standing.at_risk)
+  live reclaimed = shown.sum(row => row.reclaimed) + closed.sum(row => row.reclaimed)
   live count = out_of.with_noun("permit", "permits")
 
   <div class="card stack totals">
@@ -102,6 +108,7 @@ view Totals(shown: List<Summary>, out_of: Int) {
       <Figure label="Safe" key_class="safe" volume={@safe}/>
       <Figure label="Of that, at risk" key_class="at-risk" volume={@at_risk}/>
       <Figure label="Lapsing" key_class="lapsing" volume={@lapsing}/>
+      <Figure label="Reclaimed, counting closed permits" volume={@reclaimed}/>
     </dl>
     <SplitBar safe={@safe} at_risk={@at_risk} lapsing={@lapsing}/>
   </div>

@@ -24,6 +24,7 @@ pub view Verdict(summary: Summary, years: Years) {
       }
       <Figure label="Lapsing" key_class="lapsing" volume={@standing.lapsing}/>
       <Figure label="Whole permit" volume={summary.volume}/>
+      if summary.reclaimed > 0 { <Figure label="Reclaimed" volume={summary.reclaimed}/> }
       <Figure label="Used in {@current.year}" volume={@current.used()}/>
     </dl>
     <MissingReports years={years.unreported()}/>
@@ -106,6 +107,6 @@ pub view TermsEffect(before: Standing, after: Standing) {
   }
 }
 
-view Shift(label: Str, from: Volume, to: Volume) {
+pub view Shift(label: Str, from: Volume, to: Volume) {
   <div><dt>{label}</dt><dd>"{figure(from)} → {figure(to)}"</dd></div>
 }

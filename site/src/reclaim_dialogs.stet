@@ -1,0 +1,93 @@
+// The forms in which an officer reclaims water, or reverses that.
+import calls { Seen }
+import widgets/dialog
+import ../../share/reclaiming { Notice, would_leave, would_restore }
+import ../../share/units { Volume }
+import ../../share/volumes { acre_feet }
+import ../../src/history { Version }
+import ../../src/permits { Details }
+import ../../src/reclaims
+import ./layout { Field }
+import ./notice_views { Answer }
+import ./standing_views { MissingReports, Shift }
+
+pub view ReclaimDialog(permit: Details, seen: Seen<Version>, on.close) {
+  <dialog.Dialog aria-label="Reclaim water" on.close={on.close()}>
+    <form
+      on.submit={
+        await Server.reclaims.reclaim(seen, form)
+        on.close()
+      }
+    >
+      <h2>"Reclaim water"</h2>
+      if permit.notice is some(notice) {
+        <ReclaimPreview permit={permit} notice={notice}/>
+      } else {
+        <p class="alert">"The notice has ended."</p>
+      }
+      <Field label="Reason for the holder" name="note" required/>
+      <footer>
+        <button type="button" on.click={on.close()}>"Cancel"</button>
+        <button class="danger">"Reclaim the water"</button>
+      </footer>
+    </form>
+  </dialog.Dialog>
+}
+
+view ReclaimPreview(permit: Details, notice: Notice) {
+  live volume = permit.summary.volume
+  live left = would_leave(notice.amount, @volume, permit.years)
+  live current = permit.years.current
+
+  <Answer notice={notice}/>
+  <MissingReports years={permit.summary.unreported}/>
+  if @current.report is none and @current.excuse is none {
+    <p class="muted">"Nothing has been reported for {@current.year} so far."</p>
+  }
+  <p>"This takes {acre_feet(@volume - @left)}."</p>
+  <VolumeEffect permit={permit} volume={@left}/>
+  if @left == 0 { <p class="alert danger">"That's all of it, so the permit will close."</p> }
+}
+
+pub view ReverseDialog(permit: Details, seen: Seen<Version>, notice_id: Str, on.close) {
+  live past = permit.past_notices.first_where(it => it.notice.id == notice_id)
+
+  <dialog.Dialog aria-label="Reverse a reclaim" on.close={on.close()}>
+    <form
+      on.submit={
+        await Server.reclaims.reverse(seen, notice_id, form)
+        on.close()
+      }
+    >
+      <h2>"Reverse a reclaim"</h2>
+      if @past?.ending is some(:reclaimed(taken)) and @past?.reversal is none {
+        <p>"This returns {acre_feet(taken)}. The notice stays ended."</p>
+        if would_restore(taken, permit.summary.volume) is some(volume) {
+          <VolumeEffect permit={permit} volume={volume}/>
+        }
+        if permit.closed_by == notice_id {
+          <p class="alert">"The permit will reopen."</p>
+        } else if permit.summary.is_closed {
+          <p class="alert warning">"The permit will stay closed, since this reclaim didn't close it."</p>
+        }
+      } else {
+        <p class="alert">"It has been reversed."</p>
+      }
+      <Field label="Why the reclaim is reversed" name="note" required/>
+      <footer>
+        <button type="button" on.click={on.close()}>"Cancel"</button>
+        <button class="primary">"Reverse the reclaim"</button>
+      </footer>
+    </form>
+  </dialog.Dialog>
+}
+
+view VolumeEffect(permit: Details, volume: Volume) {
+  (before, after) = (permit.summary.standing, permit.years.standing(volume))
+
+  <dl class="figures effect">
+    <Shift label="Whole permit" from={permit.summary.volume} to={volume}/>
+    <Shift label="Acre-feet safe" from={before.safe} to={after.safe}/>
+    <Shift label="Acre-feet lapsing" from={before.lapsing} to={after.lapsing}/>
+  </dl>
+}
