@@ -40,10 +40,10 @@ pub fn would_leave(named: Volume, volume: Volume, years: Years) -> Volume {
 pub fn would_restore(taken: Volume, volume: Volume) -> Volume? { Volume.of(volume + taken) }
 
 // What can keep a notice's water from being reclaimed.
-pub table Obstacle | message: Str {
-  time_to_answer  | "The holder still has time to answer."
-  request_waiting | "A request that was made in time is still waiting."
-  nothing_lapsing | "Nothing is lapsing."
+pub table Obstacle | label: Str | message: Str {
+  time_to_answer | "Not yet" | "The holder still has time to answer."
+  request_waiting | "A request is waiting" | "A request that was made in time is still waiting."
+  nothing_lapsing | "Nothing is lapsing" | "Nothing is lapsing."
 }
 
 // Returns none if it can be reclaimed now.

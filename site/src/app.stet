@@ -6,6 +6,7 @@ import ./layout { Doorway, Layout }
 import ./account_screen
 import ./drought_screen
 import ./guide_screen
+import ./notices_screen
 import ./people_screen
 import ./permit_screen
 import ./permits_screen

@@ -76,6 +76,10 @@ view OfficerLinks(section: Str, waiting: Int) {
     "Requests"
     if waiting > 0 { <span class="badge warning">"{waiting}"</span> }
   </a>
+  <a href="/notices" aria-current={if section == "notices" { "page" }}>
+    <Icon name={icons.mail_warning}/>
+    "Notices"
+  </a>
   <a href="/drought" aria-current={if section == "drought" { "page" }}>
     <Icon name={icons.sun}/>
     "Drought"

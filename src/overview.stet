@@ -1,0 +1,50 @@
+// The open notices, for officers.
+import fields
+import time
+import server/backend { Now, Staff, User }
+import ../share/reclaiming { Obstacle, would_take }
+import ../share/units { Volume }
+import ./access
+import ./access { OpenPermit }
+import ./account
+import ./ledger
+import ./notices
+import ./state { State }
+
+// `obstacle` is none if the water can be reclaimed now.
+pub data NoticeRow {
+  permit_id: Text,
+  number: Text,
+  place: Text,
+  holder: Text,
+  is_own: Bool,
+  last_day: time.Date,
+  amount: Volume,
+  would_take: Volume,
+  is_answered: Bool,
+  obstacle: Obstacle?,
+}
+
+pub NoticeRow is fields.Fields
+
+export query open_notices(staff: Staff, db: State, now: Now) -> List<NoticeRow> {
+  user = User.of_staff(staff)
+  db.notices.all().keys().map(id => row_for(db, user, access.open(db, user, id), now))
+}
+
+fn row_for(db: State, user: User, opened: OpenPermit, now: Moment) -> NoticeRow {
+  (permit, notice) = (opened.permit, notices.required_on(db, opened))
+  years = ledger.years_of(db, opened, now)
+  NoticeRow {
+    permit_id: opened.id,
+    number: permit.number,
+    place: permit.place,
+    holder: account.name_of(db, permit.holder_id),
+    is_own: opened.is_held_by(user),
+    last_day: notice.last_day,
+    amount: notice.amount,
+    would_take: would_take(notice.amount, years.standing(permit.volume)),
+    is_answered: notice.answer is not none,
+    obstacle: reclaiming.obstacle(ledger.in_brief(notice, now), permit.volume, years),
+  }
+}

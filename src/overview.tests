@@ -1,0 +1,52 @@
+import test_tabs { css }
+import server/scenarios
+import ./account { signed_in }
+import ./answers { answer_notice }
+import ./main { play }
+import ./notices { add_small_permit, lapsing_permit, serve_notice, withdraw_notice }
+import ./reclaims { ann_and_olga_at }
+import ./reports { report_years }
+import ./requests { ask_for }
+
+with scenarios
+
+test "officers see the open notices by last day and number, and which are answered or ready"
+    with test_tabs {
+  play(() => {
+    ((ann, olga, a_1), admin) = (lapsing_permit(), signed_in("admin"))
+    expect olga.open_tab("/notices").is_visible("No notice is open.")
+    [a_10, a_9, z_1, a_2, a_3] =
+      ["A-10", "a-9", "Z-1", "A-2", "A-3"].map(it => add_small_permit("ann", it)) else never
+    serve_notice(olga, a_2, last_day: "2027-12-01")
+    serve_notice(olga, z_1, last_day: "2027-04-30")
+    for id in [a_10, a_9, a_1, a_3, add_small_permit("olga", "O-1")] {
+      serve_notice(admin, id, last_day: "2027-05-01")
+    }
+
+    withdraw_notice(olga, a_3)
+    answer_notice(ann, a_1)
+    report_years(ann, a_1, 2027, [75])
+    report_years(ann, a_9, 2027, [100])
+    ask_for(ann, a_10, 2026)
+    expect ann.send(Server.overview.open_notices()) fails e and e.kind is :forbidden
+    expect not ann.open_tab("/").is_visible("Notices")
+
+    office = ann_and_olga_at("2027-05-02T00:00").1.open_tab("/")
+    office.click("Notices")
+    expect office.texts(css(".open-notices .row-link"))
+      == ["Z-1", "A-1", "a-9", "A-10", "O-1", "A-2"]
+    expect office.texts(css(".open-notices tr:nth-child(2) td"))[1..]
+      == ["ann", "May 1, 2027", "40", "25", "Answered", "Ready"]
+    expect office.count(css(".open-notices td", text: "No answer")) == 5
+    expect office.texts(css(".open-notices td:last-child")) == [
+      "Ready",
+      "Ready",
+      "Nothing is lapsing",
+      "A request is waiting",
+      "Ready for another officer",
+      "Not yet",
+    ]
+    office.click("A-1")
+    expect office.is_visible("Reclaim")
+  })
+}
