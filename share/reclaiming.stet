@@ -27,7 +27,13 @@ pub type Ending = withdrawn | closed | transferred | reclaimed(taken: Taken)
 pub data Reversal { reversed_on: time.Date, note: Note }
 
 // `note` is the reason for its ending. Only one that ended in a reclaim can have a reversal.
-pub data PastNotice { notice: Notice, ending: Ending, ended_on: time.Date, note: Note, reversal: Reversal? }
+pub data PastNotice {
+  notice: Notice,
+  ending: Ending,
+  ended_on: time.Date,
+  note: Note,
+  reversal: Reversal?,
+}
 
 pub fn would_take(named: Volume, standing: Standing) -> Volume { min(named, standing.lapsing) }
 
@@ -40,10 +46,10 @@ pub fn would_leave(named: Volume, volume: Volume, years: Years) -> Volume {
 pub fn would_restore(taken: Volume, volume: Volume) -> Volume? { Volume.of(volume + taken) }
 
 // What can keep a notice's water from being reclaimed.
-pub table Obstacle | label: Str | message: Str {
-  time_to_answer | "Not yet" | "The holder still has time to answer."
-  request_waiting | "A request is waiting" | "A request that was made in time is still waiting."
-  nothing_lapsing | "Nothing is lapsing" | "Nothing is lapsing."
+pub table Obstacle | label: Str             | message: Str {
+  time_to_answer   | "Not yet"              | "The holder still has time to answer."
+  request_waiting  | "A request is waiting" | "A request that was made in time is still waiting."
+  nothing_lapsing  | "Nothing is lapsing"   | "Nothing is lapsing."
 }
 
 // Returns none if it can be reclaimed now.

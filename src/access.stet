@@ -82,18 +82,24 @@ pub type Action = report | ask | answer | decide | reopen | reverse
 type Status = open | closed | closed_by_reclaim
 
 fn status_of(permit: Permit) -> Status {
-  if permit.closed_by is not none { :closed_by_reclaim } else if permit.is_closed { :closed } else { :open }
+  if permit.closed_by is not none {
+    :closed_by_reclaim
+  } else if permit.is_closed {
+    :closed
+  } else {
+    :open
+  }
 }
 
 // Returns why an action isn't allowed, or none if it is. The first row that matches wins.
 table refusal(action: Action, is_holder: Bool, is_officer: Bool, status: Status) -> Str? {
-  :report or :ask or :answer | false | _     | _     => "Only the permit's holder can do that."
-  :decide or :reopen or :reverse | _ | false | _     => "Only an officer can do that."
-  :decide or :reopen or :reverse | true  | _     | _     => "Another officer has to do that, since the permit is your own."
+  :report or :ask or :answer            | false | _     | _                             => "Only the permit's holder can do that."
+  :decide or :reopen or :reverse        | _     | false | _                             => "Only an officer can do that."
+  :decide or :reopen or :reverse        | true  | _     | _                             => "Another officer has to do that, since the permit is your own."
   :report or :ask or :answer or :decide | _     | _     | :closed or :closed_by_reclaim => "This permit has been closed."
-  :reopen                    | _     | _     | :open => "This permit is already open."
-  :reopen | _ | _ | :closed_by_reclaim => "A reclaim closed this permit, so only reversing that reopens it."
-  _                          | _     | _     | _     => none
+  :reopen                               | _     | _     | :open                         => "This permit is already open."
+  :reopen                               | _     | _     | :closed_by_reclaim            => "A reclaim closed this permit, so only reversing that reopens it."
+  _                                     | _     | _     | _                             => none
 }
 
 // The page asks this, so that it offers only what the server would allow.

@@ -117,7 +117,13 @@ export mutation decline(
   ledger.check_year(opened, year, tx.now)
   if note.is_blank() { fail calls.invalid("Tell the holder why.", field: "note") }
 
-  row = SavedRequest { reason: request.reason, note: request.note, refusal: note, asked_on: request.asked_on }
+  row = SavedRequest {
+    reason: request.reason,
+    note: request.note,
+    refusal: note,
+    asked_on: request.asked_on,
+  }
+
   db.requests.put((opened.id, year), Private(opened.id, row))
   history.record(edit db, edit tx, opened.id, "Declined to excuse {year}", note: note)
 }

@@ -86,13 +86,17 @@ pub fn past_notices_of(db: State, opened: OpenPermit) -> List<PastNotice> {
 }
 
 fn past_notice(db: State, opened: OpenPermit, id: Str) -> PastNotice {
-  past = opened.read(db.past_notices.get((opened.id, id)) else panic("only a saved one is asked for"))
+  past =
+    opened.read(db.past_notices.get((opened.id, id)) else panic("only a saved one is asked for"))
   PastNotice {
     notice: shown(past.notice),
     ending: past.ending,
     ended_on: past.ended_on,
     note: past.note,
-    reversal: past.reversal.map(saved => Reversal { reversed_on: saved.reversed_on, note: saved.note }),
+    reversal: past.reversal.map(saved => Reversal {
+      reversed_on: saved.reversed_on,
+      note: saved.note,
+    }),
   }
 }
 

@@ -2,17 +2,21 @@
 // proofs say what's never accepted, and this also shows that everything else is.
 import calls { Edit, Seen }
 import random
-import server/scenarios { Reply, TestClient, kill, move_clock, start }
+import time
+import server/scenarios { Reply, TestClient, checkpoint, kill, start, wait }
 import ../share/units { Volume }
 import ./account { signed_in }
+import ./answers { answering }
 import ./closing
 import ./drought
 import ./excuses
 import ./findings
 import ./history
 import ./main { play }
+import ./notices { day, move_to }
 import ./people { invited }
 import ./permits { Details }
+import ./reclaims
 import ./register { add_permit, amendment }
 import ./reports
 import ./requests
@@ -35,16 +39,43 @@ type Deed =
   | set_volume
   | set_first_year
   | transfer
+  | serve
+  | withdraw_notice
+  | answer
+  | reclaim
+  | reverse
 
-// Each deed uses only some of the other fields.
-data Step { by: Person, deed: Deed, year: Year, amount: Volume, note: Text, buyer: Person }
+// Each deed uses only some of the other fields. `days` is how far off a notice's last day is, and
+// `past` is the place of a past notice.
+data Step {
+  by: Person,
+  deed: Deed,
+  year: Year,
+  amount: Volume,
+  note: Text,
+  buyer: Person,
+  days: Int,
+  past: Int,
+}
+
+// Days are counted from 1970.
+data ModelNotice { amount: Volume, last_day: Int, answer: Text? = none }
+
+// `taken` is 0 unless it ended in a reclaim.
+data ModelPast { taken: Volume = 0, is_reversed: Bool = false }
 
 data Model {
   holder: Person = :ann,
   volume: Volume = 1000,
   first_year: Year = 2021,
   this_year: Year = 2027,
+  today: Int = day("2027-03-01").day_number(),
   is_closed: Bool = false,
+  notice: ModelNotice? = none,
+  past: List<ModelPast> = [],
+  closed_by: Int? = none,  // the place of the past notice whose reclaim closed it
+  asked_on: Map<Int, Int> = Map(),
+  mailed: List<Person> = [],
   reports: Map<Int, Report> = Map(),
   findings: Map<Int, Finding> = Map(),
   excused: Set<Int> = Set(),
@@ -55,13 +86,13 @@ data Model {
 
 fn Model.accepts(self, step: Step) -> Bool {
   Step { by, deed, year, note, buyer, .. } = step
-  may_act = if deed is :report | :ask | :withdraw {
+  may_act = if deed is :report | :ask | :withdraw | :answer {
     by == @holder
   } else {
     by is :olga | :admin and by != @holder
   }
 
-  if not may_act or @is_closed != (deed is :reopen) { return false }
+  if not may_act or (deed is not :reverse and @is_closed != (deed is :reopen)) { return false }
 
   has_year = @first_year <= year <= @this_year
   match deed {
@@ -74,18 +105,32 @@ fn Model.accepts(self, step: Step) -> Bool {
     :find => @first_year <= year < @this_year and note != ""
     :withdraw_finding => @findings.has(year) and note != ""
     :close => note != ""
-    :reopen => true
-    :set_volume => step.amount == @volume or note != ""
+    :reopen => @closed_by is none
+    :set_volume => step.amount == @volume or (note != "" and @notice is none)
     :set_first_year => year <= @this_year
       and (
         @reports.keys() + @findings.keys() + @excused.keys() + @waiting.keys() + @declined.keys()
       ).all(it => it >= year)
     :transfer => buyer != by
+    :serve =>
+      @notice is none and note != "" and step.amount <= @volume - @safe() and 60 <= step.days <= 365
+    :withdraw_notice => @notice is not none and note != ""
+    :answer => @notice is some(notice) and @today <= notice.last_day and note != ""
+    :reclaim => @notice is some(notice)
+      and @today > notice.last_day
+      and note != ""
+      and @safe() < @volume
+      and @waiting.keys().all(it => (@asked_on.get(it) else never) > notice.last_day)
+    :reverse => @past.get(step.past) is some(past)
+      and past.taken > 0
+      and not past.is_reversed
+      and @notice is none
+      and note != ""
   }
 }
 
 fn Model.apply(edit self, step: Step) {
-  Step { by, deed, year, amount, note, buyer } = step
+  Step { by, deed, year, amount, note, buyer, days, past } = step
   before = copy self
   if deed is :ask | :withdraw | :excuse | :drought | :decline {
     _ = (@waiting.swap_remove(year), @declined.swap_remove(year))
@@ -93,7 +138,10 @@ fn Model.apply(edit self, step: Step) {
 
   match deed {
     :report => @reports[year] = Report { used: amount, note }
-    :ask => _ = @waiting.add(year)
+    :ask => {
+      _ = @waiting.add(year)
+      @asked_on[year] = @today
+    }
     :withdraw => {}
     :excuse | :drought => _ = @excused.add(year)
     :take_back => _ = @excused.swap_remove(year)
@@ -104,7 +152,29 @@ fn Model.apply(edit self, step: Step) {
     :set_volume => @volume = amount
     :set_first_year => @first_year = year
     :transfer => @holder = buyer
+    :serve => @notice = ModelNotice { amount, last_day: @today + days }
+    :withdraw_notice => {}
+    :answer => if edit @notice is some(notice) { notice.answer = note }
+    :reclaim => {
+      taken = min(@notice?.amount else never, @volume - @safe())
+      @volume -= taken
+      if @volume == 0 { (@is_closed, @closed_by) = (true, @past.size) }
+      @past.push(ModelPast { taken })
+      @notice = none
+    }
+    :reverse => {
+      @volume += @past[past].taken
+      @past[past].is_reversed = true
+      if @closed_by == past { (@is_closed, @closed_by) = (false, none) }
+    }
   }
+
+  if @notice is not none and (deed is :withdraw_notice | :close or @holder != before.holder) {
+    @past.push(ModelPast {})
+    @notice = none
+  }
+
+  if deed is :serve | :withdraw_notice | :reclaim | :reverse { @mailed.push(@holder) }
 
   if self != before { @authors.push(by) }
 }
@@ -126,14 +196,14 @@ fn Model.safe(self) -> Volume {
 
 // Most steps are by someone who may take them, and follow up a request, an excuse or a finding
 // if there is one.
-fn Model.draw(self, edit dice: random.Rng) -> Step {
+fn Model.draw(self, edit dice: random.Rng, deeds: [Deed]) -> Step {
   deed = if @is_closed and dice.below(2) == 0 {
-    Deed.reopen
+    if @closed_by is none { Deed.reopen } else { Deed.reverse }
   } else {
-    Deed.all[dice.below(Deed.all.size)]
+    deeds[dice.below(deeds.size)]
   }
 
-  usual = if deed is :report | :ask | :withdraw { @holder } else { Person.admin }
+  usual = if deed is :report | :ask | :withdraw | :answer { @holder } else { Person.admin }
   likely = if deed is :take_back {
     @excused.keys()
   } else if deed is :withdraw | :decline | :excuse {
@@ -158,6 +228,12 @@ fn Model.draw(self, edit dice: random.Rng) -> Step {
     amount: amounts[dice.below(4)],
     note: if dice.below(4) == 0 { "" } else { "Because" },
     buyer: Person.all[dice.below(3)],
+    days: [59, 60, 60, 61, 365, 366][dice.below(6)],
+    past: if dice.below(2) == 0 {
+      @past.find_last_where(it => it.taken > 0) else 0
+    } else {
+      dice.below(@past.size + 1)
+    },
   }
 }
 
@@ -184,6 +260,17 @@ fn send(client: TestClient, step: Step, permit: Details, buyer_id: Str) -> Reply
       client.post_call(amendment(permit, terms => { terms.volume = amount }, note: note))
     :set_first_year => client.post_call(amendment(permit, terms => { terms.first_year = year }))
     :transfer => client.post_call(amendment(permit, terms => { terms.holder_id = buyer_id }))
+    :serve => {
+      last_day = permit.today.plus_days(step.days) else never
+      client.post_call(Server.notices.serve(seen, amount, last_day, note))
+    }
+    :withdraw_notice => client.post_call(Server.notices.withdraw(seen, note))
+    :answer => client.post_call(answering(permit, note))
+    :reclaim => client.post_call(Server.reclaims.reclaim(seen, note))
+    :reverse => {
+      notice_id = permit.past_notices.get(step.past)?.notice.id else ""
+      client.post_call(Server.reclaims.reverse(seen, notice_id, note))
+    }
   }
 }
 
@@ -203,9 +290,54 @@ fn expect_to_match(model: Model, holder: TestClient, id: Str) {
     expect (record.request?.refusal is not none) == model.declined.has(year)
   }
 
+  expect summary.reclaimed == model.past.filter(it => not it.is_reversed).sum(it => it.taken)
+  expect permit.notice.map(it => ModelNotice {
+    amount: it.amount,
+    last_day: it.last_day.day_number(),
+    answer: it.answer,
+  }) == model.notice
+
+  expect permit.past_notices.map(it => ModelPast {
+    taken: if it.ending is :reclaimed(taken) { taken } else { 0 },
+    is_reversed: it.reversal is not none,
+  }) == model.past
+
   authors =
     holder.send(Server.history.of_permit(id, none)).events.map(event => event.author.lower_ascii())
   expect authors.reversed() == model.authors.map(person => Text(person.name))
+}
+
+// The people's account ids, but for the admin's, and the permit's id.
+fn set_up() -> (List<Text>, Text) {
+  ids: List<Text> = [invited("ann").1, invited("bo").1, invited("olga", :officer).1]
+  id = add_permit(ids[0], first_year: 2021)
+  (ids, id)
+}
+
+fn Model.take_steps(
+  edit self,
+  edit dice: random.Rng,
+  count: Int,
+  deeds: [Deed],
+  ids: [Text],
+  id: Str,
+) {
+  clients = Person.all.map(person => signed_in(person.name))
+  for _ in 0..count {
+    step = @draw(edit dice, deeds)
+    seen = clients[Int(Person.admin)].send(Server.permits.one(id))
+    status = send(clients[Int(step.by)], step, seen, ids[Int(step.buyer)]).status()
+    expect (step, status == 200) == (step, @accepts(step))
+    expect status is 200 | 400 | 403 | 404
+    if status == 200 { @apply(step) }
+    expect_to_match(self, clients[Int(@holder)], id)
+  }
+}
+
+fn Model.go_to(edit self, day_number: Int) {
+  date = time.Date.from_day_number(day_number)
+  move_to("{date}T09:00")
+  (@today, @this_year) = (day_number, date.year)
 }
 
 test "the server accepts just what the rules allow, over restarts and the turn of the year" (
@@ -213,25 +345,39 @@ test "the server accepts just what the rules allow, over restarts and the turn o
 ) with scenarios {
   set_time_limit(5m)
   play(() => {
-    ids = [invited("ann").1, invited("bo").1, invited("olga", :officer).1]
-    id = add_permit(ids[0], first_year: 2021)
+    (ids, id) = set_up()
     var model = Model {}, dice = random.new(seed)
     for _ in 0..2 {
-      clients = Person.all.map(person => signed_in(person.name))
-      for _ in 0..20 {
-        step = model.draw(edit dice)
-        seen = clients[Int(Person.admin)].send(Server.permits.one(id))
-        status = send(clients[Int(step.by)], step, seen, ids[Int(step.buyer)]).status()
-        expect (step, status == 200) == (step, model.accepts(step))
-        expect status is 200 | 400 | 403 | 404
-        if status == 200 { model.apply(step) }
-        expect_to_match(model, clients[Int(model.holder)], id)
-      }
-
+      model.take_steps(edit dice, 27, Deed.all, ids, id)
       kill()
       start([])
-      move_clock(8_784h)
-      model.this_year += 1
+      model.go_to(model.today + 366)
+    }
+  })
+}
+
+// So that a notice often lasts until it can be reclaimed, these seldom end one.
+const about_notices: List<Deed> = [
+  :serve, :serve, :serve, :serve, :reclaim, :reclaim, :reclaim, :reclaim, :reclaim, :reverse,
+  :reverse, :answer, :answer, :ask, :decline, :excuse, :report, :set_volume,
+]
+
+test "the same goes around each notice's last day, and just the holder is mailed" (seed: u32)
+    with scenarios {
+  set_time_limit(5m)
+  play(() => {
+    ((ids, id), since) = (set_up(), checkpoint())
+    var model = Model {}, dice = random.new(seed)
+    for _ in 0..8 {
+      model.take_steps(edit dice, 9, about_notices, ids, id)
+      model.take_steps(edit dice, 1, Deed.all, ids, id)
+      wait(5s)
+      model.go_to(max(model.today + 1, (model.notice?.last_day else 0) + dice.below(2)))
+    }
+
+    for person in Person.all {
+      expect since.outgoing_calls("MAIL {person.name}@example.com").size
+        == model.mailed.count(it => it == person)
     }
   })
 }

@@ -15,7 +15,11 @@ import ./account_mail
 import ./mail_settings { Mailer }
 import ./state { database }
 
-pub type Decision = served(last_day: time.Date) | withdrawn | reclaimed(left: Volume) | reversed(volume: Volume, is_closed: Bool)
+pub type Decision =
+  | served(last_day: time.Date)
+  | withdrawn
+  | reclaimed(left: Volume)
+  | reversed(volume: Volume, is_closed: Bool)
 
 // All of it is fixed by the decision, so a mail that's held up goes to whoever held the permit
 // then, and tells them nothing that came later.

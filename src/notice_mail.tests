@@ -1,8 +1,6 @@
 import server/scenarios {
   Checkpoint, checkpoint, kill, last_as_reply, mail_relay_address, set_peer, start, wait,
 }
-import ./closing
-import ./excuses { seen_by }
 import ./main { play }
 import ./notices { details_for, lapsing_permit, serve_notice, withdraw_notice }
 import ./people { invited }

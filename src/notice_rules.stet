@@ -106,10 +106,14 @@ pub fn is_reversal(before: State, after: State, id: Str, was: Permit, now: Permi
 
 pub fn account_for_reclaimed_water(before: State, after: State, tx: Tx) -> Bool {
   after.permits.all_changes(before.permits, (id, _, _) => adds_up(before, after, tx, id))
-    and after.past_notices.all_changes(before.past_notices, ((id, _), _, _) => adds_up(before, after, tx, id))
+    and after.past_notices.all_changes(
+      before.past_notices,
+      ((id, _), _, _) => adds_up(before, after, tx, id),
+    )
 }
 
-// What the permit's reclaims have taken in this change, less reversals, has gone from its volume to its total.
+// What the permit's reclaims have taken in this change, less reversals, has gone from its volume to
+// its total.
 fn adds_up(before: State, after: State, tx: Tx, id: Str) -> Bool {
   taken = after.past_notices.total_change(before.past_notices, row => {
     if row.owner == id { hundredths_taken(before, tx, row) } else { 0 }
@@ -131,9 +135,11 @@ pub fn leave_only_corrections(before: State, after: State, tx: Tx) -> Bool {
   after.permits.all_changes(before.permits, (id, old_permit, new_permit) => {
     (some(was), some(now)) = (old_permit, new_permit) else return true
     if now.volume == was.volume or now.reclaimed != was.reclaimed { return true }
-    not before.notices.has(id) and after.history.all_changes(before.history, (key, _, new_event) => {
-      row = new_event else return true
-      key.0 != id or (access.read_as_author(before, tx, row) is some(event) and not event.note.is_blank())
-    })
+    not before.notices.has(id)
+      and after.history.all_changes(before.history, (key, _, new_event) => {
+        row = new_event else return true
+        key.0 != id
+          or (access.read_as_author(before, tx, row) is some(event) and not event.note.is_blank())
+      })
   })
 }

@@ -35,7 +35,12 @@ pub spec fn record(db: State, id: Str, year: Year) -> YearRecord {
       none
     },
     request: if inside(db.requests.row((id, year))) is some(saved) {
-      Request { reason: saved.reason, note: saved.note, refusal: saved.refusal, asked_on: saved.asked_on }
+      Request {
+        reason: saved.reason,
+        note: saved.note,
+        refusal: saved.refusal,
+        asked_on: saved.asked_on,
+      }
     } else {
       none
     },

@@ -24,8 +24,7 @@ pub data Permit {
   is_closed: Bool = false,
   reclaimed: AcreFeet = 0,  // What reclaims have taken, less what reversals have returned.
   closed_by: Text? = none,  // The id of the notice whose reclaim closed it, if one did.
-}
-  where if closed_by is none { volume > 0 } else { is_closed }
+} where if closed_by is none { volume > 0 } else { is_closed }
 
 pub data SavedReport { used: Volume, note: Note = "" }
 pub data SavedFinding { used: Volume, note: Note }
@@ -33,7 +32,12 @@ pub data SavedExcuse { reason: Reason, note: Note = "" }
 
 // A request to excuse a year. It's waiting until it has a `refusal`, and goes if it's approved.
 // `asked_on` is none for one from before there were notices.
-pub data SavedRequest { reason: Reason, note: Note = "", refusal: Note? = none, asked_on: time.Date? = none }
+pub data SavedRequest {
+  reason: Reason,
+  note: Note = "",
+  refusal: Note? = none,
+  asked_on: time.Date? = none,
+}
 
 pub data SavedNotice {
   id: Text,
@@ -46,7 +50,13 @@ pub data SavedNotice {
 
 pub data SavedReversal { reversed_on: time.Date, note: Note }
 
-pub data SavedPastNotice { notice: SavedNotice, ending: Ending, ended_on: time.Date, note: Note, reversal: SavedReversal? = none }
+pub data SavedPastNotice {
+  notice: SavedNotice,
+  ending: Ending,
+  ended_on: time.Date,
+  note: Note,
+  reversal: SavedReversal? = none,
+}
 
 // `what` is the sentence as it was written then, so it doesn't change when a name does.
 pub data SavedEvent { author_id: Text, at: Moment, what: Text, note: Text }

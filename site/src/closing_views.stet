@@ -38,7 +38,9 @@ pub view ClosedNotice(permit: Details) {
     if permit.closed_by is none {
       <p>"This permit is closed. Its history says why."</p>
     } else {
-      <p>"A reclaim closed this permit, and only reversing that reopens it. See its past notices."</p>
+      <p>
+        "A reclaim closed this permit, and only reversing that reopens it. See its past notices."
+      </p>
     }
     if permit.summary.reclaimed > 0 {
       <p class="reclaimed">"{acre_feet(permit.summary.reclaimed)} has been reclaimed."</p>

@@ -18,9 +18,18 @@ pub view NoticeDialog(permit: Details, seen: Seen<Version>, job: NoticeJob, on.c
   match job {
     :serve => <ServeDialog permit={permit} seen={seen} on.close={on.close()}/>
     :withdraw => <WithdrawDialog seen={seen} on.close={on.close()}/>
-    :answer(notice_id) => <AnswerDialog permit={permit} notice_id={notice_id} on.close={on.close()}/>
+    :answer(notice_id) => <AnswerDialog
+      permit={permit}
+      notice_id={notice_id}
+      on.close={on.close()}
+    />
     :reclaim => <ReclaimDialog permit={permit} seen={seen} on.close={on.close()}/>
-    :reverse(notice_id) => <ReverseDialog permit={permit} seen={seen} notice_id={notice_id} on.close={on.close()}/>
+    :reverse(notice_id) => <ReverseDialog
+      permit={permit}
+      seen={seen}
+      notice_id={notice_id}
+      on.close={on.close()}
+    />
   }
 }
 
@@ -65,7 +74,9 @@ view WithdrawDialog(seen: Seen<Version>, on.close) {
       }
     >
       <h2>"Withdraw the notice?"</h2>
-      <p class="muted">"The holder will be emailed. Reclaiming anything would take a new notice."</p>
+      <p class="muted">
+        "The holder will be emailed. Reclaiming anything would take a new notice."
+      </p>
       <Field label="Why the notice is withdrawn" name="note" required/>
       <footer>
         <button type="button" on.click={on.close()}>"Cancel"</button>
@@ -91,7 +102,9 @@ view AnswerDialog(permit: Details, notice_id: Str, on.close) {
       <p class="muted">
         "An officer sees this before deciding, and you can change it until the last day ends. It moves no figure, so also report your use, or ask for a year to be excused."
       </p>
-      <div><label>"Your answer" <textarea value={edit @draft} required autofocus></textarea></label></div>
+      <div>
+        <label>"Your answer" <textarea value={edit @draft} required autofocus></textarea></label>
+      </div>
       <footer>
         <button type="button" on.click={on.close()}>"Cancel"</button>
         <button class="primary">"Save answer"</button>

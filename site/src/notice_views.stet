@@ -19,7 +19,10 @@ pub view OpenNotice(permit: Details, notice: Notice, on.choose: NoticeJob) {
     <h2>"Notice to reclaim water"</h2>
     <dl class="figures">
       <Figure label="At most" volume={notice.amount}/>
-      <Figure label="It would take today" volume={would_take(notice.amount, permit.summary.standing)}/>
+      <Figure
+        label="It would take today"
+        volume={would_take(notice.amount, permit.summary.standing)}
+      />
       <div><dt>"Last day to answer, by UTC"</dt><dd>{locale.date(notice.last_day, :long)}</dd></div>
     </dl>
     <p>"Served on {locale.date(notice.served_on, :long)}: " <q>{notice.note}</q></p>
@@ -46,7 +49,11 @@ pub view OpenNotice(permit: Details, notice: Notice, on.choose: NoticeJob) {
 
 pub view Answer(notice: Notice) {
   <p class="answer">
-    if notice.answer is some(answer) { "Answer: " <q>{answer}</q> } else { "No answer has been given." }
+    if notice.answer is some(answer) {
+      "Answer: " <q>{answer}</q>
+    } else {
+      "No answer has been given."
+    }
   </p>
 }
 

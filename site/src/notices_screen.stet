@@ -16,7 +16,8 @@ view NoticesScreen() at "/notices" in Shell {
     data_table.column("is_answered", "Answer"),
     data_table.column("obstacle", "Can it be reclaimed?", searchable: false),
   ]
-  live table = data_table.table(@rows, row => row.permit_id, @columns, default_sort: "last_day,number")
+  live table =
+    data_table.table(@rows, row => row.permit_id, @columns, default_sort: "last_day,number")
 
   <title>"Open notices"</title>
   <hgroup>
@@ -46,7 +47,9 @@ view Cell(row: NoticeRow, field: Str) {
     else => if row.obstacle is some(obstacle) {
       <span class="muted">{obstacle.label}</span>
     } else {
-      <span class="badge success">{if row.is_own { "Ready for another officer" } else { "Ready" }}</span>
+      <span class="badge success">
+        {if row.is_own { "Ready for another officer" } else { "Ready" }}
+      </span>
     }
   }
 }

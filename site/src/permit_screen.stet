@@ -90,7 +90,12 @@ view PermitScreen(
     </tabs.Panel>
   </div>
   if @is_amending and @permit.terms is some(terms) {
-    <AmendDialog permit={@permit} terms={terms} seen={@decision.seen} on.close={@is_amending = false}/>
+    <AmendDialog
+      permit={@permit}
+      terms={terms}
+      seen={@decision.seen}
+      on.close={@is_amending = false}
+    />
   }
   if @is_closing {
     <CloseDialog permit={@permit} seen={@decision.seen} on.close={@is_closing = false}/>

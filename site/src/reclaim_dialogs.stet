@@ -46,7 +46,9 @@ view ReclaimPreview(permit: Details, notice: Notice) {
   }
   <p>"This takes {acre_feet(@volume - @left)}."</p>
   <VolumeEffect permit={permit} volume={@left}/>
-  if @left == 0 { <p class="alert danger">"That's all of it, so the permit will close."</p> }
+  if @left == 0 {
+    <p class="alert danger">"That's all of it, so the permit will close."</p>
+  }
 }
 
 pub view ReverseDialog(permit: Details, seen: Seen<Version>, notice_id: Str, on.close) {
@@ -68,7 +70,9 @@ pub view ReverseDialog(permit: Details, seen: Seen<Version>, notice_id: Str, on.
         if permit.closed_by == notice_id {
           <p class="alert">"The permit will reopen."</p>
         } else if permit.summary.is_closed {
-          <p class="alert warning">"The permit will stay closed, since this reclaim didn't close it."</p>
+          <p class="alert warning">
+            "The permit will stay closed, since this reclaim didn't close it."
+          </p>
         }
       } else {
         <p class="alert">"It has been reversed."</p>

@@ -19,7 +19,12 @@ const report_states = [
   FilterOption { value: "false", label: "All in" },
 ]
 
-pub view RegisterTable(summaries: List<Summary>, closed: List<Summary>, query: Query, on.query: Query) {
+pub view RegisterTable(
+  summaries: List<Summary>,
+  closed: List<Summary>,
+  query: Query,
+  on.query: Query,
+) {
   live columns = [
     data_table.column("number", "Permit", also_shows: ["place"]),
     data_table.column("holder", "Holder"),
@@ -45,7 +50,11 @@ pub view RegisterTable(summaries: List<Summary>, closed: List<Summary>, query: Q
   live closed_table = data_table.table(closed, row => row.id, @columns, query)
 
   if not (summaries.is_empty() and closed.is_empty()) {
-    <Totals shown={@table.matching_rows()} closed={@closed_table.matching_rows()} out_of={summaries.size}/>
+    <Totals
+      shown={@table.matching_rows()}
+      closed={@closed_table.matching_rows()}
+      out_of={summaries.size}
+    />
   }
   <DataTable
     table={@table}
