@@ -2,13 +2,16 @@ import calls { Edit, Seen }
 import server/access_test { Customer }
 import server/scenarios { Reply, TestClient, anonymous }
 import server/two_worlds
-import ../share/years { Excuse, Finding }
+import ../share/years { Excuse, Finding, Report }
 import ./account { joined, signed_in }
+import ./answers { answer_notice, answering }
 import ./excuses { excuse_year, seen_by }
 import ./findings { find_use }
 import ./history { Version }
 import ./main { play }
+import ./notices { day, details_for, move_to, serve_notice }
 import ./people { id_of, invited }
+import ./reclaims { reclaim_water }
 import ./register { add_permit, amend_permit, amendment, terms_for }
 import ./reports { anns_permit, first_report, report_years }
 import ./requests { ask_for }
@@ -120,6 +123,36 @@ test "a holder can't tell what has been asked or decided about another's permit"
   })
 }
 
+type NoticeSecret = notice | answer | withdrawal | reclaim | reversal
+
+test "a holder can't tell of another's notice, answer or reclaim" with scenarios {
+  set_time_limit(10m)
+  secret = each(NoticeSecret.all)
+  two_worlds.run(play, worlds => {
+    ((_, id), (_, bo_id)) = (anns_permit(2020, [500]), invited("bo"))
+    bos = add_permit(bo_id, number: "B-1")
+    serve_notice(signed_in("admin"), bos, last_day: "2027-12-31")
+    if secret is not :notice { serve_notice(signed_in("admin"), id) }
+    if secret is :reclaim | :reversal { move_to("2027-05-01T09:00") }
+    (ann, bo, admin) = (signed_in("ann"), signed_in("bo"), signed_in("admin"))
+    if secret is :reversal { reclaim_water(admin, id) }
+    permit = details_for(admin, id)
+    seen = Seen.of(permit.version)
+    _ = worlds.secretly(owner: ann, outsiders: [bo, anonymous()], () => match secret {
+      :notice => admin.post_call(Server.notices.serve(seen, 40, day("2027-04-30"), "Unused"))
+      :answer => ann.post_call(answering(permit, "New pump"))
+      :withdrawal => admin.post_call(Server.notices.withdraw(seen, "In error"))
+      :reclaim => admin.post_call(Server.reclaims.reclaim(seen, "Unused"))
+      :reversal =>
+        admin.post_call(Server.reclaims.reverse(seen, permit.past_notices[0].notice.id, "Appeal"))
+    })
+
+    pry([bo, anonymous()], id, bo_id, events: permit.version.event_count)
+    _ = bo.post_call(answering(permit, "Mine"))
+    answer_notice(bo, bos)
+  })
+}
+
 test "a seller can't tell who has their permit now, or what's done with it" with scenarios {
   set_time_limit(5m)
   is_about_buyer = each(true, false)
@@ -163,6 +196,10 @@ fn pry(outsiders: [TestClient], id: Str, holder_id: Str, events: Int) {
         Server.drought.declare(Seen.of([seen.value]), 2026, "Dry"),
         Server.closing.close(seen, "No"),
         Server.closing.reopen(seen),
+        Server.notices.serve(seen, 5, day("2027-12-31"), "No"),
+        Server.notices.withdraw(seen, "No"),
+        Server.reclaims.reclaim(seen, "No"),
+        Server.reclaims.reverse(seen, "no-such-id", "No"),
       ] {
         _ = outsider.post_call(call)
       }
@@ -203,7 +240,8 @@ fn set_up_users(name: Str) -> Customer {
     staff: [copy admin, copy clerk],  // They may see every user's data.
     staff_only: [
       "/_calls/people/*", "/_calls/register/*", "/_calls/excuses/*", "/_calls/closing/*",
-      "/_calls/drought/*", "/_calls/findings/*", "/_calls/inbox/list",
+      "/_calls/drought/*", "/_calls/findings/*", "/_calls/inbox/list", "/_calls/notices/*",
+      "/_calls/reclaims/*", "/_calls/overview/*",
     ],
     refused: [(signed_out, "/_calls/account/my_name"), (clerk, only_for_admins)],
     leavers: [(leaver, admin.new_call(Server.people.set_disabled(leaver_id, true)))],
@@ -213,21 +251,27 @@ fn set_up_users(name: Str) -> Customer {
 // The test can't make up the version that a decision needs, so this sends one of each.
 fn use_each_route(name: Str, holder: TestClient, admin: TestClient) {
   holder_id = id_of(admin, name)
-  ids = List.filled_by(7, i => {
+  ids = List.filled_by(10, i => {
     terms = register.Terms { ..terms_for(holder_id, number: "{name} {i}"), place: "{name} farm" }
     admin.send(Server.register.add(terms))
   })
 
   report_years(holder, ids[0], 2024, [300, 400])
+  again = Edit<Report?>.of(Report { used: 300 }, Report { used: 300 })
+  _ = holder.send(Server.reports.save(ids[0], 2024, again))  // The test can repeat this one.
   for year in [2020, 2021, 2025] { ask_for(holder, ids[0], year, note: "{name} fallowed") }
   holder.send(Server.requests.withdraw(seen_by(holder, ids[0]), 2020))
   excuse_year(admin, ids[1], 2022)
   find_use(admin, ids[5], 2022, 300, note: "{name}'s meter")
   admin.send(Server.closing.close(seen_by(admin, ids[2]), "Closed for {name}"))
+  for id in ids[7..9] { serve_notice(admin, id, note: "Unused by {name}") }
+  answer_notice(holder, ids[7], "{name} has a new pump")
 
   // Others only get to try these if nothing comes after them, not even a read for the next one.
   amending = amendment(admin.send(Server.permits.one(ids[3])), terms => { terms.volume = 900 })
   once_only = [
+    Server.notices.withdraw(seen_by(admin, ids[8]), "Not for {name}"),
+    Server.notices.serve(seen_by(admin, ids[9]), 40, day("2027-12-31"), "Unused by {name}"),
     Server.drought.declare(Seen.of([seen_by(admin, ids[4]).value]), 2026, "Dry for {name}"),
     Server.excuses.decline(seen_by(admin, ids[0]), 2021, "Not for {name}"),
     Server.excuses.revoke(seen_by(admin, ids[1]), 2022, "Not for {name}"),

@@ -1,13 +1,16 @@
 import calls { Edit }
 import test_tabs { css }
 import server/scenarios { TestClient, wait }
+import ../share/units { Volume }
 import ../share/years { Report }
 import ./account { signed_in }
 import ./closing
 import ./excuses { excuse_year, seen_by }
 import ./findings { find_use }
 import ./main { play }
+import ./notices { move_to, serve_notice }
 import ./people { invited }
+import ./reclaims { reclaim_water }
 import ./register { Terms, amend_permit, terms_for }
 import ./reports { anns_permit, report_years }
 import ./requests { ask_for }
@@ -152,19 +155,23 @@ test "a long history is read a page at a time, and no entry is missed" with test
 
 // Each decision that has a dialog. The permit's 2023 has a finding, its 2024 is excused, and its
 // 2025 has a request.
-table Decision     | screen: Str | opener: Str             | field: Str                        | confirmer: Str {
-  excuse           | "permit"    | "Excuse 2026"           | "Note for the holder (optional)"  | "Excuse the year"
-  approve          | "permit"    | "Approve 2025"          | "Note for the holder (optional)"  | "Excuse the year"
-  decline          | "permit"    | "Decline 2025"          | "Why it's declined"               | "Decline the request"
-  take_back        | "permit"    | "Count again 2024"      | "Why the excuse is taken back"    | "Take back the excuse"
-  find             | "permit"    | "Enter finding 2026"    | "Reason for the holder"           | "Save finding"
-  change_finding   | "permit"    | "Change finding 2023"   | "Reason for the holder"           | "Save finding"
-  withdraw_finding | "permit"    | "Withdraw finding 2023" | "Why the finding is withdrawn"    | "Withdraw the finding"
-  amend            | "permit"    | "Edit permit"           | "Place of use"                    | "Save permit"
-  close            | "permit"    | "Close permit"          | "Why it's closed"                 | "Close it"
-  approve_request  | "/requests" | "Approve 2025 for A-1"  | "Note for the holder (optional)"  | "Excuse the year"
-  decline_request  | "/requests" | "Decline 2025 for A-1"  | "Why it's declined"               | "Decline the request"
-  drought          | "/drought"  | "Excuse 1 permit"       | "Note for the holders (optional)" | "Excuse the year"
+table Decision     | screen: Str | opener: Str                          | field: Str                        | confirmer: Str {
+  excuse           | "permit"    | "Excuse 2026"                        | "Note for the holder (optional)"  | "Excuse the year"
+  approve          | "permit"    | "Approve 2025"                       | "Note for the holder (optional)"  | "Excuse the year"
+  decline          | "permit"    | "Decline 2025"                       | "Why it's declined"               | "Decline the request"
+  take_back        | "permit"    | "Count again 2024"                   | "Why the excuse is taken back"    | "Take back the excuse"
+  find             | "permit"    | "Enter finding 2026"                 | "Reason for the holder"           | "Save finding"
+  change_finding   | "permit"    | "Change finding 2023"                | "Reason for the holder"           | "Save finding"
+  withdraw_finding | "permit"    | "Withdraw finding 2023"              | "Why the finding is withdrawn"    | "Withdraw the finding"
+  amend            | "permit"    | "Edit permit"                        | "Place of use"                    | "Save permit"
+  close            | "permit"    | "Close permit"                       | "Why it's closed"                 | "Close it"
+  serve            | "permit"    | "Serve notice"                       | "Reason for the holder"           | "Serve the notice"
+  withdraw_notice  | "permit"    | "Withdraw notice"                    | "Why the notice is withdrawn"     | "Withdraw it"
+  reclaim          | "permit"    | "Reclaim"                            | "Reason for the holder"           | "Reclaim the water"
+  reverse          | "permit"    | "Reverse the reclaim of May 1, 2027" | "Why the reclaim is reversed"     | "Reverse the reclaim"
+  approve_request  | "/requests" | "Approve 2025 for A-1"               | "Note for the holder (optional)"  | "Excuse the year"
+  decline_request  | "/requests" | "Decline 2025 for A-1"               | "Why it's declined"               | "Decline the request"
+  drought          | "/drought"  | "Excuse 1 permit"                    | "Note for the holders (optional)" | "Excuse the year"
 }
 
 type Timing = no_change | before_dialog | during_dialog
@@ -173,8 +180,18 @@ test "each decision is stopped once if the permit has changed since its screen w
     with test_tabs {
   set_time_limit(5m)
   (decision, timing) = (each(Decision.all), each(Timing.all))
+
+  // Full use would leave nothing to serve a notice for, or to reclaim.
+  used: Volume = if decision is :serve | :reclaim { 900 } else { 1000 }
   play(() => {
-    ((ann, id), admin) = (anns_permit(2020, []), signed_in("admin"))
+    (_, id) = anns_permit(2020, [])
+    if decision is :withdraw_notice | :reclaim | :reverse {
+      serve_notice(signed_in("admin"), id)
+      move_to("2027-05-01T09:00")
+    }
+
+    (ann, admin) = (signed_in("ann"), signed_in("admin"))
+    if decision is :reverse { reclaim_water(admin, id) }
     find_use(admin, id, 2023, 500)
     excuse_year(admin, id, 2024)
     ask_for(ann, id, 2025)
@@ -182,13 +199,15 @@ test "each decision is stopped once if the permit has changed since its screen w
       if decision.screen == "permit" { "/permits/{id}" } else { decision.screen }
     )
     if decision is :drought { tab.click("Select A-1") }
+    if decision is :reverse { tab.click("Past notices") }
 
-    if timing is :before_dialog { report_years(ann, id, 2027, [1000]) }
+    if timing is :before_dialog { report_years(ann, id, 2027, [used]) }
     wait(15s)
     tab.click(decision.opener)
     if decision is :find { tab.type("Acre-feet found", "500") }
+    if decision is :serve { tab.type("Acre-feet to reclaim", "40") }
     tab.type(decision.field, "Mill")
-    if timing is :during_dialog { report_years(ann, id, 2027, [1000]) }
+    if timing is :during_dialog { report_years(ann, id, 2027, [used]) }
     wait(15s)
 
     unchanged = seen_by(admin, id).value
