@@ -227,6 +227,34 @@ pub proof fn more_use_never_hurts(
   claim more.lapsing + more.at_risk <= less.lapsing + less.at_risk
 }
 
+// Taking some or all of what's lapsing leaves as much safe as there was, and as much at risk.
+pub proof fn taking_lapsing_water_keeps_the_rest(
+  volume: Volume,
+  left: Volume,
+  past: [YearOfUse],
+  this_year: YearOfUse,
+) {
+  spec before = standing(volume, past, this_year)
+
+  require before.safe <= left <= volume
+
+  spec after = standing(left, past, this_year)
+  claim after.safe == before.safe and after.at_risk == before.at_risk
+
+  less_volume_caps_kept(volume, left, past, years_to_lapse)
+  less_volume_caps_kept(volume, left, past, years_to_lapse - 1)
+}
+
+proof fn less_volume_caps_kept(volume: Volume, less: Volume, years: [YearOfUse], count: Size) {
+  require less <= volume
+  claim kept(less, years, count) == min(less, kept(volume, years, count))
+
+  if count > 0 and years.size > 0 {
+    less_volume_caps_kept(volume, less, years[..years.size - 1], count)
+    less_volume_caps_kept(volume, less, years[..years.size - 1], count - 1)
+  }
+}
+
 // If one history keeps as much as another however few of its years count, it always will.
 pub proof fn stays_ahead(
   volume: Volume,

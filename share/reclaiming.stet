@@ -28,6 +28,7 @@ pub data Reversal { reversed_on: time.Date, note: Note }
 
 // `note` is the reason for its ending. Only one that ended in a reclaim can have a reversal.
 pub data PastNotice {
+  key id: Text,
   notice: Notice,
   ending: Ending,
   ended_on: time.Date,
@@ -54,6 +55,12 @@ pub table Obstacle | label: Str             | message: Str {
 
 // Returns none if it can be reclaimed now.
 pub fn obstacle(notice: NoticeInBrief, volume: Volume, years: Years) -> Obstacle? {
+  claim (result is none)
+    == (notice.is_over
+      and years.standing(volume).lapsing > 0
+      and not holds_up(years.current, notice.last_day)
+      and every record in years.past { not holds_up(record, notice.last_day) })
+
   if not notice.is_over { return :time_to_answer }
   if years.all().any(record => holds_up(record, notice.last_day)) { return :request_waiting }
   if years.standing(volume).lapsing == 0 { return :nothing_lapsing }

@@ -23,11 +23,15 @@ export mutation save(
 ) -> Note? {
   // What's saved is what was typed, and only over the notice and the answer that the holder saw.
   claim if succeeds {
-    on_record.notice(old db, permit_id) is some(was)
+    on_record.inside((old db).notices.row(permit_id)) is some(was)
       and was.id == notice_id
       and change.over(was.answer) == result
-      and on_record.notice(db, permit_id)?.answer == result
+      and on_record.inside(db.notices.row(permit_id)) == SavedNotice { ..was, answer: result }
+      and time.date(tx.now) <= was.last_day
   }
+
+  claim if succeeds { result is some(saved) and not saved.is_blank() }
+  claim if succeeds { db.notices.differs_only_at((old db).notices, permit_id) }
 
   claim on_record.has_same_figures(db, old db)
 
@@ -41,8 +45,9 @@ export mutation save(
     fail calls.invalid("The last day to answer was {notice.last_day}.")
   }
 
-  answer = change.over(notice.answer) else ""
-  if answer.is_blank() { fail calls.invalid("Write your answer.") }
+  missing = calls.invalid("Write your answer.")
+  answer = change.over(notice.answer) else fail missing
+  if answer.is_blank() { fail missing }
   if answer == notice.answer { return answer }
 
   daily_limit.count_change(edit db, tx, opened.id)

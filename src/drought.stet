@@ -1,6 +1,7 @@
 // A drought hits a whole river, so an officer can excuse a year for many permits at once.
 import calls { Seen }
 import fields
+import time
 import server/backend { Now, Staff, Tx, User }
 import ../share/lapse { Preview }
 import ../share/units { Volume, Year }
@@ -112,6 +113,13 @@ export mutation declare(
       (db.excuses.row(key) is not none)
         == (start.excuses.row(key) is not none
           or (key.1 == year and seen.value[..done].any(it => it.permit_id == key.0)))
+    }
+
+    // No year that hasn't begun is touched.
+    invariant every key: (Text, Int) {
+      key.1 <= time.date(tx.now).year
+        or (identical(db.excuses.row(key), start.excuses.row(key))
+          and identical(db.requests.row(key), start.requests.row(key)))
     }
 
     invariant history.is_signed_since(db, start, tx)

@@ -1,5 +1,6 @@
 // Officers excuse a year, take an excuse back, or decline a request for one.
 import calls { Seen }
+import time
 import server/backend { Staff, Tx, User }
 import server/private_rows { Private }
 import ../share/units { Year }
@@ -33,6 +34,7 @@ pub fn save(edit db: State, edit tx: Tx, opened: OpenPermit, year: Year, excuse:
   // These let a proof follow a loop that excuses many permits.
   claim if succeeds { db.excuses.row((opened.id, year)) is not none }
   claim if succeeds { db.requests.row((opened.id, year)) is none }
+  claim if succeeds { year <= time.date(tx.now).year }
   claim if succeeds { history.is_signed_since(db, old db, tx) }
   claim if succeeds {
     db.excuses.differs_only_at((old db).excuses, (opened.id, year))

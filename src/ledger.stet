@@ -82,13 +82,21 @@ pub fn in_brief(notice: SavedNotice, now: Moment) -> NoticeInBrief {
 
 // The oldest is first.
 pub fn past_notices_of(db: State, opened: OpenPermit) -> List<PastNotice> {
-  db.past_notices.all().under(opened.id).keys().map(key => past_notice(db, opened, key.1))
+  claim on_record.has_past_notices(db, opened.id, result)
+
+  keys = db.past_notices.all().under(opened.id).keys()
+  prove every key in keys { key.0 == opened.id }
+  prove every i in 1..keys.size { keys[i - 1].1 < keys[i].1 }
+  keys.map(key => past_notice(db, opened, key.1))
 }
 
 fn past_notice(db: State, opened: OpenPermit, id: Str) -> PastNotice {
+  claim result.id == id and on_record.past_notice(db, opened.id, id) == result
+
   past =
     opened.read(db.past_notices.get((opened.id, id)) else panic("only a saved one is asked for"))
   PastNotice {
+    id,
     notice: shown(past.notice),
     ending: past.ending,
     ended_on: past.ended_on,

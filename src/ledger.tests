@@ -268,7 +268,7 @@ fn send(client: TestClient, step: Step, permit: Details, buyer_id: Str) -> Reply
     :answer => client.post_call(answering(permit, note))
     :reclaim => client.post_call(Server.reclaims.reclaim(seen, note))
     :reverse => {
-      notice_id = permit.past_notices.get(step.past)?.notice.id else ""
+      notice_id = permit.past_notices.get(step.past)?.id else ""
       client.post_call(Server.reclaims.reverse(seen, notice_id, note))
     }
   }

@@ -3,6 +3,7 @@
 import time
 import server/backend { Tx }
 import server/private_rows { Private }
+import ../share/units { AcreFeet }
 import ./access
 import ./records { Permit, SavedNotice, SavedPastNotice }
 import ./roles { Role }
@@ -41,16 +42,17 @@ pub fn change_only_by_timely_answer(before: State, after: State, tx: Tx) -> Bool
     before.permits.get(id)?.holder_id == tx.user_id
       and time.date(tx.now) <= was.last_day
       and now == SavedNotice { ..was, answer: now.answer }
-      and not (now.answer else "").is_blank()
+      and now.answer is some(answer)
+      and not answer.is_blank()
   })
 }
 
 // So whoever holds a permit that has an open notice has held it, open, since that was served.
 pub fn pin_their_permits(before: State, after: State) -> Bool {
   after.permits.all_changes(before.permits, (id, old_permit, new_permit) => {
-    if not after.notices.has(id) { return true }
-    (some(was), some(now)) = (old_permit, new_permit) else return false
-    not now.is_closed and now.holder_id == was.holder_id and now.volume == was.volume
+    (some(was), some(now)) = (old_permit, new_permit) else return true
+    not after.notices.has(id)
+      or (not now.is_closed and now.holder_id == was.holder_id and now.volume == was.volume)
   })
 }
 
@@ -104,30 +106,29 @@ pub fn is_reversal(before: State, after: State, id: Str, was: Permit, now: Permi
     and if reopens { not now.is_closed } else { now.is_closed and now.closed_by == closed_by }
 }
 
+// A permit's total reclaimed moves only with one of its past notices, and by just what that takes
+// or returns. Its volume then moves by as much the other way.
 pub fn account_for_reclaimed_water(before: State, after: State, tx: Tx) -> Bool {
-  after.permits.all_changes(before.permits, (id, _, _) => adds_up(before, after, tx, id))
-    and after.past_notices.all_changes(
-      before.past_notices,
-      ((id, _), _, _) => adds_up(before, after, tx, id),
-    )
-}
-
-// What the permit's reclaims have taken in this change, less reversals, has gone from its volume to
-// its total.
-fn adds_up(before: State, after: State, tx: Tx, id: Str) -> Bool {
-  taken = after.past_notices.total_change(before.past_notices, row => {
-    if row.owner == id { hundredths_taken(before, tx, row) } else { 0 }
+  has_cause = after.permits.all_changes(before.permits, (id, old_permit, new_permit) => {
+    (new_permit?.reclaimed else 0) == (old_permit?.reclaimed else 0)
+      or not after.past_notices.all_changes(before.past_notices, (key, _, _) => key.0 != id)
   })
 
-  now = after.permits.get(id) else return taken == 0
-  was = before.permits.get(id) else return taken == 0 and now.reclaimed == 0
-  i128(now.reclaimed.units) - i128(was.reclaimed.units) == taken
-    and (taken == 0 or i128(was.volume.units - now.volume.units) == taken)
+  has_cause and after.past_notices.all_changes(before.past_notices, (key, old_past, new_past) => {
+    (some(was), some(now)) = (before.permits.get(key.0), after.permits.get(key.0)) else return false
+    taken = stands_taken(before, tx, new_past) - stands_taken(before, tx, old_past)
+    now.reclaimed == was.reclaimed + taken
+      and (taken == 0 or now.volume == was.volume - taken)
+      and after.past_notices.all_changes(
+        before.past_notices,
+        (other, _, _) => other.0 != key.0 or other == key,
+      )
+  })
 }
 
-fn hundredths_taken(db: State, tx: Tx, row: Private<SavedPastNotice>) -> Int {
-  past = access.read_as_author(db, tx, row) else return 0
-  if past.ending is :reclaimed(taken) and past.reversal is none { taken.units } else { 0 }
+fn stands_taken(db: State, tx: Tx, row: Private<SavedPastNotice>?) -> AcreFeet {
+  past = access.read_as_author(db, tx, row else return 0) else return 0
+  if past.ending is :reclaimed(taken) and past.reversal is none { taken } else { 0 }
 }
 
 // Whatever else moves a volume is a correction.

@@ -69,20 +69,28 @@ fn open_notice(
 
   check_amount(amount, ledger.standing_of(db, opened, tx.now).lapsing)
   today = time.date(tx.now)
+  check_last_day(last_day, today)
+  if note.is_blank() { fail calls.invalid("Tell the holder why.", field: "note") }
+
+  notice = SavedNotice { id: tx.new_id(), served_on: today, amount, last_day, note }
+  db.notices.insert(opened.id, Private(opened.id, notice))
+  history.record(edit db, edit tx, opened.id, describe(notice), note: note)
+  notice_mail.tell_holder(edit tx, opened, :served(last_day), amount, note)
+}
+
+fn describe(notice: SavedNotice) -> Text {
+  "Served a notice for {acre_feet(notice.amount)}, with {notice.last_day} as its last day"
+}
+
+fn check_last_day(last_day: time.Date, today: time.Date) {
+  claim succeeds == (60 <= last_day.day_number() - today.day_number() <= 365)
+
   if not (fewest_days <= last_day.day_number() - today.day_number() <= most_days) {
     fail calls.invalid(
       "Choose a day {fewest_days} to {most_days} days from today.",
       field: "last_day",
     )
   }
-
-  if note.is_blank() { fail calls.invalid("Tell the holder why.", field: "note") }
-
-  notice = SavedNotice { id: tx.new_id(), served_on: today, amount, last_day, note }
-  db.notices.insert(opened.id, Private(opened.id, notice))
-  what = "Served a notice for {acre_feet(amount)}, with {last_day} as its last day"
-  history.record(edit db, edit tx, opened.id, what, note: note)
-  notice_mail.tell_holder(edit tx, opened, :served(last_day), amount, note)
 }
 
 fn check_amount(amount: Volume, lapsing: Volume) {

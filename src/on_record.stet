@@ -5,10 +5,10 @@ import server/private_rows
 import server/private_rows { Private }
 import ../share/lapse
 import ../share/lapse { Setback, Standing, YearOfUse }
-import ../share/reclaiming { Notice }
+import ../share/reclaiming { Notice, PastNotice, Reversal }
 import ../share/units { Volume, Year }
 import ../share/years { Excuse, Finding, Report, Request, YearRecord, Years }
-import ./records { Permit }
+import ./records { Permit, SavedNotice }
 import ./state { State }
 
 pub spec fn inside<T: Copy + Owned>(row: Private<T>?) -> T? {
@@ -141,8 +141,9 @@ pub spec fn has_same_years(db: State, other: State) -> Bool {
 
 // ## Notices
 
-pub spec fn notice(db: State, id: Str) -> Notice? {
-  saved = try inside(db.notices.row(id))
+pub spec fn notice(db: State, id: Str) -> Notice? { as_shown(try inside(db.notices.row(id))) }
+
+spec fn as_shown(saved: SavedNotice) -> Notice {
   Notice {
     id: saved.id,
     served_on: saved.served_on,
@@ -151,4 +152,29 @@ pub spec fn notice(db: State, id: Str) -> Notice? {
     note: saved.note,
     answer: saved.answer,
   }
+}
+
+pub spec fn past_notice(db: State, id: Str, notice_id: Str) -> PastNotice? {
+  saved = try inside(db.past_notices.row((id, notice_id)))
+  PastNotice {
+    id: notice_id,
+    notice: as_shown(saved.notice),
+    ending: saved.ending,
+    ended_on: saved.ended_on,
+    note: saved.note,
+    reversal: if saved.reversal is some(it) {
+      Reversal { reversed_on: it.reversed_on, note: it.note }
+    } else {
+      none
+    },
+  }
+}
+
+// Each of the permit's past notices is there once and in order, and no other.
+pub spec fn has_past_notices(db: State, id: Str, shown: [PastNotice]) -> Bool {
+  shown.map(past => past.id).strictly_sorted((a, b) => a < b)
+    and every notice_id: Text {
+      shown.any(past => past.id == notice_id) == (db.past_notices.row((id, notice_id)) is not none)
+    }
+    and every past in shown { past_notice(db, id, past.id) == past }
 }

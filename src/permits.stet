@@ -88,6 +88,7 @@ pub spec fn are_true_to_record(db: State, user: User, now: Moment, details: Deta
     and on_record.has_years(db, details.summary.id, permit, now, details.years)
     and details.years.standing(permit.volume) == details.summary.standing
     and details.notice == on_record.notice(db, details.summary.id)
+    and on_record.has_past_notices(db, details.summary.id, details.past_notices)
 }
 
 export query list(user: User, db: State, now: Now) -> List<Summary> {

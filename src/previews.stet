@@ -5,6 +5,7 @@ import time
 import server/backend { Now, Staff, Tx, User }
 import ../share/lapse
 import ../share/lapse { YearOfUse }
+import ../share/reclaiming
 import ../share/units { Volume, Year }
 import ../share/years { Excuse, Finding, Note, Report, YearRecord, Years }
 import ./drought
@@ -14,6 +15,7 @@ import ./history { Version }
 import ./ledger
 import ./on_record
 import ./permits
+import ./reclaims
 import ./register
 import ./register { Terms }
 import ./reports
@@ -204,7 +206,78 @@ pub fn preview_of_new_terms_comes_true(
   after.summary.standing == years.standing(terms.volume)
 }
 
+// The holder is shown the same amount, as what the notice would take today. And whatever is taken,
+// they keep all their safe water, and no more of it is at risk.
+pub fn preview_of_reclaim_comes_true(
+  viewer: User,
+  staff: Staff,
+  edit db: State,
+  edit tx: Tx,
+  seen: Seen<Version>,
+  note: Note,
+) -> Bool {
+  claim if succeeds { result }
+
+  shown = permits.one(viewer, db, tx.now, seen.value.permit_id)
+  reclaims.reclaim(staff, edit db, edit tx, seen, note)
+  (before, after) = (shown.summary, permits.one(viewer, db, tx.now, seen.value.permit_id).summary)
+  notice = before.notice else return false
+  left = reclaiming.would_leave(notice.amount, before.volume, shown.years)
+  proof volume_moves_figures(old db, db, seen.value.permit_id, tx.now, shown.years)
+  proof lapse.taking_lapsing_water_keeps_the_rest(
+    before.volume,
+    left,
+    shown.years.past.map(it => it.of_use()),
+    shown.years.current.of_use(),
+  )
+  after.volume == left
+    and before.volume - after.volume == reclaiming.would_take(notice.amount, before.standing)
+    and after.standing == shown.years.standing(left)
+    and after.is_closed == (left == 0)
+    and after.standing.safe == before.standing.safe
+    and after.standing.at_risk == before.standing.at_risk
+}
+
+// `chosen` is the position of the past notice whose reclaim is reversed.
+pub fn preview_of_reversal_comes_true(
+  viewer: User,
+  staff: Staff,
+  edit db: State,
+  edit tx: Tx,
+  seen: Seen<Version>,
+  chosen: Int,
+  note: Note,
+) -> Bool {
+  claim if succeeds { result }
+
+  shown = permits.one(viewer, db, tx.now, seen.value.permit_id)
+  past = shown.past_notices.get(chosen) else return true
+  reclaims.reverse(staff, edit db, edit tx, seen, past.id, note)
+  :reclaimed(taken) = past.ending else return false
+  volume = reclaiming.would_restore(taken, shown.summary.volume) else return false
+  after = permits.one(viewer, db, tx.now, seen.value.permit_id).summary
+  proof volume_moves_figures(old db, db, seen.value.permit_id, tx.now, shown.years)
+  after.volume == volume
+    and after.standing == shown.years.standing(volume)
+    and after.is_closed == (shown.summary.is_closed and shown.closed_by != past.id)
+}
+
 // ## Lemmas
+
+proof fn volume_moves_figures(before: State, after: State, id: Str, now: Moment, shown: Years) {
+  require before.permits.row(id) is not none and after.permits.row(id) is not none
+
+  spec was = before.permits.row(id) else never
+  spec permit = after.permits.row(id) else never
+
+  require on_record.has_years(before, id, was, now, shown) and permit.first_year == was.first_year
+  require on_record.has_same_years(after, before)
+
+  claim on_record.standing(after, id, permit, now) == shown.standing(permit.volume)
+
+  prove on_record.uses_before(after, id, permit, shown.current.year)
+    == shown.past.map(it => it.of_use())
+}
 
 proof fn same_uses_same_figures(
   before: State,

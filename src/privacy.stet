@@ -5,10 +5,12 @@
 import calls { Edit, Seen }
 import time
 import server/backend { Now, Tx, User }
+import ../share/reclaiming { PastNotice }
 import ../share/units { Year }
-import ../share/years { Excuse, Report }
+import ../share/years { Excuse, Note, Report }
 import ./access
 import ./account
+import ./answers
 import ./history
 import ./history { Version }
 import ./inbox
@@ -33,6 +35,10 @@ spec fn agree_on(db: State, other: State, id: Str) -> Bool {
     }
     and every event_id: Text {
       identical(db.history.row((id, event_id)), other.history.row((id, event_id)))
+    }
+    and identical(db.notices.row(id), other.notices.row(id))
+    and every notice_id: Text {
+      identical(db.past_notices.row((id, notice_id)), other.past_notices.row((id, notice_id)))
     }
     and every key: (Text, Text, time.Date) {
       key.0 != id or db.daily_changes.row(key) == other.daily_changes.row(key)
@@ -66,6 +72,16 @@ pub fn one_permit_tells_nothing(
   compare_histories(db, other, user, id)
   first = outcome(() => permits.one(user, db, now, id))
   second = outcome(() => permits.one(user, other, now, id))
+  if first is :replied(ours) and second is :replied(theirs) {
+    proof past_notices_agree(db, other, id, ours.past_notices, theirs.past_notices)
+    proof summaries_agree(db, other, user, now, ours.summary, theirs.summary)
+    prove ours.years == theirs.years
+    prove ours.notice == theirs.notice
+      and ours.terms == theirs.terms
+      and ours.version == theirs.version
+    prove identical(ours, theirs)
+  }
+
   proof_only(identical(first, second))
 }
 
@@ -181,7 +197,40 @@ pub fn withdrawing_tells_nothing(
   proof_only(identical(first, second) and differ_only_in_others_permits(db, other, user))
 }
 
+pub fn answering_tells_nothing(
+  edit db: State,
+  edit other: State,
+  user: User,
+  edit tx: Tx,
+  edit other_tx: Tx,
+  id: Text,
+  notice_id: Text,
+  change: Edit<Note?>,
+) -> ProofOnly<Bool> fails nothing {
+  proved require differ_only_in_others_permits(db, other, user) and identical(tx, other_tx)
+  claim result
+
+  first = outcome(() => answers.save(user, edit db, edit tx, id, notice_id, change))
+  second = outcome(() => answers.save(user, edit other, edit other_tx, id, notice_id, change))
+  proof_only(identical(first, second) and differ_only_in_others_permits(db, other, user))
+}
+
 // ## Lemmas
+
+proof fn past_notices_agree(
+  db: State,
+  other: State,
+  id: Str,
+  ours: [PastNotice],
+  theirs: [PastNotice],
+) {
+  require agree_on(db, other, id)
+  require on_record.has_past_notices(db, id, ours) and on_record.has_past_notices(other, id, theirs)
+  claim ours == theirs
+
+  same_members_sorted(ours.map(it => it.id), theirs.map(it => it.id), (a, b) => a < b)
+  prove every i in 0..ours.size { ours[i] == theirs[i] }
+}
 
 // This isn't a `proof fn`, since only code can list a table's keys.
 fn compare_histories(db: State, other: State, user: User, id: Str) {

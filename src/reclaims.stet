@@ -63,6 +63,10 @@ export mutation reclaim(
     fail calls.invalid(obstacle.message)
   }
 
+  prove every year in permit.first_year..years.current.year {
+    years.past[year - permit.first_year] == on_record.record(db, opened.id, year)
+  }
+
   if note.is_blank() { fail calls.invalid("Tell the holder why.", field: "note") }
 
   taken = would_take(notice.amount, years.standing(permit.volume))

@@ -28,7 +28,7 @@ pub fn reclaim_water(officer: TestClient, id: Str, note: Str = "Still unused") {
 // `index` is the place of the reclaim's notice among the permit's past ones, oldest first.
 pub fn reverse_reclaim(officer: TestClient, id: Str, index: Int = 0, note: Str = "Appeal upheld") {
   permit = details_for(officer, id)
-  notice_id = permit.past_notices.get(index)?.notice.id else "no-such-id"
+  notice_id = permit.past_notices.get(index)?.id else "no-such-id"
   officer.send(Server.reclaims.reverse(Seen.of(permit.version), notice_id, note))
 }
 

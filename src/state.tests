@@ -537,6 +537,14 @@ test "a reversal returns just what its reclaim took" {
   }) == "what reclaims take goes from the volume to the total reclaimed"
 }
 
+test "two reversals at once don't pass for one" {
+  expect broken_rule("olga", db => {
+    for notice_id in ["first", "second"] { mark_reversed(edit db, "emptied", notice_id) }
+    reopened = Permit { ..emptied(), volume: 40, reclaimed: 40, is_closed: false, closed_by: none }
+    db.permits.put("emptied", reopened)
+  }) == "what reclaims take goes from the volume to the total reclaimed"
+}
+
 test "a past notice changes only by one reversal of its reclaim, with no notice open" {
   rule = "a past notice changes only by one reversal of its reclaim, with no notice open"
   expect broken_rule("olga", db => db.past_notices.remove((each("anns", "emptied"), "first")))

@@ -61,7 +61,7 @@ pub view Answer(notice: Notice) {
 pub view PastNotices(permit: Details, on.choose: NoticeJob) {
   if permit.past_notices.is_empty() { <p class="muted">"This permit has no past notices."</p> }
   <ol class="list past-notices">
-    for past in permit.past_notices.reversed() key past.notice.id {
+    for past in permit.past_notices.reversed() {
       notice = past.notice
       <li>
         <div>
@@ -81,7 +81,7 @@ pub view PastNotices(permit: Details, on.choose: NoticeJob) {
           <button
             class="small"
             aria-label="Reverse the reclaim of {locale.date(past.ended_on)}"
-            on.click={on.choose(:reverse(notice.id))}
+            on.click={on.choose(:reverse(past.id))}
           >
             "Reverse"
           </button>

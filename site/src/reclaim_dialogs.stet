@@ -52,7 +52,7 @@ view ReclaimPreview(permit: Details, notice: Notice) {
 }
 
 pub view ReverseDialog(permit: Details, seen: Seen<Version>, notice_id: Str, on.close) {
-  live past = permit.past_notices.first_where(it => it.notice.id == notice_id)
+  live past = permit.past_notices.first_where(it => it.id == notice_id)
 
   <dialog.Dialog aria-label="Reverse a reclaim" on.close={on.close()}>
     <form
