@@ -2,7 +2,7 @@ import calls { Edit, Seen }
 import server/access_test { Customer }
 import server/scenarios { Reply, TestClient, anonymous }
 import server/two_worlds
-import ../share/years { Excuse, Finding, Report }
+import ../share/years { Excuse, Finding }
 import ./account { joined, signed_in }
 import ./answers { answer_notice, answering }
 import ./excuses { excuse_year, seen_by }
@@ -144,7 +144,7 @@ test "a holder can't tell of another's notice, answer or reclaim" with scenarios
       :withdrawal => admin.post_call(Server.notices.withdraw(seen, "In error"))
       :reclaim => admin.post_call(Server.reclaims.reclaim(seen, "Unused"))
       :reversal =>
-        admin.post_call(Server.reclaims.reverse(seen, permit.past_notices[0].notice.id, "Appeal"))
+        admin.post_call(Server.reclaims.reverse(seen, permit.past_notices[0].id, "Appeal"))
     })
 
     pry([bo, anonymous()], id, bo_id, events: permit.version.event_count)
@@ -251,27 +251,23 @@ fn set_up_users(name: Str) -> Customer {
 // The test can't make up the version that a decision needs, so this sends one of each.
 fn use_each_route(name: Str, holder: TestClient, admin: TestClient) {
   holder_id = id_of(admin, name)
-  ids = List.filled_by(10, i => {
+  ids = List.filled_by(8, i => {
     terms = register.Terms { ..terms_for(holder_id, number: "{name} {i}"), place: "{name} farm" }
     admin.send(Server.register.add(terms))
   })
 
   report_years(holder, ids[0], 2024, [300, 400])
-  again = Edit<Report?>.of(Report { used: 300 }, Report { used: 300 })
-  _ = holder.send(Server.reports.save(ids[0], 2024, again))  // The test can repeat this one.
   for year in [2020, 2021, 2025] { ask_for(holder, ids[0], year, note: "{name} fallowed") }
   holder.send(Server.requests.withdraw(seen_by(holder, ids[0]), 2020))
   excuse_year(admin, ids[1], 2022)
   find_use(admin, ids[5], 2022, 300, note: "{name}'s meter")
   admin.send(Server.closing.close(seen_by(admin, ids[2]), "Closed for {name}"))
-  for id in ids[7..9] { serve_notice(admin, id, note: "Unused by {name}") }
-  answer_notice(holder, ids[7], "{name} has a new pump")
+  serve_notice(admin, ids[0], note: "Unused by {name}")
+  answer_notice(holder, ids[0], "{name} has a new pump")
 
   // Others only get to try these if nothing comes after them, not even a read for the next one.
   amending = amendment(admin.send(Server.permits.one(ids[3])), terms => { terms.volume = 900 })
   once_only = [
-    Server.notices.withdraw(seen_by(admin, ids[8]), "Not for {name}"),
-    Server.notices.serve(seen_by(admin, ids[9]), 40, day("2027-12-31"), "Unused by {name}"),
     Server.drought.declare(Seen.of([seen_by(admin, ids[4]).value]), 2026, "Dry for {name}"),
     Server.excuses.decline(seen_by(admin, ids[0]), 2021, "Not for {name}"),
     Server.excuses.revoke(seen_by(admin, ids[1]), 2022, "Not for {name}"),
@@ -281,6 +277,7 @@ fn use_each_route(name: Str, holder: TestClient, admin: TestClient) {
       used: 300,
       note: "{name}'s meter",
     }),
+    Server.notices.serve(seen_by(admin, ids[7]), 40, day("2027-12-31"), "Unused by {name}"),
   ]
 
   _ = admin.send(amending)

@@ -31,7 +31,7 @@ test "an officer excuses a drought for the permits that they tick" with test_tab
     expect tab.is_visible("2022 is excused for 1 permit.")
     expect tab.count(css(".candidates tbody tr")) == 1 and tab.is_disabled("Excuse 0 permits")
     tab.click("Permits")
-    expect figures_in(tab, ".totals") == ["2,050.5", "1,550.5", "10.5", "500"]
+    expect figures_in(tab, ".totals") == ["2,050.5", "1,550.5", "10.5", "500", "0"]
   })
 }
 
