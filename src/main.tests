@@ -1,16 +1,59 @@
 // Scenes run the real main on a simulated network, disk and clock.
 import server/scenarios
+import ./account { mailed_code, signed_in }
+import ./closing
+import ./excuses { seen_by }
+import ./notices { move_to, serve_notice }
+import ./permits
+import ./reclaims { reclaim_water, water_of }
+import ./reset
 import ./valley { valley }  // so that stet eval has it
 
 // Starts the server and runs a scene. Put any settings that the server needs here, as in "LIMIT=5".
-pub fn play(scene: fn()) {
-  settings: [Str] = [
+pub fn play(scene: fn()) { scenarios.run(main, settings: usual_settings(), scene) }
+
+fn usual_settings() -> List<Text> {
+  [
     "ADMIN_EMAIL=admin@example.com",
     "ADMIN_PASSWORD=a-password",
     "SMTP={scenarios.mail_relay_address("smtp")}",
     "MAIL_FROM=app@example.com",
     "SITE_URL=https://app.example",
   ]
+}
 
-  scenarios.run(main, settings: settings, scene)
+// The store's files, as the last release without notices left them in January 2027. Ann's A-1 was
+// lowered from 120 to 100, has 60 reported for each of 2019 to 2026, and has a request waiting for
+// 2026. Her A-2, for 120, is closed. Their passwords were random, and weren't kept.
+const old_0: [u8] = embed "../test/support/old_register/state.0"
+const old_1: [u8] = embed "../test/support/old_register/state.1"
+const old_end: [u8] = embed "../test/support/old_register/state.end"
+
+test "a register from before notices opens with nothing reclaimed, and its request is in time"
+    with scenarios {
+  files: [(Str, [u8])] = [
+    ("data/state.0", old_0),
+    ("data/state.1", old_1),
+    ("data/state.end", old_end),
+  ]
+  scenarios.run(main, settings: usual_settings(), files: files, () => {
+    since = scenarios.checkpoint()
+    scenarios.anonymous().send(Server.reset.send_link("admin@example.com"))
+    scenarios.anonymous().send(Server.reset.set_password(mailed_code("admin", since), "a-password"))
+
+    officer = signed_in("admin")
+    [lowered, closed] = officer.send(Server.permits.list()) else never
+    expect water_of(officer, lowered.id) == [100, 60, 40, 0] and not lowered.is_closed
+    expect water_of(officer, closed.id) == [120, 0, 120, 0] and closed.is_closed
+    officer.send(Server.closing.reopen(seen_by(officer, closed.id)))
+
+    serve_notice(officer, lowered.id)
+    move_to("2027-05-01T00:00")
+    later = signed_in("admin")
+    expect reclaim_water(later, lowered.id) fails e
+      and e.message == "A request that was made in time is still waiting."
+    later.send(Server.excuses.decline(seen_by(later, lowered.id), 2026, "Not dry"))
+    reclaim_water(later, lowered.id)
+    expect water_of(later, lowered.id) == [60, 60, 0, 40]
+  })
 }
