@@ -2,13 +2,13 @@
 
 A river authority's ledger. It shows how much of each water permit is lapsing through nonuse, and how much use this year would save it.
 
-- **Holders** see their own permits, each with a chart of its years and a planner for this one. They report their use, and can ask for a year to be excused.
-- **Officers** keep the register, answer those requests, and excuse a year for one permit or a whole river. For a year that has ended they can enter a *finding* of its use, which counts in place of the holder's report. They see what that would change before they decide.
+- **Holders** see their own permits, each with a chart of its years and a planner for this one. They report their use, can ask for a year to be excused, and can answer a notice.
+- **Officers** keep the register, answer those requests, and excuse a year for one permit or a whole river. For a year that has ended they can enter a *finding* of its use, which counts in place of the holder's report. They see what that would change before they decide. To take back lapsing water they serve a *notice*, and *reclaim* it once the holder has had 60 to 365 days to answer. A reclaim can be *reversed*, as after an appeal. The holder is emailed at each step.
 - **Admins** are officers who also give out roles. Any admin can demote or disable another.
 
-A permit has one volume, and the app can't tell whether a lower one reclaims water or corrects a mistake. So it can't say whether a year that has ended went over the permit, and only remarks "Above today's volume". Just this year is flagged "Over the permit", and that goes by today's volume too.
+A permit has one volume, which reclaims and corrections change, and all its years are compared with that. So the app doesn't say whether a year that has ended went over the permit, and only remarks "Above today's volume". Just this year is flagged "Over the permit", and that goes by today's volume too.
 
-NOTES.md has the rules, and the one question that's still open.
+NOTES.md has the rules, and the two questions that are still open.
 
 ## Starting it
 It's written in Stet, and needs Node 22.15 or later to develop and test.
@@ -22,7 +22,7 @@ Open http://127.0.0.1:8081 and sign in. Invite a holder under People, and then e
     stet accept             # records the saved types, after they change
     stet build && PORT=8090 PROGRAM=tmp/main slow/long_history.mjs
 
-Start reading at share/lapse.stet, which works out the figures. src/state.stet has the tables and their rules, and src/access.stet says who may do what. The screens are in site/src/.
+Start reading at share/lapse.stet, which works out the figures. src/state.stet has the tables and their rules, with those about notices in src/notice_rules.stet, and src/access.stet says who may do what. The screens are in site/src/.
 
 ## What's proved
 The proofs take the store's and the sign-in's word for what they do. They say nothing of a call that panics.
@@ -38,45 +38,57 @@ The proofs take the store's and the sign-in's word for what they do. They say no
 **Of the replies,** against the saved rows (src/on_record.stet):
 - A permit's years are all there, once each and in order, each with its own report, finding, excuse and request.
 - The figures in the list, on a permit's screen and in the drought table are those of the permit that they're sent with, and go by a year's finding if it has one.
+- The open notice and the total reclaimed that a permit is sent with are its own. Its past notices are all there, once each, with how each ended.
 - The list has each permit that the user may see, once, and no other. A permit and its history open for its holder and for officers, and for nobody else.
 - A history comes 100 entries at a time. Its pages have every entry of that permit, once, and no other.
 
-Which permits the drought table offers, the officers' list of requests with its previews, and which buttons someone is offered are only tested.
+Which permits the drought table offers, the officers' lists of requests and of open notices, and which buttons someone is offered are only tested.
 
 **Of what's shown before a change** (src/previews.stet):
 - If a holder reports the total that they tried in the planner, and nothing else happens, what it said is what's lapsing when the next year begins.
 - While a year has a finding, no report for it moves a figure on the permit's screen or in the list, then or later.
 - The preview of an excuse, of taking one back, of entering, changing or withdrawing a finding, of a drought or of a new volume or first year has the figures that the permit has once that's done.
+- A reclaim takes what the notice was shown to take today. It and a reversal each leave the volume and the figures that their preview had, and close or reopen the permit just when that said so.
+- A reclaim leaves as much water safe as there was, and as much at risk.
 - If the preview of a decision about an excuse or a finding has no warning, it never makes more lapse in any year to come, going by the use that's on record.
 
-**Of what a holder can learn** (src/privacy.stet): the list, a permit, its history, the count of requests, their own name, reporting, asking and withdrawing each give a holder the same reply or refusal, whatever permits other people have and whatever is on record for them. A new export needs a proof of its own. This doesn't cover other people's names and addresses, how long a reply takes, or the routes for joining and signing in. That the officers' routes refuse a holder, and that an officer's change copies nothing from one permit to another, are only tested.
+**Of what a holder can learn** (src/privacy.stet): the list, a permit, its history, the count of requests, their own name, reporting, asking, withdrawing and answering each give a holder the same reply or refusal, whatever permits other people have and whatever is on record for them. A new export needs a proof of its own. This doesn't cover other people's names and addresses, how long a reply takes, or the routes for joining and signing in. That the officers' routes refuse a holder, and that an officer's change copies nothing from one permit to another, are only tested.
 
 **Of every mutation,** including any that's added later (src/state.stet):
 - Only its holder reports on a permit or asks for an excuse.
-- Only an officer changes a permit, excuses a year, declines a request, or makes, changes or withdraws a finding, and never on a permit of their own.
+- Only an officer changes a permit, excuses a year, declines a request, makes, changes or withdraws a finding, serves or ends a notice, or reverses a reclaim, and never on a permit of their own.
 - An officer ends a request only by excusing its year, or by declining it with a reason that isn't blank.
 - Nothing is reported, excused or asked for a year that hasn't begun, or for one before the permit's first. A finding is only for one of its years that has ended. An excused year has no request.
-- A permit is never deleted, and its holder has an account. A closed one, and its years, can't be changed until it's reopened.
+- A permit is never deleted, and its holder has an account. A closed one, and its years, can't be changed until it's reopened, except that a reversal returns its water. One that a reclaim closed is reopened just when that reclaim is reversed.
+- A permit has one open notice at most, whose last day is 60 to 365 days after it's served. While that's open, the permit stays open and keeps its holder and its volume. Nothing in it changes but its holder's answer, which isn't blank, and comes by the end of the last day.
+- A notice ends once, and is kept as it was. It ends in a reclaim only after its last day, and that takes no more than it named. A reclaim is reversed once at most, and not while a notice is open.
+- What a reclaim takes goes from the volume to the permit's total reclaimed, and a reversal moves just that back. Nothing else moves that total. Any other change of volume has a reason in the history.
+- A request is dated the day that it's made, and declining it doesn't change that.
 - A new number is plain, and looks like no other permit's. What counts as plain, and as looking alike, is only tested (src/numbers.stet). Numbers that were saved before this rule aren't covered.
-- Every change to a permit or its years adds to its history, with who made it and when. No entry comes without such a change, and the history is never changed. The entry's wording is only tested.
+- Every change to a permit, its years or its notices adds to its history, with who made it and when. No entry comes without such a change, and the history is never changed. The entry's wording is only tested.
 - A holder adds at most 300 entries a day to a permit's history, and nothing but those entries moves their count.
 
 **Of each of today's mutations that decide or report:**
 - A decision is refused if the permit's history has grown, or the year has turned, since the version that it names. That includes an amendment.
 - A report saves what was typed, and only if the saved report is the one that the holder saw.
 - A finding is saved as it was typed, and is saved or withdrawn only with a reason. Neither touches a report or another year's finding.
+- A notice is saved as it was typed, with a reason, for more than 0 and at most what's lapsing. An answer is saved as it was typed, and only over the notice and the answer that the holder saw. Serving, answering and withdrawing move no figure.
+- A reclaim takes the lesser of its notice's amount and what's lapsing, and closes the permit just if that's everything. It's refused while a request for any of the permit's years, made by the end of the last day or before requests were dated, is waiting.
+- Withdrawing, reclaiming and reversing each need a reason, and touch no year.
 
 **The compiler checks** that a private row is only read for its permit's holder or an officer, even by the rules. It also checks that every rule is one that's proved never to refuse a mutation, so a refusal can't tell of another's permit. The one exception is about names, and is given no permit.
 
 ## What's checked or tested
 The rules about every mutation are also checked as each change is saved. That only an officer sets someone else's name is checked then, and isn't proved.
 
-That a valid change is accepted is only tested, as by taking random steps on both the server and a plain model (src/ledger.tests). So are the reasons that other decisions need, and accounts and roles. src/access.tests tries each route as a stranger, and compares what an outsider is sent with and without another's permit, report, finding, excuse, request or change of holder. It lists the count of requests as not tested, since that has no name in it to look for. It's proved to be 0 for a holder.
+That a valid change is accepted is only tested, as by taking random steps on both the server and a plain model (src/ledger.tests). So are the reasons that other decisions need, and accounts and roles. src/access.tests tries each route as a stranger, and compares what an outsider is sent with and without another's permit, report, finding, excuse, request, notice, answer, reclaim, reversal or change of holder. It lists the count of requests as not tested, since that has no name in it to look for. It's proved to be 0 for a holder.
 
-Nothing about the page is proved, including which values it passes to the calculation and which version it sends. Tests read back its figures, tables and chart, and try screens that are out of date, people acting at once, lost replies, crashes and the turn of the year. Scripts run the built server with 3,000 permits, and with a request and a finding for every year since 1900. One in slow/, which is run by hand, has an officer give a permit a history of 80,000 entries, which takes a few minutes. The register and the requests are sent whole, so far larger ones would need paging.
+All of the mail is only tested: who gets it, what it says, that serving is refused without it, and that it's sent after an outage and a restart. So is opening the last release's data, of which test/support/old_register has a small copy.
+
+Nothing about the page is proved, including which values it passes to the calculation and which version it sends. Tests read back its figures, tables and chart, and try screens that are out of date, people acting at once, lost replies, crashes and the turn of the year. Scripts run the built server with 3,000 permits, with a notice on each and 1,000 past ones on one, and with a request and a finding for every year since 1900. None of them reclaims, since that takes 60 days. One in slow/, which is run by hand, has an officer give a permit a history of 80,000 entries, which takes a few minutes. The register, the requests, the open notices and a permit's past notices are sent whole, so far larger ones would need paging.
 
 ## Stet's parts
-The page uses the starter's look, extra/data_table, and the dialog, toasts, tabs, menus, tooltips and combobox widgets. The chart is drawn by hand, since there's no part for one. The table's editable grid is left out, because each report is saved by itself, with a note and a check that nobody else has changed it.
+The page uses the starter's look, extra/data_table, and the dialog, toasts, tabs, menus, tooltips and combobox widgets. The chart is drawn by hand, since there's no part for one. The table's editable grid is left out, because each report is saved by itself, with a note and a check that nobody else has changed it. A permit's history and its past notices are plain lists, since their entries are sentences and not columns.
 
 ## Putting it online
 Stet's pages are experimental, and `stet doc KNOWN.pages` lists their known bugs.
@@ -86,4 +98,4 @@ For a hosting service, run `stet release --verify --target x86_64-linux-gnu` and
 - STET_BEHIND_PROXY=https says that a proxy in front of it handles TLS. With no proxy, as on a local network, set it to `none`. Passwords and cookies then travel unencrypted.
 - DATA is the folder that it saves in, which has to be on a disk that lasts. After the first start, set DATA_THERE=1, so that it won't start empty if that disk is missing. Back it up with `out/backup --from FOLDER --to NEW_FOLDER`, and never with cp. Do that before each new release too, since an older one may refuse what it saves.
 - ADMIN_EMAIL and ADMIN_PASSWORD add an admin. Use an address that's yours, since its mail can reset the password. If no admin can sign in, a new address adds another.
-- SMTP is the mail relay's HOST:PORT, and SMTP_LOGIN is user:password@HOST if it needs a login. MAIL_FROM is the sender's address, and SITE_URL is where a mail's links lead.
+- SMTP is the mail relay's HOST:PORT, and SMTP_LOGIN is user:password@HOST if it needs a login. MAIL_FROM is the sender's address, and SITE_URL is where a mail's links lead. No notice can be served without these.
