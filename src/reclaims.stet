@@ -40,6 +40,7 @@ export mutation reclaim(
       and was.volume - now.volume
         == min(served.amount, on_record.standing(old db, id, was, tx.now).lapsing)
       and now.is_closed == (now.volume == 0)
+      and (not now.is_closed or now.closed_by == served.id)
       and db.notices.row(id) is none
   }
 
