@@ -201,7 +201,7 @@ test "every screen shows a year's finding in place of its report" with test_tabs
     expect figures_in(ann.open_tab("/"), ".permit-card") == ["60", "40"]
 
     tab = admin.open_tab("/")
-    expect figures_in(tab, ".totals") == ["100", "60", "0", "40"]
+    expect figures_in(tab, ".totals") == ["100", "60", "0", "40", "0"]
     tab.visit("/requests")
     expect tab.is_visible("They used 60 of their 100 acre-feet that year.")
     expect tab.texts(css(".effect dd")) == ["40 → 90", "0 → 0"]
