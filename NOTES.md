@@ -1,8 +1,7 @@
 # Notes
 
 ## Open questions
-- **Should a holder who couldn't sign in get more time?** A notice's time runs even while their account is disabled, their invitation isn't accepted or their mail can't be delivered. Today that doesn't stop a reclaim, so the officer has to withdraw the notice.
-- **What should reversing a reclaim do to a permit that something else closed?** The ticket lets any reclaim be reversed, and only the one that closed a permit reopens it. So today the water returns and the permit stays closed. If a later reclaim closed it, that water can't be used until the later one is reversed too.
+- **Should a sale start a notice's time again?** The ticket keeps a notice open through a sale, and doesn't say what becomes of its last day. Water may only be reclaimed once the present holder has had the notice's whole time, so today the last day moves: a 60-day notice runs for 60 days from the sale. The cost is that each sale puts a reclaim off, even one back to an earlier holder. Keeping the first last day would mean giving up that rule.
 
 ## Rules that must always hold
 Who may see and do what:
@@ -31,6 +30,8 @@ Reclaiming:
 - A permit has one open notice at most, and a closed one has none.
 - A reclaim is reversed once at most. A permit that a reclaim closed is reopened only by reversing that reclaim.
 - A decision about a notice or a reclaim is mailed to whoever then holds the permit, and to nobody else.
+- Changing only the holder moves no figure, and never changes a notice's amount.
+- The mail about a notice that has changed hands goes to the new holder, and to nobody else.
 
 The record:
 - Nothing is reported or excused for a year that hasn't begun, or for one before the permit's first.
@@ -75,14 +76,18 @@ Reports and decisions:
 
 Notices and reclaims:
 - Serving, withdrawing, reclaiming and reversing are decisions, and each needs a reason that the holder sees. Days go by UTC.
-- A notice is for more than 0 and at most what's lapsing, and its last day is 60 to 365 days from today. It moves no figure, and time alone never ends it.
-- Closing a permit or changing its holder ends its notice, after a warning to the officer and with no mail. Reopening it or giving it back doesn't revive the notice.
+- A notice is for more than 0 and at most what's lapsing, and its last day is 60 to 365 days from the day that it's served. It moves no figure, and time alone never ends it.
+- Closing a permit ends its notice, after a warning to the officer and with no mail. Reopening it doesn't revive the notice.
+- An open notice goes with a permit that changes hands, with its amount and its reason. The form and the history say so, and the new holder is mailed. A notice that a sale ended under the earlier rule stays ended.
+- The new holder gets as many days as the notice first gave, counted from the sale, even if its last day had passed or they've held the permit before. So a sale on the day of serving leaves the last day as it is. Whatever goes by the last day goes by the new one.
+- A notice's time runs even while its holder's account is disabled or their mail can't be delivered. Neither stops a reclaim.
 - While a notice is open, the volume can't be edited, even along with the holder, and no reclaim can be reversed.
-- An answer has up to 500 characters and isn't blank. It can be changed but not taken back, and goes with the permit to a buyer.
+- An answer has up to 500 characters and isn't blank. It can be changed but not taken back. After a sale it's only in the history, and the notice is unanswered until the new holder gives their own.
 - A reclaim takes the lesser of the notice's amount and what's lapsing at that moment, so use that's reported after the last day still counts until then. Nothing that's reported, found or excused afterwards gives any back.
 - A reclaim is refused if nothing is lapsing, or while a request that was made by the end of the last day still waits, whichever year it's for and whoever held the permit. One that's made again counts from then, and one from before notices existed is in time.
 - Taking everything closes the permit, with a volume of 0.
-- A reversal returns the reclaim's amount to the volume, and its notice stays ended. It's refused if the volume would pass 1,000,000,000 acre-feet, which only a correction can bring about.
-- Serving is refused if the site has no mail set up. The other three decisions stand, and their mail waits until it has. Mail is retried until it's sent, so it can come twice or out of order, and each says the day of its decision.
+- A reversal returns the reclaim's amount to the volume, and its notice stays ended. It doesn't reopen a permit that something else closed. It's refused if the volume would pass 1,000,000,000 acre-feet, which only a correction can bring about.
+- Serving is refused if the site has no mail set up. The other three decisions and a sale stand, and their mail waits until it has. Mail is retried until it's sent, so it can come twice or out of order, and each says the day of its decision. One that's held up still goes to whoever held the permit on that decision, even if they've sold it since.
 - The officers' list of notices includes those on their own permits, which another officer has to decide.
+- The register marks each permit that has an open notice, whether or not anything is still lapsing. The download doesn't.
 - The register's total reclaimed follows the search and the filters, as its other totals do, and includes the closed permits that match them.
