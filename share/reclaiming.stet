@@ -8,7 +8,7 @@ import ./years { Note, YearRecord, Years }
 pub const fewest_days = 60
 pub const most_days = 365
 
-// `note` is the officer's reason.
+// `note` is the officer's reason. `sold_on` is when the permit last changed hands under it.
 pub data Notice {
   id: Text,
   served_on: time.Date,
@@ -16,12 +16,21 @@ pub data Notice {
   last_day: time.Date,
   note: Note,
   answer: Note?,
+  sold_on: time.Date?,
+}
+
+// A new holder gets the notice's whole time, from the day of the sale.
+pub fn Notice.last_day_if_sold(self, today: time.Date) -> time.Date {
+  days = @last_day.day_number() - (@sold_on else @served_on).day_number()
+  today.plus_days(days) else panic("the calendar lasts another year")
 }
 
 // What a list needs of an open notice. `is_over` says that its last day has ended.
 pub data NoticeInBrief { amount: Volume, last_day: time.Date, is_over: Bool }
 
 pub type Taken = Volume where it > 0
+
+// Only an earlier release ended a notice as `transferred`.
 pub type Ending = withdrawn | closed | transferred | reclaimed(taken: Taken)
 
 pub data Reversal { reversed_on: time.Date, note: Note }

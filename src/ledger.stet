@@ -108,7 +108,7 @@ fn past_notice(db: State, opened: OpenPermit, id: Str) -> PastNotice {
   }
 }
 
-fn shown(saved: SavedNotice) -> Notice {
-  SavedNotice { id, served_on, amount, last_day, note, answer } = saved
-  Notice { id, served_on, amount, last_day, note, answer }
+pub fn shown(saved: SavedNotice) -> Notice {
+  SavedNotice { id, served_on, amount, last_day, note, answer, sold_on } = saved
+  Notice { id, served_on, amount, last_day, note, answer, sold_on }
 }

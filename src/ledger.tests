@@ -72,6 +72,7 @@ data Model {
   today: Int = day("2027-03-01").day_number(),
   is_closed: Bool = false,
   notice: ModelNotice? = none,
+  whole_time: Int = 0,  // the days that the open notice gave when it was served
   past: List<ModelPast> = [],
   closed_by: Int? = none,  // the place of the past notice whose reclaim closed it
   asked_on: Map<Int, Int> = Map(),
@@ -152,7 +153,7 @@ fn Model.apply(edit self, step: Step) {
     :set_volume => @volume = amount
     :set_first_year => @first_year = year
     :transfer => @holder = buyer
-    :serve => @notice = ModelNotice { amount, last_day: @today + days }
+    :serve => (@notice, @whole_time) = (ModelNotice { amount, last_day: @today + days }, days)
     :withdraw_notice => {}
     :answer => if edit @notice is some(notice) { notice.answer = note }
     :reclaim => {
@@ -169,9 +170,13 @@ fn Model.apply(edit self, step: Step) {
     }
   }
 
-  if @notice is not none and (deed is :withdraw_notice | :close or @holder != before.holder) {
+  if @notice is not none and deed is :withdraw_notice | :close {
     @past.push(ModelPast {})
     @notice = none
+  }
+
+  if @holder != before.holder and before.notice is some(notice) {
+    @notice = ModelNotice { amount: notice.amount, last_day: @today + @whole_time }
   }
 
   if deed is :serve | :withdraw_notice | :reclaim | :reverse { @mailed.push(@holder) }
@@ -359,7 +364,7 @@ test "the server accepts just what the rules allow, over restarts and the turn o
 // So that a notice often lasts until it can be reclaimed, these seldom end one.
 const about_notices: List<Deed> = [
   :serve, :serve, :serve, :serve, :reclaim, :reclaim, :reclaim, :reclaim, :reclaim, :reverse,
-  :reverse, :answer, :answer, :ask, :decline, :excuse, :report, :set_volume,
+  :reverse, :answer, :answer, :ask, :decline, :excuse, :report, :set_volume, :transfer,
 ]
 
 test "the same goes around each notice's last day, and just the holder is mailed" (seed: u32)

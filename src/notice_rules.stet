@@ -11,7 +11,7 @@ import ./state { State }
 
 pub fn are_decided_by_another_officer(before: State, after: State, tx: Tx) -> Bool {
   after.notices.all_changes(before.notices, (id, old_notice, new_notice) => {
-    is_answer = old_notice is not none and new_notice is not none
+    is_answer = old_notice is not none and new_notice is not none and not is_sold(before, after, id)
     is_answer or is_another_officer(before, tx, id)
   })
     and after.past_notices.all_changes(before.past_notices, ((id, _), _, _) => {
@@ -23,20 +23,27 @@ fn is_another_officer(db: State, tx: Tx, permit_id: Str) -> Bool {
   tx.role >= Role.officer.rank() and db.permits.get(permit_id)?.holder_id != tx.user_id
 }
 
+fn is_sold(before: State, after: State, permit_id: Str) -> Bool {
+  after.permits.get(permit_id)?.holder_id != before.permits.get(permit_id)?.holder_id
+}
+
 pub fn give_fair_time(before: State, after: State, tx: Tx) -> Bool {
   today = time.date(tx.now)
   after.notices.all_changes(before.notices, (_, old_notice, new_notice) => {
     (none, some(row)) = (old_notice, new_notice) else return true
     notice = access.read_as_author(before, tx, row) else return false
     notice.answer is none
+      and notice.sold_on is none
       and notice.served_on == today
       and 60 <= notice.last_day.day_number() - today.day_number() <= 365
   })
 }
 
+// `go_with_their_permits` says what a sale does to one.
 pub fn change_only_by_timely_answer(before: State, after: State, tx: Tx) -> Bool {
   after.notices.all_changes(before.notices, (id, old_notice, new_notice) => {
     (some(old_row), some(new_row)) = (old_notice, new_notice) else return true
+    if is_sold(before, after, id) { return true }
     was = access.read_as_author(before, tx, old_row) else return false
     now = access.read_as_author(before, tx, new_row) else return false
     before.permits.get(id)?.holder_id == tx.user_id
@@ -47,12 +54,26 @@ pub fn change_only_by_timely_answer(before: State, after: State, tx: Tx) -> Bool
   })
 }
 
-// So whoever holds a permit that has an open notice has held it, open, since that was served.
+// So whoever holds a permit that has an open notice has as many days, from when it became theirs, as
+// it gave when it was served.
+pub fn go_with_their_permits(before: State, after: State, tx: Tx) -> Bool {
+  today = time.date(tx.now)
+  after.permits.all_changes(before.permits, (id, _, _) => {
+    if not is_sold(before, after, id) { return true }
+    old_row = before.notices.get(id) else return true
+    was = access.read_as_author(before, tx, old_row) else return false
+    now = access.read_as_author(before, tx, after.notices.get(id) else return false) else return false
+    began = was.sold_on else was.served_on
+    now == SavedNotice { ..was, last_day: now.last_day, answer: none, sold_on: today }
+      and now.last_day.day_number() - today.day_number()
+        == was.last_day.day_number() - began.day_number()
+  })
+}
+
 pub fn pin_their_permits(before: State, after: State) -> Bool {
   after.permits.all_changes(before.permits, (id, old_permit, new_permit) => {
     (some(was), some(now)) = (old_permit, new_permit) else return true
-    not after.notices.has(id)
-      or (not now.is_closed and now.holder_id == was.holder_id and now.volume == was.volume)
+    not after.notices.has(id) or (not now.is_closed and now.volume == was.volume)
   })
 }
 

@@ -1,4 +1,5 @@
-// Officers serve a notice before they reclaim water, and can withdraw it.
+// Officers serve a notice before they reclaim water, and can withdraw it. It goes with a permit
+// that's sold.
 import calls { Seen }
 import time
 import server/backend { After, Staff, Tx, User }
@@ -130,6 +131,16 @@ export mutation withdraw(
 
 pub fn required_on(db: State, opened: OpenPermit) -> SavedNotice {
   opened.read(db.notices.get(opened.id) else fail calls.invalid("This permit has no open notice."))
+}
+
+// Gives the open notice to the permit's new holder, with its whole time and no answer. Returns its
+// new last day.
+pub fn pass_on(edit db: State, tx: Tx, opened: OpenPermit) -> time.Date {
+  (notice, today) = (required_on(db, opened), time.date(tx.now))
+  last_day = ledger.shown(notice).last_day_if_sold(today)
+  passed = SavedNotice { ..notice, last_day, answer: none, sold_on: today }
+  db.notices.put(opened.id, Private(opened.id, passed))
+  last_day
 }
 
 // Moves the permit's open notice, if it has one, to its past ones.

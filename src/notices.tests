@@ -128,7 +128,7 @@ test "a notice is refused on a site with no mail set up" {
   })
 }
 
-test "an open notice stops an edit of the volume, and ends if the permit changes hands" {
+test "an open notice stops an edit of the volume, even once the permit has changed hands" {
   play(() => {
     ((ann, olga, id), (bo, bo_id)) = (lapsing_permit(), invited("bo"))
     serve_notice(olga, id)
@@ -142,9 +142,9 @@ test "an open notice stops an edit of the volume, and ends if the permit changes
 
     expect details_for(ann, id).notice is not none
     amend_permit(olga, id, terms => { terms.holder_id = bo_id })
-    expect details_for(bo, id).notice is none
-    expect details_for(bo, id).past_notices.map(it => it.ending) == [:transferred]
-    expect latest_event(bo, id) == "Changed the holder from ann to bo, which ended the notice"
+    expect details_for(bo, id).notice is not none
+    expect amend_permit(olga, id, terms => { terms.volume = 90 }) fails e
+      and e.message == "The volume can't be edited while a notice is open."
     expect details_for(ann, id) fails e and e.kind is :not_found
   })
 }
@@ -223,7 +223,7 @@ test "the advice names the last day whatever the standing, and says when that ha
   })
 }
 
-test "an officer is warned before a transfer or a closing ends a notice" with test_tabs {
+test "an officer is told what a sale or a closing does to a notice" with test_tabs {
   play(() => {
     ((_, olga, id), (bo, _)) = (lapsing_permit(), invited("bo"))
     serve_notice(olga, id)
@@ -235,19 +235,18 @@ test "an officer is warned before a transfer or a closing ends a notice" with te
       == ["The volume can't be edited while a notice is open."]
     office.type("Acre-feet a year", "100")
     office.type("Holder", "bo@example.com (bo)")
-    expect office.texts(css("dialog .alert")) == ["Changing the holder ends the open notice."]
+    expect office.texts(css("dialog .alert")) == [
+      "The open notice goes with the permit. The new holder gets its whole time to answer, until April 30, 2027.",
+    ]
     office.click("Save permit")
 
-    serve_notice(olga, id)
     office.reload()
     office.click("Close permit")
     expect office.texts(css("dialog .alert"))
       == ["This ends the open notice, even if the permit is reopened."]
     office.type("Why it's closed", "Surrendered")
     office.click("Close it")
-    expect bo.open_tab("/permits/{id}?tab=notices").texts(css(".past-notices .what")) == [
-      "Ended on Mar 1, 2027, when the permit was closed",
-      "Ended on Mar 1, 2027, when the permit changed hands",
-    ]
+    expect bo.open_tab("/permits/{id}?tab=notices").texts(css(".past-notices .what"))
+      == ["Ended on Mar 1, 2027, when the permit was closed"]
   })
 }

@@ -151,6 +151,7 @@ spec fn as_shown(saved: SavedNotice) -> Notice {
     last_day: saved.last_day,
     note: saved.note,
     answer: saved.answer,
+    sold_on: saved.sold_on,
   }
 }
 

@@ -100,23 +100,12 @@ test "use that's reported before a reclaim saves water, and nothing afterward gi
   })
 }
 
-type Break = sold | sold_and_bought_back | closed_and_reopened
-
-test "nothing is reclaimed under a notice that a transfer or a closing ended" {
+test "nothing is reclaimed under a notice that a closing ended" {
   play(() => {
-    ((_, officer, id), (_, bo_id), how) = (lapsing_permit(), invited("bo"), each(Break.all))
+    (_, officer, id) = lapsing_permit()
     serve_notice(officer, id)
-    if how is :closed_and_reopened {
-      officer.send(Server.closing.close(seen_by(officer, id), "Surrendered"))
-      officer.send(Server.closing.reopen(seen_by(officer, id)))
-    } else {
-      amend_permit(officer, id, terms => { terms.holder_id = bo_id })
-    }
-
-    ann_id = id_of(officer, "ann")
-    if how is :sold_and_bought_back {
-      amend_permit(officer, id, terms => { terms.holder_id = ann_id })
-    }
+    officer.send(Server.closing.close(seen_by(officer, id), "Surrendered"))
+    officer.send(Server.closing.reopen(seen_by(officer, id)))
 
     olga = ann_and_olga_at("2027-05-01T00:00").1
     expect reclaim_water(olga, id) fails e and e.message == "This permit has no open notice."

@@ -39,6 +39,8 @@ pub data SavedRequest {
   asked_on: time.Date? = none,
 }
 
+// Its holder's time to answer runs from `sold_on` if the permit has changed hands under it, and
+// otherwise from `served_on`.
 pub data SavedNotice {
   id: Text,
   served_on: time.Date,
@@ -46,6 +48,7 @@ pub data SavedNotice {
   last_day: time.Date,
   note: Note,
   answer: Note? = none,
+  sold_on: time.Date? = none,
 }
 
 pub data SavedReversal { reversed_on: time.Date, note: Note }

@@ -53,8 +53,8 @@ export mutation add(_: Staff, edit db: State, edit tx: Tx, terms: Terms) -> Text
   id
 }
 
-// Corrects a permit, or gives it to a new holder along with its record. `note` is the reason, which
-// only a new volume needs.
+// Corrects a permit, or gives it to a new holder along with its record and any open notice. `note`
+// is the reason, which only a new volume needs.
 export mutation amend(
   staff: Staff,
   edit db: State,
@@ -88,13 +88,13 @@ export mutation amend(
 
   if permit != saved {
     var what = "Changed {differences(db, saved, permit).join(", and ")}"
-    if permit.holder_id != saved.holder_id {
-      what.add(notices.remark_on_ending(db, opened))
-      notices.end(edit db, tx, opened, :transferred, reason)
+    db.permits.put(id, permit)
+    if permit.holder_id != saved.holder_id and db.notices.has(id) {
+      last_day = notices.pass_on(edit db, tx, opened)
+      what.add(". The notice went with the permit, with {last_day} as its last day")
     }
 
     history.record(edit db, edit tx, id, what, note: reason)
-    db.permits.put(id, permit)
   }
 
   Terms.of_open(permit)

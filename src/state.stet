@@ -190,13 +190,19 @@ pub State is saved_state.Stored {
     proved require kept_fair_time
 
     kept_answers = tx.keeps_rule(
-      "an open notice changes only by its holder's answer, until its last day ends",
+      "an open notice changes only by a sale, or its holder's answer until its last day ends",
       notice_rules.change_only_by_timely_answer(before, after, tx),
     )
     proved require kept_answers
 
+    kept_through_sales = tx.keeps_rule(
+      "a notice goes with a permit that's sold, unanswered and with its whole time",
+      notice_rules.go_with_their_permits(before, after, tx),
+    )
+    proved require kept_through_sales
+
     kept_pinned = tx.keeps_rule(
-      "while a notice is open, its permit stays open and keeps its holder and volume",
+      "while a notice is open, its permit stays open and keeps its volume",
       notice_rules.pin_their_permits(before, after),
     )
     proved require kept_pinned

@@ -26,6 +26,8 @@ fn sample_state() -> State {
   serve(edit sample, "warned", notice_until(0))
   sample.permits.insert("due", permit_of("ann", number: "A-5"))
   serve(edit sample, "due", notice_until(-1))
+  sample.permits.insert("selling", permit_of("ann", number: "A-7"))
+  serve(edit sample, "selling", running_notice())
   sample.permits.insert("emptied", emptied())
   for (id, notice_id) in [("emptied", "first"), ("emptied", "second"), ("due", "earlier")] {
     file_notice(edit sample, id, SavedNotice { ..notice_until(-1), id: notice_id }, :reclaimed(40))
@@ -73,7 +75,7 @@ fn is_as_in_sample(db: State, id: Str) -> Bool {
 fn broken_rule(user_id: Str, make_edit: fn(edit State)) -> Text? {
   broken_unrecorded(user_id, db => {
     make_edit(edit db)
-    for id in ["anns", "ottos", "closed", "new", "warned", "due", "emptied"] {
+    for id in ["anns", "ottos", "closed", "new", "warned", "due", "selling", "emptied"] {
       if is_as_in_sample(db, id) { continue }
       record(edit db, id, author_id: user_id)
       if db.permits.get(id)?.holder_id == user_id { add_to_count(edit db, id, user_id) }
@@ -393,11 +395,12 @@ test "a notice gives 60 to 365 days to answer" {
 
   postdated = SavedNotice { ..notice_until(60), served_on: time.date(now() + 24h) }
   answered = SavedNotice { ..notice_until(60), answer: "I agree" }
-  expect broken_rule("olga", db => serve(edit db, "anns", each(postdated, answered))) == rule
+  sold = SavedNotice { ..notice_until(60), sold_on: time.date(now() + 24h) }
+  expect broken_rule("olga", db => serve(edit db, "anns", each(postdated, answered, sold))) == rule
 }
 
-test "an open notice changes only by its holder's answer, until its last day ends" {
-  rule = "an open notice changes only by its holder's answer, until its last day ends"
+test "an open notice changes only by a sale, or its holder's answer until its last day ends" {
+  rule = "an open notice changes only by a sale, or its holder's answer until its last day ends"
   answered = SavedNotice { ..notice_until(0), answer: "New pump" }
   expect broken_rule("ann", db => serve(edit db, "warned", answered)) is none
   expect broken_rule(each("bo", "olga"), db => serve(edit db, "warned", answered)) == rule
@@ -417,17 +420,59 @@ test "a notice is on an open permit, is private to it, and is in its history" {
     == "every change to a permit is in its history"
 }
 
-test "while a notice is open, its permit stays open and keeps its holder and volume" {
-  warned = permit_of("ann", number: "A-4")
-  changed = each(
-    Permit { ..warned, holder_id: "bo" },
-    Permit { ..warned, is_closed: true },
-    Permit { ..warned, volume: 90 },
+// The sample's permit "selling" has this, which gives 90 days and has 10 of them left.
+fn running_notice() -> SavedNotice {
+  SavedNotice {
+    ..notice_until(10),
+    served_on: notice_until(-200).last_day,
+    sold_on: notice_until(-80).last_day,
+    answer: "New pump",
+  }
+}
+
+fn sell(edit db: State) { db.permits.put("selling", permit_of("bo", number: "A-7")) }
+
+test "a notice goes with a permit that's sold, unanswered and with its whole time" {
+  rule = "a notice goes with a permit that's sold, unanswered and with its whole time"
+  passed = SavedNotice {
+    ..running_notice(),
+    last_day: notice_until(90).last_day,
+    answer: none,
+    sold_on: time.date(now()),
+  }
+
+  notice = each(
+    passed,
+    running_notice(),
+    SavedNotice { ..passed, last_day: notice_until(each(10, 60, 89, 91, 210)).last_day },
+    SavedNotice { ..passed, amount: 39 },
+    SavedNotice { ..passed, note: "Other" },
+    SavedNotice { ..passed, answer: "New pump" },
+    SavedNotice { ..passed, sold_on: running_notice().sold_on },
   )
+  expect broken_rule("olga", db => {
+    sell(edit db)
+    serve(edit db, "selling", notice)
+  }) == if notice == passed { none } else { rule }
+
+  expect broken_rule("olga", db => {
+    sell(edit db)
+    file_notice(edit db, "selling", running_notice(), :transferred)
+    db.notices.remove("selling")
+  }) == rule
+
+  // Nothing but a sale starts its time again.
+  expect broken_rule(each("ann", "olga"), db => serve(edit db, "selling", passed))
+    == "an open notice changes only by a sale, or its holder's answer until its last day ends"
+}
+
+test "while a notice is open, its permit stays open and keeps its volume" {
+  warned = permit_of("ann", number: "A-4")
+  changed = each(Permit { ..warned, is_closed: true }, Permit { ..warned, volume: 90 })
   expect broken_rule("olga", db => db.permits.put("warned", Permit { ..warned, place: "Mill" }))
     is none
   expect broken_rule("olga", db => db.permits.put("warned", changed))
-    == "while a notice is open, its permit stays open and keeps its holder and volume"
+    == "while a notice is open, its permit stays open and keeps its volume"
 }
 
 test "a notice ends once, and is kept as it was" {

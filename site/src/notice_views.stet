@@ -26,6 +26,11 @@ pub view OpenNotice(permit: Details, notice: Notice, on.choose: NoticeJob) {
       <div><dt>"Last day to answer, by UTC"</dt><dd>{locale.date(notice.last_day, :long)}</dd></div>
     </dl>
     <p>"Served on {locale.date(notice.served_on, :long)}: " <q>{notice.note}</q></p>
+    if notice.sold_on is some(day) {
+      <p class="sale">
+        "The permit changed hands on {locale.date(day, :long)}, so the time to answer runs from then."
+      </p>
+    }
     <Answer notice={notice}/>
     if permit.may_answer {
       <div class="row">
@@ -75,6 +80,9 @@ pub view PastNotices(permit: Details, on.choose: NoticeJob) {
             "Served on {locale.date(notice.served_on)} for {acre_feet(notice.amount)}, with {locale.date(notice.last_day)} as its last day: "
             <q>{notice.note}</q>
           </small>
+          if notice.sold_on is some(day) {
+            <small class="sale">"Its time ran from {locale.date(day)}, when the permit changed hands."</small>
+          }
           if notice.answer is some(answer) { <small>"Answer: " <q>{answer}</q></small> }
         </div>
         if permit.may_reverse and past.ending is :reclaimed(_) and past.reversal is none {

@@ -1,6 +1,7 @@
 // The forms in which an officer enters a permit or changes one.
 import calls { Seen }
 import editing { Draft }
+import locale
 import router
 import text_search
 import widgets/combobox { Combobox, Option, SelectField }
@@ -48,8 +49,11 @@ pub view AmendDialog(permit: Details, terms: Terms, seen: Seen<Version>, on.clos
     >
       <h2>"Edit permit"</h2>
       <TermsFields terms={edit @draft}/>
-      if permit.notice is not none and @draft.holder_id.text() != terms.holder_id {
-        <p class="alert warning">"Changing the holder ends the open notice."</p>
+      if permit.notice is some(notice) and @draft.holder_id.text() != terms.holder_id {
+        last_day = locale.date(notice.last_day_if_sold(permit.today), :long)
+        <p class="alert">
+          "The open notice goes with the permit. The new holder gets its whole time to answer, until {last_day}."
+        </p>
       }
       if @draft.volume.value() != terms.volume and permit.notice is not none {
         <p class="alert warning">"The volume can't be edited while a notice is open."</p>
