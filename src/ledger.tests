@@ -177,6 +177,7 @@ fn Model.apply(edit self, step: Step) {
 
   if @holder != before.holder and before.notice is some(notice) {
     @notice = ModelNotice { amount: notice.amount, last_day: @today + @whole_time }
+    @mailed.push(@holder)
   }
 
   if deed is :serve | :withdraw_notice | :reclaim | :reverse { @mailed.push(@holder) }

@@ -1,4 +1,4 @@
-// Mails a holder each decision about a notice or a reclaim.
+// Mails a holder each decision about a notice or a reclaim, and a buyer the notice that they get.
 import error
 import json { Json }
 import smtp
@@ -17,6 +17,7 @@ import ./state { database }
 
 pub type Decision =
   | served(last_day: time.Date)
+  | passed_on(last_day: time.Date)
   | withdrawn
   | reclaimed(left: Volume)
   | reversed(volume: Volume, is_closed: Bool)
@@ -96,7 +97,12 @@ fn wording(letter: Letter) -> (Text, Text) {
     :served(last_day) => (
       "Notice: water may be reclaimed from your permit",
       "an officer served notice that up to {amount} may be reclaimed from {permit}. "
-        + "You have until the end of {in_words(last_day)}, by UTC, to answer, to report your use or to ask for a year to be excused.",
+        + time_to_answer(last_day),
+    )
+    :passed_on(last_day) => (
+      "Notice: water may be reclaimed from your new permit",
+      "an officer made you the holder of permit {letter.number}. It comes with an officer's notice that up to {amount} may be reclaimed from it. "
+        + time_to_answer(last_day),
     )
     :withdrawn => (
       "The notice on your permit is withdrawn",
@@ -113,6 +119,10 @@ fn wording(letter: Letter) -> (Text, Text) {
         + (if is_closed { ", though it stayed closed." } else { "." }),
     )
   }
+}
+
+fn time_to_answer(last_day: time.Date) -> Text {
+  "You have until the end of {in_words(last_day)}, by UTC, to answer, to report your use or to ask for a year to be excused."
 }
 
 fn in_words(day: time.Date) -> Text { zone.format("%-d %B %Y", day.start_of_day()) }

@@ -49,7 +49,8 @@ test "a mail that can't be delivered is sent later, to whoever held the permit a
     set_peer("smtp", :ok)
     start([])
     wait(15m)
-    expect mail_since(mended, "ann").size == 1 and mail_since(since, "bo").is_empty()
+    ([anns], [bos]) = (mail_since(mended, "ann"), mail_since(since, "bo")) else never
+    expect anns.contains("an officer served notice") and bos.contains("made you the holder")
   })
 }
 

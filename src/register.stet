@@ -90,7 +90,7 @@ export mutation amend(
     var what = "Changed {differences(db, saved, permit).join(", and ")}"
     db.permits.put(id, permit)
     if permit.holder_id != saved.holder_id and db.notices.has(id) {
-      last_day = notices.pass_on(edit db, tx, opened)
+      last_day = notices.pass_on(edit db, edit tx, access.open(db, User.of_staff(staff), id))
       what.add(". The notice went with the permit, with {last_day} as its last day")
     }
 

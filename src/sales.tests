@@ -1,18 +1,21 @@
 // What becomes of an open notice when its permit is sold.
+import calls { Edit, Seen }
 import tasks
 import test_tabs { css }
 import server/scenarios
-import server/scenarios { TestClient, wait }
+import server/scenarios { TestClient, checkpoint, kill, set_peer, start, wait }
 import ./account { signed_in }
 import ./answers { answer_notice, answering }
+import ./closing
 import ./excuses { seen_by }
 import ./history { latest_event }
 import ./main { play }
+import ./notice_mail { mail_since }
 import ./notices { day, details_for, lapsing_permit, move_to, serve_notice, withdraw_notice }
 import ./people { id_of, invited }
 import ./permits { figures_in }
 import ./reclaims { ann_and_olga_at, reclaim_water, water_of }
-import ./register { amend_permit, amendment }
+import ./register { Terms, amend_permit, amendment }
 import ./reports { report_years }
 import ./requests { ask_for }
 import ./overview
@@ -37,7 +40,7 @@ fn sell_to(name: Str, officer: TestClient, id: Str) {
 test "a notice goes with the permit, and moves no figure" with test_tabs {
   play(() => {
     (ann, bo, olga, id) = before_sale()
-    office = olga.open_tab("/permits/{id}")
+    (office, since) = (olga.open_tab("/permits/{id}"), checkpoint())
     office.click("Edit permit")
     office.type("Holder", "bo@example.com (bo)")
     expect office.has_text(css("dialog .alert"), "The open notice goes with the permit.")
@@ -58,6 +61,12 @@ test "a notice goes with the permit, and moves no figure" with test_tabs {
       == ["bo", "Apr 30, 2027", "40", "40", "No answer", "Not yet"]
     expect details_for(ann, id) fails e and e.kind is :not_found
     expect ann.send(Server.permits.list()).is_empty()
+    expect mail_since(since, "bo") == [
+      "On 1 March 2027, an officer made you the holder of permit A-1. It comes with an officer's notice that up to 40 acre-feet may be reclaimed from it. "
+        + "You have until the end of 30 April 2027, by UTC, to answer, to report your use or to ask for a year to be excused."
+        + "\n\nTheir reason: Unused since 2019\n\nhttps://app.example/permits/{id}\n",
+    ]
+    expect mail_since(since).size == 1
   })
 }
 
@@ -66,8 +75,10 @@ test "a buyer saves some water, and an officer reclaims the rest" {
     (_, bo, officer, id) = before_sale()
     sell_to("bo", officer, id)
     report_years(bo, id, 2027, [75])
-    olga = ann_and_olga_at("2027-05-01T00:00").1
+    wait(20s)
+    (olga, since) = (ann_and_olga_at("2027-05-01T00:00").1, checkpoint())
     reclaim_water(olga, id)
+    expect mail_since(since, "bo").size == 1 and mail_since(since).size == 1
     expect water_of(olga, id) == [75, 75, 0, 25]
     expect details_for(olga, id).past_notices.map(it => it.ending) == [:reclaimed(25)]
   })
@@ -102,8 +113,12 @@ test "a notice that's withdrawn after a sale isn't revived by giving the permit 
     sell_to("bo", olga, id)
     report_years(bo, id, 2027, [100])
     expect olga.send(Server.overview.open_notices()).map(it => it.would_take) == [0]
+    wait(20s)
+    since = checkpoint()
     withdraw_notice(olga, id)
+    expect mail_since(since, "bo").size == 1
     sell_to("ann", olga, id)
+    expect mail_since(since).size == 1
     expect latest_event(ann, id) == "Changed the holder from bo to ann"
     expect details_for(ann, id).notice is none
     expect details_for(ann, id).past_notices.map(it => it.ending) == [:withdrawn]
@@ -115,7 +130,7 @@ test "a sale that's refused, or another change, leaves the notice and its answer
     (ann, _, olga, id) = before_sale()
     (stale, bo_id) = (details_for(olga, id), id_of(olga, "bo"))
     answer_notice(ann, id, "New pump in March")
-    answered = details_for(ann, id).notice
+    (answered, since) = (details_for(ann, id).notice, checkpoint())
     expect amend_permit(olga, id, terms => {
       terms.holder_id = bo_id
       terms.volume = 90
@@ -127,6 +142,7 @@ test "a sale that's refused, or another change, leaves the notice and its answer
     amend_permit(olga, id, terms => { terms.place = "Mill" })
     expect latest_event(ann, id) == "Changed the place of use from Hill Farm to Mill"
     expect details_for(ann, id).notice == answered and answered?.answer == "New pump in March"
+    expect mail_since(since).is_empty()
   })
 }
 
@@ -146,6 +162,42 @@ test "of a sale and the seller's answer that are sent at once, one is refused" {
       expect (after.summary.holder == "bo") == (replies[0].status() == 200)
       expect (after.notice?.answer is none) == (replies[0].status() == 200)
     })
+  })
+}
+
+// ## The buyer's mail
+
+test "a sale stands while mail can't be sent or isn't set up, and the buyer is told later" {
+  is_set_up = each(true, false)
+  play(() => {
+    ((_, bo, olga, id), since) = (before_sale(), checkpoint())
+    if is_set_up { set_peer("smtp", :down) } else { start(["MAIL_FROM="]) }
+    sell_to("bo", olga, id)
+    expect details_for(bo, id).notice is not none and mail_since(since).is_empty()
+
+    kill()
+    set_peer("smtp", :ok)
+    start(["MAIL_FROM=app@example.com"])
+    wait(15m)
+    expect mail_since(since, "bo").size == 1 and mail_since(since).size == 1
+    olga.send(Server.closing.close(seen_by(olga, id), "Surrendered"))
+    expect details_for(bo, id).notice is none
+    expect details_for(bo, id).past_notices.map(it => it.ending) == [:closed]
+  })
+}
+
+test "the mail has the permit's new number and last day, and the notice's own reason" {
+  play(() => {
+    id = before_sale().3
+    (olga, since) = (ann_and_olga_at("2027-04-20T09:00").1, checkpoint())
+    seen = details_for(olga, id)
+    terms = seen.terms else never
+    change = Edit.of(terms, Terms { ..terms, number: "B-7", holder_id: id_of(olga, "bo") })
+    _ = olga.send(Server.register.amend(id, Seen.of(seen.version), change, "Deed 12"))
+    [letter] = mail_since(since, "bo") else never
+    expect letter.starts_with("On 20 April 2027, an officer made you the holder of permit B-7.")
+    expect letter.contains("the end of 19 June 2027,")
+      and letter.contains("Their reason: Unused since 2019\n")
   })
 }
 
