@@ -46,6 +46,7 @@
 .year-buttons { --gap: .4rem; justify-content: end }
 
 .card.notice { border-color: var(--dry); border-inline-start-width: .4rem }
+.has-notice { color: var(--dry); font-weight: 600; white-space: nowrap }
 .notice q, .answer q, .past-notices q { overflow-wrap: anywhere; white-space: pre-line }
 
 .outlook { display: flex; flex-wrap: wrap; gap: 1rem }

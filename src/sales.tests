@@ -1,7 +1,7 @@
 // What becomes of an open notice when its permit is sold.
 import calls { Edit, Seen }
 import tasks
-import test_tabs { css }
+import test_tabs { BrowserTab, css }
 import server/scenarios
 import server/scenarios { TestClient, checkpoint, kill, set_peer, start, wait }
 import ./account { signed_in }
@@ -11,7 +11,9 @@ import ./excuses { seen_by }
 import ./history { latest_event }
 import ./main { play }
 import ./notice_mail { mail_since }
-import ./notices { day, details_for, lapsing_permit, move_to, serve_notice, withdraw_notice }
+import ./notices {
+  add_small_permit, day, details_for, lapsing_permit, move_to, serve_notice, withdraw_notice,
+}
 import ./people { id_of, invited }
 import ./permits { figures_in }
 import ./reclaims { ann_and_olga_at, reclaim_water, water_of }
@@ -259,5 +261,36 @@ test "a request that's made in the buyer's time holds up a reclaim" {
     olga = ann_and_olga_at("2027-07-10T00:00").1
     expect reclaim_water(olga, id) fails e
       and e.message == "A request that was made in time is still waiting."
+  })
+}
+
+// ## The register
+
+// The numbers of the permits that it marks as having a notice.
+pub fn marked_in(register: BrowserTab) -> List<Text> {
+  register.texts(css(".register tr:has(.has-notice) .row-link"))
+}
+
+test "the register marks each permit with an open notice, and the download doesn't" with test_tabs {
+  play(() => {
+    (ann, bo, olga, id) = before_sale()
+    report_years(ann, add_small_permit("ann", "A-2"), 2019, [60; 8])
+    office = olga.open_tab("/")
+    expect office.texts(css(".register .row-link")) == ["A-1", "A-2"]
+    expect marked_in(office) == ["A-1"] and office.texts(css(".has-notice")) == ["Notice open"]
+
+    sell_to("bo", olga, id)
+    office.reload()
+    expect marked_in(office) == ["A-1"]
+    report_years(bo, id, 2027, [100])  // Nothing is lapsing now, but the notice is still open.
+    office.reload()
+    expect marked_in(office) == ["A-1"]
+    office.click("Download")
+
+    withdraw_notice(olga, id)
+    office.reload()
+    expect marked_in(office).is_empty()
+    office.click("Download")
+    expect office.downloads()[0].text() == office.downloads()[1].text()
   })
 }

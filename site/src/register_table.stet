@@ -83,7 +83,10 @@ view Cell(row: Summary, field: Str) {
     </div>
     "holder" => "{row.holder}"
     "source" => "{row.source}"
-    "status" => <StatusBadge status={row.status}/>
+    "status" => <div>
+      <StatusBadge status={row.status}/>
+      if row.notice is not none { <small class="below has-notice">"Notice open"</small> }
+    </div>
     "volume" => "{figure(row.volume)}"
     "standing.safe" => "{figure(row.standing.safe)}"
     "standing.lapsing" => <Loss volume={row.standing.lapsing}/>
