@@ -1,12 +1,14 @@
 // Scenes run the real main on a simulated network, disk and clock.
-import server/scenarios
+import test_tabs { css }
+import server/scenarios { TestClient }
 import ./account { mailed_code, signed_in }
 import ./closing
 import ./excuses { seen_by }
-import ./notices { move_to, serve_notice }
+import ./notices { day, details_for, move_to, serve_notice }
 import ./permits
 import ./reclaims { reclaim_water, water_of }
 import ./reset
+import ./sales { marked_in, sell_to }
 import ./valley { valley }  // so that stet eval has it
 
 // Starts the server and runs a scene. Put any settings that the server needs here, as in "LIMIT=5".
@@ -29,19 +31,24 @@ const old_0: [u8] = embed "../test/support/old_register/state.0"
 const old_1: [u8] = embed "../test/support/old_register/state.1"
 const old_end: [u8] = embed "../test/support/old_register/state.end"
 
-test "a register from before notices opens with nothing reclaimed, and its request is in time"
-    with scenarios {
+// Runs a scene on a store's three files, as its admin.
+fn play_on(first: [u8], second: [u8], end: [u8], scene: fn(TestClient)) {
   files: [(Str, [u8])] = [
-    ("data/state.0", old_0),
-    ("data/state.1", old_1),
-    ("data/state.end", old_end),
+    ("data/state.0", first),
+    ("data/state.1", second),
+    ("data/state.end", end),
   ]
   scenarios.run(main, settings: usual_settings(), files: files, () => {
     since = scenarios.checkpoint()
     scenarios.anonymous().send(Server.reset.send_link("admin@example.com"))
     scenarios.anonymous().send(Server.reset.set_password(mailed_code("admin", since), "a-password"))
+    scene(signed_in("admin"))
+  })
+}
 
-    officer = signed_in("admin")
+test "a register from before notices opens with nothing reclaimed, and its request is in time"
+    with scenarios {
+  play_on(old_0, old_1, old_end, officer => {
     [lowered, closed] = officer.send(Server.permits.list()) else never
     expect water_of(officer, lowered.id) == [100, 60, 40, 0] and not lowered.is_closed
     expect water_of(officer, closed.id) == [120, 0, 120, 0] and closed.is_closed
@@ -55,5 +62,33 @@ test "a register from before notices opens with nothing reclaimed, and its reque
     later.send(Server.excuses.decline(seen_by(later, lowered.id), 2026, "Not dry"))
     reclaim_water(later, lowered.id)
     expect water_of(later, lowered.id) == [60, 60, 0, 40]
+  })
+}
+
+// The same from the last release in which a sale ended a notice. On 9 January 2027, Ann's A-1 and
+// A-2 each got a notice for 40 with 10 March as its last day. She answered both, and sold A-1 to
+// Bo.
+const sale_0: [u8] = embed "../test/support/old_sale/state.0"
+const sale_1: [u8] = embed "../test/support/old_sale/state.1"
+const sale_end: [u8] = embed "../test/support/old_sale/state.end"
+
+test "a notice that an earlier sale ended stays ended, and one that was open can be passed on"
+    with scenarios, test_tabs {
+  play_on(sale_0, sale_1, sale_end, officer => {
+    [sold, kept] = officer.send(Server.permits.list()) else never
+    office = officer.open_tab("/")
+    expect marked_in(office) == ["A-2"]
+    office.visit("/permits/{sold.id}?tab=notices")
+    expect office.texts(css(".past-notices .what"))
+      == ["Ended on Jan 9, 2027, when the permit changed hands"]
+    sell_to("ann", officer, sold.id)
+    expect details_for(officer, sold.id).notice is none
+
+    expect details_for(officer, kept.id).notice.map(it => (it.last_day, it.answer))
+      == some((day("2027-03-10"), some("New pump in March")))
+    sell_to("bo", officer, kept.id)
+    expect details_for(officer, kept.id).notice is some(notice)
+      and (notice.amount, notice.last_day) == (40, day("2027-04-30"))
+      and notice.answer is none
   })
 }

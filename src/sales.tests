@@ -34,7 +34,7 @@ fn before_sale(last_day: Str = "2027-04-30") -> (TestClient, TestClient, TestCli
   (ann, bo, olga, id)
 }
 
-fn sell_to(name: Str, officer: TestClient, id: Str) {
+pub fn sell_to(name: Str, officer: TestClient, id: Str) {
   buyer_id = id_of(officer, name)
   amend_permit(officer, id, terms => { terms.holder_id = buyer_id })
 }

@@ -1,0 +1,2 @@
+
+676519655 19317 26 2 5652
