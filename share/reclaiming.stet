@@ -21,6 +21,9 @@ pub data Notice {
 
 // A new holder gets the notice's whole time, from the day of the sale.
 pub fn Notice.last_day_if_sold(self, today: time.Date) -> time.Date {
+  claim result.day_number() - today.day_number()
+    == @last_day.day_number() - (@sold_on else @served_on).day_number()
+
   days = @last_day.day_number() - (@sold_on else @served_on).day_number()
   today.plus_days(days) else panic("the calendar lasts another year")
 }

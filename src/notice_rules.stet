@@ -24,7 +24,8 @@ fn is_another_officer(db: State, tx: Tx, permit_id: Str) -> Bool {
 }
 
 fn is_sold(before: State, after: State, permit_id: Str) -> Bool {
-  after.permits.get(permit_id)?.holder_id != before.permits.get(permit_id)?.holder_id
+  before.permits.get(permit_id) is some(was)
+    and after.permits.get(permit_id)?.holder_id != was.holder_id
 }
 
 pub fn give_fair_time(before: State, after: State, tx: Tx) -> Bool {
@@ -54,15 +55,16 @@ pub fn change_only_by_timely_answer(before: State, after: State, tx: Tx) -> Bool
   })
 }
 
-// So whoever holds a permit that has an open notice has as many days, from when it became theirs, as
-// it gave when it was served.
+// So whoever holds a permit that has an open notice has as many days, from when it became theirs,
+// as it gave when it was served.
 pub fn go_with_their_permits(before: State, after: State, tx: Tx) -> Bool {
   today = time.date(tx.now)
   after.permits.all_changes(before.permits, (id, _, _) => {
     if not is_sold(before, after, id) { return true }
     old_row = before.notices.get(id) else return true
     was = access.read_as_author(before, tx, old_row) else return false
-    now = access.read_as_author(before, tx, after.notices.get(id) else return false) else return false
+    now = access.read_as_author(before, tx, after.notices.get(id) else return false)
+      else return false
     began = was.sold_on else was.served_on
     now == SavedNotice { ..was, last_day: now.last_day, answer: none, sold_on: today }
       and now.last_day.day_number() - today.day_number()

@@ -136,10 +136,14 @@ pub fn required_on(db: State, opened: OpenPermit) -> SavedNotice {
 // Gives the open notice to the permit's new holder, with its whole time and no answer, and mails
 // them. `opened` is the permit as the sale left it. Returns the new last day.
 pub fn pass_on(edit db: State, edit tx: Tx, opened: OpenPermit) -> time.Date {
+  claim if succeeds { on_record.is_passed_on(old db, db, opened.id, tx.now) }
+
   (notice, today) = (required_on(db, opened), time.date(tx.now))
   last_day = ledger.shown(notice).last_day_if_sold(today)
   passed = SavedNotice { ..notice, last_day, answer: none, sold_on: today }
+  spec saved = passed
   db.notices.put(opened.id, Private(opened.id, passed))
+  prove on_record.inside(db.notices.row(opened.id)) == saved
   notice_mail.tell_holder(edit tx, opened, :passed_on(last_day), notice.amount, notice.note)
   last_day
 }

@@ -155,6 +155,16 @@ spec fn as_shown(saved: SavedNotice) -> Notice {
   }
 }
 
+// The buyer's notice is the seller's, if there was one, with no answer and its whole time to run.
+pub spec fn is_passed_on(before: State, after: State, id: Str, now: Moment) -> Bool {
+  was = inside(before.notices.row(id)) else return after.notices.row(id) is none
+  today = time.date(now)
+  inside(after.notices.row(id)) is some(passed)
+    and passed == SavedNotice { ..was, last_day: passed.last_day, answer: none, sold_on: today }
+    and passed.last_day.day_number() - today.day_number()
+      == was.last_day.day_number() - (was.sold_on else was.served_on).day_number()
+}
+
 pub spec fn past_notice(db: State, id: Str, notice_id: Str) -> PastNotice? {
   saved = try inside(db.past_notices.row((id, notice_id)))
   PastNotice {

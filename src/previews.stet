@@ -206,6 +206,60 @@ pub fn preview_of_new_terms_comes_true(
   after.summary.standing == years.standing(terms.volume)
 }
 
+// An officer changes the holder, and leaves the volume and the first year. No figure moves, and an
+// open notice keeps its amount and its reason, and has the last day that the form named.
+pub fn sale_moves_no_figure(
+  staff: Staff,
+  edit db: State,
+  edit tx: Tx,
+  id: Text,
+  seen: Seen<Version>,
+  change: Edit<Terms>,
+  note: Note?,
+) -> Bool {
+  claim if succeeds { result }
+
+  shown = permits.one(User.of_staff(staff), db, tx.now, id)
+  was = shown.terms else return true
+  terms = register.amend(staff, edit db, edit tx, id, seen, change, note)
+  if terms.holder_id == was.holder_id { return true }
+  if terms.volume != was.volume or terms.first_year != was.first_year { return true }
+  after = permits.one(User.of_staff(staff), db, tx.now, id)
+  proof volume_moves_figures(old db, db, id, tx.now, shown.years)
+  after.summary.volume == shown.summary.volume
+    and after.summary.standing == shown.summary.standing
+    and after.summary.used == shown.summary.used
+    and after.summary.reclaimed == shown.summary.reclaimed
+    and after.notice.map(it => (it.amount, it.note, it.last_day))
+      == shown.notice.map(it => (it.amount, it.note, it.last_day_if_sold(shown.today)))
+}
+
+// However little of a notice's time was left, a buyer loses no water in their first 60 days.
+pub fn buyer_is_not_ambushed(
+  staff: Staff,
+  edit db: State,
+  edit tx: Tx,
+  edit later: Tx,
+  seen: Seen<Version>,
+  seen_later: Seen<Version>,
+  change: Edit<Terms>,
+  note: Note,
+) -> Bool {
+  // `State.rules` gives every notice this long when it's served, and keeps that through each sale.
+  proved require if on_record.notice(db, seen.value.permit_id) is some(notice) {
+    notice.last_day.day_number() - (notice.sold_on else notice.served_on).day_number() >= 60
+  }
+
+  require seen_later.value.permit_id == seen.value.permit_id
+  claim if succeeds { result }
+
+  seller_id = db.permits.get(seen.value.permit_id)?.holder_id
+  terms = register.amend(staff, edit db, edit tx, seen.value.permit_id, seen, change, none)
+  reclaims.reclaim(staff, edit db, edit later, seen_later, note)
+  terms.holder_id == seller_id
+    or time.date(later.now).day_number() > time.date(tx.now).day_number() + 60
+}
+
 // The holder is shown the same amount, as what the notice would take today. And whatever is taken,
 // they keep all their safe water, and no more of it is at risk.
 pub fn preview_of_reclaim_comes_true(

@@ -9,8 +9,10 @@ import ./account
 import ./history
 import ./history { Version }
 import ./ledger
+import ./notice_mail
 import ./notices
 import ./numbers
+import ./on_record
 import ./records { Name, Permit, PermitNumber, EnteredVolume }
 import ./state { State }
 
@@ -66,6 +68,33 @@ export mutation amend(
 ) -> Terms {
   claim if succeeds {
     seen.value.permit_id == id and history.is_latest(old db, tx.now, seen.value)
+  }
+
+  // No year is touched, and an open notice changes only if the holder does.
+  claim on_record.has_same_years(db, old db)
+  claim if succeeds {
+    (old db).permits.row(id) is some(was)
+      and db.permits.row(id) is some(now)
+      and (now.holder_id, now.volume, now.first_year)
+        == (result.holder_id else "", result.volume, result.first_year)
+      and now.reclaimed == was.reclaimed
+      and (now.holder_id != was.holder_id or identical(db.notices, (old db).notices))
+  }
+
+  claim if succeeds and db.permits.row(id)?.holder_id != (old db).permits.row(id)?.holder_id {
+    on_record.is_passed_on(old db, db, id, tx.now)
+  }
+
+  // One mail is queued just if a notice has changed hands, and it's for the new holder.
+  claim if succeeds {
+    is_sold = db.permits.row(id)?.holder_id != (old db).permits.row(id)?.holder_id
+    notice_mail.tell_holder.calls.size == if is_sold and (old db).notices.has(id) { 1 } else { 0 }
+  }
+
+  claim if succeeds {
+    every notice_mail.tell_holder(opened: told) returned _ {
+      told.id == id and db.permits.row(id) == told.permit
+    }
   }
 
   opened = access.open_to(:decide, db, User.of_staff(staff), tx, id)

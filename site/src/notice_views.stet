@@ -81,7 +81,9 @@ pub view PastNotices(permit: Details, on.choose: NoticeJob) {
             <q>{notice.note}</q>
           </small>
           if notice.sold_on is some(day) {
-            <small class="sale">"Its time ran from {locale.date(day)}, when the permit changed hands."</small>
+            <small class="sale">
+              "Its time ran from {locale.date(day)}, when the permit changed hands."
+            </small>
           }
           if notice.answer is some(answer) { <small>"Answer: " <q>{answer}</q></small> }
         </div>
