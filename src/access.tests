@@ -123,13 +123,13 @@ test "a holder can't tell what has been asked or decided about another's permit"
   })
 }
 
-type NoticeSecret = notice | answer | withdrawal | reclaim | reversal
+type NoticeSecret = notice | answer | withdrawal | sale | reclaim | reversal
 
 test "a holder can't tell of another's notice, answer or reclaim" with scenarios {
   set_time_limit(10m)
   secret = each(NoticeSecret.all)
   two_worlds.run(play, worlds => {
-    ((_, id), (_, bo_id)) = (anns_permit(2020, [500]), invited("bo"))
+    ((_, id), (_, bo_id), (_, cy_id)) = (anns_permit(2020, [500]), invited("bo"), invited("cy"))
     bos = add_permit(bo_id, number: "B-1")
     serve_notice(signed_in("admin"), bos, last_day: "2027-12-31")
     if secret is not :notice { serve_notice(signed_in("admin"), id) }
@@ -142,6 +142,7 @@ test "a holder can't tell of another's notice, answer or reclaim" with scenarios
       :notice => admin.post_call(Server.notices.serve(seen, 40, day("2027-04-30"), "Unused"))
       :answer => ann.post_call(answering(permit, "New pump"))
       :withdrawal => admin.post_call(Server.notices.withdraw(seen, "In error"))
+      :sale => admin.post_call(amendment(permit, terms => { terms.holder_id = cy_id }))
       :reclaim => admin.post_call(Server.reclaims.reclaim(seen, "Unused"))
       :reversal =>
         admin.post_call(Server.reclaims.reverse(seen, permit.past_notices[0].id, "Appeal"))
@@ -170,6 +171,24 @@ test "a seller can't tell who has their permit now, or what's done with it" with
     })
 
     pry([ann, anonymous()], id, id_of(admin, "ann"), events: 4)
+  })
+}
+
+test "a seller can't tell how the buyer answers their notice" with scenarios {
+  set_time_limit(5m)
+  two_worlds.run(play, worlds => {
+    ((ann, id), (bo, bo_id)) = (anns_permit(2020, [500]), invited("bo"))
+    admin = signed_in("admin")
+    serve_notice(admin, id)
+    amend_permit(admin, id, terms => { terms.holder_id = bo_id })
+    permit = details_for(bo, id)
+    _ = worlds.secretly(
+      owner: bo,
+      outsiders: [ann, anonymous()],
+      () => bo.post_call(answering(permit, "Replanting")),
+    )
+    pry([ann, anonymous()], id, id_of(admin, "ann"), events: permit.version.event_count)
+    _ = ann.post_call(answering(permit, "Mine"))
   })
 }
 

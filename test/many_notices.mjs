@@ -1,6 +1,7 @@
 #!/usr/bin/env node
 // Every permit of a large register gets a notice and an answer, and one has many past notices. The
-// lists and that permit still open. A reclaim would take 60 days, so only the scenes make one.
+// lists and that permit still open, and every permit is then sold with its notice. A reclaim would
+// take 60 days, so only the scenes make one.
 import assert from "node:assert/strict";
 import { withServer } from "./support/server.mjs";
 
@@ -19,6 +20,11 @@ async function addWithNotice(admin, holder, terms) {
   await serve(admin, id);
   const { notice } = await holder.call("permits/one", { id });
   await holder.call("answers/save", { permit_id: id, notice_id: notice.id, change: { was: null, now: note } });
+}
+
+async function sell(admin, id, holder_id, send = "call") {
+  const { version: seen, terms } = await admin.call("permits/one", { id });
+  await admin[send]("register/amend", { id, seen, change: { was: terms, now: { ...terms, holder_id } }, note: null });
 }
 
 await withServer(async ({ admin, holder, holderId }) => {
@@ -42,5 +48,16 @@ await withServer(async ({ admin, holder, holderId }) => {
   }
 
   assert.equal((await holder.timed("permits/one", { id })).past_notices.length, pastCount);
+
+  await admin.call("people/invite", { name: "Bo", email: "bo@example.com", role: "holder" });
+  const buyerId = (await admin.call("people/list")).find((person) => person.name === "Bo").id;
+  await sell(admin, id, buyerId, "timed");
+  seen.event_count++;
+  for (let done = 1; done < permitCount; done += 10) {
+    await Promise.all(open.slice(done, done + 10).map((row) => sell(admin, row.permit_id, buyerId)));
+  }
+
+  const sold = await admin.timed("overview/open_notices");
+  assert.equal(sold.filter((row) => row.holder === "Bo" && !row.is_answered && Number(row.amount) === 40).length, permitCount);
   await admin.timed("closing/close", { seen, note });
 });
