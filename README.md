@@ -3,7 +3,7 @@
 A river authority's ledger. It shows how much of each water permit is lapsing through nonuse, and how much use this year would save it.
 
 - **Holders** see their own permits, each with a chart of its years and a planner for this one. They report their use, can ask for a year to be excused, and can answer a notice.
-- **Officers** keep the register, answer those requests, and excuse a year for one permit or a whole river. For a year that has ended they can enter a *finding* of its use, which counts in place of the holder's report. They see what that would change before they decide. To take back lapsing water they serve a *notice*, and *reclaim* it once the holder has had 60 to 365 days to answer. A reclaim can be *reversed*, as after an appeal. The holder is emailed at each step.
+- **Officers** keep the register, answer those requests, and excuse a year for one permit or a whole river. For a year that has ended they can enter a *finding* of its use, which counts in place of the holder's report. They see what that would change before they decide. To take back lapsing water they serve a *notice*, and *reclaim* it once the holder has had 60 to 365 days to answer. A notice goes with a permit that's sold, and its time starts again for the buyer. A reclaim can be *reversed*, as after an appeal. The holder is emailed at each step.
 - **Admins** are officers who also give out roles. Any admin can demote or disable another.
 
 A permit has one volume, which reclaims and corrections change, and all its years are compared with that. So the app doesn't say whether a year that has ended went over the permit, and only remarks "Above today's volume". Just this year is flagged "Over the permit", and that goes by today's volume too.
@@ -50,6 +50,8 @@ Which permits the drought table offers, the officers' lists of requests and of o
 - The preview of an excuse, of taking one back, of entering, changing or withdrawing a finding, of a drought or of a new volume or first year has the figures that the permit has once that's done.
 - A reclaim takes what the notice was shown to take today. It and a reversal each leave the volume and the figures that their preview had, and close or reopen the permit just when that said so.
 - A reclaim leaves as much water safe as there was, and as much at risk.
+- Changing only the holder moves none of the permit's figures. An open notice keeps its amount and its reason, and gets the last day that the form names on that day.
+- If a permit is sold under a notice that gave at least 60 days, and nothing else happens, a reclaim is refused for the next 60.
 - If the preview of a decision about an excuse or a finding has no warning, it never makes more lapse in any year to come, going by the use that's on record.
 
 **Of what a holder can learn** (src/privacy.stet): the list, a permit, its history, the count of requests, their own name, reporting, asking, withdrawing and answering each give a holder the same reply or refusal, whatever permits other people have and whatever is on record for them. A new export needs a proof of its own. This doesn't cover other people's names and addresses, how long a reply takes, or the routes for joining and signing in. That the officers' routes refuse a holder, and that an officer's change copies nothing from one permit to another, are only tested.
@@ -60,7 +62,8 @@ Which permits the drought table offers, the officers' lists of requests and of o
 - An officer ends a request only by excusing its year, or by declining it with a reason that isn't blank.
 - Nothing is reported, excused or asked for a year that hasn't begun, or for one before the permit's first. A finding is only for one of its years that has ended. An excused year has no request.
 - A permit is never deleted, and its holder has an account. A closed one, and its years, can't be changed until it's reopened, except that a reversal returns its water. One that a reclaim closed is reopened just when that reclaim is reversed.
-- A permit has one open notice at most, whose last day is 60 to 365 days after it's served. While that's open, the permit stays open and keeps its holder and its volume. Nothing in it changes but its holder's answer, which isn't blank, and comes by the end of the last day.
+- A permit has one open notice at most, whose last day is 60 to 365 days after it's served. While that's open, the permit stays open and keeps its volume. Apart from a sale, nothing in it changes but its holder's answer, which isn't blank, and comes by the end of the last day.
+- A change of holder leaves an open notice open, with its amount and its reason and with no answer. Its last day becomes as far from the sale as it first was from the serving.
 - A notice ends once, and is kept as it was. It ends in a reclaim only after its last day, and that takes no more than it named. A reclaim is reversed once at most, and not while a notice is open.
 - What a reclaim takes goes from the volume to the permit's total reclaimed, and a reversal moves just that back. Nothing else moves that total. Any other change of volume has a reason in the history.
 - A request is dated the day that it's made, and declining it doesn't change that.
@@ -75,6 +78,7 @@ Which permits the drought table offers, the officers' lists of requests and of o
 - A notice is saved as it was typed, with a reason, for more than 0 and at most what's lapsing. An answer is saved as it was typed, and only over the notice and the answer that the holder saw. Serving, answering and withdrawing move no figure.
 - A reclaim takes the lesser of its notice's amount and what's lapsing, and closes the permit just if that's everything. It's refused while a request for any of the permit's years, made by the end of the last day or before requests were dated, is waiting.
 - Withdrawing, reclaiming and reversing each need a reason, and touch no year.
+- An amendment touches no year. It asks for one mail, to the permit's new holder, just if it passes on a notice. Finding their address, and the mail itself, are only tested.
 
 **The compiler checks** that a private row is only read for its permit's holder or an officer, even by the rules. It also checks that every rule is one that's proved never to refuse a mutation, so a refusal can't tell of another's permit. The one exception is about names, and is given no permit.
 
@@ -83,9 +87,9 @@ The rules about every mutation are also checked as each change is saved. That on
 
 That a valid change is accepted is only tested, as by taking random steps on both the server and a plain model (src/ledger.tests). So are the reasons that other decisions need, and accounts and roles. src/access.tests tries each route as a stranger, and compares what an outsider is sent with and without another's permit, report, finding, excuse, request, notice, answer, reclaim, reversal or change of holder. It lists the count of requests as not tested, since that has no name in it to look for. It's proved to be 0 for a holder.
 
-All of the mail is only tested: who gets it, what it says, that serving is refused without it, and that it's sent after an outage and a restart. So is opening the last release's data, of which test/support/old_register has a small copy.
+The rest of the mail is only tested: who gets it, what it says, that serving is refused without it, and that it's sent after an outage and a restart. So is opening earlier releases' data, of which test/support/old_register and old_sale have small copies.
 
-Nothing about the page is proved, including which values it passes to the calculation and which version it sends. Tests read back its figures, tables and chart, and try screens that are out of date, people acting at once, lost replies, crashes and the turn of the year. Scripts run the built server with 3,000 permits, with a notice on each and 1,000 past ones on one, and with a request and a finding for every year since 1900. None of them reclaims, since that takes 60 days. One in slow/, which is run by hand, has an officer give a permit a history of 80,000 entries, which takes a few minutes. The register, the requests, the open notices and a permit's past notices are sent whole, so far larger ones would need paging.
+Nothing about the page is proved, including which values it passes to the calculation and which version it sends. Tests read back its figures, tables and chart, and try screens that are out of date, people acting at once, lost replies, crashes and the turn of the year. Scripts run the built server with 3,000 permits, with a notice on each, 1,000 past ones on one and a sale of each, and with a request and a finding for every year since 1900. None of them reclaims, since that takes 60 days. One in slow/, which is run by hand, has an officer give a permit a history of 80,000 entries, which takes a few minutes. The register, the requests, the open notices and a permit's past notices are sent whole, so far larger ones would need paging.
 
 ## Stet's parts
 The page uses the starter's look, extra/data_table, and the dialog, toasts, tabs, menus, tooltips and combobox widgets. The chart is drawn by hand, since there's no part for one. The table's editable grid is left out, because each report is saved by itself, with a note and a check that nobody else has changed it. A permit's history and its past notices are plain lists, since their entries are sentences and not columns.

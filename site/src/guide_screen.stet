@@ -46,6 +46,10 @@ view GuideScreen() at "/guide" in Shell {
     <p>
       "An officer first serves a notice, which is emailed to you. It names the most that can be taken, and gives you at least 60 days to answer, report your use or ask for a year to be excused. After its last day an officer can take what's still lapsing, up to that amount, once any request that you made in time has been decided. Later reports and excuses give nothing back, but an officer can reverse a reclaim, as after an appeal."
     </p>
+    <h2>"What if the permit changes hands?"</h2>
+    <p>
+      "An open notice goes with it. The new holder is emailed, gives their own answer, and gets the notice's whole time from that day."
+    </p>
     <h2>"Why do I have to use the whole permit to keep it?"</h2>
     <p>
       "Use doesn't add up from one year to the next, and only your highest year matters. One year of full use in every five keeps it all."
