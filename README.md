@@ -25,71 +25,78 @@ Open http://127.0.0.1:8081 and sign in. Invite a holder under People, and then e
 Start reading at share/lapse.stet, which works out the figures. src/state.stet has the tables and their rules, with those about notices in src/notice_rules.stet, and src/access.stet says who may do what. The screens are in site/src/.
 
 ## What's proved
-The proofs take the store's and the sign-in's word for what they do. They say nothing of a call that panics.
+Three limits apply to all of it:
+- The proofs cover the calculation and the server, and not the page. What a screen draws, how it words it, and what it passes to the calculation or sends to the server are only tested.
+- They say what happens if a change is accepted. That a valid change is accepted is only tested.
+- They trust Stet's store and sign-in, and say nothing of a call that panics.
 
 **Of the calculation,** for any volume and any list of years (share/lapse.stet and share/years.stet):
 - The safe and lapsing volumes add up exactly to the permit.
 - Water is lapsing just when it has gone unused for five counted years running, unless use this year has saved it. With no use yet this year, that's whatever exceeds the highest use in the last five counted years.
 - An excused year that has ended changes nothing, whatever was used in it.
-- Using what the app asks for keeps the whole permit when the year ends, and any less doesn't.
+- Using what the app asks for keeps the whole permit when the year ends, and any less doesn't. That assumes that no year's excuse or use is changed afterward. Excusing this year cancels its use.
 - Using more this year never makes more lapse.
 - The year in "use the full volume in one year by the end of …" is the last safe one. Nothing lapses until it has ended, and something does then, unless a year has had full use or been excused meanwhile.
 
-**Of the replies,** against the saved rows (src/on_record.stet):
+**Of what the server sends,** compared with what's saved (src/on_record.stet):
 - A permit's years are all there, once each and in order, each with its own report, finding, excuse and request.
 - The figures in the list, on a permit's screen and in the drought table are those of the permit that they're sent with, and go by a year's finding if it has one.
 - The open notice and the total reclaimed that a permit is sent with are its own. Its past notices are all there, once each, with how each ended.
 - The list has each permit that the user may see, once, and no other. A permit and its history open for its holder and for officers, and for nobody else.
 - A history comes 100 entries at a time. Its pages have every entry of that permit, once, and no other.
 
-Which permits the drought table offers, the officers' lists of requests and of open notices, and which buttons someone is offered are only tested.
+The officers' Requests and Notices screens are only tested, including their figures and previews. So are which permits the drought table offers, and which buttons someone is offered.
 
-**Of what's shown before a change** (src/previews.stet):
-- If a holder reports the total that they tried in the planner, and nothing else happens, what it said is what's lapsing when the next year begins.
+**Of previews, and what then happens** (src/previews.stet):
+- If a holder reports the total that they tried in the planner, and nothing else happens, what it said is what's lapsing when the next year begins. That doesn't hold for a total below what they've already reported, since the planner then answers for the reported one.
 - While a year has a finding, no report for it moves a figure on the permit's screen or in the list, then or later.
-- The preview of an excuse, of taking one back, of entering, changing or withdrawing a finding, of a drought or of a new volume or first year has the figures that the permit has once that's done.
+- A preview has the figures that the permit has once the change is made. That covers excusing a year or taking that back, a drought, any change to a finding, and a new volume or first year.
 - A reclaim takes what the notice was shown to take today. It and a reversal each leave the volume and the figures that their preview had, and close or reopen the permit just when that said so.
 - A reclaim leaves as much water safe as there was, and as much at risk.
 - Changing only the holder moves none of the permit's figures. An open notice keeps its amount and its reason, and gets the last day that the form names on that day.
-- If a permit is sold under a notice that gave at least 60 days, and nothing else happens, a reclaim is refused for the next 60.
+- If a permit is sold with an open notice, and nothing else happens, a reclaim is refused for the next 60 days.
 - If the preview of a decision about an excuse or a finding has no warning, it never makes more lapse in any year to come, going by the use that's on record.
 
-**Of what a holder can learn** (src/privacy.stet): the list, a permit, its history, the count of requests, their own name, reporting, asking, withdrawing and answering each give a holder the same reply or refusal, whatever permits other people have and whatever is on record for them. A new export needs a proof of its own. This doesn't cover other people's names and addresses, how long a reply takes, or the routes for joining and signing in. That the officers' routes refuse a holder, and that an officer's change copies nothing from one permit to another, are only tested.
+**Of what a holder can learn** (src/privacy.stet):
+- No reply or refusal that a holder gets depends on anyone else's permit. That covers their list, a permit, its history, the count of requests, their own name, reporting, asking, withdrawing a request and answering. A new export needs a proof of its own.
 
-**Of every mutation,** including any that's added later (src/state.stet):
+This doesn't cover mail, other people's names and addresses, how long a reply takes, or joining and signing in. That the officers' routes refuse a holder, and that an officer's change copies nothing from one permit to another, are only tested.
+
+**Of every change that's saved,** even by code that's added later (src/state.stet):
 - Only its holder reports on a permit or asks for an excuse.
 - Only an officer changes a permit, excuses a year, declines a request, makes, changes or withdraws a finding, serves or ends a notice, or reverses a reclaim, and never on a permit of their own.
 - An officer ends a request only by excusing its year, or by declining it with a reason that isn't blank.
 - Nothing is reported, excused or asked for a year that hasn't begun, or for one before the permit's first. A finding is only for one of its years that has ended. An excused year has no request.
 - A permit is never deleted, and its holder has an account. A closed one, and its years, can't be changed until it's reopened, except that a reversal returns its water. One that a reclaim closed is reopened just when that reclaim is reversed.
-- A permit has one open notice at most, whose last day is 60 to 365 days after it's served. While that's open, the permit stays open and keeps its volume. Apart from a sale, nothing in it changes but its holder's answer, which isn't blank, and comes by the end of the last day.
-- A change of holder leaves an open notice open, with its amount and its reason and with no answer. Its last day becomes as far from the sale as it first was from the serving.
+- A permit has one open notice at most, which is served with 60 to 365 days to answer. While it's open, the permit stays open and keeps its volume.
+- Apart from a sale, nothing in an open notice changes but its holder's answer. That isn't blank, and comes by the end of the last day.
+- A change of holder leaves an open notice open, with its amount and its reason and with no answer. The buyer gets as many days as it first gave, counted from the sale.
 - A notice ends once, and is kept as it was. It ends in a reclaim only after its last day, and that takes no more than it named. A reclaim is reversed once at most, and not while a notice is open.
 - What a reclaim takes goes from the volume to the permit's total reclaimed, and a reversal moves just that back. Nothing else moves that total. Any other change of volume has a reason in the history.
 - A request is dated the day that it's made, and declining it doesn't change that.
-- A new number is plain, and looks like no other permit's. What counts as plain, and as looking alike, is only tested (src/numbers.stet). Numbers that were saved before this rule aren't covered.
+- A new permit number has only plain characters, and looks like no other permit's. What counts as plain, and as looking alike, is only tested (src/numbers.stet). Numbers that were saved before this rule aren't covered.
 - Every change to a permit, its years or its notices adds to its history, with who made it and when. No entry comes without such a change, and the history is never changed. The entry's wording is only tested.
 - A holder adds at most 300 entries a day to a permit's history, and nothing but those entries moves their count.
 
-**Of each of today's mutations that decide or report:**
-- A decision is refused if the permit's history has grown, or the year has turned, since the version that it names. That includes an amendment.
+**Of today's decisions, reports and answers,** but not of any that are added later:
+- A decision is refused if the permit's history has grown, or the year has turned, since the version of the permit that it's sent with. Editing a permit is a decision too.
 - A report saves what was typed, and only if the saved report is the one that the holder saw.
 - A finding is saved as it was typed, and is saved or withdrawn only with a reason. Neither touches a report or another year's finding.
 - A notice is saved as it was typed, with a reason, for more than 0 and at most what's lapsing. An answer is saved as it was typed, and only over the notice and the answer that the holder saw. Serving, answering and withdrawing move no figure.
 - A reclaim takes the lesser of its notice's amount and what's lapsing, and closes the permit just if that's everything. It's refused while a request for any of the permit's years, made by the end of the last day or before requests were dated, is waiting.
 - Withdrawing, reclaiming and reversing each need a reason, and touch no year.
-- An amendment touches no year. It asks for one mail, to the permit's new holder, just if it passes on a notice. Finding their address, and the mail itself, are only tested.
+- Editing a permit touches no year. It asks for one mail about the permit if it passes a notice to a new holder, and otherwise for none. Who gets that mail, and what it says, are only tested. An earlier mail that's still waiting goes to whoever held the permit then.
 
-**The compiler checks** that a private row is only read for its permit's holder or an officer, even by the rules. It also checks that every rule is one that's proved never to refuse a mutation, so a refusal can't tell of another's permit. The one exception is about names, and is given no permit.
+**The compiler checks** that a permit's reports, findings, excuses, requests, notices and history are only read for its holder or an officer. It also checks that each rule in src/state.stet is proved never to refuse a change, so no refusal from one can tell of another's permit. The one exception is the rule about names, which sees no permit.
 
 ## What's checked or tested
-The rules about every mutation are also checked as each change is saved. That only an officer sets someone else's name is checked then, and isn't proved.
+The rules about every change are also checked as each change is saved. That only an officer sets someone else's name is checked then, and isn't proved.
 
-That a valid change is accepted is only tested, as by taking random steps on both the server and a plain model (src/ledger.tests). So are the reasons that other decisions need, and accounts and roles. src/access.tests tries each route as a stranger, and compares what an outsider is sent with and without another's permit, report, finding, excuse, request, notice, answer, reclaim, reversal or change of holder. It lists the count of requests as not tested, since that has no name in it to look for. It's proved to be 0 for a holder.
+Tests check that valid changes are accepted, as by taking random steps on both the server and a plain model (src/ledger.tests). Accounts, roles and the reasons that other decisions need are only tested. src/access.tests tries each route as a stranger, and compares what an outsider is sent with and without another's permit, report, finding, excuse, request, notice, answer, reclaim, reversal or change of holder. It lists the count of requests as not tested, since that has no name in it to look for. It's proved to be 0 for a holder.
 
 The rest of the mail is only tested: who gets it, what it says, that serving is refused without it, and that it's sent after an outage and a restart. So is opening earlier releases' data, of which test/support/old_register and old_sale have small copies.
 
-Nothing about the page is proved, including which values it passes to the calculation and which version it sends. Tests read back its figures, tables and chart, and try screens that are out of date, people acting at once, lost replies, crashes and the turn of the year. Scripts run the built server with 3,000 permits, with a notice on each, 1,000 past ones on one and a sale of each, and with a request and a finding for every year since 1900. None of them reclaims, since that takes 60 days. One in slow/, which is run by hand, has an officer give a permit a history of 80,000 entries, which takes a few minutes. The register, the requests, the open notices and a permit's past notices are sent whole, so far larger ones would need paging.
+Tests read back the page's figures, tables and chart, and try screens that are out of date, people acting at once, lost replies, crashes and the turn of the year. Scripts run the built server with 3,000 permits, with a notice on each, 1,000 past ones on one and a sale of each, and with a request and a finding for every year since 1900. None of them reclaims, since that takes 60 days. One in slow/, which is run by hand, has an officer give a permit a history of 80,000 entries, which takes a few minutes. The register, the requests, the open notices and a permit's past notices are sent whole, so far larger ones would need paging.
 
 ## Stet's parts
 The page uses the starter's look, extra/data_table, and the dialog, toasts, tabs, menus, tooltips and combobox widgets. The chart is drawn by hand, since there's no part for one. The table's editable grid is left out, because each report is saved by itself, with a note and a check that nobody else has changed it. A permit's history and its past notices are plain lists, since their entries are sentences and not columns.
