@@ -36,3 +36,35 @@ The owner has already settled two more, which still cost a holder water. A total
 - **Scenes:** sales from stale screens, to a disabled account, back to the seller, and with lost, late and offline requests. Reclaims and reversals around sales and reports. Screens left open over midnight and the new year. The edges of a notice's last day, odd numbers, invisible reasons and bad addresses for a screen. The register's totals under each filter with a closed permit, and its download with a formula and quotes.
 - **The built server, with a real mail relay:** odd and international addresses, a long reason, 400 refused mails among good ones, and a sale with no mail set up and then a restart. Also a stranger, a seller after the sale, 40 races of a sale with a withdrawal, and a kill and restart.
 - **Chromium, in Honolulu's time zone,** with 3,000 permits that each had a notice and a request: the register, the notices, the requests, and a drought for 2,999. The slowest was opening Requests, at under 4 seconds. I also looked at a permit at a phone's width.
+
+## 9 January 2027, a second look, at cb84f29
+Two small bugs, both on the page. I found no wrong saved figure, lost data, leak or panic. The code hasn't changed since the review above, so its bugs stand. Inputs start as they do there.
+
+### Bugs, worst first
+**1. The planner gives a wrong answer, with no warning, for a total that it can't read.**
+- Input: Ann has reported nothing for 2027. She types `99.999` in the planner, or `100 ac-ft`, as the page itself writes volumes, and leaves the field.
+- Right: no figures, and a word on what's wrong, as the report's form gives: "Enter a plain number such as 1.50, with at most 2 decimal places." Either total would keep all or nearly all of the permit.
+- Seen: "Use has to pass 60 acre-feet to save any", with 60 safe and 40 lapsing in 2028, and the field isn't marked. `99.99` gives "That saves 39.99 acre-feet". Unlike bug 2 above, the total is more than what's reported.
+
+**2. One change by another officer stops Edit permit twice.**
+- Input: Olga opens Edit permit and types a new place of use. Another officer changes the river, and that reaches her screen. She presses Save permit, checks the marked field, and presses it again.
+- Right: the second press saves. NOTES.md says that a change stops an officer's next decision once, and a holder's report in its place does just that.
+- Seen: the second press is refused too, with "this has changed since you opened it", though nothing more has changed and no field is marked. The third saves. A reversal that changes the volume does the same.
+
+Smaller things: a long link in a request runs behind the next card on Requests, and is cut off in the table of years. At 820 pixels, a tablet's width, an officer's Sign out is off the edge of the screen. Searching for "Notice open" in the register, or "No answer" in the notices, finds none of the rows that say so.
+
+### For the owner to decide
+Each of these follows NOTES.md, and could hurt someone. I ran each.
+1. **Should the years for which water was wrongly taken count against it?** Ann used 100 in 2022, but a faulty meter gives a finding of 60, and Olga reclaims 40 on 1 May 2027. Ann uses all of the 60 that's left. In February 2028 she wins her appeal, so Olga withdraws the finding and reverses the reclaim. The 40 comes back already lapsing, since 2022 has dropped out, and a new notice for it is accepted that day. The reversal's preview shows the figures, but nothing excuses 2027.
+2. **Should a notice run in a year that's excused?** Olga excuses 2027 for drought, and then serves the notice. No use can now save the water, and Ann reads "2027 is excused, so use this year doesn't count. Report use by April 30, 2027." She reports 100, and loses 40 on 1 May.
+3. **Should a permit be enterable from next year?** NOTES.md says that one granted in December has that year counted "unless it's entered from the next", but on 20 December 2027 a first year of 2028 is refused. Entered from 2027 and unused, it's all lapsing on 1 January 2032, after four years and 12 days, and is reclaimed whole on 2 March. The officer has to remember to come back in January.
+4. **Should a holder be told when safe water goes by another route than a reclaim?** With all 100 safe, Olga corrects the volume to 1, and then closes the permit. Neither sends mail. On a permit from 2024 with 60 used each year, she moves the first year to 2019. She's warned that this takes away 40 of safe water, but no reason is asked for and no mail is sent.
+5. **Should a holder be warned before giving up a request that was in time?** Ann asks in March for 2026 to be excused, which holds up the reclaim. On 2 May she wants to add a detail. A request can't be edited, so she withdraws it, in one click, and asks again. Nothing says that it's now late. Olga reclaims 40, in a dialog that doesn't mention the request.
+6. **Should a notice's time run for someone whose invitation has expired?** Cy is invited and given the permit, and doesn't accept within the week. He gets the notice's mail, but joining is refused and Forgot your password sends nothing, so he can't answer until an officer invites him again. Neither the permit's screen nor the form that serves the notice says that he has never signed in. The reclaim goes through. This is near to what's settled for disabled accounts.
+7. **Should the history tell people apart by more than a name?** A sale between namesakes is recorded as "Changed the holder from ann to ann". Inviting Cy's address again as "Dee" changes the permit's holder to Dee, while its history still ends with the sale to Cy.
+
+### What I tried
+- **Accounts:** inviting again and withdrawing across ranks, an invited address that joins or resets its password, ADMIN_EMAIL set to a holder's address, and a demotion while a screen is open. Also a session that ends in a form, and then the same or another person signing in.
+- **Scenes:** one report edited in two tabs, an edit during a reversal, typing left in a dialog across a reload or another permit, and a drought whose ticked permit is excused meanwhile. Numbers in a German browser, rivers with punctuation in the register's filter, and 60 runs of 150 random steps.
+- **The built server:** races of two admins demoting each other, of two look-alike numbers, and of a withdrawn invitation with a new permit. Four reports at once up to the day's limit, and then the order of that history. A second server on the same data, and a log that's cut short, altered or missing. It refused to start on each, except on a log that was cut after a kill, where it starts without the end and logs that.
+- **Chromium, with 5,000 people and 15,000 permits:** People, the register, its search, picking a holder, and one drought for all of them. Each step took under a second. I also looked at long notes on a desktop and a tablet.
