@@ -1,7 +1,7 @@
 # Notes
 
 ## Open questions
-- **Should a sale start a notice's time again?** The ticket keeps a notice open through a sale, and doesn't say what becomes of its last day. Water may only be reclaimed once the present holder has had the notice's whole time, so today the last day moves: a 60-day notice runs for 60 days from the sale. The cost is that each sale puts a reclaim off, even one back to an earlier holder. Keeping the first last day would mean giving up that rule.
+None.
 
 ## Rules that must always hold
 Who may see and do what:
@@ -29,9 +29,8 @@ Reclaiming:
 - A permit's volume plus what stands reclaimed from it changes only when an officer corrects the volume.
 - A permit has one open notice at most, and a closed one has none.
 - A reclaim is reversed once at most. A permit that a reclaim closed is reopened only by reversing that reclaim.
-- A decision about a notice or a reclaim is mailed to whoever then holds the permit, and to nobody else.
+- A decision about a notice or a reclaim is mailed to whoever holds the permit on that decision, and to nobody else, even if the mail is held up. The sale of a permit with an open notice is one, and its mail goes to the buyer.
 - Changing only the holder moves no figure, and never changes a notice's amount.
-- The mail about a notice that has changed hands goes to the new holder, and to nobody else.
 
 The record:
 - Nothing is reported or excused for a year that hasn't begun, or for one before the permit's first.
@@ -87,7 +86,7 @@ Notices and reclaims:
 - A reclaim is refused if nothing is lapsing, or while a request that was made by the end of the last day still waits, whichever year it's for and whoever held the permit. One that's made again counts from then, and one from before notices existed is in time.
 - Taking everything closes the permit, with a volume of 0.
 - A reversal returns the reclaim's amount to the volume, and its notice stays ended. It doesn't reopen a permit that something else closed. It's refused if the volume would pass 1,000,000,000 acre-feet, which only a correction can bring about.
-- Serving is refused if the site has no mail set up. The other three decisions and a sale stand, and their mail waits until it has. Mail is retried until it's sent, so it can come twice or out of order, and each says the day of its decision. One that's held up still goes to whoever held the permit on that decision, even if they've sold it since.
+- Serving is refused if the site has no mail set up. The other three decisions and a sale stand, and their mail waits until it has. Mail is retried until it's sent, so it can come twice or out of order, and each says the day of its decision.
 - The officers' list of notices includes those on their own permits, which another officer has to decide.
 - The register marks each permit that has an open notice, whether or not anything is still lapsing. The download doesn't.
 - The register's total reclaimed follows the search and the filters, as its other totals do, and includes the closed permits that match them.

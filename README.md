@@ -8,7 +8,7 @@ A river authority's ledger. It shows how much of each water permit is lapsing th
 
 A permit has one volume, which reclaims and corrections change, and all its years are compared with that. So the app doesn't say whether a year that has ended went over the permit, and only remarks "Above today's volume". Just this year is flagged "Over the permit", and that goes by today's volume too.
 
-NOTES.md has the rules, and the one question that's still open.
+NOTES.md has the rules, and any question that's still open.
 
 ## Starting it
 It's written in Stet, and needs Node 22.15 or later to develop and test.
