@@ -3,7 +3,7 @@ import test_tabs { css }
 import server/scenarios { TestClient }
 import ./account { mailed_code, signed_in }
 import ./closing
-import ./excuses { seen_by }
+import ./excuses { excuse_year, seen_by }
 import ./notices { day, details_for, move_to, serve_notice }
 import ./permits
 import ./reclaims { reclaim_water, water_of }
@@ -90,5 +90,16 @@ test "a notice that an earlier sale ended stays ended, and one that was open can
     expect details_for(officer, kept.id).notice is some(notice)
       and (notice.amount, notice.last_day) == (40, day("2027-04-30"))
       and notice.answer is none
+  })
+}
+
+test "a notice that an earlier release served has the same limits" with scenarios {
+  play_on(sale_0, sale_1, sale_end, officer => {
+    id = officer.send(Server.permits.list())[1].id
+    excuse_year(officer, id, 2027)
+    move_to("2028-03-09T23:59")
+    expect reclaim_water(signed_in("admin"), id) fails e and e.message.contains("2027 is excused")
+    move_to("2028-03-10T00:00")
+    expect reclaim_water(signed_in("admin"), id) fails e and e.message.contains("too old")
   })
 }
