@@ -73,6 +73,7 @@ data Model {
   is_closed: Bool = false,
   notice: ModelNotice? = none,
   whole_time: Int = 0,  // the days that the open notice gave when it was served
+  had_since: Int = 0,   // the year in which it was served, or last sold
   past: List<ModelPast> = [],
   closed_by: Int? = none,  // the place of the past notice whose reclaim closed it
   asked_on: Map<Int, Int> = Map(),
@@ -113,12 +114,16 @@ fn Model.accepts(self, step: Step) -> Bool {
         @reports.keys() + @findings.keys() + @excused.keys() + @waiting.keys() + @declined.keys()
       ).all(it => it >= year)
     :transfer => buyer != by
-    :serve =>
-      @notice is none and note != "" and step.amount <= @volume - @safe() and 60 <= step.days <= 365
+    :serve => @notice is none
+      and note != ""
+      and step.amount <= @volume - @safe()
+      and 60 <= step.days <= 365
+      and not @excused.has(@this_year)
     :withdraw_notice => @notice is not none and note != ""
     :answer => @notice is some(notice) and @today <= notice.last_day and note != ""
     :reclaim => @notice is some(notice)
-      and @today > notice.last_day
+      and notice.last_day < @today <= notice.last_day + 365
+      and @excused.keys().all(it => it < @had_since)
       and note != ""
       and @safe() < @volume
       and @waiting.keys().all(it => (@asked_on.get(it) else never) > notice.last_day)
@@ -153,7 +158,10 @@ fn Model.apply(edit self, step: Step) {
     :set_volume => @volume = amount
     :set_first_year => @first_year = year
     :transfer => @holder = buyer
-    :serve => (@notice, @whole_time) = (ModelNotice { amount, last_day: @today + days }, days)
+    :serve => {
+      @notice = ModelNotice { amount, last_day: @today + days }
+      (@whole_time, @had_since) = (days, @this_year)
+    }
     :withdraw_notice => {}
     :answer => if edit @notice is some(notice) { notice.answer = note }
     :reclaim => {
@@ -177,6 +185,7 @@ fn Model.apply(edit self, step: Step) {
 
   if @holder != before.holder and before.notice is some(notice) {
     @notice = ModelNotice { amount: notice.amount, last_day: @today + @whole_time }
+    @had_since = @this_year
     @mailed.push(@holder)
   }
 
@@ -212,6 +221,8 @@ fn Model.draw(self, edit dice: random.Rng, deeds: [Deed]) -> Step {
   usual = if deed is :report | :ask | :withdraw | :answer { @holder } else { Person.admin }
   likely = if deed is :take_back {
     @excused.keys()
+  } else if deed is :excuse and dice.below(3) == 0 {
+    [@this_year]
   } else if deed is :withdraw | :decline | :excuse {
     @waiting.keys()
   } else if deed is :withdraw_finding or (deed is :report and dice.below(2) == 0) {
@@ -365,7 +376,7 @@ test "the server accepts just what the rules allow, over restarts and the turn o
 // So that a notice often lasts until it can be reclaimed, these seldom end one.
 const about_notices: List<Deed> = [
   :serve, :serve, :serve, :serve, :reclaim, :reclaim, :reclaim, :reclaim, :reclaim, :reverse,
-  :reverse, :answer, :answer, :ask, :decline, :excuse, :report, :set_volume, :transfer,
+  :reverse, :answer, :answer, :ask, :decline, :excuse, :take_back, :report, :set_volume, :transfer,
 ]
 
 test "the same goes around each notice's last day, and just the holder is mailed" (seed: u32)
@@ -378,7 +389,8 @@ test "the same goes around each notice's last day, and just the holder is mailed
       model.take_steps(edit dice, 9, about_notices, ids, id)
       model.take_steps(edit dice, 1, Deed.all, ids, id)
       wait(5s)
-      model.go_to(max(model.today + 1, (model.notice?.last_day else 0) + dice.below(2)))
+      days_late = [0, 0, 0, 1, 1, 1, 365, 366][dice.below(8)]
+      model.go_to(max(model.today + 1, (model.notice?.last_day else 0) + days_late))
     }
 
     for person in Person.all {

@@ -40,6 +40,12 @@ pub fn give_fair_time(before: State, after: State, tx: Tx) -> Bool {
   })
 }
 
+pub fn are_served_in_counted_years(before: State, after: State, tx: Tx) -> Bool {
+  after.notices.all_changes(before.notices, (id, old_notice, _) => {
+    old_notice is not none or not after.excuses.has((id, time.date(tx.now).year))
+  })
+}
+
 // `go_with_their_permits` says what a sale does to one.
 pub fn change_only_by_timely_answer(before: State, after: State, tx: Tx) -> Bool {
   after.notices.all_changes(before.notices, (id, old_notice, new_notice) => {
@@ -104,6 +110,29 @@ pub fn bound_their_reclaims(before: State, after: State, tx: Tx) -> Bool {
     :reclaimed(taken) = past.ending else return true
     taken <= past.notice.amount and time.date(tx.now) > past.notice.last_day
   })
+}
+
+// So whatever a holder has used since they got a notice counts, and the lapse is a recent one.
+pub fn are_fresh_and_unexcused_at_reclaim(before: State, after: State, tx: Tx) -> Bool {
+  today = time.date(tx.now)
+  after.past_notices.all_changes(before.past_notices, ((id, _), old_past, new_past) => {
+    (none, some(row)) = (old_past, new_past) else return true
+    past = access.read_as_author(before, tx, row) else return false
+    if past.ending is not :reclaimed(_) { return true }
+    began = past.notice.sold_on else past.notice.served_on
+    today.day_number() - past.notice.last_day.day_number() <= 365
+      and not has_excuse_in(after, id, began.year, today.year)
+  })
+}
+
+fn has_excuse_in(db: State, id: Str, first: Int, last: Int) -> Bool {
+  claim result == any year in first..=last { db.excuses.row((id, year)) is not none }
+
+  for year in first..=last {
+    if db.excuses.has((id, year)) { return true }
+  }
+
+  false
 }
 
 pub fn change_only_by_one_reversal(before: State, after: State, tx: Tx) -> Bool {

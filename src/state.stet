@@ -189,6 +189,12 @@ pub State is saved_state.Stored {
     )
     proved require kept_fair_time
 
+    kept_counted_year = tx.keeps_rule(
+      "no notice is served in an excused year",
+      notice_rules.are_served_in_counted_years(before, after, tx),
+    )
+    proved require kept_counted_year
+
     kept_answers = tx.keeps_rule(
       "an open notice changes only by a sale, or its holder's answer until its last day ends",
       notice_rules.change_only_by_timely_answer(before, after, tx),
@@ -218,6 +224,12 @@ pub State is saved_state.Stored {
       notice_rules.bound_their_reclaims(before, after, tx),
     )
     proved require kept_bounds
+
+    kept_fresh = tx.keeps_rule(
+      "a reclaim comes within 365 days of its notice's last day, with none of its years excused",
+      notice_rules.are_fresh_and_unexcused_at_reclaim(before, after, tx),
+    )
+    proved require kept_fresh
 
     kept_reversals = tx.keeps_rule(
       "a past notice changes only by one reversal of its reclaim, with no notice open",

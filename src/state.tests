@@ -85,10 +85,14 @@ fn broken_rule(user_id: Str, make_edit: fn(edit State)) -> Text? {
 
 // Returns the name of the rule that stops `user_id` from making this edit in 2027, if any does.
 fn broken_unrecorded(user_id: Str, make_edit: fn(edit State)) -> Text? {
-  role = if user_id is "olga" | "otto" { Role.officer } else { Role.holder }
-  before = sample_state()
-  var after = copy before, tx = saved_state.fake_tx(user_id, now(), role.rank())
+  var after = sample_state()
   make_edit(edit after)
+  broken_between(sample_state(), after, user_id)
+}
+
+fn broken_between(before: State, after: State, user_id: Str) -> Text? {
+  role = if user_id is "olga" | "otto" { Role.officer } else { Role.holder }
+  var tx = saved_state.fake_tx(user_id, now(), role.rank())
   saved_state.run_rules(before, after, edit tx)
   tx.broken_rule.map(broken => "{broken.text()}")
 }
@@ -399,6 +403,14 @@ test "a notice gives 60 to 365 days to answer" {
   expect broken_rule("olga", db => serve(edit db, "anns", each(postdated, answered, sold))) == rule
 }
 
+test "no notice is served in an excused year" {
+  year = each(2026, 2027)
+  expect broken_rule("olga", db => {
+    excuse(edit db, "anns", year)
+    serve(edit db, "anns")
+  }) == if year == 2027 { "no notice is served in an excused year" } else { none }
+}
+
 test "an open notice changes only by a sale, or its holder's answer until its last day ends" {
   rule = "an open notice changes only by a sale, or its holder's answer until its last day ends"
   answered = SavedNotice { ..notice_until(0), answer: "New pump" }
@@ -512,6 +524,29 @@ test "a reclaim comes after its notice's last day, and takes no more than that n
     file_reclaim(edit db, id, taken)
     set_water(edit db, id, 100 - taken, taken)
   }) == if id == "due" and taken == 40 { none } else { rule }
+}
+
+test "a reclaim comes within 365 days of its notice's last day, with none of its years excused" {
+  rule = "a reclaim comes within 365 days of its notice's last day, with none of its years excused"
+
+  // The notice was served in 2024, and sold in 2025 or not at all.
+  (age, excused, is_sold) = (each(365, 366), each(2023..=2027), each(false, true))
+  notice = SavedNotice {
+    ..notice_until(-age),
+    served_on: notice_until(-900).last_day,
+    sold_on: if is_sold { notice_until(-500).last_day } else { none },
+  }
+
+  var before = sample_state()
+  serve(edit before, "due", notice)
+  excuse(edit before, "due", excused)
+  var after = copy before
+  file_notice(edit after, "due", notice, :reclaimed(40))
+  after.notices.remove("due")
+  set_water(edit after, "due", 60, 40)
+  record(edit after, "due")
+  is_fair = age == 365 and excused < if is_sold { 2025 } else { 2024 }
+  expect broken_between(before, after, "olga") == if is_fair { none } else { rule }
 }
 
 test "what reclaims take goes from the volume to the total reclaimed" {
