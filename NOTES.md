@@ -1,7 +1,7 @@
 # Notes
 
 ## Open questions
-None.
+- **After a sale back, does a year count in which the holder had the notice before?** Ann has a notice in 2027, which is excused. In 2028 the permit goes to Bo and back to her. The ticket says that both limits go by the day of the sale, and that a sale back starts the time again, so today 2027 no longer stops a reclaim. She is mailed and gets the whole time again, as with a new notice. Read to the letter, "a year in which the present holder has had it" would include 2027.
 
 ## Rules that must always hold
 Who may see and do what:
@@ -26,6 +26,7 @@ The figures:
 Reclaiming:
 - A reclaim never changes the safe volume, and never takes more than its notice named.
 - Water is reclaimed only once for each notice, and only after the permit's present holder has had that notice's whole time to answer.
+- Water is never reclaimed under a notice while a year in which the present holder has had it is excused, or more than 365 days after its last day. Their years run from its serving, or from the latest sale, up to this one.
 - A permit's volume plus what stands reclaimed from it changes only when an officer corrects the volume.
 - A permit has one open notice at most, and a closed one has none.
 - A reclaim is reversed once at most. A permit that a reclaim closed is reopened only by reversing that reclaim.
@@ -75,7 +76,8 @@ Reports and decisions:
 
 Notices and reclaims:
 - Serving, withdrawing, reclaiming and reversing are decisions, and each needs a reason that the holder sees. Days go by UTC.
-- A notice is for more than 0 and at most what's lapsing, and its last day is 60 to 365 days from the day that it's served. It moves no figure, and time alone never ends it.
+- A notice is for more than 0 and at most what's lapsing, and its last day is 60 to 365 days from the day that it's served. It moves no figure, and time alone never ends it. None is served while this year is excused.
+- A notice that's too old, or that has an excused year, stays open, and can be answered until its last day. The screens say why it can take nothing, in place of what it would take and when to report. They give its age first, and otherwise the earliest such year. Taking the excuse back lifts that, with no new time to answer, and so can a sale.
 - Closing a permit ends its notice, after a warning to the officer and with no mail. Reopening it doesn't revive the notice.
 - An open notice goes with a permit that changes hands, with its amount and its reason. The form and the history say so, and the new holder is mailed. A notice that a sale ended under the earlier rule stays ended.
 - The new holder gets as many days as the notice first gave, counted from the sale, even if its last day had passed or they've held the permit before. So a sale on the day of serving leaves the last day as it is. Whatever goes by the last day goes by the new one.

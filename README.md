@@ -6,6 +6,8 @@ A river authority's ledger. It shows how much of each water permit is lapsing th
 - **Officers** keep the register, answer those requests, and excuse a year for one permit or a whole river. For a year that has ended they can enter a *finding* of its use, which counts in place of the holder's report. They see what that would change before they decide. To take back lapsing water they serve a *notice*, and *reclaim* it once the holder has had 60 to 365 days to answer. A notice goes with a permit that's sold, and its time starts again for the buyer. A reclaim can be *reversed*, as after an appeal. The holder is emailed at each step.
 - **Admins** are officers who also give out roles. Any admin can demote or disable another.
 
+A notice has two limits. It can take nothing while any year from its serving up to this one is excused, so none is served in an excused year. Nor can it take anything once more than 365 days have passed since its last day. After a sale, both go by the day of the sale and the new last day. Such a notice stays open until it's withdrawn or the permit is closed.
+
 A permit has one volume, which reclaims and corrections change, and all its years are compared with that. So the app doesn't say whether a year that has ended went over the permit, and only remarks "Above today's volume". Just this year is flagged "Over the permit", and that goes by today's volume too.
 
 NOTES.md has the rules, and any question that's still open.
@@ -41,7 +43,7 @@ Three limits apply to all of it:
 **Of what the server sends,** compared with what's saved (src/on_record.stet):
 - A permit's years are all there, once each and in order, each with its own report, finding, excuse and request.
 - The figures in the list, on a permit's screen and in the drought table are those of the permit that they're sent with, and go by a year's finding if it has one.
-- The open notice and the total reclaimed that a permit is sent with are its own. Its past notices are all there, once each, with how each ended.
+- The open notice and the total reclaimed that a permit is sent with are its own. The notice is marked as too old, or with an excused year, just when that's so. Its past notices are all there, once each, with how each ended.
 - The list has each permit that the user may see, once, and no other. A permit and its history open for its holder and for officers, and for nobody else.
 - A history comes 100 entries at a time. Its pages have every entry of that permit, once, and no other.
 
@@ -68,10 +70,11 @@ This doesn't cover mail, other people's names and addresses, how long a reply ta
 - An officer ends a request only by excusing its year, or by declining it with a reason that isn't blank.
 - Nothing is reported, excused or asked for a year that hasn't begun, or for one before the permit's first. A finding is only for one of its years that has ended. An excused year has no request.
 - A permit is never deleted, and its holder has an account. A closed one, and its years, can't be changed until it's reopened, except that a reversal returns its water. One that a reclaim closed is reopened just when that reclaim is reversed.
-- A permit has one open notice at most, which is served with 60 to 365 days to answer. While it's open, the permit stays open and keeps its volume.
+- A permit has one open notice at most, which is served with 60 to 365 days to answer, and not in an excused year. While it's open, the permit stays open and keeps its volume.
 - Apart from a sale, nothing in an open notice changes but its holder's answer. That isn't blank, and comes by the end of the last day.
 - A change of holder leaves an open notice open, with its amount and its reason and with no answer. The buyer gets as many days as it first gave, counted from the sale.
 - A notice ends once, and is kept as it was. It ends in a reclaim only after its last day, and that takes no more than it named. A reclaim is reversed once at most, and not while a notice is open.
+- No reclaim comes more than 365 days after its notice's last day, or while any year from its serving, or its latest sale, up to this one is excused.
 - What a reclaim takes goes from the volume to the permit's total reclaimed, and a reversal moves just that back. Nothing else moves that total. Any other change of volume has a reason in the history.
 - A request is dated the day that it's made, and declining it doesn't change that.
 - A new permit number has only plain characters, and looks like no other permit's. What counts as plain, and as looking alike, is only tested (src/numbers.stet). Numbers that were saved before this rule aren't covered.

@@ -1,12 +1,15 @@
 // The notice that a holder is given before any water is reclaimed. Days go by UTC.
 import time
 import ./lapse { Standing }
-import ./units { Volume }
+import ./units { Volume, Year }
 import ./years { Note, YearRecord, Years }
 
 // How many days from today a notice's last day may be.
 pub const fewest_days = 60
 pub const most_days = 365
+
+// For how many days after its last day a notice can still take water.
+pub const days_to_reclaim = 365
 
 // `note` is the officer's reason. `sold_on` is when the permit last changed hands under it.
 pub data Notice {
@@ -28,8 +31,26 @@ pub fn Notice.last_day_if_sold(self, today: time.Date) -> time.Date {
   today.plus_days(days) else panic("the calendar lasts another year")
 }
 
+// Why an open notice can take nothing, whatever its holder uses or reports.
+pub type Bar = too_old | excused(year: Year)
+
+pub fn Bar.label(self) -> Text {
+  match self {
+    :too_old => "Too old"
+    :excused(year) => "{year} is excused"
+  }
+}
+
+pub fn Bar.message(self) -> Text {
+  match self {
+    :too_old =>
+      "The notice is too old to take anything. Its last day was over {days_to_reclaim} days ago."
+    :excused(year) => "The notice can take nothing while {year} is excused."
+  }
+}
+
 // What a list needs of an open notice. `is_over` says that its last day has ended.
-pub data NoticeInBrief { amount: Volume, last_day: time.Date, is_over: Bool }
+pub data NoticeInBrief { amount: Volume, last_day: time.Date, is_over: Bool, bar: Bar? }
 
 pub type Taken = Volume where it > 0
 
@@ -48,31 +69,45 @@ pub data PastNotice {
   reversal: Reversal?,
 }
 
-pub fn would_take(named: Volume, standing: Standing) -> Volume { min(named, standing.lapsing) }
+pub fn would_take(notice: NoticeInBrief, standing: Standing) -> Volume {
+  if notice.bar is none { min(notice.amount, standing.lapsing) } else { 0 }
+}
 
 // The volume that a reclaim would leave.
-pub fn would_leave(named: Volume, volume: Volume, years: Years) -> Volume {
-  volume - would_take(named, years.standing(volume))
+pub fn would_leave(notice: NoticeInBrief, volume: Volume, years: Years) -> Volume {
+  volume - would_take(notice, years.standing(volume))
 }
 
 // The volume that reversing a reclaim would bring, or none if that's more than a permit can have.
 pub fn would_restore(taken: Volume, volume: Volume) -> Volume? { Volume.of(volume + taken) }
 
 // What can keep a notice's water from being reclaimed.
-pub table Obstacle | label: Str             | message: Str {
-  time_to_answer   | "Not yet"              | "The holder still has time to answer."
-  request_waiting  | "A request is waiting" | "A request that was made in time is still waiting."
-  nothing_lapsing  | "Nothing is lapsing"   | "Nothing is lapsing."
+pub type Obstacle = barred(Bar) | time_to_answer | request_waiting | nothing_lapsing
+
+pub table Obstacle.label(self) -> Text {
+  :barred(bar)     => bar.label()
+  :time_to_answer  => "Not yet"
+  :request_waiting => "A request is waiting"
+  :nothing_lapsing => "Nothing is lapsing"
+}
+
+pub table Obstacle.message(self) -> Text {
+  :barred(bar)     => bar.message()
+  :time_to_answer  => "The holder still has time to answer."
+  :request_waiting => "A request that was made in time is still waiting."
+  :nothing_lapsing => "Nothing is lapsing."
 }
 
 // Returns none if it can be reclaimed now.
 pub fn obstacle(notice: NoticeInBrief, volume: Volume, years: Years) -> Obstacle? {
   claim (result is none)
     == (notice.is_over
+      and notice.bar is none
       and years.standing(volume).lapsing > 0
       and not holds_up(years.current, notice.last_day)
       and every record in years.past { not holds_up(record, notice.last_day) })
 
+  if notice.bar is some(bar) { return :barred(bar) }
   if not notice.is_over { return :time_to_answer }
   if years.all().any(record => holds_up(record, notice.last_day)) { return :request_waiting }
   if years.standing(volume).lapsing == 0 { return :nothing_lapsing }

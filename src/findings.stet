@@ -34,6 +34,7 @@ export mutation save(
   }
 
   claim identical(db.reports, (old db).reports)
+  claim if succeeds { history.is_signed_since(db, old db, tx) }
 
   opened = access.open_to(:decide, db, User.of_staff(staff), tx, seen.value.permit_id)
   seen.check_unchanged(history.version_of(db, opened, tx.now))

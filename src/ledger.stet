@@ -2,7 +2,7 @@
 import calls
 import time
 import ../share/lapse { Standing }
-import ../share/reclaiming { Notice, NoticeInBrief, PastNotice, Reversal }
+import ../share/reclaiming { Bar, Notice, NoticeInBrief, PastNotice, Reversal, days_to_reclaim }
 import ../share/units { Year }
 import ../share/years { Excuse, Finding, Report, Request, YearRecord, Years }
 import ./access { OpenPermit }
@@ -72,12 +72,25 @@ pub fn notice_of(db: State, opened: OpenPermit) -> Notice? {
 }
 
 pub fn notice_in_brief(db: State, opened: OpenPermit, now: Moment) -> NoticeInBrief? {
-  in_brief(opened.read(try db.notices.get(opened.id)), now)
+  in_brief(db, opened, opened.read(try db.notices.get(opened.id)), now)
 }
 
-pub fn in_brief(notice: SavedNotice, now: Moment) -> NoticeInBrief {
+pub fn in_brief(db: State, opened: OpenPermit, notice: SavedNotice, now: Moment) -> NoticeInBrief {
   SavedNotice { amount, last_day, .. } = notice
-  NoticeInBrief { amount, last_day, is_over: time.date(now) > last_day }
+  bar = bar_on(db, opened, notice, now)
+  NoticeInBrief { amount, last_day, is_over: time.date(now) > last_day, bar }
+}
+
+fn bar_on(db: State, opened: OpenPermit, notice: SavedNotice, now: Moment) -> Bar? {
+  claim on_record.is_bar_on(db, opened.id, shown(notice), now, result)
+
+  today = time.date(now)
+  if today.day_number() - notice.last_day.day_number() > days_to_reclaim { return :too_old }
+  for year in (notice.sold_on else notice.served_on).year..=today.year {
+    if db.excuses.has((opened.id, year)) { return :excused(year) }
+  }
+
+  none
 }
 
 // The oldest is first.

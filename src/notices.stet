@@ -68,13 +68,19 @@ fn open_notice(
     fail calls.invalid("This permit already has an open notice.")
   }
 
-  check_amount(amount, ledger.standing_of(db, opened, tx.now).lapsing)
   today = time.date(tx.now)
+  if db.excuses.has((opened.id, today.year)) {
+    fail calls.invalid("No notice can be served while {today.year} is excused.")
+  }
+
+  check_amount(amount, ledger.standing_of(db, opened, tx.now).lapsing)
   check_last_day(last_day, today)
   if note.is_blank() { fail calls.invalid("Tell the holder why.", field: "note") }
 
   notice = SavedNotice { id: tx.new_id(), served_on: today, amount, last_day, note }
+  spec served = notice
   db.notices.insert(opened.id, Private(opened.id, notice))
+  prove on_record.inside(db.notices.row(opened.id)) == served
   history.record(edit db, edit tx, opened.id, describe(notice), note: note)
   notice_mail.tell_holder(edit tx, opened, :served(last_day), amount, note)
 }

@@ -2,7 +2,7 @@ import test_tabs { css }
 import server/scenarios { TestClient, checkpoint, move_clock, start, wait }
 import ./account { signed_in }
 import ./closing
-import ./excuses { excuse_year, seen_by }
+import ./excuses { seen_by }
 import ./history { latest_event }
 import ./main { play }
 import ./notice_mail { mail_since }
@@ -213,12 +213,12 @@ test "the advice names the last day whatever the standing, and says when that ha
   play(() => {
     (ann, olga, id) = lapsing_permit()
     serve_notice(olga, id)
-    excuse_year(olga, id, 2027)
-    excused = "2027 is excused, so use this year doesn't count."
-    expect ann.open_tab("/").texts(css(".advice")) == ["{excused} Report use by April 30, 2027."]
+    report_years(ann, id, 2027, [100])
+    safe = "The whole permit is safe through 2027."
+    expect ann.open_tab("/").texts(css(".advice")) == ["{safe} Report use by April 30, 2027."]
     move_to("2027-05-01T00:00")
     expect signed_in("ann").open_tab("/").texts(css(".advice")) == [
-      "{excused} The last day was April 30, 2027, but use that's reported before a reclaim still counts.",
+      "{safe} The last day was April 30, 2027, but use that's reported before a reclaim still counts.",
     ]
   })
 }

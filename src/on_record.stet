@@ -5,7 +5,7 @@ import server/private_rows
 import server/private_rows { Private }
 import ../share/lapse
 import ../share/lapse { Setback, Standing, YearOfUse }
-import ../share/reclaiming { Notice, PastNotice, Reversal }
+import ../share/reclaiming { Bar, Notice, NoticeInBrief, PastNotice, Reversal }
 import ../share/units { Volume, Year }
 import ../share/years { Excuse, Finding, Report, Request, YearRecord, Years }
 import ./records { Permit, SavedNotice }
@@ -153,6 +153,31 @@ spec fn as_shown(saved: SavedNotice) -> Notice {
     answer: saved.answer,
     sold_on: saved.sold_on,
   }
+}
+
+pub spec fn has_notice_in_brief(db: State, id: Str, now: Moment, shown: NoticeInBrief?) -> Bool {
+  saved = notice(db, id) else return shown is none
+  shown is some(brief)
+    and (brief.amount, brief.last_day) == (saved.amount, saved.last_day)
+    and brief.is_over == (saved.last_day < time.date(now))
+    and is_bar_on(db, id, saved, now, brief.bar)
+}
+
+// A notice's age comes first, and then the earliest of its years that's excused.
+pub spec fn is_bar_on(db: State, id: Str, saved: Notice, now: Moment, bar: Bar?) -> Bool {
+  (first, today) = ((saved.sold_on else saved.served_on).year, time.date(now))
+  if today.day_number() > saved.last_day.day_number() + 365 { return bar is some(:too_old) }
+  match bar {
+    none => none_excused(db, id, first, today.year + 1)
+    some(:excused(year)) => first <= year <= today.year
+      and db.excuses.row((id, year)) is not none
+      and none_excused(db, id, first, year)
+    some(:too_old) => false
+  }
+}
+
+spec fn none_excused(db: State, id: Str, from: Int, until: Int) -> Bool {
+  every year in from..until { db.excuses.row((id, year)) is none }
 }
 
 // The buyer's notice is the seller's, if there was one, with no answer and its whole time to run.

@@ -34,7 +34,7 @@ export query open_notices(staff: Staff, db: State, now: Now) -> List<NoticeRow> 
 
 fn row_for(db: State, user: User, opened: OpenPermit, now: Moment) -> NoticeRow {
   (permit, notice) = (opened.permit, notices.required_on(db, opened))
-  years = ledger.years_of(db, opened, now)
+  (years, brief) = (ledger.years_of(db, opened, now), ledger.in_brief(db, opened, notice, now))
   NoticeRow {
     permit_id: opened.id,
     number: permit.number,
@@ -43,8 +43,8 @@ fn row_for(db: State, user: User, opened: OpenPermit, now: Moment) -> NoticeRow 
     is_own: opened.is_held_by(user),
     last_day: notice.last_day,
     amount: notice.amount,
-    would_take: would_take(notice.amount, years.standing(permit.volume)),
+    would_take: would_take(brief, years.standing(permit.volume)),
     is_answered: notice.answer is not none,
-    obstacle: reclaiming.obstacle(ledger.in_brief(notice, now), permit.volume, years),
+    obstacle: reclaiming.obstacle(brief, permit.volume, years),
   }
 }

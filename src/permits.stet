@@ -75,11 +75,7 @@ pub spec fn is_true_to_record(db: State, user: User, now: Moment, summary: Summa
     and summary.unreported
       == on_record.unreported(on_record.records_before(db, summary.id, permit, this_year))
     and summary.lacks_reports == (summary.unreported.size > 0)
-    and summary.notice == on_record.notice(db, summary.id).map(it => NoticeInBrief {
-      amount: it.amount,
-      last_day: it.last_day,
-      is_over: it.last_day < time.date(now),
-    })
+    and on_record.has_notice_in_brief(db, summary.id, now, summary.notice)
 }
 
 pub spec fn are_true_to_record(db: State, user: User, now: Moment, details: Details) -> Bool {

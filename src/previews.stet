@@ -276,7 +276,7 @@ pub fn preview_of_reclaim_comes_true(
   reclaims.reclaim(staff, edit db, edit tx, seen, note)
   (before, after) = (shown.summary, permits.one(viewer, db, tx.now, seen.value.permit_id).summary)
   notice = before.notice else return false
-  left = reclaiming.would_leave(notice.amount, before.volume, shown.years)
+  left = reclaiming.would_leave(notice, before.volume, shown.years)
   proof volume_moves_figures(old db, db, seen.value.permit_id, tx.now, shown.years)
   proof lapse.taking_lapsing_water_keeps_the_rest(
     before.volume,
@@ -285,7 +285,7 @@ pub fn preview_of_reclaim_comes_true(
     shown.years.current.of_use(),
   )
   after.volume == left
-    and before.volume - after.volume == reclaiming.would_take(notice.amount, before.standing)
+    and before.volume - after.volume == reclaiming.would_take(notice, before.standing)
     and after.standing == shown.years.standing(left)
     and after.is_closed == (left == 0)
     and after.standing.safe == before.standing.safe

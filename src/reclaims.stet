@@ -60,8 +60,9 @@ export mutation reclaim(
   seen.check_unchanged(history.version_of(db, opened, tx.now))
   (permit, notice) = (opened.permit, notices.required_on(db, opened))
   years = ledger.years_of(db, opened, tx.now)
-  if reclaiming.obstacle(ledger.in_brief(notice, tx.now), permit.volume, years) is some(obstacle) {
-    fail calls.invalid(obstacle.message)
+  brief = ledger.in_brief(db, opened, notice, tx.now)
+  if reclaiming.obstacle(brief, permit.volume, years) is some(obstacle) {
+    fail calls.invalid(obstacle.message())
   }
 
   prove every year in permit.first_year..years.current.year {
@@ -70,7 +71,7 @@ export mutation reclaim(
 
   if note.is_blank() { fail calls.invalid("Tell the holder why.", field: "note") }
 
-  taken = would_take(notice.amount, years.standing(permit.volume))
+  taken = would_take(brief, years.standing(permit.volume))
   left = permit.volume - taken
   notices.end(edit db, tx, opened, :reclaimed(taken), note)
   db.permits.put(opened.id, Permit {
@@ -134,10 +135,13 @@ export mutation reverse(
   if note.is_blank() { fail calls.invalid("Tell the holder why.", field: "note") }
 
   reversal = SavedReversal { reversed_on: time.date(tx.now), note }
+  spec reversed = SavedPastNotice { ..past, reversal }
   db.past_notices.put((opened.id, notice_id), Private(opened.id, SavedPastNotice {
     ..past,
     reversal,
   }))
+
+  prove on_record.inside(db.past_notices.row((opened.id, notice_id))) == reversed
 
   reopens = permit.closed_by == notice_id
   is_closed = permit.is_closed and not reopens

@@ -46,9 +46,13 @@ view GuideScreen() at "/guide" in Shell {
     <p>
       "An officer first serves a notice, which is emailed to you. It names the most that can be taken, and gives you at least 60 days to answer, report your use or ask for a year to be excused. After its last day an officer can take what's still lapsing, up to that amount, once any request that you made in time has been decided. Later reports and excuses give nothing back, but an officer can reverse a reclaim, as after an appeal."
     </p>
+    <h2>"When can a notice take nothing?"</h2>
+    <p>
+      "While any year from its serving up to this one is excused, since use in such a year doesn't count. And once more than 365 days have passed since its last day. No notice is served while this year is excused."
+    </p>
     <h2>"What if the permit changes hands?"</h2>
     <p>
-      "An open notice goes with it. The new holder is emailed, gives their own answer, and gets the notice's whole time from that day."
+      "An open notice goes with it. The new holder is emailed, gives their own answer, and gets the notice's whole time from that day. Both of those limits then go by that day and the new last day."
     </p>
     <h2>"Why do I have to use the whole permit to keep it?"</h2>
     <p>

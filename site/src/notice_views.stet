@@ -9,22 +9,26 @@ import ./standing_views { Figure }
 
 pub view NoticeAlert(notice: NoticeInBrief, standing: Standing) {
   <p class="alert danger notice">
-    "Notice: up to {acre_feet(notice.amount)} can be reclaimed after {locale.date(notice.last_day, :long)}. "
-    "Today that would take {acre_feet(would_take(notice.amount, standing))}."
+    if notice.bar is some(bar) {
+      {bar.message()}
+    } else {
+      "Notice: up to {acre_feet(notice.amount)} can be reclaimed after {locale.date(notice.last_day, :long)}. "
+      "Today that would take {acre_feet(would_take(notice, standing))}."
+    }
   </p>
 }
 
-pub view OpenNotice(permit: Details, notice: Notice, on.choose: NoticeJob) {
+pub view OpenNotice(permit: Details, notice: Notice, brief: NoticeInBrief, on.choose: NoticeJob) {
   <div class="card stack notice">
     <h2>"Notice to reclaim water"</h2>
     <dl class="figures">
       <Figure label="At most" volume={notice.amount}/>
-      <Figure
-        label="It would take today"
-        volume={would_take(notice.amount, permit.summary.standing)}
-      />
+      if brief.bar is none {
+        <Figure label="It would take today" volume={would_take(brief, permit.summary.standing)}/>
+      }
       <div><dt>"Last day to answer, by UTC"</dt><dd>{locale.date(notice.last_day, :long)}</dd></div>
     </dl>
+    if brief.bar is some(bar) { <p class="alert obstacle">{bar.message()}</p> }
     <p>"Served on {locale.date(notice.served_on, :long)}: " <q>{notice.note}</q></p>
     if notice.sold_on is some(day) {
       <p class="sale">
@@ -39,12 +43,14 @@ pub view OpenNotice(permit: Details, notice: Notice, on.choose: NoticeJob) {
         </button>
       </div>
     }
-    if permit.may_decide and permit.summary.notice is some(brief) {
+    if permit.may_decide {
       <div class="row">
-        if reclaiming.obstacle(brief, permit.summary.volume, permit.years) is some(obstacle) {
-          <p class="muted obstacle">"It can't be reclaimed now. {obstacle.message}"</p>
-        } else {
-          <button class="primary" on.click={on.choose(:reclaim)}>"Reclaim"</button>
+        match reclaiming.obstacle(brief, permit.summary.volume, permit.years) {
+          none => <button class="primary" on.click={on.choose(:reclaim)}>"Reclaim"</button>
+          some(:barred(_)) => {}
+          some(obstacle) => <p class="muted obstacle">
+            "It can't be reclaimed now. {obstacle.message()}"
+          </p>
         }
         <button class="ghost end" on.click={on.choose(:withdraw)}>"Withdraw notice"</button>
       </div>

@@ -45,7 +45,7 @@ view Cell(row: NoticeRow, field: Str) {
       <span class="muted">"No answer"</span>
     }
     else => if row.obstacle is some(obstacle) {
-      <span class="muted">{obstacle.label}</span>
+      <span class="muted">{obstacle.label()}</span>
     } else {
       <span class="badge success">
         {if row.is_own { "Ready for another officer" } else { "Ready" }}

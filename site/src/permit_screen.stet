@@ -57,7 +57,9 @@ view PermitScreen(
     if @permit.may_decide {
       <button class="ghost" on.click={@is_closing = true}>"Close permit"</button>
       <button on.click={@is_amending = true}>"Edit permit"</button>
-      if @permit.notice is none and @summary.standing.lapsing > 0 {
+      if @permit.notice is none
+          and @summary.standing.lapsing > 0
+          and @permit.years.current.excuse is none {
         <button on.click={@notice_job = :serve}>"Serve notice"</button>
       }
     }
@@ -67,8 +69,8 @@ view PermitScreen(
       </button>
     }
   </header>
-  if @permit.notice is some(notice) {
-    <OpenNotice permit={@permit} notice={notice} on.choose={@notice_job = value}/>
+  if @permit.notice is some(notice) and @summary.notice is some(brief) {
+    <OpenNotice permit={@permit} notice={notice} brief={brief} on.choose={@notice_job = value}/>
   }
   if @summary.is_closed { <ClosedNotice permit={@permit}/> } else { <Outlook permit={@permit}/> }
   <div class="stack">

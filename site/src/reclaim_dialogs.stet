@@ -1,7 +1,7 @@
 // The forms in which an officer reclaims water, or reverses that.
 import calls { Seen }
 import widgets/dialog
-import ../../share/reclaiming { Notice, would_leave, would_restore }
+import ../../share/reclaiming { Notice, NoticeInBrief, would_leave, would_restore }
 import ../../share/units { Volume }
 import ../../share/volumes { acre_feet }
 import ../../src/history { Version }
@@ -20,8 +20,10 @@ pub view ReclaimDialog(permit: Details, seen: Seen<Version>, on.close) {
       }
     >
       <h2>"Reclaim water"</h2>
-      if permit.notice is some(notice) {
-        <ReclaimPreview permit={permit} notice={notice}/>
+      if permit.summary.notice?.bar is some(bar) {
+        <p class="alert">{bar.message()}</p>
+      } else if permit.notice is some(notice) and permit.summary.notice is some(brief) {
+        <ReclaimPreview permit={permit} notice={notice} brief={brief}/>
       } else {
         <p class="alert">"The notice has ended."</p>
       }
@@ -34,9 +36,9 @@ pub view ReclaimDialog(permit: Details, seen: Seen<Version>, on.close) {
   </dialog.Dialog>
 }
 
-view ReclaimPreview(permit: Details, notice: Notice) {
+view ReclaimPreview(permit: Details, notice: Notice, brief: NoticeInBrief) {
   live volume = permit.summary.volume
-  live left = would_leave(notice.amount, @volume, permit.years)
+  live left = would_leave(brief, @volume, permit.years)
   live current = permit.years.current
 
   <Answer notice={notice}/>
