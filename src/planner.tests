@@ -1,10 +1,13 @@
 // The planner's figures are those of the total in its field.
-import test_tabs { BrowserTab, css }
-import server/scenarios
+import test_tabs { BrowserTab, css, open_blank_tab }
+import server/scenarios { TestClient }
+import ../share/units { Volume }
+import ../share/volumes { figure }
 import ./main { play }
-import ./notices { lapsing_permit }
-import ./permits { figures_in }
+import ./notices { details_for, lapsing_permit }
+import ./permits { Summary, figures_in }
 import ./reclaims { ann_and_olga_at, water_of }
+import ./register { amend_permit }
 import ./reports { report_years }
 
 with scenarios, test_tabs
@@ -58,5 +61,77 @@ test "a total below what's reported is answered for, and the planner says that i
     tab.click("Save report")
     expect tab.value(field) == "70"
     expect water_of(ann_and_olga_at("2028-01-01T00:00").0, id) == [100, 70, 30, 0]
+  })
+}
+
+// ## Any entry
+
+type Hundredths = Int where 0 <= it <= 12_000
+type Spelling = plain | padded | extra_digit | with_unit | negative | with_comma | too_large | blank
+
+fn spelled(total: Volume, spelling: Spelling) -> Text {
+  match spelling {
+    :plain => "{total}"
+    :padded => " {total} "
+    :extra_digit => "{total}9"
+    :with_unit => "{total} ac-ft"
+    :negative => "-{total}"
+    :with_comma => "{total}".replace(".", ",")
+    :too_large => "100000000{total}"
+    :blank => " "
+  }
+}
+
+fn open_in(language: Str, client: TestClient, id: Str) -> BrowserTab {
+  client.open_tab("/guide", browser: language).close()  // This signs that browser in.
+  tab = open_blank_tab(language)
+  tab.set_language(language)
+  tab.visit("/permits/{id}")
+  tab
+}
+
+// The report's form is the judge of what an entry means, and the server of what it would leave.
+test "whatever is typed, the planner says what reporting it would do" (
+  reported: Hundredths,
+  typed: Hundredths,
+  spelling: Spelling,
+  is_german: Bool,
+) {
+  set_time_limit(2m)
+  play(() => {
+    (ann, _, id) = lapsing_permit()
+    so_far = Volume.units(reported % 10_000)  // With full use there's no planner.
+    report_years(ann, id, 2027, [so_far])
+    tab = open_in(if is_german { "de" } else { "en" }, ann, id)
+    text = spelled(Volume.units(typed), spelling)
+    tab.type(field, text)
+    (said, figures) = (said_by_planner(tab), figures_in(tab, ".planner"))
+
+    tab.click("Change 2027")
+    tab.type("Acre-feet used", text)
+    tab.click("Save report")
+    refusals = tab.texts(css("dialog .field-error"))
+    if not refusals.is_empty() {
+      expect said == if text.is_blank() { [] } else { refusals }
+      return
+    }
+
+    Summary { standing, used, .. } = details_for(ann, id).summary
+    expect figures
+      == [figure(standing.safe - standing.at_risk), figure(standing.lapsing + standing.at_risk)]
+    expect said.any(it => it.starts_with("That's less than")) == (used < so_far)
+  })
+}
+
+test "a total that the slider or a report puts in the field is read in any language" {
+  play(() => {
+    (ann, olga, id) = lapsing_permit()
+    amend_permit(olga, id, terms => { terms.volume = 2000.5 })
+    report_years(ann, id, 2027, [1000.12])
+    tab = open_in(each("en", "de", "ar"), ann, id)
+    tab.press_in(field, "enter")
+    expect said_by_planner(tab)[1..] == ["1,000.12", "1,000.38"]
+    tab.type("Percent of the permit", "75")
+    expect said_by_planner(tab) == ["That saves 500.25 acre-feet.", "1,500.37", "500.13"]
   })
 }
