@@ -22,6 +22,7 @@ The figures:
 - An excused year neither advances nor resets the count of unused years, even if it has a finding.
 - A holder who uses what the app tells them to has nothing lapsing when the year ends.
 - Using more water never makes more of a permit lapse.
+- The planner's figures are always those of the total in its field.
 
 Reclaiming:
 - A reclaim never changes the safe volume, and never takes more than its notice named.
@@ -51,6 +52,7 @@ Years and volumes:
 - A year with neither a report nor a finding counts as no use, and is flagged. A late report is accepted at any time.
 - A total "so far" is the year's total once the year ends, and isn't flagged, even if it was reported in March.
 - Part of a year counts as a whole one. A permit that's granted in December has that year counted, unless it's entered from the next.
+- The planner answers for a total below what's reported too, and says that it's less. One that a report's form would refuse gets that form's message and no answer, and an empty field gets neither.
 - A permit has one volume, which all its years are compared with. So an increase can be lapsing at once, unless it's entered as a new permit.
 
 Numbers and names:

@@ -50,7 +50,7 @@ Three limits apply to all of it:
 The officers' Requests and Notices screens are only tested, including their figures and previews. So are which permits the drought table offers, and which buttons someone is offered.
 
 **Of previews, and what then happens** (src/previews.stet):
-- If a holder reports the total that they tried in the planner, and nothing else happens, what it said is what's lapsing when the next year begins. That doesn't hold for a total below what they've already reported, since the planner then answers for the reported one.
+- If a holder reports the total that they tried in the planner, and nothing else happens, what it said is what's lapsing when the next year begins. That goes for a total below what they've already reported too. Reading the total from its field is only tested.
 - While a year has a finding, no report for it moves a figure on the permit's screen or in the list, then or later.
 - A preview has the figures that the permit has once the change is made. That covers excusing a year or taking that back, a drought, any change to a finding, and a new volume or first year.
 - A reclaim takes what the notice was shown to take today. It and a reversal each leave the volume and the figures that their preview had, and close or reopen the permit just when that said so.

@@ -147,15 +147,6 @@ test "the planner's total has no needless zeros, and can be typed with a comma" 
   })
 }
 
-test "the planner can't take back water that has been reported" with test_tabs {
-  play(() => {
-    (ann, id) = anns_permit(2022, [100, 100, 100, 100, 100, 700])
-    tab = ann.open_tab("/permits/{id}")
-    tab.type("Total acre-feet in 2027", each("", "200"))
-    expect figures_in(tab, ".planner") == ["700", "300"]
-  })
-}
-
 test "the arrow keys move the planner's slider, though a step isn't a whole hundredth"
     with test_tabs {
   play(() => {

@@ -18,21 +18,19 @@ fn share_of(volume: Volume, percent: Int) -> Volume {
   Volume.units(volume.units * percent.clamp(0, 100) / 100)
 }
 
+// Reading the form is what marks a total that doesn't fit, in the same words as a report's form.
+fn check_fits(total: Volume?) {}
+
 pub view Planner(volume: Volume, years: Years) {
   var typed = entry_of(years.current.used())
   var slid_to = 0
-  live year = years.current.year
-
-  // Water that has been reported can't be unused again.
-  live total = max(@typed.value() else 0, years.current.used())
-  live lapsing = years.lapsing_at_year_end(volume, @total)
-  live saved = years.lapsing_at_year_end(volume, years.current.used()) - @lapsing
+  live total = @typed.value()
 
   // A percent is rounded to make a volume, so working it out again could undo the slider's step.
-  live percent = if share_of(volume, @slid_to) == @total {
-    @slid_to
+  live percent = if @total is some(total) and share_of(volume, @slid_to) != total {
+    percent_of(total, volume).to_int_clamped(0, 100)
   } else {
-    percent_of(@total, volume).to_int_clamped(0, 100)
+    @slid_to
   }
 
   fn choose_percent(chosen: Int) {
@@ -40,13 +38,18 @@ pub view Planner(volume: Volume, years: Years) {
     @typed = entry_of(share_of(volume, chosen))
   }
 
-  <div class="card stack planner">
+  <form
+    class="card stack planner"
+    data-never-store=""
+    on.input={form.submit()}
+    on.submit={check_fits(form)}
+  >
     <h2>"What would more use save?"</h2>
     <Field
-      label="Total acre-feet in {@year}"
+      label="Total acre-feet in {years.current.year}"
+      name="total"
       inputmode="decimal"
       value={edit @typed}
-      data-never-store=""
     />
     <input
       type="range"
@@ -56,18 +59,31 @@ pub view Planner(volume: Volume, years: Years) {
       value={@percent}
       on.input={choose_percent(value)}
     />
-    <p class="outcome" role="status">
-      if @lapsing == 0 {
-        "That keeps the whole permit."
-      } else if @saved > 0 {
-        "That saves {acre_feet(@saved)}."
-      } else {
-        "Use has to pass {acre_feet(volume - @lapsing)} to save any."
-      }
-    </p>
-    <dl class="figures">
-      <Figure label="Safe in {@year + 1}" key_class="safe" volume={volume - @lapsing}/>
-      <Figure label="Lapsing in {@year + 1}" key_class="lapsing" volume={@lapsing}/>
-    </dl>
-  </div>
+    if @total is some(total) { <Outcome volume={volume} years={years} total={total}/> }
+  </form>
+}
+
+view Outcome(volume: Volume, years: Years, total: Volume) {
+  (year, reported) = (years.current.year, years.current.used())
+  lapsing = years.lapsing_at_year_end(volume, total)
+  as_reported = years.lapsing_at_year_end(volume, reported)
+
+  <p class="outcome" role="status">
+    if lapsing == 0 {
+      "That keeps the whole permit."
+    } else if lapsing < as_reported {
+      "That saves {acre_feet(as_reported - lapsing)}."
+    } else if lapsing > as_reported {
+      "That leaves {acre_feet(lapsing - as_reported)} more lapsing."
+    } else {
+      "Use has to pass {acre_feet(volume - lapsing)} to save any."
+    }
+  </p>
+  if total < reported {
+    <p class="muted">"That's less than the {acre_feet(reported)} reported."</p>
+  }
+  <dl class="figures">
+    <Figure label="Safe in {year + 1}" key_class="safe" volume={volume - lapsing}/>
+    <Figure label="Lapsing in {year + 1}" key_class="lapsing" volume={lapsing}/>
+  </dl>
 }
