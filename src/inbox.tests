@@ -1,10 +1,14 @@
+import calls { Edit }
 import test_tabs { css }
 import server/scenarios { wait }
+import ../share/years { Report }
 import ./account { signed_in }
 import ./excuses { seen_by }
 import ./history { latest_event, size_of_screen }
 import ./main { play }
+import ./notices { lapsing_permit, serve_notice }
 import ./people { invited }
+import ./reclaims { ann_and_olga_at, reclaim_water }
 import ./register { add_permit, amend_permit }
 import ./reports { anns_permit, report_years }
 import ./requests { ask_for }
@@ -64,5 +68,25 @@ test "no list grows with how many years a permit has on record" with test_tabs {
 
     // That's less than a byte for each year.
     for i, address in screens { expect size_of_screen(admin, address) - sizes[i] < 40 }
+  })
+}
+
+test "after a reclaim, a request gives the year's use apart from today's volume" with test_tabs {
+  play(() => {
+    (_, officer, id) = lapsing_permit()
+    serve_notice(officer, id)
+    (ann, olga) = ann_and_olga_at("2027-05-02T09:00")
+    ask_for(ann, id, 2026)
+    tab = olga.open_tab("/requests")
+    expect tab.texts(css(".request p.muted"))
+      == ["They used 60 acre-feet that year. The permit is for 100 acre-feet today."]
+
+    reclaim_water(olga, id)
+    correction = Edit<Report?>.of(Report { used: 60 }, Report { used: 90 })
+    _ = ann.send(Server.reports.save(id, 2026, correction))
+    tab.reload()
+    expect tab.texts(css(".request p.muted")) == [
+      "They used 90 acre-feet that year. The permit is for 60 acre-feet today, and 40 acre-feet has been reclaimed.",
+    ]
   })
 }
