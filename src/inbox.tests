@@ -6,9 +6,9 @@ import ./account { signed_in }
 import ./excuses { seen_by }
 import ./history { latest_event, size_of_screen }
 import ./main { play }
-import ./notices { lapsing_permit, serve_notice }
+import ./notices { details_for, lapsing_permit, serve_notice }
 import ./people { invited }
-import ./reclaims { ann_and_olga_at, reclaim_water }
+import ./reclaims { ann_and_olga_at, reclaim_water, reverse_reclaim }
 import ./register { add_permit, amend_permit }
 import ./reports { anns_permit, report_years }
 import ./requests { ask_for }
@@ -88,5 +88,45 @@ test "after a reclaim, a request gives the year's use apart from today's volume"
     expect tab.texts(css(".request p.muted")) == [
       "They used 90 acre-feet that year. The permit is for 60 acre-feet today, and 40 acre-feet has been reclaimed.",
     ]
+  })
+}
+
+type VolumeChange = reclaim | reverse | correct
+type VolumeChanges = List<VolumeChange> where it.size <= 4
+
+test "whatever has become of the volume, a request gives just the use as its year's" (
+  changes: VolumeChanges,
+  is_reported: Bool,
+) with test_tabs {
+  set_time_limit(2m)
+  play(() => {
+    (_, _, id) = lapsing_permit(List.filled(if is_reported { 8 } else { 7 }, Volume(60)))
+    var volume = 100, unreversed = List<Int>()
+    for change in changes {
+      (olga, permit) = (signed_in("olga"), details_for(signed_in("olga"), id))
+      match change {
+        :reclaim => {
+          serve_notice(olga, id, amount: 10, last_day: "{permit.today.plus_days(60) else never}")
+          reclaim_water(ann_and_olga_at("{permit.today.plus_days(61) else never}T09:00").1, id)
+          unreversed.push(permit.past_notices.size)
+          volume -= 10
+        }
+        :reverse => {
+          reverse_reclaim(olga, id, index: unreversed.pop() else continue)
+          volume += 10
+        }
+        :correct => {
+          amend_permit(olga, id, terms => { terms.volume += 7 })
+          volume += 7
+        }
+      }
+    }
+
+    ask_for(signed_in("ann"), id, 2026)
+    use = if is_reported { "They used 60 acre-feet that" } else { "There's no report for that" }
+    reclaimed = 10 * unreversed.size
+    remark = if reclaimed > 0 { ", and {reclaimed} acre-feet has been reclaimed" } else { "" }
+    expect signed_in("olga").open_tab("/requests").texts(css(".request p.muted"))
+      == ["{use} year. The permit is for {volume} acre-feet today{remark}."]
   })
 }
