@@ -203,7 +203,9 @@ test "every screen shows a year's finding in place of its report" with test_tabs
     tab = admin.open_tab("/")
     expect figures_in(tab, ".totals") == ["100", "60", "0", "40", "0"]
     tab.visit("/requests")
-    expect tab.is_visible("They used 60 of their 100 acre-feet that year.")
+    expect tab.is_visible(
+      "They used 60 acre-feet that year. The permit is for 100 acre-feet today."
+    )
     expect tab.texts(css(".effect dd")) == ["40 → 90", "0 → 0"]
     tab.visit("/drought?year=2026")
     expect tab.texts(css(".candidates td"))[4..] == ["60", "40 → 90", "0", "Worse off"]

@@ -1,7 +1,7 @@
 // The requests that are waiting for an officer.
 import server/backend { Now, Staff, User }
 import ../share/lapse { Preview }
-import ../share/units { Volume, Year }
+import ../share/units { AcreFeet, Volume, Year }
 import ../share/years { Request }
 import ./access
 import ./access { OpenPermit }
@@ -18,7 +18,8 @@ pub data Waiting {
   place: Text,
   holder: Text,
   source: Text,
-  volume: Volume,
+  volume: Volume,  // Today's, which may not be what it was in `year`.
+  reclaimed: AcreFeet,
   year: Year,
   request: Request,
   used: Volume?,
@@ -55,6 +56,7 @@ fn waiting_on(db: State, opened: OpenPermit, now: Moment) -> List<Waiting> {
     holder: account.name_of(db, permit.holder_id),
     source: permit.source,
     volume: permit.volume,
+    reclaimed: permit.reclaimed,
     year: record.year,
     request: record.request else panic("a year that's waiting has a request"),
     used: record.total(),

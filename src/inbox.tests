@@ -28,7 +28,9 @@ test "an officer works through the requests, apart from their own" with test_tab
     tab = olga.open_tab("/requests")
     expect tab.texts(css("nav .badge")) == ["2"]
     expect tab.texts(css(".request h2")) == ["Hill Farm, 2022", "Hill Farm, 2025"]
-    expect tab.is_visible("They used 600 of their 1,000 acre-feet that year.")
+    expect tab.is_visible(
+      "They used 600 acre-feet that year. The permit is for 1,000 acre-feet today."
+    )
     expect tab.texts(css(".effect dd")) == ["400 → 100", "100 → 400", "400 → 100", "100 → 300"]
 
     tab.click("Approve 2025 for A-1")

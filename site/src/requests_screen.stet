@@ -1,7 +1,7 @@
 // The requests that are waiting for an officer, each with what approving it would change.
 import calls
 import icons { Icon }
-import ../../share/volumes { acre_feet, figure }
+import ../../share/volumes { acre_feet }
 import ../../src/inbox { Waiting }
 import ./excuse_dialogs { ExcuseDialog }
 import ./layout { Shell }
@@ -39,10 +39,13 @@ view RequestCard(item: Waiting) {
     <p><span class="badge">{item.request.reason.label()}</span> " " <q>{item.request.note}</q></p>
     <p class="muted">
       if item.used is some(used) {
-        "They used {figure(used)} of their {acre_feet(item.volume)} that year."
+        "They used {acre_feet(used)} that year. "
       } else {
-        "There's no report for that year."
+        "There's no report for that year. "
       }
+      "The permit is for {acre_feet(item.volume)} today"
+      if item.reclaimed > 0 { ", and {acre_feet(item.reclaimed)} has been reclaimed" }
+      "."
     </p>
     <Effect preview={item.preview}/>
     <div class="row">
