@@ -3,10 +3,10 @@ import test_tabs { BrowserTab, css }
 import server/scenarios { TestClient, wait }
 import ./excuses { seen_by }
 import ./main { play }
-import ./notices { details_for }
+import ./notices { details_for, lapsing_permit }
 import ./people { invited }
 import ./reclaims { reclaimed_permit, reverse_reclaim }
-import ./register { amend_permit }
+import ./register { Terms, amend_permit }
 import ./reports { report_years }
 
 with scenarios, test_tabs
@@ -58,5 +58,71 @@ test "another officer's change stops one save, and the next keeps both" {
     expect saved.place == "Mill"
       and saved.source == if is_reversal { "Elk Creek" } else { "Tam River" }
     expect saved.volume == if is_reversal { 100 } else { 60 }
+  })
+}
+
+// What someone else does while the form is open. Olga has typed a place of use of her own.
+type Meddling = report | river | river_and_back | place | volume | report_and_river
+
+// What she does before she next presses Save. A press with a blank field tells her of no change.
+type Detour = straight | blank_field | start_again
+
+data Round { meddling: Meddling, is_heard: Bool, detour: Detour }
+type Rounds = List<Round> where it.size <= 3
+
+fn meddle(meddling: Meddling, turn: Int, ann: TestClient, omar: TestClient, id: Str) {
+  if meddling is :report | :report_and_river { report_years(ann, id, 2027 - turn, [5]) }
+  if meddling is :river | :river_and_back | :report_and_river {
+    was = details_for(omar, id).summary.source
+    amend_permit(omar, id, terms => { terms.source = "River {turn}" })
+    if meddling is :river_and_back {
+      amend_permit(omar, id, terms => { terms.source = was })
+    }
+  }
+
+  if meddling is :place {
+    amend_permit(omar, id, terms => { terms.place = "Farm {turn}" })
+  }
+
+  if meddling is :volume {
+    amend_permit(omar, id, terms => { terms.volume += 10 })
+  }
+}
+
+test "whatever changes between two presses stops one save, and the save undoes none of it" (
+  rounds: Rounds,
+) {
+  set_time_limit(2m)
+  play(() => {
+    ((ann, olga, id), (omar, _)) = (lapsing_permit([]), invited("omar", :officer))
+    tab = open_form(olga, id)
+    tab.type("Place of use", "Mill")
+    for turn, round in rounds {
+      meddle(round.meddling, turn, ann, omar, id)
+      if round.is_heard { wait(15s) }
+      if round.detour is :blank_field {
+        tab.type("Permit number", "")
+        tab.click("Save permit")
+        tab.type("Permit number", "A-1")
+      } else if round.detour is :start_again {
+        tab.click("Cancel")
+        tab.click("Edit permit")
+        tab.type("Place of use", "Mill")
+      }
+
+      expect is_stopped(tab, olga, id)
+      if tab.is_visible("Keep mine") { tab.click("Keep mine") }
+      wait(15s)
+    }
+
+    theirs = details_for(olga, id).terms else never
+    expect not is_stopped(tab, olga, id)
+    expect details_for(olga, id).terms == Terms { ..theirs, place: "Mill" }
+
+    // No stop is left over for her next decision.
+    tab.click("Close permit")
+    tab.type("Why it's closed", "Surrendered")
+    tab.click("Close it")
+    expect details_for(olga, id).summary.is_closed
   })
 }
