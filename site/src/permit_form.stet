@@ -1,11 +1,12 @@
 // The forms in which an officer enters a permit or changes one.
-import calls { Seen }
+import calls { CallError, Edit, Seen }
 import editing { Draft }
 import locale
 import router
 import text_search
 import widgets/combobox { Combobox, Option, SelectField }
 import widgets/dialog
+import ../../share/years { Note }
 import ../../src/history { Version }
 import ../../src/people { Person }
 import ../../src/permits { Details }
@@ -35,15 +36,44 @@ pub view NewPermitDialog(on.close) {
   </dialog.Dialog>
 }
 
+// A form that's read as an Edit stops a press over someone else's change, and so does `seen`, which
+// would make two stops. So a save reads only what was typed. If that's stopped, the form is sent
+// again by itself, just to have it mark what has changed.
 pub view AmendDialog(permit: Details, terms: Terms, seen: Seen<Version>, on.close) {
   var draft = Draft.of(terms)
+  var known_terms = terms  // as they were when the form opened, or when it was last stopped
+  var stop: CallError? = none
+
+  fn save(typed: Terms, note: Note?) {
+    change = Edit.of(@known_terms, typed)
+    _ = await Server.register.amend(permit.summary.id, seen, change, note) catch refusal {
+      if refusal.code == "changed_elsewhere" { @stop = refusal }
+      fail refusal
+    }
+  }
+
+  fn mark_changes(_change: Edit<Terms>) {}
+
+  // A draft takes in a change only once its form has stopped waiting.
+  task send_again {
+    run while @stop is not none
+
+    await next_draw()
+    Window.click_match("#save-permit", 0)
+  }
 
   <dialog.Dialog aria-label="Edit permit" class="permit-form" on.close={on.close()}>
     <form
       edits={edit @draft}
       key={permit.summary.id}
       on.submit={
-        await Server.register.amend(permit.summary.id, seen, form)
+        if @stop.take() is some(refusal) {
+          @known_terms = terms
+          mark_changes(form)
+          fail refusal
+        }
+
+        await save(form)
         on.close()
       }
     >
@@ -70,7 +100,7 @@ pub view AmendDialog(permit: Details, terms: Terms, seen: Seen<Version>, on.clos
       }
       <footer>
         <button type="button" on.click={on.close()}>"Cancel"</button>
-        <button class="primary">"Save permit"</button>
+        <button id="save-permit" class="primary">"Save permit"</button>
       </footer>
     </form>
   </dialog.Dialog>
