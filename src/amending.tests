@@ -8,6 +8,7 @@ import ./people { invited }
 import ./reclaims { reclaimed_permit, reverse_reclaim }
 import ./register { Terms, amend_permit }
 import ./reports { report_years }
+import ./sales { sell_to }
 
 with scenarios, test_tabs
 
@@ -124,5 +125,27 @@ test "whatever changes between two presses stops one save, and the save undoes n
     tab.type("Why it's closed", "Surrendered")
     tab.click("Close it")
     expect details_for(olga, id).summary.is_closed
+  })
+}
+
+// ## Naming a buyer
+
+test "of two officers who sell a permit at once, the second is told who bought it" {
+  set_time_limit(2m)
+  (delay, choice) = (each(0s, 15s), each("Keep mine", "Use theirs"))
+  play(() => {
+    ((_, olga, id), (omar, _)) = (lapsing_permit(), invited("omar", :officer))
+    ((_, bo_id), _) = (invited("bo"), invited("cy"))
+    tab = open_form(olga, id)
+    tab.type("Holder", "cy@example.com (cy)")
+    sell_to("bo", omar, id)
+    wait(delay)
+    expect is_stopped(tab, olga, id) and not tab.screen().contains(bo_id)
+    expect tab.has_text(css("dialog"), "This changed to “bo@example.com (bo)”")
+
+    tab.click(choice)
+    holder = if choice == "Keep mine" { "cy" } else { "bo" }
+    expect tab.value("Holder") == "{holder}@example.com ({holder})"
+    expect not is_stopped(tab, olga, id) and details_for(olga, id).summary.holder == holder
   })
 }
