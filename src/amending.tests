@@ -149,3 +149,38 @@ test "of two officers who sell a permit at once, the second is told who bought i
     expect not is_stopped(tab, olga, id) and details_for(olga, id).summary.holder == holder
   })
 }
+
+// Bo may be unknown to Olga's form when it opens, or be someone whom it doesn't offer.
+type Buyer = known | newcomer | disabled | namesake
+
+test "whoever buys, and whatever else clashes, the form gives an address and never an id" {
+  set_time_limit(2m)
+  (buyer, has_picked, delay) = (each(Buyer.all), each(false, true), each(0s, 15s))
+  play(() => {
+    ((_, olga, id), (omar, _), _) = (lapsing_permit(), invited("omar", :officer), invited("cy"))
+    name = if buyer is :namesake { "cy" } else { "Bo Lund" }
+    early_id: Text? = if buyer is :newcomer { none } else { invited("bo", full_name: name).1 }
+    if buyer is :disabled {
+      omar.send(Server.people.set_disabled(early_id else never, true))
+    }
+
+    tab = open_form(olga, id)
+    tab.type("Place of use", "Mill")
+    if has_picked { tab.type("Holder", "cy@example.com (cy)") }
+
+    bo_id = early_id else invited("bo", full_name: name).1
+    amend_permit(omar, id, terms => { (terms.holder_id, terms.place) = (bo_id, "Dairy") })
+    wait(delay)
+    expect is_stopped(tab, olga, id)
+    shown = tab.screen() + tab.value("Holder")
+    expect shown.contains("bo@example.com ({name})")
+    expect olga.send(Server.people.list()).all(person => not shown.contains(person.id))
+
+    if has_picked {
+      tab.click(css(".field-pairs > :nth-child(2) button", text: "Use theirs"))
+    }
+
+    tab.click("Use theirs")
+    expect not is_stopped(tab, olga, id) and details_for(olga, id).terms?.holder_id == bo_id
+  })
+}
