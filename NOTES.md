@@ -72,7 +72,7 @@ Reports and decisions:
 - A permit is never deleted. A closed one keeps its number and its record, and is left out of the download and of every total but what's reclaimed. Until it's reopened, only a reversal changes it. The years for which it was closed then count like any others.
 - A holder can ask for a year to be excused. That changes no figure until an officer approves it. A request that's declined shows the officer's reason, and can be made again.
 - A request's card gives the year's use by itself, the volume as today's, and what stands reclaimed, if anything does.
-- A change that reaches an officer's open screen stops their next decision there once, since they may not have noticed it. Edit permit also marks the fields that have changed, and keeps those changes. If both officers changed one field, it saves only once one of the two has been chosen.
+- A change that reaches an officer's open screen stops their next decision there once, since they may not have noticed it. Edit permit also marks the fields that have changed, and keeps those changes. If both officers changed one field, it saves only once one of the two has been chosen. It names a holder by address and name.
 - A holder who has reached the day's limit is told when they can go on, and a save that changes nothing is still accepted. The count is their own, so a buyer doesn't inherit the seller's.
 - A drought can be excused for many permits at once. If one of them is refused, none is excused.
 - Excusing a year, for any reason, settles a request for it.

@@ -6,28 +6,55 @@ import router
 import text_search
 import widgets/combobox { Combobox, Option, SelectField }
 import widgets/dialog
+import ../../share/units { Year }
 import ../../share/years { Note }
 import ../../src/history { Version }
 import ../../src/people { Person }
 import ../../src/permits { Details }
+import ../../src/records { EnteredVolume, Name, PermitNumber }
 import ../../src/register { Terms }
 import ./layout { Field }
 import ./standing_views { TermsEffect }
 
+// Terms as a form holds them. A form quotes any part that someone else has changed, so this has the
+// holder's label, and not their id.
+data Entry {
+  number: PermitNumber,
+  holder: Text?,
+  place: Name,
+  source: Name,
+  volume: EnteredVolume,
+  first_year: Year,
+}
+
+// The address comes first, since people choose their own names, and one can imitate any label.
+fn label_of(person: Person) -> Text { "{person.email} ({person.name})" }
+
+fn Entry.of_terms(terms: Terms, people: [Person]) -> Entry {
+  Terms { number, holder_id, place, source, volume, first_year } = terms
+  holder = people.first_where(person => person.id == holder_id).map(label_of)
+  Entry { number, holder, place, source, volume, first_year }
+}
+
+fn Entry.terms(self, people: [Person]) -> Terms {
+  Entry { number, holder, place, source, volume, first_year } = self
+  holder_id = people.first_where(person => label_of(person) == holder)?.id
+  Terms { number, holder_id, place, source, volume, first_year }
+}
+
 pub view NewPermitDialog(on.close) {
-  var draft = Draft<Terms>.blank()
+  live people = Server.people.list()
+  var draft = Draft<Entry>.blank()
+
+  fn add(entry: Entry) {
+    id = await Server.register.add(entry.terms(@people else []))
+    router.push("/permits/{id}")
+  }
 
   <dialog.Dialog aria-label="New permit" class="permit-form" on.close={on.close()}>
-    <form
-      edits={edit @draft}
-      key={1}
-      on.submit={
-        id = await Server.register.add(form)
-        router.push("/permits/{id}")
-      }
-    >
+    <form edits={edit @draft} key={1} on.submit={await add(form)}>
       <h2>"New permit"</h2>
-      <TermsFields terms={edit @draft}/>
+      <TermsFields terms={edit @draft} people={@people}/>
       <footer>
         <button type="button" on.click={on.close()}>"Cancel"</button>
         <button class="primary">"Add permit"</button>
@@ -36,23 +63,33 @@ pub view NewPermitDialog(on.close) {
   </dialog.Dialog>
 }
 
+pub view AmendDialog(permit: Details, terms: Terms, seen: Seen<Version>, on.close) {
+  live people = Server.people.list()
+
+  if @people is some(people) {
+    <AmendForm permit={permit} terms={terms} people={people} seen={seen} on.close={on.close()}/>
+  }
+}
+
 // A form that's read as an Edit stops a press over someone else's change, and so does `seen`, which
 // would make two stops. So a save reads only what was typed. If that's stopped, the form is sent
 // again by itself, just to have it mark what has changed.
-pub view AmendDialog(permit: Details, terms: Terms, seen: Seen<Version>, on.close) {
-  var draft = Draft.of(terms)
+view AmendForm(permit: Details, terms: Terms, people: List<Person>, seen: Seen<Version>, on.close) {
+  live saved = Entry.of_terms(terms, people)
+  var draft = Draft.of(@saved)
   var known_terms = terms  // as they were when the form opened, or when it was last stopped
   var stop: CallError? = none
 
-  fn save(typed: Terms, note: Note?) {
-    change = Edit.of(@known_terms, typed)
+  fn save(typed: Entry, note: Note?) {
+    change = Edit.of(@known_terms, typed.terms(people))
     _ = await Server.register.amend(permit.summary.id, seen, change, note) catch refusal {
       if refusal.code == "changed_elsewhere" { @stop = refusal }
       fail refusal
     }
   }
 
-  fn mark_changes(_change: Edit<Terms>) {}
+  // Reading the form as an Edit is all that it takes.
+  fn mark_changes(change: Edit<Entry>, note: Note?) {}
 
   // A draft takes in a change only once its form has stopped waiting.
   task send_again {
@@ -78,8 +115,8 @@ pub view AmendDialog(permit: Details, terms: Terms, seen: Seen<Version>, on.clos
       }
     >
       <h2>"Edit permit"</h2>
-      <TermsFields terms={edit @draft}/>
-      if permit.notice is some(notice) and @draft.holder_id.text() != terms.holder_id {
+      <TermsFields terms={edit @draft} people={people}/>
+      if permit.notice is some(notice) and @draft.holder.text() != @saved.holder {
         last_day = locale.date(notice.last_day_if_sold(permit.today), :long)
         <p class="alert">
           "The open notice goes with the permit. The new holder gets its whole time to answer, until {last_day}."
@@ -106,10 +143,10 @@ pub view AmendDialog(permit: Details, terms: Terms, seen: Seen<Version>, on.clos
   </dialog.Dialog>
 }
 
-view TermsFields(edit terms: Draft<Terms>) {
+view TermsFields(edit terms: Draft<Entry>, people: List<Person>?) {
   <div class="field-pairs">
     <Field label="Permit number" value={edit @terms.number} required autofocus/>
-    <HolderField holder_id={edit @terms.holder_id}/>
+    <HolderField holder={edit @terms.holder} people={people}/>
     <Field label="Place of use" value={edit @terms.place} required/>
     <SourceField terms={edit @terms}/>
     <Field label="Acre-feet a year" inputmode="decimal" value={edit @terms.volume} required/>
@@ -125,28 +162,26 @@ view TermsFields(edit terms: Draft<Terms>) {
   </p>
 }
 
-// The address comes first, since people choose their own names, and one can imitate any label.
 fn option_for(person: Person) -> Option {
-  Option { value: person.id, label: "{person.email} ({person.name})" }
+  Option { value: label_of(person), label: label_of(person) }
 }
 
-view HolderField(edit holder_id: Draft<Text?>) {
+view HolderField(edit holder: Draft<Text?>, people: List<Person>?) {
   var search = ""
-  live everyone = Server.people.list()
-  live options = @everyone.map(people => {
-    people
+  live options = people.map(everyone => {
+    everyone
       .filter(person => not person.is_disabled)
       .map(option_for)
       .filter(option => text_search.contains(option.label, @search))
   })
 
-  live chosen = (@everyone else []).first_where(person => person.id == @holder_id.text())
+  live chosen = (people else []).first_where(person => label_of(person) == @holder.text())
 
   <div>
     <label>
       "Holder"
       <SelectField
-        value={edit @holder_id}
+        value={edit @holder}
         options={@options}
         saved={@chosen.map(option_for)}
         no_options="Nobody matches. Invite them under People."
@@ -157,7 +192,7 @@ view HolderField(edit holder_id: Draft<Text?>) {
   </div>
 }
 
-view SourceField(edit terms: Draft<Terms>) {
+view SourceField(edit terms: Draft<Entry>) {
   live known = Server.register.sources()
   live typed = @terms.source.text()
 
