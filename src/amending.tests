@@ -1,12 +1,14 @@
 // What becomes of Edit permit when someone else changes the permit meanwhile.
-import test_tabs { BrowserTab, css }
+import test_tabs { BrowserTab, css, role }
 import server/scenarios { TestClient, wait }
+import ./account { signed_in }
 import ./excuses { seen_by }
 import ./main { play }
 import ./notices { details_for, lapsing_permit }
 import ./people { invited }
 import ./reclaims { reclaimed_permit, reverse_reclaim }
-import ./register { Terms, amend_permit }
+import ./records { Name }
+import ./register { Terms, add_permit, amend_permit }
 import ./reports { report_years }
 import ./sales { sell_to }
 
@@ -182,5 +184,25 @@ test "whoever buys, and whatever else clashes, the form gives an address and nev
 
     tab.click("Use theirs")
     expect not is_stopped(tab, olga, id) and details_for(olga, id).terms?.holder_id == bo_id
+  })
+}
+
+test "whatever a holder calls themselves, they keep a permit that's edited, and can buy one" (
+  name: Name,
+) {
+  set_time_limit(2m)
+  play(() => {
+    ((_, eve_id), admin) = (invited("eve", full_name: name), signed_in("admin"))
+    id = add_permit(invited("ann").1)
+    tab = open_form(admin, id)
+    tab.type("Holder", "eve@example.com")
+    tab.click(role(:option))
+    tab.click("Save permit")
+    tab.click("Edit permit")
+    tab.type("Place of use", "Mill")
+    tab.click("Save permit")
+    expect details_for(admin, id).terms is some(terms)
+      and terms.holder_id == eve_id
+      and terms.place == "Mill"
   })
 }
