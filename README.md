@@ -99,7 +99,7 @@ Tests check that valid changes are accepted, as by taking random steps on both t
 
 The rest of the mail is only tested: who gets it, what it says, that serving is refused without it, and that it's sent after an outage and a restart. So is opening earlier releases' data, of which test/support/old_register and old_sale have small copies.
 
-Tests read back the page's figures, tables and chart, and try screens that are out of date, people acting at once, lost replies, crashes and the turn of the year. Scripts run the built server with 3,000 permits, with a notice on each, 1,000 past ones on one and a sale of each, and with a request and a finding for every year since 1900. None of them reclaims, since that takes 60 days. One in slow/, which is run by hand, has an officer give a permit a history of 80,000 entries, which takes a few minutes. The register, the requests, the open notices and a permit's past notices are sent whole, so far larger ones would need paging.
+Tests read back the page's figures, tables and chart, and try screens that are out of date, people acting at once, lost replies, crashes and the turn of the year. They compare the planner with reporting whatever was typed in it, and check that each change stops Edit permit just once. Scripts run the built server with 3,000 permits, with a notice on each, 1,000 past ones on one, a sale of each and a drought for all, and with a request and a finding for every year since 1900. None of them reclaims, since that takes 60 days. One in slow/, which is run by hand, has an officer give a permit a history of 80,000 entries, which takes a few minutes. The register, the requests, the open notices and a permit's past notices are sent whole, so far larger ones would need paging.
 
 ## Stet's parts
 The page uses the starter's look, extra/data_table, and the dialog, toasts, tabs, menus, tooltips and combobox widgets. The chart is drawn by hand, since there's no part for one. The table's editable grid is left out, because each report is saved by itself, with a note and a check that nobody else has changed it. A permit's history and its past notices are plain lists, since their entries are sentences and not columns.

@@ -1,7 +1,7 @@
 #!/usr/bin/env node
 // Every permit of a large register gets a notice and an answer, and one has many past notices. The
-// lists and that permit still open, and every permit is then sold with its notice. A reclaim would
-// take 60 days, so only the scenes make one.
+// lists and that permit still open, and every permit is then sold with its notice. A drought then
+// bars them all. A reclaim would take 60 days, so only the scenes make one.
 import assert from "node:assert/strict";
 import { withServer } from "./support/server.mjs";
 
@@ -59,5 +59,12 @@ await withServer(async ({ admin, holder, holderId }) => {
 
   const sold = await admin.timed("overview/open_notices");
   assert.equal(sold.filter((row) => row.holder === "Bo" && !row.is_answered && Number(row.amount) === 40).length, permitCount);
+
+  const year = new Date().getUTCFullYear();
+  const { permits } = await admin.call("drought/candidates", { year });
+  await admin.timed("drought/declare", { seen: permits.map((permit) => permit.version), year, note: "" });
+  seen.event_count++;
+  assert.equal((await admin.timed("overview/open_notices")).filter((row) => Number(row.would_take) === 0).length, permitCount);
+  assert.equal((await admin.timed("permits/list")).filter((permit) => permit.notice.bar).length, permitCount);
   await admin.timed("closing/close", { seen, note });
 });
