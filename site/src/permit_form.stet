@@ -88,7 +88,7 @@ view AmendForm(permit: Details, terms: Terms, people: List<Person>, seen: Seen<V
     }
   }
 
-  // Reading the form as an Edit is all that it takes.
+  // allow(unread): Reading the form as an Edit is all that it takes.
   fn mark_changes(change: Edit<Entry>, note: Note?) {}
 
   // A draft takes in a change only once its form has stopped waiting.
@@ -110,6 +110,7 @@ view AmendForm(permit: Details, terms: Terms, people: List<Person>, seen: Seen<V
           fail refusal
         }
 
+        // allow(unchecked-edit): `save` makes the Edit, from the terms that the officer knows of.
         await save(form)
         on.close()
       }
@@ -143,7 +144,7 @@ view AmendForm(permit: Details, terms: Terms, people: List<Person>, seen: Seen<V
   </dialog.Dialog>
 }
 
-view TermsFields(edit terms: Draft<Entry>, people: List<Person>?) {
+view TermsFields(edit terms: Draft<Entry>, people: [Person]?) {
   <div class="field-pairs">
     <Field label="Permit number" value={edit @terms.number} required autofocus/>
     <HolderField holder={edit @terms.holder} people={people}/>
@@ -166,7 +167,7 @@ fn option_for(person: Person) -> Option {
   Option { value: label_of(person), label: label_of(person) }
 }
 
-view HolderField(edit holder: Draft<Text?>, people: List<Person>?) {
+view HolderField(edit holder: Draft<Text?>, people: [Person]?) {
   var search = ""
   live options = people.map(everyone => {
     everyone

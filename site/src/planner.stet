@@ -18,7 +18,7 @@ fn share_of(volume: Volume, percent: Int) -> Volume {
   Volume.units(volume.units * percent.clamp(0, 100) / 100)
 }
 
-// Reading the form is what marks a total that doesn't fit, in the same words as a report's form.
+// allow(unread): Reading the form marks a total that doesn't fit, in the words of a report's form.
 fn check_fits(total: Volume?) {}
 
 pub view Planner(volume: Volume, years: Years) {
@@ -38,6 +38,7 @@ pub view Planner(volume: Volume, years: Years) {
     @typed = entry_of(share_of(volume, chosen))
   }
 
+  // allow(form-timing): It has one field, and saves nothing.
   <form
     class="card stack planner"
     data-never-store=""
