@@ -3,21 +3,23 @@ import server/access_test { Customer }
 import server/scenarios { Reply, TestClient, anonymous }
 import server/two_worlds
 import ../share/years { Excuse, Finding }
-import ./account { joined, signed_in }
-import ./answers { answer_notice, answering }
-import ./excuses { excuse_year, seen_by }
-import ./findings { find_use }
-import ./history { Version }
-import ./main { play }
-import ./notices { day, details_for, move_to, serve_notice }
-import ./people { id_of, invited }
-import ./reclaims { reclaim_water }
-import ./register { add_permit, amend_permit, amendment, terms_for }
-import ./reports { anns_permit, first_report, report_years }
-import ./requests { ask_for }
 import ./closing
 import ./drought
+import ./excuses
+import ./findings
+import ./helpers {
+  add_permit, amend_permit, amendment, anns_permit, answer_notice, answering, ask_for, day,
+  details_for, excuse_year, find_use, first_report, id_of, invited, joined, move_to, reclaim_water,
+  report_years, seen_by, serve_notice, signed_in, terms_for,
+}
+import ./history { Version }
+import ./main { play }
+import ./notices
+import ./people
 import ./permits
+import ./reclaims
+import ./register
+import ./requests
 
 // This fails if a user can see or change what's another's, or use what's only for staff. It finds
 // each export by itself.

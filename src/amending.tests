@@ -1,16 +1,14 @@
 // What becomes of Edit permit when someone else changes the permit meanwhile.
 import test_tabs { BrowserTab, css, role }
 import server/scenarios { TestClient, wait }
-import ./account { signed_in }
-import ./excuses { seen_by }
+import ./helpers {
+  add_permit, amend_permit, details_for, invited, lapsing_permit, reclaimed_permit, report_years,
+  reverse_reclaim, seen_by, sell_to, signed_in,
+}
 import ./main { play }
-import ./notices { details_for, lapsing_permit }
-import ./people { invited }
-import ./reclaims { reclaimed_permit, reverse_reclaim }
+import ./people
 import ./records { Name }
-import ./register { Terms, add_permit, amend_permit }
-import ./reports { report_years }
-import ./sales { sell_to }
+import ./register { Terms }
 
 with scenarios, test_tabs
 

@@ -1,24 +1,13 @@
 import tasks
 import test_tabs { css }
-import server/scenarios { TestClient, wait }
-import ./account { signed_in }
-import ./excuses { seen_by }
-import ./history { change_back_and_forth, latest_event }
+import server/scenarios { wait }
+import ./helpers {
+  answer_notice, answering, change_back_and_forth, details_for, invited, lapsing_permit,
+  latest_event, move_to, seen_by, serve_notice, signed_in, withdraw_notice,
+}
 import ./main { play }
-import ./notices { details_for, lapsing_permit, move_to, serve_notice, withdraw_notice }
-import ./people { invited }
-import ./permits { Details }
 
 with scenarios
-
-pub fn answering(seen: Details, answer: Note?) -> calls.ExportCall<Note?> {
-  change = Edit<Note?>.of(seen.notice?.answer, answer)
-  Server.answers.save(seen.summary.id, seen.notice?.id else "", change)
-}
-
-pub fn answer_notice(holder: TestClient, id: Str, answer: Note? = "New pump in March") {
-  _ = holder.send(answering(details_for(holder, id), answer))
-}
 
 test "a holder gives and changes an answer until the last day ends" with test_tabs {
   play(() => {

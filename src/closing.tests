@@ -1,11 +1,10 @@
 import test_tabs
 import server/scenarios
-import ./account { signed_in }
-import ./excuses { excuse_year, seen_by }
+import ./helpers {
+  amend_permit, anns_permit, excuse_year, figures_in, report_years, seen_by, signed_in,
+  three_permits,
+}
 import ./main { play }
-import ./permits { figures_in, three_permits }
-import ./register { amend_permit }
-import ./reports { anns_permit, report_years }
 
 with scenarios
 

@@ -3,14 +3,14 @@ import tasks
 import test_tabs { css }
 import server/scenarios { kill, move_clock, start }
 import ../share/years { Report }
-import ./account { signed_in }
-import ./excuses { excuse_year, seen_by }
-import ./history { change_back_and_forth }
+import ./excuses
+import ./helpers {
+  add_permit, amend_permit, ask_for, change_back_and_forth, excuse_year, first_report, id_of,
+  invited, report_years, seen_by, signed_in, small_permit,
+}
 import ./main { play }
-import ./people { id_of, invited }
-import ./register { add_permit, amend_permit }
-import ./reports { first_report, report_years, small_permit }
-import ./requests { ask_for }
+import ./reports
+import ./requests
 
 with scenarios
 

@@ -1,12 +1,8 @@
 import tasks
 import test_tabs { css }
 import server/scenarios { TestClient, wait }
-import ./account { signed_in }
+import ./helpers { add_permit, figures_in, invited, report_years, signed_in, three_permits }
 import ./main { play }
-import ./people { invited }
-import ./permits { figures_in, three_permits }
-import ./register { add_permit }
-import ./reports { report_years }
 
 with scenarios
 

@@ -1,23 +1,13 @@
 import test_tabs { css }
-import server/scenarios { TestClient, move_clock, wait }
+import server/scenarios { move_clock, wait }
 import ../share/years { Reason }
-import ./account { signed_in }
-import ./history { latest_event }
+import ./helpers {
+  add_permit, anns_permit, excuse_year, figures_in, invited, latest_event, report_years, seen_by,
+  signed_in,
+}
 import ./main { play }
-import ./people { invited }
-import ./permits { figures_in }
-import ./register { add_permit }
-import ./reports { anns_permit, report_years }
 
 with scenarios
-
-pub fn seen_by(client: TestClient, permit_id: Str) -> Seen<Version> {
-  Seen.of(client.send(Server.permits.one(permit_id)).version)
-}
-
-pub fn excuse_year(client: TestClient, permit_id: Str, year: Year, reason: Reason = :drought) {
-  client.send(Server.excuses.grant(seen_by(client, permit_id), year, Excuse { reason }))
-}
 
 test "an officer sees what excusing a year would change, does it, and takes it back"
     with test_tabs {

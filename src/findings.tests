@@ -2,28 +2,15 @@ import tasks
 import test_tabs { css }
 import server/scenarios { TestClient, wait }
 import ../share/units { Volume }
-import ./account { signed_in }
 import ./closing
-import ./excuses { seen_by }
-import ./history { latest_event }
+import ./helpers {
+  add_permit, amend_permit, ask_for, figures_in, find_use, invited, latest_event, report_years,
+  seen_by, signed_in, small_permit,
+}
 import ./main { play }
-import ./people { invited }
-import ./permits { figures_in }
-import ./register { add_permit, amend_permit }
-import ./reports { report_years, small_permit }
-import ./requests { ask_for }
+import ./permits
 
 with scenarios
-
-pub fn find_use(
-  officer: TestClient,
-  permit_id: Str,
-  year: Year,
-  used: Volume,
-  note: Str = "Meter",
-) {
-  officer.send(Server.findings.save(seen_by(officer, permit_id), year, Finding { used, note }))
-}
 
 fn withdraw_finding(officer: TestClient, permit_id: Str, year: Year, note: Str = "Wrong meter") {
   officer.send(Server.findings.withdraw(seen_by(officer, permit_id), year, note))

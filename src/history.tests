@@ -1,25 +1,19 @@
 import calls { Edit }
 import test_tabs { css }
-import server/scenarios { TestClient, wait }
+import server/scenarios { wait }
 import ../share/units { Volume }
 import ../share/years { Report }
-import ./account { signed_in }
 import ./closing
-import ./excuses { excuse_year, seen_by }
-import ./findings { find_use }
+import ./excuses
+import ./helpers {
+  amend_permit, anns_permit, ask_for, change_back_and_forth, excuse_year, find_use, invited,
+  move_to, reclaim_water, report_years, seen_by, serve_notice, signed_in, size_of_screen, terms_for,
+}
 import ./main { play }
-import ./notices { move_to, serve_notice }
-import ./people { invited }
-import ./reclaims { reclaim_water }
-import ./register { Terms, amend_permit, terms_for }
-import ./reports { anns_permit, report_years }
-import ./requests { ask_for }
+import ./register { Terms }
+import ./reports
 
 with scenarios
-
-pub fn latest_event(client: TestClient, permit_id: Str) -> Text {
-  copy client.send(Server.history.of_permit(permit_id, none)).events[0].what
-}
 
 test "the history has each change with its author, and keeps a corrected figure" with test_tabs {
   play(() => {
@@ -91,30 +85,6 @@ test "a new permit at a closed one's place adds nothing to its history, and take
 }
 
 // ## A long history
-
-// The holder changes something for 2026, and then changes it back.
-pub fn change_back_and_forth(holder: TestClient, id: Str, times: Int, is_request: Bool = false) {
-  (usual, other) = (Report { used: 300 }, Report { used: 301 })
-  for _ in 0..times {
-    if is_request {
-      ask_for(holder, id, 2026)
-      holder.send(Server.requests.withdraw(seen_by(holder, id), 2026))
-    } else {
-      _ = holder.send(Server.reports.save(id, 2026, Edit<Report?>.of(usual, other)))
-      _ = holder.send(Server.reports.save(id, 2026, Edit<Report?>.of(other, usual)))
-    }
-  }
-}
-
-// How many bytes an officer is sent on loading a screen.
-pub fn size_of_screen(officer: TestClient, address: Str) -> Int {
-  tab = officer.open_tab(address)
-  so_far = tab.received_text().size  // This counts all that their browser has ever been sent.
-  tab.reload()
-  size = tab.received_text().size - so_far
-  tab.close()
-  size
-}
 
 test "no screen grows with how often a holder has changed things" with test_tabs {
   set_time_limit(2m)

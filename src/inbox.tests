@@ -2,16 +2,14 @@ import calls { Edit }
 import test_tabs { css }
 import server/scenarios { wait }
 import ../share/years { Report }
-import ./account { signed_in }
-import ./excuses { seen_by }
-import ./history { latest_event, size_of_screen }
+import ./helpers {
+  add_permit, amend_permit, ann_and_olga_at, anns_permit, ask_for, details_for, invited,
+  lapsing_permit, latest_event, reclaim_water, report_years, reverse_reclaim, seen_by, serve_notice,
+  signed_in, size_of_screen,
+}
 import ./main { play }
-import ./notices { details_for, lapsing_permit, serve_notice }
-import ./people { invited }
-import ./reclaims { ann_and_olga_at, reclaim_water, reverse_reclaim }
-import ./register { add_permit, amend_permit }
-import ./reports { anns_permit, report_years }
-import ./requests { ask_for }
+import ./reports
+import ./requests
 
 with scenarios
 

@@ -5,19 +5,16 @@ import random
 import time
 import server/scenarios { Reply, TestClient, checkpoint, kill, start, wait }
 import ../share/units { Volume }
-import ./account { signed_in }
-import ./answers { answering }
 import ./closing
 import ./drought
 import ./excuses
 import ./findings
+import ./helpers { add_permit, amendment, answering, day, invited, move_to, signed_in }
 import ./history
 import ./main { play }
-import ./notices { day, move_to }
-import ./people { invited }
+import ./notices
 import ./permits { Details }
 import ./reclaims
-import ./register { add_permit, amendment }
 import ./reports
 import ./requests
 

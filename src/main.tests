@@ -1,14 +1,14 @@
 // Scenes run the real main on a simulated network, disk and clock.
 import test_tabs { css }
 import server/scenarios { TestClient }
-import ./account { mailed_code, signed_in }
 import ./closing
-import ./excuses { excuse_year, seen_by }
-import ./notices { day, details_for, move_to, serve_notice }
+import ./excuses
+import ./helpers {
+  day, details_for, excuse_year, mailed_code, marked_in, move_to, reclaim_water, seen_by, sell_to,
+  serve_notice, signed_in, water_of,
+}
 import ./permits
-import ./reclaims { reclaim_water, water_of }
 import ./reset
-import ./sales { marked_in, sell_to }
 import ./valley { valley }  // so that stet eval has it
 
 // Starts the server and runs a scene. Put any settings that the server needs here, as in "LIMIT=5".

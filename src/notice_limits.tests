@@ -1,16 +1,12 @@
 // A notice can take nothing while one of its years is excused, or once it's too old.
 import test_tabs { css }
 import server/scenarios { checkpoint, wait }
-import ./account { signed_in }
-import ./excuses { excuse_year, seen_by }
+import ./excuses
+import ./helpers {
+  ann_and_olga_at, day, details_for, excuse_year, figures_in, invited, lapsing_permit, mail_since,
+  reclaim_water, report_years, seen_by, sell_to, serve_notice, signed_in, water_of, withdraw_notice,
+}
 import ./main { play }
-import ./notice_mail { mail_since }
-import ./notices { day, details_for, lapsing_permit, serve_notice, withdraw_notice }
-import ./people { invited }
-import ./permits { figures_in }
-import ./reclaims { ann_and_olga_at, reclaim_water, water_of }
-import ./reports { report_years }
-import ./sales { sell_to }
 
 with scenarios
 

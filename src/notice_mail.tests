@@ -1,19 +1,10 @@
-import server/scenarios {
-  Checkpoint, checkpoint, kill, last_as_reply, mail_relay_address, set_peer, start, wait,
+import server/scenarios { checkpoint, kill, set_peer, start, wait }
+import ./helpers {
+  amend_permit, details_for, invited, lapsing_permit, mail_since, serve_notice, withdraw_notice,
 }
 import ./main { play }
-import ./notices { details_for, lapsing_permit, serve_notice, withdraw_notice }
-import ./people { invited }
-import ./register { amend_permit }
 
 with scenarios
-
-// Gives the mail time to arrive, and returns the text of each to `name`, or else to anyone.
-pub fn mail_since(since: Checkpoint, name: Str? = none) -> List<Text> {
-  wait(20s)
-  to: Text = if name is some(them) { "MAIL {them}@example.com" } else { "MAIL" }
-  since.outgoing_calls(to).map(call => last_as_reply([copy call]).body.replace("\r\n", "\n"))
-}
 
 test "serving and withdrawing each mail the holder, and nobody else" {
   play(() => {

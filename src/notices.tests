@@ -1,57 +1,14 @@
 import test_tabs { css }
-import server/scenarios { TestClient, checkpoint, move_clock, start, wait }
-import ./account { signed_in }
+import server/scenarios { checkpoint, start, wait }
 import ./closing
-import ./excuses { seen_by }
-import ./history { latest_event }
+import ./helpers {
+  add_small_permit, amend_permit, day, details_for, figures_in, id_of, invited, lapsing_permit,
+  latest_event, mail_since, move_to, report_years, seen_by, serve_notice, signed_in,
+  withdraw_notice,
+}
 import ./main { play }
-import ./notice_mail { mail_since }
-import ./people { id_of, invited }
-import ./permits { Details, figures_in }
-import ./register { Terms, amend_permit, terms_for }
-import ./reports { report_years, small_permit }
 
 with scenarios
-
-pub fn day(text: Str) -> time.Date { time.Date.parse(text) else panic("that's a date") }
-
-// Moves the server's clock on to a time such as "2027-05-01T00:00". Sessions may end meanwhile.
-pub fn move_to(when: Str) {
-  target = time.parse("{when}:00Z") else panic("that's a time")
-  move_clock(Duration.from_ms(target.ms() - checkpoint().at))
-}
-
-pub fn details_for(client: TestClient, id: Str) -> Details { client.send(Server.permits.one(id)) }
-
-pub fn serve_notice(
-  officer: TestClient,
-  id: Str,
-  amount: Volume = 40,
-  last_day: Str = "2027-04-30",
-  note: Str = "Unused since 2019",
-) {
-  officer.send(Server.notices.serve(seen_by(officer, id), amount, day(last_day), note))
-}
-
-pub fn withdraw_notice(officer: TestClient, id: Str, note: Str = "Served in error") {
-  officer.send(Server.notices.withdraw(seen_by(officer, id), note))
-}
-
-// Ann, Olga, who is an officer, and the id of Ann's permit for 100 acre-feet from 2019. With the
-// usual reports, 40 is lapsing.
-pub fn lapsing_permit(
-  amounts: [Volume] = [60, 60, 60, 60, 60, 60, 60, 60],
-) -> (TestClient, TestClient, Text) {
-  (ann, id) = small_permit(amounts)
-  (ann, invited("olga", :officer).0, id)
-}
-
-// Another permit like it.
-pub fn add_small_permit(holder_name: Str, number: Str) -> Text {
-  admin = signed_in("admin")
-  terms = terms_for(id_of(admin, holder_name), number: number, first_year: 2019)
-  admin.send(Server.register.add(Terms { ..terms, volume: 100 }))
-}
 
 test "a notice moves no figure, and stays open until it's withdrawn" {
   play(() => {

@@ -1,12 +1,10 @@
 import test_tabs { css }
 import server/scenarios
-import ./account { signed_in }
-import ./answers { answer_notice }
+import ./helpers {
+  add_small_permit, ann_and_olga_at, answer_notice, ask_for, lapsing_permit, report_years,
+  serve_notice, signed_in, withdraw_notice,
+}
 import ./main { play }
-import ./notices { add_small_permit, lapsing_permit, serve_notice, withdraw_notice }
-import ./reclaims { ann_and_olga_at }
-import ./reports { report_years }
-import ./requests { ask_for }
 
 with scenarios
 

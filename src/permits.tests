@@ -1,11 +1,10 @@
 import test_tabs { BrowserTab, css, open_tab }
-import server/scenarios { TestClient, anonymous, move_clock, wait }
-import ./account { join_by_form, signed_in }
-import ./excuses { excuse_year }
+import server/scenarios { anonymous, move_clock, wait }
+import ./helpers {
+  add_permit, amend_permit, anns_permit, excuse_year, figures_in, id_of, invited, join_by_form,
+  report_years, signed_in, three_permits,
+}
 import ./main { play }
-import ./people { id_of, invited }
-import ./register { Terms, add_permit, amend_permit, terms_for }
-import ./reports { anns_permit, report_years }
 
 with scenarios
 
@@ -21,11 +20,6 @@ test "a newcomer has no permits, and a visitor is asked to sign in" with test_ta
 }
 
 // ## One permit's standing
-
-// The numbers in each of the figures that `place` has, in order.
-pub fn figures_in(tab: BrowserTab, place: Str) -> List<Text> {
-  tab.texts(css("{place} .figures dd")).map(text => text.replace(" ac-ft", ""))
-}
 
 test "a permit's screen says what's lapsing and what would save it" with test_tabs {
   play(() => {
@@ -212,16 +206,6 @@ test "the chart has twelve years, or as many as it takes to show five counted on
 }
 
 // ## The lists
-
-// Ann holds A-1, which is safe, and A-2, which is lapsing. Bo holds B-1, which is at risk.
-pub fn three_permits() -> (TestClient, TestClient) {
-  ((ann, ann_id), (bo, bo_id), admin) = (invited("ann"), invited("bo"), signed_in("admin"))
-  report_years(ann, add_permit(ann_id, number: "A-1", first_year: 2026), 2026, [1000])
-  report_years(ann, add_permit(ann_id, number: "A-2"), 2022, [800, 300, 500, 0, 410, 20])
-  terms = Terms { ..terms_for(bo_id, number: "B-1"), source: "Tam River", volume: 50.5 }
-  report_years(bo, admin.send(Server.register.add(terms)), 2022, [60, 40])
-  (ann, bo)
-}
 
 test "a holder has a card for each of their permits, with the most urgent first" with test_tabs {
   play(() => {

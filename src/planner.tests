@@ -3,12 +3,11 @@ import test_tabs { BrowserTab, css, open_blank_tab }
 import server/scenarios { TestClient }
 import ../share/units { Volume }
 import ../share/volumes { figure }
+import ./helpers {
+  amend_permit, ann_and_olga_at, details_for, figures_in, lapsing_permit, report_years, water_of,
+}
 import ./main { play }
-import ./notices { details_for, lapsing_permit }
-import ./permits { Summary, figures_in }
-import ./reclaims { ann_and_olga_at, water_of }
-import ./register { amend_permit }
-import ./reports { report_years }
+import ./permits { Summary }
 
 with scenarios, test_tabs
 

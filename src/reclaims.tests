@@ -1,48 +1,17 @@
 import tasks
 import test_tabs { css }
-import server/scenarios { TestClient, checkpoint, kill, set_peer, start, wait }
-import ../share/units { AcreFeet }
-import ./account { signed_in }
-import ./answers { answer_notice }
+import server/scenarios { checkpoint, kill, set_peer, start, wait }
 import ./closing
-import ./excuses { excuse_year, seen_by }
-import ./findings { find_use }
-import ./history { latest_event }
-import ./main { play }
-import ./notice_mail { mail_since }
-import ./notices {
-  add_small_permit, details_for, lapsing_permit, move_to, serve_notice, withdraw_notice,
+import ./excuses
+import ./helpers {
+  add_small_permit, amend_permit, ann_and_olga_at, answer_notice, ask_for, details_for, excuse_year,
+  figures_in, find_use, id_of, invited, lapsing_permit, latest_event, mail_since, reclaim_water,
+  reclaimed_permit, report_years, reverse_reclaim, seen_by, serve_notice, signed_in, water_of,
+  withdraw_notice,
 }
-import ./people { id_of, invited }
-import ./permits { figures_in }
-import ./register { amend_permit }
-import ./reports { report_years }
-import ./requests { ask_for }
+import ./main { play }
 
 with scenarios
-
-pub fn reclaim_water(officer: TestClient, id: Str, note: Str = "Still unused") {
-  officer.send(Server.reclaims.reclaim(seen_by(officer, id), note))
-}
-
-// `index` is the place of the reclaim's notice among the permit's past ones, oldest first.
-pub fn reverse_reclaim(officer: TestClient, id: Str, index: Int = 0, note: Str = "Appeal upheld") {
-  permit = details_for(officer, id)
-  notice_id = permit.past_notices.get(index)?.id else "no-such-id"
-  officer.send(Server.reclaims.reverse(Seen.of(permit.version), notice_id, note))
-}
-
-// The volume, what's safe, what's lapsing and what stands reclaimed.
-pub fn water_of(client: TestClient, id: Str) -> List<AcreFeet> {
-  summary = details_for(client, id).summary
-  [summary.volume, summary.standing.safe, summary.standing.lapsing, summary.reclaimed]
-}
-
-// Moves the clock on, and signs in Ann and Olga again.
-pub fn ann_and_olga_at(when: Str) -> (TestClient, TestClient) {
-  move_to(when)
-  (signed_in("ann"), signed_in("olga"))
-}
 
 test "only a request that was made by the end of the last day holds up a reclaim" {
   play(() => {
@@ -192,17 +161,6 @@ test "each reclaim takes no more than its notice named, and can be reversed once
         + "\n\nTheir reason: Appeal upheld\n\nhttps://app.example/permits/{id}\n",
     ]
   })
-}
-
-// Reclaims 40, and returns Ann, Olga and the permit's id on 1 May.
-pub fn reclaimed_permit(amounts: [Volume]) -> (TestClient, TestClient, Text) {
-  (_, officer, id) = lapsing_permit(amounts)
-  serve_notice(officer, id)
-  wait(20s)
-  (ann, olga) = ann_and_olga_at("2027-05-01T00:00")
-  reclaim_water(olga, id)
-  wait(20s)
-  (ann, olga, id)
 }
 
 test "a reversal reopens a permit only if that reclaim closed it" {

@@ -1,25 +1,15 @@
 import tasks
 import test_tabs { BrowserTab, css, role }
 import server/scenarios { TestClient, move_clock, wait }
-import ../share/units { Volume }
-import ./account { signed_in }
-import ./history { latest_event }
+import ./helpers {
+  add_permit, amend_permit, amendment, anns_permit, ask_for, figures_in, invited, latest_event,
+  report_years, signed_in, terms_for,
+}
 import ./main { play }
-import ./people { invited }
-import ./permits { Details, figures_in }
-import ./reports { anns_permit, report_years }
-import ./requests { ask_for }
+import ./people
+import ./permits
 
 with scenarios
-
-pub fn terms_for(holder_id: Str, number: Str = "A-1", first_year: Year = 2020) -> Terms {
-  Terms { number, holder_id, place: "Hill Farm", source: "Elk Creek", volume: 1000, first_year }
-}
-
-// The admin enters a permit for 1,000 acre-feet. This returns its id.
-pub fn add_permit(holder_id: Str, number: Str = "A-1", first_year: Year = 2020) -> Text {
-  signed_in("admin").send(Server.register.add(terms_for(holder_id, number, first_year)))
-}
 
 fn numbers_seen_by(client: TestClient) -> List<Text> {
   client.send(Server.permits.list()).map(row => row.number)
@@ -171,23 +161,6 @@ test "whatever someone calls themselves, they're offered by their confirmed addr
 }
 
 // ## Changing a permit
-
-pub fn amend_permit(client: TestClient, id: Str, change: fn(edit Terms)) {
-  _ = client.send(amendment(client.send(Server.permits.one(id)), change))
-}
-
-// As on the page, the reason is sent only with a new volume.
-pub fn amendment(
-  seen: Details,
-  change: fn(edit Terms),
-  note: Note? = "Miscopied",
-) -> calls.ExportCall<Terms> {
-  saved = seen.terms else terms_for("nobody")
-  var terms = copy saved
-  change(edit terms)
-  reason = if terms.volume != seen.summary.volume { note } else { none }
-  Server.register.amend(seen.summary.id, Seen.of(seen.version), Edit.of(saved, terms), reason)
-}
 
 test "an officer corrects a volume, and is shown what that does" with test_tabs {
   play(() => {

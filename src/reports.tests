@@ -2,41 +2,13 @@ import tasks
 import test_tabs { css }
 import server/scenarios { TestClient, kill, move_clock, start, wait }
 import ../share/units { Volume }
-import ./account { signed_in }
+import ./helpers {
+  add_permit, amend_permit, anns_permit, first_report, invited, signed_in, small_permit,
+}
 import ./main { play }
-import ./people { invited }
 import ./permits
-import ./register { Terms, add_permit, amend_permit, terms_for }
 
 with scenarios
-
-pub fn first_report(permit_id: Str, year: Year, used: Volume) -> calls.ExportCall<Report?> {
-  Server.reports.save(permit_id, year, Edit<Report?>.of(none, Report { used }))
-}
-
-// Reports one amount for each year, starting at `first_year`.
-pub fn report_years(holder: TestClient, permit_id: Str, first_year: Year, amounts: [Volume]) {
-  for i, used in amounts {
-    _ = holder.send(first_report(permit_id, first_year + i, used))
-  }
-}
-
-// Ann holds a permit for 1,000 acre-feet, and has reported these amounts from its first year on.
-pub fn anns_permit(first_year: Year, amounts: [Volume]) -> (TestClient, Text) {
-  (ann, ann_id) = invited("ann")
-  id = add_permit(ann_id, first_year: first_year)
-  report_years(ann, id, first_year, amounts)
-  (ann, id)
-}
-
-// The same for 100 acre-feet from 2019.
-pub fn small_permit(amounts: [Volume]) -> (TestClient, Text) {
-  (ann, ann_id) = invited("ann")
-  terms = Terms { ..terms_for(ann_id, first_year: 2019), volume: 100 }
-  id = signed_in("admin").send(Server.register.add(terms))
-  report_years(ann, id, 2019, amounts)
-  (ann, id)
-}
 
 fn used_in(client: TestClient, permit_id: Str, year: Year) -> Volume? {
   client.send(Server.permits.one(permit_id)).years.find(year)?.report?.used

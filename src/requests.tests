@@ -1,18 +1,12 @@
 import test_tabs { css }
-import server/scenarios { TestClient, wait }
-import ./account { signed_in }
-import ./excuses { excuse_year, seen_by }
-import ./history { latest_event }
+import server/scenarios { wait }
+import ./excuses
+import ./helpers {
+  anns_permit, ask_for, excuse_year, figures_in, invited, latest_event, seen_by, signed_in,
+}
 import ./main { play }
-import ./people { invited }
-import ./permits { figures_in }
-import ./reports { anns_permit }
 
 with scenarios
-
-pub fn ask_for(holder: TestClient, permit_id: Str, year: Year, note: Str = "We lined the ditch") {
-  holder.send(Server.requests.ask(permit_id, year, Excuse { reason: :conservation, note }))
-}
 
 test "a request changes nothing until it's approved, and can be made again if declined"
     with test_tabs {

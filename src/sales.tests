@@ -1,26 +1,19 @@
 // What becomes of an open notice when its permit is sold.
 import calls { Edit, Seen }
 import tasks
-import test_tabs { BrowserTab, css }
-import server/scenarios
+import test_tabs { css }
 import server/scenarios { TestClient, checkpoint, kill, set_peer, start, wait }
-import ./account { signed_in }
-import ./answers { answer_notice, answering }
 import ./closing
-import ./excuses { seen_by }
-import ./history { latest_event }
-import ./main { play }
-import ./notice_mail { mail_since }
-import ./notices {
-  add_small_permit, day, details_for, lapsing_permit, move_to, serve_notice, withdraw_notice,
+import ./helpers {
+  add_small_permit, amend_permit, amendment, ann_and_olga_at, answer_notice, answering, ask_for,
+  day, details_for, figures_in, id_of, invited, lapsing_permit, latest_event, mail_since, marked_in,
+  move_to, reclaim_water, report_years, seen_by, sell_to, serve_notice, signed_in, water_of,
+  withdraw_notice,
 }
-import ./people { id_of, invited }
-import ./permits { figures_in }
-import ./reclaims { ann_and_olga_at, reclaim_water, water_of }
-import ./register { Terms, amend_permit, amendment }
-import ./reports { report_years }
-import ./requests { ask_for }
+import ./main { play }
 import ./overview
+import ./permits
+import ./register { Terms }
 
 with scenarios
 
@@ -32,11 +25,6 @@ fn before_sale(last_day: Str = "2027-04-30") -> (TestClient, TestClient, TestCli
   wait(20s)
   move_to("2027-03-01T15:00")
   (ann, bo, olga, id)
-}
-
-pub fn sell_to(name: Str, officer: TestClient, id: Str) {
-  buyer_id = id_of(officer, name)
-  amend_permit(officer, id, terms => { terms.holder_id = buyer_id })
 }
 
 test "a notice goes with the permit, and moves no figure" with test_tabs {
@@ -265,11 +253,6 @@ test "a request that's made in the buyer's time holds up a reclaim" {
 }
 
 // ## The register
-
-// The numbers of the permits that it marks as having a notice.
-pub fn marked_in(register: BrowserTab) -> List<Text> {
-  register.texts(css(".register tr:has(.has-notice) .row-link"))
-}
 
 test "the register marks each permit with an open notice, and the download doesn't" with test_tabs {
   play(() => {

@@ -2,13 +2,8 @@
 //     stet eval src/main.stet <<< 'tab = valley().officer.open_tab("/"); tab.screenshot("register")'
 import server/scenarios { TestClient }
 import ../share/units { Volume, Year }
-import ./account { signed_in }
-import ./excuses { excuse_year }
-import ./findings { find_use }
-import ./people { invited }
+import ./helpers { ask_for, excuse_year, find_use, invited, report_years, signed_in }
 import ./register { Terms }
-import ./reports { report_years }
-import ./requests { ask_for }
 
 // The holder has three permits, and `orchard` is the id of the one that's lapsing.
 pub data Valley { officer: TestClient, holder: TestClient, orchard: Text }
