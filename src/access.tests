@@ -36,8 +36,8 @@ test "each route keeps users apart" with scenarios {
 test "a holder can't tell what another has reported" with scenarios {
   set_time_limit(5m)
   two_worlds.run(play, worlds => {
-    ((ann, id), (bo, bo_id)) = (anns_permit(2020, [500]), invited("bo"))
-    _ = add_permit(bo_id, number: "B-1")
+    ((ann, id), (bo, bo_id)) = (anns_permit([500], volume: 1000, first_year: 2020), invited("bo"))
+    _ = add_permit(bo_id, number: "B-1", volume: 1000, first_year: 2020)
     _ = worlds.secretly(
       owner: ann,
       outsiders: [bo, anonymous()],
@@ -55,7 +55,7 @@ test "a holder can't tell that another has a permit" with scenarios {
     added = worlds.secretly(
       owner: ann,
       outsiders: [bo, anonymous()],
-      () => admin.post_call(Server.register.add(terms_for(ann_id))),
+      () => admin.post_call(Server.register.add(terms_for(ann_id, volume: 1000, first_year: 2020))),
     )
     pry([bo, anonymous()], added.text_at(""), bo_id, events: 0)
   })
@@ -106,8 +106,10 @@ test "a holder can't tell what has been asked or decided about another's permit"
   set_time_limit(10m)
   secret = each(Secret.all)
   two_worlds.run(play, worlds => {
-    ((ann, id), (bo, bo_id), (_, cy_id)) = (anns_permit(2020, [500]), invited("bo"), invited("cy"))
-    (admin, bos) = (signed_in("admin"), add_permit(bo_id, number: "B-1"))
+    (ann, id) = anns_permit([500], volume: 1000, first_year: 2020)
+    ((bo, bo_id), (_, cy_id)) = (invited("bo"), invited("cy"))
+    (admin, bos) =
+      (signed_in("admin"), add_permit(bo_id, number: "B-1", volume: 1000, first_year: 2020))
     find_use(admin, id, 2021, 300)
     excuse_year(admin, id, 2022)
     ask_for(ann, id, 2023)
@@ -131,8 +133,9 @@ test "a holder can't tell of another's notice, answer or reclaim" with scenarios
   set_time_limit(10m)
   secret = each(NoticeSecret.all)
   two_worlds.run(play, worlds => {
-    ((_, id), (_, bo_id), (_, cy_id)) = (anns_permit(2020, [500]), invited("bo"), invited("cy"))
-    bos = add_permit(bo_id, number: "B-1")
+    (_, id) = anns_permit([500], volume: 1000, first_year: 2020)
+    ((_, bo_id), (_, cy_id)) = (invited("bo"), invited("cy"))
+    bos = add_permit(bo_id, number: "B-1", volume: 1000, first_year: 2020)
     serve_notice(signed_in("admin"), bos, last_day: "2027-12-31")
     if secret is not :notice { serve_notice(signed_in("admin"), id) }
     if secret is :reclaim | :reversal { move_to("2027-05-01T09:00") }
@@ -160,7 +163,8 @@ test "a seller can't tell who has their permit now, or what's done with it" with
   set_time_limit(5m)
   is_about_buyer = each(true, false)
   two_worlds.run(play, worlds => {
-    ((ann, id), (bo, bo_id), (_, cy_id)) = (anns_permit(2020, [500]), invited("bo"), invited("cy"))
+    (ann, id) = anns_permit([500], volume: 1000, first_year: 2020)
+    ((bo, bo_id), (_, cy_id)) = (invited("bo"), invited("cy"))
     admin = signed_in("admin")
     ask_for(ann, id, 2023)
     amend_permit(admin, id, terms => { terms.holder_id = bo_id })
@@ -179,7 +183,7 @@ test "a seller can't tell who has their permit now, or what's done with it" with
 test "a seller can't tell how the buyer answers their notice" with scenarios {
   set_time_limit(5m)
   two_worlds.run(play, worlds => {
-    ((ann, id), (bo, bo_id)) = (anns_permit(2020, [500]), invited("bo"))
+    ((ann, id), (bo, bo_id)) = (anns_permit([500], volume: 1000, first_year: 2020), invited("bo"))
     admin = signed_in("admin")
     serve_notice(admin, id)
     amend_permit(admin, id, terms => { terms.holder_id = bo_id })
@@ -197,7 +201,8 @@ test "a seller can't tell how the buyer answers their notice" with scenarios {
 // Sends the writes whose arguments have to agree, which two_worlds can't make up. The permit has
 // had `events` before the secret, so this guesses its version both with the secret and without.
 fn pry(outsiders: [TestClient], id: Str, holder_id: Str, events: Int) {
-  (terms, excuse) = (terms_for(holder_id), Excuse { reason: :drought, note: "Dry" })
+  terms = terms_for(holder_id, volume: 1000, first_year: 2020)
+  excuse = Excuse { reason: :drought, note: "Dry" }
   for outsider in outsiders {
     _ = outsider.post_call(Server.register.add(terms))
     for year in [2022, 2023, 2026] {
@@ -273,8 +278,8 @@ fn set_up_users(name: Str) -> Customer {
 fn use_each_route(name: Str, holder: TestClient, admin: TestClient) {
   holder_id = id_of(admin, name)
   ids = List.filled_by(8, i => {
-    terms = register.Terms { ..terms_for(holder_id, number: "{name} {i}"), place: "{name} farm" }
-    admin.send(Server.register.add(terms))
+    terms = terms_for(holder_id, number: "{name} {i}", volume: 1000, first_year: 2020)
+    admin.send(Server.register.add(register.Terms { ..terms, place: "{name} farm" }))
   })
 
   report_years(holder, ids[0], 2024, [300, 400])

@@ -2,8 +2,8 @@
 import test_tabs { BrowserTab, css, role }
 import server/scenarios { TestClient, wait }
 import ./helpers {
-  add_permit, amend_permit, details_for, invited, lapsing_permit, reclaimed_permit, report_years,
-  reverse_reclaim, seen_by, sell_to, signed_in,
+  add_permit, amend_permit, anns_permit, details_for, invited, invited_officer, reclaimed_permit,
+  report_years, reverse_reclaim, seen_by, sell_to, signed_in,
 }
 import ./main { play }
 import ./people
@@ -37,7 +37,7 @@ test "another officer's change stops one save, and the next keeps both" {
   report_delays: [Duration?] = [none, 0s, 15s]
   report_delay = each(report_delays)
   play(() => {
-    ((ann, olga, id), (omar, _)) = (reclaimed_permit([60; 8]), invited("omar", :officer))
+    ((ann, olga, id), omar) = (reclaimed_permit([60; 8]), invited_officer("omar"))
     tab = open_form(olga, id)
     tab.type("Place of use", "Mill")
     if is_reversal {
@@ -95,7 +95,8 @@ test "whatever changes between two presses stops one save, and the save undoes n
 ) {
   set_time_limit(2m)
   play(() => {
-    ((ann, olga, id), (omar, _)) = (lapsing_permit([]), invited("omar", :officer))
+    ((ann, id), olga) = (anns_permit([]), invited_officer("olga"))
+    omar = invited_officer("omar")
     tab = open_form(olga, id)
     tab.type("Place of use", "Mill")
     for turn, round in rounds {
@@ -134,7 +135,8 @@ test "of two officers who sell a permit at once, the second is told who bought i
   set_time_limit(2m)
   (delay, choice) = (each(0s, 15s), each("Keep mine", "Use theirs"))
   play(() => {
-    ((_, olga, id), (omar, _)) = (lapsing_permit(), invited("omar", :officer))
+    ((_, id), olga) = (anns_permit(), invited_officer("olga"))
+    omar = invited_officer("omar")
     ((_, bo_id), _) = (invited("bo"), invited("cy"))
     tab = open_form(olga, id)
     tab.type("Holder", "cy@example.com (cy)")
@@ -157,7 +159,8 @@ test "whoever buys, and whatever else clashes, the form gives an address and nev
   set_time_limit(2m)
   (buyer, has_picked, delay) = (each(Buyer.all), each(false, true), each(0s, 15s))
   play(() => {
-    ((_, olga, id), (omar, _), _) = (lapsing_permit(), invited("omar", :officer), invited("cy"))
+    ((_, id), olga) = (anns_permit(), invited_officer("olga"))
+    (omar, _) = (invited_officer("omar"), invited("cy"))
     name = if buyer is :namesake { "cy" } else { "Bo Lund" }
     early_id: Text? = if buyer is :newcomer { none } else { invited("bo", full_name: name).1 }
     if buyer is :disabled {

@@ -2,8 +2,8 @@ import tasks
 import test_tabs { css }
 import server/scenarios { wait }
 import ./helpers {
-  answer_notice, answering, change_back_and_forth, details_for, invited, lapsing_permit,
-  latest_event, move_to, seen_by, serve_notice, signed_in, withdraw_notice,
+  anns_permit, answer_notice, answering, change_back_and_forth, details_for, invited,
+  invited_officer, latest_event, move_to, seen_by, serve_notice, signed_in, withdraw_notice,
 }
 import ./main { play }
 
@@ -11,7 +11,7 @@ with scenarios
 
 test "a holder gives and changes an answer until the last day ends" with test_tabs {
   play(() => {
-    (ann, olga, id) = lapsing_permit()
+    ((ann, id), olga) = (anns_permit(), invited_officer("olga"))
     serve_notice(olga, id)
     office = olga.open_tab("/permits/{id}")
     expect office.is_visible("No answer has been given.") and not office.is_visible("Answer")
@@ -44,7 +44,8 @@ test "a holder gives and changes an answer until the last day ends" with test_ta
 
 test "an answer is refused if it's blank, someone else's, or for a notice that has ended" {
   play(() => {
-    ((ann, olga, id), (bo, _)) = (lapsing_permit(), invited("bo"))
+    ((ann, id), olga) = (anns_permit(), invited_officer("olga"))
+    (bo, _) = invited("bo")
     serve_notice(olga, id)
     served = details_for(ann, id)
     blanks: [Note?] = [none, "", " \n\u{a0}"]
@@ -68,7 +69,7 @@ test "an answer is refused if it's blank, someone else's, or for a notice that h
 test "an answer counts toward the daily limit, unless it changes nothing" {
   set_time_limit(2m)
   play(() => {
-    (ann, olga, id) = lapsing_permit()  // Its reports are eight changes.
+    ((ann, id), olga) = (anns_permit(), invited_officer("olga"))  // Her reports are eight changes.
     serve_notice(olga, id)
     change_back_and_forth(ann, id, 145, is_request: true)
     for answer in ["First", "First", "Second", "Second"] { answer_notice(ann, id, answer) }
@@ -81,7 +82,7 @@ test "an answer counts toward the daily limit, unless it changes nothing" {
 
 test "of several answers that are sent at once, one is saved and the rest are refused" {
   play(() => {
-    (ann, olga, id) = lapsing_permit([])
+    ((ann, id), olga) = (anns_permit([]), invited_officer("olga"))
     serve_notice(olga, id)
     served = details_for(ann, id)
     simulate(only: [], () => {

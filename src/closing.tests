@@ -30,7 +30,7 @@ test "a closed permit leaves the totals until it's reopened" with test_tabs {
 
 test "nothing is reported, excused or amended on a closed permit" with test_tabs {
   play(() => {
-    ((ann, id), admin) = (anns_permit(2020, []), signed_in("admin"))
+    ((ann, id), admin) = (anns_permit([], volume: 1000, first_year: 2020), signed_in("admin"))
     expect ann.send(Server.closing.close(seen_by(ann, id), "Mine")) fails e and e.kind is :forbidden
     admin.send(Server.closing.close(seen_by(admin, id), "Surrendered"))
 
@@ -46,7 +46,7 @@ test "nothing is reported, excused or amended on a closed permit" with test_tabs
 
 test "a permit isn't closed from a screen that hasn't seen its latest report" {
   play(() => {
-    ((ann, id), admin) = (anns_permit(2020, []), signed_in("admin"))
+    ((ann, id), admin) = (anns_permit([], volume: 1000, first_year: 2020), signed_in("admin"))
     stale = seen_by(admin, id)
     report_years(ann, id, 2027, [1000])
     expect admin.send(Server.closing.close(stale, "Never used")) fails e

@@ -5,8 +5,8 @@ import server/scenarios { kill, move_clock, start }
 import ../share/years { Report }
 import ./excuses
 import ./helpers {
-  add_permit, amend_permit, ask_for, change_back_and_forth, excuse_year, first_report, id_of,
-  invited, report_years, seen_by, signed_in, small_permit,
+  add_permit, amend_permit, anns_permit, ask_for, change_back_and_forth, excuse_year, first_report,
+  id_of, invited, invited_officer, report_years, seen_by, signed_in,
 }
 import ./main { play }
 import ./reports
@@ -20,7 +20,7 @@ const refusal = "You've made 300 changes to this permit today, which is the limi
 test "a holder makes 300 changes to a permit in a day, and no more until midnight" with test_tabs {
   set_time_limit(2m)
   play(() => {
-    (ann, id) = small_permit([])
+    (ann, id) = anns_permit([])
     report_years(ann, id, 2026, [300])
     change_back_and_forth(ann, id, 100)
     change_back_and_forth(ann, id, 49, is_request: true)
@@ -51,7 +51,7 @@ test "a holder makes 300 changes to a permit in a day, and no more until midnigh
     tab.close()
 
     // None of that has put an officer's screen out of date.
-    olga = invited("olga", :officer).0
+    olga = invited_officer("olga")
     expect seen_by(olga, id).value == seen.value
     excuse_year(olga, id, 2023)
     report_years(ann, add_permit(id_of(olga, "ann"), number: "A-2"), 2027, [5])
@@ -67,7 +67,7 @@ test "each holder has a count of their own, and no decision is counted or limite
   set_time_limit(2m)
   play(() => {
     ((ann, id), (olga, olga_id), admin) =
-      (small_permit([]), invited("olga", :officer), signed_in("admin"))
+      (anns_permit([]), invited("olga", :officer), signed_in("admin"))
     report_years(ann, id, 2025, [300, 300])
     change_back_and_forth(ann, id, 149)
     for _ in 0..151 {
@@ -89,7 +89,7 @@ test "each holder has a count of their own, and no decision is counted or limite
 test "of several changes that are sent at once, only those within the limit are saved" {
   set_time_limit(2m)
   play(() => {
-    (ann, id) = small_permit([])
+    (ann, id) = anns_permit([])
     report_years(ann, id, 2025, [300, 300])
     change_back_and_forth(ann, id, 148)
     replies = tasks.map_index(5, i => ann.post_call(first_report(id, 2019 + i, 5)))

@@ -1,7 +1,9 @@
 import tasks
 import test_tabs { css }
 import server/scenarios { TestClient, wait }
-import ./helpers { add_permit, figures_in, invited, report_years, signed_in, three_permits }
+import ./helpers {
+  add_permit, figures_in, invited, invited_officer, report_years, signed_in, three_permits,
+}
 import ./main { play }
 
 with scenarios
@@ -71,7 +73,7 @@ test "of two officers who declare the same drought at once, one succeeds" {
   play(() => {
     simulate(only: [], () => {
       _ = three_permits()
-      officers = [signed_in("admin"), invited("olga", :officer).0]
+      officers = [signed_in("admin"), invited_officer("olga")]
       declaring = Server.drought.declare(all_candidates(officers[0], 2026), 2026, "")
       replies = tasks.map_index(2, i => officers[i].post_call(declaring))
       expect replies.count(reply => reply.status() == 200) == 1

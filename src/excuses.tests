@@ -12,7 +12,7 @@ with scenarios
 test "an officer sees what excusing a year would change, does it, and takes it back"
     with test_tabs {
   play(() => {
-    (ann, id) = anns_permit(2021, [900, 600, 300, 500, 0, 410])
+    (ann, id) = anns_permit([900, 600, 300, 500, 0, 410], volume: 1000, first_year: 2021)
     (office, home) = (signed_in("admin").open_tab("/permits/{id}"), ann.open_tab("/permits/{id}"))
     office.click("Excuse 2025")
     expect office.texts(css(".effect dd")) == ["400 → 100", "100 → 300"]
@@ -35,7 +35,7 @@ test "an officer sees what excusing a year would change, does it, and takes it b
 
 test "an officer is warned before excusing the holder's best year" with test_tabs {
   play(() => {
-    (_, id) = anns_permit(2021, [100, 100, 100, 1000, 100, 100])
+    (_, id) = anns_permit([100, 100, 100, 1000, 100, 100], volume: 1000, first_year: 2021)
     office = signed_in("admin").open_tab("/permits/{id}")
     office.click("Excuse 2023")
     expect office.count(css("dialog .alert")) == 0
@@ -48,7 +48,7 @@ test "an officer is warned before excusing the holder's best year" with test_tab
 
 test "when this year is excused, its holder isn't told to use water" with test_tabs {
   play(() => {
-    (ann, id) = anns_permit(2022, [600, 300, 500, 0, 410, 1000])
+    (ann, id) = anns_permit([600, 300, 500, 0, 410, 1000], volume: 1000, first_year: 2022)
     excuse_year(signed_in("admin"), id, 2027)
     tab = ann.open_tab("/permits/{id}")
     expect tab.is_visible("2027 is excused, so use this year doesn't count.")
@@ -71,7 +71,7 @@ test "a holder can't excuse a year or take that back, even if they're an officer
 
 test "a year isn't excused twice, early, or on figures that have since changed" {
   play(() => {
-    ((ann, id), admin) = (anns_permit(2020, []), signed_in("admin"))
+    ((ann, id), admin) = (anns_permit([], volume: 1000, first_year: 2020), signed_in("admin"))
     stale = seen_by(admin, id)
     report_years(ann, id, 2025, [1000])
     expect admin.send(Server.excuses.grant(stale, 2025, Excuse { reason: :drought })) fails e
@@ -86,7 +86,7 @@ test "a year isn't excused twice, early, or on figures that have since changed" 
 
 test "an officer whose dialog is open when the holder reports is stopped once" with test_tabs {
   play(() => {
-    (ann, id) = anns_permit(2021, [100, 100, 100, 100, 100])
+    (ann, id) = anns_permit([100, 100, 100, 100, 100], volume: 1000, first_year: 2021)
     office = signed_in("admin").open_tab("/permits/{id}")
     office.click("Excuse 2026")
     report_years(ann, id, 2026, [1000])
@@ -102,7 +102,7 @@ test "an officer whose dialog is open when the holder reports is stopped once" w
 
 test "a year isn't excused on a preview that was made last year" {
   play(() => {
-    (_, id) = anns_permit(2021, [1000, 100, 100, 100, 100, 100])
+    (_, id) = anns_permit([1000, 100, 100, 100, 100, 100], volume: 1000, first_year: 2021)
     move_clock(7_300h)  // to December 30
     stale = seen_by(signed_in("admin"), id)
     move_clock(48h)
@@ -114,7 +114,7 @@ test "a year isn't excused on a preview that was made last year" {
 test "an officer is warned before excusing a best year whose loss only shows later" with test_tabs {
   play(() => {
     // As it stands, 990 is safe through 2031. With 2027 excused, just 100 is safe after 2028.
-    (_, id) = anns_permit(2022, [1000, 100, 100, 100, 100, 990])
+    (_, id) = anns_permit([1000, 100, 100, 100, 100, 990], volume: 1000, first_year: 2022)
     office = signed_in("admin").open_tab("/permits/{id}")
     office.click("Excuse 2027")
     expect office.texts(css(".effect dd")) == ["0 → 0", "10 → 0"]

@@ -4,8 +4,8 @@ import server/scenarios { TestClient, wait }
 import ../share/units { Volume }
 import ./closing
 import ./helpers {
-  add_permit, amend_permit, ask_for, figures_in, find_use, invited, latest_event, report_years,
-  seen_by, signed_in, small_permit,
+  add_permit, amend_permit, anns_permit, ask_for, figures_in, find_use, invited, invited_officer,
+  latest_event, report_years, seen_by, signed_in,
 }
 import ./main { play }
 import ./permits
@@ -19,7 +19,7 @@ fn withdraw_finding(officer: TestClient, permit_id: Str, year: Year, note: Str =
 test "an officer puts right a report that erased a lapse, and the holder can't undo that"
     with test_tabs {
   play(() => {
-    (ann, id) = small_permit([60; 8])
+    (ann, id) = anns_permit()
     home = ann.open_tab("/permits/{id}")
     home.click("Change 2024")
     home.type("Acre-feet used", "100")
@@ -27,7 +27,7 @@ test "an officer puts right a report that erased a lapse, and the holder can't u
     expect home.is_visible("Your report for 2024 is saved.")
     expect figures_in(home, ".verdict") == ["100", "0", "100", "0"]
 
-    office = invited("olga", :officer).0.open_tab("/permits/{id}")
+    office = invited_officer("olga").open_tab("/permits/{id}")
     office.click("Enter finding 2024")
     office.type("Acre-feet found", "60")
     office.type("Reason for the holder", "Meter read 60")
@@ -75,7 +75,7 @@ test "an officer puts right a report that erased a lapse, and the holder can't u
 test "a finding is refused as any decision is, or for a year that hasn't ended" {
   play(() => {
     ((ann, id), (olga, olga_id), admin) =
-      (small_permit([60]), invited("olga", :officer), signed_in("admin"))
+      (anns_permit([60]), invited("olga", :officer), signed_in("admin"))
     (olgas, closed) =
       (add_permit(olga_id, number: "O-1"), add_permit(invited("bo").1, number: "B-1"))
     for permit_id in [id, olgas, closed] { find_use(admin, permit_id, 2022, 80) }
@@ -120,7 +120,7 @@ test "a finding is refused as any decision is, or for a year that hasn't ended" 
 
 test "the history says what was done to a finding and why, unless nothing changed" {
   play(() => {
-    ((ann, id), admin) = (small_permit([]), signed_in("admin"))
+    ((ann, id), admin) = (anns_permit([]), signed_in("admin"))
     find_use(admin, id, 2024, 60)
     find_use(admin, id, 2024, 60)
     find_use(admin, id, 2024, 60, note: "Meter 7")
@@ -139,7 +139,7 @@ test "the history says what was done to a finding and why, unless nothing change
 test "of several findings that are sent at once from the same version, just one is saved" {
   play(() => {
     simulate(only: [], () => {
-      ((ann, id), admin) = (small_permit([]), signed_in("admin"))
+      ((ann, id), admin) = (anns_permit([]), signed_in("admin"))
       (seen, amounts) =
         (seen_by(admin, id), [Volume.units(100), Volume.units(200), Volume.units(300)])
       replies = tasks.map_index(3, i => {
@@ -159,7 +159,7 @@ test "of several findings that are sent at once from the same version, just one 
 test "a year needs no report to have a finding, and is still skipped if it's excused"
     with test_tabs {
   play(() => {
-    ((ann, id), admin) = (small_permit([]), signed_in("admin"))
+    ((ann, id), admin) = (anns_permit([]), signed_in("admin"))
     expect ann.send(Server.permits.one(id)).summary.standing.lapsing == 100
     find_use(admin, id, 2022, 80)
     tab = admin.open_tab("/permits/{id}")
@@ -181,7 +181,7 @@ test "a year needs no report to have a finding, and is still skipped if it's exc
 
 test "every screen shows a year's finding in place of its report" with test_tabs {
   play(() => {
-    ((ann, id), admin) = (small_permit([10, 10, 10, 10, 10, 10, 10, 150]), signed_in("admin"))
+    ((ann, id), admin) = (anns_permit([10, 10, 10, 10, 10, 10, 10, 150]), signed_in("admin"))
     find_use(admin, id, 2026, 60)
     find_use(admin, id, 2019, 120)
     ask_for(ann, id, 2026)
@@ -211,7 +211,7 @@ test "every screen shows a year's finding in place of its report" with test_tabs
 test "an officer is warned of a finding whose loss only shows later, or of withdrawing one"
     with test_tabs {
   play(() => {
-    ((_, id), admin) = (small_permit([0, 0, 0, 0, 100, 10, 10, 100]), signed_in("admin"))
+    ((_, id), admin) = (anns_permit([0, 0, 0, 0, 100, 10, 10, 100]), signed_in("admin"))
     find_use(admin, id, 2025, 100)
     tab = admin.open_tab("/permits/{id}")
     expect not tab.is_visible("Enter finding 2027")
@@ -240,7 +240,7 @@ test "an officer is warned of a finding whose loss only shows later, or of withd
 test "a holder is told that a report moves no figure, even if the finding overtakes it"
     with test_tabs {
   play(() => {
-    (ann, id) = small_permit([60; 8])
+    (ann, id) = anns_permit()
     tab = ann.open_tab("/permits/{id}")
     expect not tab.is_visible("Enter finding 2024")
     tab.click("Change 2024")

@@ -64,6 +64,8 @@ pub fn invited(name: Str, role: Role = :holder, full_name: Str? = none) -> (Test
   (signed_in(name), id_of(admin, name))
 }
 
+pub fn invited_officer(name: Str) -> TestClient { invited(name, :officer).0 }
+
 pub fn id_of(staff: TestClient, name: Str) -> Text {
   everyone = staff.send(Server.people.list())
   copy (everyone.first_where(it => it.email == "{name}@example.com") else panic("not listed")).id
@@ -109,51 +111,45 @@ pub fn ann_and_olga_at(when: Str) -> (TestClient, TestClient) {
 
 // ## Permits to start from
 
-pub fn terms_for(holder_id: Str, number: Str = "A-1", first_year: Year = 2020) -> Terms {
-  Terms { number, holder_id, place: "Hill Farm", source: "Elk Creek", volume: 1000, first_year }
+// Unless a test says otherwise, a permit is A-1, for 100 acre-feet from 2019.
+const usual_volume: Volume = 100
+const usual_first_year = 2019
+
+pub fn terms_for(
+  holder_id: Str,
+  number: Str = "A-1",
+  volume: Volume = usual_volume,
+  first_year: Year = usual_first_year,
+) -> Terms {
+  Terms { number, holder_id, place: "Hill Farm", source: "Elk Creek", volume, first_year }
 }
 
-// The admin enters a permit for 1,000 acre-feet. This returns its id.
-pub fn add_permit(holder_id: Str, number: Str = "A-1", first_year: Year = 2020) -> Text {
-  signed_in("admin").send(Server.register.add(terms_for(holder_id, number, first_year)))
+// The admin enters a permit. This returns its id.
+pub fn add_permit(
+  holder_id: Str,
+  number: Str = "A-1",
+  volume: Volume = usual_volume,
+  first_year: Year = usual_first_year,
+) -> Text {
+  signed_in("admin").send(Server.register.add(terms_for(holder_id, number, volume, first_year)))
 }
 
-// Ann holds a permit for 1,000 acre-feet, and has reported these amounts from its first year on.
-pub fn anns_permit(first_year: Year, amounts: [Volume]) -> (TestClient, Text) {
+// Ann is invited and given a permit, and reports `used` from its first year on. This returns her
+// and its id. With no arguments, 60 is safe and 40 is lapsing.
+pub fn anns_permit(
+  used: [Volume] = [60, 60, 60, 60, 60, 60, 60, 60],
+  volume: Volume = usual_volume,
+  first_year: Year = usual_first_year,
+) -> (TestClient, Text) {
   (ann, ann_id) = invited("ann")
-  id = add_permit(ann_id, first_year: first_year)
-  report_years(ann, id, first_year, amounts)
+  id = add_permit(ann_id, volume: volume, first_year: first_year)
+  report_years(ann, id, first_year, used)
   (ann, id)
 }
 
-// The same for 100 acre-feet from 2019.
-pub fn small_permit(amounts: [Volume]) -> (TestClient, Text) {
-  (ann, ann_id) = invited("ann")
-  terms = Terms { ..terms_for(ann_id, first_year: 2019), volume: 100 }
-  id = signed_in("admin").send(Server.register.add(terms))
-  report_years(ann, id, 2019, amounts)
-  (ann, id)
-}
-
-// Ann, Olga, who is an officer, and the id of Ann's permit for 100 acre-feet from 2019. With the
-// usual reports, 40 is lapsing.
-pub fn lapsing_permit(
-  amounts: [Volume] = [60, 60, 60, 60, 60, 60, 60, 60],
-) -> (TestClient, TestClient, Text) {
-  (ann, id) = small_permit(amounts)
-  (ann, invited("olga", :officer).0, id)
-}
-
-// Another permit like it.
-pub fn add_small_permit(holder_name: Str, number: Str) -> Text {
-  admin = signed_in("admin")
-  terms = terms_for(id_of(admin, holder_name), number: number, first_year: 2019)
-  admin.send(Server.register.add(Terms { ..terms, volume: 100 }))
-}
-
-// Reclaims 40, and returns Ann, Olga and the permit's id on 1 May.
+// Olga is invited, and reclaims 40 of Ann's permit on 1 May. This returns Ann, Olga and its id.
 pub fn reclaimed_permit(amounts: [Volume]) -> (TestClient, TestClient, Text) {
-  (_, officer, id) = lapsing_permit(amounts)
+  ((_, id), officer) = (anns_permit(amounts), invited_officer("olga"))
   serve_notice(officer, id)
   wait(20s)
   (ann, olga) = ann_and_olga_at("2027-05-01T00:00")
@@ -165,10 +161,13 @@ pub fn reclaimed_permit(amounts: [Volume]) -> (TestClient, TestClient, Text) {
 // Ann holds A-1, which is safe, and A-2, which is lapsing. Bo holds B-1, which is at risk.
 pub fn three_permits() -> (TestClient, TestClient) {
   ((ann, ann_id), (bo, bo_id), admin) = (invited("ann"), invited("bo"), signed_in("admin"))
-  report_years(ann, add_permit(ann_id, number: "A-1", first_year: 2026), 2026, [1000])
-  report_years(ann, add_permit(ann_id, number: "A-2"), 2022, [800, 300, 500, 0, 410, 20])
-  terms = Terms { ..terms_for(bo_id, number: "B-1"), source: "Tam River", volume: 50.5 }
-  report_years(bo, admin.send(Server.register.add(terms)), 2022, [60, 40])
+  safe = add_permit(ann_id, number: "A-1", volume: 1000, first_year: 2026)
+  report_years(ann, safe, 2026, [1000])
+  lapsing = add_permit(ann_id, number: "A-2", volume: 1000, first_year: 2020)
+  report_years(ann, lapsing, 2022, [800, 300, 500, 0, 410, 20])
+  terms = terms_for(bo_id, number: "B-1", volume: 50.5, first_year: 2020)
+  at_risk = admin.send(Server.register.add(Terms { ..terms, source: "Tam River" }))
+  report_years(bo, at_risk, 2022, [60, 40])
   (ann, bo)
 }
 

@@ -17,7 +17,7 @@ with scenarios
 
 test "the history has each change with its author, and keeps a corrected figure" with test_tabs {
   play(() => {
-    (ann, id) = anns_permit(2025, [300])
+    (ann, id) = anns_permit([300], volume: 1000, first_year: 2025)
     corrected = Report { used: 1250.5, note: "Meter was misread" }
     _ = ann.send(Server.reports.save(id, 2025, Edit<Report?>.of(Report { used: 300 }, corrected)))
     _ = ann.send(Server.reports.save(id, 2025, Edit<Report?>.of(corrected, corrected)))
@@ -38,7 +38,7 @@ test "the history has each change with its author, and keeps a corrected figure"
 
 test "each kind of entry says what was done, and why" {
   play(() => {
-    ((ann, id), admin) = (anns_permit(2025, [300]), signed_in("admin"))
+    ((ann, id), admin) = (anns_permit([300], volume: 1000, first_year: 2025), signed_in("admin"))
     noted = Report { used: 300, note: "Estimated" }
     _ = ann.send(Server.reports.save(id, 2025, Edit<Report?>.of(Report { used: 300 }, noted)))
     ask_for(ann, id, 2026, note: "Fallowed")
@@ -76,8 +76,8 @@ test "a new permit at a closed one's place adds nothing to its history, and take
     admin.send(Server.closing.close(seen_by(admin, anns), "Surrendered"))
     before = ann.send(Server.history.of_permit(anns, none))
 
-    terms = Terms { ..terms_for(bo_id, number: "B-1"), place: "Mill Farm" }
-    bos = admin.send(Server.register.add(terms))
+    terms = terms_for(bo_id, number: "B-1", volume: 1000, first_year: 2020)
+    bos = admin.send(Server.register.add(Terms { ..terms, place: "Mill Farm" }))
     expect ann.send(Server.history.of_permit(anns, none)) == before
     expect bo.send(Server.history.of_permit(bos, none)).events.map(it => "{it.what}: {it.note}")
       == ["Entered permit B-1 for bo, with 1,000 acre-feet a year from 2020: "]
@@ -89,7 +89,7 @@ test "a new permit at a closed one's place adds nothing to its history, and take
 test "no screen grows with how often a holder has changed things" with test_tabs {
   set_time_limit(2m)
   play(() => {
-    ((ann, id), admin) = (anns_permit(2026, [300]), signed_in("admin"))
+    ((ann, id), admin) = (anns_permit([300], volume: 1000, first_year: 2026), signed_in("admin"))
     ask_for(ann, id, 2027)
     is_request = each(false, true)
     screens: [Text] = ["/", "/permits/{id}", "/permits/{id}?tab=history", "/requests", "/drought"]
@@ -104,7 +104,7 @@ test "no screen grows with how often a holder has changed things" with test_tabs
 
 test "a long history is read a page at a time, and no entry is missed" with test_tabs {
   play(() => {
-    (ann, id) = anns_permit(2026, [300])
+    (ann, id) = anns_permit([300], volume: 1000, first_year: 2026)
     change_back_and_forth(ann, id, 49)
     tab = ann.open_tab("/permits/{id}?tab=history")
     expect tab.count(css(".history li")) == 100 and not tab.is_visible("Older entries")
@@ -154,7 +154,7 @@ test "each decision is stopped once if the permit has changed since its screen w
   // Full use would leave nothing to serve a notice for, or to reclaim.
   used: Volume = if decision is :serve | :reclaim { 900 } else { 1000 }
   play(() => {
-    (_, id) = anns_permit(2020, [])
+    (_, id) = anns_permit([], volume: 1000, first_year: 2020)
     if decision is :withdraw_notice | :reclaim | :reverse {
       serve_notice(signed_in("admin"), id)
       move_to("2027-05-01T09:00")

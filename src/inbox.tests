@@ -4,8 +4,8 @@ import server/scenarios { wait }
 import ../share/years { Report }
 import ./helpers {
   add_permit, amend_permit, ann_and_olga_at, anns_permit, ask_for, details_for, invited,
-  lapsing_permit, latest_event, reclaim_water, report_years, reverse_reclaim, seen_by, serve_notice,
-  signed_in, size_of_screen,
+  invited_officer, latest_event, reclaim_water, report_years, reverse_reclaim, seen_by,
+  serve_notice, signed_in, size_of_screen,
 }
 import ./main { play }
 import ./reports
@@ -15,7 +15,7 @@ with scenarios
 
 test "an officer works through the requests, apart from their own" with test_tabs {
   play(() => {
-    (ann, id) = anns_permit(2021, [900, 600, 300, 500, 0, 410])
+    (ann, id) = anns_permit([900, 600, 300, 500, 0, 410], volume: 1000, first_year: 2021)
     (olga, olga_id) = invited("olga", :officer)
     for year in [2022, 2025] { ask_for(ann, id, year) }
     ask_for(olga, add_permit(olga_id, number: "O-1"), 2026)
@@ -44,7 +44,7 @@ test "an officer works through the requests, apart from their own" with test_tab
 test "a request that's swapped for another after the officer has read it isn't approved"
     with test_tabs {
   play(() => {
-    (ann, id) = anns_permit(2021, [])
+    (ann, id) = anns_permit([], volume: 1000, first_year: 2021)
     ask_for(ann, id, 2025, note: "Fallowed under approved plan CP-1")
     tab = signed_in("admin").open_tab("/requests")
     ann.send(Server.requests.withdraw(seen_by(ann, id), 2025))
@@ -59,7 +59,7 @@ test "a request that's swapped for another after the officer has read it isn't a
 
 test "no list grows with how many years a permit has on record" with test_tabs {
   play(() => {
-    ((ann, id), admin) = (anns_permit(2020, [500; 8]), signed_in("admin"))
+    ((ann, id), admin) = (anns_permit([500; 8], volume: 1000, first_year: 2020), signed_in("admin"))
     ask_for(ann, id, 2026)
     screens = ["/", "/requests", "/drought"]
     sizes = screens.map(address => size_of_screen(admin, address))
@@ -73,7 +73,7 @@ test "no list grows with how many years a permit has on record" with test_tabs {
 
 test "after a reclaim, a request gives the year's use apart from today's volume" with test_tabs {
   play(() => {
-    (_, officer, id) = lapsing_permit()
+    ((_, id), officer) = (anns_permit(), invited_officer("olga"))
     serve_notice(officer, id)
     (ann, olga) = ann_and_olga_at("2027-05-02T09:00")
     ask_for(ann, id, 2026)
@@ -100,7 +100,8 @@ test "whatever has become of the volume, a request gives just the use as its yea
 ) with test_tabs {
   set_time_limit(2m)
   play(() => {
-    (_, _, id) = lapsing_permit(List.filled(if is_reported { 8 } else { 7 }, Volume(60)))
+    (_, id) = anns_permit(List.filled(if is_reported { 8 } else { 7 }, Volume(60)))
+    _ = invited_officer("olga")
     var volume = 100, unreversed = List<Int>()
     for change in changes {
       (olga, permit) = (signed_in("olga"), details_for(signed_in("olga"), id))

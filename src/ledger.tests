@@ -324,7 +324,7 @@ fn expect_to_match(model: Model, holder: TestClient, id: Str) {
 // The people's account ids, but for the admin's, and the permit's id.
 fn set_up() -> (List<Text>, Text) {
   ids: List<Text> = [invited("ann").1, invited("bo").1, invited("olga", :officer).1]
-  id = add_permit(ids[0], first_year: 2021)
+  id = add_permit(ids[0], volume: 1000, first_year: 2021)
   (ids, id)
 }
 

@@ -3,8 +3,9 @@ import test_tabs { css }
 import server/scenarios { checkpoint, wait }
 import ./excuses
 import ./helpers {
-  ann_and_olga_at, day, details_for, excuse_year, figures_in, invited, lapsing_permit, mail_since,
-  reclaim_water, report_years, seen_by, sell_to, serve_notice, signed_in, water_of, withdraw_notice,
+  ann_and_olga_at, anns_permit, day, details_for, excuse_year, figures_in, invited, invited_officer,
+  mail_since, reclaim_water, report_years, seen_by, sell_to, serve_notice, signed_in, water_of,
+  withdraw_notice,
 }
 import ./main { play }
 
@@ -15,7 +16,7 @@ const too_old = "The notice is too old to take anything. Its last day was over 3
 
 // The id of Ann's permit, on which Olga has served the usual notice.
 fn under_notice() -> Text {
-  (_, olga, id) = lapsing_permit()
+  ((_, id), olga) = (anns_permit(), invited_officer("olga"))
   serve_notice(olga, id)
   wait(20s)
   id
@@ -69,7 +70,7 @@ test "a holder whose full use is then excused loses nothing without a new notice
 
 test "no notice is served while this year is excused" with test_tabs {
   play(() => {
-    (_, olga, id) = lapsing_permit()
+    ((_, id), olga) = (anns_permit(), invited_officer("olga"))
     excuse_year(olga, id, 2027)
     (before, since) = (details_for(olga, id), checkpoint())
     expect serve_notice(olga, id) fails e

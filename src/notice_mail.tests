@@ -1,6 +1,7 @@
 import server/scenarios { checkpoint, kill, set_peer, start, wait }
 import ./helpers {
-  amend_permit, details_for, invited, lapsing_permit, mail_since, serve_notice, withdraw_notice,
+  amend_permit, anns_permit, details_for, invited, invited_officer, mail_since, serve_notice,
+  withdraw_notice,
 }
 import ./main { play }
 
@@ -8,7 +9,8 @@ with scenarios
 
 test "serving and withdrawing each mail the holder, and nobody else" {
   play(() => {
-    ((_, olga, id), _) = (lapsing_permit(), invited("bo"))
+    ((_, id), olga) = (anns_permit(), invited_officer("olga"))
+    _ = invited("bo")
     since = checkpoint()
     serve_notice(olga, id)
     wait(20s)
@@ -28,7 +30,8 @@ test "serving and withdrawing each mail the holder, and nobody else" {
 test "a mail that can't be delivered is sent later, to whoever held the permit at the decision" {
   set_time_limit(2m)
   play(() => {
-    ((ann, olga, id), (_, bo_id), since) = (lapsing_permit(), invited("bo"), checkpoint())
+    ((ann, id), olga) = (anns_permit(), invited_officer("olga"))
+    ((_, bo_id), since) = (invited("bo"), checkpoint())
     set_peer("smtp", each(:down, :status(550)))
     serve_notice(olga, id)
     expect details_for(ann, id).notice is not none
@@ -47,7 +50,7 @@ test "a mail that can't be delivered is sent later, to whoever held the permit a
 
 test "a notice can be withdrawn while no mail is set up, and the holder is told once it is" {
   play(() => {
-    (ann, olga, id) = lapsing_permit()
+    ((ann, id), olga) = (anns_permit(), invited_officer("olga"))
     serve_notice(olga, id)
     wait(20s)
     since = checkpoint()
@@ -62,7 +65,8 @@ test "a notice can be withdrawn while no mail is set up, and the holder is told 
 test "no reason keeps its mail from being sent" (typed: Note) {
   set_time_limit(2m)
   play(() => {
-    ((_, olga, id), since) = (lapsing_permit([]), checkpoint())
+    ((_, id), olga) = (anns_permit([]), invited_officer("olga"))
+    since = checkpoint()
     serve_notice(
       olga,
       id,

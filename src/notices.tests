@@ -2,9 +2,9 @@ import test_tabs { css }
 import server/scenarios { checkpoint, start, wait }
 import ./closing
 import ./helpers {
-  add_small_permit, amend_permit, day, details_for, figures_in, id_of, invited, lapsing_permit,
-  latest_event, mail_since, move_to, report_years, seen_by, serve_notice, signed_in,
-  withdraw_notice,
+  add_permit, amend_permit, anns_permit, day, details_for, figures_in, id_of, invited,
+  invited_officer, latest_event, mail_since, move_to, report_years, seen_by, serve_notice,
+  signed_in, withdraw_notice,
 }
 import ./main { play }
 
@@ -12,7 +12,7 @@ with scenarios
 
 test "a notice moves no figure, and stays open until it's withdrawn" {
   play(() => {
-    (ann, olga, id) = lapsing_permit()
+    ((ann, id), olga) = (anns_permit(), invited_officer("olga"))
     before = details_for(ann, id).summary.standing
     serve_notice(olga, id)
     expect details_for(ann, id).summary.standing == before
@@ -34,13 +34,13 @@ test "a notice moves no figure, and stays open until it's withdrawn" {
 
 test "a notice is refused, with no change, unless all of it is in order" {
   play(() => {
-    (ann, olga, id) = lapsing_permit([60; 7])
+    ((ann, id), olga) = (anns_permit([60; 7]), invited_officer("olga"))
     stale = seen_by(olga, id)
     report_years(ann, id, 2026, [60])
     (olgas, closed, full) = (
-      add_small_permit("olga", "O-1"),
-      add_small_permit("ann", "A-2"),
-      add_small_permit("ann", "A-3"),
+      add_permit(id_of(olga, "olga"), number: "O-1"),
+      add_permit(id_of(olga, "ann"), number: "A-2"),
+      add_permit(id_of(olga, "ann"), number: "A-3"),
     )
     olga.send(Server.closing.close(seen_by(olga, closed), "Surrendered"))
     report_years(ann, full, 2027, [100])
@@ -77,7 +77,7 @@ test "a notice is refused, with no change, unless all of it is in order" {
 
 test "a notice is refused on a site with no mail set up" {
   play(() => {
-    (ann, olga, id) = lapsing_permit()
+    ((ann, id), olga) = (anns_permit(), invited_officer("olga"))
     since = checkpoint()
     start([each("SMTP=", "MAIL_FROM=", "SITE_URL=")])
     expect serve_notice(olga, id) fails e and e.message == "This site can't send email yet."
@@ -87,7 +87,8 @@ test "a notice is refused on a site with no mail set up" {
 
 test "an open notice stops an edit of the volume, even once the permit has changed hands" {
   play(() => {
-    ((ann, olga, id), (bo, bo_id)) = (lapsing_permit(), invited("bo"))
+    ((ann, id), olga) = (anns_permit(), invited_officer("olga"))
+    (bo, bo_id) = invited("bo")
     serve_notice(olga, id)
     amend_permit(olga, id, terms => { terms.place = "Mill" })
     for holder_id in [id_of(olga, "ann"), bo_id] {
@@ -108,7 +109,7 @@ test "an open notice stops an edit of the volume, even once the permit has chang
 
 test "closing a permit ends its notice, and reopening it doesn't bring that back" {
   play(() => {
-    (ann, olga, id) = lapsing_permit()
+    ((ann, id), olga) = (anns_permit(), invited_officer("olga"))
     serve_notice(olga, id)
     olga.send(Server.closing.close(seen_by(olga, id), "Surrendered"))
     expect latest_event(ann, id) == "Closed the permit, which ended the notice"
@@ -123,7 +124,7 @@ test "closing a permit ends its notice, and reopening it doesn't bring that back
 
 test "an officer serves a notice, the holder is shown it, and it's withdrawn" with test_tabs {
   play(() => {
-    (ann, olga, id) = lapsing_permit()
+    ((ann, id), olga) = (anns_permit(), invited_officer("olga"))
     office = olga.open_tab("/permits/{id}")
     office.click("Serve notice")
     expect office.value("Last day to answer") == "2027-04-30"
@@ -168,7 +169,7 @@ test "an officer serves a notice, the holder is shown it, and it's withdrawn" wi
 test "the advice names the last day whatever the standing, and says when that has passed"
     with test_tabs {
   play(() => {
-    (ann, olga, id) = lapsing_permit()
+    ((ann, id), olga) = (anns_permit(), invited_officer("olga"))
     serve_notice(olga, id)
     report_years(ann, id, 2027, [100])
     safe = "The whole permit is safe through 2027."
@@ -182,7 +183,8 @@ test "the advice names the last day whatever the standing, and says when that ha
 
 test "an officer is told what a sale or a closing does to a notice" with test_tabs {
   play(() => {
-    ((_, olga, id), (bo, _)) = (lapsing_permit(), invited("bo"))
+    ((_, id), olga) = (anns_permit(), invited_officer("olga"))
+    (bo, _) = invited("bo")
     serve_notice(olga, id)
     office = olga.open_tab("/permits/{id}")
     office.click("Edit permit")

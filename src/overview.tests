@@ -1,8 +1,8 @@
 import test_tabs { css }
 import server/scenarios
 import ./helpers {
-  add_small_permit, ann_and_olga_at, answer_notice, ask_for, lapsing_permit, report_years,
-  serve_notice, signed_in, withdraw_notice,
+  add_permit, ann_and_olga_at, anns_permit, answer_notice, ask_for, id_of, invited_officer,
+  report_years, serve_notice, signed_in, withdraw_notice,
 }
 import ./main { play }
 
@@ -11,13 +11,14 @@ with scenarios
 test "officers see the open notices by last day and number, and which are answered or ready"
     with test_tabs {
   play(() => {
-    ((ann, olga, a_1), admin) = (lapsing_permit(), signed_in("admin"))
+    ((ann, a_1), olga) = (anns_permit(), invited_officer("olga"))
+    (admin, ann_id) = (signed_in("admin"), id_of(olga, "ann"))
     expect olga.open_tab("/notices").is_visible("No notice is open.")
     [a_10, a_9, z_1, a_2, a_3] =
-      ["A-10", "a-9", "Z-1", "A-2", "A-3"].map(it => add_small_permit("ann", it)) else never
+      ["A-10", "a-9", "Z-1", "A-2", "A-3"].map(it => add_permit(ann_id, number: it)) else never
     serve_notice(olga, a_2, last_day: "2027-12-01")
     serve_notice(olga, z_1, last_day: "2027-04-30")
-    for id in [a_10, a_9, a_1, a_3, add_small_permit("olga", "O-1")] {
+    for id in [a_10, a_9, a_1, a_3, add_permit(id_of(admin, "olga"), number: "O-1")] {
       serve_notice(admin, id, last_day: "2027-05-01")
     }
 

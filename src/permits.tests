@@ -23,7 +23,7 @@ test "a newcomer has no permits, and a visitor is asked to sign in" with test_ta
 
 test "a permit's screen says what's lapsing and what would save it" with test_tabs {
   play(() => {
-    (ann, id) = anns_permit(2021, [1000, 800, 300, 500, 0, 410])
+    (ann, id) = anns_permit([1000, 800, 300, 500, 0, 410], volume: 1000, first_year: 2021)
     tab = ann.open_tab("/permits/{id}")
     expect tab.is_visible("Use 1,000 acre-feet in 2027 to keep the whole permit.")
     expect tab.texts(css(".reasons")) == [
@@ -49,12 +49,13 @@ test "a permit's screen says what's lapsing and what would save it" with test_ta
 test "an officer is told what the holder has to use, unless the permit is their own"
     with test_tabs {
   play(() => {
-    ((ann, id), (olga, olga_id)) = (anns_permit(2027, []), invited("olga", :officer))
+    (ann, id) = anns_permit([], volume: 1000, first_year: 2027)
+    (olga, olga_id) = invited("olga", :officer)
     expect olga.open_tab("/permits/{id}")
       .has_text(css(".reasons"), "the holder has to use the full")
 
-    (anns, olgas) =
-      (add_permit(id_of(olga, "ann"), number: "A-2"), add_permit(olga_id, number: "O-1"))
+    anns = add_permit(id_of(olga, "ann"), number: "A-2", volume: 1000)
+    olgas = add_permit(olga_id, number: "O-1", volume: 1000)
     report_years(ann, anns, 2027, [85])
     expect olga.open_tab("/permits/{anns}").texts(css(".verdict h2"))
       == ["The holder has to use 915 acre-feet more in 2027 to keep the whole permit."]
@@ -65,7 +66,7 @@ test "an officer is told what the holder has to use, unless the permit is their 
 
 test "a safe permit's screen says when it next has to be used in full" with test_tabs {
   play(() => {
-    (ann, id) = anns_permit(2022, [10, 10, 1000, 10, 10])
+    (ann, id) = anns_permit([10, 10, 1000, 10, 10], volume: 1000, first_year: 2022)
     tab = ann.open_tab("/permits/{id}")
     expect tab.is_visible("The whole permit is safe through 2027.")
     expect tab.has_text(css(".reasons"), "the full 1,000 acre-feet in one year by the end of 2029.")
@@ -78,7 +79,7 @@ test "a safe permit's screen says when it next has to be used in full" with test
 test "a young permit with an excused year starts lapsing just after the year that it was told"
     with test_tabs {
   play(() => {
-    (ann, id) = anns_permit(2025, [10, 1000])
+    (ann, id) = anns_permit([10, 1000], volume: 1000, first_year: 2025)
     excuse_year(signed_in("admin"), id, 2026)
     expect ann.open_tab("/permits/{id}").has_text(css(".reasons"), "by the end of 2030.")
     move_clock(33_600h)  // to December 30, 2030
@@ -91,7 +92,7 @@ test "a young permit with an excused year starts lapsing just after the year tha
 
 test "a year with no report counts as no use, and is flagged while it matters" with test_tabs {
   play(() => {
-    (ann, id) = anns_permit(2020, [1000])
+    (ann, id) = anns_permit([1000], volume: 1000, first_year: 2020)
     report_years(ann, id, 2023, [250, 100, 100])
     tab = ann.open_tab("/permits/{id}")
     expect figures_in(tab, ".verdict") == ["250", "750", "1,000", "0"]
@@ -101,7 +102,7 @@ test "a year with no report counts as no use, and is flagged while it matters" w
 
 test "what was at risk is lapsing once the year has turned" {
   play(() => {
-    (_, id) = anns_permit(2022, [1000, 300, 500, 0, 410])
+    (_, id) = anns_permit([1000, 300, 500, 0, 410], volume: 1000, first_year: 2022)
     move_clock(7_300h)  // to December 30
     before = signed_in("ann").send(Server.permits.one(id)).years.standing(1000)
     expect before.lapsing == 0 and before.at_risk == 500
@@ -113,7 +114,7 @@ test "what was at risk is lapsing once the year has turned" {
 
 test "the planner shows where a total would leave the permit, and saves nothing" with test_tabs {
   play(() => {
-    (ann, id) = anns_permit(2022, [800, 300, 500, 0, 410, 50])
+    (ann, id) = anns_permit([800, 300, 500, 0, 410, 50], volume: 1000, first_year: 2022)
     tab = ann.open_tab("/permits/{id}")
     expect tab.is_visible("Use has to pass 500 acre-feet to save any.")
     expect figures_in(tab, ".planner") == ["500", "500"]
@@ -129,7 +130,7 @@ test "the planner shows where a total would leave the permit, and saves nothing"
 
 test "the planner's total has no needless zeros, and can be typed with a comma" with test_tabs {
   play(() => {
-    (ann, id) = anns_permit(2022, [0, 0, 0, 0, 0, 85])
+    (ann, id) = anns_permit([0, 0, 0, 0, 0, 85], volume: 1000, first_year: 2022)
     (tab, field) = (ann.open_tab("/permits/{id}"), "Total acre-feet in 2027")
     expect tab.value(field) == "85"
     tab.type("Percent of the permit", "100")
@@ -144,7 +145,7 @@ test "the planner's total has no needless zeros, and can be typed with a comma" 
 test "the arrow keys move the planner's slider, though a step isn't a whole hundredth"
     with test_tabs {
   play(() => {
-    (ann, id) = anns_permit(2022, [])
+    (ann, id) = anns_permit([], volume: 1000, first_year: 2022)
     amend_permit(signed_in("admin"), id, terms => { terms.volume = 36.5 })
     tab = ann.open_tab("/permits/{id}")
     for _ in 0..3 { tab.press_in("Percent of the permit", "arrowright") }
@@ -155,7 +156,7 @@ test "the arrow keys move the planner's slider, though a step isn't a whole hund
 test "the slider stays wherever it's put, for any volume" (hundredths: u16) with test_tabs {
   set_time_limit(2m)
   play(() => {
-    (ann, id) = anns_permit(2022, [])
+    (ann, id) = anns_permit([], volume: 1000, first_year: 2022)
     volume = Volume.units(Int(hundredths) + 1)
     amend_permit(signed_in("admin"), id, terms => { terms.volume = volume })
     tab = ann.open_tab("/permits/{id}")
@@ -175,7 +176,7 @@ fn has_style(tab: BrowserTab, target: Str, style: Str) -> Bool {
 test "the chart draws each year to scale, with the bands that are lapsing and at risk"
     with test_tabs {
   play(() => {
-    (ann, id) = anns_permit(2020, [1250, 750, 1000, 500, 250, 100])
+    (ann, id) = anns_permit([1250, 750, 1000, 500, 250, 100], volume: 1000, first_year: 2020)
     excuse_year(signed_in("admin"), id, 2022)
     tab = ann.open_tab("/permits/{id}")
     expect tab.texts(css(".chart .earlier b")) == ["1,250"]
@@ -197,7 +198,7 @@ test "the chart draws each year to scale, with the bands that are lapsing and at
 
 test "the chart has twelve years, or as many as it takes to show five counted ones" with test_tabs {
   play(() => {
-    (ann, id) = anns_permit(1900, [])
+    (ann, id) = anns_permit([], volume: 1000, first_year: 1900)
     expect ann.open_tab("/permits/{id}").count(css(".chart li")) == 12
     for year in 2017..2027 { excuse_year(signed_in("admin"), id, year) }
     tab = ann.open_tab("/permits/{id}")

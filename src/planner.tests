@@ -4,7 +4,8 @@ import server/scenarios { TestClient }
 import ../share/units { Volume }
 import ../share/volumes { figure }
 import ./helpers {
-  amend_permit, ann_and_olga_at, details_for, figures_in, lapsing_permit, report_years, water_of,
+  amend_permit, ann_and_olga_at, anns_permit, details_for, figures_in, invited_officer,
+  report_years, water_of,
 }
 import ./main { play }
 import ./permits { Summary }
@@ -24,7 +25,7 @@ fn said_by_planner(tab: BrowserTab) -> List<Text> {
 
 test "a total that can't be reported gets only a word on what's wrong, and a blank gets nothing" {
   play(() => {
-    (ann, _, id) = lapsing_permit()
+    ((ann, id), _) = (anns_permit(), invited_officer("olga"))
     tab = ann.open_tab("/permits/{id}")
     for (text, problem) in [("99.999", not_plain), ("100 ac-ft", not_plain), ("-5", out_of_range)] {
       tab.type(field, "99.99")
@@ -45,7 +46,7 @@ test "a total that can't be reported gets only a word on what's wrong, and a bla
 
 test "a total below what's reported is answered for, and the planner says that it's less" {
   play(() => {
-    (ann, _, id) = lapsing_permit()
+    ((ann, id), _) = (anns_permit(), invited_officer("olga"))
     report_years(ann, id, 2027, [90])
     (tab, less) = (ann.open_tab("/permits/{id}"), "That's less than the 90 acre-feet reported.")
     expect said_by_planner(tab) == ["Use has to pass 90 acre-feet to save any.", "90", "10"]
@@ -98,7 +99,7 @@ test "whatever is typed, the planner says what reporting it would do" (
 ) {
   set_time_limit(2m)
   play(() => {
-    (ann, _, id) = lapsing_permit()
+    ((ann, id), _) = (anns_permit(), invited_officer("olga"))
     so_far = Volume.units(reported % 10_000)  // With full use there's no planner.
     report_years(ann, id, 2027, [so_far])
     tab = open_in(if is_german { "de" } else { "en" }, ann, id)
@@ -124,7 +125,7 @@ test "whatever is typed, the planner says what reporting it would do" (
 
 test "a total that the slider or a report puts in the field is read in any language" {
   play(() => {
-    (ann, olga, id) = lapsing_permit()
+    ((ann, id), olga) = (anns_permit(), invited_officer("olga"))
     amend_permit(olga, id, terms => { terms.volume = 2000.5 })
     report_years(ann, id, 2027, [1000.12])
     tab = open_in(each("en", "de", "ar"), ann, id)

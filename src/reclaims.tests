@@ -4,10 +4,10 @@ import server/scenarios { checkpoint, kill, set_peer, start, wait }
 import ./closing
 import ./excuses
 import ./helpers {
-  add_small_permit, amend_permit, ann_and_olga_at, answer_notice, ask_for, details_for, excuse_year,
-  figures_in, find_use, id_of, invited, lapsing_permit, latest_event, mail_since, reclaim_water,
-  reclaimed_permit, report_years, reverse_reclaim, seen_by, serve_notice, signed_in, water_of,
-  withdraw_notice,
+  add_permit, amend_permit, ann_and_olga_at, anns_permit, answer_notice, ask_for, details_for,
+  excuse_year, figures_in, find_use, id_of, invited, invited_officer, latest_event, mail_since,
+  reclaim_water, reclaimed_permit, report_years, reverse_reclaim, seen_by, serve_notice, signed_in,
+  water_of, withdraw_notice,
 }
 import ./main { play }
 
@@ -15,7 +15,7 @@ with scenarios
 
 test "only a request that was made by the end of the last day holds up a reclaim" {
   play(() => {
-    (_, officer, id) = lapsing_permit()
+    ((_, id), officer) = (anns_permit(), invited_officer("olga"))
     serve_notice(officer, id)
     ask_for(ann_and_olga_at("2027-04-30T23:59").0, id, 2026)
     (ann, olga) = ann_and_olga_at("2027-05-01T00:00")
@@ -38,7 +38,7 @@ test "only a request that was made by the end of the last day holds up a reclaim
 
 test "a reclaim is refused if nothing is lapsing, and the notice stays open" {
   play(() => {
-    (_, officer, id) = lapsing_permit([60, 60, 100, 60, 60, 60, 60, 60])
+    ((_, id), officer) = (anns_permit([60, 60, 100, 60, 60, 60, 60, 60]), invited_officer("olga"))
     serve_notice(officer, id)
     excuse_year(officer, id, 2026)
     (ann, olga) = ann_and_olga_at("2027-05-01T00:00")
@@ -53,7 +53,7 @@ test "a reclaim is refused if nothing is lapsing, and the notice stays open" {
 
 test "use that's reported before a reclaim saves water, and nothing afterward gives any back" {
   play(() => {
-    (_, officer, id) = lapsing_permit()
+    ((_, id), officer) = (anns_permit(), invited_officer("olga"))
     serve_notice(officer, id)
     (ann, olga) = ann_and_olga_at("2027-06-01T00:00")
     report_years(ann, id, 2027, [70.25])
@@ -71,7 +71,7 @@ test "use that's reported before a reclaim saves water, and nothing afterward gi
 
 test "nothing is reclaimed under a notice that a closing ended" {
   play(() => {
-    (_, officer, id) = lapsing_permit()
+    ((_, id), officer) = (anns_permit(), invited_officer("olga"))
     serve_notice(officer, id)
     officer.send(Server.closing.close(seen_by(officer, id), "Surrendered"))
     officer.send(Server.closing.reopen(seen_by(officer, id)))
@@ -86,7 +86,8 @@ test "nothing is reclaimed under a notice that a closing ended" {
 test "of two officers who reclaim at once, one succeeds, and the holder is told once" {
   set_time_limit(2m)
   play(() => {
-    ((_, officer, id), _, served) = (lapsing_permit(), invited("otto", :officer), checkpoint())
+    ((_, id), officer) = (anns_permit(), invited_officer("olga"))
+    (_, served) = (invited_officer("otto"), checkpoint())
     set_peer("smtp", :down)
     serve_notice(officer, id, amount: 15)
     expect mail_since(served).is_empty()
@@ -114,7 +115,7 @@ test "of two officers who reclaim at once, one succeeds, and the holder is told 
 
 test "taking everything closes the permit, which can't then be reopened or edited" {
   play(() => {
-    (_, officer, id) = lapsing_permit([])
+    ((_, id), officer) = (anns_permit([]), invited_officer("olga"))
     serve_notice(officer, id, amount: 100)
     (ann, olga) = ann_and_olga_at("2027-05-01T00:00")
     reclaim_water(olga, id)
@@ -133,7 +134,7 @@ test "taking everything closes the permit, which can't then be reopened or edite
 
 test "each reclaim takes no more than its notice named, and can be reversed once" {
   play(() => {
-    (_, _, id) = lapsing_permit([60, 60, 60, 80, 60, 60, 60, 60])
+    ((_, id), _) = (anns_permit([60, 60, 60, 80, 60, 60, 60, 60]), invited_officer("olga"))
     serve_notice(ann_and_olga_at("2027-12-01T09:00").1, id, amount: 20, last_day: "2028-01-30")
     officer = ann_and_olga_at("2028-01-31T09:00").1
     expect water_of(officer, id) == [100, 60, 40, 0]
@@ -226,7 +227,7 @@ test "a reversal is refused for what isn't a reclaim, or if the volume couldn't 
 
 test "a holder answers and saves some water, and an officer reclaims the rest" with test_tabs {
   play(() => {
-    (holder, officer, id) = lapsing_permit()
+    ((holder, id), officer) = (anns_permit(), invited_officer("olga"))
     serve_notice(officer, id)
     answer_notice(holder, id, "New pump in March")
     report_years(holder, id, 2027, [75])
@@ -277,7 +278,7 @@ test "a holder answers and saves some water, and an officer reclaims the rest" w
 test "an officer is told that a reclaim will close a permit, and that reversing it will reopen it"
     with test_tabs {
   play(() => {
-    (_, officer, id) = lapsing_permit([])
+    ((_, id), officer) = (anns_permit([]), invited_officer("olga"))
     serve_notice(officer, id, amount: 100)
     office = ann_and_olga_at("2027-05-01T00:00").1.open_tab("/permits/{id}")
     office.click("Reclaim")
@@ -312,8 +313,12 @@ test "an officer is told that a reclaim will close a permit, and that reversing 
 test "the total reclaimed follows the search and the filters, and counts closed permits"
     with test_tabs {
   play(() => {
-    ((_, officer, open), _) = (lapsing_permit(), invited("bo"))
-    (emptied, surrendered) = (add_small_permit("bo", "B-1"), add_small_permit("ann", "A-2"))
+    ((_, open), officer) = (anns_permit(), invited_officer("olga"))
+    _ = invited("bo")
+    (emptied, surrendered) = (
+      add_permit(id_of(officer, "bo"), number: "B-1"),
+      add_permit(id_of(officer, "ann"), number: "A-2"),
+    )
     amend_permit(officer, emptied, terms => { terms.source = "Tam River" })
     amounts: [Volume] = [40, 100, 7]
     for i, id in [open, emptied, surrendered] { serve_notice(officer, id, amount: amounts[i]) }

@@ -2,8 +2,8 @@ import tasks
 import test_tabs { BrowserTab, css, role }
 import server/scenarios { TestClient, move_clock, wait }
 import ./helpers {
-  add_permit, amend_permit, amendment, anns_permit, ask_for, figures_in, invited, latest_event,
-  report_years, signed_in, terms_for,
+  add_permit, amend_permit, amendment, anns_permit, ask_for, figures_in, invited, invited_officer,
+  latest_event, report_years, signed_in, terms_for,
 }
 import ./main { play }
 import ./people
@@ -29,7 +29,7 @@ test "an officer enters a permit, and is told what's wrong with it" with test_ta
   play(() => {
     (ann, ann_id) = invited("ann")
     _ = add_permit(ann_id, number: "A-1")
-    tab = invited("olga", :officer).0.open_tab("/")
+    tab = invited_officer("olga").open_tab("/")
     tab.click("New permit")
     fill_in_permit(tab, "A-2", "0")
     expect tab.is_visible("A permit's volume has to be more than 0.")
@@ -46,7 +46,7 @@ test "holders see only their own permits, and officers see them all" {
     ((ann, ann_id), (bo, bo_id)) = (invited("ann"), invited("bo"))
     _ = (add_permit(ann_id, number: "A-1"), add_permit(bo_id, number: "B-1"))
     expect numbers_seen_by(ann) == ["A-1"] and numbers_seen_by(bo) == ["B-1"]
-    expect numbers_seen_by(invited("olga", :officer).0) == ["A-1", "B-1"]
+    expect numbers_seen_by(invited_officer("olga")) == ["A-1", "B-1"]
   })
 }
 
@@ -164,7 +164,7 @@ test "whatever someone calls themselves, they're offered by their confirmed addr
 
 test "an officer corrects a volume, and is shown what that does" with test_tabs {
   play(() => {
-    (ann, id) = anns_permit(2022, [300, 600, 500, 0, 410])
+    (ann, id) = anns_permit([300, 600, 500, 0, 410], volume: 1000, first_year: 2022)
     tab = signed_in("admin").open_tab("/permits/{id}")
     tab.click("Edit permit")
     expect tab.value("Holder") == "ann@example.com (ann)"
@@ -187,7 +187,7 @@ test "an officer corrects a volume, and is shown what that does" with test_tabs 
 
 test "a new volume needs a reason, and no other change does" {
   play(() => {
-    ((ann, id), admin) = (anns_permit(2022, []), signed_in("admin"))
+    ((ann, id), admin) = (anns_permit([], volume: 1000, first_year: 2022), signed_in("admin"))
     loaded = admin.send(Server.permits.one(id))
     notes: [Note?] = [none, "", " "]
     for note in notes {
@@ -203,7 +203,7 @@ test "a new volume needs a reason, and no other change does" {
 test "an officer who changes a permit's first year is shown what that costs its holder"
     with test_tabs {
   play(() => {
-    (ann, id) = anns_permit(2025, [100, 100])
+    (ann, id) = anns_permit([100, 100], volume: 1000, first_year: 2025)
     tab = signed_in("admin").open_tab("/permits/{id}")
     tab.click("Edit permit")
     tab.type("First year on record", "2023")
@@ -221,7 +221,8 @@ test "an officer who changes a permit's first year is shown what that costs its 
 
 test "a permit that changes hands takes its record, and its seller loses sight of it" {
   play(() => {
-    ((ann, id), (bo, bo_id)) = (anns_permit(2022, [300, 600, 500, 0, 410]), invited("bo"))
+    (ann, id) = anns_permit([300, 600, 500, 0, 410], volume: 1000, first_year: 2022)
+    (bo, bo_id) = invited("bo")
     amend_permit(signed_in("admin"), id, terms => { terms.holder_id = bo_id })
     expect bo.send(Server.permits.one(id)).summary.standing.lapsing == 400
     expect latest_event(bo, id) == "Changed the holder from ann to bo"
@@ -232,7 +233,8 @@ test "a permit that changes hands takes its record, and its seller loses sight o
 
 test "a change is refused if it's for one's own permit, is stale, or would drop a report" {
   play(() => {
-    ((ann, id), (olga, olga_id)) = (anns_permit(2022, [300]), invited("olga", :officer))
+    (ann, id) = anns_permit([300], volume: 1000, first_year: 2022)
+    (olga, olga_id) = invited("olga", :officer)
     olgas = add_permit(olga_id, number: "O-1")
     expect amend_permit(ann, id, terms => { terms.volume = 5000 }) fails e and e.kind is :forbidden
     expect amend_permit(olga, olgas, terms => { terms.volume = 5000 }) fails e
@@ -251,7 +253,8 @@ test "a change is refused if it's for one's own permit, is stale, or would drop 
 
 test "a volume isn't lowered from a screen that hasn't seen the latest report" {
   play(() => {
-    ((ann, id), admin) = (anns_permit(2022, [300, 600, 500, 0, 410]), signed_in("admin"))
+    (ann, id) = anns_permit([300, 600, 500, 0, 410], volume: 1000, first_year: 2022)
+    admin = signed_in("admin")
     lowering = amendment(admin.send(Server.permits.one(id)), terms => { terms.volume = 600 })
     report_years(ann, id, 2027, [900])
     expect admin.send(lowering) fails e and e.code == "changed_elsewhere"
@@ -261,7 +264,7 @@ test "a volume isn't lowered from a screen that hasn't seen the latest report" {
 
 test "a volume isn't lowered from a screen that missed a request, though no figure has moved" {
   play(() => {
-    ((ann, id), admin) = (anns_permit(2019, [60; 8]), signed_in("admin"))
+    ((ann, id), admin) = (anns_permit([60; 8], volume: 1000, first_year: 2019), signed_in("admin"))
     amend_permit(admin, id, terms => { terms.volume = 100 })
     loaded = admin.send(Server.permits.one(id))
     ask_for(ann, id, 2026)
@@ -278,7 +281,7 @@ test "a volume isn't lowered from a screen that missed a request, though no figu
 test "an officer who is editing a permit when its holder asks for an excuse is stopped once"
     with test_tabs {
   play(() => {
-    (ann, id) = anns_permit(2019, [600; 8])
+    (ann, id) = anns_permit([600; 8], volume: 1000, first_year: 2019)
     office = signed_in("admin").open_tab("/permits/{id}")
     office.click("Edit permit")
     office.type("Acre-feet a year", "600")
@@ -295,7 +298,7 @@ test "an officer who is editing a permit when its holder asks for an excuse is s
 
 test "a permit isn't amended from a screen that was loaded last year" {
   play(() => {
-    (_, id) = anns_permit(2022, [800, 300, 500, 0, 410])
+    (_, id) = anns_permit([800, 300, 500, 0, 410], volume: 1000, first_year: 2022)
     move_clock(7_300h)  // to December 30
     loaded = signed_in("admin").send(Server.permits.one(id))
     move_clock(48h)

@@ -2,9 +2,7 @@ import tasks
 import test_tabs { css }
 import server/scenarios { TestClient, kill, move_clock, start, wait }
 import ../share/units { Volume }
-import ./helpers {
-  add_permit, amend_permit, anns_permit, first_report, invited, signed_in, small_permit,
-}
+import ./helpers { add_permit, amend_permit, anns_permit, first_report, invited, signed_in }
 import ./main { play }
 import ./permits
 
@@ -16,7 +14,7 @@ fn used_in(client: TestClient, permit_id: Str, year: Year) -> Volume? {
 
 test "a holder reports this year, fills in a late year and corrects another" with test_tabs {
   play(() => {
-    tab = anns_permit(2024, [300, 0]).0.open_tab("/")
+    tab = anns_permit([300, 0], volume: 1000, first_year: 2024).0.open_tab("/")
     tab.click("Hill Farm")
     tab.click("Report 2027 use")
     tab.type("Acre-feet used", "-5")
@@ -43,7 +41,7 @@ test "a holder reports this year, fills in a late year and corrects another" wit
 
 test "use is only flagged once it's above the permit" with test_tabs {
   play(() => {
-    (ann, id) = anns_permit(2026, [1000, 1000.01])
+    (ann, id) = anns_permit([1000, 1000.01], volume: 1000, first_year: 2026)
     expect ann.open_tab("/permits/{id}").texts(css(".years td:nth-child(2)"))
       == ["Over the permit 1,000.01", "1,000"]
   })
@@ -52,7 +50,7 @@ test "use is only flagged once it's above the permit" with test_tabs {
 test "a year that has ended isn't called over the permit once the volume is lowered"
     with test_tabs {
   play(() => {
-    (ann, id) = small_permit([100, 60, 60, 60, 60, 60, 60, 60])
+    (ann, id) = anns_permit([100, 60, 60, 60, 60, 60, 60, 60])
     amend_permit(signed_in("admin"), id, terms => { terms.volume = 60 })
     tab = ann.open_tab("/permits/{id}")
     expect tab.texts(css(".years td:nth-child(2)"))[7..] == ["60", "Above today's volume 100"]
@@ -76,7 +74,7 @@ test "whatever the volume has become, only this year can be accused of going ove
   (volume, this_year) = (each(volumes), each(2027, 2028))
   play(() => {
     used: [Volume] = [100, 60, 0, 120, 60, 0, 100, 60, 100]
-    (_, id) = small_permit(used)
+    (_, id) = anns_permit(used)
     amend_permit(signed_in("admin"), id, terms => { terms.volume = volume })
     if this_year == 2028 { move_clock(8_784h) }
 
@@ -93,7 +91,8 @@ test "whatever the volume has become, only this year can be accused of going ove
 test "only its holder reports on a permit, and a stranger can't tell that it exists"
     with test_tabs {
   play(() => {
-    ((ann, id), (bo, _), admin) = (anns_permit(2020, []), invited("bo"), signed_in("admin"))
+    (ann, id) = anns_permit([], volume: 1000, first_year: 2020)
+    ((bo, _), admin) = (invited("bo"), signed_in("admin"))
     hidden = "There's no such permit, or it isn't yours."
     expect bo.send(first_report(id, 2026, 5)) fails e and e.message == hidden
     expect bo.send(Server.permits.one("no-such-id")) fails e and e.message == hidden
@@ -109,7 +108,7 @@ test "only its holder reports on a permit, and a stranger can't tell that it exi
 
 test "two holders can make the very same report" {
   play(() => {
-    ((ann, anns), (bo, bo_id)) = (anns_permit(2020, []), invited("bo"))
+    ((ann, anns), (bo, bo_id)) = (anns_permit([], volume: 1000, first_year: 2020), invited("bo"))
     report = Report { used: 60, note: "Pump broke" }
     for (holder, id) in [(ann, anns), (bo, add_permit(bo_id, number: "B-1"))] {
       _ = holder.send(Server.reports.save(id, 2026, Edit<Report?>.of(none, report)))
@@ -120,7 +119,7 @@ test "two holders can make the very same report" {
 
 test "a report is refused for a year that the permit doesn't have" {
   play(() => {
-    (ann, id) = anns_permit(2020, [])
+    (ann, id) = anns_permit([], volume: 1000, first_year: 2020)
     expect ann.send(first_report(id, 2028, 5)) fails e and e.message == "2028 hasn't begun yet."
     expect ann.send(first_report(id, 2019, 5)) fails e
       and e.message == "This permit's record begins in 2020."
@@ -130,7 +129,7 @@ test "a report is refused for a year that the permit doesn't have" {
 test "of several first reports that are sent at once, one is saved and the rest are refused" {
   play(() => {
     simulate(only: [], () => {
-      (ann, id) = anns_permit(2020, [])
+      (ann, id) = anns_permit([], volume: 1000, first_year: 2020)
       amounts: [Volume] = [100, 200, 300]
       replies = tasks.map_index(3, i => ann.post_call(first_report(id, 2026, amounts[i])))
       expect replies.count(reply => reply.status() == 200) == 1
@@ -141,7 +140,7 @@ test "of several first reports that are sent at once, one is saved and the rest 
 
 test "a report survives a lost reply and a restart" with test_tabs {
   play(() => {
-    (ann, id) = anns_permit(2020, [])
+    (ann, id) = anns_permit([], volume: 1000, first_year: 2020)
     tab = ann.open_tab("/permits/{id}")
     tab.click("Report 2026")
     tab.type("Acre-feet used", "400")
@@ -157,7 +156,7 @@ test "a report survives a lost reply and a restart" with test_tabs {
 
 test "a report doesn't overwrite one from another device until the holder says so" with test_tabs {
   play(() => {
-    (ann, id) = anns_permit(2026, [100])
+    (ann, id) = anns_permit([100], volume: 1000, first_year: 2026)
     (laptop, phone) =
       (ann.open_tab("/permits/{id}"), ann.open_tab("/permits/{id}", browser: "phone"))
     for (tab, typed) in [(laptop, "200"), (phone, "300")] {

@@ -11,7 +11,7 @@ with scenarios
 test "a request changes nothing until it's approved, and can be made again if declined"
     with test_tabs {
   play(() => {
-    (ann, id) = anns_permit(2021, [900, 600, 300, 500, 0, 410])
+    (ann, id) = anns_permit([900, 600, 300, 500, 0, 410], volume: 1000, first_year: 2021)
     home = ann.open_tab("/permits/{id}")
     home.click("Ask to excuse 2025")
     expect home.texts(css(".effect dd")) == ["400 → 100", "100 → 300"]
@@ -45,7 +45,7 @@ test "a request changes nothing until it's approved, and can be made again if de
 test "a request that has been withdrawn can't be approved from a screen that's behind"
     with test_tabs {
   play(() => {
-    ((ann, id), admin) = (anns_permit(2020, []), signed_in("admin"))
+    ((ann, id), admin) = (anns_permit([], volume: 1000, first_year: 2020), signed_in("admin"))
     ask_for(ann, id, 2025)
     stale = seen_by(admin, id)
     ann.open_tab("/permits/{id}").click("Withdraw request 2025")
@@ -59,7 +59,7 @@ test "a request that has been withdrawn can't be approved from a screen that's b
 
 test "only the holder asks, once for each year that isn't excused" {
   play(() => {
-    ((ann, id), admin) = (anns_permit(2020, []), signed_in("admin"))
+    ((ann, id), admin) = (anns_permit([], volume: 1000, first_year: 2020), signed_in("admin"))
     expect ask_for(admin, id, 2025) fails e and e.kind is :forbidden
     expect ask_for(invited("bo").0, id, 2025) fails e and e.kind is :not_found
     ask_for(ann, id, 2025)

@@ -5,10 +5,10 @@ import test_tabs { css }
 import server/scenarios { TestClient, checkpoint, kill, set_peer, start, wait }
 import ./closing
 import ./helpers {
-  add_small_permit, amend_permit, amendment, ann_and_olga_at, answer_notice, answering, ask_for,
-  day, details_for, figures_in, id_of, invited, lapsing_permit, latest_event, mail_since, marked_in,
-  move_to, reclaim_water, report_years, seen_by, sell_to, serve_notice, signed_in, water_of,
-  withdraw_notice,
+  add_permit, amend_permit, amendment, ann_and_olga_at, anns_permit, answer_notice, answering,
+  ask_for, day, details_for, figures_in, id_of, invited, invited_officer, latest_event, mail_since,
+  marked_in, move_to, reclaim_water, report_years, seen_by, sell_to, serve_notice, signed_in,
+  water_of, withdraw_notice,
 }
 import ./main { play }
 import ./overview
@@ -20,7 +20,8 @@ with scenarios
 // Ann, Bo, Olga and the permit's id, on the afternoon of 1 March. Olga served her notice for 40
 // that morning.
 fn before_sale(last_day: Str = "2027-04-30") -> (TestClient, TestClient, TestClient, Text) {
-  ((ann, olga, id), (bo, _)) = (lapsing_permit(), invited("bo"))
+  ((ann, id), olga) = (anns_permit(), invited_officer("olga"))
+  (bo, _) = invited("bo")
   serve_notice(olga, id, last_day: last_day)
   wait(20s)
   move_to("2027-03-01T15:00")
@@ -257,7 +258,7 @@ test "a request that's made in the buyer's time holds up a reclaim" {
 test "the register marks each permit with an open notice, and the download doesn't" with test_tabs {
   play(() => {
     (ann, bo, olga, id) = before_sale()
-    report_years(ann, add_small_permit("ann", "A-2"), 2019, [60; 8])
+    report_years(ann, add_permit(id_of(olga, "ann"), number: "A-2"), 2019, [60; 8])
     office = olga.open_tab("/")
     expect office.texts(css(".register .row-link")) == ["A-1", "A-2"]
     expect marked_in(office) == ["A-1"] and office.texts(css(".has-notice")) == ["Notice open"]
