@@ -8,15 +8,14 @@ import ./drought
 import ./excuses
 import ./findings
 import ./helpers {
-  add_permit, amend_permit, amendment, anns_permit, answer_notice, answering, ask_for, day,
-  details_for, excuse_year, find_use, first_report, id_of, invited, joined, move_to, reclaim_water,
-  report_years, seen_by, serve_notice, signed_in, terms_for,
+  add_permit, amend_permit, amendment, anns_permit, answer_notice, answering, ask_for, close_permit,
+  day, details_for, excuse_year, find_use, first_report, id_of, invited, joined, move_to,
+  reclaim_water, report_years, seen_by, serve_notice, signed_in, terms_for, withdraw_request,
 }
 import ./history { Version }
 import ./main { play }
 import ./notices
 import ./people
-import ./permits
 import ./reclaims
 import ./register
 import ./requests
@@ -83,7 +82,7 @@ fn make_secret(
   id: Str,
   buyer_id: Str,
 ) -> Reply {
-  permit = admin.send(Server.permits.one(id))
+  permit = details_for(admin, id)
   (seen, excuse) = (Seen.of(permit.version), Excuse { reason: :drought, note: "Dry" })
   finding = Finding { used: 900, note: "Meter" }
   match secret {
@@ -123,7 +122,7 @@ test "a holder can't tell what has been asked or decided about another's permit"
     // Nor does it show in what he does with his own.
     report_years(bo, bos, 2026, [5])
     for year in [2022, 2023] { ask_for(bo, bos, year) }
-    bo.send(Server.requests.withdraw(seen_by(bo, bos), 2023))
+    withdraw_request(bo, bos, 2023)
   })
 }
 
@@ -284,15 +283,15 @@ fn use_each_route(name: Str, holder: TestClient, admin: TestClient) {
 
   report_years(holder, ids[0], 2024, [300, 400])
   for year in [2020, 2021, 2025] { ask_for(holder, ids[0], year, note: "{name} fallowed") }
-  holder.send(Server.requests.withdraw(seen_by(holder, ids[0]), 2020))
+  withdraw_request(holder, ids[0], 2020)
   excuse_year(admin, ids[1], 2022)
   find_use(admin, ids[5], 2022, 300, note: "{name}'s meter")
-  admin.send(Server.closing.close(seen_by(admin, ids[2]), "Closed for {name}"))
+  close_permit(admin, ids[2], note: "Closed for {name}")
   serve_notice(admin, ids[0], note: "Unused by {name}")
   answer_notice(holder, ids[0], "{name} has a new pump")
 
   // Others only get to try these if nothing comes after them, not even a read for the next one.
-  amending = amendment(admin.send(Server.permits.one(ids[3])), terms => { terms.volume = 900 })
+  amending = amendment(details_for(admin, ids[3]), terms => { terms.volume = 900 })
   once_only = [
     Server.drought.declare(Seen.of([seen_by(admin, ids[4]).value]), 2026, "Dry for {name}"),
     Server.excuses.decline(seen_by(admin, ids[0]), 2021, "Not for {name}"),

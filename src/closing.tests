@@ -1,8 +1,8 @@
 import test_tabs
 import server/scenarios
 import ./helpers {
-  amend_permit, anns_permit, excuse_year, figures_in, report_years, seen_by, signed_in,
-  three_permits,
+  amend_permit, anns_permit, close_permit, excuse_year, figures_in, reopen_permit, report_years,
+  seen_by, signed_in, three_permits,
 }
 import ./main { play }
 
@@ -31,14 +31,14 @@ test "a closed permit leaves the totals until it's reopened" with test_tabs {
 test "nothing is reported, excused or amended on a closed permit" with test_tabs {
   play(() => {
     ((ann, id), admin) = (anns_permit([], volume: 1000, first_year: 2020), signed_in("admin"))
-    expect ann.send(Server.closing.close(seen_by(ann, id), "Mine")) fails e and e.kind is :forbidden
-    admin.send(Server.closing.close(seen_by(admin, id), "Surrendered"))
+    expect close_permit(ann, id, note: "Mine") fails e and e.kind is :forbidden
+    close_permit(admin, id)
 
     closed = "This permit has been closed."
     expect report_years(ann, id, 2026, [5]) fails e and e.message == closed
     expect excuse_year(admin, id, 2026) fails e and e.message == closed
     expect amend_permit(admin, id, terms => { terms.volume = 5 }) fails e and e.message == closed
-    expect ann.send(Server.closing.reopen(seen_by(ann, id))) fails e and e.kind is :forbidden
+    expect reopen_permit(ann, id) fails e and e.kind is :forbidden
     tab = ann.open_tab("/permits/{id}")
     expect not tab.is_visible("Report 2026") and not tab.is_visible("Reopen")
   })

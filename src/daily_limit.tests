@@ -3,10 +3,9 @@ import tasks
 import test_tabs { css }
 import server/scenarios { kill, move_clock, start }
 import ../share/years { Report }
-import ./excuses
 import ./helpers {
   add_permit, amend_permit, anns_permit, ask_for, change_back_and_forth, excuse_year, first_report,
-  id_of, invited, invited_officer, report_years, seen_by, signed_in,
+  id_of, invited, invited_officer, report_years, seen_by, signed_in, take_back_excuse,
 }
 import ./main { play }
 import ./reports
@@ -72,7 +71,7 @@ test "each holder has a count of their own, and no decision is counted or limite
     change_back_and_forth(ann, id, 149)
     for _ in 0..151 {
       excuse_year(olga, id, 2023)
-      olga.send(Server.excuses.revoke(seen_by(olga, id), 2023, "Not dry"))
+      take_back_excuse(olga, id, 2023)
     }
 
     // Olga buys the permit on the day that she made those decisions, and then sells it back.

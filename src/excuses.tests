@@ -3,7 +3,7 @@ import server/scenarios { move_clock, wait }
 import ../share/years { Reason }
 import ./helpers {
   add_permit, anns_permit, excuse_year, figures_in, invited, latest_event, report_years, seen_by,
-  signed_in,
+  signed_in, take_back_excuse,
 }
 import ./main { play }
 
@@ -64,8 +64,7 @@ test "a holder can't excuse a year or take that back, even if they're an officer
     tab = holder.open_tab("/permits/{id}")
     expect not tab.is_visible("Excuse 2025") and not tab.is_visible("Count again 2024")
     expect excuse_year(holder, id, 2025) fails e and e.kind is :forbidden
-    expect holder.send(Server.excuses.revoke(seen_by(holder, id), 2024, "Why not")) fails e
-      and e.kind is :forbidden
+    expect take_back_excuse(holder, id, 2024, note: "Why not") fails e and e.kind is :forbidden
   })
 }
 

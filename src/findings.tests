@@ -2,19 +2,13 @@ import tasks
 import test_tabs { css }
 import server/scenarios { TestClient, wait }
 import ../share/units { Volume }
-import ./closing
 import ./helpers {
-  add_permit, amend_permit, anns_permit, ask_for, figures_in, find_use, invited, invited_officer,
-  latest_event, report_years, seen_by, signed_in,
+  add_permit, amend_permit, anns_permit, ask_for, close_permit, details_for, figures_in, find_use,
+  invited, invited_officer, latest_event, report_years, seen_by, signed_in, withdraw_finding,
 }
 import ./main { play }
-import ./permits
 
 with scenarios
-
-fn withdraw_finding(officer: TestClient, permit_id: Str, year: Year, note: Str = "Wrong meter") {
-  officer.send(Server.findings.withdraw(seen_by(officer, permit_id), year, note))
-}
 
 test "an officer puts right a report that erased a lapse, and the holder can't undo that"
     with test_tabs {
@@ -79,10 +73,10 @@ test "a finding is refused as any decision is, or for a year that hasn't ended" 
     (olgas, closed) =
       (add_permit(olga_id, number: "O-1"), add_permit(invited("bo").1, number: "B-1"))
     for permit_id in [id, olgas, closed] { find_use(admin, permit_id, 2022, 80) }
-    admin.send(Server.closing.close(seen_by(admin, closed), "Surrendered"))
+    close_permit(admin, closed)
     stale = seen_by(olga, id)
     report_years(ann, id, 2024, [100])
-    before = [id, olgas, closed].map(it => admin.send(Server.permits.one(it)))
+    before = [id, olgas, closed].map(it => details_for(admin, it))
 
     expect find_use(olga, id, 2027, 5) fails e and e.message == "2027 hasn't ended yet."
     expect find_use(olga, id, 2028, 5) fails e and e.message == "2028 hasn't begun yet."
@@ -114,7 +108,7 @@ test "a finding is refused as any decision is, or for a year that hasn't ended" 
       expect olga.send(call) fails e and e.code == "changed_elsewhere"
     }
 
-    expect [id, olgas, closed].map(it => admin.send(Server.permits.one(it))) == before
+    expect [id, olgas, closed].map(it => details_for(admin, it)) == before
   })
 }
 
@@ -150,7 +144,7 @@ test "of several findings that are sent at once from the same version, just one 
       })
 
       expect replies.count(reply => reply.status() == 200) == 1
-      expect ann.send(Server.permits.one(id)).years.find(2024)?.finding?.used
+      expect details_for(ann, id).years.find(2024)?.finding?.used
         == amounts[replies.find_where(it => it.status() == 200) else 0]
     })
   })
@@ -160,7 +154,7 @@ test "a year needs no report to have a finding, and is still skipped if it's exc
     with test_tabs {
   play(() => {
     ((ann, id), admin) = (anns_permit([]), signed_in("admin"))
-    expect ann.send(Server.permits.one(id)).summary.standing.lapsing == 100
+    expect details_for(ann, id).summary.standing.lapsing == 100
     find_use(admin, id, 2022, 80)
     tab = admin.open_tab("/permits/{id}")
     expect figures_in(tab, ".verdict") == ["80", "80", "20", "100", "0"]

@@ -15,6 +15,7 @@ import ../share/units { AcreFeet, Volume, Year }
 import ../share/years { Excuse, Finding, Note, Reason, Report }
 import ./account
 import ./answers
+import ./closing
 import ./excuses
 import ./findings
 import ./history { Version }
@@ -173,19 +174,21 @@ pub fn three_permits() -> (TestClient, TestClient) {
 
 // ## What a holder does
 
-pub fn first_report(permit_id: Str, year: Year, used: Volume) -> calls.ExportCall<Report?> {
-  Server.reports.save(permit_id, year, Edit<Report?>.of(none, Report { used }))
+pub fn first_report(id: Str, year: Year, used: Volume) -> calls.ExportCall<Report?> {
+  Server.reports.save(id, year, Edit<Report?>.of(none, Report { used }))
 }
 
 // Reports one amount for each year, starting at `first_year`.
-pub fn report_years(holder: TestClient, permit_id: Str, first_year: Year, amounts: [Volume]) {
-  for i, used in amounts {
-    _ = holder.send(first_report(permit_id, first_year + i, used))
-  }
+pub fn report_years(holder: TestClient, id: Str, first_year: Year, amounts: [Volume]) {
+  for i, used in amounts { _ = holder.send(first_report(id, first_year + i, used)) }
 }
 
-pub fn ask_for(holder: TestClient, permit_id: Str, year: Year, note: Str = "We lined the ditch") {
-  holder.send(Server.requests.ask(permit_id, year, Excuse { reason: :conservation, note }))
+pub fn ask_for(holder: TestClient, id: Str, year: Year, note: Str = "We lined the ditch") {
+  holder.send(Server.requests.ask(id, year, Excuse { reason: :conservation, note }))
+}
+
+pub fn withdraw_request(holder: TestClient, id: Str, year: Year) {
+  holder.send(Server.requests.withdraw(seen_by(holder, id), year))
 }
 
 pub fn answering(seen: Details, answer: Note?) -> calls.ExportCall<Note?> {
@@ -203,7 +206,7 @@ pub fn change_back_and_forth(holder: TestClient, id: Str, times: Int, is_request
   for _ in 0..times {
     if is_request {
       ask_for(holder, id, 2026)
-      holder.send(Server.requests.withdraw(seen_by(holder, id), 2026))
+      withdraw_request(holder, id, 2026)
     } else {
       _ = holder.send(Server.reports.save(id, 2026, Edit<Report?>.of(usual, other)))
       _ = holder.send(Server.reports.save(id, 2026, Edit<Report?>.of(other, usual)))
@@ -214,7 +217,7 @@ pub fn change_back_and_forth(holder: TestClient, id: Str, times: Int, is_request
 // ## What an officer does
 
 pub fn amend_permit(client: TestClient, id: Str, change: fn(edit Terms)) {
-  _ = client.send(amendment(client.send(Server.permits.one(id)), change))
+  _ = client.send(amendment(details_for(client, id), change))
 }
 
 // As on the page, the reason is sent only with a new volume.
@@ -235,18 +238,32 @@ pub fn sell_to(name: Str, officer: TestClient, id: Str) {
   amend_permit(officer, id, terms => { terms.holder_id = buyer_id })
 }
 
-pub fn excuse_year(client: TestClient, permit_id: Str, year: Year, reason: Reason = :drought) {
-  client.send(Server.excuses.grant(seen_by(client, permit_id), year, Excuse { reason }))
+pub fn close_permit(officer: TestClient, id: Str, note: Str = "Surrendered") {
+  officer.send(Server.closing.close(seen_by(officer, id), note))
 }
 
-pub fn find_use(
-  officer: TestClient,
-  permit_id: Str,
-  year: Year,
-  used: Volume,
-  note: Str = "Meter",
-) {
-  officer.send(Server.findings.save(seen_by(officer, permit_id), year, Finding { used, note }))
+pub fn reopen_permit(officer: TestClient, id: Str) {
+  officer.send(Server.closing.reopen(seen_by(officer, id)))
+}
+
+pub fn excuse_year(client: TestClient, id: Str, year: Year, reason: Reason = :drought) {
+  client.send(Server.excuses.grant(seen_by(client, id), year, Excuse { reason }))
+}
+
+pub fn take_back_excuse(officer: TestClient, id: Str, year: Year, note: Str = "Not dry") {
+  officer.send(Server.excuses.revoke(seen_by(officer, id), year, note))
+}
+
+pub fn decline_request(officer: TestClient, id: Str, year: Year, note: Str = "No plan") {
+  officer.send(Server.excuses.decline(seen_by(officer, id), year, note))
+}
+
+pub fn find_use(officer: TestClient, id: Str, year: Year, used: Volume, note: Str = "Meter") {
+  officer.send(Server.findings.save(seen_by(officer, id), year, Finding { used, note }))
+}
+
+pub fn withdraw_finding(officer: TestClient, id: Str, year: Year, note: Str = "Wrong meter") {
+  officer.send(Server.findings.withdraw(seen_by(officer, id), year, note))
 }
 
 pub fn serve_notice(
@@ -278,8 +295,8 @@ pub fn reverse_reclaim(officer: TestClient, id: Str, index: Int = 0, note: Str =
 
 pub fn details_for(client: TestClient, id: Str) -> Details { client.send(Server.permits.one(id)) }
 
-pub fn seen_by(client: TestClient, permit_id: Str) -> Seen<Version> {
-  Seen.of(client.send(Server.permits.one(permit_id)).version)
+pub fn seen_by(client: TestClient, id: Str) -> Seen<Version> {
+  Seen.of(details_for(client, id).version)
 }
 
 // The volume, what's safe, what's lapsing and what stands reclaimed.
@@ -288,8 +305,8 @@ pub fn water_of(client: TestClient, id: Str) -> List<AcreFeet> {
   [summary.volume, summary.standing.safe, summary.standing.lapsing, summary.reclaimed]
 }
 
-pub fn latest_event(client: TestClient, permit_id: Str) -> Text {
-  copy client.send(Server.history.of_permit(permit_id, none)).events[0].what
+pub fn latest_event(client: TestClient, id: Str) -> Text {
+  copy client.send(Server.history.of_permit(id, none)).events[0].what
 }
 
 // Gives the mail time to arrive, and returns the text of each to `name`, or else to anyone.

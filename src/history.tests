@@ -3,11 +3,10 @@ import test_tabs { css }
 import server/scenarios { wait }
 import ../share/units { Volume }
 import ../share/years { Report }
-import ./closing
-import ./excuses
 import ./helpers {
-  amend_permit, anns_permit, ask_for, change_back_and_forth, excuse_year, find_use, invited,
-  move_to, reclaim_water, report_years, seen_by, serve_notice, signed_in, size_of_screen, terms_for,
+  amend_permit, anns_permit, ask_for, change_back_and_forth, close_permit, decline_request,
+  excuse_year, find_use, invited, move_to, reclaim_water, reopen_permit, report_years, seen_by,
+  serve_notice, signed_in, size_of_screen, take_back_excuse, terms_for,
 }
 import ./main { play }
 import ./register { Terms }
@@ -42,17 +41,17 @@ test "each kind of entry says what was done, and why" {
     noted = Report { used: 300, note: "Estimated" }
     _ = ann.send(Server.reports.save(id, 2025, Edit<Report?>.of(Report { used: 300 }, noted)))
     ask_for(ann, id, 2026, note: "Fallowed")
-    admin.send(Server.excuses.decline(seen_by(admin, id), 2026, "No plan"))
+    decline_request(admin, id, 2026)
     excuse_year(admin, id, 2025)
-    admin.send(Server.excuses.revoke(seen_by(admin, id), 2025, "Wrong permit"))
+    take_back_excuse(admin, id, 2025, note: "Wrong permit")
     amend_permit(admin, id, terms => {
       terms.number = "A-2"
       terms.place = "Mill"
       terms.first_year = 2024
     })
 
-    admin.send(Server.closing.close(seen_by(admin, id), "Surrendered"))
-    admin.send(Server.closing.reopen(seen_by(admin, id)))
+    close_permit(admin, id)
+    reopen_permit(admin, id)
     expect ann.send(Server.history.of_permit(id, none)).events
         .reversed()[2..]
         .map(it => "{it.what}: {it.note}")
@@ -73,7 +72,7 @@ test "a new permit at a closed one's place adds nothing to its history, and take
   play(() => {
     ((ann, ann_id), (bo, bo_id), admin) = (invited("ann"), invited("bo"), signed_in("admin"))
     anns = admin.send(Server.register.add(Terms { ..terms_for(ann_id), place: "Mill Farm" }))
-    admin.send(Server.closing.close(seen_by(admin, anns), "Surrendered"))
+    close_permit(admin, anns)
     before = ann.send(Server.history.of_permit(anns, none))
 
     terms = terms_for(bo_id, number: "B-1", volume: 1000, first_year: 2020)

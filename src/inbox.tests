@@ -4,12 +4,11 @@ import server/scenarios { wait }
 import ../share/years { Report }
 import ./helpers {
   add_permit, amend_permit, ann_and_olga_at, anns_permit, ask_for, details_for, invited,
-  invited_officer, latest_event, reclaim_water, report_years, reverse_reclaim, seen_by,
-  serve_notice, signed_in, size_of_screen,
+  invited_officer, latest_event, reclaim_water, report_years, reverse_reclaim, serve_notice,
+  signed_in, size_of_screen, withdraw_request,
 }
 import ./main { play }
 import ./reports
-import ./requests
 
 with scenarios
 
@@ -47,7 +46,7 @@ test "a request that's swapped for another after the officer has read it isn't a
     (ann, id) = anns_permit([], volume: 1000, first_year: 2021)
     ask_for(ann, id, 2025, note: "Fallowed under approved plan CP-1")
     tab = signed_in("admin").open_tab("/requests")
-    ann.send(Server.requests.withdraw(seen_by(ann, id), 2025))
+    withdraw_request(ann, id, 2025)
     ask_for(ann, id, 2025, note: "Didn't need the water")
     wait(15s)
     tab.click("Approve 2025 for A-1")

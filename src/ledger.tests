@@ -9,7 +9,7 @@ import ./closing
 import ./drought
 import ./excuses
 import ./findings
-import ./helpers { add_permit, amendment, answering, day, invited, move_to, signed_in }
+import ./helpers { add_permit, amendment, answering, day, details_for, invited, move_to, signed_in }
 import ./history
 import ./main { play }
 import ./notices
@@ -289,7 +289,7 @@ fn send(client: TestClient, step: Step, permit: Details, buyer_id: Str) -> Reply
 }
 
 fn expect_to_match(model: Model, holder: TestClient, id: Str) {
-  permit = holder.send(Server.permits.one(id))
+  permit = details_for(holder, id)
   (summary, records) = (permit.summary, permit.years.all())
   expect summary.is_own and summary.is_closed == model.is_closed
   expect (summary.standing.safe, summary.standing.lapsing)
@@ -339,7 +339,7 @@ fn Model.take_steps(
   clients = Person.all.map(person => signed_in(person.name))
   for _ in 0..count {
     step = @draw(edit dice, deeds)
-    seen = clients[Int(Person.admin)].send(Server.permits.one(id))
+    seen = details_for(clients[Int(Person.admin)], id)
     status = send(clients[Int(step.by)], step, seen, ids[Int(step.buyer)]).status()
     expect (step, status == 200) == (step, @accepts(step))
     expect status is 200 | 400 | 403 | 404

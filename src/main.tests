@@ -1,11 +1,9 @@
 // Scenes run the real main on a simulated network, disk and clock.
 import test_tabs { css }
 import server/scenarios { TestClient }
-import ./closing
-import ./excuses
 import ./helpers {
-  day, details_for, excuse_year, mailed_code, marked_in, move_to, reclaim_water, seen_by, sell_to,
-  serve_notice, signed_in, water_of,
+  day, decline_request, details_for, excuse_year, mailed_code, marked_in, move_to, reclaim_water,
+  reopen_permit, sell_to, serve_notice, signed_in, water_of,
 }
 import ./permits
 import ./reset
@@ -52,14 +50,14 @@ test "a register from before notices opens with nothing reclaimed, and its reque
     [lowered, closed] = officer.send(Server.permits.list()) else never
     expect water_of(officer, lowered.id) == [100, 60, 40, 0] and not lowered.is_closed
     expect water_of(officer, closed.id) == [120, 0, 120, 0] and closed.is_closed
-    officer.send(Server.closing.reopen(seen_by(officer, closed.id)))
+    reopen_permit(officer, closed.id)
 
     serve_notice(officer, lowered.id)
     move_to("2027-05-01T00:00")
     later = signed_in("admin")
     expect reclaim_water(later, lowered.id) fails e
       and e.message == "A request that was made in time is still waiting."
-    later.send(Server.excuses.decline(seen_by(later, lowered.id), 2026, "Not dry"))
+    decline_request(later, lowered.id, 2026, note: "Not dry")
     reclaim_water(later, lowered.id)
     expect water_of(later, lowered.id) == [60, 60, 0, 40]
   })

@@ -1,11 +1,10 @@
 // A notice can take nothing while one of its years is excused, or once it's too old.
 import test_tabs { css }
 import server/scenarios { checkpoint, wait }
-import ./excuses
 import ./helpers {
   ann_and_olga_at, anns_permit, day, details_for, excuse_year, figures_in, invited, invited_officer,
-  mail_since, reclaim_water, report_years, seen_by, sell_to, serve_notice, signed_in, water_of,
-  withdraw_notice,
+  mail_since, reclaim_water, report_years, sell_to, serve_notice, signed_in, take_back_excuse,
+  water_of, withdraw_notice,
 }
 import ./main { play }
 
@@ -85,9 +84,7 @@ test "an excuse doesn't stop a reclaim if it's for an earlier year, or is taken 
   play(() => {
     (id, officer) = (under_notice(), signed_in("olga"))
     excuse_year(officer, id, year)
-    if year == 2027 {
-      officer.send(Server.excuses.revoke(seen_by(officer, id), year, "Not dry"))
-    }
+    if year == 2027 { take_back_excuse(officer, id, year) }
 
     olga = ann_and_olga_at("2027-05-01T00:00").1
     reclaim_water(olga, id)

@@ -1,10 +1,9 @@
 import test_tabs { css }
 import server/scenarios { checkpoint, start, wait }
-import ./closing
 import ./helpers {
-  add_permit, amend_permit, anns_permit, day, details_for, figures_in, id_of, invited,
-  invited_officer, latest_event, mail_since, move_to, report_years, seen_by, serve_notice,
-  signed_in, withdraw_notice,
+  add_permit, amend_permit, anns_permit, close_permit, day, details_for, figures_in, id_of, invited,
+  invited_officer, latest_event, mail_since, move_to, reopen_permit, report_years, seen_by,
+  serve_notice, signed_in, withdraw_notice,
 }
 import ./main { play }
 
@@ -42,7 +41,7 @@ test "a notice is refused, with no change, unless all of it is in order" {
       add_permit(id_of(olga, "ann"), number: "A-2"),
       add_permit(id_of(olga, "ann"), number: "A-3"),
     )
-    olga.send(Server.closing.close(seen_by(olga, closed), "Surrendered"))
+    close_permit(olga, closed)
     report_years(ann, full, 2027, [100])
     before = [id, olgas, closed, full].map(it => details_for(olga, it))
     since = checkpoint()
@@ -111,9 +110,9 @@ test "closing a permit ends its notice, and reopening it doesn't bring that back
   play(() => {
     ((ann, id), olga) = (anns_permit(), invited_officer("olga"))
     serve_notice(olga, id)
-    olga.send(Server.closing.close(seen_by(olga, id), "Surrendered"))
+    close_permit(olga, id)
     expect latest_event(ann, id) == "Closed the permit, which ended the notice"
-    olga.send(Server.closing.reopen(seen_by(olga, id)))
+    reopen_permit(olga, id)
     expect details_for(ann, id).notice is none
     expect details_for(ann, id).past_notices.map(it => (it.ending, it.note))
       == [(:closed, "Surrendered")]

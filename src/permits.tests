@@ -1,8 +1,8 @@
 import test_tabs { BrowserTab, css, open_tab }
 import server/scenarios { anonymous, move_clock, wait }
 import ./helpers {
-  add_permit, amend_permit, anns_permit, excuse_year, figures_in, id_of, invited, join_by_form,
-  report_years, signed_in, three_permits,
+  add_permit, amend_permit, anns_permit, details_for, excuse_year, figures_in, id_of, invited,
+  join_by_form, report_years, signed_in, three_permits,
 }
 import ./main { play }
 
@@ -83,10 +83,10 @@ test "a young permit with an excused year starts lapsing just after the year tha
     excuse_year(signed_in("admin"), id, 2026)
     expect ann.open_tab("/permits/{id}").has_text(css(".reasons"), "by the end of 2030.")
     move_clock(33_600h)  // to December 30, 2030
-    last_chance = signed_in("ann").send(Server.permits.one(id)).summary
+    last_chance = details_for(signed_in("ann"), id).summary
     expect last_chance.year == 2030 and last_chance.status == :at_risk
     move_clock(48h)
-    expect signed_in("ann").send(Server.permits.one(id)).summary.standing.lapsing == 990
+    expect details_for(signed_in("ann"), id).summary.standing.lapsing == 990
   })
 }
 
@@ -104,10 +104,10 @@ test "what was at risk is lapsing once the year has turned" {
   play(() => {
     (_, id) = anns_permit([1000, 300, 500, 0, 410], volume: 1000, first_year: 2022)
     move_clock(7_300h)  // to December 30
-    before = signed_in("ann").send(Server.permits.one(id)).years.standing(1000)
+    before = details_for(signed_in("ann"), id).years.standing(1000)
     expect before.lapsing == 0 and before.at_risk == 500
     move_clock(48h)
-    years = signed_in("ann").send(Server.permits.one(id)).years
+    years = details_for(signed_in("ann"), id).years
     expect years.current.year == 2028 and years.standing(1000).lapsing == 500
   })
 }
@@ -124,7 +124,7 @@ test "the planner shows where a total would leave the permit, and saves nothing"
     tab.type("Percent of the permit", "100")
     expect tab.is_visible("That keeps the whole permit.")
     expect figures_in(tab, ".planner") == ["1,000", "0"]
-    expect ann.send(Server.permits.one(id)).summary.used == 50
+    expect details_for(ann, id).summary.used == 50
   })
 }
 

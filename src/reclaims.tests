@@ -1,13 +1,11 @@
 import tasks
 import test_tabs { css }
 import server/scenarios { checkpoint, kill, set_peer, start, wait }
-import ./closing
-import ./excuses
 import ./helpers {
-  add_permit, amend_permit, ann_and_olga_at, anns_permit, answer_notice, ask_for, details_for,
-  excuse_year, figures_in, find_use, id_of, invited, invited_officer, latest_event, mail_since,
-  reclaim_water, reclaimed_permit, report_years, reverse_reclaim, seen_by, serve_notice, signed_in,
-  water_of, withdraw_notice,
+  add_permit, amend_permit, ann_and_olga_at, anns_permit, answer_notice, ask_for, close_permit,
+  decline_request, details_for, excuse_year, figures_in, find_use, id_of, invited, invited_officer,
+  latest_event, mail_since, reclaim_water, reclaimed_permit, reopen_permit, report_years,
+  reverse_reclaim, seen_by, serve_notice, signed_in, water_of, withdraw_notice,
 }
 import ./main { play }
 
@@ -22,7 +20,7 @@ test "only a request that was made by the end of the last day holds up a reclaim
     expect reclaim_water(olga, id) fails e
       and e.message == "A request that was made in time is still waiting."
 
-    olga.send(Server.excuses.decline(seen_by(olga, id), 2026, "No plan"))
+    decline_request(olga, id, 2026)
     stale = seen_by(olga, id)
     ask_for(ann, id, 2026)
     expect olga.send(Server.reclaims.reclaim(stale, "Unused")) fails e
@@ -73,8 +71,8 @@ test "nothing is reclaimed under a notice that a closing ended" {
   play(() => {
     ((_, id), officer) = (anns_permit(), invited_officer("olga"))
     serve_notice(officer, id)
-    officer.send(Server.closing.close(seen_by(officer, id), "Surrendered"))
-    officer.send(Server.closing.reopen(seen_by(officer, id)))
+    close_permit(officer, id)
+    reopen_permit(officer, id)
 
     olga = ann_and_olga_at("2027-05-01T00:00").1
     expect reclaim_water(olga, id) fails e and e.message == "This permit has no open notice."
@@ -123,7 +121,7 @@ test "taking everything closes the permit, which can't then be reopened or edite
     start([])
     expect water_of(ann, id) == [0, 0, 0, 100] and details_for(ann, id).summary.is_closed
     expect latest_event(ann, id) == "Reclaimed 100 acre-feet, which closed the permit"
-    expect olga.send(Server.closing.reopen(seen_by(olga, id))) fails e
+    expect reopen_permit(olga, id) fails e
       and e.message == "A reclaim closed this permit, so only reversing that reopens it."
     expect amend_permit(olga, id, terms => { terms.volume = 5 }) fails e
       and e.message == "This permit has been closed."
@@ -172,7 +170,7 @@ test "a reversal reopens a permit only if that reclaim closed it" {
     reclaim_water(olga, id)
     reverse_reclaim(olga, id, index: 0)
     expect water_of(ann, id) == [40, 0, 40, 60] and details_for(ann, id).summary.is_closed
-    expect olga.send(Server.closing.reopen(seen_by(olga, id))) fails e and e.kind is :forbidden
+    expect reopen_permit(olga, id) fails e and e.kind is :forbidden
     reverse_reclaim(olga, id, index: 1)
     expect water_of(ann, id) == [100, 0, 100, 0] and not details_for(ann, id).summary.is_closed
     expect latest_event(ann, id).ends_with("on 2027-07-01, which reopened the permit")
@@ -182,12 +180,12 @@ test "a reversal reopens a permit only if that reclaim closed it" {
 test "a permit that an officer closed gets its water back, and stays closed until it's reopened" {
   play(() => {
     (ann, olga, id) = reclaimed_permit([60; 8])
-    olga.send(Server.closing.close(seen_by(olga, id), "Surrendered"))
+    close_permit(olga, id)
     since = checkpoint()
     reverse_reclaim(olga, id)
     expect water_of(ann, id) == [100, 60, 40, 0] and details_for(ann, id).summary.is_closed
     expect mail_since(since, "ann")[0].contains("to 100 acre-feet a year, though it stayed closed.")
-    olga.send(Server.closing.reopen(seen_by(olga, id)))
+    reopen_permit(olga, id)
     expect not details_for(ann, id).summary.is_closed
   })
 }
@@ -324,7 +322,7 @@ test "the total reclaimed follows the search and the filters, and counts closed 
     for i, id in [open, emptied, surrendered] { serve_notice(officer, id, amount: amounts[i]) }
     olga = ann_and_olga_at("2027-05-01T00:00").1
     for id in [open, emptied, surrendered] { reclaim_water(olga, id) }
-    olga.send(Server.closing.close(seen_by(olga, surrendered), "Surrendered"))
+    close_permit(olga, surrendered)
 
     office = olga.open_tab("/")
     expect figures_in(office, ".totals") == ["60", "60", "0", "0", "147"]

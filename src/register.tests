@@ -2,8 +2,8 @@ import tasks
 import test_tabs { BrowserTab, css, role }
 import server/scenarios { TestClient, move_clock, wait }
 import ./helpers {
-  add_permit, amend_permit, amendment, anns_permit, ask_for, figures_in, invited, invited_officer,
-  latest_event, report_years, signed_in, terms_for,
+  add_permit, amend_permit, amendment, anns_permit, ask_for, details_for, figures_in, invited,
+  invited_officer, latest_event, report_years, signed_in, terms_for,
 }
 import ./main { play }
 import ./people
@@ -188,7 +188,7 @@ test "an officer corrects a volume, and is shown what that does" with test_tabs 
 test "a new volume needs a reason, and no other change does" {
   play(() => {
     ((ann, id), admin) = (anns_permit([], volume: 1000, first_year: 2022), signed_in("admin"))
-    loaded = admin.send(Server.permits.one(id))
+    loaded = details_for(admin, id)
     notes: [Note?] = [none, "", " "]
     for note in notes {
       expect admin.send(amendment(loaded, terms => { terms.volume = 90 }, note: note)) fails e
@@ -215,7 +215,7 @@ test "an officer who changes a permit's first year is shown what that costs its 
     expect tab.texts(css("dialog .alert")) == ["This takes away 950 acre-feet of safe water."]
     tab.type("Why the volume is corrected", "Miscopied")
     tab.click("Save permit")
-    expect ann.send(Server.permits.one(id)).summary.standing.safe == 50
+    expect details_for(ann, id).summary.standing.safe == 50
   })
 }
 
@@ -224,7 +224,7 @@ test "a permit that changes hands takes its record, and its seller loses sight o
     (ann, id) = anns_permit([300, 600, 500, 0, 410], volume: 1000, first_year: 2022)
     (bo, bo_id) = invited("bo")
     amend_permit(signed_in("admin"), id, terms => { terms.holder_id = bo_id })
-    expect bo.send(Server.permits.one(id)).summary.standing.lapsing == 400
+    expect details_for(bo, id).summary.standing.lapsing == 400
     expect latest_event(bo, id) == "Changed the holder from ann to bo"
     expect numbers_seen_by(ann).is_empty()
     expect report_years(ann, id, 2027, [5]) fails e and e.kind is :not_found
@@ -244,7 +244,7 @@ test "a change is refused if it's for one's own permit, is stale, or would drop 
     expect amend_permit(olga, id, terms => { terms.first_year = 2023 }) fails e
       and e.message == "A year before that already has something on record."
 
-    stale = olga.send(Server.permits.one(id))
+    stale = details_for(olga, id)
     amend_permit(signed_in("admin"), id, terms => { terms.volume = 800 })
     expect olga.send(amendment(stale, terms => { terms.place = "Mill" })) fails e
       and e.code == "changed_elsewhere"
@@ -255,10 +255,10 @@ test "a volume isn't lowered from a screen that hasn't seen the latest report" {
   play(() => {
     (ann, id) = anns_permit([300, 600, 500, 0, 410], volume: 1000, first_year: 2022)
     admin = signed_in("admin")
-    lowering = amendment(admin.send(Server.permits.one(id)), terms => { terms.volume = 600 })
+    lowering = amendment(details_for(admin, id), terms => { terms.volume = 600 })
     report_years(ann, id, 2027, [900])
     expect admin.send(lowering) fails e and e.code == "changed_elsewhere"
-    expect ann.send(Server.permits.one(id)).summary.volume == 1000
+    expect details_for(ann, id).summary.volume == 1000
   })
 }
 
@@ -266,15 +266,15 @@ test "a volume isn't lowered from a screen that missed a request, though no figu
   play(() => {
     ((ann, id), admin) = (anns_permit([60; 8], volume: 1000, first_year: 2019), signed_in("admin"))
     amend_permit(admin, id, terms => { terms.volume = 100 })
-    loaded = admin.send(Server.permits.one(id))
+    loaded = details_for(admin, id)
     ask_for(ann, id, 2026)
-    expect admin.send(Server.permits.one(id)).summary == loaded.summary
+    expect details_for(admin, id).summary == loaded.summary
     expect admin.send(amendment(loaded, terms => { terms.volume = 60 })) fails e
       and e.code == "changed_elsewhere"
-    expect ann.send(Server.permits.one(id)).summary.volume == 100
+    expect details_for(ann, id).summary.volume == 100
 
     amend_permit(admin, id, terms => { terms.volume = 60 })
-    expect ann.send(Server.permits.one(id)).summary.volume == 60
+    expect details_for(ann, id).summary.volume == 60
   })
 }
 
@@ -300,7 +300,7 @@ test "a permit isn't amended from a screen that was loaded last year" {
   play(() => {
     (_, id) = anns_permit([800, 300, 500, 0, 410], volume: 1000, first_year: 2022)
     move_clock(7_300h)  // to December 30
-    loaded = signed_in("admin").send(Server.permits.one(id))
+    loaded = details_for(signed_in("admin"), id)
     move_clock(48h)
     expect signed_in("admin").send(amendment(loaded, terms => { terms.volume = 800 })) fails e
       and e.code == "changed_elsewhere"

@@ -2,14 +2,15 @@ import tasks
 import test_tabs { css }
 import server/scenarios { TestClient, kill, move_clock, start, wait }
 import ../share/units { Volume }
-import ./helpers { add_permit, amend_permit, anns_permit, first_report, invited, signed_in }
+import ./helpers {
+  add_permit, amend_permit, anns_permit, details_for, first_report, invited, signed_in,
+}
 import ./main { play }
-import ./permits
 
 with scenarios
 
 fn used_in(client: TestClient, permit_id: Str, year: Year) -> Volume? {
-  client.send(Server.permits.one(permit_id)).years.find(year)?.report?.used
+  details_for(client, permit_id).years.find(year)?.report?.used
 }
 
 test "a holder reports this year, fills in a late year and corrects another" with test_tabs {
@@ -95,7 +96,7 @@ test "only its holder reports on a permit, and a stranger can't tell that it exi
     ((bo, _), admin) = (invited("bo"), signed_in("admin"))
     hidden = "There's no such permit, or it isn't yours."
     expect bo.send(first_report(id, 2026, 5)) fails e and e.message == hidden
-    expect bo.send(Server.permits.one("no-such-id")) fails e and e.message == hidden
+    expect details_for(bo, "no-such-id") fails e and e.message == hidden
     expect bo.open_tab("/permits/{id}").is_visible(hidden)
 
     office = admin.open_tab("/permits/{id}")
@@ -112,7 +113,7 @@ test "two holders can make the very same report" {
     report = Report { used: 60, note: "Pump broke" }
     for (holder, id) in [(ann, anns), (bo, add_permit(bo_id, number: "B-1"))] {
       _ = holder.send(Server.reports.save(id, 2026, Edit<Report?>.of(none, report)))
-      expect holder.send(Server.permits.one(id)).years.find(2026)?.report == report
+      expect details_for(holder, id).years.find(2026)?.report == report
     }
   })
 }

@@ -2,7 +2,8 @@ import test_tabs { css }
 import server/scenarios { wait }
 import ./excuses
 import ./helpers {
-  anns_permit, ask_for, excuse_year, figures_in, invited, latest_event, seen_by, signed_in,
+  anns_permit, ask_for, decline_request, excuse_year, figures_in, invited, latest_event, seen_by,
+  signed_in, withdraw_request,
 }
 import ./main { play }
 
@@ -52,7 +53,7 @@ test "a request that has been withdrawn can't be approved from a screen that's b
     expect latest_event(ann, id) == "Withdrew the request to excuse 2025"
     expect admin.send(Server.excuses.grant(stale, 2025, Excuse { reason: :conservation })) fails e
       and e.code == "changed_elsewhere"
-    expect admin.send(Server.excuses.decline(seen_by(admin, id), 2025, "No")) fails e
+    expect decline_request(admin, id, 2025, note: "No") fails e
       and e.message == "No request for 2025 is waiting."
   })
 }
@@ -64,10 +65,8 @@ test "only the holder asks, once for each year that isn't excused" {
     expect ask_for(invited("bo").0, id, 2025) fails e and e.kind is :not_found
     ask_for(ann, id, 2025)
     expect ask_for(ann, id, 2025) fails e and e.message.contains("already asked")
-    expect ann.send(Server.excuses.decline(seen_by(ann, id), 2025, "No")) fails e
-      and e.kind is :forbidden
-    expect admin.send(Server.requests.withdraw(seen_by(admin, id), 2025)) fails e
-      and e.kind is :forbidden
+    expect decline_request(ann, id, 2025, note: "No") fails e and e.kind is :forbidden
+    expect withdraw_request(admin, id, 2025) fails e and e.kind is :forbidden
     excuse_year(admin, id, 2025)
     expect ask_for(ann, id, 2025) fails e and e.message == "2025 is already excused."
   })

@@ -3,12 +3,11 @@ import calls { Edit, Seen }
 import tasks
 import test_tabs { css }
 import server/scenarios { TestClient, checkpoint, kill, set_peer, start, wait }
-import ./closing
 import ./helpers {
   add_permit, amend_permit, amendment, ann_and_olga_at, anns_permit, answer_notice, answering,
-  ask_for, day, details_for, figures_in, id_of, invited, invited_officer, latest_event, mail_since,
-  marked_in, move_to, reclaim_water, report_years, seen_by, sell_to, serve_notice, signed_in,
-  water_of, withdraw_notice,
+  ask_for, close_permit, day, details_for, figures_in, id_of, invited, invited_officer,
+  latest_event, mail_since, marked_in, move_to, reclaim_water, report_years, sell_to, serve_notice,
+  signed_in, water_of, withdraw_notice,
 }
 import ./main { play }
 import ./overview
@@ -171,7 +170,7 @@ test "a sale stands while mail can't be sent or isn't set up, and the buyer is t
     start(["MAIL_FROM=app@example.com"])
     wait(15m)
     expect mail_since(since, "bo").size == 1 and mail_since(since).size == 1
-    olga.send(Server.closing.close(seen_by(olga, id), "Surrendered"))
+    close_permit(olga, id)
     expect details_for(bo, id).notice is none
     expect details_for(bo, id).past_notices.map(it => it.ending) == [:closed]
   })
