@@ -1,9 +1,9 @@
 // What becomes of Edit permit when someone else changes the permit meanwhile.
 import test_tabs { BrowserTab, css, role }
-import server/scenarios { TestClient, wait }
+import server/scenarios { TestClient }
 import ./helpers {
   add_permit, amend_permit, anns_permit, details_for, invited, invited_officer, reclaimed_permit,
-  report_years, reverse_reclaim, seen_by, sell_to, signed_in,
+  report_years, reverse_reclaim, seen_by, sell_to, signed_in, wait_for_open_pages,
 }
 import ./main { play }
 import ./people
@@ -29,13 +29,12 @@ fn is_stopped(tab: BrowserTab, officer: TestClient, id: Str) -> Bool {
 
 // ## Being stopped once
 
+// What happens after the first stop. A change is "heard" if it reaches the page before the press.
+type Sequel = nothing | unheard_report | heard_report
+
 test "another officer's change stops one save, and the next keeps both" {
   set_time_limit(2m)
-
-  // After no delay, the page hasn't yet heard of a change.
-  (is_reversal, delay) = (each(false, true), each(0s, 15s))
-  report_delays: [Duration?] = [none, 0s, 15s]
-  report_delay = each(report_delays)
+  (is_reversal, is_heard, sequel) = (each(false, true), each(false, true), each(Sequel.all))
   play(() => {
     ((ann, olga, id), omar) = (reclaimed_permit([60; 8]), invited_officer("omar"))
     tab = open_form(olga, id)
@@ -46,11 +45,11 @@ test "another officer's change stops one save, and the next keeps both" {
       amend_permit(omar, id, terms => { terms.source = "Tam River" })
     }
 
-    wait(delay)
+    if is_heard { wait_for_open_pages() }
     expect is_stopped(tab, olga, id) and tab.has_text(css("dialog"), "while you were editing")
-    if report_delay is some(time) {
+    if sequel is not :nothing {
       report_years(ann, id, 2027, [5])
-      wait(time)
+      if sequel is :heard_report { wait_for_open_pages() }
       expect is_stopped(tab, olga, id)
     }
 
@@ -101,7 +100,7 @@ test "whatever changes between two presses stops one save, and the save undoes n
     tab.type("Place of use", "Mill")
     for turn, round in rounds {
       meddle(round.meddling, turn, ann, omar, id)
-      if round.is_heard { wait(15s) }
+      if round.is_heard { wait_for_open_pages() }
       if round.detour is :blank_field {
         tab.type("Permit number", "")
         tab.click("Save permit")
@@ -114,7 +113,7 @@ test "whatever changes between two presses stops one save, and the save undoes n
 
       expect is_stopped(tab, olga, id)
       if tab.is_visible("Keep mine") { tab.click("Keep mine") }
-      wait(15s)
+      wait_for_open_pages()
     }
 
     theirs = details_for(olga, id).terms else never
@@ -133,7 +132,7 @@ test "whatever changes between two presses stops one save, and the save undoes n
 
 test "of two officers who sell a permit at once, the second is told who bought it" {
   set_time_limit(2m)
-  (delay, choice) = (each(0s, 15s), each("Keep mine", "Use theirs"))
+  (is_heard, choice) = (each(false, true), each("Keep mine", "Use theirs"))
   play(() => {
     ((_, id), olga) = (anns_permit(), invited_officer("olga"))
     omar = invited_officer("omar")
@@ -141,7 +140,7 @@ test "of two officers who sell a permit at once, the second is told who bought i
     tab = open_form(olga, id)
     tab.type("Holder", "cy@example.com (cy)")
     sell_to("bo", omar, id)
-    wait(delay)
+    if is_heard { wait_for_open_pages() }
     expect is_stopped(tab, olga, id) and not tab.screen().contains(bo_id)
     expect tab.has_text(css("dialog"), "This changed to “bo@example.com (bo)”")
 
@@ -157,7 +156,7 @@ type Buyer = known | newcomer | disabled | namesake
 
 test "whoever buys, and whatever else clashes, the form gives an address and never an id" {
   set_time_limit(2m)
-  (buyer, has_picked, delay) = (each(Buyer.all), each(false, true), each(0s, 15s))
+  (buyer, has_picked, is_heard) = (each(Buyer.all), each(false, true), each(false, true))
   play(() => {
     ((_, id), olga) = (anns_permit(), invited_officer("olga"))
     (omar, _) = (invited_officer("omar"), invited("cy"))
@@ -173,7 +172,7 @@ test "whoever buys, and whatever else clashes, the form gives an address and nev
 
     bo_id = early_id else invited("bo", full_name: name).1
     amend_permit(omar, id, terms => { (terms.holder_id, terms.place) = (bo_id, "Dairy") })
-    wait(delay)
+    if is_heard { wait_for_open_pages() }
     expect is_stopped(tab, olga, id)
     shown = tab.screen() + tab.value("Holder")
     expect shown.contains("bo@example.com ({name})")

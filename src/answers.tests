@@ -1,9 +1,10 @@
 import tasks
 import test_tabs { css }
-import server/scenarios { wait }
+import server/scenarios
 import ./helpers {
   anns_permit, answer_notice, answering, change_back_and_forth, details_for, invited,
-  invited_officer, latest_event, move_to, seen_by, serve_notice, signed_in, withdraw_notice,
+  invited_officer, latest_event, move_to, seen_by, serve_notice, signed_in, wait_for_open_pages,
+  withdraw_notice,
 }
 import ./main { play }
 
@@ -29,7 +30,7 @@ test "a holder gives and changes an answer until the last day ends" with test_ta
     home.type("Your answer", "New pump in March")
     home.click("Save answer")
     expect latest_event(ann, id) == "Changed the answer to the notice"
-    wait(15s)
+    wait_for_open_pages()
     expect office.texts(css(".answer q")) == ["New pump in March"]
 
     move_to("2027-04-30T23:59")

@@ -1,11 +1,11 @@
 import calls { Edit }
 import tasks
 import test_tabs { css }
-import server/scenarios { kill, move_clock, start }
+import server/scenarios { kill, start }
 import ../share/years { Report }
 import ./helpers {
   add_permit, amend_permit, anns_permit, ask_for, change_back_and_forth, excuse_year, first_report,
-  id_of, invited, invited_officer, report_years, seen_by, signed_in, take_back_excuse,
+  id_of, invited, invited_officer, move_to, report_years, seen_by, signed_in, take_back_excuse,
 }
 import ./main { play }
 import ./reports
@@ -55,9 +55,9 @@ test "a holder makes 300 changes to a permit in a day, and no more until midnigh
     excuse_year(olga, id, 2023)
     report_years(ann, add_permit(id_of(olga, "ann"), number: "A-2"), 2027, [5])
 
-    move_clock(14h + 55m)
+    move_to("2027-03-01T23:55")
     expect ann.send(first_report(id, 2027, 5)) fails e and e.message == refusal
-    move_clock(5m)
+    move_to("2027-03-02T00:00")
     report_years(ann, id, 2027, [5])
   })
 }

@@ -1,8 +1,9 @@
 import tasks
 import test_tabs { css }
-import server/scenarios { TestClient, wait }
+import server/scenarios { TestClient }
 import ./helpers {
   add_permit, figures_in, invited, invited_officer, report_years, signed_in, three_permits,
+  wait_for_open_pages,
 }
 import ./main { play }
 
@@ -61,7 +62,7 @@ test "a drought is stopped by a change to a ticked permit, and not by ticking or
     tab.click("Select A-1")
     is_ticked = each(true, false)
     report_years(ann, ids[if is_ticked { 0 } else { 2 }], 2027, [1000])
-    wait(15s)
+    wait_for_open_pages()
     tab.click("Select A-2")
     tab.click("Excuse 2 permits")
     tab.click("Excuse the year")

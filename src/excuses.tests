@@ -1,9 +1,9 @@
 import test_tabs { css }
-import server/scenarios { move_clock, wait }
+import server/scenarios
 import ../share/years { Reason }
 import ./helpers {
-  add_permit, anns_permit, excuse_year, figures_in, invited, latest_event, report_years, seen_by,
-  signed_in, take_back_excuse,
+  add_permit, anns_permit, excuse_year, figures_in, invited, latest_event, move_to, report_years,
+  seen_by, signed_in, take_back_excuse, wait_for_open_pages,
 }
 import ./main { play }
 
@@ -18,7 +18,7 @@ test "an officer sees what excusing a year would change, does it, and takes it b
     expect office.texts(css(".effect dd")) == ["400 → 100", "100 → 300"]
     office.type("Reason", "conservation")
     office.click("Excuse the year")
-    wait(15s)
+    wait_for_open_pages()
     expect figures_in(home, ".verdict") == ["900", "300", "100", "1,000", "0"]
     expect home.texts(css(".years td:nth-child(3)"))[..4]
       == ["In progress", "Counted", "Excused: conservation", "Counted"]
@@ -89,7 +89,7 @@ test "an officer whose dialog is open when the holder reports is stopped once" w
     office = signed_in("admin").open_tab("/permits/{id}")
     office.click("Excuse 2026")
     report_years(ann, id, 2026, [1000])
-    wait(15s)
+    wait_for_open_pages()
     office.click("Excuse the year")
     expect office.has_text(css("dialog"), "has changed since")
     expect office.is_visible("This leaves the holder worse off.")
@@ -102,9 +102,9 @@ test "an officer whose dialog is open when the holder reports is stopped once" w
 test "a year isn't excused on a preview that was made last year" {
   play(() => {
     (_, id) = anns_permit([1000, 100, 100, 100, 100, 100], volume: 1000, first_year: 2021)
-    move_clock(7_300h)  // to December 30
+    move_to("2027-12-30T13:00")
     stale = seen_by(signed_in("admin"), id)
-    move_clock(48h)
+    move_to("2028-01-01T13:00")
     granting = Server.excuses.grant(stale, 2025, Excuse { reason: :drought })
     expect signed_in("admin").send(granting) fails e and e.code == "changed_elsewhere"
   })

@@ -4,7 +4,8 @@ import server/scenarios { TestClient, wait }
 import ../share/units { Volume }
 import ./helpers {
   add_permit, amend_permit, anns_permit, ask_for, close_permit, details_for, figures_in, find_use,
-  invited, invited_officer, latest_event, report_years, seen_by, signed_in, withdraw_finding,
+  invited, invited_officer, latest_event, report_years, seen_by, signed_in, wait_for_open_pages,
+  withdraw_finding,
 }
 import ./main { play }
 
@@ -28,7 +29,7 @@ test "an officer puts right a report that erased a lapse, and the holder can't u
     expect office.texts(css(".effect dd")) == ["0 → 40", "0 → 0"]
     expect office.texts(css("dialog .alert")) == ["This leaves the holder worse off."]
     office.click("Save finding")
-    wait(15s)
+    wait_for_open_pages()
     expect figures_in(home, ".verdict") == ["60", "40", "100", "0"]
     expect home.is_visible("Use 100 acre-feet in 2027 to keep the whole permit.")
     expect home.texts(css(".years td:nth-child(2)"))[3] == "Finding 60 Reported 100"
@@ -243,7 +244,7 @@ test "a holder is told that a report moves no figure, even if the finding overta
     tab.click("Save report")
     tab.set_network(:ok)
     find_use(signed_in("admin"), id, 2024, 60)
-    wait(3s)
+    wait(3s)  // for the late report to arrive
     expect latest_event(ann, id) == "Changed the report for 2024 from 60 to 100 acre-feet"
     expect tab.is_visible(
       "Your report for 2024 is saved. It moves no figure, since the year has a finding."

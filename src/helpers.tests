@@ -110,6 +110,18 @@ pub fn ann_and_olga_at(when: Str) -> (TestClient, TestClient) {
   (signed_in("ann"), signed_in("olga"))
 }
 
+// Gives each open page time to hear of a change that someone else has made.
+pub fn wait_for_open_pages() { wait(15s) }
+
+// A table searches only once the typing has paused.
+pub fn wait_for_search() { wait(1s) }
+
+// Lets the mail that's queued go out, so that it isn't taken for a later step's.
+pub fn wait_for_mail() { wait(20s) }
+
+// Gives a mail that couldn't be sent time to be tried again.
+pub fn wait_for_mail_retry() { wait(15m) }
+
 // ## Permits to start from
 
 // Unless a test says otherwise, a permit is A-1, for 100 acre-feet from 2019.
@@ -152,10 +164,10 @@ pub fn anns_permit(
 pub fn reclaimed_permit(amounts: [Volume]) -> (TestClient, TestClient, Text) {
   ((_, id), officer) = (anns_permit(amounts), invited_officer("olga"))
   serve_notice(officer, id)
-  wait(20s)
+  wait_for_mail()
   (ann, olga) = ann_and_olga_at("2027-05-01T00:00")
   reclaim_water(olga, id)
-  wait(20s)
+  wait_for_mail()
   (ann, olga, id)
 }
 
@@ -311,7 +323,7 @@ pub fn latest_event(client: TestClient, id: Str) -> Text {
 
 // Gives the mail time to arrive, and returns the text of each to `name`, or else to anyone.
 pub fn mail_since(since: Checkpoint, name: Str? = none) -> List<Text> {
-  wait(20s)
+  wait_for_mail()
   to: Text = if name is some(them) { "MAIL {them}@example.com" } else { "MAIL" }
   since.outgoing_calls(to).map(call => last_as_reply([copy call]).body.replace("\r\n", "\n"))
 }

@@ -1,12 +1,12 @@
 import calls { Edit }
 import test_tabs { css }
-import server/scenarios { wait }
+import server/scenarios
 import ../share/units { Volume }
 import ../share/years { Report }
 import ./helpers {
   amend_permit, anns_permit, ask_for, change_back_and_forth, close_permit, decline_request,
   excuse_year, find_use, invited, move_to, reclaim_water, reopen_permit, report_years, seen_by,
-  serve_notice, signed_in, size_of_screen, take_back_excuse, terms_for,
+  serve_notice, signed_in, size_of_screen, take_back_excuse, terms_for, wait_for_open_pages,
 }
 import ./main { play }
 import ./register { Terms }
@@ -171,13 +171,13 @@ test "each decision is stopped once if the permit has changed since its screen w
     if decision is :reverse { tab.click("Past notices") }
 
     if timing is :before_dialog { report_years(ann, id, 2027, [used]) }
-    wait(15s)
+    wait_for_open_pages()
     tab.click(decision.opener)
     if decision is :find { tab.type("Acre-feet found", "500") }
     if decision is :serve { tab.type("Acre-feet to reclaim", "40") }
     tab.type(decision.field, "Mill")
     if timing is :during_dialog { report_years(ann, id, 2027, [used]) }
-    wait(15s)
+    wait_for_open_pages()
 
     unchanged = seen_by(admin, id).value
     if timing is not :no_change {

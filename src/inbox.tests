@@ -1,11 +1,11 @@
 import calls { Edit }
 import test_tabs { css }
-import server/scenarios { wait }
+import server/scenarios
 import ../share/years { Report }
 import ./helpers {
   add_permit, amend_permit, ann_and_olga_at, anns_permit, ask_for, details_for, invited,
   invited_officer, latest_event, reclaim_water, report_years, reverse_reclaim, serve_notice,
-  signed_in, size_of_screen, withdraw_request,
+  signed_in, size_of_screen, wait_for_open_pages, withdraw_request,
 }
 import ./main { play }
 import ./reports
@@ -48,7 +48,7 @@ test "a request that's swapped for another after the officer has read it isn't a
     tab = signed_in("admin").open_tab("/requests")
     withdraw_request(ann, id, 2025)
     ask_for(ann, id, 2025, note: "Didn't need the water")
-    wait(15s)
+    wait_for_open_pages()
     tab.click("Approve 2025 for A-1")
     tab.click("Excuse the year")
     expect latest_event(ann, id) == "Asked for 2025 to be excused for conservation"

@@ -385,7 +385,7 @@ test "the same goes around each notice's last day, and just the holder is mailed
     for _ in 0..8 {
       model.take_steps(edit dice, 9, about_notices, ids, id)
       model.take_steps(edit dice, 1, Deed.all, ids, id)
-      wait(5s)
+      wait(5s)  // for this round's mail to go out
       days_late = [0, 0, 0, 1, 1, 1, 365, 366][dice.below(8)]
       model.go_to(max(model.today + 1, (model.notice?.last_day else 0) + days_late))
     }

@@ -1,10 +1,10 @@
 // A notice can take nothing while one of its years is excused, or once it's too old.
 import test_tabs { css }
-import server/scenarios { checkpoint, wait }
+import server/scenarios { checkpoint }
 import ./helpers {
   ann_and_olga_at, anns_permit, day, details_for, excuse_year, figures_in, invited, invited_officer,
   mail_since, reclaim_water, report_years, sell_to, serve_notice, signed_in, take_back_excuse,
-  water_of, withdraw_notice,
+  wait_for_mail, wait_for_open_pages, water_of, withdraw_notice,
 }
 import ./main { play }
 
@@ -17,7 +17,7 @@ const too_old = "The notice is too old to take anything. Its last day was over 3
 fn under_notice() -> Text {
   ((_, id), olga) = (anns_permit(), invited_officer("olga"))
   serve_notice(olga, id)
-  wait(20s)
+  wait_for_mail()
   id
 }
 
@@ -99,7 +99,7 @@ test "an officer who is about to reclaim when the year is excused is told why th
     office = ann_and_olga_at("2027-05-01T00:00").1.open_tab("/permits/{id}")
     office.click("Reclaim")
     excuse_year(signed_in("admin"), id, 2027)
-    wait(15s)
+    wait_for_open_pages()
     expect office.texts(css("dialog .alert")) == [excused]
     expect not office.has_text(css("dialog"), "40")
   })
@@ -153,7 +153,7 @@ test "a buyer loses nothing while the year of the sale is excused" {
     (id, _) = (under_notice(), invited("bo"))
     excuse_year(signed_in("olga"), id, 2027)
     sell_to("bo", ann_and_olga_at("2027-12-31T23:00").1, id)
-    wait(20s)
+    wait_for_mail()
     expect_no_reclaim_at("2028-03-01T00:00", id, excused)
   })
 }

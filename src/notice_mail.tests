@@ -1,7 +1,7 @@
 import server/scenarios { checkpoint, kill, set_peer, start, wait }
 import ./helpers {
   amend_permit, anns_permit, details_for, invited, invited_officer, mail_since, serve_notice,
-  withdraw_notice,
+  wait_for_mail, wait_for_mail_retry, withdraw_notice,
 }
 import ./main { play }
 
@@ -13,7 +13,7 @@ test "serving and withdrawing each mail the holder, and nobody else" {
     _ = invited("bo")
     since = checkpoint()
     serve_notice(olga, id)
-    wait(20s)
+    wait_for_mail()
     withdraw_notice(olga, id)
     link = "https://app.example/permits/{id}"
     expect mail_since(since, "ann") == [
@@ -42,7 +42,7 @@ test "a mail that can't be delivered is sent later, to whoever held the permit a
     mended = checkpoint()
     set_peer("smtp", :ok)
     start([])
-    wait(15m)
+    wait_for_mail_retry()
     ([anns], [bos]) = (mail_since(mended, "ann"), mail_since(since, "bo")) else never
     expect anns.contains("an officer served notice") and bos.contains("made you the holder")
   })
@@ -52,7 +52,7 @@ test "a notice can be withdrawn while no mail is set up, and the holder is told 
   play(() => {
     ((ann, id), olga) = (anns_permit(), invited_officer("olga"))
     serve_notice(olga, id)
-    wait(20s)
+    wait_for_mail()
     since = checkpoint()
     start(["MAIL_FROM="])
     withdraw_notice(olga, id)

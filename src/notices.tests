@@ -1,9 +1,9 @@
 import test_tabs { css }
-import server/scenarios { checkpoint, start, wait }
+import server/scenarios { checkpoint, start }
 import ./helpers {
   add_permit, amend_permit, anns_permit, close_permit, day, details_for, figures_in, id_of, invited,
   invited_officer, latest_event, mail_since, move_to, reopen_permit, report_years, seen_by,
-  serve_notice, signed_in, withdraw_notice,
+  serve_notice, signed_in, wait_for_open_pages, withdraw_notice,
 }
 import ./main { play }
 
@@ -154,7 +154,7 @@ test "an officer serves a notice, the holder is shown it, and it's withdrawn" wi
     office.click("Withdraw notice")
     office.type("Why the notice is withdrawn", "Served in error")
     office.click("Withdraw it")
-    wait(15s)
+    wait_for_open_pages()
     expect home.count(css(".notice")) == 0
     expect home.texts(css(".past-notices .what")) == ["Withdrawn on Mar 1, 2027"]
     expect home.texts(css(".past-notices q")) == ["Served in error", "Unused since 2019"]

@@ -1,8 +1,8 @@
 import test_tabs { BrowserTab, css, open_tab }
-import server/scenarios { anonymous, move_clock, wait }
+import server/scenarios { anonymous }
 import ./helpers {
   add_permit, amend_permit, anns_permit, details_for, excuse_year, figures_in, id_of, invited,
-  join_by_form, report_years, signed_in, three_permits,
+  join_by_form, move_to, report_years, signed_in, three_permits, wait_for_search,
 }
 import ./main { play }
 
@@ -82,10 +82,10 @@ test "a young permit with an excused year starts lapsing just after the year tha
     (ann, id) = anns_permit([10, 1000], volume: 1000, first_year: 2025)
     excuse_year(signed_in("admin"), id, 2026)
     expect ann.open_tab("/permits/{id}").has_text(css(".reasons"), "by the end of 2030.")
-    move_clock(33_600h)  // to December 30, 2030
+    move_to("2030-12-30T09:00")
     last_chance = details_for(signed_in("ann"), id).summary
     expect last_chance.year == 2030 and last_chance.status == :at_risk
-    move_clock(48h)
+    move_to("2031-01-01T09:00")
     expect details_for(signed_in("ann"), id).summary.standing.lapsing == 990
   })
 }
@@ -103,10 +103,10 @@ test "a year with no report counts as no use, and is flagged while it matters" w
 test "what was at risk is lapsing once the year has turned" {
   play(() => {
     (_, id) = anns_permit([1000, 300, 500, 0, 410], volume: 1000, first_year: 2022)
-    move_clock(7_300h)  // to December 30
+    move_to("2027-12-30T13:00")
     before = details_for(signed_in("ann"), id).years.standing(1000)
     expect before.lapsing == 0 and before.at_risk == 500
-    move_clock(48h)
+    move_to("2028-01-01T13:00")
     years = details_for(signed_in("ann"), id).years
     expect years.current.year == 2028 and years.standing(1000).lapsing == 500
   })
@@ -235,7 +235,7 @@ test "the register has every permit, and its totals follow the search" with test
     expect figures_in(tab, ".totals") == ["2,050.5", "1,850.5", "310.5", "200", "0"]
 
     tab.type("Search", "elk")
-    wait(1s)
+    wait_for_search()
     expect tab.is_visible("2 of 3 permits")
     expect figures_in(tab, ".totals") == ["2,000", "1,800", "300", "200", "0"]
     tab.click("A-1")

@@ -5,7 +5,8 @@ import ./helpers {
   add_permit, amend_permit, ann_and_olga_at, anns_permit, answer_notice, ask_for, close_permit,
   decline_request, details_for, excuse_year, figures_in, find_use, id_of, invited, invited_officer,
   latest_event, mail_since, reclaim_water, reclaimed_permit, reopen_permit, report_years,
-  reverse_reclaim, seen_by, serve_notice, signed_in, water_of, withdraw_notice,
+  reverse_reclaim, seen_by, serve_notice, signed_in, wait_for_mail, wait_for_search, water_of,
+  withdraw_notice,
 }
 import ./main { play }
 
@@ -92,7 +93,7 @@ test "of two officers who reclaim at once, one succeeds, and the holder is told 
     kill()
     set_peer("smtp", :ok)
     start([])
-    wait(10m)
+    wait(10m)  // for the mail to be tried again
     expect mail_since(served, "ann").size == 1
 
     (ann, olga) = ann_and_olga_at("2027-05-01T00:00")
@@ -142,13 +143,13 @@ test "each reclaim takes no more than its notice named, and can be reversed once
     expect reverse_reclaim(officer, id) fails e
       and e.message == "A reclaim can't be reversed while a notice is open."
 
-    wait(20s)
+    wait_for_mail()
     (ann, olga) = ann_and_olga_at("2028-04-01T09:00")
     reclaim_water(olga, id)
     expect water_of(ann, id) == [60, 60, 0, 40]
     expect reverse_reclaim(olga, id, note: " ") fails e and e.message == "Tell the holder why."
     expect reverse_reclaim(ann, id) fails e and e.kind is :forbidden
-    wait(20s)
+    wait_for_mail()
     since = checkpoint()
     reverse_reclaim(olga, id)
     expect water_of(ann, id) == [80, 60, 20, 20] and details_for(ann, id).notice is none
@@ -229,7 +230,7 @@ test "a holder answers and saves some water, and an officer reclaims the rest" w
     serve_notice(officer, id)
     answer_notice(holder, id, "New pump in March")
     report_years(holder, id, 2027, [75])
-    wait(20s)
+    wait_for_mail()
     early = ann_and_olga_at("2027-04-30T23:59").1
     expect reclaim_water(early, id) fails e and e.message == "The holder still has time to answer."
     waiting = early.open_tab("/permits/{id}")
@@ -329,7 +330,7 @@ test "the total reclaimed follows the search and the filters, and counts closed 
     office.click("2 closed permits")
     expect office.is_visible("Permit B-1 · bo · Tam River · 100 acre-feet reclaimed")
     office.type("Search", "bo")
-    wait(1s)
+    wait_for_search()
     expect figures_in(office, ".totals") == ["0", "0", "0", "0", "100"]
     office.visit("/?filter=source:Elk Creek")
     expect figures_in(office, ".totals") == ["60", "60", "0", "0", "47"]

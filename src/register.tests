@@ -1,9 +1,9 @@
 import tasks
 import test_tabs { BrowserTab, css, role }
-import server/scenarios { TestClient, move_clock, wait }
+import server/scenarios { TestClient }
 import ./helpers {
   add_permit, amend_permit, amendment, anns_permit, ask_for, details_for, figures_in, invited,
-  invited_officer, latest_event, report_years, signed_in, terms_for,
+  invited_officer, latest_event, move_to, report_years, signed_in, terms_for, wait_for_open_pages,
 }
 import ./main { play }
 import ./people
@@ -287,7 +287,7 @@ test "an officer who is editing a permit when its holder asks for an excuse is s
     office.type("Acre-feet a year", "600")
     office.type("Why the volume is corrected", "Miscopied")
     ask_for(ann, id, 2026)
-    wait(each(0s, 15s))  // The page may or may not have heard of it.
+    if each(false, true) { wait_for_open_pages() }
     office.click("Save permit")
     expect office.has_text(css("dialog"), "has changed since")
     expect latest_event(ann, id) == "Asked for 2026 to be excused for conservation"
@@ -299,9 +299,9 @@ test "an officer who is editing a permit when its holder asks for an excuse is s
 test "a permit isn't amended from a screen that was loaded last year" {
   play(() => {
     (_, id) = anns_permit([800, 300, 500, 0, 410], volume: 1000, first_year: 2022)
-    move_clock(7_300h)  // to December 30
+    move_to("2027-12-30T13:00")
     loaded = details_for(signed_in("admin"), id)
-    move_clock(48h)
+    move_to("2028-01-01T13:00")
     expect signed_in("admin").send(amendment(loaded, terms => { terms.volume = 800 })) fails e
       and e.code == "changed_elsewhere"
   })

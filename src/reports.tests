@@ -1,9 +1,9 @@
 import tasks
 import test_tabs { css }
-import server/scenarios { TestClient, kill, move_clock, start, wait }
+import server/scenarios { TestClient, kill, start, wait }
 import ../share/units { Volume }
 import ./helpers {
-  add_permit, amend_permit, anns_permit, details_for, first_report, invited, signed_in,
+  add_permit, amend_permit, anns_permit, details_for, first_report, invited, move_to, signed_in,
 }
 import ./main { play }
 
@@ -77,7 +77,7 @@ test "whatever the volume has become, only this year can be accused of going ove
     used: [Volume] = [100, 60, 0, 120, 60, 0, 100, 60, 100]
     (_, id) = anns_permit(used)
     amend_permit(signed_in("admin"), id, terms => { terms.volume = volume })
-    if this_year == 2028 { move_clock(8_784h) }
+    if this_year == 2028 { move_to("2028-03-01T09:00") }
 
     tab = signed_in(each("ann", "admin")).open_tab("/permits/{id}")
     cells = tab.texts(css(".years td:nth-child(2)")).reversed()
@@ -147,7 +147,7 @@ test "a report survives a lost reply and a restart" with test_tabs {
     tab.type("Acre-feet used", "400")
     tab.set_network(each(:lost_request(1), :lost_reply(1)))
     tab.click("Save report")
-    wait(45s)
+    wait(45s)  // for the page to send it again
     expect not tab.is_visible("Save report") and tab.is_visible("400")
     kill()
     start([])

@@ -1,9 +1,9 @@
 import test_tabs { css }
-import server/scenarios { wait }
+import server/scenarios
 import ./excuses
 import ./helpers {
   anns_permit, ask_for, decline_request, excuse_year, figures_in, invited, latest_event, seen_by,
-  signed_in, withdraw_request,
+  signed_in, wait_for_open_pages, withdraw_request,
 }
 import ./main { play }
 
@@ -25,11 +25,11 @@ test "a request changes nothing until it's approved, and can be made again if de
     office.click("Decline 2025")
     office.type("Why it's declined", "No plan on file")
     office.click("Decline the request")
-    wait(15s)
+    wait_for_open_pages()
     expect home.is_visible("Request declined: No plan on file")
 
     ask_for(ann, id, 2025)
-    wait(15s)
+    wait_for_open_pages()
     office.click("Approve 2025")
     expect office.value("Reason") == "conservation"
     office.click("Excuse the year")
@@ -37,7 +37,7 @@ test "a request changes nothing until it's approved, and can be made again if de
     // It came while the screen was open.
     expect office.has_text(css("dialog"), "has changed since")
     office.click("Excuse the year")
-    wait(15s)
+    wait_for_open_pages()
     expect figures_in(home, ".verdict") == ["900", "300", "100", "1,000", "0"]
     expect not home.is_visible("Excuse requested")
   })

@@ -2,12 +2,12 @@
 import calls { Edit, Seen }
 import tasks
 import test_tabs { css }
-import server/scenarios { TestClient, checkpoint, kill, set_peer, start, wait }
+import server/scenarios { TestClient, checkpoint, kill, set_peer, start }
 import ./helpers {
   add_permit, amend_permit, amendment, ann_and_olga_at, anns_permit, answer_notice, answering,
   ask_for, close_permit, day, details_for, figures_in, id_of, invited, invited_officer,
   latest_event, mail_since, marked_in, move_to, reclaim_water, report_years, sell_to, serve_notice,
-  signed_in, water_of, withdraw_notice,
+  signed_in, wait_for_mail, wait_for_mail_retry, water_of, withdraw_notice,
 }
 import ./main { play }
 import ./overview
@@ -22,7 +22,7 @@ fn before_sale(last_day: Str = "2027-04-30") -> (TestClient, TestClient, TestCli
   ((ann, id), olga) = (anns_permit(), invited_officer("olga"))
   (bo, _) = invited("bo")
   serve_notice(olga, id, last_day: last_day)
-  wait(20s)
+  wait_for_mail()
   move_to("2027-03-01T15:00")
   (ann, bo, olga, id)
 }
@@ -65,7 +65,7 @@ test "a buyer saves some water, and an officer reclaims the rest" {
     (_, bo, officer, id) = before_sale()
     sell_to("bo", officer, id)
     report_years(bo, id, 2027, [75])
-    wait(20s)
+    wait_for_mail()
     (olga, since) = (ann_and_olga_at("2027-05-01T00:00").1, checkpoint())
     reclaim_water(olga, id)
     expect mail_since(since, "bo").size == 1 and mail_since(since).size == 1
@@ -103,7 +103,7 @@ test "a notice that's withdrawn after a sale isn't revived by giving the permit 
     sell_to("bo", olga, id)
     report_years(bo, id, 2027, [100])
     expect olga.send(Server.overview.open_notices()).map(it => it.would_take) == [0]
-    wait(20s)
+    wait_for_mail()
     since = checkpoint()
     withdraw_notice(olga, id)
     expect mail_since(since, "bo").size == 1
@@ -168,7 +168,7 @@ test "a sale stands while mail can't be sent or isn't set up, and the buyer is t
     kill()
     set_peer("smtp", :ok)
     start(["MAIL_FROM=app@example.com"])
-    wait(15m)
+    wait_for_mail_retry()
     expect mail_since(since, "bo").size == 1 and mail_since(since).size == 1
     close_permit(olga, id)
     expect details_for(bo, id).notice is none
