@@ -1,8 +1,8 @@
 import test_tabs { BrowserTab, css, open_tab }
 import server/scenarios { anonymous }
 import ./helpers {
-  add_permit, amend_permit, anns_permit, details_for, excuse_year, figures_in, id_of, invited,
-  join_by_form, move_to, report_years, signed_in, three_permits, wait_for_search,
+  add_permit, anns_permit, details_for, excuse_year, figures_in, id_of, invited, join_by_form,
+  move_to, report_years, signed_in, three_permits, wait_for_search,
 }
 import ./main { play }
 
@@ -109,61 +109,6 @@ test "what was at risk is lapsing once the year has turned" {
     move_to("2028-01-01T13:00")
     years = details_for(signed_in("ann"), id).years
     expect years.current.year == 2028 and years.standing(1000).lapsing == 500
-  })
-}
-
-test "the planner shows where a total would leave the permit, and saves nothing" with test_tabs {
-  play(() => {
-    (ann, id) = anns_permit([800, 300, 500, 0, 410, 50], volume: 1000, first_year: 2022)
-    tab = ann.open_tab("/permits/{id}")
-    expect tab.is_visible("Use has to pass 500 acre-feet to save any.")
-    expect figures_in(tab, ".planner") == ["500", "500"]
-    tab.type("Total acre-feet in 2027", "720.5")
-    expect tab.is_visible("That saves 220.5 acre-feet.")
-    expect figures_in(tab, ".planner") == ["720.5", "279.5"]
-    tab.type("Percent of the permit", "100")
-    expect tab.is_visible("That keeps the whole permit.")
-    expect figures_in(tab, ".planner") == ["1,000", "0"]
-    expect details_for(ann, id).summary.used == 50
-  })
-}
-
-test "the planner's total has no needless zeros, and can be typed with a comma" with test_tabs {
-  play(() => {
-    (ann, id) = anns_permit([0, 0, 0, 0, 0, 85], volume: 1000, first_year: 2022)
-    (tab, field) = (ann.open_tab("/permits/{id}"), "Total acre-feet in 2027")
-    expect tab.value(field) == "85"
-    tab.type("Percent of the permit", "100")
-    expect tab.value(field) == "1000"
-    tab.type(field, "90.50")
-    expect tab.value(field) == "90.50" and figures_in(tab, ".planner") == ["90.5", "909.5"]
-    tab.type(field, "1,000")
-    expect figures_in(tab, ".planner") == ["1,000", "0"]
-  })
-}
-
-test "the arrow keys move the planner's slider, though a step isn't a whole hundredth"
-    with test_tabs {
-  play(() => {
-    (ann, id) = anns_permit([], volume: 1000, first_year: 2022)
-    amend_permit(signed_in("admin"), id, terms => { terms.volume = 36.5 })
-    tab = ann.open_tab("/permits/{id}")
-    for _ in 0..3 { tab.press_in("Percent of the permit", "arrowright") }
-    expect tab.value("Total acre-feet in 2027") == "1.09"
-  })
-}
-
-test "the slider stays wherever it's put, for any volume" (hundredths: u16) with test_tabs {
-  set_time_limit(2m)
-  play(() => {
-    (ann, id) = anns_permit([], volume: 1000, first_year: 2022)
-    volume = Volume.units(Int(hundredths) + 1)
-    amend_permit(signed_in("admin"), id, terms => { terms.volume = volume })
-    tab = ann.open_tab("/permits/{id}")
-    for percent in ["1", "2", "33", "99", "100", "99", "0"] {
-      tab.type("Percent of the permit", percent)
-      expect tab.value("Percent of the permit") == percent
-    }
   })
 }
 

@@ -1,11 +1,11 @@
-// The planner's figures are those of the total in its field.
+// The planner, in which someone tries a total for this year.
 import test_tabs { BrowserTab, css, open_blank_tab }
 import server/scenarios { TestClient }
 import ../share/units { Volume }
 import ../share/volumes { figure }
 import ./helpers {
   amend_permit, ann_and_olga_at, anns_permit, details_for, figures_in, invited_officer,
-  report_years, water_of,
+  report_years, signed_in, water_of,
 }
 import ./main { play }
 import ./permits { Summary }
@@ -21,6 +21,36 @@ fn said_by_planner(tab: BrowserTab) -> List<Text> {
   tab.texts(css(".planner p"))
     + tab.texts(css(".planner .field-error"))
     + figures_in(tab, ".planner")
+}
+
+test "the planner shows where a total would leave the permit, and saves nothing" {
+  play(() => {
+    (ann, id) = anns_permit([800, 300, 500, 0, 410, 50], volume: 1000, first_year: 2022)
+    tab = ann.open_tab("/permits/{id}")
+    expect tab.is_visible("Use has to pass 500 acre-feet to save any.")
+    expect figures_in(tab, ".planner") == ["500", "500"]
+    tab.type(field, "720.5")
+    expect tab.is_visible("That saves 220.5 acre-feet.")
+    expect figures_in(tab, ".planner") == ["720.5", "279.5"]
+    tab.type("Percent of the permit", "100")
+    expect tab.is_visible("That keeps the whole permit.")
+    expect figures_in(tab, ".planner") == ["1,000", "0"]
+    expect details_for(ann, id).summary.used == 50
+  })
+}
+
+test "the planner's total has no needless zeros, and can be typed with a comma" {
+  play(() => {
+    (ann, id) = anns_permit([0, 0, 0, 0, 0, 85], volume: 1000, first_year: 2022)
+    tab = ann.open_tab("/permits/{id}")
+    expect tab.value(field) == "85"
+    tab.type("Percent of the permit", "100")
+    expect tab.value(field) == "1000"
+    tab.type(field, "90.50")
+    expect tab.value(field) == "90.50" and figures_in(tab, ".planner") == ["90.5", "909.5"]
+    tab.type(field, "1,000")
+    expect figures_in(tab, ".planner") == ["1,000", "0"]
+  })
 }
 
 test "a total that can't be reported gets only a word on what's wrong, and a blank gets nothing" {
@@ -61,6 +91,32 @@ test "a total below what's reported is answered for, and the planner says that i
     tab.click("Save report")
     expect tab.value(field) == "70"
     expect water_of(ann_and_olga_at("2028-01-01T00:00").0, id) == [100, 70, 30, 0]
+  })
+}
+
+// ## The slider
+
+test "the arrow keys move the planner's slider, though a step isn't a whole hundredth" {
+  play(() => {
+    (ann, id) = anns_permit([], volume: 1000, first_year: 2022)
+    amend_permit(signed_in("admin"), id, terms => { terms.volume = 36.5 })
+    tab = ann.open_tab("/permits/{id}")
+    for _ in 0..3 { tab.press_in("Percent of the permit", "arrowright") }
+    expect tab.value(field) == "1.09"
+  })
+}
+
+test "the slider stays wherever it's put, for any volume" (hundredths: u16) {
+  set_time_limit(2m)
+  play(() => {
+    (ann, id) = anns_permit([], volume: 1000, first_year: 2022)
+    volume = Volume.units(Int(hundredths) + 1)
+    amend_permit(signed_in("admin"), id, terms => { terms.volume = volume })
+    tab = ann.open_tab("/permits/{id}")
+    for percent in ["1", "2", "33", "99", "100", "99", "0"] {
+      tab.type("Percent of the permit", percent)
+      expect tab.value("Percent of the permit") == percent
+    }
   })
 }
 
