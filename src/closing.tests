@@ -1,8 +1,8 @@
 import test_tabs
 import server/scenarios
 import ./helpers {
-  amend_permit, anns_permit, close_permit, excuse_year, figures_in, reopen_permit, report_years,
-  seen_by, signed_in, three_permits,
+  amend_permit, anns_permit, close_permit, excuse_year, figures_in, invited_officer, reopen_permit,
+  report_years, seen_by, signed_in, three_permits,
 }
 import ./main { play }
 
@@ -51,5 +51,20 @@ test "a permit isn't closed from a screen that hasn't seen its latest report" {
     report_years(ann, id, 2027, [1000])
     expect admin.send(Server.closing.close(stale, "Never used")) fails e
       and e.code == "changed_elsewhere"
+  })
+}
+
+test "a reason that's typed and canceled doesn't come back in any dialog" with test_tabs {
+  play(() => {
+    ((_, id), olga) = (anns_permit(), invited_officer("olga"))
+    tab = olga.open_tab("/permits/{id}")
+    tab.click("Close permit")
+    tab.type("Why it's closed", "Surrendered")
+    tab.click("Cancel")
+    tab.click("Serve notice")
+    expect tab.value("Reason for the holder") == ""
+    tab.click("Cancel")
+    tab.click("Close permit")
+    expect tab.value("Why it's closed") == ""
   })
 }

@@ -130,6 +130,25 @@ test "a notice that was met isn't used for a lapse years later" with test_tabs {
   })
 }
 
+test "a notice's age is given first, and otherwise the earliest year that's excused"
+    with test_tabs {
+  play(() => {
+    id = under_notice()
+    olga = ann_and_olga_at("2028-02-01T09:00").1
+    for year in [2028, 2027] { excuse_year(olga, id, year) }
+    expect_no_reclaim_at("2028-02-01T10:00", id, excused)
+    expect_screens_to_say(id, excused, "2027 is excused")
+
+    take_back_excuse(olga, id, 2027)
+    still_excused = "The notice can take nothing while 2028 is excused."
+    expect_no_reclaim_at("2028-02-01T11:00", id, still_excused)
+    expect_screens_to_say(id, still_excused, "2028 is excused")
+
+    expect_no_reclaim_at("2028-04-30T00:00", id, too_old)
+    expect_screens_to_say(id, too_old, "Too old")
+  })
+}
+
 // ## After a sale
 
 test "both limits go by the day of a sale and the new last day, even for a sale back" {

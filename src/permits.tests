@@ -1,8 +1,8 @@
 import test_tabs { BrowserTab, css, open_tab }
 import server/scenarios { anonymous }
 import ./helpers {
-  add_permit, anns_permit, details_for, excuse_year, figures_in, id_of, invited, join_by_form,
-  move_to, report_years, signed_in, three_permits, wait_for_search,
+  add_permit, anns_permit, details_for, excuse_year, figures_in, id_of, invited, invited_officer,
+  join_by_form, move_to, report_years, signed_in, three_permits, wait_for_search,
 }
 import ./main { play }
 
@@ -141,6 +141,17 @@ test "the chart draws each year to scale, with the bands that are lapsing and at
   })
 }
 
+test "the chart's scale stops at twice the permit" with test_tabs {
+  play(() => {
+    (ann, id) = anns_permit([60, 60, 60, 60, 60, 60, 60, 500])
+    tab = ann.open_tab("/permits/{id}")
+    expect tab.texts(css(".chart li:nth-child(8) b")) == ["500"]
+    expect has_style(tab, ".chart li:nth-child(8) .bar", "height: 100%")
+    expect has_style(tab, ".chart li:nth-child(7) .bar", "height: 30%")
+    expect has_style(tab, ".limit", "bottom: 50%")
+  })
+}
+
 test "the chart has twelve years, or as many as it takes to show five counted ones" with test_tabs {
   play(() => {
     (ann, id) = anns_permit([], volume: 1000, first_year: 1900)
@@ -200,6 +211,18 @@ test "the spreadsheet has the rows that the register shows" with test_tabs {
     tab.click("Download")
     expect tab.downloads().last()?.text().lines().last()
       == "A-2,Hill Farm,ann,Elk Creek,1000.00,800.00,200.00,300.00,20.00,980.00,,0.00"
+  })
+}
+
+test "the spreadsheet says that this year is excused, and which year has no report" with test_tabs {
+  play(() => {
+    ((ann, id), olga) = (anns_permit([60; 7]), invited_officer("olga"))
+    report_years(ann, id, 2027, [75])
+    excuse_year(olga, id, 2027)
+    tab = olga.open_tab("/")
+    tab.click("Download")
+    expect tab.downloads()[0].text().lines()[1..]
+      == ["A-1,Hill Farm,ann,Elk Creek,100.00,60.00,40.00,0.00,75.00,excused,2026,0.00"]
   })
 }
 

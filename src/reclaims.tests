@@ -5,8 +5,8 @@ import ./helpers {
   add_permit, amend_permit, ann_and_olga_at, anns_permit, answer_notice, ask_for, close_permit,
   decline_request, details_for, excuse_year, figures_in, find_use, id_of, invited, invited_officer,
   latest_event, mail_since, reclaim_water, reclaimed_permit, reopen_permit, report_years,
-  reverse_reclaim, seen_by, serve_notice, signed_in, wait_for_mail, wait_for_search, water_of,
-  withdraw_notice,
+  reverse_reclaim, seen_by, serve_notice, signed_in, wait_for_mail, wait_for_open_pages,
+  wait_for_search, water_of, withdraw_notice,
 }
 import ./main { play }
 
@@ -306,6 +306,46 @@ test "an officer is told that a reclaim will close a permit, and that reversing 
     expect office.texts(css(".past-notices .what"))
       == ["Reclaimed 100 acre-feet on May 1, 2027", "Reversed on May 1, 2027"]
     expect office.count(css(".past-notices button")) == 0
+  })
+}
+
+test "an officer who is about to reclaim when the notice is withdrawn takes nothing"
+    with test_tabs {
+  play(() => {
+    ((_, id), officer, _) = (anns_permit(), invited_officer("olga"), invited_officer("omar"))
+    serve_notice(officer, id)
+    olga = ann_and_olga_at("2027-05-01T00:00").1
+    office = olga.open_tab("/permits/{id}")
+    office.click("Reclaim")
+    office.type("Reason for the holder", "Still unused")
+    withdraw_notice(signed_in("omar"), id)
+    wait_for_open_pages()
+    expect office.texts(css("dialog .alert")) == ["The notice has ended."]
+    expect figures_in(office, "dialog").is_empty()
+
+    office.click("Reclaim the water")
+    expect office.has_text(css("dialog"), "has changed since")
+    office.click("Reclaim the water")
+    expect office.has_text(css("dialog"), "This permit has no open notice.")
+    expect water_of(olga, id) == [100, 60, 40, 0]
+  })
+}
+
+test "a card has the three figures of a permit's standing, and its screen goes on to the rest"
+    with test_tabs {
+  play(() => {
+    ((_, id), officer) = (anns_permit([60, 60, 60, 80, 60, 60, 60, 60]), invited_officer("olga"))
+    serve_notice(officer, id, amount: 10)
+    (ann, olga) = ann_and_olga_at("2027-05-01T00:00")
+    reclaim_water(olga, id)
+
+    home = ann.open_tab("/")
+    expect home.texts(css(".permit-card dt")) == ["Safe", "Of that, at risk", "Lapsing"]
+    expect figures_in(home, ".permit-card") == ["80", "20", "10"]
+    home.click("Hill Farm")
+    expect home.texts(css(".verdict dt"))
+      == ["Safe", "Of that, at risk", "Lapsing", "Whole permit", "Reclaimed", "Used in 2027"]
+    expect figures_in(home, ".verdict") == ["80", "20", "10", "90", "10", "0"]
   })
 }
 

@@ -3,7 +3,8 @@ import test_tabs { BrowserTab, css, role }
 import server/scenarios { TestClient }
 import ./helpers {
   add_permit, amend_permit, amendment, anns_permit, ask_for, details_for, figures_in, invited,
-  invited_officer, latest_event, move_to, report_years, signed_in, terms_for, wait_for_open_pages,
+  invited_officer, latest_event, move_to, report_years, seen_by, signed_in, terms_for,
+  wait_for_open_pages,
 }
 import ./main { play }
 import ./people
@@ -182,6 +183,22 @@ test "an officer corrects a volume, and is shown what that does" with test_tabs 
     expect latest_event(ann, id)
       == "Changed the source from Elk Creek to Tam River, and the volume from 1,000 to 600 acre-feet"
     expect ann.send(Server.history.of_permit(id, none)).events[0].note == "The deed says 600"
+  })
+}
+
+test "spaces around a name aren't saved, and are no change" with test_tabs {
+  play(() => {
+    ((ann, id), olga) = (anns_permit(), invited_officer("olga"))
+    (tab, before) = (olga.open_tab("/permits/{id}"), seen_by(olga, id).value)
+    tab.click("Edit permit")
+    tab.type("Place of use", "  Hill Farm ")
+    tab.click("Save permit")
+    expect tab.count(css("dialog")) == 0 and seen_by(olga, id).value == before
+
+    tab.click("Edit permit")
+    tab.type("River or creek", " Tam River ")
+    tab.click("Save permit")
+    expect latest_event(ann, id) == "Changed the source from Elk Creek to Tam River"
   })
 }
 

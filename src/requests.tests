@@ -1,9 +1,9 @@
-import test_tabs { css }
+import test_tabs { BrowserTab, css }
 import server/scenarios
 import ./excuses
 import ./helpers {
-  anns_permit, ask_for, decline_request, excuse_year, figures_in, invited, latest_event, seen_by,
-  signed_in, wait_for_open_pages, withdraw_request,
+  anns_permit, ask_for, decline_request, excuse_year, figures_in, invited, invited_officer,
+  latest_event, seen_by, signed_in, wait_for_open_pages, withdraw_request,
 }
 import ./main { play }
 
@@ -69,5 +69,20 @@ test "only the holder asks, once for each year that isn't excused" {
     expect withdraw_request(admin, id, 2025) fails e and e.kind is :forbidden
     excuse_year(admin, id, 2025)
     expect ask_for(ann, id, 2025) fails e and e.message == "2025 is already excused."
+  })
+}
+
+fn years_offered(tab: BrowserTab) -> List<Int> {
+  List.filled_by(9, i => 2019 + i).filter(year => tab.is_visible("Ask to excuse {year}"))
+}
+
+test "a holder is offered a request for this year and the last five that count" with test_tabs {
+  play(() => {
+    ((ann, id), olga) = (anns_permit(), invited_officer("olga"))
+    tab = ann.open_tab("/permits/{id}")
+    expect years_offered(tab) == [2022, 2023, 2024, 2025, 2026, 2027]
+    excuse_year(olga, id, 2024)
+    wait_for_open_pages()
+    expect years_offered(tab) == [2021, 2022, 2023, 2025, 2026, 2027]
   })
 }
