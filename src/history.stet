@@ -39,7 +39,7 @@ pub spec fn saved_event(db: State, permit_id: Str, id: Str) -> Event? {
   Event { id, author: db.names.row(author_id) else "", at, what, note }
 }
 
-// A holder can make their history as long as they like, so it's sent this many entries at a time.
+// A history only grows, and has no limit, so it's sent this many entries at a time.
 const page_size = 100
 
 // The newest is first. `older` asks for the next page, and is none on the last.

@@ -10,9 +10,12 @@ pub type Name = Text
 pub type PermitNumber = Text
   where not it.is_blank() and it.char_count() <= 30, "Enter a number of up to 30 characters."
 
-// Only a reclaim can bring a permit's volume to 0, so an officer has to enter more.
+// This allows just what a Volume does, but saved data needs it. saved/ has a permit's volume under
+// this type, and `stet accept` would only drop it on our word that any AcreFeet is a Volume.
 pub type YearlyVolume = Volume where it >= 0
-pub type EnteredVolume = YearlyVolume where it > 0, "A permit's volume has to be more than 0."
+
+// Only a reclaim can bring a permit's volume to 0, so an officer has to enter more.
+pub type EnteredVolume = Volume where it > 0, "A permit's volume has to be more than 0."
 
 pub data Permit {
   number: PermitNumber,
