@@ -7,7 +7,8 @@
 // - SITE_URL: where links lead, if a mail has any, such as https://app.example.com. To use it in
 //   place of HOSTS as well, pass it as `public_url` in `http.Config`.
 //
-// To have the server refuse to start without them, call `mailer` in main too.
+// To have the server refuse to start without them, call `read` in main too.
+import calls
 import error
 import settings
 import smtp
@@ -17,7 +18,14 @@ import server/mail
 pub type Mailer { pub readonly relay: mail.Relay, pub readonly sender: smtp.Address }
 
 // Fails if a setting is missing or wrong, with a message that names it.
-pub fn mailer() -> Mailer {
+pub fn read() -> (Mailer, Href) { (mailer(), site_url()) }
+
+// Keeps someone from waiting for a mail that can't come.
+pub fn check_can_send() {
+  _ = read() catch _ { fail calls.forbidden("This site can't send email yet.") }
+}
+
+fn mailer() -> Mailer {
   relay = relay_from_settings()
   sender = Env.get("MAIL_FROM") else if prints_mail() { "app@example.com" } else { "" }
   address = smtp.Address.parse(sender)
@@ -27,7 +35,7 @@ pub fn mailer() -> Mailer {
 }
 
 // Start a link with this, as in "{site_url}/permits/{id}", which escapes the values.
-pub fn site_url() -> Href {
+fn site_url() -> Href {
   url = settings.url("SITE_URL") catch invalid { fail error.other("mail: {invalid}") }
   if url is some(public_url) { return "{public_url}" }
   if not prints_mail() {

@@ -11,7 +11,6 @@ import ../share/units { Volume }
 import ../share/volumes { acre_feet }
 import ../share/years { Note }
 import ./access { OpenPermit }
-import ./account_mail
 import ./mail_settings { Mailer }
 import ./state { database }
 
@@ -67,7 +66,7 @@ pub fn tell_holder(
 
 // Sends the letters until the server stops. If mail isn't set up, they wait for a start when it is.
 pub fn send_letters() {
-  (mailer, site_url) = account_mail.read_settings() catch _ { return }
+  (mailer, site_url) = mail_settings.read() catch _ { return }
   Letters {}.run_calls(database, :one_peer, job => send(mailer, site_url, job), jobs.Options {
     give_up: :not_ever,
   })

@@ -10,10 +10,10 @@ import ../share/volumes { acre_feet }
 import ../share/years { Note }
 import ./access
 import ./access { OpenPermit }
-import ./account_mail
 import ./history
 import ./history { Version }
 import ./ledger
+import ./mail_settings
 import ./notice_mail
 import ./on_record
 import ./records { SavedNotice, SavedPastNotice }
@@ -27,7 +27,7 @@ export mutation serve(
   last_day: time.Date,
   note: Note,
 ) -> After<Serving, ()> {
-  account_mail.check_can_send()
+  mail_settings.check_can_send()
   After(Serving { seen, amount, last_day, note })
 }
 
