@@ -2,7 +2,7 @@
 import calls { Seen }
 import server/backend { Staff, Tx, User }
 import ../share/years { Note }
-import ./access
+import ./decisions
 import ./history
 import ./history { Version }
 import ./notices
@@ -12,9 +12,8 @@ import ./state { State }
 export mutation close(staff: Staff, edit db: State, edit tx: Tx, seen: Seen<Version>, note: Note) {
   claim if succeeds { history.is_latest(old db, tx.now, seen.value) }
 
-  opened = access.open_to(:decide, db, User.of_staff(staff), tx, seen.value.permit_id)
-  seen.check_unchanged(history.version_of(db, opened, tx.now))
-  if note.is_blank() { fail calls.invalid("Tell the holder why.", field: "note") }
+  opened = decisions.open(:decide, db, User.of_staff(staff), tx, seen)
+  decisions.check_reason(note)
 
   what = "Closed the permit{notices.remark_on_ending(db, opened)}"
   notices.end(edit db, tx, opened, :closed, note)
@@ -25,8 +24,7 @@ export mutation close(staff: Staff, edit db: State, edit tx: Tx, seen: Seen<Vers
 export mutation reopen(staff: Staff, edit db: State, edit tx: Tx, seen: Seen<Version>) {
   claim if succeeds { history.is_latest(old db, tx.now, seen.value) }
 
-  opened = access.open_to(:reopen, db, User.of_staff(staff), tx, seen.value.permit_id)
-  seen.check_unchanged(history.version_of(db, opened, tx.now))
+  opened = decisions.open(:reopen, db, User.of_staff(staff), tx, seen)
 
   db.permits.put(opened.id, Permit { ..opened.permit, is_closed: false })
   history.record(edit db, edit tx, opened.id, "Reopened the permit")

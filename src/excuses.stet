@@ -5,8 +5,8 @@ import server/backend { Staff, Tx, User }
 import server/private_rows { Private }
 import ../share/units { Year }
 import ../share/years { Excuse, Note }
-import ./access
 import ./access { OpenPermit }
+import ./decisions
 import ./history
 import ./history { Version }
 import ./ledger
@@ -24,8 +24,7 @@ export mutation grant(
 ) {
   claim if succeeds { history.is_latest(old db, tx.now, seen.value) }
 
-  opened = access.open_to(:decide, db, User.of_staff(staff), tx, seen.value.permit_id)
-  seen.check_unchanged(history.version_of(db, opened, tx.now))
+  opened = decisions.open(:decide, db, User.of_staff(staff), tx, seen)
   save(edit db, edit tx, opened, year, excuse)
 }
 
@@ -84,11 +83,10 @@ export mutation revoke(
 ) {
   claim if succeeds { history.is_latest(old db, tx.now, seen.value) }
 
-  opened = access.open_to(:decide, db, User.of_staff(staff), tx, seen.value.permit_id)
-  seen.check_unchanged(history.version_of(db, opened, tx.now))
+  opened = decisions.open(:decide, db, User.of_staff(staff), tx, seen)
   ledger.check_year(opened, year, tx.now)
   if not db.excuses.has((opened.id, year)) { fail calls.invalid("{year} isn't excused.") }
-  if note.is_blank() { fail calls.invalid("Tell the holder why.", field: "note") }
+  decisions.check_reason(note)
 
   db.excuses.remove((opened.id, year))
   history.record(edit db, edit tx, opened.id, "Took back the excuse for {year}", note: note)
@@ -113,11 +111,10 @@ export mutation decline(
       and not note.is_blank()
   }
 
-  opened = access.open_to(:decide, db, User.of_staff(staff), tx, seen.value.permit_id)
-  seen.check_unchanged(history.version_of(db, opened, tx.now))
+  opened = decisions.open(:decide, db, User.of_staff(staff), tx, seen)
   request = ledger.waiting_request(db, opened, year)
   ledger.check_year(opened, year, tx.now)
-  if note.is_blank() { fail calls.invalid("Tell the holder why.", field: "note") }
+  decisions.check_reason(note)
 
   row = SavedRequest {
     reason: request.reason,

@@ -6,7 +6,7 @@ import server/private_rows { Private }
 import ../share/units { Year }
 import ../share/volumes { acre_feet, figure }
 import ../share/years { Finding, Note }
-import ./access
+import ./decisions
 import ./history
 import ./history { Version }
 import ./ledger
@@ -36,11 +36,10 @@ export mutation save(
   claim identical(db.reports, (old db).reports)
   claim if succeeds { history.is_signed_since(db, old db, tx) }
 
-  opened = access.open_to(:decide, db, User.of_staff(staff), tx, seen.value.permit_id)
-  seen.check_unchanged(history.version_of(db, opened, tx.now))
+  opened = decisions.open(:decide, db, User.of_staff(staff), tx, seen)
   ledger.check_year(opened, year, tx.now)
   if year == ledger.year_at(tx.now) { fail calls.invalid("{year} hasn't ended yet.") }
-  if finding.note.is_blank() { fail calls.invalid("Tell the holder why.", field: "note") }
+  decisions.check_reason(finding.note)
   saved = ledger.record_of(db, opened, year).finding
   if saved == finding { return }
 
@@ -74,11 +73,10 @@ export mutation withdraw(
 
   claim identical(db.reports, (old db).reports)
 
-  opened = access.open_to(:decide, db, User.of_staff(staff), tx, seen.value.permit_id)
-  seen.check_unchanged(history.version_of(db, opened, tx.now))
+  opened = decisions.open(:decide, db, User.of_staff(staff), tx, seen)
   ledger.check_year(opened, year, tx.now)
   if not db.findings.has((opened.id, year)) { fail calls.invalid("{year} has no finding.") }
-  if note.is_blank() { fail calls.invalid("Tell the holder why.", field: "note") }
+  decisions.check_reason(note)
 
   db.findings.remove((opened.id, year))
   history.record(edit db, edit tx, opened.id, "Withdrew the finding for {year}", note: note)

@@ -8,8 +8,8 @@ import ../share/reclaiming { Ending, fewest_days, most_days }
 import ../share/units { Volume }
 import ../share/volumes { acre_feet }
 import ../share/years { Note }
-import ./access
 import ./access { OpenPermit }
+import ./decisions
 import ./history
 import ./history { Version }
 import ./ledger
@@ -62,8 +62,7 @@ fn open_notice(
 
   claim on_record.has_same_figures(db, old db)
 
-  opened = access.open_to(:decide, db, User.of_staff(staff), tx, seen.value.permit_id)
-  seen.check_unchanged(history.version_of(db, opened, tx.now))
+  opened = decisions.open(:decide, db, User.of_staff(staff), tx, seen)
   if db.notices.has(opened.id) {
     fail calls.invalid("This permit already has an open notice.")
   }
@@ -75,7 +74,7 @@ fn open_notice(
 
   check_amount(amount, ledger.standing_of(db, opened, tx.now).lapsing)
   check_last_day(last_day, today)
-  if note.is_blank() { fail calls.invalid("Tell the holder why.", field: "note") }
+  decisions.check_reason(note)
 
   notice = SavedNotice { id: tx.new_id(), served_on: today, amount, last_day, note }
   spec served = notice
@@ -124,10 +123,9 @@ export mutation withdraw(
 
   claim on_record.has_same_figures(db, old db)
 
-  opened = access.open_to(:decide, db, User.of_staff(staff), tx, seen.value.permit_id)
-  seen.check_unchanged(history.version_of(db, opened, tx.now))
+  opened = decisions.open(:decide, db, User.of_staff(staff), tx, seen)
   notice = required_on(db, opened)
-  if note.is_blank() { fail calls.invalid("Tell the holder why.", field: "note") }
+  decisions.check_reason(note)
 
   end(edit db, tx, opened, :withdrawn, note)
   what = "Withdrew the notice for {acre_feet(notice.amount)}"

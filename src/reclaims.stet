@@ -8,7 +8,7 @@ import ../share/reclaiming { would_take }
 import ../share/units { Volume }
 import ../share/volumes { acre_feet, figure }
 import ../share/years { Note }
-import ./access
+import ./decisions
 import ./history
 import ./history { Version }
 import ./ledger
@@ -56,8 +56,7 @@ export mutation reclaim(
     }
   }
 
-  opened = access.open_to(:decide, db, User.of_staff(staff), tx, seen.value.permit_id)
-  seen.check_unchanged(history.version_of(db, opened, tx.now))
+  opened = decisions.open(:decide, db, User.of_staff(staff), tx, seen)
   (permit, notice) = (opened.permit, notices.required_on(db, opened))
   years = ledger.years_of(db, opened, tx.now)
   brief = ledger.in_brief(db, opened, notice, tx.now)
@@ -69,7 +68,7 @@ export mutation reclaim(
     years.past[year - permit.first_year] == on_record.record(db, opened.id, year)
   }
 
-  if note.is_blank() { fail calls.invalid("Tell the holder why.", field: "note") }
+  decisions.check_reason(note)
 
   taken = would_take(brief, years.standing(permit.volume))
   left = permit.volume - taken
@@ -117,8 +116,7 @@ export mutation reverse(
       and now.is_closed == (was.is_closed and was.closed_by != notice_id)
   }
 
-  opened = access.open_to(:reverse, db, User.of_staff(staff), tx, seen.value.permit_id)
-  seen.check_unchanged(history.version_of(db, opened, tx.now))
+  opened = decisions.open(:reverse, db, User.of_staff(staff), tx, seen)
   (permit, missing) = (opened.permit, calls.invalid("This permit has no such reclaim."))
   past = opened.read(db.past_notices.get((opened.id, notice_id)) else fail missing)
   :reclaimed(taken) = past.ending else fail missing
@@ -132,7 +130,7 @@ export mutation reverse(
 
   volume = Volume.of(permit.volume + taken)
     else fail calls.invalid("That would take the volume past 1,000,000,000 acre-feet.")
-  if note.is_blank() { fail calls.invalid("Tell the holder why.", field: "note") }
+  decisions.check_reason(note)
 
   reversal = SavedReversal { reversed_on: time.date(tx.now), note }
   spec reversed = SavedPastNotice { ..past, reversal }

@@ -6,6 +6,7 @@ import ../share/volumes { acre_feet, figure }
 import ../share/years { Note }
 import ./access
 import ./account
+import ./decisions
 import ./history
 import ./history { Version }
 import ./ledger
@@ -97,11 +98,12 @@ export mutation amend(
     }
   }
 
+  // This doesn't use `decisions.open`, since a fault in the terms is told before a stale version.
   opened = access.open_to(:decide, db, User.of_staff(staff), tx, id)
   saved = opened.permit
   permit = checked_permit(db, tx, id, change.over(Terms.of_open(saved)))
   access.permit_action(tx, :decide, permit)
-  seen.check_unchanged(history.version_of(db, opened, tx.now))
+  decisions.check_seen(db, tx, opened, seen)
   if db.has_rows_before(id, permit.first_year) {
     fail calls.invalid("A year before that already has something on record.", field: "first_year")
   }
@@ -111,9 +113,7 @@ export mutation amend(
   }
 
   reason = note else ""
-  if permit.volume != saved.volume and reason.is_blank() {
-    fail calls.invalid("Tell the holder why.", field: "note")
-  }
+  if permit.volume != saved.volume { decisions.check_reason(reason) }
 
   if permit != saved {
     var what = "Changed {differences(db, saved, permit).join(", and ")}"

@@ -7,6 +7,7 @@ import ../share/units { Year }
 import ../share/years { Excuse }
 import ./access
 import ./daily_limit
+import ./decisions
 import ./history
 import ./history { Version }
 import ./ledger
@@ -50,8 +51,7 @@ export mutation ask(
 export mutation withdraw(user: User, edit db: State, edit tx: Tx, seen: Seen<Version>, year: Year) {
   claim if succeeds { history.is_latest(old db, tx.now, seen.value) }
 
-  opened = access.open_to(:ask, db, user, tx, seen.value.permit_id)
-  seen.check_unchanged(history.version_of(db, opened, tx.now))
+  opened = decisions.open(:ask, db, user, tx, seen)
   _ = ledger.waiting_request(db, opened, year)
 
   daily_limit.count_change(edit db, tx, opened.id)
