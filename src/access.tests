@@ -266,7 +266,7 @@ fn set_up_users(name: Str) -> Customer {
     staff_only: [
       "/_calls/people/*", "/_calls/register/*", "/_calls/excuses/*", "/_calls/closing/*",
       "/_calls/drought/*", "/_calls/findings/*", "/_calls/inbox/list", "/_calls/notices/*",
-      "/_calls/reclaims/*", "/_calls/overview/*",
+      "/_calls/reclaims/*", "/_calls/open_notices/*",
     ],
     refused: [(signed_out, "/_calls/account/my_name"), (clerk, only_for_admins)],
     leavers: [(leaver, admin.new_call(Server.people.set_disabled(leaver_id, true)))],

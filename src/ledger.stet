@@ -68,7 +68,7 @@ pub fn check_year(opened: OpenPermit, year: Year, now: Moment) {
 pub fn notice_of(db: State, opened: OpenPermit) -> Notice? {
   claim result == on_record.notice(db, opened.id)
 
-  db.notices.get(opened.id).map(row => shown(opened.read(row)))
+  db.notices.get(opened.id).map(row => notice_from_saved(opened.read(row)))
 }
 
 pub fn notice_in_brief(db: State, opened: OpenPermit, now: Moment) -> NoticeInBrief? {
@@ -82,7 +82,7 @@ pub fn in_brief(db: State, opened: OpenPermit, notice: SavedNotice, now: Moment)
 }
 
 fn bar_on(db: State, opened: OpenPermit, notice: SavedNotice, now: Moment) -> Bar? {
-  claim on_record.is_bar_on(db, opened.id, shown(notice), now, result)
+  claim on_record.is_bar_on(db, opened.id, notice_from_saved(notice), now, result)
 
   today = time.date(now)
   if today.day_number() - notice.last_day.day_number() > days_to_reclaim { return :too_old }
@@ -110,7 +110,7 @@ fn past_notice(db: State, opened: OpenPermit, id: Str) -> PastNotice {
     opened.read(db.past_notices.get((opened.id, id)) else panic("only a saved one is asked for"))
   PastNotice {
     id,
-    notice: shown(past.notice),
+    notice: notice_from_saved(past.notice),
     ending: past.ending,
     ended_on: past.ended_on,
     note: past.note,
@@ -121,7 +121,7 @@ fn past_notice(db: State, opened: OpenPermit, id: Str) -> PastNotice {
   }
 }
 
-pub fn shown(saved: SavedNotice) -> Notice {
+pub fn notice_from_saved(saved: SavedNotice) -> Notice {
   SavedNotice { id, served_on, amount, last_day, note, answer, sold_on } = saved
   Notice { id, served_on, amount, last_day, note, answer, sold_on }
 }

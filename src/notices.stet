@@ -143,7 +143,7 @@ pub fn pass_on(edit db: State, edit tx: Tx, opened: OpenPermit) -> time.Date {
   claim if succeeds { on_record.is_passed_on(old db, db, opened.id, tx.now) }
 
   (notice, today) = (required_on(db, opened), time.date(tx.now))
-  last_day = ledger.shown(notice).last_day_if_sold(today)
+  last_day = ledger.notice_from_saved(notice).last_day_if_sold(today)
   passed = SavedNotice { ..notice, last_day, answer: none, sold_on: today }
   spec saved = passed
   db.notices.put(opened.id, Private(opened.id, passed))

@@ -12,7 +12,7 @@ import ./history
 import ./inbox
 import ./notice_mail
 import ./notices
-import ./overview
+import ./open_notices
 import ./people
 import ./permits
 import ./reclaims
@@ -40,7 +40,7 @@ pub fn add(edit router: backend.Router) {
   history.add_routes(edit router)
   inbox.add_routes(edit router)
   notices.add_routes(edit router)
-  overview.add_routes(edit router)
+  open_notices.add_routes(edit router)
   people.add_routes(edit router)
   permits.add_routes(edit router)
   reclaims.add_routes(edit router)

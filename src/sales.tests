@@ -10,7 +10,7 @@ import ./helpers {
   signed_in, wait_for_mail, wait_for_mail_retry, water_of, withdraw_notice,
 }
 import ./main { play }
-import ./overview
+import ./open_notices
 import ./permits
 import ./register { Terms }
 
@@ -102,7 +102,7 @@ test "a notice that's withdrawn after a sale isn't revived by giving the permit 
     (ann, bo, olga, id) = before_sale()
     sell_to("bo", olga, id)
     report_years(bo, id, 2027, [100])
-    expect olga.send(Server.overview.open_notices()).map(it => it.would_take) == [0]
+    expect olga.send(Server.open_notices.list()).map(it => it.would_take) == [0]
     wait_for_mail()
     since = checkpoint()
     withdraw_notice(olga, id)

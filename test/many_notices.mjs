@@ -34,7 +34,7 @@ await withServer(async ({ admin, holder, holderId }) => {
     await Promise.all(numbers.map((number) => addWithNotice(admin, holder, { ...terms, number })));
   }
 
-  const open = await admin.timed("overview/open_notices");
+  const open = await admin.timed("open_notices/list");
   assert.equal(open.filter((row) => row.is_answered && Number(row.would_take) === 40).length, permitCount);
   assert.equal((await holder.timed("permits/list")).filter((permit) => permit.notice).length, permitCount);
 
@@ -57,14 +57,14 @@ await withServer(async ({ admin, holder, holderId }) => {
     await Promise.all(open.slice(done, done + 10).map((row) => sell(admin, row.permit_id, buyerId)));
   }
 
-  const sold = await admin.timed("overview/open_notices");
+  const sold = await admin.timed("open_notices/list");
   assert.equal(sold.filter((row) => row.holder === "Bo" && !row.is_answered && Number(row.amount) === 40).length, permitCount);
 
   const year = new Date().getUTCFullYear();
   const { permits } = await admin.call("drought/candidates", { year });
   await admin.timed("drought/declare", { seen: permits.map((permit) => permit.version), year, note: "" });
   seen.event_count++;
-  assert.equal((await admin.timed("overview/open_notices")).filter((row) => Number(row.would_take) === 0).length, permitCount);
+  assert.equal((await admin.timed("open_notices/list")).filter((row) => Number(row.would_take) === 0).length, permitCount);
   assert.equal((await admin.timed("permits/list")).filter((permit) => permit.notice.bar).length, permitCount);
   await admin.timed("closing/close", { seen, note });
 });

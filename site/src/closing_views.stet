@@ -31,7 +31,7 @@ pub view CloseDialog(permit: Details, seen: Seen<Version>, on.close) {
   </dialog.Dialog>
 }
 
-pub view ClosedNotice(permit: Details) {
+pub view ClosedPermitCard(permit: Details) {
   live decision = calls.deciding_on(permit.version)
 
   <div class="card row">

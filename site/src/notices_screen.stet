@@ -2,11 +2,11 @@
 import locale
 import extra/data_table { DataTable }
 import ../../share/volumes { figure }
-import ../../src/overview { NoticeRow }
+import ../../src/open_notices { NoticeRow }
 import ./layout { Shell }
 
 view NoticesScreen() at "/notices" in Shell {
-  live rows = await Server.overview.open_notices()
+  live rows = await Server.open_notices.list()
   live columns = [
     data_table.column("number", "Permit", also_shows: ["place"]),
     data_table.column("holder", "Holder"),

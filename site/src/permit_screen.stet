@@ -6,7 +6,7 @@ import ../../share/units { Year }
 import ../../share/volumes { acre_feet }
 import ../../src/history
 import ../../src/permits { Details }
-import ./closing_views { CloseDialog, ClosedNotice }
+import ./closing_views { CloseDialog, ClosedPermitCard }
 import ./history_list { HistoryList }
 import ./layout { Shell }
 import ./notice_dialogs { NoticeDialog, NoticeJob }
@@ -72,7 +72,11 @@ view PermitScreen(
   if @permit.notice is some(notice) and @summary.notice is some(brief) {
     <OpenNotice permit={@permit} notice={notice} brief={brief} on.choose={@notice_job = value}/>
   }
-  if @summary.is_closed { <ClosedNotice permit={@permit}/> } else { <Outlook permit={@permit}/> }
+  if @summary.is_closed {
+    <ClosedPermitCard permit={@permit}/>
+  } else {
+    <Outlook permit={@permit}/>
+  }
   <div class="stack">
     <tabs.Tabs
       id="record"

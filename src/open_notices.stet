@@ -27,7 +27,7 @@ pub data NoticeRow {
 
 pub NoticeRow is fields.Fields
 
-export query open_notices(staff: Staff, db: State, now: Now) -> List<NoticeRow> {
+export query list(staff: Staff, db: State, now: Now) -> List<NoticeRow> {
   user = User.of_staff(staff)
   db.notices.all().keys().map(id => row_for(db, user, access.open(db, user, id), now))
 }
