@@ -22,35 +22,52 @@ pub data Notice {
   sold_on: time.Date?,
 }
 
+// The day from which the present holder's time to answer runs, and the notice's years with it.
+pub fn Notice.runs_from(self) -> time.Date { @sold_on else @served_on }
+
 // A new holder gets the notice's whole time, from the day of the sale.
 pub fn Notice.last_day_if_sold(self, today: time.Date) -> time.Date {
   claim result.day_number() - today.day_number()
     == @last_day.day_number() - (@sold_on else @served_on).day_number()
 
-  days = @last_day.day_number() - (@sold_on else @served_on).day_number()
+  days = @last_day.day_number() - @runs_from().day_number()
   today.plus_days(days) else panic("the calendar lasts another year")
 }
 
-// Why an open notice can take nothing, whatever its holder uses or reports.
-pub type Bar = too_old | excused(year: Year)
+// What can keep a notice's water from being reclaimed.
+pub type Obstacle =
+  | too_old
+  | excused(year: Year)
+  | time_to_answer
+  | request_waiting
+  | nothing_lapsing
 
-pub fn Bar.label(self) -> Text {
-  match self {
-    :too_old => "Too old"
-    :excused(year) => "{year} is excused"
-  }
+// Under these a notice can take nothing, whatever its holder uses or reports.
+pub type NoticeLimit = Obstacle where it is :too_old | :excused(_)
+
+pub table Obstacle.label(self) -> Text {
+  :too_old         => "Too old"
+  :excused(year)   => "{year} is excused"
+  :time_to_answer  => "Not yet"
+  :request_waiting => "A request is waiting"
+  :nothing_lapsing => "Nothing is lapsing"
 }
 
-pub fn Bar.message(self) -> Text {
-  match self {
-    :too_old =>
-      "The notice is too old to take anything. Its last day was over {days_to_reclaim} days ago."
-    :excused(year) => "The notice can take nothing while {year} is excused."
-  }
+pub table Obstacle.message(self) -> Text {
+  :too_old         => "The notice is too old to take anything. Its last day was over {days_to_reclaim} days ago."
+  :excused(year)   => "The notice can take nothing while {year} is excused."
+  :time_to_answer  => "The holder still has time to answer."
+  :request_waiting => "A request that was made in time is still waiting."
+  :nothing_lapsing => "Nothing is lapsing."
 }
 
 // What a list needs of an open notice. `is_over` says that its last day has ended.
-pub data NoticeInBrief { amount: Volume, last_day: time.Date, is_over: Bool, bar: Bar? }
+pub data NoticeInBrief {
+  amount: Volume,
+  last_day: time.Date,
+  is_over: Bool,
+  barred_by: NoticeLimit?,
+}
 
 pub type Taken = Volume where it > 0
 
@@ -70,7 +87,7 @@ pub data PastNotice {
 }
 
 pub fn would_take(notice: NoticeInBrief, standing: Standing) -> Volume {
-  if notice.bar is none { min(notice.amount, standing.lapsing) } else { 0 }
+  if notice.barred_by is none { min(notice.amount, standing.lapsing) } else { 0 }
 }
 
 // The volume that a reclaim would leave.
@@ -81,33 +98,16 @@ pub fn would_leave(notice: NoticeInBrief, volume: Volume, years: Years) -> Volum
 // The volume that reversing a reclaim would bring, or none if that's more than a permit can have.
 pub fn would_restore(taken: Volume, volume: Volume) -> Volume? { Volume.of(volume + taken) }
 
-// What can keep a notice's water from being reclaimed.
-pub type Obstacle = barred(Bar) | time_to_answer | request_waiting | nothing_lapsing
-
-pub table Obstacle.label(self) -> Text {
-  :barred(bar)     => bar.label()
-  :time_to_answer  => "Not yet"
-  :request_waiting => "A request is waiting"
-  :nothing_lapsing => "Nothing is lapsing"
-}
-
-pub table Obstacle.message(self) -> Text {
-  :barred(bar)     => bar.message()
-  :time_to_answer  => "The holder still has time to answer."
-  :request_waiting => "A request that was made in time is still waiting."
-  :nothing_lapsing => "Nothing is lapsing."
-}
-
 // Returns none if it can be reclaimed now.
 pub fn obstacle(notice: NoticeInBrief, volume: Volume, years: Years) -> Obstacle? {
   claim (result is none)
     == (notice.is_over
-      and notice.bar is none
+      and notice.barred_by is none
       and years.standing(volume).lapsing > 0
       and not holds_up(years.current, notice.last_day)
       and every record in years.past { not holds_up(record, notice.last_day) })
 
-  if notice.bar is some(bar) { return :barred(bar) }
+  if notice.barred_by is some(limit) { return limit }
   if not notice.is_over { return :time_to_answer }
   if years.all().any(record => holds_up(record, notice.last_day)) { return :request_waiting }
   if years.standing(volume).lapsing == 0 { return :nothing_lapsing }

@@ -2,7 +2,9 @@
 import calls
 import time
 import ../share/lapse { Standing }
-import ../share/reclaiming { Bar, Notice, NoticeInBrief, PastNotice, Reversal, days_to_reclaim }
+import ../share/reclaiming {
+  Notice, NoticeInBrief, NoticeLimit, PastNotice, Reversal, days_to_reclaim,
+}
 import ../share/units { Year }
 import ../share/years { Excuse, Finding, Report, Request, YearRecord, Years }
 import ./access { OpenPermit }
@@ -72,21 +74,21 @@ pub fn notice_of(db: State, opened: OpenPermit) -> Notice? {
 }
 
 pub fn notice_in_brief(db: State, opened: OpenPermit, now: Moment) -> NoticeInBrief? {
-  in_brief(db, opened, opened.read(try db.notices.get(opened.id)), now)
+  in_brief(db, opened, try notice_of(db, opened), now)
 }
 
-pub fn in_brief(db: State, opened: OpenPermit, notice: SavedNotice, now: Moment) -> NoticeInBrief {
-  SavedNotice { amount, last_day, .. } = notice
-  bar = bar_on(db, opened, notice, now)
-  NoticeInBrief { amount, last_day, is_over: time.date(now) > last_day, bar }
+pub fn in_brief(db: State, opened: OpenPermit, notice: Notice, now: Moment) -> NoticeInBrief {
+  Notice { amount, last_day, .. } = notice
+  barred_by = limit_on(db, opened, notice, now)
+  NoticeInBrief { amount, last_day, is_over: time.date(now) > last_day, barred_by }
 }
 
-fn bar_on(db: State, opened: OpenPermit, notice: SavedNotice, now: Moment) -> Bar? {
-  claim on_record.is_bar_on(db, opened.id, notice_from_saved(notice), now, result)
+fn limit_on(db: State, opened: OpenPermit, notice: Notice, now: Moment) -> NoticeLimit? {
+  claim on_record.is_limit_on(db, opened.id, notice, now, result)
 
   today = time.date(now)
   if today.day_number() - notice.last_day.day_number() > days_to_reclaim { return :too_old }
-  for year in (notice.sold_on else notice.served_on).year..=today.year {
+  for year in notice.runs_from().year..=today.year {
     if db.excuses.has((opened.id, year)) { return :excused(year) }
   }
 
@@ -121,7 +123,7 @@ fn past_notice(db: State, opened: OpenPermit, id: Str) -> PastNotice {
   }
 }
 
-pub fn notice_from_saved(saved: SavedNotice) -> Notice {
-  SavedNotice { id, served_on, amount, last_day, note, answer, sold_on } = saved
+pub fn notice_from_saved(take saved: SavedNotice) -> Notice {
+  SavedNotice { id, served_on, amount, last_day, note, answer, sold_on } = take saved
   Notice { id, served_on, amount, last_day, note, answer, sold_on }
 }

@@ -5,7 +5,7 @@ import server/private_rows
 import server/private_rows { Private }
 import ../share/lapse
 import ../share/lapse { Setback, Standing, YearOfUse }
-import ../share/reclaiming { Bar, Notice, NoticeInBrief, PastNotice, Reversal }
+import ../share/reclaiming { Notice, NoticeInBrief, Obstacle, PastNotice, Reversal }
 import ../share/units { Volume, Year }
 import ../share/years { Excuse, Finding, Report, Request, YearRecord, Years }
 import ./records { Permit, SavedNotice }
@@ -160,19 +160,19 @@ pub spec fn has_notice_in_brief(db: State, id: Str, now: Moment, shown: NoticeIn
   shown is some(brief)
     and (brief.amount, brief.last_day) == (saved.amount, saved.last_day)
     and brief.is_over == (saved.last_day < time.date(now))
-    and is_bar_on(db, id, saved, now, brief.bar)
+    and is_limit_on(db, id, saved, now, brief.barred_by)
 }
 
 // A notice's age comes first, and then the earliest of its years that's excused.
-pub spec fn is_bar_on(db: State, id: Str, saved: Notice, now: Moment, bar: Bar?) -> Bool {
+pub spec fn is_limit_on(db: State, id: Str, saved: Notice, now: Moment, limit: Obstacle?) -> Bool {
   (first, today) = ((saved.sold_on else saved.served_on).year, time.date(now))
-  if today.day_number() > saved.last_day.day_number() + 365 { return bar is some(:too_old) }
-  match bar {
+  if today.day_number() > saved.last_day.day_number() + 365 { return limit is some(:too_old) }
+  match limit {
     none => none_excused(db, id, first, today.year + 1)
     some(:excused(year)) => first <= year <= today.year
       and db.excuses.row((id, year)) is not none
       and none_excused(db, id, first, year)
-    some(:too_old) => false
+    else => false
   }
 }
 

@@ -11,6 +11,16 @@ import ./ledger
 import ./notices
 import ./state { State }
 
+// The list sorts obstacles in this order, with all the notices that can take nothing as one group.
+pub type ObstacleGroup = limit | time | request | nothing_lapsing
+
+table group_of(obstacle: Obstacle) -> ObstacleGroup {
+  :too_old or :excused(_) => :limit
+  :time_to_answer         => :time
+  :request_waiting        => :request
+  :nothing_lapsing        => :nothing_lapsing
+}
+
 // `obstacle` is none if the water can be reclaimed now.
 pub data NoticeRow {
   permit_id: Text,
@@ -23,6 +33,7 @@ pub data NoticeRow {
   would_take: Volume,
   is_answered: Bool,
   obstacle: Obstacle?,
+  group: ObstacleGroup?,
 }
 
 pub NoticeRow is fields.Fields
@@ -33,8 +44,9 @@ export query list(staff: Staff, db: State, now: Now) -> List<NoticeRow> {
 }
 
 fn row_for(db: State, user: User, opened: OpenPermit, now: Moment) -> NoticeRow {
-  (permit, notice) = (opened.permit, notices.required_on(db, opened))
+  (permit, notice) = (opened.permit, ledger.notice_from_saved(notices.required_on(db, opened)))
   (years, brief) = (ledger.years_of(db, opened, now), ledger.in_brief(db, opened, notice, now))
+  obstacle = reclaiming.obstacle(brief, permit.volume, years)
   NoticeRow {
     permit_id: opened.id,
     number: permit.number,
@@ -45,6 +57,7 @@ fn row_for(db: State, user: User, opened: OpenPermit, now: Moment) -> NoticeRow 
     amount: notice.amount,
     would_take: would_take(brief, years.standing(permit.volume)),
     is_answered: notice.answer is not none,
-    obstacle: reclaiming.obstacle(brief, permit.volume, years),
+    obstacle,
+    group: obstacle.map(group_of),
   }
 }

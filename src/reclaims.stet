@@ -57,7 +57,7 @@ export mutation reclaim(
   }
 
   opened = decisions.open(:decide, db, User.of_staff(staff), tx, seen)
-  (permit, notice) = (opened.permit, notices.required_on(db, opened))
+  (permit, notice) = (opened.permit, ledger.notice_from_saved(notices.required_on(db, opened)))
   years = ledger.years_of(db, opened, tx.now)
   brief = ledger.in_brief(db, opened, notice, tx.now)
   if reclaiming.obstacle(brief, permit.volume, years) is some(obstacle) {

@@ -65,6 +65,6 @@ await withServer(async ({ admin, holder, holderId }) => {
   await admin.timed("drought/declare", { seen: permits.map((permit) => permit.version), year, note: "" });
   seen.event_count++;
   assert.equal((await admin.timed("open_notices/list")).filter((row) => Number(row.would_take) === 0).length, permitCount);
-  assert.equal((await admin.timed("permits/list")).filter((permit) => permit.notice.bar).length, permitCount);
+  assert.equal((await admin.timed("permits/list")).filter((permit) => permit.notice.barred_by).length, permitCount);
   await admin.timed("closing/close", { seen, note });
 });

@@ -9,8 +9,8 @@ import ./standing_views { Figure }
 
 pub view NoticeAlert(notice: NoticeInBrief, standing: Standing) {
   <p class="alert danger notice">
-    if notice.bar is some(bar) {
-      {bar.message()}
+    if notice.barred_by is some(limit) {
+      {limit.message()}
     } else {
       "Notice: up to {acre_feet(notice.amount)} can be reclaimed after {locale.date(notice.last_day, :long)}. "
       "Today that would take {acre_feet(would_take(notice, standing))}."
@@ -23,12 +23,12 @@ pub view OpenNotice(permit: Details, notice: Notice, brief: NoticeInBrief, on.ch
     <h2>"Notice to reclaim water"</h2>
     <dl class="figures">
       <Figure label="At most" volume={notice.amount}/>
-      if brief.bar is none {
+      if brief.barred_by is none {
         <Figure label="It would take today" volume={would_take(brief, permit.summary.standing)}/>
       }
       <div><dt>"Last day to answer, by UTC"</dt><dd>{locale.date(notice.last_day, :long)}</dd></div>
     </dl>
-    if brief.bar is some(bar) { <p class="alert obstacle">{bar.message()}</p> }
+    if brief.barred_by is some(limit) { <p class="alert obstacle">{limit.message()}</p> }
     <p>"Served on {locale.date(notice.served_on, :long)}: " <q>{notice.note}</q></p>
     if notice.sold_on is some(day) {
       <p class="sale">
@@ -45,12 +45,13 @@ pub view OpenNotice(permit: Details, notice: Notice, brief: NoticeInBrief, on.ch
     }
     if permit.may_decide {
       <div class="row">
-        match reclaiming.obstacle(brief, permit.summary.volume, permit.years) {
-          none => <button class="primary" on.click={on.choose(:reclaim)}>"Reclaim"</button>
-          some(:barred(_)) => {}
-          some(obstacle) => <p class="muted obstacle">
-            "It can't be reclaimed now. {obstacle.message()}"
-          </p>
+        if brief.barred_by is none {
+          match reclaiming.obstacle(brief, permit.summary.volume, permit.years) {
+            none => <button class="primary" on.click={on.choose(:reclaim)}>"Reclaim"</button>
+            some(obstacle) => <p class="muted obstacle">
+              "It can't be reclaimed now. {obstacle.message()}"
+            </p>
+          }
         }
         <button class="ghost end" on.click={on.choose(:withdraw)}>"Withdraw notice"</button>
       </div>

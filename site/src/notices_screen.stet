@@ -14,7 +14,7 @@ view NoticesScreen() at "/notices" in Shell {
     data_table.column("amount", "At most"),
     data_table.column("would_take", "Would take today"),
     data_table.column("is_answered", "Answer"),
-    data_table.column("obstacle", "Can it be reclaimed?", searchable: false),
+    data_table.column("group", "Can it be reclaimed?", searchable: false),
   ]
   live table =
     data_table.table(@rows, row => row.permit_id, @columns, default_sort: "last_day,number")

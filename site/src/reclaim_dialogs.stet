@@ -20,8 +20,8 @@ pub view ReclaimDialog(permit: Details, seen: Seen<Version>, on.close) {
       }
     >
       <h2>"Reclaim water"</h2>
-      if permit.summary.notice?.bar is some(bar) {
-        <p class="alert">{bar.message()}</p>
+      if permit.summary.notice?.barred_by is some(limit) {
+        <p class="alert">{limit.message()}</p>
       } else if permit.notice is some(notice) and permit.summary.notice is some(brief) {
         <ReclaimPreview permit={permit} notice={notice} brief={brief}/>
       } else {
