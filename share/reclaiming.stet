@@ -61,12 +61,21 @@ pub table Obstacle.message(self) -> Text {
   :nothing_lapsing => "Nothing is lapsing."
 }
 
-// What a list needs of an open notice. `is_over` says that its last day has ended.
+// An open notice as it stands today. `is_over` says that its last day has ended.
+pub data OpenNotice { served: Notice, is_over: Bool, barred_by: NoticeLimit? }
+
+// The part of that which the figures go by. A list of permits is sent only this, since a reason and
+// an answer for each could make it many times as large.
 pub data NoticeInBrief {
   amount: Volume,
   last_day: time.Date,
   is_over: Bool,
   barred_by: NoticeLimit?,
+}
+
+pub fn OpenNotice.in_brief(self) -> NoticeInBrief {
+  Notice { amount, last_day, .. } = @served
+  NoticeInBrief { amount, last_day, is_over: @is_over, barred_by: @barred_by }
 }
 
 pub type Taken = Volume where it > 0

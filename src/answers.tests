@@ -77,7 +77,8 @@ test "an answer counts toward the daily limit, unless it changes nothing" {
     seen = seen_by(olga, id)
     expect answer_notice(ann, id, "Third") fails e
       and e.message.starts_with("You've made 300 changes")
-    expect seen_by(olga, id).value == seen.value and details_for(ann, id).notice?.answer == "Second"
+    expect seen_by(olga, id).value == seen.value
+      and details_for(ann, id).notice?.served.answer == "Second"
   })
 }
 
@@ -90,7 +91,7 @@ test "of several answers that are sent at once, one is saved and the rest are re
       replies = tasks.map_index(3, i => ann.post_call(answering(served, "Answer {i}")))
       expect replies.count(reply => reply.status() == 200) == 1
       winner = replies.find_where(reply => reply.status() == 200) else never
-      expect details_for(ann, id).notice?.answer == "Answer {winner}"
+      expect details_for(ann, id).notice?.served.answer == "Answer {winner}"
     })
   })
 }

@@ -204,8 +204,8 @@ pub fn withdraw_request(holder: TestClient, id: Str, year: Year) {
 }
 
 pub fn answering(seen: Details, answer: Note?) -> calls.ExportCall<Note?> {
-  change = Edit<Note?>.of(seen.notice?.answer, answer)
-  Server.answers.save(seen.summary.id, seen.notice?.id else "", change)
+  change = Edit<Note?>.of(seen.notice?.served.answer, answer)
+  Server.answers.save(seen.summary.id, seen.notice?.served.id else "", change)
 }
 
 pub fn answer_notice(holder: TestClient, id: Str, answer: Note? = "New pump in March") {

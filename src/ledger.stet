@@ -3,7 +3,7 @@ import calls
 import time
 import ../share/lapse { Standing }
 import ../share/reclaiming {
-  Notice, NoticeInBrief, NoticeLimit, PastNotice, Reversal, days_to_reclaim,
+  Notice, NoticeLimit, OpenNotice, PastNotice, Reversal, days_to_reclaim,
 }
 import ../share/units { Year }
 import ../share/years { Excuse, Finding, Report, Request, YearRecord, Years }
@@ -67,20 +67,12 @@ pub fn check_year(opened: OpenPermit, year: Year, now: Moment) {
 
 // ## Notices
 
-pub fn notice_of(db: State, opened: OpenPermit) -> Notice? {
-  claim result == on_record.notice(db, opened.id)
+pub fn open_notice_of(db: State, opened: OpenPermit, now: Moment) -> OpenNotice? {
+  claim on_record.has_open_notice(db, opened.id, now, result)
 
-  db.notices.get(opened.id).map(row => notice_from_saved(opened.read(row)))
-}
-
-pub fn notice_in_brief(db: State, opened: OpenPermit, now: Moment) -> NoticeInBrief? {
-  in_brief(db, opened, try notice_of(db, opened), now)
-}
-
-pub fn in_brief(db: State, opened: OpenPermit, notice: Notice, now: Moment) -> NoticeInBrief {
-  Notice { amount, last_day, .. } = notice
-  barred_by = limit_on(db, opened, notice, now)
-  NoticeInBrief { amount, last_day, is_over: time.date(now) > last_day, barred_by }
+  served = notice_from_saved(opened.read(try db.notices.get(opened.id)))
+  (is_over, barred_by) = (time.date(now) > served.last_day, limit_on(db, opened, served, now))
+  OpenNotice { served, is_over, barred_by }
 }
 
 fn limit_on(db: State, opened: OpenPermit, notice: Notice, now: Moment) -> NoticeLimit? {

@@ -306,9 +306,9 @@ fn expect_to_match(model: Model, holder: TestClient, id: Str) {
 
   expect summary.reclaimed == model.past.filter(it => not it.is_reversed).sum(it => it.taken)
   expect permit.notice.map(it => ModelNotice {
-    amount: it.amount,
-    last_day: it.last_day.day_number(),
-    answer: it.answer,
+    amount: it.served.amount,
+    last_day: it.served.last_day.day_number(),
+    answer: it.served.answer,
   }) == model.notice
 
   expect permit.past_notices.map(it => ModelPast {

@@ -47,7 +47,7 @@ fn play_on(first: [u8], second: [u8], end: [u8], scene: fn(TestClient)) {
 test "a register from before notices opens with nothing reclaimed, and its request is in time"
     with scenarios {
   play_on(old_0, old_1, old_end, officer => {
-    [lowered, closed] = officer.send(Server.permits.list()) else never
+    [lowered, closed] = officer.send(Server.permits.list()).map(it => it.summary) else never
     expect water_of(officer, lowered.id) == [100, 60, 40, 0] and not lowered.is_closed
     expect water_of(officer, closed.id) == [120, 0, 120, 0] and closed.is_closed
     reopen_permit(officer, closed.id)
@@ -73,7 +73,7 @@ const sale_end: [u8] = embed "../test/support/old_sale/state.end"
 test "a notice that an earlier sale ended stays ended, and one that was open can be passed on"
     with scenarios, test_tabs {
   play_on(sale_0, sale_1, sale_end, officer => {
-    [sold, kept] = officer.send(Server.permits.list()) else never
+    [sold, kept] = officer.send(Server.permits.list()).map(it => it.summary) else never
     office = officer.open_tab("/")
     expect marked_in(office) == ["A-2"]
     office.visit("/permits/{sold.id}?tab=notices")
@@ -82,10 +82,10 @@ test "a notice that an earlier sale ended stays ended, and one that was open can
     sell_to("ann", officer, sold.id)
     expect details_for(officer, sold.id).notice is none
 
-    expect details_for(officer, kept.id).notice.map(it => (it.last_day, it.answer))
+    expect details_for(officer, kept.id).notice.map(it => (it.served.last_day, it.served.answer))
       == some((day("2027-03-10"), some("New pump in March")))
     sell_to("bo", officer, kept.id)
-    expect details_for(officer, kept.id).notice is some(notice)
+    expect details_for(officer, kept.id).notice?.served is some(notice)
       and (notice.amount, notice.last_day) == (40, day("2027-04-30"))
       and notice.answer is none
   })
@@ -93,7 +93,7 @@ test "a notice that an earlier sale ended stays ended, and one that was open can
 
 test "a notice that an earlier release served has the same limits" with scenarios {
   play_on(sale_0, sale_1, sale_end, officer => {
-    id = officer.send(Server.permits.list())[1].id
+    id = officer.send(Server.permits.list())[1].summary.id
     excuse_year(officer, id, 2027)
     move_to("2028-03-09T23:59")
     expect reclaim_water(signed_in("admin"), id) fails e and e.message.contains("2027 is excused")

@@ -159,7 +159,7 @@ test "both limits go by the day of a sale and the new last day, even for a sale 
     officer = ann_and_olga_at("2028-06-01T09:00").1
     sell_to("bo", officer, id)
     if is_sold_back { sell_to("ann", officer, id) }
-    expect details_for(officer, id).notice?.last_day == day("2028-07-31")
+    expect details_for(officer, id).notice?.served.last_day == day("2028-07-31")
 
     olga = ann_and_olga_at("2028-08-01T00:00").1
     reclaim_water(olga, id)

@@ -134,8 +134,10 @@ export mutation withdraw(
 }
 
 pub fn required_on(db: State, opened: OpenPermit) -> SavedNotice {
-  opened.read(db.notices.get(opened.id) else fail calls.invalid("This permit has no open notice."))
+  opened.read(db.notices.get(opened.id) else fail none_open())
 }
+
+pub fn none_open() -> calls.CallError { calls.invalid("This permit has no open notice.") }
 
 // Gives the open notice to the permit's new holder, with its whole time and no answer, and mails
 // them. `opened` is the permit as the sale left it. Returns the new last day.

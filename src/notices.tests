@@ -21,7 +21,7 @@ test "a notice moves no figure, and stays open until it's withdrawn" {
 
     move_to("2035-01-01T00:00")
     later = signed_in("olga")
-    expect details_for(later, id).notice?.amount == 40
+    expect details_for(later, id).notice?.served.amount == 40
     expect withdraw_notice(later, id, note: " ") fails e and e.message == "Tell the holder why."
     withdraw_notice(later, id)
     expect latest_event(later, id) == "Withdrew the notice for 40 acre-feet"
@@ -69,7 +69,7 @@ test "a notice is refused, with no change, unless all of it is in order" {
 
     serve_notice(olga, id, amount: 0.01, last_day: "2028-02-29")
     expect serve_notice(olga, id) fails e and e.message == "This permit already has an open notice."
-    expect details_for(ann, id).notice?.amount == 0.01
+    expect details_for(ann, id).notice?.served.amount == 0.01
     expect mail_since(since).size == 1
   })
 }

@@ -5,7 +5,7 @@ import server/private_rows
 import server/private_rows { Private }
 import ../share/lapse
 import ../share/lapse { Setback, Standing, YearOfUse }
-import ../share/reclaiming { Notice, NoticeInBrief, Obstacle, PastNotice, Reversal }
+import ../share/reclaiming { Notice, NoticeInBrief, Obstacle, OpenNotice, PastNotice, Reversal }
 import ../share/units { Volume, Year }
 import ../share/years { Excuse, Finding, Report, Request, YearRecord, Years }
 import ./records { Permit, SavedNotice }
@@ -153,6 +153,14 @@ spec fn as_shown(saved: SavedNotice) -> Notice {
     answer: saved.answer,
     sold_on: saved.sold_on,
   }
+}
+
+pub spec fn has_open_notice(db: State, id: Str, now: Moment, shown: OpenNotice?) -> Bool {
+  saved = notice(db, id) else return shown is none
+  shown is some(open)
+    and open.served == saved
+    and open.is_over == (saved.last_day < time.date(now))
+    and is_limit_on(db, id, saved, now, open.barred_by)
 }
 
 pub spec fn has_notice_in_brief(db: State, id: Str, now: Moment, shown: NoticeInBrief?) -> Bool {

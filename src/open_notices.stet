@@ -44,8 +44,8 @@ export query list(staff: Staff, db: State, now: Now) -> List<NoticeRow> {
 }
 
 fn row_for(db: State, user: User, opened: OpenPermit, now: Moment) -> NoticeRow {
-  (permit, notice) = (opened.permit, ledger.notice_from_saved(notices.required_on(db, opened)))
-  (years, brief) = (ledger.years_of(db, opened, now), ledger.in_brief(db, opened, notice, now))
+  notice = ledger.open_notice_of(db, opened, now) else fail notices.none_open()
+  (permit, years, brief) = (opened.permit, ledger.years_of(db, opened, now), notice.in_brief())
   obstacle = reclaiming.obstacle(brief, permit.volume, years)
   NoticeRow {
     permit_id: opened.id,
@@ -53,10 +53,10 @@ fn row_for(db: State, user: User, opened: OpenPermit, now: Moment) -> NoticeRow 
     place: permit.place,
     holder: account.name_of(db, permit.holder_id),
     is_own: opened.is_held_by(user),
-    last_day: notice.last_day,
-    amount: notice.amount,
+    last_day: notice.served.last_day,
+    amount: notice.served.amount,
     would_take: would_take(brief, years.standing(permit.volume)),
-    is_answered: notice.answer is not none,
+    is_answered: notice.served.answer is not none,
     obstacle,
     group: obstacle.map(group_of),
   }

@@ -3,7 +3,7 @@ import fields
 import time
 import server/backend { Now, User }
 import ../share/lapse { Standing, Status }
-import ../share/reclaiming { Notice, NoticeInBrief, PastNotice }
+import ../share/reclaiming { NoticeInBrief, OpenNotice, PastNotice }
 import ../share/units { AcreFeet, Volume, Year }
 import ../share/years { Years }
 import ./access
@@ -32,16 +32,17 @@ pub data Summary {
   status: Status,
   unreported: List<Year>,
   lacks_reports: Bool,
-  notice: NoticeInBrief?,
 }
 
 pub Summary is fields.Fields
+
+pub data Listed { summary: Summary, notice: NoticeInBrief? }
 
 pub data Details {
   summary: Summary,
   terms: Terms?,
   years: Years,
-  notice: Notice?,
+  notice: OpenNotice?,
   past_notices: List<PastNotice>,
   today: time.Date,  // By the server's clock, in UTC.
   version: Version,
@@ -75,7 +76,6 @@ pub spec fn is_true_to_record(db: State, user: User, now: Moment, summary: Summa
     and summary.unreported
       == on_record.unreported(on_record.records_before(db, summary.id, permit, this_year))
     and summary.lacks_reports == (summary.unreported.size > 0)
-    and on_record.has_notice_in_brief(db, summary.id, now, summary.notice)
 }
 
 pub spec fn are_true_to_record(db: State, user: User, now: Moment, details: Details) -> Bool {
@@ -83,20 +83,24 @@ pub spec fn are_true_to_record(db: State, user: User, now: Moment, details: Deta
   is_true_to_record(db, user, now, details.summary)
     and on_record.has_years(db, details.summary.id, permit, now, details.years)
     and details.years.standing(permit.volume) == details.summary.standing
-    and details.notice == on_record.notice(db, details.summary.id)
+    and on_record.has_open_notice(db, details.summary.id, now, details.notice)
     and on_record.has_past_notices(db, details.summary.id, details.past_notices)
 }
 
-export query list(user: User, db: State, now: Now) -> List<Summary> {
-  claim succeeds and result.map(summary => summary.id).strictly_sorted((a, b) => a < b)
+export query list(user: User, db: State, now: Now) -> List<Listed> {
+  claim succeeds and result.map(listed => listed.summary.id).strictly_sorted((a, b) => a < b)
   claim succeeds and every id: Text {
-    result.any(summary => summary.id == id) == access.may_see(db, user, id)
+    result.any(listed => listed.summary.id == id) == access.may_see(db, user, id)
   }
 
-  claim succeeds and every summary in result { is_true_to_record(db, user, now, summary) }
+  claim succeeds and every listed in result {
+    is_true_to_record(db, user, now, listed.summary)
+      and on_record.has_notice_in_brief(db, listed.summary.id, now, listed.notice)
+  }
 
-  access.open_all(db, user).map(opened => {
-    summary(db, user, opened, ledger.years_of(db, opened, now), now)
+  access.open_all(db, user).map(opened => Listed {
+    summary: summary(db, user, opened, ledger.years_of(db, opened, now)),
+    notice: ledger.open_notice_of(db, opened, now)?.in_brief(),
   })
 }
 
@@ -110,19 +114,19 @@ export query one(user: User, db: State, now: Now, id: Text) -> Details {
 }
 
 fn details(db: State, user: User, opened: OpenPermit, now: Moment) -> Details {
-  years = ledger.years_of(db, opened, now)
+  (years, notice) = (ledger.years_of(db, opened, now), ledger.open_notice_of(db, opened, now))
+  may_answer = opened.allows(user, :answer) and notice?.is_over == false
   Details {
-    summary: summary(db, user, opened, years, now),
+    summary: summary(db, user, opened, years),
     terms: Terms.of_permit(opened.permit),
     years,
-    notice: ledger.notice_of(db, opened),
+    notice,
     past_notices: ledger.past_notices_of(db, opened),
     today: time.date(now),
     version: history.version_of(db, opened, now),
     may_report: opened.allows(user, :report),
     may_ask: opened.allows(user, :ask),
-    may_answer: opened.allows(user, :answer)
-      and ledger.notice_in_brief(db, opened, now)?.is_over == false,
+    may_answer,
     may_decide: opened.allows(user, :decide),
     may_reopen: opened.allows(user, :reopen),
     may_reverse: opened.allows(user, :reverse) and not db.notices.has(opened.id),
@@ -130,7 +134,7 @@ fn details(db: State, user: User, opened: OpenPermit, now: Moment) -> Details {
   }
 }
 
-fn summary(db: State, user: User, opened: OpenPermit, years: Years, now: Moment) -> Summary {
+fn summary(db: State, user: User, opened: OpenPermit, years: Years) -> Summary {
   permit = opened.permit
   (standing, unreported) = (years.standing(permit.volume), years.unreported())
   Summary {
@@ -149,6 +153,5 @@ fn summary(db: State, user: User, opened: OpenPermit, years: Years, now: Moment)
     status: standing.status(),
     unreported,
     lacks_reports: not unreported.is_empty(),
-    notice: ledger.notice_in_brief(db, opened, now),
   }
 }

@@ -66,6 +66,7 @@ pub fn report_moves_nothing_under_finding(
   after = permits.one(viewer, db, then, id)
   proof same_uses_same_figures(old db, db, id, before.years, after.years, then)
   after.summary == before.summary
+    and after.notice == before.notice
     and after.years.all().map(it => it.of_use()) == before.years.all().map(it => it.of_use())
 }
 
@@ -230,8 +231,8 @@ pub fn sale_moves_no_figure(
     and after.summary.standing == shown.summary.standing
     and after.summary.used == shown.summary.used
     and after.summary.reclaimed == shown.summary.reclaimed
-    and after.notice.map(it => (it.amount, it.note, it.last_day))
-      == shown.notice.map(it => (it.amount, it.note, it.last_day_if_sold(shown.today)))
+    and (after.notice?.served).map(it => (it.amount, it.note, it.last_day))
+      == (shown.notice?.served).map(it => (it.amount, it.note, it.last_day_if_sold(shown.today)))
 }
 
 // However little of a notice's time was left, a buyer loses no water in their first 60 days.
@@ -275,7 +276,7 @@ pub fn preview_of_reclaim_comes_true(
   shown = permits.one(viewer, db, tx.now, seen.value.permit_id)
   reclaims.reclaim(staff, edit db, edit tx, seen, note)
   (before, after) = (shown.summary, permits.one(viewer, db, tx.now, seen.value.permit_id).summary)
-  notice = before.notice else return false
+  notice = shown.notice?.in_brief() else return false
   left = reclaiming.would_leave(notice, before.volume, shown.years)
   proof volume_moves_figures(old db, db, seen.value.permit_id, tx.now, shown.years)
   proof lapse.taking_lapsing_water_keeps_the_rest(

@@ -57,9 +57,8 @@ export mutation reclaim(
   }
 
   opened = decisions.open(:decide, db, User.of_staff(staff), tx, seen)
-  (permit, notice) = (opened.permit, ledger.notice_from_saved(notices.required_on(db, opened)))
-  years = ledger.years_of(db, opened, tx.now)
-  brief = ledger.in_brief(db, opened, notice, tx.now)
+  notice = ledger.open_notice_of(db, opened, tx.now) else fail notices.none_open()
+  (permit, years, brief) = (opened.permit, ledger.years_of(db, opened, tx.now), notice.in_brief())
   if reclaiming.obstacle(brief, permit.volume, years) is some(obstacle) {
     fail calls.invalid(obstacle.message())
   }
@@ -78,7 +77,7 @@ export mutation reclaim(
     volume: left,
     reclaimed: permit.reclaimed + taken,
     is_closed: left == 0,
-    closed_by: if left == 0 { notice.id } else { none },
+    closed_by: if left == 0 { notice.served.id } else { none },
   })
 
   outcome = if left == 0 { "closed the permit" } else { "left {figure(left)}" }

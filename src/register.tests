@@ -13,7 +13,7 @@ import ./permits
 with scenarios
 
 fn numbers_seen_by(client: TestClient) -> List<Text> {
-  client.send(Server.permits.list()).map(row => row.number)
+  client.send(Server.permits.list()).map(it => it.summary.number)
 }
 
 fn fill_in_permit(tab: BrowserTab, number: Str, volume: Str) {
@@ -38,7 +38,7 @@ test "an officer enters a permit, and is told what's wrong with it" with test_ta
     expect tab.is_visible("Another permit has that number.")
     fill_in_permit(tab, " A-2 ", "250.5")
     expect numbers_seen_by(ann) == ["A-1", "A-2"]
-    expect ann.send(Server.permits.list())[1].volume == 250.5
+    expect ann.send(Server.permits.list())[1].summary.volume == 250.5
   })
 }
 

@@ -131,7 +131,8 @@ test "a sale that's refused, or another change, leaves the notice and its answer
       and e.code == "changed_elsewhere"
     amend_permit(olga, id, terms => { terms.place = "Mill" })
     expect latest_event(ann, id) == "Changed the place of use from Hill Farm to Mill"
-    expect details_for(ann, id).notice == answered and answered?.answer == "New pump in March"
+    expect details_for(ann, id).notice == answered
+      and answered?.served.answer == "New pump in March"
     expect mail_since(since).is_empty()
   })
 }
@@ -150,7 +151,7 @@ test "of a sale and the seller's answer that are sent at once, one is refused" {
       expect replies.count(reply => reply.status() == 200) == 1
       after = details_for(olga, id)
       expect (after.summary.holder == "bo") == (replies[0].status() == 200)
-      expect (after.notice?.answer is none) == (replies[0].status() == 200)
+      expect (after.notice?.served.answer is none) == (replies[0].status() == 200)
     })
   })
 }
@@ -204,7 +205,7 @@ test "nothing is reclaimed until the buyer has had the notice's whole time" {
     id = before_sale(last_day: "2027-05-30").3
     sell_to("bo", ann_and_olga_at("{sold_on}T00:00").1, id)
     early = ann_and_olga_at("{last_day}T23:59").1
-    expect details_for(early, id).notice?.last_day == day(last_day)
+    expect details_for(early, id).notice?.served.last_day == day(last_day)
     expect reclaim_water(early, id) fails e and e.message == "The holder still has time to answer."
     answer_notice(signed_in("bo"), id)
 

@@ -18,7 +18,7 @@ await withServer(async ({ admin, holderId }) => {
   await addPermits(admin, holderId);
 
   const register = await admin.timed("permits/list");
-  assert.equal(register.filter((permit) => Number(permit.standing.lapsing) === 100).length, permitCount);
+  assert.equal(register.filter((permit) => Number(permit.summary.standing.lapsing) === 100).length, permitCount);
   await admin.timed("inbox/count");
 
   const { permits } = await admin.timed("drought/candidates", { year });

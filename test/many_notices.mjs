@@ -19,7 +19,7 @@ async function addWithNotice(admin, holder, terms) {
   const id = await admin.call("register/add", { terms });
   await serve(admin, id);
   const { notice } = await holder.call("permits/one", { id });
-  await holder.call("answers/save", { permit_id: id, notice_id: notice.id, change: { was: null, now: note } });
+  await holder.call("answers/save", { permit_id: id, notice_id: notice.served.id, change: { was: null, now: note } });
 }
 
 async function sell(admin, id, holder_id, send = "call") {

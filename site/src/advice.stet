@@ -7,8 +7,8 @@ import ../../share/years { Years }
 import ../../src/permits { Summary }
 
 // An officer who is looking at someone else's permit is told about its holder.
-pub fn headline(summary: Summary) -> Text {
-  notice = summary.notice else return what_to_use(summary)
+pub fn headline(summary: Summary, open_notice: NoticeInBrief?) -> Text {
+  notice = open_notice else return what_to_use(summary)
   if notice.barred_by is not none { return what_to_use(summary) }
   "{what_to_use(summary)} {when_to_report(notice, summary.is_own)}"
 }

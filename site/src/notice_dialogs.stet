@@ -87,7 +87,7 @@ view WithdrawDialog(seen: Seen<Version>, on.close) {
 }
 
 view AnswerDialog(permit: Details, notice_id: Str, on.close) {
-  var draft = Draft.of(permit.notice?.answer)
+  var draft = Draft.of(permit.notice?.served.answer)
 
   <dialog.Dialog aria-label="Answer the notice" on.close={on.close()}>
     <form

@@ -1,7 +1,7 @@
 // How a permit's open notice and its past ones are shown.
 import locale
 import ../../share/lapse { Standing }
-import ../../share/reclaiming { Notice, NoticeInBrief, PastNotice, would_take }
+import ../../share/reclaiming { Notice, NoticeInBrief, OpenNotice, PastNotice, would_take }
 import ../../share/volumes { acre_feet }
 import ../../src/permits { Details }
 import ./notice_dialogs { NoticeJob }
@@ -18,34 +18,36 @@ pub view NoticeAlert(notice: NoticeInBrief, standing: Standing) {
   </p>
 }
 
-pub view OpenNotice(permit: Details, notice: Notice, brief: NoticeInBrief, on.choose: NoticeJob) {
+pub view OpenNoticeCard(permit: Details, notice: OpenNotice, on.choose: NoticeJob) {
+  (served, brief) = (notice.served, notice.in_brief())
+
   <div class="card stack notice">
     <h2>"Notice to reclaim water"</h2>
     <dl class="figures">
-      <Figure label="At most" volume={notice.amount}/>
-      if brief.barred_by is none {
+      <Figure label="At most" volume={served.amount}/>
+      if notice.barred_by is none {
         <Figure label="It would take today" volume={would_take(brief, permit.summary.standing)}/>
       }
-      <div><dt>"Last day to answer, by UTC"</dt><dd>{locale.date(notice.last_day, :long)}</dd></div>
+      <div><dt>"Last day to answer, by UTC"</dt><dd>{locale.date(served.last_day, :long)}</dd></div>
     </dl>
-    if brief.barred_by is some(limit) { <p class="alert obstacle">{limit.message()}</p> }
-    <p>"Served on {locale.date(notice.served_on, :long)}: " <q>{notice.note}</q></p>
-    if notice.sold_on is some(day) {
+    if notice.barred_by is some(limit) { <p class="alert obstacle">{limit.message()}</p> }
+    <p>"Served on {locale.date(served.served_on, :long)}: " <q>{served.note}</q></p>
+    if served.sold_on is some(day) {
       <p class="sale">
         "The permit changed hands on {locale.date(day, :long)}, so the time to answer runs from then."
       </p>
     }
-    <Answer notice={notice}/>
+    <Answer notice={served}/>
     if permit.may_answer {
       <div class="row">
-        <button on.click={on.choose(:answer(notice.id))}>
-          if notice.answer is none { "Answer" } else { "Change answer" }
+        <button on.click={on.choose(:answer(served.id))}>
+          if served.answer is none { "Answer" } else { "Change answer" }
         </button>
       </div>
     }
     if permit.may_decide {
       <div class="row">
-        if brief.barred_by is none {
+        if notice.barred_by is none {
           match reclaiming.obstacle(brief, permit.summary.volume, permit.years) {
             none => <button class="primary" on.click={on.choose(:reclaim)}>"Reclaim"</button>
             some(obstacle) => <p class="muted obstacle">

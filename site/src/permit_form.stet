@@ -118,7 +118,7 @@ view AmendForm(permit: Details, terms: Terms, people: List<Person>, seen: Seen<V
       <h2>"Edit permit"</h2>
       <TermsFields terms={edit @draft} people={people}/>
       if permit.notice is some(notice) and @draft.holder.text() != @saved.holder {
-        last_day = locale.date(notice.last_day_if_sold(permit.today), :long)
+        last_day = locale.date(notice.served.last_day_if_sold(permit.today), :long)
         <p class="alert">
           "The open notice goes with the permit. The new holder gets its whole time to answer, until {last_day}."
         </p>

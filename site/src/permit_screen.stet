@@ -10,7 +10,7 @@ import ./closing_views { CloseDialog, ClosedPermitCard }
 import ./history_list { HistoryList }
 import ./layout { Shell }
 import ./notice_dialogs { NoticeDialog, NoticeJob }
-import ./notice_views { OpenNotice, PastNotices }
+import ./notice_views { OpenNoticeCard, PastNotices }
 import ./permit_dialogs { YearDialog, YearJob }
 import ./permit_form { AmendDialog }
 import ./planner { Planner }
@@ -69,8 +69,8 @@ view PermitScreen(
       </button>
     }
   </header>
-  if @permit.notice is some(notice) and @summary.notice is some(brief) {
-    <OpenNotice permit={@permit} notice={notice} brief={brief} on.choose={@notice_job = value}/>
+  if @permit.notice is some(notice) {
+    <OpenNoticeCard permit={@permit} notice={notice} on.choose={@notice_job = value}/>
   }
   if @summary.is_closed {
     <ClosedPermitCard permit={@permit}/>
@@ -122,7 +122,7 @@ view PermitScreen(
 
 view Outlook(permit: Details) {
   <div class="outlook">
-    <Verdict summary={permit.summary} years={permit.years}/>
+    <Verdict summary={permit.summary} years={permit.years} notice={permit.notice?.in_brief()}/>
     if permit.summary.standing.still_needed is some(needed) and needed > 0 {
       <Planner volume={permit.summary.volume} years={permit.years} key={permit.summary.used.units}/>
     }

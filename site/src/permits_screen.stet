@@ -2,7 +2,7 @@
 import icons { Icon }
 import extra/data_table { Query }
 import ../../src/account
-import ../../src/permits { Summary }
+import ../../src/permits { Listed }
 import ./advice
 import ./closing_views { ClosedPermits }
 import ./layout { Shell }
@@ -20,11 +20,12 @@ view PermitsScreen(
   edit page_size: Int = 25,
 ) at "/" in Shell {
   live everything = await Server.permits.list()
-  live summaries = @everything.filter(summary => not summary.is_closed)
-  live closed = @everything.filter(summary => summary.is_closed)
+  live open = @everything.filter(it => not it.summary.is_closed)
+  live closed = @everything.filter(it => it.summary.is_closed).map(it => it.summary)
   live is_officer = await Server.account.is_officer()
-  live own =
-    @summaries.filter(summary => summary.is_own).sorted_by(it => (Int(it.status), it.number[..]))
+  live own = @open
+    .filter(it => it.summary.is_own)
+    .sorted_by(it => (Int(it.summary.status), it.summary.number[..]))
   var is_adding = false
 
   <title>"Permits"</title>
@@ -37,7 +38,7 @@ view PermitsScreen(
       <button class="primary" on.click={@is_adding = true}>"New permit"</button>
     </header>
     <RegisterTable
-      summaries={@summaries}
+      open={@open}
       closed={@closed}
       query={Query {
         search: @search,
@@ -54,7 +55,7 @@ view PermitsScreen(
     if @everything.is_empty() { <NoPermits/> }
   }
   <div class="permit-cards">
-    for summary in @own { <PermitCard summary={summary}/> }
+    for listed in @own key listed.summary.id { <PermitCard listed={listed}/> }
   </div>
   <ClosedPermits summaries={@closed}/>
   if @is_adding { <NewPermitDialog on.close={@is_adding = false}/> }
@@ -68,8 +69,8 @@ view NoPermits() {
   </div>
 }
 
-view PermitCard(summary: Summary) {
-  live standing = summary.standing
+view PermitCard(listed: Listed) {
+  (summary, standing) = (listed.summary, listed.summary.standing)
 
   <div class="card stack permit-card">
     <header class="row">
@@ -79,16 +80,16 @@ view PermitCard(summary: Summary) {
       </hgroup>
       <span class="end"><StatusBadge status={summary.status}/></span>
     </header>
-    if summary.notice is some(notice) { <NoticeAlert notice={notice} standing={@standing}/> }
-    <SplitBar safe={@standing.safe} at_risk={@standing.at_risk} lapsing={@standing.lapsing}/>
+    if listed.notice is some(notice) { <NoticeAlert notice={notice} standing={standing}/> }
+    <SplitBar safe={standing.safe} at_risk={standing.at_risk} lapsing={standing.lapsing}/>
     <dl class="figures">
-      <Figure label="Safe" key_class="safe" volume={@standing.safe}/>
-      if @standing.at_risk > 0 {
-        <Figure label="Of that, at risk" key_class="at-risk" volume={@standing.at_risk}/>
+      <Figure label="Safe" key_class="safe" volume={standing.safe}/>
+      if standing.at_risk > 0 {
+        <Figure label="Of that, at risk" key_class="at-risk" volume={standing.at_risk}/>
       }
-      <Figure label="Lapsing" key_class="lapsing" volume={@standing.lapsing}/>
+      <Figure label="Lapsing" key_class="lapsing" volume={standing.lapsing}/>
     </dl>
-    <p class="advice">{advice.headline(summary)}</p>
+    <p class="advice">{advice.headline(summary, listed.notice)}</p>
     <MissingReports years={summary.unreported}/>
   </div>
 }

@@ -1,7 +1,7 @@
 // The forms in which an officer reclaims water, or reverses that.
 import calls { Seen }
 import widgets/dialog
-import ../../share/reclaiming { Notice, NoticeInBrief, would_leave, would_restore }
+import ../../share/reclaiming { OpenNotice, would_leave, would_restore }
 import ../../share/units { Volume }
 import ../../share/volumes { acre_feet }
 import ../../src/history { Version }
@@ -20,10 +20,10 @@ pub view ReclaimDialog(permit: Details, seen: Seen<Version>, on.close) {
       }
     >
       <h2>"Reclaim water"</h2>
-      if permit.summary.notice?.barred_by is some(limit) {
+      if permit.notice?.barred_by is some(limit) {
         <p class="alert">{limit.message()}</p>
-      } else if permit.notice is some(notice) and permit.summary.notice is some(brief) {
-        <ReclaimPreview permit={permit} notice={notice} brief={brief}/>
+      } else if permit.notice is some(notice) {
+        <ReclaimPreview permit={permit} notice={notice}/>
       } else {
         <p class="alert">"The notice has ended."</p>
       }
@@ -36,12 +36,12 @@ pub view ReclaimDialog(permit: Details, seen: Seen<Version>, on.close) {
   </dialog.Dialog>
 }
 
-view ReclaimPreview(permit: Details, notice: Notice, brief: NoticeInBrief) {
+view ReclaimPreview(permit: Details, notice: OpenNotice) {
   live volume = permit.summary.volume
-  live left = would_leave(brief, @volume, permit.years)
+  live left = would_leave(notice.in_brief(), @volume, permit.years)
   live current = permit.years.current
 
-  <Answer notice={notice}/>
+  <Answer notice={notice.served}/>
   <MissingReports years={permit.summary.unreported}/>
   if @current.report is none and @current.excuse is none {
     <p class="muted">"Nothing has been reported for {@current.year} so far."</p>

@@ -4,7 +4,7 @@ import icons { Icon }
 import extra/data_table { DataTable, FilterOption, Query }
 import ../../share/units { AcreFeet }
 import ../../share/volumes { figure }
-import ../../src/permits { Summary }
+import ../../src/permits { Listed, Summary }
 import ./register_sheet { sheet_of }
 import ./standing_views { Figure, SplitBar, StatusBadge }
 
@@ -19,12 +19,9 @@ const report_states = [
   FilterOption { value: "false", label: "All in" },
 ]
 
-pub view RegisterTable(
-  summaries: List<Summary>,
-  closed: List<Summary>,
-  query: Query,
-  on.query: Query,
-) {
+pub view RegisterTable(open: List<Listed>, closed: List<Summary>, query: Query, on.query: Query) {
+  live summaries = open.map(it => it.summary)
+  live under_notice = Set.of(open.filter_map(it => it.notice.map(_ => it.summary.id)))
   live columns = [
     data_table.column("number", "Permit", also_shows: ["place"]),
     data_table.column("holder", "Holder"),
@@ -38,7 +35,7 @@ pub view RegisterTable(
     data_table.column("lacks_reports", "Reports", options: report_states),
   ]
   live table = data_table.table(
-    summaries,
+    @summaries,
     row => row.id,
     @columns,
     query,
@@ -49,11 +46,11 @@ pub view RegisterTable(
   // This one is never drawn. It picks the closed permits that count toward the total reclaimed.
   live closed_table = data_table.table(closed, row => row.id, @columns, query)
 
-  if not (summaries.is_empty() and closed.is_empty()) {
+  if not (open.is_empty() and closed.is_empty()) {
     <Totals
       shown={@table.matching_rows()}
       closed={@closed_table.matching_rows()}
-      out_of={summaries.size}
+      out_of={open.size}
     />
   }
   <DataTable
@@ -62,7 +59,9 @@ pub view RegisterTable(
     empty="No permits have been entered yet."
     class="register"
   >
-    view cell(row, field) { <Cell row={row} field={field}/> }
+    view cell(row, field) {
+      <Cell row={row} has_notice={@under_notice.has(row.id)} field={field}/>
+    }
     view buttons() {
       <button
         disabled={@table.total == 0}
@@ -75,7 +74,7 @@ pub view RegisterTable(
   </DataTable>
 }
 
-view Cell(row: Summary, field: Str) {
+view Cell(row: Summary, has_notice: Bool, field: Str) {
   match field {
     "number" => <div>
       <a class="row-link" href="/permits/{row.id}">{row.number}</a>
@@ -85,7 +84,7 @@ view Cell(row: Summary, field: Str) {
     "source" => "{row.source}"
     "status" => <div>
       <StatusBadge status={row.status}/>
-      if row.notice is not none { <small class="below has-notice">"Notice open"</small> }
+      if has_notice { <small class="below has-notice">"Notice open"</small> }
     </div>
     "volume" => "{figure(row.volume)}"
     "standing.safe" => "{figure(row.standing.safe)}"

@@ -1,6 +1,7 @@
 // The ways in which a permit's standing is drawn.
 import locale
 import ../../share/lapse { Preview, Standing, Status }
+import ../../share/reclaiming { NoticeInBrief }
 import ../../share/units { AcreFeet, Volume, Year }
 import ../../share/volumes { acre_feet, figure, percent_of }
 import ../../share/years { Years }
@@ -8,13 +9,13 @@ import ../../src/permits { Summary }
 import ./advice
 
 // What a holder most needs to know, at the top of the permit's screen.
-pub view Verdict(summary: Summary, years: Years) {
+pub view Verdict(summary: Summary, years: Years, notice: NoticeInBrief?) {
   live standing = years.standing(summary.volume)
   live current = years.current
 
   <div class="card stack verdict">
     <div class="row"><StatusBadge status={@standing.status()}/></div>
-    <h2>{advice.headline(summary)}</h2>
+    <h2>{advice.headline(summary, notice)}</h2>
     <p class="reasons">{advice.reasons(summary.volume, years, summary.is_own).join(" ")}</p>
     <SplitBar safe={@standing.safe} at_risk={@standing.at_risk} lapsing={@standing.lapsing}/>
     <dl class="figures">
