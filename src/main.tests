@@ -93,7 +93,7 @@ test "a notice that an earlier sale ended stays ended, and one that was open can
 
 test "a notice that an earlier release served has the same limits" with scenarios {
   play_on(sale_0, sale_1, sale_end, officer => {
-    id = officer.send(Server.permits.list())[1].summary.id
+    id = officer.send(Server.permits.list())[1].id
     excuse_year(officer, id, 2027)
     move_to("2028-03-09T23:59")
     expect reclaim_water(signed_in("admin"), id) fails e and e.message.contains("2027 is excused")

@@ -36,7 +36,7 @@ pub data Summary {
 
 pub Summary is fields.Fields
 
-pub data Listed { summary: Summary, notice: NoticeInBrief? }
+pub data Listed { key id: Text, summary: Summary, notice: NoticeInBrief? }
 
 pub data Details {
   summary: Summary,
@@ -88,17 +88,19 @@ pub spec fn are_true_to_record(db: State, user: User, now: Moment, details: Deta
 }
 
 export query list(user: User, db: State, now: Now) -> List<Listed> {
-  claim succeeds and result.map(listed => listed.summary.id).strictly_sorted((a, b) => a < b)
+  claim succeeds and result.map(listed => listed.id).strictly_sorted((a, b) => a < b)
   claim succeeds and every id: Text {
-    result.any(listed => listed.summary.id == id) == access.may_see(db, user, id)
+    result.any(listed => listed.id == id) == access.may_see(db, user, id)
   }
 
   claim succeeds and every listed in result {
-    is_true_to_record(db, user, now, listed.summary)
-      and on_record.has_notice_in_brief(db, listed.summary.id, now, listed.notice)
+    listed.summary.id == listed.id
+      and is_true_to_record(db, user, now, listed.summary)
+      and on_record.has_notice_in_brief(db, listed.id, now, listed.notice)
   }
 
   access.open_all(db, user).map(opened => Listed {
+    id: opened.id,
     summary: summary(db, user, opened, ledger.years_of(db, opened, now)),
     notice: ledger.open_notice_of(db, opened, now)?.in_brief(),
   })

@@ -93,11 +93,7 @@ pub fn list_tells_nothing(db: State, other: State, user: User, now: Now) -> Proo
   first = outcome(() => permits.list(user, db, now))
   second = outcome(() => permits.list(user, other, now))
   if first is :replied(ours) and second is :replied(theirs) {
-    proof same_members_sorted(
-      ours.map(it => it.summary.id),
-      theirs.map(it => it.summary.id),
-      (a, b) => a < b,
-    )
+    proof same_members_sorted(ours.map(it => it.id), theirs.map(it => it.id), (a, b) => a < b)
     prove every i in 0..ours.size { ours[i] == theirs[i] } by {
       summaries_agree(db, other, user, now, ours[i].summary, theirs[i].summary)
     }

@@ -55,7 +55,7 @@ view PermitsScreen(
     if @everything.is_empty() { <NoPermits/> }
   }
   <div class="permit-cards">
-    for listed in @own key listed.summary.id { <PermitCard listed={listed}/> }
+    for listed in @own { <PermitCard listed={listed}/> }
   </div>
   <ClosedPermits summaries={@closed}/>
   if @is_adding { <NewPermitDialog on.close={@is_adding = false}/> }

@@ -21,7 +21,7 @@ const report_states = [
 
 pub view RegisterTable(open: List<Listed>, closed: List<Summary>, query: Query, on.query: Query) {
   live summaries = open.map(it => it.summary)
-  live under_notice = Set.of(open.filter_map(it => it.notice.map(_ => it.summary.id)))
+  live under_notice = Set.of(open.filter_map(it => it.notice.map(_ => it.id)))
   live columns = [
     data_table.column("number", "Permit", also_shows: ["place"]),
     data_table.column("holder", "Holder"),
