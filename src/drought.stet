@@ -122,6 +122,24 @@ export mutation declare(
           and identical(db.requests.row(key), start.requests.row(key)))
     }
 
+    // Nor is any permit of the officer's own.
+    invariant every key: (Text, Int) {
+      start.permits.row(key.0)?.holder_id != tx.user_id
+        or (identical(db.excuses.row(key), start.excuses.row(key))
+          and identical(db.requests.row(key), start.requests.row(key)))
+    }
+
+    invariant every key: (Text, Text) {
+      start.permits.row(key.0)?.holder_id != tx.user_id
+        or identical(db.history.row(key), start.history.row(key))
+    }
+
+    // A request is only ever removed.
+    invariant every key: (Text, Int) {
+      identical(db.requests.row(key), start.requests.row(key))
+        or (db.requests.row(key) is none and db.excuses.row(key) is not none)
+    }
+
     invariant history.is_signed_since(db, start, tx)
 
     // Each permit whose rows have changed so far has a longer history.

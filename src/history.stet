@@ -128,6 +128,8 @@ pub spec fn is_signed_since(db: State, before: State, tx: Tx) -> Bool {
 
 // `State.rules` refuses any change to a permit that doesn't call this.
 pub fn record(edit db: State, edit tx: Tx, permit_id: Str, what: Str, note: Str = "") {
+  claim is_signed_since(db, old db, tx)
+
   event = SavedEvent { author_id: tx.user_id, at: tx.now, what, note }
   db.history.insert((permit_id, tx.new_id()), Private(permit_id, event))
 }

@@ -11,6 +11,7 @@ import ./decisions
 import ./history
 import ./history { Version }
 import ./ledger
+import ./on_record
 import ./records { SavedRequest }
 import ./state { State }
 
@@ -43,7 +44,9 @@ export mutation ask(
 
   daily_limit.count_change(edit db, tx, opened.id)
   row = SavedRequest { reason: excuse.reason, note: excuse.note, asked_on: time.date(tx.now) }
+  spec asked = row
   db.requests.put((opened.id, year), Private(opened.id, row))
+  prove on_record.inside(db.requests.row((opened.id, year))) == asked
   what = "Asked for {year} to be excused for {excuse.reason.name}"
   history.record(edit db, edit tx, opened.id, what, note: excuse.note)
 }

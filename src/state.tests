@@ -638,5 +638,5 @@ test "a past notice changes only by one reversal of its reclaim, with no notice 
   var twice = copy once
   mark_reversed(edit twice, "emptied", "first", note: "Again")
   tx = saved_state.fake_tx("olga", now(), Role.officer.rank())
-  expect not notice_rules.change_only_by_one_reversal(once, twice, tx)
+  expect not reclaim_rules.change_only_by_one_reversal(once, twice, tx)
 }
