@@ -13,7 +13,7 @@
 .me { display: flex; align-items: center; gap: .5rem; color: inherit; text-decoration: none }
 .field-pairs { display: grid; grid-template-columns: repeat(auto-fit, minmax(13rem, 1fr)); gap: 1rem }
 .field-pairs input { width: 100% }
-.permit-form { width: 40rem }
+.wide-dialog { width: 40rem }
 .problem { max-width: 32rem; margin: 4rem auto }
 .small-form { max-width: 26rem }
 

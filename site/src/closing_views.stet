@@ -1,34 +1,32 @@
 // Closing a permit, and what's shown for one that's closed.
 import calls { Seen }
-import widgets/dialog
 import ../../share/volumes { acre_feet }
 import ../../src/closing
 import ../../src/history { Version }
 import ../../src/permits { Details, Summary }
+import ./form_dialog { FormDialog }
 import ./layout { Field }
 
 pub view CloseDialog(permit: Details, seen: Seen<Version>, on.close) {
-  <dialog.Dialog aria-label="Close permit" on.close={on.close()}>
-    <form
-      on.submit={
-        await Server.closing.close(seen, form)
-        on.close()
-      }
-    >
-      <h2>"Close permit {permit.summary.number}?"</h2>
-      <p class="muted">
-        "It will leave the register's totals, apart from what's been reclaimed, and take no more reports. Its record stays, and it can be reopened."
-      </p>
-      if permit.notice is not none {
-        <p class="alert warning">"This ends the open notice, even if the permit is reopened."</p>
-      }
-      <Field label="Why it's closed" name="note" required/>
-      <footer>
-        <button type="button" on.click={on.close()}>"Cancel"</button>
-        <button class="danger">"Close it"</button>
-      </footer>
-    </form>
-  </dialog.Dialog>
+  <FormDialog
+    label="Close permit"
+    confirm="Close it"
+    is_destructive
+    on.submit={
+      await Server.closing.close(seen, form)
+      on.close()
+    }
+    on.close={on.close()}
+  >
+    <h2>"Close permit {permit.summary.number}?"</h2>
+    <p class="muted">
+      "It will leave the register's totals, apart from what's been reclaimed, and take no more reports. Its record stays, and it can be reopened."
+    </p>
+    if permit.notice is not none {
+      <p class="alert warning">"This ends the open notice, even if the permit is reopened."</p>
+    }
+    <Field label="Why it's closed" name="note" required/>
+  </FormDialog>
 }
 
 pub view ClosedPermitCard(permit: Details) {

@@ -2,12 +2,12 @@
 import calls { Seen }
 import locale
 import extra/data_table { DataTable }
-import widgets/dialog
 import widgets/toasts
 import ../../share/units { Volume, Year }
 import ../../share/volumes { figure }
 import ../../src/drought { Candidate }
 import ../../src/history { Version }
+import ./form_dialog { FormDialog }
 import ./layout { Field, Shell }
 
 const years_offered = 30
@@ -113,27 +113,24 @@ view DeclareDialog(
   live count = chosen.size.with_noun("permit", "permits")
   live harmed = chosen.filter(row => row.preview.is_worse()).map(row => row.number)
 
-  <dialog.Dialog aria-label="Excuse a drought" on.close={on.close()}>
-    <form
-      on.submit={
-        message = "{year} is excused for {@count}."
-        await Server.drought.declare(seen, year, form)
-        toasts.show(message, kind: :success)
-        on.done()
-        on.close()
-      }
-    >
-      <h2>"Excuse {year} for {@count}"</h2>
-      if not @harmed.is_empty() {
-        <p class="alert warning">
-          "This leaves {locale.list(@harmed)} worse off, now or later, since use in an excused year doesn't count."
-        </p>
-      }
-      <Field label="Note for the holders (optional)" name="note"/>
-      <footer>
-        <button type="button" on.click={on.close()}>"Cancel"</button>
-        <button class="primary">"Excuse the year"</button>
-      </footer>
-    </form>
-  </dialog.Dialog>
+  <FormDialog
+    label="Excuse a drought"
+    confirm="Excuse the year"
+    on.submit={
+      message = "{year} is excused for {@count}."
+      await Server.drought.declare(seen, year, form)
+      toasts.show(message, kind: :success)
+      on.done()
+      on.close()
+    }
+    on.close={on.close()}
+  >
+    <h2>"Excuse {year} for {@count}"</h2>
+    if not @harmed.is_empty() {
+      <p class="alert warning">
+        "This leaves {locale.list(@harmed)} worse off, now or later, since use in an excused year doesn't count."
+      </p>
+    }
+    <Field label="Note for the holders (optional)" name="note"/>
+  </FormDialog>
 }

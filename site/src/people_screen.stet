@@ -1,12 +1,12 @@
 // The list of accounts, for officers. Anyone else is refused the query, and gets the error page.
 import icons { Icon }
 import extra/data_table { DataTable }
-import widgets/dialog
 import widgets/menus { Menu, MenuItem }
 import widgets/toasts
 import ../../src/account
 import ../../src/people { Person }
 import ../../src/roles { Role }
+import ./form_dialog { FormDialog }
 import ./layout { Field, Shell }
 
 view PeopleScreen() at "/people" in Shell {
@@ -68,32 +68,29 @@ view PersonMenu(person: Person, is_admin: Bool) {
 }
 
 view InviteDialog(is_admin: Bool, on.close) {
-  <dialog.Dialog aria-label="Invite someone" on.close={on.close()}>
-    <form
-      on.submit={
-        await Server.people.invite(form)
-        toasts.show("They'll get an email with a link to choose a password.", kind: :success)
-        on.close()
-      }
-    >
-      <h2>"Invite someone"</h2>
-      <Field label="Their name" name="name" required autocomplete="off"/>
-      <Field label="Their email" name="email" type="email" required autocomplete="off"/>
-      <label>
-        "Their role"
-        <select name="role">
-          for role in Role.all.filter(it => is_admin or it is :holder) key role {
-            <option value={role}>{role.name}</option>
-          }
-        </select>
-      </label>
-      if is_admin {
-        <p class="muted">"An admin can demote or disable any other admin, including you."</p>
-      }
-      <footer>
-        <button type="button" on.click={on.close()}>"Cancel"</button>
-        <button class="primary">"Invite"</button>
-      </footer>
-    </form>
-  </dialog.Dialog>
+  <FormDialog
+    label="Invite someone"
+    confirm="Invite"
+    on.submit={
+      await Server.people.invite(form)
+      toasts.show("They'll get an email with a link to choose a password.", kind: :success)
+      on.close()
+    }
+    on.close={on.close()}
+  >
+    <h2>"Invite someone"</h2>
+    <Field label="Their name" name="name" required autocomplete="off"/>
+    <Field label="Their email" name="email" type="email" required autocomplete="off"/>
+    <label>
+      "Their role"
+      <select name="role">
+        for role in Role.all.filter(it => is_admin or it is :holder) key role {
+          <option value={role}>{role.name}</option>
+        }
+      </select>
+    </label>
+    if is_admin {
+      <p class="muted">"An admin can demote or disable any other admin, including you."</p>
+    }
+  </FormDialog>
 }

@@ -5,7 +5,6 @@ import locale
 import router
 import text_search
 import widgets/combobox { Combobox, Option, SelectField }
-import widgets/dialog
 import ../../share/units { Year }
 import ../../share/years { Note }
 import ../../src/history { Version }
@@ -13,6 +12,7 @@ import ../../src/people { Person }
 import ../../src/permits { Details }
 import ../../src/records { EnteredVolume, Name, PermitNumber }
 import ../../src/register { Terms }
+import ./form_dialog { FormDialog }
 import ./layout { Field }
 import ./standing_views { TermsEffect }
 
@@ -51,16 +51,18 @@ pub view NewPermitDialog(on.close) {
     router.push("/permits/{id}")
   }
 
-  <dialog.Dialog aria-label="New permit" class="permit-form" on.close={on.close()}>
-    <form edits={edit @draft} key={1} on.submit={await add(form)}>
-      <h2>"New permit"</h2>
-      <TermsFields terms={edit @draft} people={@people}/>
-      <footer>
-        <button type="button" on.click={on.close()}>"Cancel"</button>
-        <button class="primary">"Add permit"</button>
-      </footer>
-    </form>
-  </dialog.Dialog>
+  <FormDialog
+    label="New permit"
+    confirm="Add permit"
+    is_wide
+    edits={edit @draft}
+    key={1}
+    on.submit={await add(form)}
+    on.close={on.close()}
+  >
+    <h2>"New permit"</h2>
+    <TermsFields terms={edit @draft} people={@people}/>
+  </FormDialog>
 }
 
 pub view AmendDialog(permit: Details, terms: Terms, seen: Seen<Version>, on.close) {
@@ -96,52 +98,50 @@ view AmendForm(permit: Details, terms: Terms, people: List<Person>, seen: Seen<V
     run while @stop is not none
 
     await next_draw()
-    Window.click_match("#save-permit", 0)
+    Window.click_match("dialog footer .primary", 0)
   }
 
-  <dialog.Dialog aria-label="Edit permit" class="permit-form" on.close={on.close()}>
-    <form
-      edits={edit @draft}
-      key={permit.summary.id}
-      on.submit={
-        if @stop.take() is some(refusal) {
-          @known_terms = terms
-          mark_changes(form)
-          fail refusal
-        }
+  <FormDialog
+    label="Edit permit"
+    confirm="Save permit"
+    is_wide
+    edits={edit @draft}
+    key={permit.summary.id}
+    on.submit={
+      if @stop.take() is some(refusal) {
+        @known_terms = terms
+        mark_changes(form)
+        fail refusal
+      }
 
-        // allow(unchecked-edit): `save` makes the Edit, from the terms that the officer knows of.
-        await save(form)
-        on.close()
-      }
-    >
-      <h2>"Edit permit"</h2>
-      <TermsFields terms={edit @draft} people={people}/>
-      if permit.notice is some(notice) and @draft.holder.text() != @saved.holder {
-        last_day = locale.date(notice.served.last_day_if_sold(permit.today), :long)
-        <p class="alert">
-          "The open notice goes with the permit. The new holder gets its whole time to answer, until {last_day}."
-        </p>
-      }
-      if @draft.volume.value() != terms.volume and permit.notice is not none {
-        <p class="alert warning">"The volume can't be edited while a notice is open."</p>
-      } else if @draft.volume.value() != terms.volume {
-        <Field label="Why the volume is corrected" name="note" required/>
-      }
-      if @draft.volume.value() is some(volume)
-          and @draft.first_year.value() is some(first_year)
-          and (volume != terms.volume or first_year != terms.first_year) {
-        <TermsEffect
-          before={permit.summary.standing}
-          after={permit.years.starting_in(first_year).standing(volume)}
-        />
-      }
-      <footer>
-        <button type="button" on.click={on.close()}>"Cancel"</button>
-        <button id="save-permit" class="primary">"Save permit"</button>
-      </footer>
-    </form>
-  </dialog.Dialog>
+      // allow(unchecked-edit): `save` makes the Edit, from the terms that the officer knows of.
+      await save(form)
+      on.close()
+    }
+    on.close={on.close()}
+  >
+    <h2>"Edit permit"</h2>
+    <TermsFields terms={edit @draft} people={people}/>
+    if permit.notice is some(notice) and @draft.holder.text() != @saved.holder {
+      last_day = locale.date(notice.served.last_day_if_sold(permit.today), :long)
+      <p class="alert">
+        "The open notice goes with the permit. The new holder gets its whole time to answer, until {last_day}."
+      </p>
+    }
+    if @draft.volume.value() != terms.volume and permit.notice is not none {
+      <p class="alert warning">"The volume can't be edited while a notice is open."</p>
+    } else if @draft.volume.value() != terms.volume {
+      <Field label="Why the volume is corrected" name="note" required/>
+    }
+    if @draft.volume.value() is some(volume)
+        and @draft.first_year.value() is some(first_year)
+        and (volume != terms.volume or first_year != terms.first_year) {
+      <TermsEffect
+        before={permit.summary.standing}
+        after={permit.years.starting_in(first_year).standing(volume)}
+      />
+    }
+  </FormDialog>
 }
 
 view TermsFields(edit terms: Draft<Entry>, people: [Person]?) {

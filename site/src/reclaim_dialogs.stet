@@ -1,39 +1,37 @@
 // The forms in which an officer reclaims water, or reverses that.
 import calls { Seen }
-import widgets/dialog
 import ../../share/reclaiming { OpenNotice, would_leave, would_restore }
 import ../../share/units { Volume }
 import ../../share/volumes { acre_feet }
 import ../../src/history { Version }
 import ../../src/permits { Details }
 import ../../src/reclaims
+import ./form_dialog { FormDialog }
 import ./layout { Field }
 import ./notice_views { Answer }
 import ./standing_views { MissingReports, Shift }
 
 pub view ReclaimDialog(permit: Details, seen: Seen<Version>, on.close) {
-  <dialog.Dialog aria-label="Reclaim water" on.close={on.close()}>
-    <form
-      on.submit={
-        await Server.reclaims.reclaim(seen, form)
-        on.close()
-      }
-    >
-      <h2>"Reclaim water"</h2>
-      if permit.notice?.barred_by is some(limit) {
-        <p class="alert">{limit.message()}</p>
-      } else if permit.notice is some(notice) {
-        <ReclaimPreview permit={permit} notice={notice}/>
-      } else {
-        <p class="alert">"The notice has ended."</p>
-      }
-      <Field label="Reason for the holder" name="note" required/>
-      <footer>
-        <button type="button" on.click={on.close()}>"Cancel"</button>
-        <button class="danger">"Reclaim the water"</button>
-      </footer>
-    </form>
-  </dialog.Dialog>
+  <FormDialog
+    label="Reclaim water"
+    confirm="Reclaim the water"
+    is_destructive
+    on.submit={
+      await Server.reclaims.reclaim(seen, form)
+      on.close()
+    }
+    on.close={on.close()}
+  >
+    <h2>"Reclaim water"</h2>
+    if permit.notice?.barred_by is some(limit) {
+      <p class="alert">{limit.message()}</p>
+    } else if permit.notice is some(notice) {
+      <ReclaimPreview permit={permit} notice={notice}/>
+    } else {
+      <p class="alert">"The notice has ended."</p>
+    }
+    <Field label="Reason for the holder" name="note" required/>
+  </FormDialog>
 }
 
 view ReclaimPreview(permit: Details, notice: OpenNotice) {
@@ -56,36 +54,33 @@ view ReclaimPreview(permit: Details, notice: OpenNotice) {
 pub view ReverseDialog(permit: Details, seen: Seen<Version>, notice_id: Str, on.close) {
   live past = permit.past_notices.first_where(it => it.id == notice_id)
 
-  <dialog.Dialog aria-label="Reverse a reclaim" on.close={on.close()}>
-    <form
-      on.submit={
-        await Server.reclaims.reverse(seen, notice_id, form)
-        on.close()
+  <FormDialog
+    label="Reverse a reclaim"
+    confirm="Reverse the reclaim"
+    on.submit={
+      await Server.reclaims.reverse(seen, notice_id, form)
+      on.close()
+    }
+    on.close={on.close()}
+  >
+    <h2>"Reverse a reclaim"</h2>
+    if @past?.ending is some(:reclaimed(taken)) and @past?.reversal is none {
+      <p>"This returns {acre_feet(taken)}. The notice stays ended."</p>
+      if would_restore(taken, permit.summary.volume) is some(volume) {
+        <VolumeEffect permit={permit} volume={volume}/>
       }
-    >
-      <h2>"Reverse a reclaim"</h2>
-      if @past?.ending is some(:reclaimed(taken)) and @past?.reversal is none {
-        <p>"This returns {acre_feet(taken)}. The notice stays ended."</p>
-        if would_restore(taken, permit.summary.volume) is some(volume) {
-          <VolumeEffect permit={permit} volume={volume}/>
-        }
-        if permit.closed_by == notice_id {
-          <p class="alert">"The permit will reopen."</p>
-        } else if permit.summary.is_closed {
-          <p class="alert warning">
-            "The permit will stay closed, since this reclaim didn't close it."
-          </p>
-        }
-      } else {
-        <p class="alert">"It has been reversed."</p>
+      if permit.closed_by == notice_id {
+        <p class="alert">"The permit will reopen."</p>
+      } else if permit.summary.is_closed {
+        <p class="alert warning">
+          "The permit will stay closed, since this reclaim didn't close it."
+        </p>
       }
-      <Field label="Why the reclaim is reversed" name="note" required/>
-      <footer>
-        <button type="button" on.click={on.close()}>"Cancel"</button>
-        <button class="primary">"Reverse the reclaim"</button>
-      </footer>
-    </form>
-  </dialog.Dialog>
+    } else {
+      <p class="alert">"It has been reversed."</p>
+    }
+    <Field label="Why the reclaim is reversed" name="note" required/>
+  </FormDialog>
 }
 
 view VolumeEffect(permit: Details, volume: Volume) {
