@@ -1,5 +1,5 @@
 // The forms in which an officer enters a permit or changes one.
-import calls { CallError, Edit, Seen }
+import calls { Edit, Seen }
 import editing { Draft }
 import locale
 import router
@@ -14,6 +14,7 @@ import ../../src/records { EnteredVolume, Name, PermitNumber }
 import ../../src/register { Terms }
 import ./form_dialog { FormDialog }
 import ./layout { Field }
+import ./single_stop { AfterStop, single_stop }
 import ./standing_views { TermsEffect }
 
 // Terms as a form holds them. A form quotes any part that someone else has changed, so this has the
@@ -73,32 +74,18 @@ pub view AmendDialog(permit: Details, terms: Terms, seen: Seen<Version>, on.clos
   }
 }
 
-// A form that's read as an Edit stops a press over someone else's change, and so does `seen`, which
-// would make two stops. So a save reads only what was typed. If that's stopped, the form is sent
-// again by itself, just to have it mark what has changed.
+// allow(unread): Reading the form as an Edit is all that it takes.
+fn mark_changes(change: Edit<Entry>, note: Note?) {}
+
 view AmendForm(permit: Details, terms: Terms, people: List<Person>, seen: Seen<Version>, on.close) {
   live saved = Entry.of_terms(terms, people)
   var draft = Draft.of(@saved)
-  var known_terms = terms  // as they were when the form opened, or when it was last stopped
-  var stop: CallError? = none
+  live saving = single_stop(terms)
 
   fn save(typed: Entry, note: Note?) {
-    change = Edit.of(@known_terms, typed.terms(people))
-    _ = await Server.register.amend(permit.summary.id, seen, change, note) catch refusal {
-      if refusal.code == "changed_elsewhere" { @stop = refusal }
-      fail refusal
-    }
-  }
-
-  // allow(unread): Reading the form as an Edit is all that it takes.
-  fn mark_changes(change: Edit<Entry>, note: Note?) {}
-
-  // A draft takes in a change only once its form has stopped waiting.
-  task send_again {
-    run while @stop is not none
-
-    await next_draw()
-    Window.click_match("dialog footer .primary", 0)
+    await @saving.save(typed.terms(people), change => {
+      await Server.register.amend(permit.summary.id, seen, change, note)
+    })
   }
 
   <FormDialog
@@ -108,12 +95,6 @@ view AmendForm(permit: Details, terms: Terms, people: List<Person>, seen: Seen<V
     edits={edit @draft}
     key={permit.summary.id}
     on.submit={
-      if @stop.take() is some(refusal) {
-        @known_terms = terms
-        mark_changes(form)
-        fail refusal
-      }
-
       // allow(unchecked-edit): `save` makes the Edit, from the terms that the officer knows of.
       await save(form)
       on.close()
@@ -122,26 +103,38 @@ view AmendForm(permit: Details, terms: Terms, people: List<Person>, seen: Seen<V
   >
     <h2>"Edit permit"</h2>
     <TermsFields terms={edit @draft} people={people}/>
-    if permit.notice is some(notice) and @draft.holder.text() != @saved.holder {
-      last_day = locale.date(notice.served.last_day_if_sold(permit.today), :long)
-      <p class="alert">
-        "The open notice goes with the permit. The new holder gets its whole time to answer, until {last_day}."
-      </p>
-    }
-    if @draft.volume.value() != terms.volume and permit.notice is not none {
-      <p class="alert warning">"The volume can't be edited while a notice is open."</p>
-    } else if @draft.volume.value() != terms.volume {
-      <Field label="Why the volume is corrected" name="note" required/>
-    }
-    if @draft.volume.value() is some(volume)
-        and @draft.first_year.value() is some(first_year)
-        and (volume != terms.volume or first_year != terms.first_year) {
-      <TermsEffect
-        before={permit.summary.standing}
-        after={permit.years.starting_in(first_year).standing(volume)}
-      />
-    }
+    <Consequences permit={permit} terms={terms} draft={@draft} is_sold={@draft.holder.text() != @saved.holder}/>
+    <AfterStop
+      on.click={
+        stop = @saving.take_stop() else return
+        mark_changes(form)
+        fail stop
+      }
+    />
   </FormDialog>
+}
+
+// What the edit would do. A new volume also gets a field for its reason.
+view Consequences(permit: Details, terms: Terms, draft: Draft<Entry>, is_sold: Bool) {
+  if permit.notice is some(notice) and is_sold {
+    last_day = locale.date(notice.served.last_day_if_sold(permit.today), :long)
+    <p class="alert">
+      "The open notice goes with the permit. The new holder gets its whole time to answer, until {last_day}."
+    </p>
+  }
+  if draft.volume.value() != terms.volume and permit.notice is not none {
+    <p class="alert warning">"The volume can't be edited while a notice is open."</p>
+  } else if draft.volume.value() != terms.volume {
+    <Field label="Why the volume is corrected" name="note" required/>
+  }
+  if draft.volume.value() is some(volume)
+      and draft.first_year.value() is some(first_year)
+      and (volume != terms.volume or first_year != terms.first_year) {
+    <TermsEffect
+      before={permit.summary.standing}
+      after={permit.years.starting_in(first_year).standing(volume)}
+    />
+  }
 }
 
 view TermsFields(edit terms: Draft<Entry>, people: [Person]?) {
