@@ -1,53 +1,38 @@
-// The dialogs that a permit's screen can open about one of its years.
+// Every dialog that a permit's screen can open.
 import calls { Seen }
 import ../../share/units { Year }
 import ../../src/history { Version }
 import ../../src/permits { Details }
-import ./excuse_dialogs { ExcuseDialog, RevokeDialog }
-import ./finding_dialogs { FindingDialog, WithdrawFindingDialog }
-import ./report_dialog { ReportDialog }
-import ./request_dialogs { AskDialog, DeclineDialog }
+import ./closing_views { CloseDialog }
+import ./notice_dialogs { NoticeDialog, NoticeJob }
+import ./permit_form { AmendDialog }
+import ./year_dialogs { YearDialog, YearJob }
 
-pub type Job = report | ask | excuse | decline | revoke | find | withdraw_finding
-pub data YearJob { job: Job, year: Year }
+pub type PermitJob = amend | close | notice(NoticeJob) | year(YearJob)
 
-pub view YearDialog(permit: Details, seen: Seen<Version>, chosen: YearJob, on.reported, on.close) {
-  (year, volume) = (chosen.year, permit.summary.volume)
-  record = permit.years.find(year) else return
-
-  match chosen.job {
-    :report => <ReportDialog
+pub view PermitDialog(
+  permit: Details,
+  seen: Seen<Version>,
+  job: PermitJob,
+  on.reported: Year,
+  on.close,
+) {
+  match job {
+    :amend => if permit.terms is some(terms) {
+      <AmendDialog permit={permit} terms={terms} seen={seen} on.close={on.close()}/>
+    }
+    :close => <CloseDialog permit={permit} seen={seen} on.close={on.close()}/>
+    :notice(chosen) => <NoticeDialog
       permit={permit}
-      record={record}
-      on.saved={on.reported()}
-      on.close={on.close()}
-    />
-    :excuse => <ExcuseDialog
       seen={seen}
-      year={year}
-      reason={record.request?.reason else :drought}
-      preview={permit.years.preview(volume, year, is_excused: true)}
+      job={chosen}
       on.close={on.close()}
     />
-    :ask => <AskDialog permit={permit} year={year} on.close={on.close()}/>
-    :decline => <DeclineDialog seen={seen} year={year} on.close={on.close()}/>
-    :revoke => <RevokeDialog
-      seen={seen}
-      year={year}
-      preview={permit.years.preview(volume, year, is_excused: false)}
-      on.close={on.close()}
-    />
-    :find => <FindingDialog
+    :year(chosen) => <YearDialog
       permit={permit}
-      record={record}
       seen={seen}
-      key={record.year}
-      on.close={on.close()}
-    />
-    :withdraw_finding => <WithdrawFindingDialog
-      seen={seen}
-      year={year}
-      preview={permit.years.preview_finding(volume, year, none)}
+      chosen={chosen}
+      on.reported={on.reported(chosen.year)}
       on.close={on.close()}
     />
   }

@@ -103,7 +103,12 @@ view AmendForm(permit: Details, terms: Terms, people: List<Person>, seen: Seen<V
   >
     <h2>"Edit permit"</h2>
     <TermsFields terms={edit @draft} people={people}/>
-    <Consequences permit={permit} terms={terms} draft={@draft} is_sold={@draft.holder.text() != @saved.holder}/>
+    <Consequences
+      permit={permit}
+      terms={terms}
+      draft={@draft}
+      is_sold={@draft.holder.text() != @saved.holder}
+    />
     <AfterStop
       on.click={
         stop = @saving.take_stop() else return

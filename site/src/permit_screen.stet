@@ -6,16 +6,15 @@ import ../../share/units { Year }
 import ../../share/volumes { acre_feet }
 import ../../src/history
 import ../../src/permits { Details }
-import ./closing_views { CloseDialog, ClosedPermitCard }
+import ./closing_views { ClosedPermitCard }
 import ./history_list { HistoryList }
 import ./layout { Shell }
-import ./notice_dialogs { NoticeDialog, NoticeJob }
 import ./notice_views { OpenNoticeCard, PastNotices }
-import ./permit_dialogs { YearDialog, YearJob }
-import ./permit_form { AmendDialog }
+import ./permit_dialogs { PermitDialog, PermitJob }
 import ./planner { Planner }
 import ./standing_views { Verdict }
 import ./use_chart { UseChart }
+import ./year_dialogs { YearJob }
 import ./years_table { YearsTable }
 
 table Tab | label: Str {
@@ -34,10 +33,7 @@ view PermitScreen(
   live summary = @permit.summary
   live this_year = @permit.years.current.year
   live decision = calls.deciding_on(@permit.version)
-  var is_amending = false
-  var is_closing = false
-  var chosen: YearJob? = none
-  var notice_job: NoticeJob? = none
+  var open_dialog: PermitJob? = none
 
   // Only this view has the permit as it is after the save, and a finding may have come meanwhile.
   fn confirm_report(year: Year) {
@@ -55,22 +51,25 @@ view PermitScreen(
       </p>
     </hgroup>
     if @permit.may_decide {
-      <button class="ghost" on.click={@is_closing = true}>"Close permit"</button>
-      <button on.click={@is_amending = true}>"Edit permit"</button>
+      <button class="ghost" on.click={@open_dialog = :close}>"Close permit"</button>
+      <button on.click={@open_dialog = :amend}>"Edit permit"</button>
       if @permit.notice is none
           and @summary.standing.lapsing > 0
           and @permit.years.current.excuse is none {
-        <button on.click={@notice_job = :serve}>"Serve notice"</button>
+        <button on.click={@open_dialog = :notice(:serve)}>"Serve notice"</button>
       }
     }
     if @permit.may_report {
-      <button class="primary" on.click={@chosen = YearJob { job: :report, year: @this_year }}>
+      <button
+        class="primary"
+        on.click={@open_dialog = :year(YearJob { job: :report, year: @this_year })}
+      >
         "Report {@this_year} use"
       </button>
     }
   </header>
   if @permit.notice is some(notice) {
-    <OpenNoticeCard permit={@permit} notice={notice} on.choose={@notice_job = value}/>
+    <OpenNoticeCard permit={@permit} notice={notice} on.choose={@open_dialog = :notice(value)}/>
   }
   if @summary.is_closed {
     <ClosedPermitCard permit={@permit}/>
@@ -89,33 +88,19 @@ view PermitScreen(
     </tabs.Tabs>
     <tabs.Panel id="record">
       match @tab {
-        :years => <YearsTable permit={@permit} on.choose={@chosen = value}/>
-        :notices => <PastNotices permit={@permit} on.choose={@notice_job = value}/>
+        :years => <YearsTable permit={@permit} on.choose={@open_dialog = :year(value)}/>
+        :notices => <PastNotices permit={@permit} on.choose={@open_dialog = :notice(value)}/>
         :history => <HistoryList page={@entries} before={edit @before}/>
       }
     </tabs.Panel>
   </div>
-  if @is_amending and @permit.terms is some(terms) {
-    <AmendDialog
-      permit={@permit}
-      terms={terms}
-      seen={@decision.seen}
-      on.close={@is_amending = false}
-    />
-  }
-  if @is_closing {
-    <CloseDialog permit={@permit} seen={@decision.seen} on.close={@is_closing = false}/>
-  }
-  if @notice_job is some(job) {
-    <NoticeDialog permit={@permit} seen={@decision.seen} job={job} on.close={@notice_job = none}/>
-  }
-  if @chosen is some(chosen) {
-    <YearDialog
+  if @open_dialog is some(job) {
+    <PermitDialog
       permit={@permit}
       seen={@decision.seen}
-      chosen={chosen}
-      on.reported={confirm_report(chosen.year)}
-      on.close={@chosen = none}
+      job={job}
+      on.reported={confirm_report(value)}
+      on.close={@open_dialog = none}
     />
   }
 }

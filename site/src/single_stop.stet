@@ -32,4 +32,6 @@ pub helper single_stop<T: Copy + Owned + Equal>(saved: T) {
 // Draw this in the form. Its `on.click` runs after each stop, and has to call `take_stop`, read
 // `form` as an Edit, which marks the fields that have changed, and then fail with that stop. It's a
 // button because only an element's own handler can read `form`.
-pub view AfterStop(...button) { <button type="button" id="after-stop" hidden ...>"Mark changes"</button> }
+pub view AfterStop(...button) {
+  <button type="button" id="after-stop" hidden ...>"Mark changes"</button>
+}

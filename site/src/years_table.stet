@@ -7,7 +7,7 @@ import ../../share/volumes { figure }
 import ../../share/years { YearRecord, Years }
 import ../../src/permits { Details }
 import ../../src/requests
-import ./permit_dialogs { Job, YearJob }
+import ./year_dialogs { Job, YearJob }
 
 data Line { year: Year, used: Volume? }
 
