@@ -9,7 +9,7 @@ import ./layout { Shell }
 import ./notice_views { NoticeAlert }
 import ./permit_form { NewPermitDialog }
 import ./register_table { RegisterTable }
-import ./standing_views { Figure, MissingReports, SplitBar, StatusBadge }
+import ./standing_views { MissingReports, StandingFigures, StatusBadge }
 
 // The register's search, filters and order are in the address, so Back returns to the same rows.
 view PermitsScreen(
@@ -81,14 +81,7 @@ view PermitCard(listed: Listed) {
       <span class="end"><StatusBadge status={summary.status}/></span>
     </header>
     if listed.notice is some(notice) { <NoticeAlert notice={notice} standing={standing}/> }
-    <SplitBar safe={standing.safe} at_risk={standing.at_risk} lapsing={standing.lapsing}/>
-    <dl class="figures">
-      <Figure label="Safe" key_class="safe" volume={standing.safe}/>
-      if standing.at_risk > 0 {
-        <Figure label="Of that, at risk" key_class="at-risk" volume={standing.at_risk}/>
-      }
-      <Figure label="Lapsing" key_class="lapsing" volume={standing.lapsing}/>
-    </dl>
+    <StandingFigures standing={standing}/>
     <p class="advice">{advice.headline(summary, listed.notice)}</p>
     <MissingReports years={summary.unreported}/>
   </div>

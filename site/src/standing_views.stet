@@ -17,19 +17,26 @@ pub view Verdict(summary: Summary, years: Years, notice: NoticeInBrief?) {
     <div class="row"><StatusBadge status={@standing.status()}/></div>
     <h2>{advice.headline(summary, notice)}</h2>
     <p class="reasons">{advice.reasons(summary.volume, years, summary.is_own).join(" ")}</p>
-    <SplitBar safe={@standing.safe} at_risk={@standing.at_risk} lapsing={@standing.lapsing}/>
-    <dl class="figures">
-      <Figure label="Safe" key_class="safe" volume={@standing.safe}/>
-      if @standing.at_risk > 0 {
-        <Figure label="Of that, at risk" key_class="at-risk" volume={@standing.at_risk}/>
-      }
-      <Figure label="Lapsing" key_class="lapsing" volume={@standing.lapsing}/>
+    <StandingFigures standing={@standing}>
       <Figure label="Whole permit" volume={summary.volume}/>
       if summary.reclaimed > 0 { <Figure label="Reclaimed" volume={summary.reclaimed}/> }
       <Figure label="Used in {@current.year}" volume={@current.used()}/>
-    </dl>
+    </StandingFigures>
     <MissingReports years={years.unreported()}/>
   </div>
+}
+
+// The bar and the figures that it shows. `children` is any further figures.
+pub view StandingFigures(standing: Standing, children: view()) {
+  <SplitBar safe={standing.safe} at_risk={standing.at_risk} lapsing={standing.lapsing}/>
+  <dl class="figures">
+    <Figure label="Safe" key_class="safe" volume={standing.safe}/>
+    if standing.at_risk > 0 {
+      <Figure label="Of that, at risk" key_class="at-risk" volume={standing.at_risk}/>
+    }
+    <Figure label="Lapsing" key_class="lapsing" volume={standing.lapsing}/>
+    children()
+  </dl>
 }
 
 pub view Figure(label: Str, volume: AcreFeet, key_class: Literal? = none) {
