@@ -39,7 +39,7 @@ The record:
 
 ## Other rules that a user would notice
 Years and volumes:
-- Years are calendar years, and both years and days go by UTC. Volumes have two decimal places.
+- Years are calendar years, and this one isn't among the last five until it ends. Years and days go by UTC. Volumes have two decimal places.
 - Part of a year counts as a whole one. A permit that's granted in December has that year counted, unless it's entered from the next, which is possible only once January has come.
 - A permit's first year can't be moved past a year that has a report, a finding, an excuse or a request.
 - A permit has one volume, which all its years are compared with. So an increase can be lapsing at once, unless it's entered as a new permit. Water that a reversal returns can be lapsing at once too.

@@ -21,6 +21,21 @@ test "a newcomer has no permits, and a visitor is asked to sign in" with test_ta
 
 // ## One permit's standing
 
+test "a holder reads what README.md's example says that she will" with test_tabs {
+  play(() => {
+    tab = anns_permit([]).0.open_tab("/")
+    tab.click("Hill Farm")
+    expect figures_in(tab, ".verdict")[..2] == ["0", "100"]
+    tab.click("Report 2026")
+    tab.type("Acre-feet used", "60")
+    tab.click("Save report")
+    expect figures_in(tab, ".verdict")[..2] == ["60", "40"]
+    expect tab.is_visible("Use 100 acre-feet in 2027 to keep the whole permit.")
+    tab.type("Total acre-feet in 2027", "75")
+    expect tab.is_visible("That saves 15 acre-feet.")
+  })
+}
+
 test "a permit's screen says what's lapsing and what would save it" with test_tabs {
   play(() => {
     (ann, id) = anns_permit([1000, 800, 300, 500, 0, 410], volume: 1000, first_year: 2021)
