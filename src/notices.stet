@@ -156,6 +156,11 @@ pub fn pass_on(edit db: State, edit tx: Tx, opened: OpenPermit) -> time.Date {
 
 // Moves the permit's open notice, if it has one, to its past ones.
 pub fn end(edit db: State, tx: Tx, opened: OpenPermit, ending: Ending, note: Note) {
+  claim if on_record.inside((old db).notices.row(opened.id)) is some(was) {
+    on_record.inside(db.past_notices.row((opened.id, was.id)))
+      == SavedPastNotice { notice: was, ending, ended_on: time.date(tx.now), note }
+  }
+
   notice = opened.read(db.notices.get(opened.id) else return)
   past = SavedPastNotice { notice, ending, ended_on: time.date(tx.now), note }
   db.past_notices.insert((opened.id, notice.id), Private(opened.id, past))
